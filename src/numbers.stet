@@ -1,0 +1,96 @@
+// Numbers in English words.
+
+// A number as it's printed, without its commas. It stays as digits, since 0.50 and .5 are read
+// differently, and a number may be of any length.
+pub data Numeral { whole: Text, decimals: Text = "" }
+
+const small_words: List<Text> = [
+  "zero", "one", "two", "three", "four", "five", "six", "seven", "eight", "nine", "ten", "eleven",
+  "twelve", "thirteen", "fourteen", "fifteen", "sixteen", "seventeen", "eighteen", "nineteen",
+]
+
+const tens_words: List<Text> = [
+  "twenty", "thirty", "forty", "fifty", "sixty", "seventy", "eighty", "ninety",
+]
+
+const scale_words: List<Text> = ["thousand", "million", "billion", "trillion", "quadrillion"]
+
+const ordinal_words: List<Text> = [
+  "zeroth", "first", "second", "third", "fourth", "fifth", "sixth", "seventh", "eighth", "ninth",
+  "tenth", "eleventh", "twelfth", "thirteenth", "fourteenth", "fifteenth", "sixteenth",
+  "seventeenth", "eighteenth", "nineteenth", "twentieth",
+]
+
+// The numbers that `scale_words` can name.
+pub type Nameable = Int where 0 <= it < 1_000_000_000_000_000_000
+
+pub fn cardinal(n: Nameable) -> Text {
+  if n < 20 { return small_words[n] }
+  if n < 100 { return with_rest(tens_words[n / 10 - 2], "-", n % 10) }
+  if n < 1000 {
+    return with_rest("{small_words[n / 100]} hundred", " ", n % 100)
+  }
+
+  var scale = 1000, index = 0
+  while n / scale >= 1000 {
+    scale *= 1000
+    index += 1
+  }
+
+  with_rest("{cardinal(n / scale)} {scale_words[index]}", " ", n % scale)
+}
+
+fn with_rest(words: Str, separator: Str, rest: Nameable) -> Text {
+  if rest == 0 { words } else { "{words}{separator}{cardinal(rest)}" }
+}
+
+// Returns none unless the ordinal is one word.
+pub fn ordinal(n: Int) -> Text? { ordinal_words.get(n) }
+
+// Words such as "three fourths". Larger parts have none, since "one hundred twenty-thirds" could
+// be 100/23 or 120/3.
+pub fn fraction(numerator: Int, denominator: Int) -> Text? {
+  if not 0 <= numerator < 100 { return none }
+  (singular, plural) = try part_names(denominator)
+  "{cardinal(numerator)} {if numerator == 1 { singular } else { plural }}"
+}
+
+fn part_names(denominator: Int) -> (Text, Text)? {
+  match denominator {
+    2 => ("half", "halves")
+    3..=20 => (ordinal_words[denominator], "{ordinal_words[denominator]}s")
+    100 => ("hundredth", "hundredths")
+    1000 => ("thousandth", "thousandths")
+    else => none
+  }
+}
+
+// Returns none for digits that have no name as a number: too many of them, or a leading zero.
+fn value_of(digits: Str) -> Nameable? {
+  if digits.size > 1 and digits.starts_with("0") { return none }
+  Nameable.of(try digits.to_int())
+}
+
+fn each_digit(digits: Str) -> Text {
+  digits.bytes.map(digit => small_words[digit - '0']).join(" ")
+}
+
+pub fn Numeral.is_whole(self) -> Bool { @decimals.is_empty() }
+
+pub fn Numeral.whole_value(self) -> Nameable? {
+  if @is_whole() { value_of(@whole) } else { none }
+}
+
+// Whether `words` names the whole part, and doesn't have to give it digit by digit.
+pub fn Numeral.has_name(self) -> Bool { @whole.is_empty() or value_of(@whole) is not none }
+
+pub fn Numeral.words(self) -> Text {
+  @with_decimals(if value_of(@whole) is some(n) { cardinal(n) } else { each_digit(@whole) })
+}
+
+pub fn Numeral.digit_by_digit(self) -> Text { @with_decimals(each_digit(@whole)) }
+
+fn Numeral.with_decimals(self, whole_words: Str) -> Text {
+  if @is_whole() { return whole_words }
+  "{whole_words} point {each_digit(@decimals)}".trim_start()
+}
