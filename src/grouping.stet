@@ -1,0 +1,97 @@
+// Turns a tree of words into the order in which they're said, and adds a grouping phrase wherever
+// a listener could otherwise build a different tree.
+part proofs/grouping
+
+// How tightly an operator holds its operands, from the loosest to the tightest. A chain of
+// operators at one level is heard from left to right. Where `chains` is false, a chain such as
+// "one over two over three" has no usual meaning, so it's never said.
+pub table Level | chains: Bool {
+  list          | true  // 1, 2
+  comparison    | true
+  ratio         | true
+  sum           | true
+  product       | true
+  negative      | false
+  measures      | true  // 3 ft 4 in
+  unit          | false
+  mixed         | false  // 2 1/2
+  over          | false
+  adjacent      | true   // 2x
+  power         | false  // and roots
+}
+
+pub data Operator { words: Text, level: Level }
+
+pub type Phrase =
+  | value(Text)
+  | infix(Phrase, Operator, Phrase)
+  | prefix(Operator, Phrase)
+  | postfix(Phrase, Operator)
+  | enclosed(opening: Text, Phrase, closing: Text)  // by parentheses that are printed
+
+// One thing that the proctor says.
+pub type Cue =
+  | value(Text)
+  | infix(Operator)
+  | prefix(Operator)
+  | postfix(Operator)
+  | open(Text)
+  | close(Text)
+  | start_group
+  | end_group
+
+const tightest = Int(Level.power) + 1
+
+fn tightness(phrase: Phrase) -> Int {
+  match phrase {
+    :infix(_, operator, _) | :prefix(operator, _) | :postfix(_, operator) => Int(operator.level)
+    :value(_) | :enclosed(_, _, _) => tightest
+  }
+}
+
+// The tightness that an operand needs, to be said before the operator with no grouping phrase.
+fn needed_before(level: Level) -> Int {
+  if level.chains { Int(level) } else { Int(level) + 1 }
+}
+
+// The same, after the operator. A denominator needs more, as people hear "one over two X" both
+// ways.
+fn needed_after(level: Level) -> Int {
+  if level is :over { Int(Level.power) } else { Int(level) + 1 }
+}
+
+pub fn cues(phrase: Phrase) -> List<Cue> {
+  claim result == said(phrase)
+
+  // A listener who goes by the levels hears exactly this phrase, with nothing left over.
+  claim is_heard_as(result, phrase) by { is_heard_back(phrase) }
+
+  match phrase {
+    :value(words) => [:value(words)]
+    :infix(left, operator, right) => {
+      before = operand_cues(left, needed_before(operator.level))
+      before + [:infix(operator)] + operand_cues(right, needed_after(operator.level))
+    }
+    :prefix(operator, operand) => {
+      [Cue.prefix(operator)] + operand_cues(operand, needed_after(operator.level))
+    }
+    :postfix(operand, operator) => {
+      operand_cues(operand, needed_before(operator.level)) + [:postfix(operator)]
+    }
+    :enclosed(opening, inside, closing) => [Cue.open(opening)] + cues(inside) + [:close(closing)]
+  }
+}
+
+fn operand_cues(operand: Phrase, needed: Int) -> List<Cue> {
+  claim result == grouped_if(tightness(operand) < needed, said(operand))
+
+  inside = cues(operand)
+  if tightness(operand) < needed { [Cue.start_group] + inside + [:end_group] } else { inside }
+}
+
+// Two phrases that differ in any way, and so any two that are grouped differently, get different
+// cues.
+pub proof fn different_phrases_sound_different(a: Phrase, b: Phrase) {
+  require a != b
+  claim cues(a) != cues(b)
+}
