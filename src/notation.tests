@@ -1,0 +1,65 @@
+// Writes the tree with < > around each operation.
+fn sketch(expr: Expr) -> Text {
+  match expr {
+    :number(numeral) => numeral.whole + if numeral.is_whole() { "" } else { ".{numeral.decimals}" }
+    :letter(letter) => "{letter}"
+    :symbol(symbol) => symbol.key
+    :mixed(whole, top, bottom) => "<{whole.whole} and {top.whole}/{bottom.whole}>"
+    :binary(left, sign, right) => "<{sketch(left)} {sign.key} {sketch(right)}>"
+    :implied(left, right) => "<{sketch(left)} {sketch(right)}>"
+    :fraction(top, bottom) => "<{sketch(top)} / {sketch(bottom)}>"
+    :power(base, exponent) => "<{sketch(base)} ^ {sketch(exponent)}>"
+    :prefix(symbol, operand) => "<{symbol.name} {sketch(operand)}>"
+    :enclosed(opening, inside, closing) => "{opening.key}{sketch(inside)}{closing.key}"
+  }
+}
+
+fn tree(text: Str) -> Text {
+  sketch(parse(text) catch e { return "{e.column}: {e.message}" })
+}
+
+test tree {
+  "2 + 3 * 4"         => "<2 + <3 * 4>>"
+  "8 - 3 - 1 <= x"    => "<<<8 - 3> - 1> <= x>"
+  "[(2 + 3) × 4] ÷ 5" => "<[<(<2 + 3>) * 4>] div 5>"
+  "1/2 div 3/4"       => "<<1 / 2> div <3 / 4>>"
+  "6 div 2(1 + 2)"    => "<6 div <2 (<1 + 2>)>>"
+  "(x + 1)/(2y)"      => "<<x + 1> / <2 y>>"
+  "2x/3"              => "<<2 x> / 3>"
+  "-3^2"              => "<negative <3 ^ 2>>"
+  "(-3)^2"            => "<(<negative 3>) ^ 2>"
+  "2^-(n + 1)"        => "<2 ^ <negative <n + 1>>>"
+  "pi r^2h"           => "<<pi <r ^ 2>> h>"
+  "2sqrt(x + 1)"      => "<2 <square_root <x + 1>>>"
+  "|x - |y||"         => "<absolute <x - <absolute y>>>"
+  "2|x|"              => "<2 <absolute x>>"
+  "-2 1/2 + ?"        => "<<negative <2 and 1/2>> + ?>"
+  "1,204,000.50 + .5" => "<1204000.50 + .5>"
+  "(3, 400)"          => "(<3 , 400>)"
+  " ≥ "               => ">="
+}
+
+test "notation that could be meant two ways is refused" {
+  expect tree("1/2x") == "4: a/bc is unclear: write (a/b)c or a/(bc)"
+  expect tree("1/2/3") == "4: a/b/c is unclear: write (a/b)/c or a/(b/c)"
+  expect tree("2^3^2") == "4: a^b^c is unclear: write (a^b)^c or a^(b^c)"
+  expect tree("(3,400)") == "2: write a pair as (1, 200), or this number without its comma"
+  expect parse(
+    each("3 x 4", "3x4", "3 4", "1,23", "1234,567", "0,123", "2.5 1/2", "2 1/2x")
+  ) fails scan.ParseError { .. }
+}
+
+test "a mistake is reported where it is" {
+  expect tree("(2 + 3") == "7: expected ')', but found the end"
+  expect tree("2 + * 3") == "5: expected a number, a letter or '(', but found '*'"
+  expect tree("2 € 3") == "3: expected a sign such as + or =, but found '€'"
+  expect parse(each("", "3.", "[2)", "sqrt 4", "|x", "div 2")) fails scan.ParseError { .. }
+}
+
+test "the deepest expressions are read, and a longer one is refused" {
+  expect parse("(".repeat(499) + "1" + ")".repeat(499)) is :enclosed(_, _, _)
+  expect tree("(".repeat(1000)) == "1001: expected a number, a letter or '(', but found the end"
+  expect tree("1".repeat(1001)) == "1: an expression can have at most 1000 characters"
+}
+
+test "no text makes the parser panic" (text: Text) { expect not tree(text).is_empty() }
