@@ -10,13 +10,28 @@ pub type Expr =
   | number(Numeral)
   | letter(Char)
   | symbol(Symbol)  // pi, a blank, or a symbol that stands by itself
-  | mixed(whole: Numeral, numerator: Numeral, denominator: Numeral)
+  | mixed(whole: Numeral, fraction: Expr)
   | binary(Expr, Symbol, Expr)
   | implied(Expr, Expr)  // a product with no sign
   | fraction(Expr, Expr)
   | power(Expr, Expr)
   | prefix(Symbol, Expr)
   | enclosed(opening: Symbol, Expr, closing: Symbol)
+
+// Whether the expression, or any expression inside it, passes the test.
+pub fn Expr.any_part(self, passes: fn(Expr) -> Bool) -> Bool {
+  passes(self) or match self {
+    :number(_) | :letter(_) | :symbol(_) => false
+    :mixed(whole, fraction) => passes(:number(whole)) or fraction.any_part(passes)
+    :prefix(_, inside) | :enclosed(_, inside, _) => inside.any_part(passes)
+    :binary(left, _, right)
+        | :implied(left, right)
+        | :fraction(left, right)
+        | :power(left, right) => {
+      left.any_part(passes) or right.any_part(passes)
+    }
+  }
+}
 
 // Each stage recurses on the tree, so this keeps a runaway line from overflowing the stack.
 const max_characters = 1000
@@ -100,7 +115,7 @@ fn Parser.mixed(edit self, whole: Numeral) -> Expr {
   if not @eat(:over) or not @is_at_digit() { fail refusal }
   denominator = @numeral()
   if not (whole.is_whole() and numerator.is_whole() and denominator.is_whole()) { fail refusal }
-  :mixed(whole, numerator, denominator)
+  :mixed(whole, :fraction(:number(numerator), :number(denominator)))
 }
 
 // Reads factors that stand side by side, as in 2xy.

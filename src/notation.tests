@@ -4,7 +4,7 @@ fn sketch(expr: Expr) -> Text {
     :number(numeral) => numeral.whole + if numeral.is_whole() { "" } else { ".{numeral.decimals}" }
     :letter(letter) => "{letter}"
     :symbol(symbol) => symbol.key
-    :mixed(whole, top, bottom) => "<{whole.whole} and {top.whole}/{bottom.whole}>"
+    :mixed(whole, fraction) => "<{whole.whole} and {sketch(fraction)}>"
     :binary(left, sign, right) => "<{sketch(left)} {sign.key} {sketch(right)}>"
     :implied(left, right) => "<{sketch(left)} {sketch(right)}>"
     :fraction(top, bottom) => "<{sketch(top)} / {sketch(bottom)}>"
@@ -33,7 +33,7 @@ test tree {
   "2sqrt(x + 1)"      => "<2 <square_root <x + 1>>>"
   "|x - |y||"         => "<absolute <x - <absolute y>>>"
   "2|x|"              => "<2 <absolute x>>"
-  "-2 1/2 + ?"        => "<<negative <2 and 1/2>> + ?>"
+  "-2 1/2 + ?"        => "<<negative <2 and <1 / 2>>> + ?>"
   "1,204,000.50 + .5" => "<1204000.50 + .5>"
   "(3, 400)"          => "(<3 , 400>)"
   " ≥ "               => ">="

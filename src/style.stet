@@ -1,0 +1,57 @@
+// Chooses one way of reading fractions and powers for a whole question, so that no answer choice
+// stands out by how it's read.
+import ./notation { Expr }
+import ./numbers
+
+pub type FractionStyle =
+  | ordinal  // three fourths
+  | over     // three over four
+
+// Each of these can read more powers than the one before it.
+pub type PowerStyle =
+  | named    // squared, cubed
+  | ordinal  // to the fourth power
+  | long     // to the power of four
+
+pub data Style { fractions: FractionStyle = :ordinal, powers: PowerStyle = :named }
+
+// The preferred style, or the nearest one that can read all of the expressions.
+pub fn shared_by(exprs: [Expr], preferred: Style) -> Style {
+  var style = preferred
+  if not exprs.all(expr => has_ordinal_fractions(expr)) { style.fractions = :over }
+  if style.powers is :named and not exprs.all(expr => has_powers_in(:named, expr)) {
+    style.powers = :ordinal
+  }
+
+  if not exprs.all(expr => has_powers_in(style.powers, expr)) { style.powers = :long }
+  style
+}
+
+fn has_ordinal_fractions(expr: Expr) -> Bool {
+  not expr.any_part(part => part is :fraction(top, bottom) and fraction_name(top, bottom) is none)
+}
+
+fn has_powers_in(style: PowerStyle, expr: Expr) -> Bool {
+  style is :long
+    or not expr.any_part(
+      part => part is :power(_, exponent) and power_name(style, exponent) is none
+    )
+}
+
+fn whole_value(expr: Expr) -> Int? {
+  if expr is :number(numeral) { numeral.whole_value() } else { none }
+}
+
+pub fn fraction_name(top: Expr, bottom: Expr) -> Text? {
+  numbers.fraction(try whole_value(top), try whole_value(bottom))
+}
+
+// Returns none if the power has to be read the long way.
+pub fn power_name(style: PowerStyle, exponent: Expr) -> Text? {
+  match (style, try whole_value(exponent)) {
+    (:named, 2) => "squared"
+    (:named, 3) => "cubed"
+    (:ordinal, n) => "to the {try numbers.ordinal(n)} power"
+    else => none
+  }
+}

@@ -1,0 +1,20 @@
+import ./notation
+
+fn style_of(texts: [Str], preferred: Style = Style {}) -> Style {
+  shared_by(texts.map(text => notation.parse(text)), preferred)
+}
+
+test "the preferred style is kept if it suits every expression" {
+  expect style_of(["1/2", "2 3/4", "x^2 + y^3"]) == Style { fractions: :ordinal, powers: :named }
+  plain = Style { fractions: :over, powers: :long }
+  expect style_of(["1/2", "x^2"], plain) == plain
+}
+
+test "one fraction with no name changes them all" {
+  expect style_of(["1/2", each("7/64", "x/2", "3 + 1 5/32", "sqrt(0.5/2)")]).fractions == :over
+}
+
+test "one power with no name changes them all" {
+  expect style_of(["x^2", "x^4"]).powers == :ordinal
+  expect style_of(["x^2", each("x^21", "x^n", "x^-2", "1/x^0.5")]).powers == :long
+}
