@@ -1,0 +1,53 @@
+import ./notation
+
+fn said(text: Str) -> Text {
+  expr = notation.parse(text)
+  Speaker([expr]).say(expr)
+}
+
+test "most expressions need no grouping phrase" {
+  expect said("2 + 3 * 4 = 14") == "two plus three times four equals fourteen"
+  expect said("3a^2b - 2A") == "three A squared B minus two capital A"
+  expect said("5 - (-3) < ?") == "five minus negative three is less than blank"
+  expect said("-2sqrt(3)") == "negative two times the square root of three"
+  expect said("|-7|") == "the absolute value of negative seven"
+  expect said(">=") == "is greater than or equal to"
+}
+
+test "fractions" {
+  expect said("2 1/2 div 3/4") == "two and one half divided by three fourths"
+  expect said("1 5/32") == "one and five over thirty-two"
+  expect said("(1/2)bh") == "one half B H"
+  expect said("x + 1/y") == "X plus one over Y"
+  expect said("(x + 1)/y") == "the quantity X plus one, end quantity, over Y"
+  expect said("1/x + 2") == "one over X, plus two"
+  expect said("1/(x + 2)") == "one over the quantity X plus two, end quantity"
+  expect said("1/(2x)") == "one over the quantity two X, end quantity"
+  expect said("(1/32)x") == "one over thirty-two, times X"
+  expect said("(1/2)/3") == "the quantity one over two, end quantity, over three"
+}
+
+test "powers and roots" {
+  expect said("-3^2") == "negative three squared"
+  expect said("(-3)^2") == "open parenthesis, negative three, close parenthesis, squared"
+  expect said("(3/4)^2") == "open parenthesis, three fourths, close parenthesis, squared"
+  expect said("10^5") == "ten to the fifth power"
+  expect said("10^-5") == "ten to the power of negative five"
+  expect said("2^n + 1") == "two to the power of N, plus one"
+  expect said("2^(n + 1)") == "two to the power of the quantity N plus one, end quantity"
+  expect said("x^ny") == "X to the power of N, times Y"
+  expect said("sqrt(x^2)") == "the square root of the quantity X squared, end quantity"
+  expect said("sqrt(x)^2") == "the quantity the square root of X, end quantity, squared"
+}
+
+test "printed parentheses around an operation are always read" {
+  expect said("(2 + 3) + 4") == "open parenthesis, two plus three, close parenthesis, plus four"
+  expect said("f(x)") == "F open parenthesis, X, close parenthesis"
+  expect said("(3, -4)") == "open parenthesis, three comma negative four, close parenthesis"
+}
+
+test "the deepest expressions are worded" {
+  expect said("-".repeat(999) + "1").count("negative") == 999
+  expect said("1+".repeat(499) + "1").count("plus") == 499
+  expect said("x".repeat(1000)).count("X") == 1000
+}
