@@ -2,6 +2,7 @@ import cli
 import io
 import system
 import ./notation
+import ./units
 import ./wording { Speaker }
 
 // Writes the exact words that a proctor says for each math question.
@@ -13,7 +14,7 @@ type Command =
 Options is cli.Cli { command as "COMMAND" }
 
 fn say(text: Str) -> u8 {
-  expr = notation.parse(text) catch e {
+  expr = notation.parse(text, units.standard) catch e {
     return io.report(1, "readaloud: column {e.column}: {system.unquoted_line(e.message)}")
   }
 

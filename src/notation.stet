@@ -3,6 +3,7 @@ import scan
 import ./grouping { Level }
 import ./numbers { Numeral }
 import ./symbols { Symbol }
+import ./units { Units }
 
 // An expression as the pupil sees it. Parentheses that only mark out a numerator, a denominator,
 // an exponent or a root's argument aren't printed, so they aren't here.
@@ -17,32 +18,47 @@ pub type Expr =
   | power(Expr, Expr)
   | prefix(Symbol, Expr)
   | enclosed(opening: Symbol, Expr, closing: Symbol)
+  | percent(Expr)
+  | measure(Expr, unit: Text)
+  | measures(Expr, Expr)  // 3 ft 4 in
+  | unit(Text)            // by itself, as in a table's heading
+  | time(hour: Hour, minute: Minute)
+
+pub type Hour = Int where 0 <= it <= 24
+pub type Minute = Int where 0 <= it < 60
 
 // Whether the expression, or any expression inside it, passes the test.
 pub fn Expr.any_part(self, passes: fn(Expr) -> Bool) -> Bool {
   passes(self) or match self {
-    :number(_) | :letter(_) | :symbol(_) => false
+    :number(_) | :letter(_) | :symbol(_) | :unit(_) | :time(_, _) => false
     :mixed(whole, fraction) => passes(:number(whole)) or fraction.any_part(passes)
-    :prefix(_, inside) | :enclosed(_, inside, _) => inside.any_part(passes)
+    :prefix(_, inside) | :enclosed(_, inside, _) | :percent(inside) | :measure(inside, _) =>
+      inside.any_part(passes)
     :binary(left, _, right)
         | :implied(left, right)
         | :fraction(left, right)
-        | :power(left, right) => {
+        | :power(left, right)
+        | :measures(left, right) => {
       left.any_part(passes) or right.any_part(passes)
     }
   }
+}
+
+pub fn Expr.whole_value(self) -> Int? {
+  if self is :number(numeral) { numeral.whole_value() } else { none }
 }
 
 // Each stage recurses on the tree, so this keeps a runaway line from overflowing the stack.
 const max_characters = 1000
 
 const digits = ascii_set("0123456789")
+const letters = ascii_set_where(c => c is 'a'..='z' | 'A'..='Z')
 const spaces = ascii_set(" \t")
 
-type Parser { input: scan.Scanner, is_in_bars: Bool = false }
+type Parser { input: scan.Scanner, units: read Units, is_in_bars: Bool = false }
 
-pub fn parse(text: Str) -> Expr {
-  var parser = Parser { input: scan.new(text) }
+pub fn parse(text: Str, units: Units) -> Expr {
+  var parser = Parser { input: scan.new(text), units }
   if text.char_count() > max_characters {
     fail parser.input.error("an expression can have at most {max_characters} characters")
   }
@@ -51,10 +67,20 @@ pub fn parse(text: Str) -> Expr {
     return :symbol(symbol)
   }
 
+  if lone_unit(text.trim(), units) is some(unit) { return :unit(unit) }
+
   expr = parser.chain(:list)
-  if parser.ahead().first_chars(1) is not "" { fail parser.unexpected("a sign such as + or =") }
+  if not parser.ahead().is_empty() { fail parser.unexpected("a sign such as + or =") }
   expr
 }
+
+// One letter by itself is a variable, so meters are written "unit m".
+fn lone_unit(text: Str, units: Units) -> Text? {
+  unit = text.trim_prefix("unit ")
+  if units.has(unit) and not is_one_letter(text) { unit } else { none }
+}
+
+pub fn is_one_letter(text: Str) -> Bool { text.size == 1 and text[0].is_letter() }
 
 // What's left, after any spaces. They aren't consumed, since a space can change what follows it.
 fn Parser.ahead(self) -> Str { @input.rest.trim_start_chars(spaces) }
@@ -95,7 +121,68 @@ fn Parser.next_sign(self) -> (Symbol, Level)? {
 }
 
 fn Parser.signed(edit self) -> Expr {
-  if @eat(:minus) { :prefix(:negative, @signed()) } else { @quotient() }
+  if @eat(:minus) { :prefix(:negative, @signed()) } else { @measures() }
+}
+
+fn Parser.measures(edit self) -> Expr {
+  if @is_at_digit() and @time() is some(time) { return time }
+  @input.skip_while(spaces)
+  if @input.eat("$") { return :measure(:number(@numeral()), "$") }
+
+  var left = @measure()
+  while left is :measure(_, _) | :measures(_, _) and @is_at_digit() {
+    next = @measure()
+    if next is not :measure(_, _) { fail @unexpected("a unit") }
+    left = :measures(left, next)
+  }
+
+  left
+}
+
+fn Parser.measure(edit self) -> Expr {
+  amount = @quotient()
+  if @eat(:percent) { return :percent(amount) }
+  if @next_unit() is some(unit) {
+    @input.skip_while(spaces)
+    _ = @input.eat(unit)
+    return :measure(amount, unit)
+  }
+
+  word = first_word(@ahead())
+  if not word.is_empty() and not @is_at(:divide) {
+    fail @error("'{word}' isn't a known unit. To multiply, write * or leave out the space")
+  }
+
+  amount
+}
+
+// The longest unit that comes next, so that "m/s" isn't taken for "m".
+fn Parser.next_unit(self) -> Text? {
+  var longest = ""
+  for unit, _ in @units {
+    if unit.size > longest.size and @ahead().strip_prefix(unit) is some(rest) {
+      if first_word(rest).is_empty() { longest = unit }
+    }
+  }
+
+  if longest.is_empty() { none } else { longest }
+}
+
+fn first_word(text: Str) -> Str { text[..text.bytes.skip(0, letters)] }
+
+// A colon that touches a number makes a time of day. Returns none if there's no such colon.
+fn Parser.time(edit self) -> Expr? {
+  var after = copy @input
+  hour_digits = after.eat_word(digits)
+  if not after.eat(":") { return none }
+
+  minute_digits = after.eat_while(digits)
+  refusal = @error("write a time as 3:05, and a ratio with spaces, as 3 : 5")
+  if hour_digits.size > 2 or minute_digits.size != 2 { fail refusal }
+  hour = Hour.of(hour_digits.to_int() else fail refusal) else fail refusal
+  minute = Minute.of(minute_digits.to_int() else fail refusal) else fail refusal
+  @input = after
+  :time(hour, minute)
 }
 
 fn Parser.quotient(edit self) -> Expr {
@@ -120,9 +207,22 @@ fn Parser.mixed(edit self, whole: Numeral) -> Expr {
 
 // Reads factors that stand side by side, as in 2xy.
 fn Parser.run(edit self) -> Expr {
+  @refuse_joined_unit()
   var left = @power()
-  while @is_at_factor() { left = :implied(left, @power()) }
+  while @is_at_factor() {
+    if left is not :letter(_) | :implied(_, :letter(_)) { @refuse_joined_unit() }
+    left = :implied(left, @power())
+  }
+
   left
+}
+
+// Without this, 5cm would be read as the product "five C M".
+fn Parser.refuse_joined_unit(self) {
+  word = first_word(@ahead())
+  if word.size > 1 and @units.has(word) {
+    fail @error("put a number and a space before the unit '{word}', or * between its letters")
+  }
 }
 
 fn Parser.is_at_digit(self) -> Bool { @ahead().get(0) is some('0'..='9') }
@@ -134,8 +234,8 @@ fn Parser.is_at_factor(self) -> Bool {
   if starts.any(symbol => @is_at(symbol)) { return true }
 
   // A letter has to touch the factor before it, so that 3 x y isn't taken for 3xy. Only pi, being
-  // a word, may have a space after it.
-  is_after_pi = @input.text_since(0).ends_with(Symbol.pi.key)
+  // a word, may have a space after it, unless a unit follows.
+  is_after_pi = @input.text_since(0).ends_with(Symbol.pi.key) and @next_unit() is none
   (if is_after_pi { @ahead() } else { @input.rest }).get(0) is some(byte) and byte.is_letter()
 }
 
@@ -194,7 +294,7 @@ fn Parser.inside(edit self, closing: Symbol) -> Expr {
 fn Parser.numeral(edit self) -> Numeral {
   @input.skip_while(spaces)
   var whole: Text = @input.eat_while(digits)
-  can_have_commas = whole.size <= 3 and not whole.starts_with("0")
+  can_have_commas = 1 <= whole.size <= 3 and not whole.starts_with("0")
   while @input.rest.starts_with(",") and @input.rest.get(1) is some('0'..='9') {
     refusal =
       @error("a comma in a number marks thousands, and one in a list needs a space after it")
@@ -204,7 +304,11 @@ fn Parser.numeral(edit self) -> Numeral {
     whole.add(group)
   }
 
-  if not @input.eat(".") { return Numeral { whole } }
+  if not @input.eat(".") {
+    if whole.is_empty() { fail @unexpected("a number") }
+    return Numeral { whole }
+  }
+
   decimals = @input.eat_while(digits)
   if decimals.is_empty() { fail @error("expected digits after the decimal point") }
   Numeral { whole, decimals }

@@ -1,3 +1,7 @@
+import ./units
+
+fn parsed(text: Str) -> Expr { parse(text, units.standard) }
+
 // Writes the tree with < > around each operation.
 fn sketch(expr: Expr) -> Text {
   match expr {
@@ -11,11 +15,16 @@ fn sketch(expr: Expr) -> Text {
     :power(base, exponent) => "<{sketch(base)} ^ {sketch(exponent)}>"
     :prefix(symbol, operand) => "<{symbol.name} {sketch(operand)}>"
     :enclosed(opening, inside, closing) => "{opening.key}{sketch(inside)}{closing.key}"
+    :percent(amount) => "<{sketch(amount)} %>"
+    :measure(amount, unit) => "<{sketch(amount)} unit {unit}>"
+    :measures(first, second) => "<{sketch(first)} {sketch(second)}>"
+    :unit(unit) => "unit {unit}"
+    :time(hour, minute) => "time {hour} {minute}"
   }
 }
 
 fn tree(text: Str) -> Text {
-  sketch(parse(text) catch e { return "{e.column}: {e.message}" })
+  sketch(parsed(text) catch e { return "{e.column}: {e.message}" })
 }
 
 test tree {
@@ -39,12 +48,34 @@ test tree {
   " ≥ "               => ">="
 }
 
+test "a unit has a space before it, and a variable doesn't" {
+  expect tree("5 m") == "<5 unit m>" and tree("5m") == "<5 m>"
+  expect tree("m") == "m" and tree("unit m") == "unit m" and tree("cm^2") == "unit cm^2"
+  expect tree("$") == "unit $"
+  expect tree("9pi m^2") == "<<9 pi> unit m^2>"
+  expect tree("3/4 m/s div 2") == "<<<3 / 4> unit m/s> div 2>"
+  expect tree("3 ft 4 1/2 in") == "<<3 unit ft> <<4 and <1 / 2>> unit in>>"
+  expect tree("-5°C") == "<negative <5 unit °C>>"
+  expect tree("$4.50 * 20%") == "<<4.50 unit $> * <20 %>>"
+  expect tree("5 cups")
+    == "3: 'cups' isn't a known unit. To multiply, write * or leave out the space"
+  expect parsed(
+    each("5cm", "5cm^2", "(x + 1)cm", "1/2cm", "3 + cm", "3 ft 4", "5 m/day", "5 m^4", "$x")
+  ) fails scan.ParseError { .. }
+}
+
+test "a time has no spaces, and a ratio does" {
+  expect tree("2:10") == "time 2 10" and tree("2 : 10") == "<2 : 10>"
+  expect tree(each("2:5", "2:75", "30:10", "2: 10"))
+    == "1: write a time as 3:05, and a ratio with spaces, as 3 : 5"
+}
+
 test "notation that could be meant two ways is refused" {
   expect tree("1/2x") == "4: a/bc is unclear: write (a/b)c or a/(bc)"
   expect tree("1/2/3") == "4: a/b/c is unclear: write (a/b)/c or a/(b/c)"
   expect tree("2^3^2") == "4: a^b^c is unclear: write (a^b)^c or a^(b^c)"
   expect tree("(3,400)") == "2: write a pair as (1, 200), or this number without its comma"
-  expect parse(
+  expect parsed(
     each("3 x 4", "3x4", "3 4", "1,23", "1234,567", "0,123", "2.5 1/2", "2 1/2x")
   ) fails scan.ParseError { .. }
 }
@@ -53,11 +84,11 @@ test "a mistake is reported where it is" {
   expect tree("(2 + 3") == "7: expected ')', but found the end"
   expect tree("2 + * 3") == "5: expected a number, a letter or '(', but found '*'"
   expect tree("2 € 3") == "3: expected a sign such as + or =, but found '€'"
-  expect parse(each("", "3.", "[2)", "sqrt 4", "|x", "div 2")) fails scan.ParseError { .. }
+  expect parsed(each("", "3.", "[2)", "sqrt 4", "|x", "div 2")) fails scan.ParseError { .. }
 }
 
 test "the deepest expressions are read, and a longer one is refused" {
-  expect parse("(".repeat(499) + "1" + ")".repeat(499)) is :enclosed(_, _, _)
+  expect parsed("(".repeat(499) + "1" + ")".repeat(499)) is :enclosed(_, _, _)
   expect tree("(".repeat(1000)) == "1001: expected a number, a letter or '(', but found the end"
   expect tree("1".repeat(1001)) == "1: an expression can have at most 1000 characters"
 }

@@ -81,6 +81,15 @@ pub fn Numeral.whole_value(self) -> Nameable? {
   if @is_whole() { value_of(@whole) } else { none }
 }
 
+// Returns none unless there are two decimals.
+pub fn Numeral.dollars_and_cents(self) -> (Nameable, Nameable)? {
+  if @decimals.size != 2 { return none }
+  (
+    if @whole.is_empty() { 0 } else { try value_of(@whole) },
+    try Nameable.of(try @decimals.to_int()),
+  )
+}
+
 // Whether `words` names the whole part, and doesn't have to give it digit by digit.
 pub fn Numeral.has_name(self) -> Bool { @whole.is_empty() or value_of(@whole) is not none }
 

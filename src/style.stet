@@ -38,17 +38,13 @@ fn has_powers_in(style: PowerStyle, expr: Expr) -> Bool {
     )
 }
 
-fn whole_value(expr: Expr) -> Int? {
-  if expr is :number(numeral) { numeral.whole_value() } else { none }
-}
-
 pub fn fraction_name(top: Expr, bottom: Expr) -> Text? {
-  numbers.fraction(try whole_value(top), try whole_value(bottom))
+  numbers.fraction(try top.whole_value(), try bottom.whole_value())
 }
 
 // Returns none if the power has to be read the long way.
 pub fn power_name(style: PowerStyle, exponent: Expr) -> Text? {
-  match (style, try whole_value(exponent)) {
+  match (style, try exponent.whole_value()) {
     (:named, 2) => "squared"
     (:named, 3) => "cubed"
     (:ordinal, n) => "to the {try numbers.ordinal(n)} power"

@@ -1,7 +1,8 @@
 import ./notation
+import ./units
 
 fn style_of(texts: [Str], preferred: Style = Style {}) -> Style {
-  shared_by(texts.map(text => notation.parse(text)), preferred)
+  shared_by(texts.map(text => notation.parse(text, units.standard)), preferred)
 }
 
 test "the preferred style is kept if it suits every expression" {

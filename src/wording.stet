@@ -1,8 +1,10 @@
 // Puts an expression into words.
 import ./grouping { Cue, Level, Operator, Phrase }
-import ./notation { Expr }
+import ./notation { Expr, Hour, Minute }
+import ./numbers
 import ./style { Style }
 import ./symbols { Symbol }
+import ./units
 
 // Reads all the expressions of one question.
 pub type Speaker { pub readonly style: Style }
@@ -68,7 +70,55 @@ fn Speaker.phrase(self, expr: Expr) -> Phrase {
     :prefix(:negative, operand) => @negated(@phrase(operand))
     :prefix(symbol, operand) => :prefix(@operator(symbol), @signed_value(operand))
     :enclosed(opening, inside, closing) => :enclosed(opening.words, @phrase(inside), closing.words)
+    :percent(amount) => :postfix(@phrase(amount), @operator(:percent))
+    :measure(amount, unit) => @measure(amount, unit)
+    :measures(first, second) => {
+      :infix(@phrase(first), Operator { words: "", level: :measures }, @phrase(second))
+    }
+    :unit(unit) => :value(@unit_name(unit, is_singular: false))
+    :time(hour, minute) => :value(time_words(hour, minute))
   }
+}
+
+fn Speaker.measure(self, amount: Expr, unit: Str) -> Phrase {
+  if unit == "$" and @dollars_and_cents(amount) is some(words) { return :value(words) }
+  :postfix(@phrase(amount), Operator { words: @unit_name(unit, is_singular(amount)), level: :unit })
+}
+
+fn Speaker.unit_name(self, unit: Str, is_singular: Bool) -> Text {
+  name = units.standard.get(unit) else panic("the parser only accepts known units")
+  if is_singular { name.singular } else { name.plural }
+}
+
+// A unit is singular after one, and after a fraction of one.
+fn is_singular(amount: Expr) -> Bool {
+  if amount is :fraction(top, bottom) {
+    return top.whole_value() is some(parts)
+      and bottom.whole_value() is some(whole)
+      and 0 < parts < whole
+  }
+
+  amount.whole_value() == 1
+}
+
+// Returns none unless the amount is printed with two decimals.
+fn Speaker.dollars_and_cents(self, amount: Expr) -> Text? {
+  :number(numeral) = amount else return none
+  (dollars, cents) = try numeral.dollars_and_cents()
+  dollar_words = "{numbers.cardinal(dollars)} {@unit_name("$", dollars == 1)}"
+  cent_words = "{numbers.cardinal(cents)} {@unit_name("¢", cents == 1)}"
+  if cents == 0 {
+    dollar_words
+  } else if dollars == 0 {
+    cent_words
+  } else {
+    "{dollar_words} and {cent_words}"
+  }
+}
+
+fn time_words(hour: Hour, minute: Minute) -> Text {
+  if minute == 0 { return "{numbers.cardinal(hour)} o'clock" }
+  "{numbers.cardinal(hour)} {if minute < 10 { "oh " } else { "" }}{numbers.cardinal(minute)}"
 }
 
 // A script has each letter as a capital, so that nobody reads "a" as the article.

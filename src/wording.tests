@@ -1,7 +1,7 @@
 import ./notation
 
 fn said(text: Str) -> Text {
-  expr = notation.parse(text)
+  expr = notation.parse(text, units.standard)
   Speaker([expr]).say(expr)
 }
 
@@ -38,6 +38,26 @@ test "powers and roots" {
   expect said("x^ny") == "X to the power of N, times Y"
   expect said("sqrt(x^2)") == "the square root of the quantity X squared, end quantity"
   expect said("sqrt(x)^2") == "the quantity the square root of X, end quantity, squared"
+}
+
+test "units agree with their amounts" {
+  expect said("1 ft = 12 in") == "one foot equals twelve inches"
+  expect said("3/4 mi") == "three fourths mile" and said("5/4 mi") == "five fourths miles"
+  expect said("1.0 L") == "one point zero liters"
+  expect said("1 hr 5 min") == "one hour five minutes"
+  expect said("5 cm^2") == "five square centimeters"
+  expect said("(5 cm)^2") == "open parenthesis, five centimeters, close parenthesis, squared"
+  expect said("33 1/3%") == "thirty-three and one third percent"
+  expect said("km/h") == "kilometers per hour"
+}
+
+test "money and times" {
+  expect said("$4.50") == "four dollars and fifty cents"
+  expect said("$1.01") == "one dollar and one cent"
+  expect said("$0.05") == "five cents" and said("$.05") == "five cents"
+  expect said("$1,200.00") == "one thousand two hundred dollars"
+  expect said("$3.459") == "three point four five nine dollars"
+  expect said("3:00, 3:05, 12:45") == "three o'clock comma three oh five comma twelve forty-five"
 }
 
 test "printed parentheses around an operation are always read" {
