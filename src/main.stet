@@ -2,7 +2,7 @@ import cli
 import io
 import system
 import ./notation
-import ./units
+import ./rules { Rules }
 import ./wording { Speaker }
 
 // Writes the exact words that a proctor says for each math question.
@@ -14,11 +14,12 @@ type Command =
 Options is cli.Cli { command as "COMMAND" }
 
 fn say(text: Str) -> u8 {
-  expr = notation.parse(text, units.standard) catch e {
+  standard = Rules {}
+  expr = notation.parse(text, standard.units) catch e {
     return io.report(1, "readaloud: column {e.column}: {system.unquoted_line(e.message)}")
   }
 
-  Console.print(Speaker([expr]).say(expr))
+  Console.print(Speaker(standard, [expr]).say(expr))
   0
 }
 

@@ -2,14 +2,16 @@
 import ./grouping { Cue, Level, Operator, Phrase }
 import ./notation { Expr, Hour, Minute }
 import ./numbers
+import ./rules { Rules }
 import ./style { Style }
 import ./symbols { Symbol }
-import ./units
 
 // Reads all the expressions of one question.
-pub type Speaker { pub readonly style: Style }
+pub type Speaker { rules: read Rules, pub readonly style: Style }
 
-pub fn Speaker.new(exprs: [Expr]) -> Speaker { Speaker { style: style.shared_by(exprs, Style {}) } }
+pub fn Speaker.new(rules: Rules, exprs: [Expr]) -> Speaker {
+  Speaker { rules, style: style.shared_by(exprs, rules.style) }
+}
 
 pub fn Speaker.say(self, expr: Expr) -> Text {
   var text = "", pause_is_due = false
@@ -46,20 +48,22 @@ fn Speaker.words_of(self, cue: Cue) -> Text {
   match cue {
     :value(words) | :open(words) | :close(words) => words
     :infix(operator) | :prefix(operator) | :postfix(operator) => operator.words
-    :start_group => Symbol.start_group.words
-    :end_group => Symbol.end_group.words
+    :start_group => @words(:start_group)
+    :end_group => @words(:end_group)
   }
 }
 
+fn Speaker.words(self, symbol: Symbol) -> Text { @rules.ordinary_words(symbol) }
+
 fn Speaker.operator(self, symbol: Symbol) -> Operator {
-  Operator { words: symbol.words, level: symbol.level else panic("{symbol} isn't an operator") }
+  Operator { words: @words(symbol), level: symbol.level else panic("{symbol} isn't an operator") }
 }
 
 fn Speaker.phrase(self, expr: Expr) -> Phrase {
   match expr {
     :number(numeral) => :value(numeral.words())
     :letter(letter) => :value(letter_name(letter))
-    :symbol(symbol) => :value(symbol.words)
+    :symbol(symbol) => :value(@words(symbol))
     :mixed(whole, fraction) => {
       :infix(@phrase(:number(whole)), Operator { words: "and", level: :mixed }, @phrase(fraction))
     }
@@ -69,7 +73,8 @@ fn Speaker.phrase(self, expr: Expr) -> Phrase {
     :power(base, exponent) => @power(base, exponent)
     :prefix(:negative, operand) => @negated(@phrase(operand))
     :prefix(symbol, operand) => :prefix(@operator(symbol), @signed_value(operand))
-    :enclosed(opening, inside, closing) => :enclosed(opening.words, @phrase(inside), closing.words)
+    :enclosed(opening, inside, closing) =>
+      :enclosed(@words(opening), @phrase(inside), @words(closing))
     :percent(amount) => :postfix(@phrase(amount), @operator(:percent))
     :measure(amount, unit) => @measure(amount, unit)
     :measures(first, second) => {
@@ -86,7 +91,7 @@ fn Speaker.measure(self, amount: Expr, unit: Str) -> Phrase {
 }
 
 fn Speaker.unit_name(self, unit: Str, is_singular: Bool) -> Text {
-  name = units.standard.get(unit) else panic("the parser only accepts known units")
+  name = @rules.units.get(unit) else panic("the parser only accepts known units")
   if is_singular { name.singular } else { name.plural }
 }
 

@@ -1,8 +1,9 @@
 import ./notation
 
-fn said(text: Str) -> Text {
-  expr = notation.parse(text, units.standard)
-  Speaker([expr]).say(expr)
+fn said(text: Str, lines: Str = "") -> Text {
+  book = rules.parse("grade 4\n{lines}")
+  expr = notation.parse(text, book[4].units)
+  Speaker(book[4], [expr]).say(expr)
 }
 
 test "most expressions need no grouping phrase" {
@@ -64,6 +65,16 @@ test "printed parentheses around an operation are always read" {
   expect said("(2 + 3) + 4") == "open parenthesis, two plus three, close parenthesis, plus four"
   expect said("f(x)") == "F open parenthesis, X, close parenthesis"
   expect said("(3, -4)") == "open parenthesis, three comma negative four, close parenthesis"
+}
+
+test "the grade's rules choose the words and the style" {
+  expect said("2 * 3/4", `say * "multiplied by"`) == "two multiplied by three fourths"
+  expect said("3/4", "fractions over") == "three over four"
+  expect said("x^2", "powers ordinal") == "X to the second power"
+  expect said("x^2", "powers long") == "X to the power of two"
+  expect said("2 c", `unit c "cup" "cups"`) == "two cups"
+  expect said("2^(n - 1)", `say end-group "end of group"`)
+    == "two to the power of the quantity N minus one, end of group"
 }
 
 test "the deepest expressions are worded" {

@@ -1,0 +1,136 @@
+// Reads the district's speaking rules, which are set by grade.
+import unicode
+import ./mistakes { Invalid, Mistakes }
+import ./style { FractionStyle, PowerStyle, Style }
+import ./symbols { Symbol }
+import ./units { UnitName, Units }
+
+pub type Grade = Int where 0 <= it <= 12  // Kindergarten is 0.
+
+pub fn parse_grade(text: Str) -> Grade? {
+  if text == "K" { 0 } else { Grade.of(try text.parse_digits(10)) }
+}
+
+pub fn grade_label(grade: Grade) -> Text {
+  if grade == 0 { "K" } else { "{grade}" }
+}
+
+// The rules of one grade.
+pub data Rules {
+  style: Style = Style {},
+  words: Map<Symbol, Text> = Map(),  // where the district has its own
+  units: Units = units.standard,
+}
+
+pub fn Rules.ordinary_words(self, symbol: Symbol) -> Text { @words.get(symbol) else symbol.words }
+
+// Has an entry for each grade that the rules file mentions.
+pub type Rulebook = Map<Grade, Rules>
+
+// A line of the file: some bare words, and then some phrases in quotes.
+data Line { keys: List<Str>, phrases: List<Text> }
+
+pub fn parse(text: Str) -> Rulebook {
+  var book = Rulebook(), mistakes = Mistakes {}
+  var section: (Grade, Grade)? = none
+  for index, raw in text.lines() {
+    if raw.is_blank() or raw.trim().starts_with("#") { continue }
+    read_line(edit book, edit section, raw) catch invalid {
+      mistakes.add(index + 1, invalid.message)
+    }
+  }
+
+  mistakes.fail_if_any()
+  book
+}
+
+fn read_line(edit book: Rulebook, edit section: (Grade, Grade)?, raw: Str) {
+  if raw.words().list() is ["grade" | "grades", range] {
+    (first, last) = parse_grades(range)
+      else fail Invalid { message: "expected a grade from K to 12, or a range such as 3-5" }
+
+    section = (first, last)
+    for grade in first..=last { _ = book.get_or_insert(grade, Rules {}) }
+    return
+  }
+
+  (first, last) = section else fail Invalid { message: "expected a line such as: grades 3-5" }
+  line = split_line(raw)
+  for grade, edit rules in book {
+    if first <= grade <= last { rules.apply(line) }
+  }
+}
+
+fn parse_grades(range: Str) -> (Grade, Grade)? {
+  (from, to) = range.cut('-')
+  first = try parse_grade(from)
+  last = try parse_grade(to else from)
+  if first <= last { (first, last) } else { none }
+}
+
+fn split_line(raw: Str) -> Line {
+  parts = raw.split('"').list()
+  if parts.size % 2 == 0 { fail Invalid { message: "a quotation mark is missing" } }
+
+  var phrases = List<Text>()
+  for at in 1..parts.size by 2 {
+    if not parts[at + 1].is_blank() {
+      fail Invalid { message: "the words in quotes have to come last" }
+    }
+
+    phrases.push(speakable(parts[at]))
+  }
+
+  Line { keys: parts[0].words().list(), phrases }
+}
+
+// A phrase goes into the scripts as it is, so it has to be plain words.
+fn speakable(phrase: Str) -> Text {
+  is_plain = phrase.chars.all(c => unicode.is_letter(c) or c is ' ' | '-' | '\'' | ',')
+  if not is_plain or not phrase.chars.any(c => unicode.is_letter(c)) {
+    fail Invalid { message: "write \"{phrase}\" in words, with no digits or symbols" }
+  }
+
+  phrase.words().list().join(" ")
+}
+
+fn Rules.apply(edit self, line: Line) {
+  match (line.keys[..], line.phrases[..]) {
+    (["fractions", name], []) => {
+      @style.fractions = FractionStyle.from_name(name)
+        else fail Invalid { message: "fractions are ordinal or over" }
+    }
+    (["powers", name], []) => {
+      @style.powers = PowerStyle.from_name(name)
+        else fail Invalid { message: "powers are named, ordinal or long" }
+    }
+    (["say", key], [words]) => {
+      symbol = Symbol.typed_as(key) else fail Invalid { message: "'{key}' isn't a symbol" }
+      @words[symbol] = words
+    }
+    (["unit", _, ..], [singular, plural]) => {
+      @units[unit_symbol(line.keys[1..].join(" "))] = UnitName { singular, plural }
+    }
+    else => fail Invalid { message: usage(line.keys.first() else "") }
+  }
+}
+
+// A unit that began like a number or a symbol would change what other expressions mean.
+fn unit_symbol(text: Str) -> Text {
+  starts_well = text.chars.first() is some(c) and (unicode.is_letter(c) or c is '°' | '$' | '¢')
+  if not starts_well or Symbol.typed_as(text) is not none {
+    fail Invalid { message: "'{text}' can't be a unit" }
+  }
+
+  text
+}
+
+fn usage(key: Str) -> Text {
+  "expected a line such as: " + match key {
+    "grade" | "grades" => "grades 3-5"
+    "fractions" => "fractions over"
+    "powers" => "powers long"
+    "unit" => `unit c "cup" "cups"`
+    else => `say * "multiplied by"`
+  }
+}

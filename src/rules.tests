@@ -1,0 +1,59 @@
+fn problems(text: Str) -> List<Text> {
+  _ = parse(text) catch mistakes {
+    return mistakes.all.map(each_one => "{each_one.line}: {each_one.message}")
+  }
+
+  []
+}
+
+test "a rule covers its section's grades, and a later one wins" {
+  book = parse(`
+    # A comment
+    grades K-5
+      say * "multiplied  by"
+      fractions over
+    grade 5
+      say × "times"
+      powers long
+      unit sq ft "square foot" "square feet"
+    `)
+  expect book.keys() == [0, 1, 2, 3, 4, 5]
+  expect book[4].ordinary_words(:times) == "multiplied by"
+  expect book[5].ordinary_words(:times) == "times"
+  expect book[5].ordinary_words(:plus) == "plus"
+  expect book[4].style == Style { fractions: :over, powers: :named }
+  expect book[5].style == Style { fractions: :over, powers: :long }
+  expect book[5].units["sq ft"].plural == "square feet" and not book[4].units.has("sq ft")
+}
+
+test "every wrong line is reported" {
+  expect problems(`
+    fractions over
+    grades 5-3
+    grade 13
+    grade 4
+    fractions fancy
+    say & "and"
+    say * "x 2"
+    say * ""
+    say * "times
+    say "times" *
+    unit 2 "pair" "pairs"
+    unit pi "pie" "pies"
+    unit c "cup"
+    `)
+    == [
+      "1: expected a line such as: grades 3-5",
+      "2: expected a grade from K to 12, or a range such as 3-5",
+      "3: expected a grade from K to 12, or a range such as 3-5",
+      "5: fractions are ordinal or over",
+      "6: '&' isn't a symbol",
+      `7: write "x 2" in words, with no digits or symbols`,
+      `8: write "" in words, with no digits or symbols`,
+      "9: a quotation mark is missing",
+      "10: the words in quotes have to come last",
+      "11: '2' can't be a unit",
+      "12: 'pi' can't be a unit",
+      `13: expected a line such as: unit c "cup" "cups"`,
+    ]
+}
