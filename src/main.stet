@@ -3,6 +3,7 @@ import io
 import system
 import ./notation
 import ./rules { Rules }
+import ./voice { Voice }
 import ./wording { Speaker }
 
 // Writes the exact words that a proctor says for each math question.
@@ -19,7 +20,7 @@ fn say(text: Str) -> u8 {
     return io.report(1, "readaloud: column {e.column}: {system.unquoted_line(e.message)}")
   }
 
-  Console.print(Speaker(standard, [expr]).say(expr))
+  Console.print(Speaker(Voice.ordinary(standard), [expr]).say(expr))
   0
 }
 

@@ -15,11 +15,33 @@ pub fn grade_label(grade: Grade) -> Text {
   if grade == 0 { "K" } else { "{grade}" }
 }
 
+// Something whose reading a skill may test.
+pub type Topic = number(NumberKind) | units | symbol(Symbol)
+
+pub type NumberKind =
+  | numbers  // of any kind
+  | decimals
+  | fractions
+  | times
+
+pub fn Topic.key(self) -> Text {
+  match self {
+    :number(kind) => kind.name
+    :units => "units"
+    :symbol(symbol) => symbol.key
+  }
+}
+
+// What's said for a topic in a question that tests it. Only numbers are read digit by digit.
+pub type Neutral = words(Text) | digit_by_digit
+
 // The rules of one grade.
 pub data Rules {
   style: Style = Style {},
   words: Map<Symbol, Text> = Map(),  // where the district has its own
   units: Units = units.standard,
+  skills: Map<Text, List<Topic>> = Map(),  // with what each tests the reading of
+  neutral: Map<Topic, Neutral> = Map(),
 }
 
 pub fn Rules.ordinary_words(self, symbol: Symbol) -> Text { @words.get(symbol) else symbol.words }
@@ -111,8 +133,41 @@ fn Rules.apply(edit self, line: Line) {
     (["unit", _, ..], [singular, plural]) => {
       @units[unit_symbol(line.keys[1..].join(" "))] = UnitName { singular, plural }
     }
+    (["skill", name], []) => @add_skill(name, [])
+    (["skill", name, "tests", _, ..], []) => @add_skill(name, line.keys[3..])
+    (["neutral", _, ..], [words]) => @add_neutral(line.keys[1..], :words(words))
+    (["neutral", _, .., "digit-by-digit"], []) => {
+      @add_neutral(line.keys[1..line.keys.size - 1], :digit_by_digit)
+    }
     else => fail Invalid { message: usage(line.keys.first() else "") }
   }
+}
+
+// A second line for a skill adds to the first, so that it can't uncover what the first one hid.
+fn Rules.add_skill(edit self, name: Str, keys: [Str]) {
+  edit topics = @skills.get_or_insert(name, [])
+  for key in keys { topics.push_unique(parse_topic(key)) }
+}
+
+fn Rules.add_neutral(edit self, keys: [Str], neutral: Neutral) {
+  for key in keys {
+    topic = parse_topic(key)
+    if neutral is :digit_by_digit and topic is not :number(_) {
+      fail Invalid { message: "'{key}' can't be read digit by digit" }
+    }
+
+    @neutral[topic] = neutral
+  }
+}
+
+fn parse_topic(key: Str) -> Topic {
+  if NumberKind.from_name(key) is some(kind) { return :number(kind) }
+  if key == "units" { return :units }
+  if Symbol.typed_as(key) is some(symbol) and symbol is not :start_group | :end_group {
+    return :symbol(symbol)
+  }
+
+  fail Invalid { message: "'{key}' isn't numbers, decimals, fractions, times, units or a symbol" }
 }
 
 // A unit that began like a number or a symbol would change what other expressions mean.
@@ -130,6 +185,8 @@ fn usage(key: Str) -> Text {
     "grade" | "grades" => "grades 3-5"
     "fractions" => "fractions over"
     "powers" => "powers long"
+    "skill" => "skill place-value tests numbers"
+    "neutral" => `neutral < > "the symbol shown"`
     "unit" => `unit c "cup" "cups"`
     else => `say * "multiplied by"`
   }

@@ -57,3 +57,23 @@ test "every wrong line is reported" {
       `13: expected a line such as: unit c "cup" "cups"`,
     ]
 }
+
+test "skills and their neutral wording" {
+  rules = parse(`
+    grade 4
+    skill adding
+    skill comparing tests < >
+    skill comparing tests < decimals
+    neutral < > "the symbol shown"
+    neutral numbers decimals digit-by-digit
+    `)[4]
+  expect rules.skills["adding"].is_empty()
+  expect rules.skills["comparing"] == [:symbol(:less), :symbol(:greater), :number(:decimals)]
+  expect rules.neutral[:symbol(:greater)] == :words("the symbol shown")
+  expect rules.neutral[:number(:decimals)] == :digit_by_digit
+  expect problems("grade 4\nneutral < digit-by-digit\nskill a tests end-group\nskill a tests") == [
+    "2: '<' can't be read digit by digit",
+    "3: 'end-group' isn't numbers, decimals, fractions, times, units or a symbol",
+    "4: expected a line such as: skill place-value tests numbers",
+  ]
+}

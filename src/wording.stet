@@ -1,16 +1,16 @@
 // Puts an expression into words.
 import ./grouping { Cue, Level, Operator, Phrase }
 import ./notation { Expr, Hour, Minute }
-import ./numbers
-import ./rules { Rules }
+import ./numbers { Numeral }
 import ./style { Style }
 import ./symbols { Symbol }
+import ./voice { Voice }
 
 // Reads all the expressions of one question.
-pub type Speaker { rules: read Rules, pub readonly style: Style }
+pub type Speaker { voice: read Voice, pub readonly style: Style }
 
-pub fn Speaker.new(rules: Rules, exprs: [Expr]) -> Speaker {
-  Speaker { rules, style: style.shared_by(exprs, rules.style) }
+pub fn Speaker.new(voice: Voice, exprs: [Expr]) -> Speaker {
+  Speaker { voice, style: style.shared_by(exprs, voice.preferred_style()) }
 }
 
 pub fn Speaker.say(self, expr: Expr) -> Text {
@@ -48,51 +48,46 @@ fn Speaker.words_of(self, cue: Cue) -> Text {
   match cue {
     :value(words) | :open(words) | :close(words) => words
     :infix(operator) | :prefix(operator) | :postfix(operator) => operator.words
-    :start_group => @words(:start_group)
-    :end_group => @words(:end_group)
+    :start_group => @voice.symbol_words(:start_group)
+    :end_group => @voice.symbol_words(:end_group)
   }
 }
 
-fn Speaker.words(self, symbol: Symbol) -> Text { @rules.ordinary_words(symbol) }
-
 fn Speaker.operator(self, symbol: Symbol) -> Operator {
-  Operator { words: @words(symbol), level: symbol.level else panic("{symbol} isn't an operator") }
+  Operator { words: @voice.symbol_words(symbol), level: @voice.level(symbol) }
 }
 
 fn Speaker.phrase(self, expr: Expr) -> Phrase {
+  if @hidden_fraction(expr) is some(words) { return :value(words) }
   match expr {
-    :number(numeral) => :value(numeral.words())
+    :number(numeral) => :value(@voice.numeral_words(numeral))
     :letter(letter) => :value(letter_name(letter))
-    :symbol(symbol) => :value(@words(symbol))
-    :mixed(whole, fraction) => {
-      :infix(@phrase(:number(whole)), Operator { words: "and", level: :mixed }, @phrase(fraction))
-    }
+    :symbol(symbol) => :value(@voice.symbol_words(symbol))
+    :mixed(whole, fraction) => @mixed(whole, fraction)
     :binary(left, sign, right) => :infix(@operand(left), @operator(sign), @operand(right))
     :implied(left, right) => @implied(left, right)
     :fraction(top, bottom) => @fraction(top, bottom)
     :power(base, exponent) => @power(base, exponent)
     :prefix(:negative, operand) => @negated(@phrase(operand))
-    :prefix(symbol, operand) => :prefix(@operator(symbol), @signed_value(operand))
+    :prefix(symbol, operand) => :prefix(@operator(symbol), as_signed_value(@phrase(operand)))
     :enclosed(opening, inside, closing) =>
-      :enclosed(@words(opening), @phrase(inside), @words(closing))
+      :enclosed(@voice.symbol_words(opening), @phrase(inside), @voice.symbol_words(closing))
     :percent(amount) => :postfix(@phrase(amount), @operator(:percent))
     :measure(amount, unit) => @measure(amount, unit)
     :measures(first, second) => {
       :infix(@phrase(first), Operator { words: "", level: :measures }, @phrase(second))
     }
-    :unit(unit) => :value(@unit_name(unit, is_singular: false))
-    :time(hour, minute) => :value(time_words(hour, minute))
+    :unit(unit) => :value(@voice.unit_words(unit, is_singular: false))
+    :time(hour, minute) => :value(@time_words(hour, minute))
   }
 }
 
 fn Speaker.measure(self, amount: Expr, unit: Str) -> Phrase {
   if unit == "$" and @dollars_and_cents(amount) is some(words) { return :value(words) }
-  :postfix(@phrase(amount), Operator { words: @unit_name(unit, is_singular(amount)), level: :unit })
-}
-
-fn Speaker.unit_name(self, unit: Str, is_singular: Bool) -> Text {
-  name = @rules.units.get(unit) else panic("the parser only accepts known units")
-  if is_singular { name.singular } else { name.plural }
+  :postfix(@phrase(amount), Operator {
+    words: @voice.unit_words(unit, is_singular(amount)),
+    level: :unit,
+  })
 }
 
 // A unit is singular after one, and after a fraction of one.
@@ -106,12 +101,13 @@ fn is_singular(amount: Expr) -> Bool {
   amount.whole_value() == 1
 }
 
-// Returns none unless the amount is printed with two decimals.
+// Returns none unless the amount is printed with two decimals, and no part of it is tested.
 fn Speaker.dollars_and_cents(self, amount: Expr) -> Text? {
   :number(numeral) = amount else return none
+  if @voice.neutral_for_numeral(numeral) is not none or @voice.tested.has(:units) { return none }
   (dollars, cents) = try numeral.dollars_and_cents()
-  dollar_words = "{numbers.cardinal(dollars)} {@unit_name("$", dollars == 1)}"
-  cent_words = "{numbers.cardinal(cents)} {@unit_name("¢", cents == 1)}"
+  dollar_words = "{numbers.cardinal(dollars)} {@voice.unit_words("$", dollars == 1)}"
+  cent_words = "{numbers.cardinal(cents)} {@voice.unit_words("¢", cents == 1)}"
   if cents == 0 {
     dollar_words
   } else if dollars == 0 {
@@ -121,9 +117,14 @@ fn Speaker.dollars_and_cents(self, amount: Expr) -> Text? {
   }
 }
 
-fn time_words(hour: Hour, minute: Minute) -> Text {
-  if minute == 0 { return "{numbers.cardinal(hour)} o'clock" }
-  "{numbers.cardinal(hour)} {if minute < 10 { "oh " } else { "" }}{numbers.cardinal(minute)}"
+fn Speaker.time_words(self, hour: Hour, minute: Minute) -> Text {
+  match @voice.neutral_for_kind(:times) {
+    some(:words(words)) => words
+    some(:digit_by_digit) => Numeral { whole: "{hour}{minute.zero_pad(2)}" }.digit_by_digit()
+    none if minute == 0 => "{numbers.cardinal(hour)} o'clock"
+    none if minute < 10 => "{numbers.cardinal(hour)} oh {numbers.cardinal(minute)}"
+    none => "{numbers.cardinal(hour)} {numbers.cardinal(minute)}"
+  }
 }
 
 // A script has each letter as a capital, so that nobody reads "a" as the article.
@@ -131,9 +132,11 @@ fn letter_name(letter: Char) -> Text {
   if letter is 'A'..='Z' { "capital {letter}" } else { "{letter}".upper_ascii() }
 }
 
-// Parentheses around a single value, as in 5 - (-3), group nothing, so they aren't said.
+// Parentheses around a single value, as in 5 - (-3), group nothing, so they aren't said,
+// unless they're what is tested.
 fn Speaker.operand(self, expr: Expr) -> Phrase {
-  if expr is :enclosed(:open_round, inside, _) and is_single_value(inside) {
+  are_tested = @voice.tested.any(topic => topic is :symbol(:open_round | :close_round))
+  if expr is :enclosed(:open_round, inside, _) and is_single_value(inside) and not are_tested {
     return @phrase(inside)
   }
 
@@ -149,8 +152,7 @@ fn is_single_value(expr: Expr) -> Bool {
 }
 
 // After "over", a power or a root, "negative three" is heard as one value.
-fn Speaker.signed_value(self, expr: Expr) -> Phrase {
-  phrase = @phrase(expr)
+fn as_signed_value(take phrase: Phrase) -> Phrase {
   if phrase is :prefix(sign, :value(words)) and sign.level is :negative {
     return :value("{sign.words} {words}")
   }
@@ -159,7 +161,7 @@ fn Speaker.signed_value(self, expr: Expr) -> Phrase {
 }
 
 // The sign of -2sqrt(3) belongs to its first factor, so that the product needs no grouping phrase.
-fn Speaker.negated(self, phrase: Phrase) -> Phrase {
+fn Speaker.negated(self, take phrase: Phrase) -> Phrase {
   if phrase is :infix(left, times, right) and times.level is :product {
     return :infix(@negated(left), times, right)
   }
@@ -167,12 +169,37 @@ fn Speaker.negated(self, phrase: Phrase) -> Phrase {
   :prefix(@operator(:negative), phrase)
 }
 
+fn Speaker.mixed(self, whole: Numeral, fraction: Expr) -> Phrase {
+  if @hidden_fraction(fraction) is some(words) { return :value(words) }
+  :infix(
+    @fraction_part(:number(whole)),
+    Operator { words: "and", level: :mixed },
+    @phrase(fraction),
+  )
+}
+
 fn Speaker.fraction(self, top: Expr, bottom: Expr) -> Phrase {
   if @style.fractions is :ordinal and style.fraction_name(top, bottom) is some(name) {
     return :value(name)
   }
 
-  :infix(@phrase(top), @operator(:over), @signed_value(bottom))
+  :infix(@fraction_part(top), @operator(:over), as_signed_value(@fraction_part(bottom)))
+}
+
+// The neutral phrase that stands for the whole of a fraction, if it has no grouping to lose.
+fn Speaker.hidden_fraction(self, expr: Expr) -> Text? {
+  :words(words) = try @voice.neutral(:number(:fractions)) else return none
+  if expr is :fraction(top, bottom) and is_term(top) and is_term(bottom) { words } else { none }
+}
+
+fn is_term(expr: Expr) -> Bool { expr is :number(_) | :letter(_) | :symbol(_) }
+
+fn Speaker.fraction_part(self, expr: Expr) -> Phrase {
+  if expr is :number(numeral) and @voice.neutral(:number(:fractions)) is some(:digit_by_digit) {
+    if @voice.neutral_for_numeral(numeral) is none { return :value(numeral.digit_by_digit()) }
+  }
+
+  @phrase(expr)
 }
 
 fn Speaker.power(self, base: Expr, exponent: Expr) -> Phrase {
@@ -180,7 +207,7 @@ fn Speaker.power(self, base: Expr, exponent: Expr) -> Phrase {
     return :postfix(@phrase(base), Operator { words, level: :power })
   }
 
-  :infix(@phrase(base), @operator(:power), @signed_value(exponent))
+  :infix(@phrase(base), @operator(:power), as_signed_value(@phrase(exponent)))
 }
 
 // A product with no sign is read as it's printed, which also suits f(x). "Times" is only added

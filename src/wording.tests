@@ -1,9 +1,16 @@
 import ./notation
+import ./rules
 
 fn said(text: Str, lines: Str = "") -> Text {
   book = rules.parse("grade 4\n{lines}")
   expr = notation.parse(text, book[4].units)
-  Speaker(book[4], [expr]).say(expr)
+  voice = if book[4].skills.has("s") {
+    Voice.for_skill(book[4], "s")
+  } else {
+    Voice.ordinary(book[4])
+  }
+
+  Speaker(voice, [expr]).say(expr)
 }
 
 test "most expressions need no grouping phrase" {
@@ -75,6 +82,50 @@ test "the grade's rules choose the words and the style" {
   expect said("2 c", `unit c "cup" "cups"`) == "two cups"
   expect said("2^(n - 1)", `say end-group "end of group"`)
     == "two to the power of the quantity N minus one, end of group"
+}
+
+// The words for a question that tests the topics, which all have the same neutral wording.
+fn said_testing(topics: Str, neutral: Str, text: Str) -> Text {
+  said(text, "skill s tests {topics}\nneutral {topics} {neutral}")
+}
+
+test "neutral wording is only used where the skill tests it" {
+  expect said("4,052", "neutral numbers digit-by-digit") == "four thousand fifty-two"
+  expect said_testing("decimals", `"it"`, "12 + 1.5") == "twelve plus it"
+  expect said_testing("<", `"sign"`, "1 < 2 > 0") == "one sign two is greater than zero"
+}
+
+test "a tested number isn't named in a fraction, a power, a price, a time or by its unit" {
+  expect said_testing("numbers", "digit-by-digit", "4,052.5") == "four zero five two point five"
+  expect said_testing("numbers", "digit-by-digit", "$14.50") == "one four point five zero dollars"
+  expect said_testing("numbers", `"it"`, "2 3/4 + 5^2")
+    == "it and it over it, plus it to the power of it"
+  expect said_testing("numbers", `"it"`, "1 ft") == "it feet"
+  expect said_testing("numbers", `"it"`, "3:15") == "it"
+  expect said_testing("times", "digit-by-digit", "12:05") == "one two zero five"
+  expect said_testing("fractions", "digit-by-digit", "10 3/12 + 10")
+    == "one zero and three over one two, plus ten"
+  expect said_testing("fractions", `"it"`, "2 1/2 + ?/4 + 5") == "it plus it plus five"
+}
+
+test "a tested symbol isn't named in any of its forms" {
+  expect said_testing("^", `"raised"`, "5^2") == "five raised two"
+  expect said_testing("/", `"above"`, "3/4") == "three above four"
+  expect said_testing("*", `"sign"`, "2sqrt(3)") == "two sign the square root of three"
+  expect said_testing("<", `"sign"`, "<") == "sign"
+  expect said_testing("%", `"sign"`, "5%") == "five sign"
+  expect said_testing("negative", `"dash"`, "2^-3") == "two to the power of dash three"
+  expect said_testing("units", `"unit"`, "$4.50, 2 cm^2")
+    == "four point five zero unit comma two unit"
+  expect said_testing("(", `"mark"`, "1 - (2)") == "one minus mark, two, close parenthesis"
+}
+
+test "neutral wording doesn't lose the grouping" {
+  expect said_testing("+ *", `"sign"`, "2 * 3 + 4") == "two sign three sign four"
+  expect said_testing("+ *", `"sign"`, "2 + 3 * 4")
+    == "two sign the quantity three sign four, end quantity"
+  expect said_testing("*", `"sign"`, "2 + 3 * 4") == "two plus three sign four"
+  expect said_testing("fractions", `"it"`, "(1/2)/3") == "it over three"
 }
 
 test "the deepest expressions are worded" {

@@ -1,0 +1,19 @@
+// Text as a listener gets it.
+import unicode
+
+// The words of a text, without the capitals, hyphens and punctuation that nobody hears.
+pub fn heard_words(text: Str) -> List<Text> {
+  var words = List<Text>()
+  for word in unicode.split_where(text, c => not unicode.is_letter(c) and c is not '\'' | '’') {
+    bare = unicode.trim_where(word, c => c is '\'' | '’')
+    if not bare.is_empty() { words.push(unicode.lower(bare).replace("’", "'")) }
+  }
+
+  words
+}
+
+test heard_words {
+  "Twenty-one, X."     => ["twenty", "one", "x"]
+  "'José’s' — o'clock" => ["josé's", "o'clock"]
+  " , "                => []
+}

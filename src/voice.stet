@@ -1,0 +1,120 @@
+// The words that one grade uses for one skill: neutral ones for what the skill tests, and ordinary
+// ones for the rest.
+import ./grouping { Level }
+import ./mistakes { Invalid }
+import ./numbers { Numeral }
+import ./rules { Neutral, NumberKind, Rules, Topic }
+import ./speech
+import ./style { Style }
+import ./symbols { Symbol }
+
+pub type Voice { pub readonly rules: read Rules, pub readonly tested: List<Topic> }
+  // Nothing that's tested lacks its neutral wording.
+  claim every topic in @tested { @rules.neutral.has(topic) }
+
+// For a question that tests the reading of nothing.
+pub fn Voice.ordinary(rules: Rules) -> Voice { Voice { rules, tested: [] } }
+
+// An unknown skill is refused, since it may be a misspelling of one that needs neutral wording.
+pub fn Voice.for_skill(rules: Rules, skill: Str) -> Voice {
+  claim if succeeds {
+    rules.skills.get(skill) == result.tested and identical(result.rules, rules)
+  }
+
+  tested = rules.skills.get(skill)
+    else fail Invalid { message: "the rules have no skill '{skill}'" }
+  if tested.first_where(topic => not rules.neutral.has(topic)) is some(topic) {
+    fail Invalid {
+      message: "the rules have no neutral wording for '{topic.key()}', which {skill} tests",
+    }
+  }
+
+  Voice { rules, tested }
+}
+
+pub fn Voice.neutral(self, topic: Topic) -> Neutral? {
+  claim (result is not none) == @tested.has(topic)
+  claim if result is some(neutral) { @rules.neutral.get(topic) == neutral }
+
+  if @tested.has(topic) { @rules.neutral.get(topic) } else { none }
+}
+
+// A skill that tests numbers tests every kind of them.
+pub fn Voice.neutral_for_kind(self, kind: NumberKind) -> Neutral? {
+  @neutral(:number(kind)) else @neutral(:number(:numbers))
+}
+
+pub fn Voice.neutral_for_numeral(self, numeral: Numeral) -> Neutral? {
+  @neutral_for_kind(if numeral.is_whole() { :numbers } else { :decimals })
+}
+
+fn Voice.neutral_words(self, topic: Topic) -> Text? {
+  match try @neutral(topic) {
+    :words(words) => words
+    :digit_by_digit => panic("the rules only let numbers be read digit by digit")
+  }
+}
+
+pub fn Voice.symbol_words(self, symbol: Symbol) -> Text {
+  claim if @tested.has(:symbol(symbol)) {
+    @rules.neutral.get(:symbol(symbol)) is some(:words(words)) and result == words
+  }
+
+  @neutral_words(:symbol(symbol)) else @rules.ordinary_words(symbol)
+}
+
+pub fn Voice.numeral_words(self, numeral: Numeral) -> Text {
+  match @neutral_for_numeral(numeral) {
+    some(:words(words)) => words
+    some(:digit_by_digit) => numeral.digit_by_digit()
+    none => numeral.words()
+  }
+}
+
+// Where the district has a phrase for numbers, what's said tells nothing about the number.
+pub proof fn a_tested_number_is_not_named(voice: Voice, numeral: Numeral, phrase: Text) {
+  require voice.tested.has(:number(:numbers)), not voice.tested.has(:number(:decimals))
+  require voice.rules.neutral.get(:number(:numbers)) == Neutral.words(phrase)
+  claim voice.numeral_words(numeral) == phrase
+}
+
+pub fn Voice.unit_words(self, unit: Str, is_singular: Bool) -> Text {
+  claim if @tested.has(:units) {
+    @rules.neutral.get(:units) is some(:words(words)) and result == words
+  }
+
+  if @neutral_words(:units) is some(words) { return words }
+  name = @rules.units.get(unit) else panic("the parser only accepts known units")
+
+  // The singular would give away a number that's otherwise unspoken.
+  hides_numbers = @tested.any(topic => topic is :number(_) and @neutral(topic) is some(:words(_)))
+  if is_singular and not hides_numbers { name.singular } else { name.plural }
+}
+
+// A listener can't tell apart signs that share their neutral words, so they all count as the
+// loosest of them. Grouping phrases then say what their precedence would have.
+pub fn Voice.level(self, symbol: Symbol) -> Level {
+  var level = symbol.level else panic("{symbol} isn't an operator")
+  if not symbol.is_sign() or not @tested.has(:symbol(symbol)) { return level }
+
+  sound = speech.heard_words(@symbol_words(symbol))
+  for topic in @tested {
+    if topic is :symbol(other) and other.level is some(looser) and Int(looser) < Int(level) {
+      if speech.heard_words(@symbol_words(other)) == sound { level = looser }
+    }
+  }
+
+  level
+}
+
+// "Three fourths" and "squared" each read a number and a symbol, so they're out if either is
+// tested.
+pub fn Voice.preferred_style(self) -> Style {
+  var preferred = @rules.style
+  if @neutral_for_kind(:fractions) is not none or @tested.has(:symbol(:over)) {
+    preferred.fractions = :over
+  }
+
+  if @tested.has(:number(:numbers)) or @tested.has(:symbol(:power)) { preferred.powers = :long }
+  preferred
+}
