@@ -15,7 +15,7 @@ const tens_words: List<Text> = [
 
 const scale_words: List<Text> = ["thousand", "million", "billion", "trillion", "quadrillion"]
 
-const ordinal_words: List<Text> = [
+pub const ordinal_words: List<Text> = [
   "zeroth", "first", "second", "third", "fourth", "fifth", "sixth", "seventh", "eighth", "ninth",
   "tenth", "eleventh", "twelfth", "thirteenth", "fourteenth", "fifteenth", "sixteenth",
   "seventeenth", "eighteenth", "nineteenth", "twentieth",
@@ -63,6 +63,16 @@ fn part_names(denominator: Int) -> (Text, Text)? {
     1000 => ("thousandth", "thousandths")
     else => none
   }
+}
+
+// Every word that a number or a fraction may have in it.
+pub fn all_words() -> List<Text> {
+  var words = small_words + tens_words + scale_words + ["hundred", "point"]
+  for denominator in 2..=1000 {
+    if part_names(denominator) is some((singular, plural)) { words.extend([singular, plural]) }
+  }
+
+  words
 }
 
 // Returns none for digits that have no name as a number: too many of them, or a leading zero.
