@@ -54,9 +54,12 @@ fn needed_before(level: Level) -> Int {
   if level.chains { Int(level) } else { Int(level) + 1 }
 }
 
-// The same, after the operator. A denominator needs more, as people hear "one over two X" both
-// ways.
-fn needed_after(level: Level) -> Int {
+// The same, after the operator.
+fn needed_after(level: Level, operand: Phrase) -> Int {
+  // An operand that starts with its operator can't be taken for a part of what came before it.
+  if operand is :prefix(_, _) { return Int(level) }
+
+  // People hear "one over two X" both ways.
   if level is :over { Int(Level.power) } else { Int(level) + 1 }
 }
 
@@ -70,10 +73,10 @@ pub fn cues(phrase: Phrase) -> List<Cue> {
     :value(words) => [:value(words)]
     :infix(left, operator, right) => {
       before = operand_cues(left, needed_before(operator.level))
-      before + [:infix(operator)] + operand_cues(right, needed_after(operator.level))
+      before + [:infix(operator)] + operand_cues(right, needed_after(operator.level, right))
     }
     :prefix(operator, operand) => {
-      [Cue.prefix(operator)] + operand_cues(operand, needed_after(operator.level))
+      [Cue.prefix(operator)] + operand_cues(operand, needed_after(operator.level, operand))
     }
     :postfix(operand, operator) => {
       operand_cues(operand, needed_before(operator.level)) + [:postfix(operator)]

@@ -151,10 +151,22 @@ fn is_single_value(expr: Expr) -> Bool {
   }
 }
 
-// After "over", a power or a root, "negative three" is heard as one value.
+// Straight after "over", a power or a root, "negative" is heard as part of the one value after it.
 fn as_signed_value(take phrase: Phrase) -> Phrase {
-  if phrase is :prefix(sign, :value(words)) and sign.level is :negative {
-    return :value("{sign.words} {words}")
+  if phrase is :prefix(sign, operand) and sign.level is :negative {
+    value = as_signed_value(copy operand)
+    if value is :value(_) | :enclosed(_, _, _) | :prefix(Operator { level: :power, .. }, _) {
+      return :prefix(Operator { ..sign, level: :power }, value)
+    }
+  }
+
+  phrase
+}
+
+// Straight before "over", a unit is heard as part of the one value before it.
+fn as_numerator(take phrase: Phrase) -> Phrase {
+  if phrase is :postfix(amount, unit) and unit.level is :unit and ends_clearly(amount) {
+    return :postfix(amount, Operator { ..unit, level: :adjacent })
   }
 
   phrase
@@ -183,7 +195,11 @@ fn Speaker.fraction(self, top: Expr, bottom: Expr) -> Phrase {
     return :value(name)
   }
 
-  :infix(@fraction_part(top), @operator(:over), as_signed_value(@fraction_part(bottom)))
+  :infix(
+    as_numerator(@fraction_part(top)),
+    @operator(:over),
+    as_signed_value(@fraction_part(bottom)),
+  )
 }
 
 // The neutral phrase that stands for the whole of a fraction, if it has no grouping to lose.

@@ -44,6 +44,8 @@ test "powers and roots" {
   expect said("2^n + 1") == "two to the power of N, plus one"
   expect said("2^(n + 1)") == "two to the power of the quantity N plus one, end quantity"
   expect said("x^ny") == "X to the power of N, times Y"
+  expect said("sqrt(sqrt(16))") == "the square root of the square root of sixteen"
+  expect said("1/-sqrt(2)") == "one over negative the square root of two"
   expect said("sqrt(x^2)") == "the square root of the quantity X squared, end quantity"
   expect said("sqrt(x)^2") == "the quantity the square root of X, end quantity, squared"
 }
@@ -56,6 +58,7 @@ test "units agree with their amounts" {
   expect said("5 cm^2") == "five square centimeters"
   expect said("(5 cm)^2") == "open parenthesis, five centimeters, close parenthesis, squared"
   expect said("33 1/3%") == "thirty-three and one third percent"
+  expect said("(6 mi)/(2 hr)") == "six miles over the quantity two hours, end quantity"
   expect said("km/h") == "kilometers per hour"
 }
 

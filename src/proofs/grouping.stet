@@ -11,11 +11,11 @@ spec fn said(phrase: Phrase) -> [Cue] {
     :infix(left, operator, right) => {
       grouped_if(tightness(left) < needed_before(operator.level), said(left))
         + [Cue.infix(operator)]
-        + grouped_if(tightness(right) < needed_after(operator.level), said(right))
+        + grouped_if(tightness(right) < needed_after(operator.level, right), said(right))
     }
     :prefix(operator, operand) => {
       [Cue.prefix(operator)]
-        + grouped_if(tightness(operand) < needed_after(operator.level), said(operand))
+        + grouped_if(tightness(operand) < needed_after(operator.level, operand), said(operand))
     }
     :postfix(operand, operator) => {
       grouped_if(tightness(operand) < needed_before(operator.level), said(operand))
@@ -88,18 +88,25 @@ proof fn is_heard_back(phrase: Phrase) {
 
 // The listener takes a phrase as one operand, unless what follows is tighter than it is.
 proof fn is_heard_whole(phrase: Phrase, rest: [Cue], level: Int) {
-  require level <= tightness(phrase), next_level(rest) <= tightness(phrase)
+  require level <= tightness(phrase) or phrase is :prefix(_, _)
+  require next_level(rest) <= tightness(phrase)
   claim hear(said(phrase) + rest, level) == hear_more(phrase, rest, level)
 
   match phrase {
     :value(_) => {}
     :infix(left, operator, right) => {
-      spec after = grouped_if(tightness(right) < needed_after(operator.level), said(right)) + rest
+      spec after =
+        grouped_if(tightness(right) < needed_after(operator.level, right), said(right)) + rest
       is_heard_as_operand(left, needed_before(operator.level), [Cue.infix(operator)] + after, level)
-      is_heard_as_operand(right, needed_after(operator.level), rest, Int(operator.level) + 1)
+      is_heard_as_operand(right, needed_after(operator.level, right), rest, Int(operator.level) + 1)
     }
     :prefix(operator, operand) => {
-      is_heard_as_operand(operand, needed_after(operator.level), rest, Int(operator.level) + 1)
+      is_heard_as_operand(
+        operand,
+        needed_after(operator.level, operand),
+        rest,
+        Int(operator.level) + 1,
+      )
     }
     :postfix(operand, operator) => {
       is_heard_as_operand(
@@ -114,7 +121,8 @@ proof fn is_heard_whole(phrase: Phrase, rest: [Cue], level: Int) {
 }
 
 proof fn is_heard_as_operand(operand: Phrase, needed: Int, rest: [Cue], level: Int) {
-  require level <= needed, next_level(rest) <= needed
+  require level <= needed or operand is :prefix(_, _)
+  require next_level(rest) <= needed
   claim hear(grouped_if(tightness(operand) < needed, said(operand)) + rest, level)
     == hear_more(operand, rest, level)
 
