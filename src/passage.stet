@@ -1,0 +1,121 @@
+// A run of prose with expressions in braces, such as a question's text or a cell of a table.
+import unicode
+import ./mistakes { Invalid }
+import ./notation { Expr }
+import ./units { Units }
+
+pub data Math { source: Text, expr: Expr }
+pub type Piece = prose(Text) | math(Math)
+pub data Passage { pieces: List<Piece> }
+
+pub fn Passage.maths(self) -> List<Math> {
+  @pieces.filter_map(piece => if piece is :math(math) { math } else { none })
+}
+
+// Refuses prose that two proctors might read differently, such as "3/4" or "cm" outside braces.
+pub fn parse(text: Str, units: Units) -> Passage {
+  var pieces = List<Piece>(), rest = unicode.trim(text)
+  if rest.starts_with("-") { fail stray('-') }
+  while not rest.is_empty() {
+    if rest.strip_prefix("\{") is some(opened) {
+      (source, some(after)) = opened.cut('}') else fail Invalid { message: "a '}' is missing" }
+      pieces.push(:math(parse_math(source, units)))
+      rest = after
+    } else if rest.starts_with("_") {
+      pieces.push(:math(Math { source: "_", expr: :symbol(:blank) }))
+      rest = rest.trim_start_chars("_")
+    } else {
+      (prose, after) = unicode.split_prefix_where(rest, c => c is not '{' | '_')
+      pieces.push(:prose(checked_prose(prose, units)))
+      rest = after
+    }
+  }
+
+  for at, piece in pieces {
+    if piece is :math(math) {
+      check_surroundings(pieces[..at], math, pieces[at + 1..], units)
+    }
+  }
+
+  Passage { pieces }
+}
+
+pub fn parse_math(source: Str, units: Units) -> Math {
+  expr = notation.parse(source, units) catch e {
+    fail Invalid {
+      message: "in \{{unicode.truncate(source, 60)}}, at character {e.column}: {e.message}",
+    }
+  }
+
+  Math { source: source.trim(), expr }
+}
+
+// Returns the prose with each kind of space as a plain one.
+fn checked_prose(prose: Str, units: Units) -> Text {
+  chars = unicode.nfc(prose).char_list().map(c => if c.is_space() { ' ' } else { c })
+  for at, c in chars {
+    // A hyphen that doesn't join a word to something may be a minus sign.
+    is_hyphen = c == '-'
+      and (at == 0 or unicode.is_letter(chars[at - 1]))
+      and chars.get(at + 1) is some(next)
+      and unicode.is_letter(next)
+    if not (is_word_letter(c) or is_punctuation(c) or is_hyphen) { fail stray(c) }
+  }
+
+  for word in unicode.split_where(prose, c => not unicode.is_letter(c)) {
+    if word.size > 1 { refuse_abbreviation(word, units) }
+  }
+
+  Text.from_chars(chars)
+}
+
+fn stray(c: Char) -> Invalid {
+  Invalid { message: "put '{c}' in braces with the rest of its expression, or write it in words" }
+}
+
+// Greek letters, such as π, are symbols to a reader of English.
+fn is_word_letter(c: Char) -> Bool { unicode.is_letter(c) and unicode.script(c) is :latin }
+
+fn is_punctuation(c: Char) -> Bool {
+  c is ' ' | '.' | ',' | ';' | ':' | '?' | '!' | '\'' | '"' | '(' | ')' | '‘' | '’' | '“' | '”'
+    | '—'
+}
+
+// "In" is also a word, so the review sheet asks about it instead.
+fn refuse_abbreviation(word: Str, units: Units) {
+  if units.get(word) is some(name)
+      and word != "in"
+      and word != name.singular
+      and word != name.plural {
+    fail Invalid { message: "put the unit '{word}' in braces, or write it in words" }
+  }
+}
+
+// An expression has to be whole: {2}nd, {3}:{4} and ({2 + 3}) each leave a part of it unread.
+fn check_surroundings(before: [Piece], math: Math, after: [Piece], units: Units) {
+  refusal = Invalid {
+    message: "put all of the expression at \{{unicode.truncate(math.source, 60)}} in one pair of braces, or set it off with words",
+  }
+
+  if before.last() is some(:prose(prose)) {
+    if prose.ends_with("(") and math.expr is not :unit(_) { fail refusal }
+    if prose.chars.last() is some(c) and (unicode.is_letter(c) or c == '.') { fail refusal }
+  }
+
+  match after {
+    [:math(_), ..] => fail refusal
+    [:prose(prose), ..] => {
+      (word, _) = unicode.split_prefix_where(prose.trim_start(), c => unicode.is_letter(c))
+      if not word.is_empty() and not prose.starts_with(" ") { fail refusal }
+      refuse_abbreviation(word, units)
+      if after.get(1) is some(:math(next)) and not can_separate(prose, math, next) { fail refusal }
+    }
+    [] => {}
+  }
+}
+
+// Two expressions need a word or a pause between them, or {20} {1} would sound like {21}.
+fn can_separate(prose: Str, first: Math, second: Math) -> Bool {
+  if prose.is_blank() { return first.expr is :symbol(_) or second.expr is :symbol(_) }
+  prose.has(' ') and prose.chars.any(c => unicode.is_letter(c) or c is ',' | ';' | '.' | '?')
+}

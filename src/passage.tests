@@ -1,0 +1,50 @@
+import ./units
+
+fn sketch(text: Str) -> Text {
+  passage = parse(text, units.standard) catch invalid { return invalid.message }
+  passage.pieces
+    .map(piece => match piece {
+      :prose(prose) => prose
+      :math(math) => "<{math.source}>"
+    })
+    .join("")
+}
+
+test sketch {
+  ` José’s {12}-inch ruler is { 1 ft } long. ` => "José’s <12>-inch ruler is <1 ft> long."
+  `{3/4} ___ {1/2}`                            => "<3/4> <_> <1/2>"
+  `{2}, {4}, {6}`                              => "<2>, <4>, <6>"
+  `Length ({cm}) on the x-axis`                => "Length (<cm>) on the x-axis"
+  `Put {5} in each box.`                       => "Put <5> in each box."
+  "a\u{a0}b\tc"                                => "a b c"
+  `Add {1/2x}.`                                => `in {1/2x}, at character 4: a/bc is unclear: write (a/b)c or a/(bc)`
+  `Add {1`                                     => "a '}' is missing"
+}
+
+test "prose can't have a digit or a symbol" {
+  symbol = each("3", "+", "-", "½", "²", "$", "%", "π", "–", "}", "/", "\u{1b}")
+  expect sketch("Find {symbol} here")
+    == "put '{symbol}' in braces with the rest of its expression, or write it in words"
+  expect sketch("-x").starts_with("put '-' in braces")
+}
+
+test "prose can't have a unit's abbreviation" {
+  expect sketch("Length in cm") == "put the unit 'cm' in braces, or write it in words"
+  expect sketch(`It is {5} m long.`) == "put the unit 'm' in braces, or write it in words"
+}
+
+test "an expression can't be split, or joined to a word" {
+  expect sketch(
+    each(
+      `{2}nd`,
+      `x{2}`,
+      `.{2}`,
+      `{2}{3}`,
+      `{2} {3}`,
+      `{2}:{3}`,
+      `{2} : {3}`,
+      `{2},{300}`,
+      `({2}, {3})`,
+    )
+  ) == `put all of the expression at {2} in one pair of braces, or set it off with words`
+}
