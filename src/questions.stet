@@ -1,0 +1,216 @@
+// Reads the district's file of questions.
+import unicode
+import ./mistakes { Invalid, Mistake, Mistakes }
+import ./passage { Math, Passage }
+import ./rules { Grade, Rulebook, Rules }
+import ./units { Units }
+import ./vocabulary
+import ./voice { Voice }
+
+pub data Booklet { title: Text = "", grades: Map<Grade, List<Question>> = Map() }
+
+pub data Question {
+  number: Text,  // digits, and perhaps a letter for the part, as in 12a
+  skill: Text,
+  voice: Voice,
+  stem: List<Block> = [],
+  choices: List<Choice> = [],  // in printed order
+}
+
+pub data Choice { label: Char, body: List<Block> }
+pub type Block = text(Passage) | table(Table)
+
+// A table's first line has its headings. Lines are rows, or columns if the table is sideways.
+pub data Table { title: Passage, is_sideways: Bool, lines: List<List<Passage>> }
+
+pub fn Question.blocks(self) -> List<Block> { @stem + @choices.flat_map(choice => choice.body) }
+
+pub fn passages(blocks: [Block]) -> List<Passage> {
+  blocks.flat_map(block => match block {
+    :text(text) => [text]
+    :table(table) => [table.title] + table.lines.flat_map(cells => cells)
+  })
+}
+
+pub fn maths(blocks: [Block]) -> List<Math> { passages(blocks).flat_map(text => text.maths()) }
+
+// A line that isn't blank or a comment. A table's row has the key "|", and a choice its label.
+data Line { number: Int, key: Str, value: Str }
+
+fn split_line(number: Int, text: Str) -> Line {
+  if text.strip_prefix("|") is some(cells) { return Line { number, key: "|", value: cells } }
+  if text.bytes is ['A'..='Z', '.' | ')', ..] {
+    return Line { number, key: text[..1], value: text[2..].trim() }
+  }
+
+  (key, some(value)) = text.cut(':') else return Line { number, key: "", value: text }
+  Line { number, key, value: value.trim() }
+}
+
+fn Line.mistake(self, message: Str) -> Mistake { Mistake { line: @number, message } }
+
+// Splits the file before each title, grade and question.
+fn sections(text: Str) -> List<List<Line>> {
+  var found = List<List<Line>>()
+  for index, raw in text.lines() {
+    trimmed = unicode.trim(raw)
+    if trimmed.is_empty() or trimmed.starts_with("#") { continue }
+    line = split_line(index + 1, trimmed)
+    if found.is_empty() or line.key is "title" | "grade" | "question" { found.push([]) }
+    found[found.size - 1].push(line)
+  }
+
+  found
+}
+
+// Fails with `Mistakes`, which has the first one in each question.
+pub fn parse(text: Str, book: Rulebook) -> Booklet {
+  var booklet = Booklet {}, mistakes = Mistakes {}
+  var grade: Grade? = none, is_grade_wrong = false
+  var numbers = Set<(Grade, Text)>(), checked_skills = Set<(Grade, Text)>()
+  for lines in sections(text) {
+    first = lines[0]
+    {
+      if first.key == "question" {
+        if is_grade_wrong { continue }
+        current = grade else fail first.mistake("expected a line such as 'grade: 4' first")
+        question = parse_question(lines, book[current])
+        if not numbers.add((current, question.number.lower_ascii())) {
+          fail first.mistake("this grade already has a question {question.number}")
+        }
+
+        if checked_skills.add((current, question.skill)) {
+          vocabulary.check(question.voice) catch invalid { fail first.mistake(invalid.message) }
+        }
+
+        booklet.grades.get_or_insert(current, []).push(question)
+        continue
+      }
+
+      if first.key == "grade" {
+        grade = rules.parse_grade(first.value)
+        is_grade_wrong = not (grade is some(known) and book.has(known))
+        if is_grade_wrong {
+          fail first.mistake("the rules have no grade '{first.value}'")
+        }
+      } else if first.key == "title"
+          and booklet.title.is_empty()
+          and not first.value.has_controls() {
+        booklet.title = first.value
+      } else {
+        fail first.mistake(outside_question)
+      }
+
+      if lines.get(1) is some(extra) { fail extra.mistake(outside_question) }
+    } catch mistake {
+      mistakes.add(mistake.line, mistake.message)
+    }
+  }
+
+  if booklet.grades.is_empty() and mistakes.all.is_empty() {
+    mistakes.add(1, "there are no questions")
+  }
+
+  mistakes.fail_if_any()
+  booklet
+}
+
+const outside_question = "expected 'question:', 'grade:' or the file's one 'title:'"
+
+fn parse_question(lines: [Line], rules: Rules) -> Question {
+  first = lines[0]
+  if not is_question_number(first.value) {
+    fail first.mistake("expected a number such as 12 or 12a")
+  }
+
+  if lines is not [_, Line { key: "skill", .. }, ..] {
+    fail first.mistake("expected 'skill:' on the next line")
+  }
+
+  skill = lines[1]
+  voice = Voice.for_skill(rules, skill.value) catch invalid { fail skill.mistake(invalid.message) }
+  var question = Question { number: first.value, skill: skill.value, voice }
+  for line in lines[2..] {
+    question.add(line, rules.units) catch invalid { fail line.mistake(invalid.message) }
+  }
+
+  if question.stem.is_empty() { fail first.mistake("the question has no text") }
+  if question.choices.first_where(choice => choice.body.is_empty()) is some(choice) {
+    fail first.mistake("choice {choice.label} is empty")
+  }
+
+  if question.blocks().any(block => block is :table(table) and table.lines.size < 2) {
+    fail first.mistake("a table needs its headings and at least one line of cells")
+  }
+
+  question
+}
+
+fn is_question_number(text: Str) -> Bool {
+  digits = text.bytes.skip(0, ascii_set("0123456789"))
+  digits > 0 and (digits == text.size or text.size == digits + 1 and text[digits].is_letter())
+}
+
+fn Question.add(edit self, line: Line, units: Units) {
+  if line.key.bytes is [label] and label is 'A'..='Z' {
+    if @choices.any(choice => choice.label == Char(label)) {
+      fail Invalid { message: "the question already has a choice {line.key}" }
+    }
+
+    body: List<Block> = if line.value.is_empty() {
+      []
+    } else {
+      [:text(passage.parse(line.value, units))]
+    }
+
+    return @choices.push(Choice { label: Char(label), body })
+  }
+
+  // What's printed after a choice is a part of it.
+  edit blocks = if @choices.is_empty() { @stem } else { @choices[@choices.size - 1].body }
+  match line.key {
+    "text" if line.value.is_empty() => fail Invalid { message: "the text is empty" }
+    "text" => blocks.push(:text(passage.parse(line.value, units)))
+    "table" | "sideways table" => {
+      title = passage.parse(line.value, units)
+      blocks.push(:table(Table { title, is_sideways: line.key != "table", lines: [] }))
+    }
+    "|" => {
+      if edit blocks.last() is some(:table(table)) { return table.add_row(line.value, units) }
+      fail Invalid { message: "expected 'table:' before its rows" }
+    }
+    else => fail Invalid { message: "expected 'text:', 'table:', a row or a choice such as 'A.'" }
+  }
+}
+
+fn Table.add_row(edit self, text: Str, units: Units) {
+  // Markdown puts a rule under the headings.
+  if text.contains("--") and text.bytes.all(byte => byte is '|' | '-' | ':' | ' ') { return }
+
+  cells = split_cells(text).map(cell => passage.parse(cell, units))
+  if @is_sideways and @lines.is_empty() { @lines = cells.map(_ => []) }
+  width = if @is_sideways { @lines.size } else { @lines.first()?.size else cells.size }
+  if cells.size != width {
+    fail Invalid {
+      message: "this row has {cells.size.with_noun("cell", "cells")}, but the first has {width}",
+    }
+  }
+
+  if not @is_sideways { return @lines.push(cells) }
+  for at, cell in cells { @lines[at].push(cell) }
+}
+
+// A bar in braces belongs to an absolute value, and doesn't end its cell.
+fn split_cells(text: Str) -> List<Str> {
+  var cells = List<Str>(), start = 0, is_in_braces = false
+  for at, byte in text.bytes {
+    if byte is '{' | '}' { is_in_braces = byte == '{' }
+    if byte == '|' and not is_in_braces {
+      cells.push(text[start..at])
+      start = at + 1
+    }
+  }
+
+  if start < text.size or cells.is_empty() { cells.push(text[start..]) }
+  cells
+}

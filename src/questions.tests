@@ -1,0 +1,112 @@
+const district = `
+  grades 3-4
+  skill adding
+  skill comparing tests <
+  grade 5
+  skill adding
+  say + "and"
+  `
+
+fn problems(text: Str) -> List<Text> {
+  book = rules.parse(district)
+  _ = parse(text, book) catch found {
+    return found.all.map(mistake => "{mistake.line}: {mistake.message}")
+  }
+
+  []
+}
+
+// The mistake in a question whose lines begin at line 4.
+fn problem(lines: Str) -> Text {
+  problems("grade: 4\nquestion: 1\nskill: adding\n{lines}").join("\n")
+}
+
+fn sources(blocks: [Block]) -> Text { maths(blocks).map(math => math.source).join(" ") }
+
+test "questions are kept by grade, with their parts in printed order" {
+  book = rules.parse(district)
+  booklet = parse(
+    `
+      title: Spring test, 2027
+      grade: 4
+
+      # A comment
+      question: 2a
+      skill: adding
+      text: Look: {1}.
+      table: Sizes
+      | {x} | {|x|} |
+      |-----|-------|
+      | {2} | {3}
+      B. {4}
+      A)
+      sideways table:
+      | {5} | {6} |
+      | {7} | {8} |
+
+      grade: 3
+      question: 2a
+      skill: adding
+      text: Explain.
+      `,
+    book,
+  )
+  expect booklet.title == "Spring test, 2027" and booklet.grades.keys() == [4, 3]
+  question = booklet.grades[4][0]
+  expect sources(question.stem) == "1 x |x| 2 3"
+  expect question.choices.map(choice => "{choice.label} {sources(choice.body)}")
+    == ["B 4", "A 5 7 6 8"]
+  expect booklet.grades[3][0].choices.is_empty()
+}
+
+test problem {
+  ""                              => "2: the question has no text"
+  "text:"                         => "4: the text is empty"
+  "text: Pick.\nA. one\nA. two"   => "6: the question already has a choice A"
+  "text: Pick.\nA. one\nB."       => "2: choice B is empty"
+  "text: Pick.\na. one"           => "5: expected 'text:', 'table:', a row or a choice such as 'A.'"
+  "text: Pick.\nskill: comparing" => "5: expected 'text:', 'table:', a row or a choice such as 'A.'"
+  "text: Pick.\n| a |"            => "5: expected 'table:' before its rows"
+  "table:\n| a | b |"             => "2: a table needs its headings and at least one line of cells"
+  "table:\n| a | b |\n| c |"      => "6: this row has 1 cell, but the first has 2"
+  "sideways table:\n| a | b |\n| c | d | e |" => "6: this row has 3 cells, but the first has 2"
+}
+
+test "each question's mistake is reported" {
+  expect problems(`
+    question: 1
+    grade: 4
+    text: Lost.
+    question: one
+    question: 2
+    text: No skill.
+    question: 3
+    skill: ading
+    question: 4
+    skill: comparing
+    question: 5a
+    skill: adding
+    text: Fine.
+    question: 5A
+    skill: adding
+    text: Again.
+    grade: 9
+    question: 1
+    grade: 5
+    question: 1
+    skill: adding
+    text: Fine.
+    `)
+    == [
+      "1: expected a line such as 'grade: 4' first",
+      "3: expected 'question:', 'grade:' or the file's one 'title:'",
+      "4: expected a number such as 12 or 12a",
+      "5: expected 'skill:' on the next line",
+      "8: the rules have no skill 'ading'",
+      "10: the rules have no neutral wording for '<', which comparing tests",
+      "14: this grade already has a question 5A",
+      "17: the rules have no grade '9'",
+      `20: the rules give "and" two meanings`,
+    ]
+  expect problems("# nothing\n") == ["1: there are no questions"]
+}
