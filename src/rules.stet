@@ -35,9 +35,27 @@ pub fn Topic.key(self) -> Text {
 // What's said for a topic in a question that tests it. Only numbers are read digit by digit.
 pub type Neutral = words(Text) | digit_by_digit
 
+pub type TableStyle =
+  | labeled  // each cell comes after its heading
+  | plain    // the headings are only read at the start
+
+// What a pause comes after, and its length where the district gives none.
+pub table Pause | standard: Seconds {
+  number        | 1
+  text          | 2
+  row           | 1
+  choice        | 2
+}
+
+pub type Seconds = Int where 0 <= it <= 3600
+pub type Pace = Int where 1 <= it <= 1000  // in words a minute
+
 // The rules of one grade.
 pub data Rules {
   style: Style = Style {},
+  tables: TableStyle = :labeled,
+  pace: Pace = 130,
+  pauses: Map<Pause, Seconds> = Map(),
   words: Map<Symbol, Text> = Map(),  // where the district has its own
   units: Units = units.standard,
   skills: Map<Text, List<Topic>> = Map(),  // with what each tests the reading of
@@ -45,6 +63,8 @@ pub data Rules {
 }
 
 pub fn Rules.ordinary_words(self, symbol: Symbol) -> Text { @words.get(symbol) else symbol.words }
+
+pub fn Rules.pause_after(self, pause: Pause) -> Seconds { @pauses.get(pause) else pause.standard }
 
 // Has an entry for each grade that the rules file mentions.
 pub type Rulebook = Map<Grade, Rules>
@@ -126,6 +146,20 @@ fn Rules.apply(edit self, line: Line) {
       @style.powers = PowerStyle.from_name(name)
         else fail Invalid { message: "powers are named, ordinal or long" }
     }
+    (["tables", name], []) => {
+      @tables = TableStyle.from_name(name)
+        else fail Invalid { message: "tables are labeled or plain" }
+    }
+    (["pace", number], []) => {
+      refusal = Invalid { message: "a pace is from 1 to 1000 words a minute" }
+      @pace = Pace.of(number.to_int() else fail refusal) else fail refusal
+    }
+    (["pause", name, number], []) => {
+      pause = Pause.from_name(name)
+        else fail Invalid { message: "a pause comes after a number, text, row or choice" }
+      refusal = Invalid { message: "a pause is from 0 to 3600 whole seconds" }
+      @pauses[pause] = Seconds.of(number.to_int() else fail refusal) else fail refusal
+    }
     (["say", key], [words]) => {
       symbol = Symbol.typed_as(key) else fail Invalid { message: "'{key}' isn't a symbol" }
       @words[symbol] = words
@@ -185,6 +219,9 @@ fn usage(key: Str) -> Text {
     "grade" | "grades" => "grades 3-5"
     "fractions" => "fractions over"
     "powers" => "powers long"
+    "tables" => "tables plain"
+    "pace" => "pace 120"
+    "pause" => "pause choice 2"
     "skill" => "skill place-value tests numbers"
     "neutral" => `neutral < > "the symbol shown"`
     "unit" => `unit c "cup" "cups"`

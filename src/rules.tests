@@ -77,3 +77,14 @@ test "skills and their neutral wording" {
     "4: expected a line such as: skill place-value tests numbers",
   ]
 }
+
+test "the pace and the pauses" {
+  rules = parse("grade 4\npace 90\npause row 0")[4]
+  expect rules.pace == 90 and rules.pause_after(:row) == 0 and rules.pause_after(:text) == 2
+  expect problems("grade 4\npace 0\npause row 1.5\npause page 1\ntables fancy") == [
+    "2: a pace is from 1 to 1000 words a minute",
+    "3: a pause is from 0 to 3600 whole seconds",
+    "4: a pause comes after a number, text, row or choice",
+    "5: tables are labeled or plain",
+  ]
+}

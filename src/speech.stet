@@ -12,6 +12,8 @@ pub fn heard_words(text: Str) -> List<Text> {
   words
 }
 
+pub fn word_count(text: Str) -> Int { heard_words(text).size }
+
 test heard_words {
   "Twenty-one, X."     => ["twenty", "one", "x"]
   "'José’s' — o'clock" => ["josé's", "o'clock"]

@@ -7,9 +7,11 @@ import ./symbols { Symbol }
 import ./voice { Voice }
 
 // Reads all the expressions of one question.
-pub type Speaker { voice: read Voice, pub readonly style: Style }
+pub type Speaker { pub readonly voice: read Voice, pub readonly style: Style }
 
 pub fn Speaker.new(voice: Voice, exprs: [Expr]) -> Speaker {
+  from voice
+
   Speaker { voice, style: style.shared_by(exprs, voice.preferred_style()) }
 }
 

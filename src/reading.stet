@@ -1,0 +1,129 @@
+// Works out the lines that a proctor says for one question, and how long they take.
+import unicode
+import ./numbers { Numeral }
+import ./passage { Passage }
+import ./questions { Block, Choice, Question, Table }
+import ./rules { Pace, Pause, Seconds }
+import ./speech
+import ./wording { Speaker }
+
+// Some words, and the silence after them.
+pub data Line { words: Text, pause: Seconds }
+
+pub data ChoiceReading { label: Char, lines: List<Line> }
+pub data Reading { stem: List<Line>, choices: List<ChoiceReading> }
+
+// The style is chosen from the whole question, so that every part of it can be read that way.
+pub fn speaker_for(question: Question) -> Speaker {
+  Speaker(question.voice, questions.maths(question.blocks()).map(math => math.expr))
+}
+
+pub fn of(question: Question) -> Reading {
+  // Every choice is read once and in printed order, and by the same speaker as the others.
+  claim result.choices.size == question.choices.size
+  claim every at, choice in question.choices {
+    result.choices[at].label == choice.label
+      and result.choices[at].lines == choice_lines(speaker_for(question), choice)
+  }
+
+  speaker = speaker_for(question)
+  heading = line(speaker, "Question {number_words(question.number)}.", :number)
+  Reading {
+    stem: [heading] + block_lines(speaker, question.stem),
+    choices: question.choices.map(choice => ChoiceReading {
+      label: choice.label,
+      lines: choice_lines(speaker, choice),
+    }),
+  }
+}
+
+pub fn Reading.lines(self) -> List<Line> { @stem + @choices.flat_map(choice => choice.lines) }
+
+// The words at the grade's pace, rounded up to a second, and the pauses.
+pub fn seconds(lines: [Line], pace: Pace) -> Int {
+  spec speaking = result - lines.sum(each_line => each_line.pause)
+  spec word_count = lines.sum(each_line => speech.word_count(each_line.words))
+  claim speaking * pace >= word_count * 60
+  claim (speaking - 1) * pace < word_count * 60
+
+  words = lines.sum(each_line => speech.word_count(each_line.words))
+  (words * 60).ceil_div(pace) + lines.sum(each_line => Int(each_line.pause))
+}
+
+fn line(speaker: Speaker, words: Str, pause: Pause) -> Line {
+  Line { words, pause: speaker.voice.rules.pause_after(pause) }
+}
+
+fn number_words(number: Str) -> Text {
+  (digits, part) = unicode.split_prefix_where(number, c => c.is_digit())
+  whole = digits.trim_start_chars("0")
+  "{Numeral { whole: if whole.is_empty() { "0" } else { whole } }.words()} {part.upper_ascii()}".trim_end()
+}
+
+fn choice_lines(speaker: Speaker, choice: Choice) -> List<Line> {
+  var lines = block_lines(speaker, choice.body)
+  lines[0].words = "Choice {choice.label}. {lines[0].words}"
+  lines[lines.size - 1].pause = speaker.voice.rules.pause_after(:choice)
+  lines
+}
+
+pub fn block_lines(speaker: Speaker, blocks: [Block]) -> List<Line> {
+  blocks.flat_map(block => match block {
+    :text(text) => [line(speaker, sentence(passage_words(speaker, text)), :text)]
+    :table(table) => table_lines(speaker, table)
+  })
+}
+
+fn passage_words(speaker: Speaker, text: Passage) -> Text {
+  pieces = text.pieces.map(piece => match piece {
+    :prose(prose) => prose
+    :math(math) => speaker.say(math.expr)
+  })
+
+  pieces.join("").words().list().join(" ")
+}
+
+// The words with a full stop, unless they have their own. Their case stays as it's printed.
+fn sentence(words: Str) -> Text {
+  last = unicode.trim_where(words, c => c is '"' | '”' | '’' | ')').chars.last()
+  if last is some('.' | '?' | '!' | ':') { words } else { "{words}." }
+}
+
+fn table_lines(speaker: Speaker, table: Table) -> List<Line> {
+  kind = if table.is_sideways { "column" } else { "row" }
+  headings = table.lines[0].map(cell => passage_words(speaker, cell))
+  body = table.lines[1..]
+
+  title = passage_words(speaker, table.title)
+  opening = if title.is_empty() {
+    "There is a table."
+  } else {
+    sentence("The table's title is: {title}")
+  }
+
+  size = "It has {count_words(body.size)} {kind}{if body.size == 1 { "" } else { "s" }}"
+  names = sentence("with these headings: {headings.map(heading => cell_words(heading)).join("; ")}")
+  var lines: List<Line> = [line(speaker, "{opening} {size}, {names}", :row)]
+
+  for at, cells in body {
+    var words = "{if table.is_sideways { "Column" } else { "Row" }} {count_words(at + 1)}."
+    for position, cell in cells {
+      heading = headings[position]
+      if speaker.voice.rules.tables is :labeled and not heading.is_empty() {
+        words.add(" {heading}:")
+      }
+
+      words.add(" {sentence(cell_words(passage_words(speaker, cell)))}")
+    }
+
+    lines.push(line(speaker, words, if at == body.size - 1 { :text } else { :row }))
+  }
+
+  lines
+}
+
+fn cell_words(words: Str) -> Text {
+  if words.is_empty() { "empty" } else { words }
+}
+
+fn count_words(count: Size) -> Text { numbers.cardinal(count) }

@@ -1,0 +1,68 @@
+import ./rules
+
+fn read(lines: Str, more_rules: Str = "") -> List<Text> {
+  book = rules.parse("grade 4\nskill s\n{more_rules}")
+  booklet = questions.parse("grade: 4\nquestion: 12b\nskill: s\n{lines}", book)
+  of(booklet.grades[4][0]).lines().map(each_line => "{each_line.words} [{each_line.pause}]")
+}
+
+test "a question is read with its number, its text and each choice" {
+  expect read(`
+    text: What   is {1/2 + 1/4}?
+    A. {3/4}
+    B. It can't be added.
+    `)
+    == [
+      "Question twelve B. [1]",
+      "What is one half plus one fourth? [2]",
+      "Choice A. three fourths. [2]",
+      "Choice B. It can't be added. [2]",
+    ]
+}
+
+test "one choice that needs a longer style gives it to all" {
+  expect read("text: Pick.\nA. \{1/2}\nB. \{3/32}\nC. \{x^2}\nD. \{x^n}", "pause choice 5")[2..]
+    == [
+      "Choice A. one over two. [5]",
+      "Choice B. three over thirty-two. [5]",
+      "Choice C. X to the power of two. [5]",
+      "Choice D. X to the power of N. [5]",
+    ]
+}
+
+const distances = `
+  table: Walks
+  |        | Distance ({km}) |
+  | Monday | {1.5}           |
+  | Friday |                 |
+  `
+
+test "a table is read by rows, with or without each cell's heading" {
+  expect read(distances)[1..] == [
+    "The table's title is: Walks. It has two rows, with these headings: empty; Distance (kilometers). [1]",
+    "Row one. Monday. Distance (kilometers): one point five. [1]",
+    "Row two. Friday. Distance (kilometers): empty. [2]",
+  ]
+  expect read(distances, "tables plain")[2] == "Row one. Monday. one point five. [1]"
+}
+
+test "a sideways table is read by columns, and a table can be a choice" {
+  expect read(
+    "text: Pick.\nA.\nsideways table:\n| \{x} | \{1} |\n| \{y} | \{3} |",
+    "pause choice 4",
+  )[2..]
+    == [
+      "Choice A. There is a table. It has one column, with these headings: X; Y. [1]",
+      "Column one. X: one. Y: three. [4]",
+    ]
+}
+
+test "a reading time counts the words and the pauses" {
+  lines = [
+    Line { words: "Question twenty-one.", pause: 1 },
+    Line { words: "Add X, now.", pause: 3 },
+  ]
+  expect seconds(lines, 60) == 10
+  expect seconds(lines, 100) == 8
+  expect seconds([], 100) == 0
+}
