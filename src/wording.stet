@@ -46,6 +46,10 @@ pub fn Speaker.say(self, expr: Expr) -> Text {
   text
 }
 
+pub fn Speaker.adds_grouping(self, expr: Expr) -> Bool {
+  grouping.cues(@phrase(expr)).has(:start_group)
+}
+
 fn Speaker.words_of(self, cue: Cue) -> Text {
   match cue {
     :value(words) | :open(words) | :close(words) => words

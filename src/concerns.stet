@@ -1,0 +1,176 @@
+// Finds what a person should check in a question before its script is used.
+import ./notation { Expr }
+import ./passage { Math }
+import ./questions { Block, Question }
+import ./reading
+import ./speech
+import ./units { Units }
+import ./voice { Voice }
+import ./wording { Speaker }
+
+pub table Kind   | advice: Str {
+  neutral        | "Neutral wording is used. Check that the rest of the question doesn't give it away."
+  neutral_unused | "The skill tests reading something that isn't in braces here. Check the skill."
+  echoed_choice  | "A choice sounds like a part of the question, which may give the answer away."
+  alike_choices  | "Some choices sound the same, so the pupil has to follow them on the page."
+  odd_choices    | "There is only one choice, or the labels skip or go back. They are read as printed."
+  grouping       | "A grouping phrase that isn't printed is added."
+  style          | "A longer style is used, so that the whole question is read the same way."
+  letter_or_unit | "A letter may be a variable or a unit. Check that it is read as the right one."
+  spelled        | "Letters that may be a word are read one at a time."
+  time           | "This is read as a time of day. A ratio needs spaces around its colon."
+  digits         | "A number with a leading zero, or too long to name, is read digit by digit."
+  inches         | "The word \"in\" follows an expression. If it means inches, put it in the braces."
+  table          | "A table is read. Check that its headings are the ones that the script names."
+  picture        | "The text may mention a picture, which the script doesn't describe."
+}
+
+pub data Concern { kind: Kind, details: List<Text> }
+
+const picture_words: List<Text> = [
+  "picture", "figure", "diagram", "graph", "plot", "chart", "grid", "number line", "shaded",
+]
+
+pub fn of(question: Question) -> List<Concern> {
+  speaker = reading.speaker_for(question)
+  Kind.all.filter_map(kind => Concern { kind, details: try find(kind, question, speaker) })
+}
+
+// Returns none if the question doesn't raise this concern, and otherwise the details, if any.
+fn find(kind: Kind, question: Question, speaker: Speaker) -> List<Text>? {
+  blocks = question.blocks()
+  maths = questions.maths(blocks)
+  units = question.voice.rules.units
+  match kind {
+    :neutral => readings(speaker, neutral_maths(maths, speaker))
+    :neutral_unused =>
+      only_if(not question.voice.tested.is_empty() and neutral_maths(maths, speaker).is_empty())
+    :echoed_choice => unless_empty(echoed_choices(question, speaker))
+    :alike_choices => unless_empty(alike_choices(question, speaker))
+    :odd_choices => only_if(has_odd_choices(question))
+    :grouping => readings(speaker, maths.filter(math => speaker.adds_grouping(math.expr)))
+    :style => readings(
+      speaker,
+      maths.filter(
+        math => Speaker(question.voice, [math.expr]).say(math.expr) != speaker.say(math.expr)
+      ),
+    )
+    :letter_or_unit => readings(speaker, having(maths, part => may_be_unit_or_letter(part, units)))
+    :spelled => readings(speaker, having(maths, part => trailing_letters(part) >= 3))
+    :time => readings(speaker, having(maths, part => part is :time(_, _)))
+    :digits =>
+      readings(speaker, having(maths, part => part is :number(numeral) and not numeral.has_name()))
+    :inches => only_if(has_bare_inches(blocks))
+    :table => only_if(blocks.any(block => block is :table(_)))
+    :picture => {
+      prose = prose_sound(blocks)
+      only_if(
+        picture_words.any(word => prose.contains(sound(word)) or prose.contains(sound("{word}s")))
+      )
+    }
+  }
+}
+
+fn only_if(is_raised: Bool) -> List<Text>? {
+  if is_raised { [] } else { none }
+}
+
+fn unless_empty(take details: List<Text>) -> List<Text>? {
+  if details.is_empty() { none } else { details }
+}
+
+fn readings(speaker: Speaker, maths: [Math]) -> List<Text>? {
+  unless_empty(Set.of(maths.map(math => "\{{math.source}} is \"{speaker.say(math.expr)}\"")).keys())
+}
+
+fn having(maths: [Math], passes: fn(Expr) -> Bool) -> List<Math> {
+  maths.filter(math => math.expr.any_part(passes))
+}
+
+fn neutral_maths(maths: [Math], speaker: Speaker) -> List<Math> {
+  voice = Voice.ordinary(speaker.voice.rules)
+  ordinary = Speaker(voice, maths.map(math => math.expr))
+  maths.filter(math => speaker.say(math.expr) != ordinary.say(math.expr))
+}
+
+// The words as they're heard, with a space around each, so that `contains` finds whole words.
+fn sound(text: Str) -> Text { " {speech.heard_words(text).join(" ")} " }
+
+fn blocks_sound(speaker: Speaker, blocks: [Block]) -> Text {
+  sound(reading.block_lines(speaker, blocks).map(line => line.words).join(" "))
+}
+
+fn prose_sound(blocks: [Block]) -> Text {
+  pieces = questions.passages(blocks).flat_map(text => text.pieces)
+  pieces.map(piece => if piece is :prose(prose) { sound(prose) } else { "" }).join("|")
+}
+
+// Choices that are in symbols where the question has words, or the other way around. Reading
+// them aloud does the matching for the pupil.
+fn echoed_choices(question: Question, speaker: Speaker) -> List<Text> {
+  stem_prose = prose_sound(question.stem)
+  stem_maths = questions.maths(question.stem).map(math => sound(speaker.say(math.expr)))
+  question.choices.filter_map(choice => {
+    heard = blocks_sound(speaker, choice.body)
+    is_echo = if questions.maths(choice.body).is_empty() {
+      stem_maths.has(heard)
+    } else {
+      stem_prose.contains(heard)
+    }
+
+    if is_echo { "choice {choice.label}" } else { none }
+  })
+}
+
+fn alike_choices(question: Question, speaker: Speaker) -> List<Text> {
+  var labels = Map<Text, List<Text>>()
+  for choice in question.choices {
+    labels.get_or_insert(blocks_sound(speaker, choice.body), []).push("{choice.label}")
+  }
+
+  labels.values().filter(alike => alike.size > 1).map(alike => "choices {alike.join(", ")}")
+}
+
+// Some tests label every other question's choices F, G, H and J, so skipping I isn't odd.
+fn has_odd_choices(question: Question) -> Bool {
+  labels = Text.from_chars(question.choices.map(choice => choice.label))
+  labels.size == 1
+    or not ("ABCDEFGHIJKLMNOPQRSTUVWXYZ".starts_with(labels) or "FGHJK".starts_with(labels))
+}
+
+// Such as 5m, which is read as a product, and (1/2) h, which is read as hours.
+fn may_be_unit_or_letter(expr: Expr, units: Units) -> Bool {
+  match expr {
+    :implied(amount, :letter(letter) | :power(:letter(letter), _)) =>
+      is_amount(amount) and units.has("{letter}")
+    :measure(amount, unit) => notation.is_one_letter(unit) and not is_amount(amount)
+    else => false
+  }
+}
+
+fn is_amount(expr: Expr) -> Bool {
+  expr is :number(_) | :mixed(_, _) | :fraction(:number(_), :number(_))
+}
+
+fn trailing_letters(expr: Expr) -> Int {
+  match expr {
+    :letter(_) => 1
+    :implied(left, :letter(_)) => trailing_letters(left) + 1
+    else => 0
+  }
+}
+
+fn has_bare_inches(blocks: [Block]) -> Bool {
+  for text in questions.passages(blocks) {
+    for at, piece in text.pieces {
+      if at > 0
+          and piece is :prose(prose)
+          and sound(prose).starts_with(" in ")
+          and prose.starts_with(" in") {
+        return true
+      }
+    }
+  }
+
+  false
+}

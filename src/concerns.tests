@@ -1,0 +1,58 @@
+import ./rules
+
+const district = `
+  grade 4
+  skill adding
+  skill comparing tests < >
+  neutral < > "the symbol shown"
+  `
+
+fn found(lines: Str, skill: Str = "adding") -> Text {
+  book = rules.parse(district)
+  booklet = questions.parse("grade: 4\nquestion: 1\nskill: {skill}\n{lines}", book)
+  of(booklet.grades[4][0])
+    .map(concern => (["{concern.kind}"] + concern.details).join(": "))
+    .join("; ")
+}
+
+test "an ordinary question raises nothing" {
+  expect found(`
+    text: What is {1/2 + 1/4} of {8 m}, plus {2xy}?
+    A. {3/4}
+    B. {8 m}
+    C. none of these
+    `)
+    == ""
+}
+
+test "each concern about an expression shows how it's read" {
+  expect found(`text: {2^(n + 1)}`)
+    == `grouping: {2^(n + 1)} is "two to the power of the quantity N plus one, end quantity"`
+  expect found(`text: {1/2} or {1/32}`) == `style: {1/2} is "one over two"`
+  expect found(`text: {5m} or {5m}`) == `letter_or_unit: {5m} is "five M"`
+  expect found(`text: {b h}`) == `letter_or_unit: {b h} is "B hours"`
+  expect found(`text: {2tan}`) == `spelled: {2tan} is "two T A N"`
+  expect found(`text: {2:10}`) == `time: {2:10} is "two ten"`
+  expect found(`text: {05}`) == `digits: {05} is "zero five"`
+}
+
+test "neutral wording is reported, and so is its absence" {
+  expect found("text: Is \{1} or \{2} larger?", "comparing") == "neutral_unused"
+  expect found("text: Pick.\nA. \{<}\nB. \{=}\nC. \{>}", "comparing")
+    == `neutral: {<} is "the symbol shown": {>} is "the symbol shown"; alike_choices: choices A, C`
+}
+
+test "a choice that reading aloud would match to the question" {
+  expect found("text: Which is Forty-two?\nA. \{24}\nB. \{42}") == "echoed_choice: choice B"
+  expect found("text: What is \{1/4} called?\nA. one fourth\nB. one half")
+    == "echoed_choice: choice A"
+}
+
+test "concerns about the text and the labels" {
+  expect found(`text: It is {5} in. long.`) == "inches"
+  expect found("text: Use the number lines.") == "picture"
+  expect found("table:\n| a |\n| b |") == "table"
+  expect found("text: Pick.\n" + each("A. yes B. no", "B. yes\nA. no", "A. yes\nC. no"))
+    == "odd_choices"
+  expect found("text: Pick.\nF. a\nG. b\nH. c\nJ. d") == ""
+}
