@@ -1,12 +1,13 @@
 import cli
 import io
 import system
+import ./layout
 import ./mistakes { Invalid, Mistakes }
 import ./passage
 import ./questions
+import ./review
 import ./rules { Rulebook, Rules }
 import ./script
-import ./layout
 import ./vocabulary
 import ./voice { Voice }
 import ./wording { Speaker }
@@ -66,10 +67,13 @@ fn write(file: cli.File, options: Write) {
   for grade, all in booklet.grades {
     label = rules.grade_label(grade)
     written = script.of(booklet.title, grade, all)
+    sheet = review.of(booklet.title, grade, all, written.edition)
+
+    // The sheet is saved first, so that a run that's cut short leaves no script without one.
+    pages.push(("grade-{label}-review.txt", sheet.text))
     pages.push(("grade-{label}-script.txt", written.text))
-    summary.add(
-      "grade {label}: {all.size.with_noun("question", "questions")}, about {layout.duration(written.seconds)}\n"
-    )
+    summary.add("grade {label}: {all.size.with_noun("question", "questions")}, ")
+    summary.add("about {layout.duration(written.seconds)}, {sheet.question_count} to review\n")
   }
 
   {

@@ -32,7 +32,7 @@ fn refusal(exit_code: u8, message: Str) -> CommandResult {
 test "write saves a script with its pauses and times" with scenarios {
   with_tool(() => {
     expect run_command("write questions --rules rules --out a/b")
-      == CommandResult { stdout: "grade 4: 1 question, about 30 s\n" }
+      == CommandResult { stdout: "grade 4: 1 question, about 30 s, 1 to review\n" }
     expect read_file("a/b/grade-4-script.txt") == `
       READ-ALOUD SCRIPT: grade 4, edition 9ccf30ad
       Spring test
@@ -49,6 +49,24 @@ test "write saves a script with its pauses and times" with scenarios {
       Choice B. one fourth the symbol shown one third. [pause 2 s]
 
       [End of script]
+
+      `
+  })
+}
+
+test "write saves a review sheet for the same edition" with scenarios {
+  with_tool(() => {
+    expect run_command("write questions --rules rules --out a").exit_code == 0
+    expect read_file("a/grade-4-review.txt") == `
+      REVIEW SHEET: grade 4, edition 9ccf30ad
+      Spring test
+      1 of 1 question to check. This sheet isn't for proctors or pupils.
+
+      Question 1: comparing, which tests reading < >
+        [ ] Neutral wording is used. Check that the rest of the question doesn't give
+            it away.
+            - {1/2 < 1/3} is "one half the symbol shown one third"
+            - {1/4 < 1/3} is "one fourth the symbol shown one third"
 
       `
   })
