@@ -34,7 +34,7 @@ test "write saves a script with its pauses and times" with scenarios {
     expect run_command("write questions --rules rules --out a/b")
       == CommandResult { stdout: "grade 4: 1 question, about 30 s, 1 to review\n" }
     expect read_file("a/b/grade-4-script.txt") == `
-      READ-ALOUD SCRIPT: grade 4, edition 9ccf30ad
+      READ-ALOUD SCRIPT: grade 4, edition 52122572
       Spring test
       1 question, about 30 s of reading.
 
@@ -45,8 +45,8 @@ test "write saves a script with its pauses and times" with scenarios {
       [Question 1: about 30 s]
       Question one. [pause 1 s]
       Which is true? [pause 2 s]
-      Choice A. one half the symbol shown one third. [pause 2 s]
-      Choice B. one fourth the symbol shown one third. [pause 2 s]
+      Choice A: one half the symbol shown one third. [pause 2 s]
+      Choice B: one fourth the symbol shown one third. [pause 2 s]
 
       [End of script]
 
@@ -58,7 +58,7 @@ test "write saves a review sheet for the same edition" with scenarios {
   with_tool(() => {
     expect run_command("write questions --rules rules --out a").exit_code == 0
     expect read_file("a/grade-4-review.txt") == `
-      REVIEW SHEET: grade 4, edition 9ccf30ad
+      REVIEW SHEET: grade 4, edition 52122572
       Spring test
       1 of 1 question to check. This sheet isn't for proctors or pupils.
 

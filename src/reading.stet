@@ -62,7 +62,7 @@ fn number_words(number: Str) -> Text {
 
 fn choice_lines(speaker: Speaker, choice: Choice) -> List<Line> {
   var lines = block_lines(speaker, choice.body)
-  lines[0].words = "Choice {choice.label}. {lines[0].words}"
+  lines[0].words = "Choice {choice.label}: {lines[0].words}"
   lines[lines.size - 1].pause = speaker.voice.rules.pause_after(:choice)
   lines
 }
@@ -106,16 +106,15 @@ fn table_lines(speaker: Speaker, table: Table) -> List<Line> {
   var lines: List<Line> = [line(speaker, "{opening} {size}, {names}", :row)]
 
   for at, cells in body {
-    var words = "{if table.is_sideways { "Column" } else { "Row" }} {count_words(at + 1)}."
-    for position, cell in cells {
-      heading = headings[position]
-      if speaker.voice.rules.tables is :labeled and not heading.is_empty() {
-        words.add(" {heading}:")
+    name = "{if table.is_sideways { "Column" } else { "Row" }} {count_words(at + 1)}"
+    var entries = cells.map(cell => cell_words(passage_words(speaker, cell)))
+    if speaker.voice.rules.tables is :labeled {
+      for position, heading in headings {
+        if not heading.is_empty() { entries[position] = "{heading}, {entries[position]}" }
       }
-
-      words.add(" {sentence(cell_words(passage_words(speaker, cell)))}")
     }
 
+    words = sentence("{name} reads: {entries.join("; ")}")
     lines.push(line(speaker, words, if at == body.size - 1 { :text } else { :row }))
   }
 

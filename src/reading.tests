@@ -15,18 +15,18 @@ test "a question is read with its number, its text and each choice" {
     == [
       "Question twelve B. [1]",
       "What is one half plus one fourth? [2]",
-      "Choice A. three fourths. [2]",
-      "Choice B. It can't be added. [2]",
+      "Choice A: three fourths. [2]",
+      "Choice B: It can't be added. [2]",
     ]
 }
 
 test "one choice that needs a longer style gives it to all" {
   expect read("text: Pick.\nA. \{1/2}\nB. \{3/32}\nC. \{x^2}\nD. \{x^n}", "pause choice 5")[2..]
     == [
-      "Choice A. one over two. [5]",
-      "Choice B. three over thirty-two. [5]",
-      "Choice C. X to the power of two. [5]",
-      "Choice D. X to the power of N. [5]",
+      "Choice A: one over two. [5]",
+      "Choice B: three over thirty-two. [5]",
+      "Choice C: X to the power of two. [5]",
+      "Choice D: X to the power of N. [5]",
     ]
 }
 
@@ -40,10 +40,10 @@ const distances = `
 test "a table is read by rows, with or without each cell's heading" {
   expect read(distances)[1..] == [
     "The table's title is: Walks. It has two rows, with these headings: empty; Distance (kilometers). [1]",
-    "Row one. Monday. Distance (kilometers): one point five. [1]",
-    "Row two. Friday. Distance (kilometers): empty. [2]",
+    "Row one reads: Monday; Distance (kilometers), one point five. [1]",
+    "Row two reads: Friday; Distance (kilometers), empty. [2]",
   ]
-  expect read(distances, "tables plain")[2] == "Row one. Monday. one point five. [1]"
+  expect read(distances, "tables plain")[2] == "Row one reads: Monday; one point five. [1]"
 }
 
 test "a sideways table is read by columns, and a table can be a choice" {
@@ -52,8 +52,8 @@ test "a sideways table is read by columns, and a table can be a choice" {
     "pause choice 4",
   )[2..]
     == [
-      "Choice A. There is a table. It has one column, with these headings: X; Y. [1]",
-      "Column one. X: one. Y: three. [4]",
+      "Choice A: There is a table. It has one column, with these headings: X; Y. [1]",
+      "Column one reads: X, one; Y, three. [4]",
     ]
 }
 

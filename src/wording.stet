@@ -21,7 +21,8 @@ pub fn Speaker.say(self, expr: Expr) -> Text {
   // The level of an "over" or a "to the power of" whose operand is being said. A comma marks where
   // that ends. It only helps the ear, as the words are unambiguous without it.
   var trailing: Level? = none
-  for cue in grouping.cues(@phrase(expr)) {
+  cues = grouping.cues(@phrase(expr))
+  for at, cue in cues {
     if cue is :close(_) | :end_group { pause_is_due = true }
     if cue is :infix(operator) | :prefix(operator) | :postfix(operator) {
       if trailing is some(level) and Int(operator.level) < Int(level) {
@@ -33,17 +34,37 @@ pub fn Speaker.say(self, expr: Expr) -> Text {
     }
 
     words = @words_of(cue)
-    if words.is_empty() { continue }
+    if words.is_empty() {
+      if cues.get(at + 1) is some(:open(_)) { pause_is_due = true }
+      continue
+    }
+
     if not text.is_empty() {
       text.add(if pause_is_due { ", " } else { " " })
     }
 
     text.add(words)
     pause_is_due = cue is :open(_) | :close(_) | :end_group
+    if cue is :infix(Operator { level: :sum | :product, .. }) {
+      pause_is_due = starts_with_numerator(cues[at + 1..])
+    }
+
     if cue is :open(_) | :start_group { trailing = none }
   }
 
   text
+}
+
+// A pause sets off such a fraction, as in "X plus, six over two".
+fn starts_with_numerator(cues: [Cue]) -> Bool {
+  next = cues.first_where(cue => match cue {
+    :value(_) => false
+    :infix(operator) | :prefix(operator) | :postfix(operator) =>
+      Int(operator.level) <= Int(Level.over)
+    :open(_) | :close(_) | :start_group | :end_group => true
+  })
+
+  next is some(:infix(Operator { level: :over, .. }))
 }
 
 pub fn Speaker.adds_grouping(self, expr: Expr) -> Bool {

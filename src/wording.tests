@@ -26,7 +26,7 @@ test "fractions" {
   expect said("2 1/2 div 3/4") == "two and one half divided by three fourths"
   expect said("1 5/32") == "one and five over thirty-two"
   expect said("(1/2)bh") == "one half B H"
-  expect said("x + 1/y") == "X plus one over Y"
+  expect said("x + 1/y") == "X plus, one over Y"
   expect said("(x + 1)/y") == "the quantity X plus one, end quantity, over Y"
   expect said("1/x + 2") == "one over X, plus two"
   expect said("1/(x + 2)") == "one over the quantity X plus two, end quantity"
@@ -73,7 +73,7 @@ test "money and times" {
 
 test "printed parentheses around an operation are always read" {
   expect said("(2 + 3) + 4") == "open parenthesis, two plus three, close parenthesis, plus four"
-  expect said("f(x)") == "F open parenthesis, X, close parenthesis"
+  expect said("f(x)") == "F, open parenthesis, X, close parenthesis"
   expect said("(3, -4)") == "open parenthesis, three comma negative four, close parenthesis"
 }
 
