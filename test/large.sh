@@ -1,0 +1,41 @@
+#!/bin/sh
+# Runs the built program, $PROGRAM, on far more questions than a district has, and on the deepest
+# expressions that it accepts.
+set -eu
+
+awk 'BEGIN {
+  print "grades K-12"
+  for (skill = 0; skill < 200; skill++) print "skill s" skill (skill % 2 ? " tests + < numbers" : "")
+  print "neutral + < \"the symbol shown\"\nneutral numbers digit-by-digit"
+}' > rules.txt
+
+awk 'BEGIN {
+  for (grade = 1; grade <= 10; grade++) {
+    print "grade: " grade
+    for (n = 1; n <= 1000; n++) {
+      print "question: " n "\nskill: s" n % 200
+      print "text: Which is more than {(x + " n ")/2 < 3^(n - 1)}?"
+      print "table:\n| Day | Length |\n| Monday | {" n " cm} |"
+      print "A. {" n "/4}\nB. {$" n ".25}\nC. {2 1/2 ft}\nD. {-sqrt(" n ")}"
+    }
+  }
+}' > questions.txt
+
+"$PROGRAM" write questions.txt --rules rules.txt --out scripts
+test "$(cat scripts/*-script.txt | grep -c '^Choice ')" = 40000
+
+repeat() { awk -v text="$1" -v count="$2" 'BEGIN { while (count--) printf "%s", text }'; }
+cat > deep.txt <<END
+grade: K
+question: 1
+skill: s0
+text: {$(repeat '(' 499)1$(repeat ')' 499)}
+A. {$(repeat - 999)1}
+B. {$(repeat '1+' 499)1}
+C. {$(repeat x 1000)}
+D. {$(repeat '1/(' 249)1$(repeat ')' 249)}
+E. {2^($(repeat - 995)1)}
+F. {$(repeat 9 1000)}
+END
+"$PROGRAM" write deep.txt --rules rules.txt --out scripts
+test "$(grep -c '^Choice ' scripts/grade-K-script.txt)" = 6
