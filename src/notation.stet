@@ -178,7 +178,7 @@ fn Parser.time(edit self) -> Expr? {
 
   minute_digits = after.eat_while(digits)
   refusal = @error("write a time as 3:05, and a ratio with spaces, as 3 : 5")
-  if hour_digits.size > 2 or minute_digits.size != 2 { fail refusal }
+  if hour_digits.size > 2 or minute_digits.size != 2 or after.rest.starts_with(":") { fail refusal }
   hour = Hour.of(hour_digits.to_int() else fail refusal) else fail refusal
   minute = Minute.of(minute_digits.to_int() else fail refusal) else fail refusal
   @input = after
@@ -235,7 +235,7 @@ fn Parser.is_at_factor(self) -> Bool {
 
   // A letter has to touch the factor before it, so that 3 x y isn't taken for 3xy. Only pi, being
   // a word, may have a space after it, unless a unit follows.
-  is_after_pi = @input.text_since(0).ends_with(Symbol.pi.key) and @next_unit() is none
+  is_after_pi = ["pi", "π"].any(pi => @input.text_since(0).ends_with(pi)) and @next_unit() is none
   (if is_after_pi { @ahead() } else { @input.rest }).get(0) is some(byte) and byte.is_letter()
 }
 

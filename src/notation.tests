@@ -52,6 +52,7 @@ test "a unit has a space before it, and a variable doesn't" {
   expect tree("5 m") == "<5 unit m>" and tree("5m") == "<5 m>"
   expect tree("m") == "m" and tree("unit m") == "unit m" and tree("cm^2") == "unit cm^2"
   expect tree("$") == "unit $"
+  expect tree("π r") == "<pi r>"
   expect tree("9pi m^2") == "<<9 pi> unit m^2>"
   expect tree("3/4 m/s div 2") == "<<<3 / 4> unit m/s> div 2>"
   expect tree("3 ft 4 1/2 in") == "<<3 unit ft> <<4 and <1 / 2>> unit in>>"
@@ -66,7 +67,7 @@ test "a unit has a space before it, and a variable doesn't" {
 
 test "a time has no spaces, and a ratio does" {
   expect tree("2:10") == "time 2 10" and tree("2 : 10") == "<2 : 10>"
-  expect tree(each("2:5", "2:75", "30:10", "2: 10"))
+  expect tree(each("2:5", "2:75", "30:10", "2: 10", "1:30:00"))
     == "1: write a time as 3:05, and a ratio with spaces, as 3 : 5"
 }
 
