@@ -30,6 +30,13 @@ test "one choice that needs a longer style gives it to all" {
     ]
 }
 
+test "prices are all read in cents, or none is" {
+  expect read("text: Pick.\nA. \{$0.50}\nB. \{$0.005}")[2..] == [
+    "Choice A: zero point five zero dollars. [2]",
+    "Choice B: zero point zero zero five dollars. [2]",
+  ]
+}
+
 const distances = `
   table: Walks
   |        | Distance ({km}) |

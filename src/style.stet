@@ -1,5 +1,5 @@
-// Chooses one way of reading fractions and powers for a whole question, so that no answer choice
-// stands out by how it's read.
+// Chooses one way of reading fractions, powers and prices for a whole question, so that no answer
+// choice stands out by how it's read.
 import ./notation { Expr }
 import ./numbers
 
@@ -13,7 +13,15 @@ pub type PowerStyle =
   | ordinal  // to the fourth power
   | long     // to the power of four
 
-pub data Style { fractions: FractionStyle = :ordinal, powers: PowerStyle = :named }
+pub type PriceStyle =
+  | cents    // four dollars and fifty cents
+  | decimal  // four point five zero dollars
+
+pub data Style {
+  fractions: FractionStyle = :ordinal,
+  powers: PowerStyle = :named,
+  prices: PriceStyle = :cents,
+}
 
 // The preferred style, or the nearest one that can read all of the expressions.
 pub fn shared_by(exprs: [Expr], preferred: Style) -> Style {
@@ -24,6 +32,7 @@ pub fn shared_by(exprs: [Expr], preferred: Style) -> Style {
   }
 
   if not exprs.all(expr => has_powers_in(style.powers, expr)) { style.powers = :long }
+  if exprs.any(expr => expr.any_part(is_odd_price)) { style.prices = :decimal }
   style
 }
 
@@ -36,6 +45,13 @@ fn has_powers_in(style: PowerStyle, expr: Expr) -> Bool {
     or not expr.any_part(
       part => part is :power(_, exponent) and power_name(style, exponent) is none
     )
+}
+
+// Such as $3.459, which has decimals that aren't a number of cents.
+fn is_odd_price(expr: Expr) -> Bool {
+  expr is :measure(:number(amount), "$")
+    and not amount.is_whole()
+    and amount.dollars_and_cents() is none
 }
 
 pub fn fraction_name(top: Expr, bottom: Expr) -> Text? {

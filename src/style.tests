@@ -19,3 +19,8 @@ test "one power with no name changes them all" {
   expect style_of(["x^2", "x^4"]).powers == :ordinal
   expect style_of(["x^2", each("x^21", "x^n", "x^-2", "1/x^0.5")]).powers == :long
 }
+
+test "one price that isn't in dollars and cents changes them all" {
+  expect style_of(["$0.50", "$5"]).prices == :cents
+  expect style_of(["$0.50", each("$0.005", "$0.5")]).prices == :decimal
+}

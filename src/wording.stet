@@ -110,7 +110,10 @@ fn Speaker.phrase(self, expr: Expr) -> Phrase {
 }
 
 fn Speaker.measure(self, amount: Expr, unit: Str) -> Phrase {
-  if unit == "$" and @dollars_and_cents(amount) is some(words) { return :value(words) }
+  if unit == "$" and @style.prices is :cents and @dollars_and_cents(amount) is some(words) {
+    return :value(words)
+  }
+
   :postfix(@phrase(amount), Operator {
     words: @voice.unit_words(unit, is_singular(amount)),
     level: :unit,
