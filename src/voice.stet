@@ -17,6 +17,8 @@ pub fn Voice.ordinary(rules: Rules) -> Voice { Voice { rules, tested: [] } }
 
 // An unknown skill is refused, since it may be a misspelling of one that needs neutral wording.
 pub fn Voice.for_skill(rules: Rules, skill: Str) -> Voice {
+  claim succeeds
+    == (rules.skills.get(skill) is some(topics) and topics.all(topic => rules.neutral.has(topic)))
   claim if succeeds {
     rules.skills.get(skill) == result.tested and identical(result.rules, rules)
   }
@@ -64,6 +66,15 @@ pub fn Voice.symbol_words(self, symbol: Symbol) -> Text {
 }
 
 pub fn Voice.numeral_words(self, numeral: Numeral) -> Text {
+  spec is_tested_decimal = not numeral.is_whole() and @tested.has(:number(:decimals))
+  spec topic = Topic.number(if is_tested_decimal { :decimals } else { :numbers })
+  claim if @tested.has(topic) {
+    match @rules.neutral[topic] {
+      :words(words) => result == words
+      :digit_by_digit => result == numeral.digit_by_digit()
+    }
+  }
+
   match @neutral_for_numeral(numeral) {
     some(:words(words)) => words
     some(:digit_by_digit) => numeral.digit_by_digit()
