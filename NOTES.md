@@ -21,3 +21,32 @@
 5. Every proctor says the same thing: a script leaves no digit or symbol to put into words.
 6. A reading time allows for every word and every pause.
 7. A mistake in the questions or the rules is reported, and no script is written from a guess.
+
+## Other rules that a user would notice
+
+- Parentheses that only mark out a numerator, a denominator, an exponent or a root's argument count
+  as not printed. Doubling them prints them.
+- Parentheses around a single value beside a sign, as in `5 - (-3)`, aren't read unless the skill
+  tests them. Nor are those of `(1/2)x`.
+- A product with no sign is read as it's printed ("two X"), with "times" only where its factors
+  would run together. So `-2sqrt(3)` is read like `-2 * sqrt(3)`.
+- Letters that multiply have to touch. After a space they're a unit, and `5cm` is refused.
+- If one fraction, power or price in a question can't be read in the grade's style, all of that
+  kind in the question get the longer style. A fraction has an ordinal name if its numerator is
+  below 100 and its denominator is from 2 to 20, 100 or 1,000. Ordinal powers go up to 20.
+- Decimals are read with "point", and never by place value. A whole number with a leading zero, or
+  with more than 18 digits, is read digit by digit.
+- A unit is singular after 1 and after a fraction below 1, unless the skill hides numbers behind a
+  phrase.
+- Neutral wording covers everything in braces in the question, its tables and its choices. A number
+  that should be heard as usual has to be written in words. `-` and `negative` are separate topics.
+- Signs may share their neutral words with each other and with `negative`, and so may kinds of
+  numbers, apart from fractions. In one skill, a sign can't share them with a number, a unit, `%`,
+  `/`, `^` or a root.
+- A second `skill` line for the same skill adds to what it tests.
+- A question's number is digits and at most one letter, and is used once in its grade.
+- Only the first mistake in each question is reported.
+- An expression has at most 1,000 characters, a pace is from 1 to 1,000, and a pause is at most an
+  hour.
+- A run replaces the two files of each grade in its questions file, and leaves other files alone.
+  Each file is saved whole, but a run that fails partway may leave some from the run before.
