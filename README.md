@@ -83,9 +83,10 @@ is what `div` says.
 
 **Proved**
 
-- Two different groupings never get the same sequence of values, operators and grouping phrases: a
-  listener who knows the order of operations gets back the one that was meant. Parsing the notation,
-  and the steps from there to that sequence and on to English, are only tested.
+- The step that adds grouping phrases never gives two different groupings the same sequence of
+  values, operators and phrases: a listener who knows the order of operations gets back the one that
+  was meant. Working out the grouping from the notation, and writing the sequence as English, are
+  only tested.
 - A skill is accepted exactly when the rules list it and have neutral wording for all that it tests.
   Looking up the words for a tested symbol, unit, whole number or decimal gives that wording. That
   nothing else gives it away, such as "squared" for a 2, and the neutral reading of fractions and

@@ -129,6 +129,7 @@ proof fn is_heard_as_operand(operand: Phrase, needed: Int, rest: [Cue], level: I
   if tightness(operand) < needed {
     is_heard_whole(operand, [Cue.end_group] + rest, 0)
   } else {
+    // An operand that isn't grouped is tight enough to be heard whole as it is.
     is_heard_whole(operand, rest, level)
   }
 }
