@@ -2,14 +2,7 @@
 
 ## Open questions about the spec
 
-- **The district's formats aren't given.** The notation, the questions file and the rules file are
-  this program's own, and README.md describes them.
-- **Are printed parentheses read when the value doesn't depend on them?** Here they are, so that
-  `(2 + 3) + 4` and `2 + 3 + 4` sound different in a question on the associative property. "Only
-  where needed" is taken to be about the phrases that the program adds.
-- **What if neutral wording hides the grouping?** If `+` and `*` are both "the sign shown", then
-  `2 + 3 * 4` and `2 * 3 + 4` would sound alike. Both rules are kept: the signs stay neutral, a
-  grouping phrase is added, and the question goes on the review sheet.
+None.
 
 ## Rules that must always hold
 
@@ -24,6 +17,11 @@
 
 ## Other rules that a user would notice
 
+- The notation, the questions file and the rules file are as README.md describes them.
+- Printed parentheses around an operation are always read, so `(2 + 3) + 4` and `2 + 3 + 4` sound
+  different. "Only where needed" is about the phrases that the program adds.
+- Where neutral wording hides the grouping, as when `+` and `*` are both "the sign shown", the signs
+  stay neutral, a grouping phrase is added, and the question goes on the review sheet.
 - Parentheses that only mark out a numerator, a denominator, an exponent or a root's argument count
   as not printed. Doubling them prints them.
 - Parentheses around a single value beside a sign, as in `5 - (-3)`, aren't read unless the skill
