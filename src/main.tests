@@ -128,3 +128,76 @@ test "say prints one expression's words" with scenarios {
     expect run_command("say 1 --skill comparing").exit_code == 2
   })
 }
+
+const number_skills = `
+  grade 5
+  pace 60
+  skill plain
+  skill dec tests decimals
+  neutral decimals digit-by-digit
+  skill frac tests fractions
+  neutral fractions "the fraction shown"
+  skill num tests numbers
+  neutral numbers digit-by-digit
+  `
+
+// Writes one question, and returns the end of the summary and then the lines after its number.
+fn written(skill: Str, lines: Str) -> List<Text> {
+  write_file("skills", number_skills)
+  write_file("one", "grade: 5\nquestion: 1\nskill: {skill}\n{lines}")
+  summary = run_command("write one --rules skills --out a").stdout
+  page = read_file("a/grade-5-script.txt") else panic("no script was written")
+  spoken = page.replace("\n    ", " ").lines().filter(line => line.contains(" [pause"))[1..]
+  ["{summary.trim_prefix("grade 5: 1 question, ").trim()}"]
+    + spoken.map(line => "{line.cut_text(" [pause").0}")
+}
+
+test "a whole number and a fraction don't sound like a mixed number" with scenarios {
+  with_tool(() => {
+    expect written(
+      "plain",
+      `
+        text: What is the product of {4} and {2/3}?
+        A. {8/3}
+        B. {4 2/3}
+        `,
+    )
+      == [
+        "about 30 s, 1 to review",
+        "What is the product of four and the fraction two thirds?",
+        "Choice A: eight thirds.",
+        "Choice B: four and two thirds.",
+      ]
+    expect written(
+      "plain",
+      `
+        text: Which shows two expressions?
+        A. {x + 4} and {1/2}
+        B. {x + 4 1/2}
+        `,
+    )
+      == [
+        "about 31 s, 1 to review",
+        "Which shows two expressions?",
+        "Choice A: X plus four and the fraction one half.",
+        "Choice B: X plus four and one half.",
+      ]
+    expect written("num", `text: Add {4} and {2/3}.`)
+      == ["about 15 s, 1 to review", "Add four and the quantity two over three, end quantity."]
+  })
+}
+
+test "nothing is added to numbers that can't be taken for a mixed number" with scenarios {
+  with_tool(() => {
+    expect written(
+      "plain",
+      `text: Add {1/4} and {2/3}, {4} and {5}, {4 ft} and {2/3 ft}, then {4} and {1 2/3}.`,
+    )
+      == [
+        "about 27 s, 0 to review",
+        "Add one fourth and two thirds, four and five, four feet and two thirds foot, then four and one and two thirds.",
+      ]
+    expect written("frac", `text: Add {4} and {2/3}.`)
+      == ["about 11 s, 1 to review", "Add four and the fraction shown."]
+  })
+}
