@@ -2,7 +2,11 @@
 
 ## Open questions about the spec
 
-None.
+- **Should a decimal or a time be set apart from a fraction when it sounds like a whole number?**
+  With `neutral numbers "the number shown"`, `{4.5} and {2/3}` has the words of `{4 2/3}`. Read
+  digit by digit, `{3:05} and {2/3}` has those of `{305 2/3}`. That goes against rule 8, but the
+  owner has said that a decimal or a time doesn't count, so nothing is added. Such a question is on
+  the review sheet for its neutral wording.
 
 ## Rules that must always hold
 
@@ -14,6 +18,7 @@ None.
 5. Every proctor says the same thing: a script leaves no digit or symbol to put into words.
 6. A reading time allows for every word and every pause.
 7. A mistake in the questions or the rules is reported, and no script is written from a guess.
+8. Two numbers that are joined by "and" never sound like one mixed number.
 
 ## Other rules that a user would notice
 
@@ -26,6 +31,12 @@ None.
   as not printed. Doubling them prints them.
 - Parentheses around a single value beside a sign, as in `5 - (-3)`, aren't read unless the skill
   tests them. Nor are those of `(1/2)x`.
+- Where "and" alone, in any case, joins two expressions, "the fraction" is added if the first one's
+  words end with a whole number and the second one's begin with a fraction of two whole numbers. A
+  denominator, an exponent, a root's argument, a decimal or a time isn't such a whole number, but
+  the 4 of `|4|` is. Nothing is added if a neutral phrase stands for the whole fraction. Otherwise,
+  if the skill tests numbers, fractions or `/`, the second expression goes in the district's
+  grouping phrases instead. The review sheet shows the added words.
 - A product with no sign is read as it's printed ("two X"), with "times" only where its factors
   would run together. So `-2sqrt(3)` is read like `-2 * sqrt(3)`.
 - Letters that multiply have to touch. After a space they're a unit, and `5cm` is refused.

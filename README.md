@@ -107,6 +107,9 @@ way, and no phrase has two roles.
 - Among some 3,600 small expressions, in three styles, no two have the same words. With their signs
   and numbers hidden, those that sound alike are grouped alike. A grouping phrase is only added to
   one whose words would otherwise be another's.
+- Among some 700 pairs of expressions that "and" joins, in eight settings, words are added just
+  where a whole number and a fraction would sound like a mixed number. So `{4} and {2/3}` is "four
+  and the fraction two thirds".
 - Scripts leave no digit or symbol to read, and don't name the skill.
 - The words for numbers, units and tables, and what goes on the review sheet. The sheet goes by
   simple signs, so it can miss a question whose own text gives the answer away.

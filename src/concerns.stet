@@ -15,6 +15,7 @@ pub table Kind   | advice: Str {
   alike_choices  | "Some choices sound the same, so the pupil has to follow them on the page."
   odd_choices    | "There is only one choice, or the labels skip or go back. They are read as printed."
   grouping       | "A grouping phrase that isn't printed is added."
+  set_apart      | "Words are added, so that two numbers don't sound like one mixed number."
   style          | "A longer style is used, so that the whole question is read the same way."
   letter_or_unit | "A letter may be a variable or a unit. Check that it is read as the right one."
   spelled        | "Letters that may be a word are read one at a time."
@@ -49,6 +50,7 @@ fn find(kind: Kind, question: Question, speaker: Speaker) -> List<Text>? {
     :alike_choices => unless_empty(alike_choices(question, speaker))
     :odd_choices => only_if(has_odd_choices(question))
     :grouping => readings(speaker, maths.filter(math => speaker.adds_grouping(math.expr)))
+    :set_apart => unless_empty(pairs_set_apart(speaker, blocks))
     :style => readings(
       speaker,
       maths.filter(
@@ -91,6 +93,23 @@ fn neutral_maths(maths: [Math], speaker: Speaker) -> List<Math> {
   voice = Voice.ordinary(speaker.voice.rules)
   ordinary = Speaker(voice, maths.map(math => math.expr))
   maths.filter(math => speaker.say(math.expr) != ordinary.say(math.expr))
+}
+
+fn pairs_set_apart(speaker: Speaker, blocks: [Block]) -> List<Text> {
+  var pairs = Set<Text>()
+  for text in questions.passages(blocks) {
+    positions = reading.fractions_to_set_apart(speaker, text)
+    if positions.is_empty() { continue }
+
+    said = reading.piece_words(speaker, text)
+    for at in positions {
+      [:math(first), _, :math(second)] =
+        text.pieces[at - 2..=at] else panic("only the second of two expressions is set apart")
+      pairs.add("\{{first.source}} and \{{second.source}} is \"{said[at - 2]} and {said[at]}\"")
+    }
+  }
+
+  pairs.keys()
 }
 
 // The words as they're heard, with a space around each, so that `contains` finds whole words.

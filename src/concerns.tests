@@ -36,6 +36,12 @@ test "each concern about an expression shows how it's read" {
   expect found(`text: {05}`) == `digits: {05} is "zero five"`
 }
 
+test "words that keep two numbers apart are shown" {
+  expect found("text: Add \{4} and \{2/3}.\nA. \{x = 1} and \{1/2 ft}\nB. \{4} and \{2/3}")
+    == `set_apart: {4} and {2/3} is "four and the fraction two thirds": `
+      + `{x = 1} and {1/2 ft} is "X equals one and the fraction one half foot"`
+}
+
 test "neutral wording is reported, and so is its absence" {
   expect found("text: Is \{1} or \{2} larger?", "comparing") == "neutral_unused"
   expect found("text: Pick.\nA. \{<}\nB. \{=}\nC. \{>}", "comparing")

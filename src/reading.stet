@@ -75,12 +75,46 @@ pub fn block_lines(speaker: Speaker, blocks: [Block]) -> List<Line> {
 }
 
 fn passage_words(speaker: Speaker, text: Passage) -> Text {
-  pieces = text.pieces.map(piece => match piece {
+  piece_words(speaker, text).join("").words().list().join(" ")
+}
+
+// What's said for each of the passage's pieces.
+pub fn piece_words(speaker: Speaker, text: Passage) -> List<Text> {
+  var said = text.pieces.map(piece => match piece {
     :prose(prose) => prose
     :math(math) => speaker.say(math.expr)
   })
 
-  pieces.join("").words().list().join(" ")
+  // "The fraction" would give away what the bar means, where that's tested.
+  voice = speaker.voice
+  for at in fractions_to_set_apart(speaker, text) {
+    said[at] = if voice.tests_fractions() {
+      "{voice.symbol_words(:start_group)} {said[at]}, {voice.symbol_words(:end_group)}"
+    } else {
+      "the fraction {said[at]}"
+    }
+  }
+
+  said
+}
+
+// The positions of the pieces that would sound like the end of a mixed number, as the last one in
+// "{4} and {2/3}" would.
+pub fn fractions_to_set_apart(speaker: Speaker, text: Passage) -> List<Int> {
+  var found = List<Int>()
+  for at in 2..text.pieces.size {
+    [:math(first), :prose(joint), :math(second)] = text.pieces[at - 2..=at] else continue
+
+    // An expression that has been put in a group no longer ends with a number.
+    is_grouped = speaker.voice.tests_fractions() and found.last() == at - 2
+    if joint.trim().equals_no_case_ascii("and")
+        and not is_grouped
+        and speaker.sound_mixed(first.expr, second.expr) {
+      found.push(at)
+    }
+  }
+
+  found
 }
 
 // The words with a full stop, unless they have their own. Their case stays as it's printed.

@@ -37,6 +37,24 @@ test "prices are all read in cents, or none is" {
   ]
 }
 
+test "only an \"and\" by itself makes two numbers sound like one" {
+  expect read(`text: {4}, and {1/2}; {4} or {1/2}; {4} and then {1/2}`)[1]
+    == "four, and one half; four or one half; four and then one half. [2]"
+}
+
+test "an expression in the district's grouping phrases doesn't end with a number" {
+  chain = `text: {1} and {1/2 + 3} and {1/4}`
+  expect read(chain)[1]
+    == "one and the fraction one half plus three and the fraction one fourth. [2]"
+  expect read(chain, `
+    skill s tests /
+    neutral / "above"
+    say start-group "the group"
+    say end-group "end group"
+    `)[1]
+    == "one and the group one above two, plus three, end group and one above four. [2]"
+}
+
 const distances = `
   table: Walks
   |        | Distance ({km}) |

@@ -118,14 +118,15 @@ pub fn Voice.level(self, symbol: Symbol) -> Level {
   level
 }
 
+pub fn Voice.tests_fractions(self) -> Bool {
+  @neutral_for_kind(:fractions) is not none or @tested.has(:symbol(:over))
+}
+
 // "Three fourths" and "squared" each read a number and a symbol, so they're out if either is
 // tested.
 pub fn Voice.preferred_style(self) -> Style {
   var preferred = @rules.style
-  if @neutral_for_kind(:fractions) is not none or @tested.has(:symbol(:over)) {
-    preferred.fractions = :over
-  }
-
+  if @tests_fractions() { preferred.fractions = :over }
   if @tested.has(:number(:numbers)) or @tested.has(:symbol(:power)) { preferred.powers = :long }
   preferred
 }

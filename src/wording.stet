@@ -71,6 +71,42 @@ pub fn Speaker.adds_grouping(self, expr: Expr) -> Bool {
   grouping.cues(@phrase(expr)).has(:start_group)
 }
 
+// Whether the two would sound like a mixed number with "and" between them. The cues tell whether a
+// parenthesis or a grouping phrase is said in between, which the expressions alone don't.
+pub fn Speaker.sound_mixed(self, first: Expr, second: Expr) -> Bool {
+  ends_with_whole_number(first)
+    and @starts_with_fraction(second)
+    and grouping.cues(@phrase(first)).last() is some(:value(_))
+    and grouping.cues(@phrase(second)).first() is some(:value(_))
+}
+
+// A denominator, an exponent or a root's argument doesn't count.
+fn ends_with_whole_number(expr: Expr) -> Bool {
+  match expr {
+    :number(numeral) => numeral.is_whole()
+    :binary(_, _, last)
+      | :implied(_, last)
+      | :prefix(:negative | :absolute, last)
+      | :enclosed(_, last, _) => ends_with_whole_number(last)
+    else => false
+  }
+}
+
+// Only a fraction of two whole numbers counts, and not if a neutral phrase stands for it.
+fn Speaker.starts_with_fraction(self, expr: Expr) -> Bool {
+  match expr {
+    :fraction(:number(top), :number(bottom)) =>
+      top.is_whole() and bottom.is_whole() and @hidden_fraction(expr) is none
+    :binary(first, _, _)
+      | :implied(first, _)
+      | :enclosed(_, first, _)
+      | :percent(first)
+      | :measure(first, _)
+      | :measures(first, _) => @starts_with_fraction(first)
+    else => false
+  }
+}
+
 fn Speaker.words_of(self, cue: Cue) -> Text {
   match cue {
     :value(words) | :open(words) | :close(words) => words
