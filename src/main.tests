@@ -201,3 +201,49 @@ test "nothing is added to numbers that can't be taken for a mixed number" with s
       == ["about 11 s, 1 to review", "Add four and the fraction shown."]
   })
 }
+
+test "one choice that's read digit by digit gives that reading to all" with scenarios {
+  with_tool(() => {
+    expect written(
+      "dec",
+      `
+        text: Which number is twelve and five tenths?
+        A. {12.5}
+        B. {125}
+        C. {1,250}
+        `,
+    )
+      == [
+        "about 35 s, 1 to review",
+        "Which number is twelve and five tenths?",
+        "Choice A: one two point five.",
+        "Choice B: one two five.",
+        "Choice C: one two five zero.",
+      ]
+    expect written(
+      "dec",
+      `
+        text: Mia has {1,250} beads. Half are red. Which shows that part?
+        A. {0.5}
+        B. {15/100}
+        `,
+    )
+      == [
+        "about 37 s, 1 to review",
+        "Mia has one thousand two hundred fifty beads. Half are red. Which shows that part?",
+        "Choice A: zero point five.",
+        "Choice B: one five over one zero zero.",
+      ]
+  })
+}
+
+test "digits before the choices don't change how they're read" with scenarios {
+  with_tool(() => {
+    expect written("dec", "text: Round \{12.5} to the nearest ten.\nA. \{10}\nB. \{100}") == [
+      "about 25 s, 1 to review",
+      "Round one two point five to the nearest ten.",
+      "Choice A: ten.",
+      "Choice B: one hundred.",
+    ]
+  })
+}
