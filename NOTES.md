@@ -19,6 +19,8 @@
 6. A reading time allows for every word and every pause.
 7. A mistake in the questions or the rules is reported, and no script is written from a guess.
 8. Two numbers that are joined by "and" never sound like one mixed number.
+9. No choice has a number in braces read by name while neutral wording has another choice read
+   digit by digit.
 
 ## Other rules that a user would notice
 
@@ -49,6 +51,10 @@
   phrase.
 - Neutral wording covers everything in braces in the question, its tables and its choices. A number
   that should be heard as usual has to be written in words. `-` and `negative` are separate topics.
+- If neutral wording has a number in any choice read digit by digit, all the choices are read as
+  under a skill that also tests `numbers` digit by digit. That covers their fractions, powers,
+  prices and times, and grouping phrases take the place of "the fraction". A number that the skill
+  has a neutral phrase for keeps it, and what comes before the choices isn't affected.
 - Signs may share their neutral words with each other and with `negative`, and so may kinds of
   numbers, apart from fractions. In one skill, a sign can't share them with a number, a unit, `%`,
   `/`, `^` or a root.

@@ -2,7 +2,7 @@
 import ./notation { Expr }
 import ./passage { Math }
 import ./questions { Block, Question }
-import ./reading
+import ./reading { Speakers }
 import ./speech
 import ./units { Units }
 import ./voice { Voice }
@@ -32,36 +32,46 @@ const picture_words: List<Text> = [
   "picture", "figure", "diagram", "graph", "plot", "chart", "grid", "number line", "shaded",
 ]
 
+// An expression, and the speaker for its part of the question.
+data Spoken { math: Math, speaker: read Speaker }
+
+fn Spoken.words(self) -> Text { @speaker.say(@math.expr) }
+
+fn spoken_in(blocks: [Block], speaker: Speaker) -> List<Spoken> {
+  from speaker
+
+  questions.maths(blocks).map(math => Spoken { math, speaker })
+}
+
 pub fn of(question: Question) -> List<Concern> {
-  speaker = reading.speaker_for(question)
-  Kind.all.filter_map(kind => Concern { kind, details: try find(kind, question, speaker) })
+  speakers = reading.speakers_for(question)
+  all = spoken_in(question.stem, speakers.stem)
+    + spoken_in(question.choice_blocks(), speakers.choices)
+  Kind.all.filter_map(kind => Concern { kind, details: try find(kind, question, speakers, all) })
 }
 
 // Returns none if the question doesn't raise this concern, and otherwise the details, if any.
-fn find(kind: Kind, question: Question, speaker: Speaker) -> List<Text>? {
+fn find(kind: Kind, question: Question, speakers: Speakers, all: [Spoken]) -> List<Text>? {
   blocks = question.blocks()
-  maths = questions.maths(blocks)
   units = question.voice.rules.units
   match kind {
-    :neutral => readings(speaker, neutral_maths(maths, speaker))
+    :neutral => readings(neutrally_worded(all, question))
     :neutral_unused =>
-      only_if(not question.voice.tested.is_empty() and neutral_maths(maths, speaker).is_empty())
-    :echoed_choice => unless_empty(echoed_choices(question, speaker))
-    :alike_choices => unless_empty(alike_choices(question, speaker))
+      only_if(not question.voice.tested.is_empty() and neutrally_worded(all, question).is_empty())
+    :echoed_choice => unless_empty(echoed_choices(question, speakers))
+    :alike_choices => unless_empty(alike_choices(question, speakers.choices))
     :odd_choices => only_if(has_odd_choices(question))
-    :grouping => readings(speaker, maths.filter(math => speaker.adds_grouping(math.expr)))
-    :set_apart => unless_empty(pairs_set_apart(speaker, blocks))
-    :style => readings(
-      speaker,
-      maths.filter(
-        math => Speaker(question.voice, [math.expr]).say(math.expr) != speaker.say(math.expr)
-      ),
-    )
-    :letter_or_unit => readings(speaker, having(maths, part => may_be_unit_or_letter(part, units)))
-    :spelled => readings(speaker, having(maths, part => trailing_letters(part) >= 3))
-    :time => readings(speaker, having(maths, part => part is :time(_, _)))
-    :digits =>
-      readings(speaker, having(maths, part => part is :number(numeral) and not numeral.has_name()))
+    :grouping => readings(all.filter(spoken => spoken.speaker.adds_grouping(spoken.math.expr)))
+    :set_apart => {
+      pairs = pairs_set_apart(speakers.stem, question.stem)
+        + pairs_set_apart(speakers.choices, question.choice_blocks())
+      unless_empty(Set.of(pairs).keys())
+    }
+    :style => readings(all.filter(spoken => has_longer_style(spoken)))
+    :letter_or_unit => readings(having(all, part => may_be_unit_or_letter(part, units)))
+    :spelled => readings(having(all, part => trailing_letters(part) >= 3))
+    :time => readings(having(all, part => part is :time(_, _)))
+    :digits => readings(having(all, part => part is :number(numeral) and not numeral.has_name()))
     :inches => only_if(has_bare_inches(blocks))
     :table => only_if(blocks.any(block => block is :table(_)))
     :picture => {
@@ -81,22 +91,26 @@ fn unless_empty(take details: List<Text>) -> List<Text>? {
   if details.is_empty() { none } else { details }
 }
 
-fn readings(speaker: Speaker, maths: [Math]) -> List<Text>? {
-  unless_empty(Set.of(maths.map(math => "\{{math.source}} is \"{speaker.say(math.expr)}\"")).keys())
+fn readings(all: [Spoken]) -> List<Text>? {
+  unless_empty(Set.of(all.map(spoken => "\{{spoken.math.source}} is \"{spoken.words()}\"")).keys())
 }
 
-fn having(maths: [Math], passes: fn(Expr) -> Bool) -> List<Math> {
-  maths.filter(math => math.expr.any_part(passes))
+fn having(all: [Spoken], passes: fn(Expr) -> Bool) -> List<Spoken> {
+  all.filter(spoken => spoken.math.expr.any_part(passes))
 }
 
-fn neutral_maths(maths: [Math], speaker: Speaker) -> List<Math> {
-  voice = Voice.ordinary(speaker.voice.rules)
-  ordinary = Speaker(voice, maths.map(math => math.expr))
-  maths.filter(math => speaker.say(math.expr) != ordinary.say(math.expr))
+fn neutrally_worded(all: [Spoken], question: Question) -> List<Spoken> {
+  ordinary = Speaker(Voice.ordinary(question.voice.rules), all.map(spoken => spoken.math.expr))
+  all.filter(spoken => spoken.words() != ordinary.say(spoken.math.expr))
+}
+
+fn has_longer_style(spoken: Spoken) -> Bool {
+  expr = spoken.math.expr
+  Speaker(spoken.speaker.voice, [expr]).say(expr) != spoken.words()
 }
 
 fn pairs_set_apart(speaker: Speaker, blocks: [Block]) -> List<Text> {
-  var pairs = Set<Text>()
+  var pairs = List<Text>()
   for text in questions.passages(blocks) {
     positions = reading.fractions_to_set_apart(speaker, text)
     if positions.is_empty() { continue }
@@ -105,11 +119,11 @@ fn pairs_set_apart(speaker: Speaker, blocks: [Block]) -> List<Text> {
     for at in positions {
       [:math(first), _, :math(second)] =
         text.pieces[at - 2..=at] else panic("only the second of two expressions is set apart")
-      pairs.add("\{{first.source}} and \{{second.source}} is \"{said[at - 2]} and {said[at]}\"")
+      pairs.push("\{{first.source}} and \{{second.source}} is \"{said[at - 2]} and {said[at]}\"")
     }
   }
 
-  pairs.keys()
+  pairs
 }
 
 // The words as they're heard, with a space around each, so that `contains` finds whole words.
@@ -126,11 +140,11 @@ fn prose_sound(blocks: [Block]) -> Text {
 
 // Choices that are in symbols where the question has words, or the other way around. Reading
 // them aloud does the matching for the pupil.
-fn echoed_choices(question: Question, speaker: Speaker) -> List<Text> {
+fn echoed_choices(question: Question, speakers: Speakers) -> List<Text> {
   stem_prose = prose_sound(question.stem)
-  stem_maths = questions.maths(question.stem).map(math => sound(speaker.say(math.expr)))
+  stem_maths = questions.maths(question.stem).map(math => sound(speakers.stem.say(math.expr)))
   question.choices.filter_map(choice => {
-    heard = blocks_sound(speaker, choice.body)
+    heard = blocks_sound(speakers.choices, choice.body)
     is_echo = if questions.maths(choice.body).is_empty() {
       stem_maths.has(heard)
     } else {

@@ -5,6 +5,8 @@ const district = `
   skill adding
   skill comparing tests < >
   neutral < > "the symbol shown"
+  skill rounding tests decimals
+  neutral decimals digit-by-digit
   `
 
 fn found(lines: Str, skill: Str = "adding") -> Text {
@@ -46,6 +48,15 @@ test "neutral wording is reported, and so is its absence" {
   expect found("text: Is \{1} or \{2} larger?", "comparing") == "neutral_unused"
   expect found("text: Pick.\nA. \{<}\nB. \{=}\nC. \{>}", "comparing")
     == `neutral: {<} is "the symbol shown": {>} is "the symbol shown"; alike_choices: choices A, C`
+}
+
+test "choices that go digit by digit are checked as they're read" {
+  expect found("text: Pick \{40}, or one two.\nA. \{1.5}\nB. \{12}\nC. one two", "rounding")
+    == `neutral: {12} is "one two"; echoed_choice: choice B; alike_choices: choices B, C`
+  expect found("text: Add \{4} and \{2/3}.\nA. \{1.5}\nB. \{4} and \{2/3}", "rounding")
+    == `neutral: {2/3} is "two over three"; `
+      + `set_apart: {4} and {2/3} is "four and the fraction two thirds": `
+      + `{4} and {2/3} is "four and the quantity two over three, end quantity"`
 }
 
 test "a choice that reading aloud would match to the question" {

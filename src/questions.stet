@@ -23,7 +23,9 @@ pub type Block = text(Passage) | table(Table)
 // A table's first line has its headings. Lines are rows, or columns if the table is sideways.
 pub data Table { title: Passage, is_sideways: Bool, lines: List<List<Passage>> }
 
-pub fn Question.blocks(self) -> List<Block> { @stem + @choices.flat_map(choice => choice.body) }
+pub fn Question.blocks(self) -> List<Block> { @stem + @choice_blocks() }
+
+pub fn Question.choice_blocks(self) -> List<Block> { @choices.flat_map(choice => choice.body) }
 
 pub fn passages(blocks: [Block]) -> List<Passage> {
   blocks.flat_map(block => match block {

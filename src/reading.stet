@@ -13,9 +13,18 @@ pub data Line { words: Text, pause: Seconds }
 pub data ChoiceReading { label: Char, lines: List<Line> }
 pub data Reading { stem: List<Line>, choices: List<ChoiceReading> }
 
-// The style is chosen from the whole question, so that every part of it can be read that way.
-pub fn speaker_for(question: Question) -> Speaker {
-  Speaker(question.voice, questions.maths(question.blocks()).map(math => math.expr))
+pub data Speakers { stem: Speaker, choices: Speaker }
+
+// The style is chosen from the whole question, so that every part of it can be read that way. If a
+// number in one choice is read digit by digit, so are those in the others, or it would stand out.
+pub fn speakers_for(question: Question) -> Speakers {
+  exprs = questions.maths(question.blocks()).map(math => math.expr)
+  stem = Speaker(question.voice, exprs)
+  has_digits = questions.maths(question.choice_blocks()).any(math => stem.says_digits(math.expr))
+  Speakers {
+    stem,
+    choices: if has_digits { Speaker(question.voice.all_digits(), exprs) } else { stem },
+  }
 }
 
 pub fn of(question: Question) -> Reading {
@@ -23,16 +32,16 @@ pub fn of(question: Question) -> Reading {
   claim result.choices.size == question.choices.size
   claim every at, choice in question.choices {
     result.choices[at].label == choice.label
-      and result.choices[at].lines == choice_lines(speaker_for(question), choice)
+      and result.choices[at].lines == choice_lines(speakers_for(question).choices, choice)
   }
 
-  speaker = speaker_for(question)
-  heading = line(speaker, "Question {number_words(question.number)}.", :number)
+  speakers = speakers_for(question)
+  heading = line(speakers.stem, "Question {number_words(question.number)}.", :number)
   Reading {
-    stem: [heading] + block_lines(speaker, question.stem),
+    stem: [heading] + block_lines(speakers.stem, question.stem),
     choices: question.choices.map(choice => ChoiceReading {
       label: choice.label,
-      lines: choice_lines(speaker, choice),
+      lines: choice_lines(speakers.choices, choice),
     }),
   }
 }

@@ -37,6 +37,24 @@ test "prices are all read in cents, or none is" {
   ]
 }
 
+test "a number with a neutral phrase keeps it among choices that go digit by digit" {
+  skill = `
+    skill s tests decimals fractions
+    neutral decimals digit-by-digit
+    neutral fractions "the fraction shown"
+    `
+  expect read("text: Pick \{x^2}.\nA. \{0.5}\nB. \{1/2}\nC. \{10^2}", skill)[1..] == [
+    "Pick X squared. [2]",
+    "Choice A: zero point five. [2]",
+    "Choice B: the fraction shown. [2]",
+    "Choice C: one zero to the power of two. [2]",
+  ]
+
+  // Neither a decimal that a phrase hides nor a leading zero is neutral wording's digit by digit.
+  expect read("text: Pick.\nA. " + each(`{0.5/2}`, `{05}`) + "\nB. \{10}", skill)[3]
+    == "Choice B: ten. [2]"
+}
+
 test "only an \"and\" by itself makes two numbers sound like one" {
   expect read(`text: {4}, and {1/2}; {4} or {1/2}; {4} and then {1/2}`)[1]
     == "four, and one half; four or one half; four and then one half. [2]"

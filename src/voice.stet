@@ -8,7 +8,11 @@ import ./speech
 import ./style { Style }
 import ./symbols { Symbol }
 
-pub type Voice { pub readonly rules: read Rules, pub readonly tested: List<Topic> }
+pub type Voice {
+  pub readonly rules: read Rules,
+  pub readonly tested: List<Topic>,
+  pub readonly is_all_digits: Bool = false,  // numbers with no neutral wording go digit by digit
+}
   // Nothing that's tested lacks its neutral wording.
   claim every topic in @tested { @rules.neutral.has(topic) }
 
@@ -20,7 +24,9 @@ pub fn Voice.for_skill(rules: Rules, skill: Str) -> Voice {
   claim succeeds
     == (rules.skills.get(skill) is some(topics) and topics.all(topic => rules.neutral.has(topic)))
   claim if succeeds {
-    rules.skills.get(skill) == result.tested and identical(result.rules, rules)
+    rules.skills.get(skill) == result.tested
+      and identical(result.rules, rules)
+      and not result.is_all_digits
   }
 
   tested = rules.skills.get(skill)
@@ -34,6 +40,10 @@ pub fn Voice.for_skill(rules: Rules, skill: Str) -> Voice {
   Voice { rules, tested }
 }
 
+// Reads numbers as if the skill also tested them all digit by digit, whatever neutral wording the
+// district has for that. What the skill does test keeps its wording.
+pub fn Voice.all_digits(self) -> Voice { Voice { ..self, is_all_digits: true } }
+
 pub fn Voice.neutral(self, topic: Topic) -> Neutral? {
   claim (result is not none) == @tested.has(topic)
   claim if result is some(neutral) { @rules.neutral.get(topic) == neutral }
@@ -43,7 +53,8 @@ pub fn Voice.neutral(self, topic: Topic) -> Neutral? {
 
 // A skill that tests numbers tests every kind of them.
 pub fn Voice.neutral_for_kind(self, kind: NumberKind) -> Neutral? {
-  @neutral(:number(kind)) else @neutral(:number(:numbers))
+  neutral = @neutral(:number(kind)) else @neutral(:number(:numbers))
+  if neutral is none and @is_all_digits { :digit_by_digit } else { neutral }
 }
 
 pub fn Voice.neutral_for_numeral(self, numeral: Numeral) -> Neutral? {
@@ -73,6 +84,8 @@ pub fn Voice.numeral_words(self, numeral: Numeral) -> Text {
       :words(words) => result == words
       :digit_by_digit => result == numeral.digit_by_digit()
     }
+  } else {
+    result == if @is_all_digits { numeral.digit_by_digit() } else { numeral.words() }
   }
 
   match @neutral_for_numeral(numeral) {
@@ -127,6 +140,9 @@ pub fn Voice.tests_fractions(self) -> Bool {
 pub fn Voice.preferred_style(self) -> Style {
   var preferred = @rules.style
   if @tests_fractions() { preferred.fractions = :over }
-  if @tested.has(:number(:numbers)) or @tested.has(:symbol(:power)) { preferred.powers = :long }
+  if @neutral_for_kind(:numbers) is not none or @tested.has(:symbol(:power)) {
+    preferred.powers = :long
+  }
+
   preferred
 }

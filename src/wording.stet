@@ -6,10 +6,10 @@ import ./style { Style }
 import ./symbols { Symbol }
 import ./voice { Voice }
 
-// Reads all the expressions of one question.
-pub type Speaker { pub readonly voice: read Voice, pub readonly style: Style }
+// Reads expressions in one style, which suits all of those in a question.
+pub type Speaker { pub readonly voice: Voice, pub readonly style: Style }
 
-pub fn Speaker.new(voice: Voice, exprs: [Expr]) -> Speaker {
+pub fn Speaker.new(take voice: Voice, exprs: [Expr]) -> Speaker {
   from voice
 
   Speaker { voice, style: style.shared_by(exprs, voice.preferred_style()) }
@@ -69,6 +69,31 @@ fn starts_with_numerator(cues: [Cue]) -> Bool {
 
 pub fn Speaker.adds_grouping(self, expr: Expr) -> Bool {
   grouping.cues(@phrase(expr)).has(:start_group)
+}
+
+// Whether neutral wording has a number in it read digit by digit.
+pub fn Speaker.says_digits(self, expr: Expr) -> Bool {
+  if @hidden_fraction(expr) is not none { return false }
+  match expr {
+    :number(numeral) => @voice.neutral_for_numeral(numeral) is some(:digit_by_digit)
+    :time(_, _) => @voice.neutral_for_kind(:times) is some(:digit_by_digit)
+    :letter(_) | :symbol(_) | :unit(_) => false
+    :fraction(top, bottom) => @part_digits(top) is not none
+      or @part_digits(bottom) is not none
+      or @says_digits(top)
+      or @says_digits(bottom)
+
+    // The whole part of a mixed number is read in the same way as its numerator.
+    :mixed(_, inside)
+      | :prefix(_, inside)
+      | :enclosed(_, inside, _)
+      | :percent(inside)
+      | :measure(inside, _) => @says_digits(inside)
+    :binary(left, _, right)
+      | :implied(left, right)
+      | :power(left, right)
+      | :measures(left, right) => @says_digits(left) or @says_digits(right)
+  }
 }
 
 // Whether the two would sound like a mixed number with "and" between them. The cues tell whether a
@@ -277,11 +302,16 @@ fn Speaker.hidden_fraction(self, expr: Expr) -> Text? {
 fn is_term(expr: Expr) -> Bool { expr is :number(_) | :letter(_) | :symbol(_) }
 
 fn Speaker.fraction_part(self, expr: Expr) -> Phrase {
+  if @part_digits(expr) is some(words) { :value(words) } else { @phrase(expr) }
+}
+
+// Returns none unless this part of a fraction is read digit by digit just for being one.
+fn Speaker.part_digits(self, expr: Expr) -> Text? {
   if expr is :number(numeral) and @voice.neutral(:number(:fractions)) is some(:digit_by_digit) {
-    if @voice.neutral_for_numeral(numeral) is none { return :value(numeral.digit_by_digit()) }
+    if @voice.neutral_for_numeral(numeral) is none { return numeral.digit_by_digit() }
   }
 
-  @phrase(expr)
+  none
 }
 
 fn Speaker.power(self, base: Expr, exponent: Expr) -> Phrase {
