@@ -55,6 +55,8 @@
   under a skill that also tests `numbers` digit by digit. That covers their fractions, powers,
   prices and times, and grouping phrases take the place of "the fraction". A number that the skill
   has a neutral phrase for keeps it, and what comes before the choices isn't affected.
+- If some choices have a neutral phrase and others don't, even ones that are only prose, the words
+  stay. The review sheet names those that have one, since they may stand out.
 - Signs may share their neutral words with each other and with `negative`, and so may kinds of
   numbers, apart from fractions. In one skill, a sign can't share them with a number, a unit, `%`,
   `/`, `^` or a root.

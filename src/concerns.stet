@@ -11,6 +11,7 @@ import ./wording { Speaker }
 pub table Kind   | advice: Str {
   neutral        | "Neutral wording is used. Check that the rest of the question doesn't give it away."
   neutral_unused | "The skill tests reading something that isn't in braces here. Check the skill."
+  stand_out      | "These choices may stand out, since only they have a neutral phrase."
   echoed_choice  | "A choice sounds like a part of the question, which may give the answer away."
   alike_choices  | "Some choices sound the same, so the pupil has to follow them on the page."
   odd_choices    | "There is only one choice, or the labels skip or go back. They are read as printed."
@@ -58,6 +59,7 @@ fn find(kind: Kind, question: Question, speakers: Speakers, all: [Spoken]) -> Li
     :neutral => readings(neutrally_worded(all, question))
     :neutral_unused =>
       only_if(not question.voice.tested.is_empty() and neutrally_worded(all, question).is_empty())
+    :stand_out => unless_empty(choices_that_stand_out(question, speakers.choices))
     :echoed_choice => unless_empty(echoed_choices(question, speakers))
     :alike_choices => unless_empty(alike_choices(question, speakers.choices))
     :odd_choices => only_if(has_odd_choices(question))
@@ -136,6 +138,15 @@ fn blocks_sound(speaker: Speaker, blocks: [Block]) -> Text {
 fn prose_sound(blocks: [Block]) -> Text {
   pieces = questions.passages(blocks).flat_map(text => text.pieces)
   pieces.map(piece => if piece is :prose(prose) { sound(prose) } else { "" }).join("|")
+}
+
+fn choices_that_stand_out(question: Question, speaker: Speaker) -> List<Text> {
+  with_phrase = question.choices.filter(
+    choice => questions.maths(choice.body).any(math => speaker.says_neutral_phrase(math.expr))
+  )
+
+  if with_phrase.size == question.choices.size { return [] }
+  with_phrase.map(choice => "choice {choice.label}")
 }
 
 // Choices that are in symbols where the question has words, or the other way around. Reading

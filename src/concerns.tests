@@ -47,7 +47,28 @@ test "words that keep two numbers apart are shown" {
 test "neutral wording is reported, and so is its absence" {
   expect found("text: Is \{1} or \{2} larger?", "comparing") == "neutral_unused"
   expect found("text: Pick.\nA. \{<}\nB. \{=}\nC. \{>}", "comparing")
-    == `neutral: {<} is "the symbol shown": {>} is "the symbol shown"; alike_choices: choices A, C`
+    == `neutral: {<} is "the symbol shown": {>} is "the symbol shown"; `
+      + "stand_out: choice A: choice C; alike_choices: choices A, C"
+}
+
+// The choices that may stand out, under a skill that has a phrase for each of the topics.
+fn standing_out(topics: Str, choices: Str) -> List<Text> {
+  book = rules.parse("grade 4\nskill s tests {topics}\nneutral {topics} \"it\"")
+  booklet = questions.parse("grade: 4\nquestion: 1\nskill: s\ntext: Pick.\n{choices}", book)
+  of(booklet.grades[4][0])
+    .filter(concern => concern.kind is :stand_out)
+    .flat_map(concern => concern.details)
+}
+
+test standing_out {
+  "<", "A. \{3 < 2}\nB. \{3 > 2}"           => ["choice A"]
+  "< >", "A. \{3 < 2}\nB. \{3 > 2}"         => []
+  "=", "A. \{3 < 2}\nB. \{3 > 2}"           => []
+  "<", "A. it\nB.\ntable:\n| a |\n| \{<} |" => ["choice B"]
+  "units", "A. \{$1.50}\nB. \{2}\nC. \{cm}" => ["choice A", "choice C"]
+  "*", "A. \{2x}\nB. \{2sqrt(x)}"           => ["choice B"]
+  "decimals", "A. \{1.5 ft}\nB. \{1 ft}"    => ["choice A"]
+  "fractions", "A. \{1/2}\nB. \{(x + 1)/2}" => ["choice A"]
 }
 
 test "choices that go digit by digit are checked as they're read" {

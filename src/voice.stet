@@ -68,6 +68,10 @@ fn Voice.neutral_words(self, topic: Topic) -> Text? {
   }
 }
 
+pub fn Voice.is_neutral_phrase(self, words: Str) -> Bool {
+  @tested.any(topic => @neutral(topic) is some(:words(phrase)) and phrase == words)
+}
+
 pub fn Voice.symbol_words(self, symbol: Symbol) -> Text {
   claim if @tested.has(:symbol(symbol)) {
     @rules.neutral.get(:symbol(symbol)) is some(:words(words)) and result == words

@@ -71,6 +71,10 @@ pub fn Speaker.adds_grouping(self, expr: Expr) -> Bool {
   grouping.cues(@phrase(expr)).has(:start_group)
 }
 
+pub fn Speaker.says_neutral_phrase(self, expr: Expr) -> Bool {
+  grouping.cues(@phrase(expr)).any(cue => @voice.is_neutral_phrase(@words_of(cue)))
+}
+
 // Whether neutral wording has a number in it read digit by digit.
 pub fn Speaker.says_digits(self, expr: Expr) -> Bool {
   if @hidden_fraction(expr) is not none { return false }
