@@ -110,9 +110,9 @@ way, and no phrase has two roles.
 - Among some 700 pairs of expressions that "and" joins, in eight settings, words are added just
   where a whole number and a fraction would sound like a mixed number. So `{4} and {2/3}` is "four
   and the fraction two thirds".
-- Under each of the 81 ways to test the four kinds of numbers, no choice has a number read by name
-  while neutral wording has another read digit by digit. So beside `{12.5}` as "one two point five",
-  `{125}` is "one two five".
+- Among some 100 pairs of choices, under every way to test the four kinds of numbers, neither has a
+  number read by name while neutral wording has the other read digit by digit. So beside `{12.5}` as
+  "one two point five", `{125}` is "one two five".
 - Scripts leave no digit or symbol to read, and don't name the skill.
 - The words for numbers, units and tables, and what goes on the review sheet. The sheet goes by
   simple signs, so it can miss a question whose own text gives the answer away.
