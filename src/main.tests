@@ -142,8 +142,8 @@ const number_skills = `
   `
 
 // Writes one question, and returns the end of the summary and then the lines after its number.
-fn written(skill: Str, lines: Str) -> List<Text> {
-  write_file("skills", number_skills)
+fn written(skill: Str, lines: Str, skills: Str = number_skills) -> List<Text> {
+  write_file("skills", skills)
   write_file("one", "grade: 5\nquestion: 1\nskill: {skill}\n{lines}")
   summary = run_command("write one --rules skills --out a").stdout
   page = read_file("a/grade-5-script.txt") else panic("no script was written")
@@ -245,5 +245,42 @@ test "digits before the choices don't change how they're read" with scenarios {
       "Choice A: ten.",
       "Choice B: one hundred.",
     ]
+  })
+}
+
+const phrase_skills = `
+  grade 5
+  pace 60
+  skill frac tests fractions
+  skill dec tests decimals
+  skill clock tests times
+  skill num tests numbers
+  neutral fractions "the fraction shown"
+  neutral decimals "the decimal shown"
+  neutral times "the time shown"
+  neutral numbers "the number shown"
+  `
+
+// The review sheet that `written` saved, as one line.
+fn sheet() -> Text {
+  page = read_file("a/grade-5-review.txt") else panic("no sheet was written")
+  page.words().list().join(" ")
+}
+
+fn said(skill: Str, expression: Str) -> Text {
+  write_file("skills", phrase_skills)
+  run_command("say '{expression}' --rules skills --grade 5 --skill {skill}").stdout
+}
+
+test "a unit agrees with a spoken number, though the skill hides others" with scenarios {
+  with_tool(() => {
+    expect said("frac", "1/2 lb + 1 lb") == "the fraction shown pounds plus one pound\n"
+    expect said("dec", "1 ft 1.5 in") == "one foot the decimal shown inches\n"
+    expect said("clock", "$1.01") == "one dollar and one cent\n"
+    expect said("dec", "1/2 mi") == "one half mile\n"
+
+    expect written("frac", `text: Which is less than {1 lb}?`, phrase_skills)
+      == ["about 11 s, 1 to review", "Which is less than one pound?"]
+    expect sheet().contains("isn't in braces") and not sheet().contains("Neutral wording is used")
   })
 }
