@@ -1,7 +1,8 @@
 // Listens to a question's choices side by side, under every way that a skill can test numbers.
 import ./questions { Question }
 import ./reading { Line }
-import ./rules { NumberKind }
+import ./rules
+import ./number_skills { Testing, skill_lines }
 import ./wording { Speaker }
 
 // Each has a 12, which is only "one two" when it's read digit by digit, or else no number at all.
@@ -24,17 +25,6 @@ const samples: List<Text> = [
 ]
 
 const names: List<Text> = ["twel", "half", "squared", "o'clock", "fifty"]
-
-type Testing = untested | digits | phrase
-
-// A district may have neutral wording that the skill doesn't use.
-fn skill_lines(kind: NumberKind, testing: Testing) -> Text {
-  match testing {
-    :untested => "neutral {kind} \"unused\"\n"
-    :digits => "skill s tests {kind}\nneutral {kind} digit-by-digit\n"
-    :phrase => "skill s tests {kind}\nneutral {kind} \"hidden {kind}\"\n"
-  }
-}
 
 fn questions_text() -> Text {
   var text = "grade: 4", number = 0
