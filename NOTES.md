@@ -21,6 +21,7 @@
 8. Two numbers that are joined by "and" never sound like one mixed number.
 9. No choice has a number in braces read by name while neutral wording has another choice read
    digit by digit.
+10. A unit agrees with a number that's spoken, and tells nothing about one that's hidden.
 
 ## Other rules that a user would notice
 
@@ -47,8 +48,8 @@
   below 100 and its denominator is from 2 to 20, 100 or 1,000. Ordinal powers go up to 20.
 - Decimals are read with "point", and never by place value. A whole number with a leading zero, or
   with more than 18 digits, is read digit by digit.
-- A unit is singular after 1 and after a fraction below 1, unless the skill hides numbers behind a
-  phrase.
+- A unit is singular after 1 and after a fraction below 1, unless a neutral phrase stands for a
+  number in its own amount. Each part of `1 ft 1.5 in` is judged by itself.
 - Neutral wording covers everything in braces in the question, its tables and its choices. A number
   that should be heard as usual has to be written in words. `-` and `negative` are separate topics.
 - If neutral wording has a number in any choice read digit by digit, all the choices are read as

@@ -113,6 +113,8 @@ way, and no phrase has two roles.
 - Among some 100 pairs of choices, under every way to test the four kinds of numbers, neither has a
   number read by name while neutral wording has the other read digit by digit. So beside `{12.5}` as
   "one two point five", `{125}` is "one two five".
+- Under those same skills, a unit agrees with an amount that's spoken, and is plural after one that
+  a phrase hides. So `{1/2 lb + 1 lb}` may be "the fraction shown pounds plus one pound".
 - Scripts leave no digit or symbol to read, and don't name the skill.
 - The words for numbers, units and tables, and what goes on the review sheet. The sheet goes by
   simple signs, so it can miss a question whose own text gives the answer away.

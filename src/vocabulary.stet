@@ -57,8 +57,14 @@ fn entries_of(voice: Voice) -> List<Entry> {
     phrases.push((voice.symbol_words(symbol), role_of(voice, symbol)))
   }
 
+  // Where a phrase stands for every whole number, no unit is ever singular.
+  has_singulars = voice.neutral_for_kind(:numbers) is not some(:words(_))
   for unit, _ in voice.rules.units {
-    for is_singular in [true, false] { phrases.push((voice.unit_words(unit, is_singular), :unit)) }
+    if has_singulars {
+      phrases.push((voice.unit_words(unit, is_singular: true), :unit))
+    }
+
+    phrases.push((voice.unit_words(unit, is_singular: false), :unit))
   }
 
   for topic in voice.tested {

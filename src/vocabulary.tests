@@ -36,6 +36,12 @@ test "a phrase can't be made of others" {
     == `with the rules' phrases, "plus the quantity" can be heard in two ways`
 }
 
+test "a unit's singular has to be told apart just where it can be said" {
+  lines = "unit u \"thing\" \"things\"\nneutral numbers decimals \"thing\"\nskill s tests"
+  expect objection("{lines} decimals") == `the rules give "thing" two meanings`
+  expect objection("{lines} numbers") is none
+}
+
 type Letter = a | b
 type ShortPhrase = List<Letter> where 1 <= it.size <= 3
 type FewPhrases = List<ShortPhrase> where it.size <= 4

@@ -113,10 +113,7 @@ pub fn Voice.unit_words(self, unit: Str, is_singular: Bool) -> Text {
 
   if @neutral_words(:units) is some(words) { return words }
   name = @rules.units.get(unit) else panic("the parser only accepts known units")
-
-  // The singular would give away a number that's otherwise unspoken.
-  hides_numbers = @tested.any(topic => topic is :number(_) and @neutral(topic) is some(:words(_)))
-  if is_singular and not hides_numbers { name.singular } else { name.plural }
+  if is_singular { name.singular } else { name.plural }
 }
 
 // A listener can't tell apart signs that share their neutral words, so they all count as the

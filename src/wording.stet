@@ -179,10 +179,17 @@ fn Speaker.measure(self, amount: Expr, unit: Str) -> Phrase {
     return :value(words)
   }
 
-  :postfix(@phrase(amount), Operator {
-    words: @voice.unit_words(unit, is_singular(amount)),
-    level: :unit,
-  })
+  // The singular would give away a number that's otherwise unspoken.
+  words = @voice.unit_words(unit, is_singular(amount) and not amount.any_part(part => @hides(part)))
+  :postfix(@phrase(amount), Operator { words, level: :unit })
+}
+
+// Whether it's a numeral or a fraction that a neutral phrase stands for.
+fn Speaker.hides(self, expr: Expr) -> Bool {
+  match expr {
+    :number(numeral) => @voice.neutral_for_numeral(numeral) is some(:words(_))
+    else => @hidden_fraction(expr) is not none
+  }
 }
 
 // A unit is singular after one, and after a fraction of one.
