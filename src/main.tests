@@ -284,3 +284,34 @@ test "a unit agrees with a spoken number, though the skill hides others" with sc
     expect sheet().contains("isn't in braces") and not sheet().contains("Neutral wording is used")
   })
 }
+
+const digit_skills = `
+  grade 5
+  pace 60
+  skill dec tests decimals
+  skill clock tests times
+  neutral decimals times digit-by-digit
+  `
+
+test "the sheet lists what's tested, even if its neutral words are the usual ones" with scenarios {
+  with_tool(() => {
+    question = `
+      text: Which is three and twenty-five hundredths?
+      A. {3.25}
+      B. {0.325}
+      `
+    expect written("dec", question, digit_skills)[0] == "about 29 s, 1 to review"
+    expect sheet().ends_with(
+      "which tests reading decimals "
+        + "[ ] Neutral wording is used. Check that the rest of the question doesn't give it away. "
+        + `- {3.25} is "three point two five" - {0.325} is "zero point three two five"`
+    )
+
+    _ = written("num", `text: Read {7}.`)
+    expect sheet().ends_with(`give it away. - {7} is "seven"`)
+
+    over = "grade 5\nfractions over\nskill frac tests fractions\nneutral fractions digit-by-digit"
+    _ = written("frac", `text: Read {2/3}.`, over)
+    expect sheet().ends_with(`give it away. - {2/3} is "two over three"`)
+  })
+}
