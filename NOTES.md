@@ -22,6 +22,7 @@
 9. No choice has a number in braces read by name while neutral wording has another choice read
    digit by digit.
 10. A unit agrees with a number that's spoken, and tells nothing about one that's hidden.
+11. The review sheet says that what's tested isn't in braces only when that's true.
 
 ## Other rules that a user would notice
 
@@ -52,6 +53,13 @@
   number in its own amount. Each part of `1 ft 1.5 in` is judged by itself.
 - Neutral wording covers everything in braces in the question, its tables and its choices. A number
   that should be heard as usual has to be written in words. `-` and `negative` are separate topics.
+- If anything that the skill tests is in braces, the review sheet says "Neutral wording is used". It
+  lists each expression that holds such a thing, even if its words are the ordinary ones, and any
+  other whose words the skill changes. Otherwise, for a skill that tests reading, it says "isn't in
+  braces". It never says both.
+- For that, a product with no sign holds `*` only where a word is said for it, as in `2sqrt(3)`.
+  `x/y` holds a fraction but no number, and `pi` is a symbol. Parentheses that aren't printed don't
+  count, and nor do the signs within a unit, a time or a number, as in `km/h`, `3:05` and `4,052`.
 - If neutral wording has a number in any choice read digit by digit, all the choices are read as
   under a skill that also tests `numbers` digit by digit. That covers their fractions, powers,
   prices and times, and grouping phrases take the place of "the fraction". A number that the skill

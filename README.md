@@ -115,7 +115,9 @@ way, and no phrase has two roles.
   "one two point five", `{125}` is "one two five".
 - Under those same skills, a unit agrees with an amount that's spoken, and is plural after one that
   a phrase hides. So `{1/2 lb + 1 lb}` may be "the fraction shown pounds plus one pound".
+- For each thing that a skill can test, and some 30 expressions, the review sheet lists those that
+  hold it, and says that it isn't in braces only if none does.
 - Scripts leave no digit or symbol to read, and don't name the skill.
-- The words for numbers, units and tables, and what goes on the review sheet. The sheet goes by
+- The words for numbers, units and tables, and what else goes on the review sheet. The sheet goes by
   simple signs, so it can miss a question whose own text gives the answer away.
 - A file of 10,000 questions, which takes about 2 seconds.

@@ -101,9 +101,13 @@ fn having(all: [Spoken], passes: fn(Expr) -> Bool) -> List<Spoken> {
   all.filter(spoken => spoken.math.expr.any_part(passes))
 }
 
+// Those that hold what's tested, and any others whose words the skill changes.
 fn neutrally_worded(all: [Spoken], question: Question) -> List<Spoken> {
   ordinary = Speaker(Voice.ordinary(question.voice.rules), all.map(spoken => spoken.math.expr))
-  all.filter(spoken => spoken.words() != ordinary.say(spoken.math.expr))
+  all.filter(spoken => {
+    expr = spoken.math.expr
+    spoken.speaker.holds_tested(expr) or spoken.words() != ordinary.say(expr)
+  })
 }
 
 fn has_longer_style(spoken: Spoken) -> Bool {

@@ -73,9 +73,10 @@ test standing_out {
 
 test "choices that go digit by digit are checked as they're read" {
   expect found("text: Pick \{40}, or one two.\nA. \{1.5}\nB. \{12}\nC. one two", "rounding")
-    == `neutral: {12} is "one two"; echoed_choice: choice B; alike_choices: choices B, C`
+    == `neutral: {1.5} is "one point five": {12} is "one two"; `
+      + `echoed_choice: choice B; alike_choices: choices B, C`
   expect found("text: Add \{4} and \{2/3}.\nA. \{1.5}\nB. \{4} and \{2/3}", "rounding")
-    == `neutral: {2/3} is "two over three"; `
+    == `neutral: {1.5} is "one point five": {2/3} is "two over three"; `
       + `set_apart: {4} and {2/3} is "four and the fraction two thirds": `
       + `{4} and {2/3} is "four and the quantity two over three, end quantity"`
 }

@@ -2,6 +2,7 @@
 import ./grouping { Cue, Level, Operator, Phrase }
 import ./notation { Expr, Hour, Minute }
 import ./numbers { Numeral }
+import ./rules { Topic }
 import ./style { Style }
 import ./symbols { Symbol }
 import ./voice { Voice }
@@ -73,6 +74,30 @@ pub fn Speaker.adds_grouping(self, expr: Expr) -> Bool {
 
 pub fn Speaker.says_neutral_phrase(self, expr: Expr) -> Bool {
   grouping.cues(@phrase(expr)).any(cue => @voice.is_neutral_phrase(@words_of(cue)))
+}
+
+// Whether it holds something that the skill tests, whatever the words for that are. A product with
+// no sign holds `*` if that's said for it.
+pub fn Speaker.holds_tested(self, expr: Expr) -> Bool {
+  tested = @voice.tested
+  expr.any_part(part => topics_of(part).any(topic => tested.has(topic)))
+    or (tested.has(:symbol(:times)) and grouping.cues(@phrase(expr)).has(:infix(@operator(:times))))
+}
+
+// What a skill may test in the expression itself, leaving out those inside it.
+fn topics_of(expr: Expr) -> List<Topic> {
+  match expr {
+    :number(numeral) if numeral.is_whole() => [:number(:numbers)]
+    :number(_) => [:number(:numbers), :number(:decimals)]
+    :time(_, _) => [:number(:numbers), :number(:times)]
+    :fraction(_, _) => [:number(:fractions), :symbol(:over)]
+    :symbol(symbol) | :binary(_, symbol, _) | :prefix(symbol, _) => [:symbol(symbol)]
+    :enclosed(opening, _, closing) => [:symbol(opening), :symbol(closing)]
+    :power(_, _) => [:symbol(:power)]
+    :percent(_) => [:symbol(:percent)]
+    :measure(_, _) | :unit(_) => [:units]
+    :letter(_) | :mixed(_, _) | :implied(_, _) | :measures(_, _) => []
+  }
 }
 
 // Whether neutral wording has a number in it read digit by digit.
