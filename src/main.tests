@@ -315,3 +315,26 @@ test "the sheet lists what's tested, even if its neutral words are the usual one
     expect sheet().ends_with(`give it away. - {2/3} is "two over three"`)
   })
 }
+
+test "a fraction is set apart from a hidden decimal, a time in digits and a comma" with scenarios {
+  with_tool(() => {
+    expect written("num", `text: Add {4.5} and {2/3}.`, phrase_skills) == [
+      "about 21 s, 1 to review",
+      "Add the number shown and the quantity the number shown over the number shown, end quantity.",
+    ]
+
+    question = `
+      text: Order {1/2}, {4}, and {2/3}.
+      text: Write {3:05} and {1/2}.
+      `
+    expect written("clock", question, digit_skills) == [
+      "about 25 s, 1 to review",
+      "Order one half, four, and the fraction two thirds.",
+      "Write three zero five and the fraction one half.",
+    ]
+    expect sheet().contains(
+      `one mixed number. - {4} and {2/3} is "four and the fraction two thirds" `
+        + `- {3:05} and {1/2} is "three zero five and the fraction one half"`
+    )
+  })
+}
