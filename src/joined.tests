@@ -16,8 +16,12 @@ const firsts: List<Text> = [
 // These may end in "seven", but as a part of something else.
 const other_endings: List<Text> = [
   "1/7", "x/7", "x/-7", "x/|7|", "1 1/7", "x^7", "x^-7", "1 + x^(-7)", "sqrt(7)", "-cbrt(-7)",
-  "|sqrt(7)|", "0.7", "x + 1.7", "3:07",
+  "|sqrt(7)|", "x/0.7", "x^0.7", "sqrt(0.7)", "x/(3:07)", "(0.7)", "$0.70",
 ]
+
+// Where the setting has these count as whole numbers, they're treated just as a 7 is.
+const decimal_endings: List<Text> = ["0.7", "x + 1.7", "|-0.7|"]
+const time_endings: List<Text> = ["3:07", "x = 12:00"]
 
 const seconds: List<Text> = [
   "2/3", "(2)/(3)", "2/3 + x", "2/3 * 5 = x", "(2/3) - 1", "(2/3)xy", "2/3 ft", "2/3 ft 1 in",
@@ -27,66 +31,79 @@ const seconds: List<Text> = [
 // These may begin with "two over three", but not as a fraction of two whole numbers.
 const other_beginnings: List<Text> = ["2/3.5", "2/3^5", "0.2/3"]
 
-table Setting      | lines: Str {
-  ordinary         | ""
-  over             | "fractions over\npowers long"
-  digits           | "skill s tests numbers\nneutral numbers digit-by-digit"
-  hidden_numbers   | "skill s tests numbers\nneutral numbers \"it\""
-  fraction_digits  | "skill s tests fractions\nneutral fractions digit-by-digit"
-  hidden_fractions | "skill s tests fractions\nneutral fractions \"it\""
-  hidden_bar       | "skill s tests /\nneutral / \"above\""
-  hidden_signs     | "skill s tests + * (\nneutral + * \"sign\"\nneutral ( \"mark\""
+table Setting      | tests: Str  | lines: Str                                 | decimals_count: Bool | times_count: Bool {
+  ordinary         | ""          | ""                                         | false                | false
+  over             | ""          | "fractions over\npowers long"              | false                | false
+  digits           | "numbers"   | "neutral numbers digit-by-digit"           | false                | true
+  hidden_numbers   | "numbers"   | `neutral numbers "it"`                     | true                 | true
+  decimal_digits   | "decimals"  | "neutral decimals digit-by-digit"          | false                | false
+  hidden_decimals  | "decimals"  | `neutral decimals "it"`                    | true                 | false
+  time_digits      | "times"     | "neutral times digit-by-digit"             | false                | true
+  hidden_times     | "times"     | `neutral times "it"`                       | false                | true
+  fraction_digits  | "fractions" | "neutral fractions digit-by-digit"         | false                | false
+  hidden_fractions | "fractions" | `neutral fractions "it"`                   | false                | false
+  hidden_bar       | "/"         | `neutral / "above"`                        | false                | false
+  hidden_signs     | "+ * ("     | "neutral + * \"sign\"\nneutral ( \"mark\"" | false                | false
+}
+
+fn Setting.book(self) -> rules.Rulebook {
+  rules.parse("grade 4\nskill s {if @tests.is_empty() { "" } else { "tests" }} {@tests}\n{@lines}")
 }
 
 fn sound(text: Str) -> Text { " {speech.heard_words(text).join(" ")} " }
 
-// Checks a passage that has "{first} and {second}", given all that's said for it.
-fn listen(question: Question, first: Str, second: Str, words: Str) {
+// Whether the words of a mixed number would be heard across an "and" between the two.
+fn can_be_misheard(question: Question, first: Str, second: Str) -> Bool {
   units = question.voice.rules.units
   before = notation.parse(first, units)
   after = notation.parse(second, units)
   speaker = Speaker(question.voice, [before, after])
-  plain = "{speaker.say(before)} and {speaker.say(after)}"
   mixed_sound = sound(speaker.say(notation.parse("7 2/3", units)))
-
-  // The mixed number has to be heard across the "and" between them.
-  can_be_misheard = firsts.has(first)
+  firsts.has(first)
     and seconds.has(second)
     and mixed_sound.contains(" and ")
-    and sound(plain).contains(mixed_sound)
+    and sound("{speaker.say(before)} and {speaker.say(after)}").contains(mixed_sound)
     and not sound(speaker.say(after)).contains(mixed_sound)
+}
 
-  if not can_be_misheard {
-    expect words.contains(plain)
-  } else if question.voice.tested.any(topic => topic is :number(_) | :symbol(:over)) {
-    expect words.contains(
-      "{speaker.say(before)} and the quantity {speaker.say(after)}, end quantity"
-    )
+// Checks a question whose text is "{first}", the joint and "{second}".
+fn listen(setting: Setting, question: Question, first: Str, joint: Str, second: Str) {
+  counts_as_whole = (setting.decimals_count and decimal_endings.has(first))
+    or (setting.times_count and time_endings.has(first))
+  exprs = questions.maths(question.stem).map(math => math.expr)
+  speaker = Speaker(question.voice, exprs)
+  after = speaker.say(exprs[1])
+  ending = if not can_be_misheard(question, if counts_as_whole { "7" } else { first }, second) {
+    after
+  } else if setting.tests is "numbers" | "fractions" | "/" {
+    "the quantity {after}, end quantity"
   } else {
-    expect words.contains("{speaker.say(before)} and the fraction {speaker.say(after)}")
+    "the fraction {after}"
   }
+
+  expect reading.of(question).stem[1].words == "{speaker.say(exprs[0])}{joint}{ending}."
 }
 
 test "words are added between two expressions just where they'd sound like a mixed number" {
   set_time_limit(120s)
-  book = rules.parse("grade 4\nskill s\n{each(Setting.all).lines}")
+  setting = each(Setting.all)
+  joint = each(" and ", ", and ")
+  book = setting.book()
   var text = "grade: 4", pairs = List<(Text, Text)>()
-  for first in firsts + other_endings {
+  for first in firsts + other_endings + decimal_endings + time_endings {
     for second in seconds + other_beginnings {
       pairs.push((first, second))
-      text.add("\nquestion: {pairs.size}\nskill: s\ntext: \{{first}} and \{{second}}")
+      text.add("\nquestion: {pairs.size}\nskill: s\ntext: \{{first}}{joint}\{{second}}")
     }
   }
 
   all = questions.parse(text, book).grades[4]
-  for at, (first, second) in pairs {
-    listen(all[at], first, second, reading.of(all[at]).stem[1].words)
-  }
+  for at, (first, second) in pairs { listen(setting, all[at], first, joint, second) }
 }
 
 test "no part of a question has two numbers that sound like a mixed number" {
-  book = rules.parse("grade 4\nskill s\n{each(Setting.all).lines}")
-  pair = "\{7}{each(" and ", "  And\t", "\u{a0}AND ")}\{2/3}"
+  book = each(Setting.all).book()
+  pair = "\{7}{each(" and ", "  And\t", "\u{a0}AND ", ", and ", ",and ", " , And ")}\{2/3}"
   parts = "text: {pair}\n{each("table", "sideways table")}: {pair}\n| {pair} | a |\n| b | {pair} |"
   text = "grade: 4\nquestion: 1\nskill: s\n{parts}\nA. {pair}\n{parts}\nB. \{7 2/3}"
   lines = reading.of(questions.parse(text, book).grades[4][0]).lines().map(line => line.words)

@@ -55,9 +55,22 @@ test "a number with a neutral phrase keeps it among choices that go digit by dig
     == "Choice B: ten. [2]"
 }
 
-test "only an \"and\" by itself makes two numbers sound like one" {
-  expect read(`text: {4}, and {1/2}; {4} or {1/2}; {4} and then {1/2}`)[1]
-    == "four, and one half; four or one half; four and then one half. [2]"
+test "only an \"and\" by itself, or after a comma, makes two numbers sound like one" {
+  expect read(`text: {4}, and {1/2}; {4} or {1/2}; {4} and then {1/2}; {4}, {1/2}`)[1]
+    == "four, and the fraction one half; four or one half; four and then one half; four, one half. [2]"
+}
+
+test "a time is set apart from a fraction among choices that go digit by digit" {
+  skill = "skill s tests decimals\nneutral decimals digit-by-digit"
+  expect read(
+    "text: Pick \{3:05} and \{1/2}.\nA. \{0.5} and \{1/2}\nB. \{3:05} and \{1/2}",
+    skill,
+  )[1..]
+    == [
+      "Pick three oh five and one half. [2]",
+      "Choice A: zero point five and one over two. [2]",
+      "Choice B: three zero five and the quantity one over two, end quantity. [2]",
+    ]
 }
 
 test "an expression in the district's grouping phrases doesn't end with a number" {
