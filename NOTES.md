@@ -2,11 +2,9 @@
 
 ## Open questions about the spec
 
-- **Should a decimal or a time be set apart from a fraction when it sounds like a whole number?**
-  With `neutral numbers "the number shown"`, `{4.5} and {2/3}` has the words of `{4 2/3}`. Read
-  digit by digit, `{3:05} and {2/3}` has those of `{305 2/3}`. That goes against rule 8, but the
-  owner has said that a decimal or a time doesn't count, so nothing is added. Such a question is on
-  the review sheet for its neutral wording.
+- **Should other punctuation beside the "and" count for as little as a comma before it?** The owner
+  named only that comma, so nothing is added in `{4}; and {2/3}`, `{4}. And {2/3}` or
+  `{4} and, {2/3}`. A pupil has to hear the pause there.
 
 ## Rules that must always hold
 
@@ -35,12 +33,14 @@
   as not printed. Doubling them prints them.
 - Parentheses around a single value beside a sign, as in `5 - (-3)`, aren't read unless the skill
   tests them. Nor are those of `(1/2)x`.
-- Where "and" alone, in any case, joins two expressions, "the fraction" is added if the first one's
-  words end with a whole number and the second one's begin with a fraction of two whole numbers. A
-  denominator, an exponent, a root's argument, a decimal or a time isn't such a whole number, but
-  the 4 of `|4|` is. Nothing is added if a neutral phrase stands for the whole fraction. Otherwise,
-  if the skill tests numbers, fractions or `/`, the second expression goes in the district's
-  grouping phrases instead. The review sheet shows the added words.
+- Where "and" alone, in any case and with or without a comma before it, joins two expressions, "the
+  fraction" is added if the first one's words end with a whole number and the second one's begin
+  with a fraction of two whole numbers. Nothing is added if a neutral phrase stands for the whole
+  fraction. Otherwise, if the skill tests numbers, fractions or `/`, the second expression goes in
+  the district's grouping phrases instead. The review sheet shows the added words, without the comma.
+- A denominator, an exponent or a root's argument isn't such a whole number before "and", but the 4
+  of `|4|` is. A decimal is one only if a neutral phrase stands for it, and a time only if a phrase
+  does or it's read digit by digit.
 - A product with no sign is read as it's printed ("two X"), with "times" only where its factors
   would run together. So `-2sqrt(3)` is read like `-2 * sqrt(3)`.
 - Letters that multiply have to touch. After a space they're a unit, and `5cm` is refused.

@@ -107,9 +107,9 @@ way, and no phrase has two roles.
 - Among some 3,600 small expressions, in three styles, no two have the same words. With their signs
   and numbers hidden, those that sound alike are grouped alike. A grouping phrase is only added to
   one whose words would otherwise be another's.
-- Among some 700 pairs of expressions that "and" joins, in eight settings, words are added just
-  where a whole number and a fraction would sound like a mixed number. So `{4} and {2/3}` is "four
-  and the fraction two thirds".
+- Among some 900 pairs of expressions that "and" or ", and" joins, in twelve settings, words are
+  added just where a number and a fraction would sound like a mixed number. So `{4} and {2/3}` is
+  "four and the fraction two thirds". A decimal or a time counts if neutral wording disguises it.
 - Among some 100 pairs of choices, under every way to test the four kinds of numbers, neither has a
   number read by name while neutral wording has the other read digit by digit. So beside `{12.5}` as
   "one two point five", `{125}` is "one two five".

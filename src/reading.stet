@@ -116,14 +116,19 @@ pub fn fractions_to_set_apart(speaker: Speaker, text: Passage) -> List<Int> {
 
     // An expression that has been put in a group no longer ends with a number.
     is_grouped = speaker.voice.tests_fractions() and found.last() == at - 2
-    if joint.trim().equals_no_case_ascii("and")
-        and not is_grouped
-        and speaker.sound_mixed(first.expr, second.expr) {
+    if is_and(joint) and not is_grouped and speaker.sound_mixed(first.expr, second.expr) {
       found.push(at)
     }
   }
 
   found
+}
+
+const commas_and_spaces = ascii_set(", ")
+
+// A pupil can't rely on hearing a comma before the word.
+fn is_and(joint: Str) -> Bool {
+  joint.trim_start_chars(commas_and_spaces).trim_end().equals_no_case_ascii("and")
 }
 
 // The words with a full stop, unless they have their own. Their case stays as it's printed.

@@ -128,20 +128,22 @@ pub fn Speaker.says_digits(self, expr: Expr) -> Bool {
 // Whether the two would sound like a mixed number with "and" between them. The cues tell whether a
 // parenthesis or a grouping phrase is said in between, which the expressions alone don't.
 pub fn Speaker.sound_mixed(self, first: Expr, second: Expr) -> Bool {
-  ends_with_whole_number(first)
+  @ends_with_whole_number(first)
     and @starts_with_fraction(second)
     and grouping.cues(@phrase(first)).last() is some(:value(_))
     and grouping.cues(@phrase(second)).first() is some(:value(_))
 }
 
-// A denominator, an exponent or a root's argument doesn't count.
-fn ends_with_whole_number(expr: Expr) -> Bool {
+// A denominator, an exponent or a root's argument doesn't count. A decimal or a time does, if
+// neutral wording leaves a listener no way to tell that it is one.
+fn Speaker.ends_with_whole_number(self, expr: Expr) -> Bool {
   match expr {
-    :number(numeral) => numeral.is_whole()
+    :number(numeral) => numeral.is_whole() or @hides(expr)
+    :time(_, _) => @voice.neutral_for_kind(:times) is not none
     :binary(_, _, last)
       | :implied(_, last)
       | :prefix(:negative | :absolute, last)
-      | :enclosed(_, last, _) => ends_with_whole_number(last)
+      | :enclosed(_, last, _) => @ends_with_whole_number(last)
     else => false
   }
 }
