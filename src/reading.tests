@@ -73,6 +73,14 @@ test "a time is set apart from a fraction among choices that go digit by digit" 
     ]
 }
 
+test "a fraction is set apart if the phrase for whole numbers hides its decimal" {
+  question = `text: {4} and {0.2/3}`
+  expect read(question, "skill s tests numbers\nneutral numbers \"it\"")[1]
+    == "it and the quantity it over it, end quantity. [2]"
+  expect read(question, "skill s tests decimals\nneutral decimals \"it\"")[1]
+    == "four and it over three. [2]"
+}
+
 test "an expression in the district's grouping phrases doesn't end with a number" {
   chain = `text: {1} and {1/2 + 3} and {1/4}`
   expect read(chain)[1]
