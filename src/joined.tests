@@ -113,3 +113,40 @@ test "no part of a question has two numbers that sound like a mixed number" {
   // A neutral phrase for the whole mixed number has no "and" in it to mishear.
   expect not (mixed.contains(" and ") and sound(lines[..lines.size - 1].join(" ")).contains(mixed))
 }
+
+// What's heard for each of the texts, as a question of its own.
+fn heard(book: rules.Rulebook, texts: [Text]) -> List<Text> {
+  var file = "grade: 4"
+  for at, text in texts { file.add("\nquestion: {at + 1}\nskill: s\ntext: {text}") }
+  questions.parse(file, book).grades[4].map(question => sound(reading.of(question).stem[1].words))
+}
+
+// This goes by ear alone, with no list of what counts as a whole number.
+test "no two values, whatever disguises them, have the very words of a mixed number" {
+  set_time_limit(120s)
+  book = rules.parse(
+    "grade 4\nfractions over\n" + each(
+      "skill s tests numbers\nneutral numbers digit-by-digit",
+      "skill s tests fractions times\nneutral fractions times digit-by-digit",
+      "skill s tests numbers\nneutral numbers \"it\"",
+      "skill s tests numbers times\nneutral numbers \"it\"\nneutral times digit-by-digit",
+      "skill s tests numbers decimals pi ?\nneutral numbers pi ? \"it\"\nneutral decimals \"It\"",
+    )
+  )
+
+  values = ["7", "307", "0.7", "3:07", "pi", "?", "x"]
+  var pairs = List<Text>(), mixed = List<Text>()
+  for first in values {
+    for top in values {
+      for bottom in values {
+        pairs.push("\{{first}} and \{({top})/({bottom})}")
+        if [first, top, bottom].all(value => value.to_int() is not none) {
+          mixed.push("\{{first} {top}/{bottom}}")
+        }
+      }
+    }
+  }
+
+  mixed_sounds = heard(book, mixed)
+  for words in heard(book, pairs) { expect not mixed_sounds.has(words) }
+}
