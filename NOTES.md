@@ -41,6 +41,9 @@
 - A denominator, an exponent or a root's argument isn't such a whole number before "and", but the 4
   of `|4|` is. A decimal is one only if a neutral phrase stands for it, and a time only if a phrase
   does or it's read digit by digit.
+- To keep rule 8, a value that has the very words of a whole number counts as one on either side of
+  the "and": a time that's read digit by digit, and a decimal, a time, `pi` or `?` that has the
+  skill's phrase for `numbers`. So under that phrase, `{4} and {0.2/3}` is set apart too.
 - A product with no sign is read as it's printed ("two X"), with "times" only where its factors
   would run together. So `-2sqrt(3)` is read like `-2 * sqrt(3)`.
 - Letters that multiply have to touch. After a space they're a unit, and `5cm` is refused.

@@ -110,6 +110,7 @@ way, and no phrase has two roles.
 - Among some 900 pairs of expressions that "and" or ", and" joins, in twelve settings, words are
   added just where a number and a fraction would sound like a mixed number. So `{4} and {2/3}` is
   "four and the fraction two thirds". A decimal or a time counts if neutral wording disguises it.
+  Under five skills that disguise values, none of 343 more pairs has a mixed number's very words.
 - Among some 100 pairs of choices, under every way to test the four kinds of numbers, neither has a
   number read by name while neutral wording has the other read digit by digit. So beside `{12.5}` as
   "one two point five", `{125}` is "one two five".

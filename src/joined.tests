@@ -29,7 +29,10 @@ const seconds: List<Text> = [
 ]
 
 // These may begin with "two over three", but not as a fraction of two whole numbers.
-const other_beginnings: List<Text> = ["2/3.5", "2/3^5", "0.2/3"]
+const other_beginnings: List<Text> = ["2/3^5"]
+
+// Nor do these, but one phrase for all numbers gives them the words of 2/3.
+const decimal_beginnings: List<Text> = ["2/3.5", "0.2/3"]
 
 table Setting      | tests: Str  | lines: Str                                 | decimals_count: Bool | times_count: Bool {
   ordinary         | ""          | ""                                         | false                | false
@@ -70,10 +73,17 @@ fn can_be_misheard(question: Question, first: Str, second: Str) -> Bool {
 fn listen(setting: Setting, question: Question, first: Str, joint: Str, second: Str) {
   counts_as_whole = (setting.decimals_count and decimal_endings.has(first))
     or (setting.times_count and time_endings.has(first))
+  is_disguised = setting is :hidden_numbers and decimal_beginnings.has(second)
+  is_mixed = can_be_misheard(
+    question,
+    if counts_as_whole { "7" } else { first },
+    if is_disguised { "2/3" } else { second },
+  )
+
   exprs = questions.maths(question.stem).map(math => math.expr)
   speaker = Speaker(question.voice, exprs)
   after = speaker.say(exprs[1])
-  ending = if not can_be_misheard(question, if counts_as_whole { "7" } else { first }, second) {
+  ending = if not is_mixed {
     after
   } else if setting.tests is "numbers" | "fractions" | "/" {
     "the quantity {after}, end quantity"
@@ -91,7 +101,7 @@ test "words are added between two expressions just where they'd sound like a mix
   book = setting.book()
   var text = "grade: 4", pairs = List<(Text, Text)>()
   for first in firsts + other_endings + decimal_endings + time_endings {
-    for second in seconds + other_beginnings {
+    for second in seconds + other_beginnings + decimal_beginnings {
       pairs.push((first, second))
       text.add("\nquestion: {pairs.size}\nskill: s\ntext: \{{first}}{joint}\{{second}}")
     }

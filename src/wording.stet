@@ -3,6 +3,7 @@ import ./grouping { Cue, Level, Operator, Phrase }
 import ./notation { Expr, Hour, Minute }
 import ./numbers { Numeral }
 import ./rules { Topic }
+import ./speech
 import ./style { Style }
 import ./symbols { Symbol }
 import ./voice { Voice }
@@ -140,6 +141,7 @@ fn Speaker.ends_with_whole_number(self, expr: Expr) -> Bool {
   match expr {
     :number(numeral) => numeral.is_whole() or @hides(expr)
     :time(_, _) => @voice.neutral_for_kind(:times) is not none
+    :symbol(_) => @sounds_whole(expr)
     :binary(_, _, last)
       | :implied(_, last)
       | :prefix(:negative | :absolute, last)
@@ -148,11 +150,20 @@ fn Speaker.ends_with_whole_number(self, expr: Expr) -> Bool {
   }
 }
 
-// Only a fraction of two whole numbers counts, and not if a neutral phrase stands for it.
+// Whether it's a whole number, or neutral wording gives it the very words of one.
+fn Speaker.sounds_whole(self, expr: Expr) -> Bool {
+  if expr is :number(numeral) and numeral.is_whole() { return true }
+  if expr is :time(_, _) and @says_digits(expr) { return true }
+  @voice.neutral_for_kind(:numbers) is some(:words(for_numbers))
+    and @phrase(expr) is :value(words)
+    and speech.heard_words(words) == speech.heard_words(for_numbers)
+}
+
+// A fraction only counts if both parts sound whole, and not if a neutral phrase stands for it.
 fn Speaker.starts_with_fraction(self, expr: Expr) -> Bool {
   match expr {
-    :fraction(:number(top), :number(bottom)) =>
-      top.is_whole() and bottom.is_whole() and @hidden_fraction(expr) is none
+    :fraction(top, bottom) =>
+      @sounds_whole(top) and @sounds_whole(bottom) and @hidden_fraction(expr) is none
     :binary(first, _, _)
       | :implied(first, _)
       | :enclosed(_, first, _)
