@@ -136,7 +136,7 @@ pub fn Speaker.sound_mixed(self, first: Expr, second: Expr) -> Bool {
 }
 
 // A denominator, an exponent or a root's argument doesn't count. A decimal or a time does, if
-// neutral wording leaves a listener no way to tell that it is one.
+// a neutral phrase stands for it, and so does a time that's read digit by digit.
 fn Speaker.ends_with_whole_number(self, expr: Expr) -> Bool {
   match expr {
     :number(numeral) => numeral.is_whole() or @hides(expr)
