@@ -1,0 +1,178 @@
+// Reads expressions of every kind to the pupil in pupil.tests, under many districts' rules.
+import random
+import ./notation { Expr }
+import ./pupil { Lesson, Pupil, Sound }
+import ./rules { Rulebook }
+import ./units
+import ./vocabulary
+import ./voice { Voice }
+import ./wording { Speaker }
+
+pub type District =
+  | standard
+  | long_styles
+  | ordinal_powers
+  | own_words
+  | digits
+  | fraction_digits
+  | hidden_fractions
+  | hidden_values
+  | two_hidden_signs
+  | all_hidden
+
+// The district's rules for a skill named s, and the words that its pupils have learned.
+fn District.details(self) -> (Text, List<Lesson>) {
+  match self {
+    :standard => ("", [])
+    :long_styles => ("fractions over\npowers long", [])
+    :ordinal_powers => ("powers ordinal", [])
+    :own_words => (
+      `
+        say negative "minus"
+        say * "multiplied by"
+        say div "shared among"
+        say / "out of"
+        say start-group "all of"
+        say end-group "stop"
+        `,
+      [
+        ("minus", :dash(:sum)),
+        ("multiplied by, shared among", :sign(:product)),
+        ("out of", :over),
+        ("all of", :start_group),
+        ("stop", :end_group),
+      ],
+    )
+    :digits => ("skill s tests numbers\nneutral numbers digit-by-digit", [])
+    :fraction_digits =>
+      ("skill s tests fractions times\nneutral fractions times digit-by-digit", [])
+    :hidden_fractions => (tested("fractions", "that"), [("that", :hidden_fraction)])
+    :hidden_values => (tested("numbers", "it"), [("it", :hidden_number)])
+    :two_hidden_signs => (tested("+ *", "sign"), [("sign", :sign(:sum))])
+    :all_hidden => (
+      tested(", = < <= : + - * div negative", "sign")
+        + tested("numbers", "it")
+        + tested("fractions", "that")
+        + tested("% units", "things")
+        + tested("sqrt |", "mark")
+        + tested("/", "above")
+        + tested("^", "raised")
+        + tested("( [", "left")
+        + tested(") ]", "right"),
+      [
+        ("sign", :dash(:list)),
+        ("it", :hidden_number),
+        ("that", :hidden_fraction),
+        ("things", :unit),
+        ("mark", :root),
+        ("above", :over),
+        ("raised", :power),
+        ("left", :open),
+        ("right", :close),
+      ],
+    )
+  }
+}
+
+fn tested(topics: Str, phrase: Str) -> Text {
+  "skill s tests {topics}\nneutral {topics} \"{phrase}\"\n"
+}
+
+pub fn District.book(self) -> Rulebook { rules.parse("grade 4\nskill s\n{@details().0}") }
+
+pub fn District.pupil(self) -> Pupil { Pupil(@details().1) }
+
+const leaves: List<Text> = [
+  "7", "21", "100", "0.5", "x", "A", "pi", "?", "3/4", "5/32", "x/y", "2 1/2", "3:05", "$4",
+  "$4.50", "5¢", "3 ft 4 in",
+]
+
+// Each @ stands for an operand.
+const forms: List<Text> = [
+  "@, @", "@ = @", "@ <= @", "@ : @", "@ + @", "@ - @", "@ * @", "@ div @", "@/@", "@^@", "@^2",
+  "-@", "@/-@", "sqrt(@)", "|@|", "[@]", "@%", "@ ft", "1 ft @ in", "@x", "@(@)", "@sqrt(@)",
+]
+
+// An expression, with its notation for a failure to show.
+pub data Sample { source: Text, expr: Expr }
+
+fn accepted(sources: [Text]) -> List<Sample> {
+  sources.filter_map(source => Sample {
+    source,
+    expr: notation.parse(source, units.standard) catch _ { return none },
+  })
+}
+
+// Each leaf and each form, with parentheses and without, as each operand of each form.
+pub fn small_samples() -> List<Sample> {
+  var sources = Set.of(leaves)
+  for inner in leaves + forms.map(form => form.replace_first("@", "2").replace("@", "y")) {
+    for operand in [inner, "({inner})"] {
+      for form in forms {
+        sources.add(form.replace_first("@", operand).replace("@", "3"))
+        sources.add(form.replace_first("@", "1").replace("@", operand))
+      }
+    }
+  }
+
+  accepted(sources.keys())
+}
+
+fn random_source(edit rng: random.Rng, depth: Int) -> Text {
+  if depth == 0 or rng.chance(0.15) { return leaves[rng.below(leaves.size)] }
+  parts = forms[rng.below(forms.size)].split('@').list()
+  var source: Text = parts[0]
+  for part in parts[1..] {
+    operand = random_source(edit rng, depth - 1)
+    source.add(if rng.chance(0.6) { "({operand}){part}" } else { "{operand}{part}" })
+  }
+
+  source
+}
+
+// The notation refuses about half of those that are drawn.
+pub fn deep_samples(seed: u64, count: Size) -> List<Sample> {
+  var rng = random.new(seed), sources = List<Text>()
+  for _ in 0..count { sources.push(random_source(edit rng, 4)) }
+  accepted(sources)
+}
+
+fn is_understood(sounds: [Sound], expr: Expr) -> Bool {
+  pupil.understand(sounds) is some(tree) and tree.is_grouping_of(expr)
+}
+
+// Each sample that has the fault in some district, with its words there.
+fn having(samples: [Sample], fault: fn([Sound], Expr) -> Bool) -> List<Text> {
+  var found = List<Text>()
+  for district in District.all {
+    book = district.book()
+    voice = Voice.for_skill(book[4], "s")
+    vocabulary.check(voice)
+    listener = district.pupil()
+    for sample in samples {
+      words = Speaker(voice, [sample.expr]).say(sample.expr)
+      if fault(listener.sounds(words), sample.expr) {
+        found.push("{district}: {sample.source} is {words}")
+      }
+    }
+  }
+
+  found
+}
+
+fn misheard(samples: [Sample]) -> List<Text> {
+  having(samples, (sounds, expr) => not is_understood(sounds, expr))
+}
+
+test "a pupil gets the grouping of each small expression from its words" {
+  samples = small_samples()
+  expect samples.size > 2000
+  expect misheard(samples) == []
+}
+
+test "a pupil gets the grouping of deep expressions from their words" (seed: u64) {
+  set_time_limit(120s)
+  samples = deep_samples(seed, 100)
+  expect not samples.is_empty()
+  expect misheard(samples) == []
+}
