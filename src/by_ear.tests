@@ -90,7 +90,8 @@ const leaves: List<Text> = [
 // Each @ stands for an operand.
 const forms: List<Text> = [
   "@, @", "@ = @", "@ <= @", "@ : @", "@ + @", "@ - @", "@ * @", "@ div @", "@/@", "@^@", "@^2",
-  "-@", "@/-@", "sqrt(@)", "|@|", "[@]", "@%", "@ ft", "1 ft @ in", "@x", "@(@)", "@sqrt(@)",
+  "-@", "@/-@", "@^-@", "sqrt(@)", "|@|", "[@]", "@%", "@ ft", "1 ft @ in", "@x", "@(@)",
+  "@sqrt(@)",
 ]
 
 // An expression, with its notation for a failure to show.

@@ -198,7 +198,8 @@ fn Speaker.phrase(self, expr: Expr) -> Phrase {
     :implied(left, right) => @implied(left, right)
     :fraction(top, bottom) => @fraction(top, bottom)
     :power(base, exponent) => @power(base, exponent)
-    :prefix(:negative, operand) => @negated(@phrase(operand))
+    :prefix(:negative, operand) if operand is :implied(_, _) => @negated(@phrase(operand))
+    :prefix(:negative, operand) => :prefix(@operator(:negative), @phrase(operand))
     :prefix(symbol, operand) => :prefix(@operator(symbol), as_signed_value(@phrase(operand)))
     :enclosed(opening, inside, closing) =>
       :enclosed(@voice.symbol_words(opening), @phrase(inside), @voice.symbol_words(closing))
@@ -314,7 +315,7 @@ fn as_numerator(take phrase: Phrase) -> Phrase {
 
 // The sign of -2sqrt(3) belongs to its first factor, so that the product needs no grouping phrase.
 fn Speaker.negated(self, take phrase: Phrase) -> Phrase {
-  if phrase is :infix(left, times, right) and times.level is :product {
+  if phrase is :infix(left, times, right) and times == @operator(:times) {
     return :infix(@negated(left), times, right)
   }
 

@@ -50,6 +50,12 @@ test "powers and roots" {
   expect said("sqrt(x)^2") == "the quantity the square root of X, end quantity, squared"
 }
 
+test "a negative sign only joins the first factor of a product that has no sign" {
+  expect said("2^-(a * b)") != said("2^(-a * b)")
+  expect said("-2sqrt(3)") == said("-2 * sqrt(3)")
+  expect said_testing("+ *", `"sign"`, "-2sqrt(3)") == "negative two sign the square root of three"
+}
+
 test "units agree with their amounts" {
   expect said("1 ft = 12 in") == "one foot equals twelve inches"
   expect said("3/4 mi") == "three fourths mile" and said("5/4 mi") == "five fourths miles"
