@@ -84,7 +84,7 @@ pub fn District.pupil(self) -> Pupil { Pupil(@details().1) }
 
 const leaves: List<Text> = [
   "7", "21", "100", "0.5", "x", "A", "pi", "?", "3/4", "5/32", "x/y", "2 1/2", "3:05", "$4",
-  "$4.50", "5¢", "3 ft 4 in",
+  "$4.00", "$4.50", "$0.05", "5¢", "3 ft 4 in",
 ]
 
 // Each @ stands for an operand.

@@ -214,13 +214,13 @@ fn Speaker.phrase(self, expr: Expr) -> Phrase {
 }
 
 fn Speaker.measure(self, amount: Expr, unit: Str) -> Phrase {
-  if unit == "$" and @style.prices is :cents and @dollars_and_cents(amount) is some(words) {
-    return :value(words)
+  if unit == "$" and @style.prices is :cents and @dollars_and_cents(amount) is some(price) {
+    return price
   }
 
   // The singular would give away a number that's otherwise unspoken.
   words = @voice.unit_words(unit, is_singular(amount) and not amount.any_part(part => @hides(part)))
-  :postfix(@phrase(amount), Operator { words, level: :unit })
+  with_unit(@phrase(amount), words)
 }
 
 // Whether it's a numeral or a fraction that a neutral phrase stands for.
@@ -243,19 +243,24 @@ fn is_singular(amount: Expr) -> Bool {
 }
 
 // Returns none unless the amount is printed with two decimals, and no part of it is tested.
-fn Speaker.dollars_and_cents(self, amount: Expr) -> Text? {
+fn Speaker.dollars_and_cents(self, amount: Expr) -> Phrase? {
   :number(numeral) = amount else return none
   if @voice.neutral_for_numeral(numeral) is not none or @voice.tested.has(:units) { return none }
   (dollars, cents) = try numeral.dollars_and_cents()
-  dollar_words = "{numbers.cardinal(dollars)} {@voice.unit_words("$", dollars == 1)}"
-  cent_words = "{numbers.cardinal(cents)} {@voice.unit_words("¢", cents == 1)}"
+  dollar_name = @voice.unit_words("$", dollars == 1)
+  cent_name = @voice.unit_words("¢", cents == 1)
+
+  // With one unit it's grouped like any measure, or x/($0.05) would sound like x/5¢.
   if cents == 0 {
-    dollar_words
-  } else if dollars == 0 {
-    cent_words
-  } else {
-    "{dollar_words} and {cent_words}"
+    return with_unit(:value(numbers.cardinal(dollars)), dollar_name)
   }
+
+  if dollars == 0 { return with_unit(:value(numbers.cardinal(cents)), cent_name) }
+  :value("{numbers.cardinal(dollars)} {dollar_name} and {numbers.cardinal(cents)} {cent_name}")
+}
+
+fn with_unit(take amount: Phrase, words: Str) -> Phrase {
+  :postfix(amount, Operator { words, level: :unit })
 }
 
 fn Speaker.time_words(self, hour: Hour, minute: Minute) -> Text {

@@ -77,6 +77,14 @@ test "money and times" {
   expect said("3:00, 3:05, 12:45") == "three o'clock comma three oh five comma twelve forty-five"
 }
 
+test "a price in just dollars or just cents is grouped like any other measure" {
+  expect said("x/($0.05)") == "X over the quantity five cents, end quantity"
+  expect said("x/5¢") == "X over five, cents"
+  expect said("sqrt($4.00)") == said("sqrt($4)")
+  expect said("($12.00)/3") == "twelve dollars over three"
+  expect said("x/($4.50)") == "X over four dollars and fifty cents"
+}
+
 test "printed parentheses around an operation are always read" {
   expect said("(2 + 3) + 4") == "open parenthesis, two plus three, close parenthesis, plus four"
   expect said("f(x)") == "F, open parenthesis, X, close parenthesis"
