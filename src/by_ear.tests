@@ -177,3 +177,34 @@ test "a pupil gets the grouping of deep expressions from their words" (seed: u64
   expect not samples.is_empty()
   expect misheard(samples) == []
 }
+
+// The sounds without each of the grouping phrases in turn.
+fn without_each_group(sounds: [Sound]) -> List<List<Sound>> {
+  var found = List<List<Sound>>(), starts = List<Int>()
+  for at, sound in sounds {
+    if sound is :start_group { starts.push(at) }
+    if sound is :end_group and starts.pop() is some(start) {
+      found.push(sounds[..start] + sounds[start + 1..at] + sounds[at + 1..])
+    }
+  }
+
+  found
+}
+
+// The samples that the pupil would have understood with one grouping phrase fewer.
+fn needlessly_grouped(samples: [Sample]) -> List<Text> {
+  having(samples, (sounds, expr) => {
+    without_each_group(sounds).any(fewer => is_understood(fewer, expr))
+  })
+}
+
+test "a pupil needs every grouping phrase that's added to a small expression" {
+  samples = small_samples()
+  expect having(samples, (sounds, _) => without_each_group(sounds).size > 0).size > 2000
+  expect needlessly_grouped(samples) == []
+}
+
+test "a pupil needs every grouping phrase that's added to deep expressions" (seed: u64) {
+  set_time_limit(120s)
+  expect needlessly_grouped(deep_samples(seed, 100)) == []
+}

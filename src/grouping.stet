@@ -49,6 +49,9 @@ fn tightness(phrase: Phrase) -> Int {
   }
 }
 
+// Such a phrase always gets a grouping phrase, as an operand at that level.
+pub fn Phrase.is_looser_than(self, level: Level) -> Bool { tightness(self) < Int(level) }
+
 // The tightness that an operand needs, to be said before the operator with no grouping phrase.
 fn needed_before(level: Level) -> Int {
   if level.chains { Int(level) } else { Int(level) + 1 }

@@ -46,7 +46,7 @@ const english: List<Lesson> = [
   (number_words, :number),
   ("half, halves, third, thirds, fourth, fourths, fifth, fifths, seventh, sevenths", :parts),
   ("hundredth, hundredths", :parts),
-  ("x, y, capital a, pi, blank", :letter),
+  ("f, i, n, p, t, x, y, capital a, pi, blank", :letter),
   ("comma", :sign(:list)),
   ("equals, is less than, is less than or equal to", :sign(:comparison)),
   ("to", :sign(:ratio)),

@@ -297,11 +297,13 @@ fn is_single_value(expr: Expr) -> Bool {
   }
 }
 
-// Straight after "over", a power or a root, "negative" is heard as part of the one value after it.
+// Straight after "over", a power or a root, "negative" is heard as part of the one value or group
+// after it.
 fn as_signed_value(take phrase: Phrase) -> Phrase {
   if phrase is :prefix(sign, operand) and sign.level is :negative {
     value = as_signed_value(copy operand)
-    if value is :value(_) | :enclosed(_, _, _) | :prefix(Operator { level: :power, .. }, _) {
+    if value is :value(_) | :enclosed(_, _, _) | :prefix(Operator { level: :power, .. }, _)
+        or value.is_looser_than(:negative) {
       return :prefix(Operator { ..sign, level: :power }, value)
     }
   }
@@ -309,10 +311,12 @@ fn as_signed_value(take phrase: Phrase) -> Phrase {
   phrase
 }
 
-// Straight before "over", a unit is heard as part of the one value before it.
+// Straight before "over", a unit is heard as part of the one value or group before it.
 fn as_numerator(take phrase: Phrase) -> Phrase {
-  if phrase is :postfix(amount, unit) and unit.level is :unit and ends_clearly(amount) {
-    return :postfix(amount, Operator { ..unit, level: :adjacent })
+  if phrase is :postfix(amount, unit) and unit.level is :unit {
+    if ends_clearly(amount) or amount.is_looser_than(:unit) {
+      return :postfix(amount, Operator { ..unit, level: :adjacent })
+    }
   }
 
   phrase

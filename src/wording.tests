@@ -43,6 +43,7 @@ test "powers and roots" {
   expect said("10^-5") == "ten to the power of negative five"
   expect said("2^n + 1") == "two to the power of N, plus one"
   expect said("2^(n + 1)") == "two to the power of the quantity N plus one, end quantity"
+  expect said("2^-(n + 1)") == "two to the power of negative the quantity N plus one, end quantity"
   expect said("x^ny") == "X to the power of N, times Y"
   expect said("sqrt(sqrt(16))") == "the square root of the square root of sixteen"
   expect said("1/-sqrt(2)") == "one over negative the square root of two"
@@ -65,6 +66,8 @@ test "units agree with their amounts" {
   expect said("(5 cm)^2") == "open parenthesis, five centimeters, close parenthesis, squared"
   expect said("33 1/3%") == "thirty-three and one third percent"
   expect said("(6 mi)/(2 hr)") == "six miles over the quantity two hours, end quantity"
+  expect said("(2sqrt(3) ft)/5")
+    == "the quantity two times the square root of three, end quantity, feet over five"
   expect said("km/h") == "kilometers per hour"
 }
 
