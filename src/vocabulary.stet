@@ -9,6 +9,7 @@ import ./voice { Voice }
 // Phrases with one role may sound alike, since swapping them leaves the grouping as it was.
 type Role =
   | value
+  | part_of_value    // such as "hundred", which as a word for pi would make 2pi sound like 200
   | hidden_fraction  // which has to differ from a value, or (1/2)/3 would sound like 1/(2/3)
   | hidden_sign
   | unit
@@ -48,9 +49,9 @@ fn is_negative_and_sign(a: Role, b: Role) -> Bool {
 
 fn entries_of(voice: Voice) -> List<Entry> {
   var phrases = List<(Text, Role)>()
-  for word in numbers.all_words() { phrases.push((word, :value)) }
+  for word in numbers.all_words() { phrases.push((word, :part_of_value)) }
   for letter in 'a'..='z' { phrases.push(("{letter}", :value)) }
-  for word in ["capital", "oh", "o'clock"] { phrases.push((word, :value)) }
+  for word in ["capital", "oh", "o'clock"] { phrases.push((word, :part_of_value)) }
   for word in ["and", "squared", "cubed"] { phrases.push((word, :fixed)) }
   for word in numbers.ordinal_words { phrases.push(("to the {word} power", :fixed)) }
   for symbol in Symbol.all {

@@ -29,6 +29,12 @@ test "one phrase can't have two roles" {
     == `the rules give "it" two meanings`
 }
 
+test "a symbol can't have a word that would join the value beside it" {
+  word = each("hundred", "one", "thirds", "capital")
+  expect objection("say {each("pi", "?")} \"{word}\"") == "the rules give \"{word}\" two meanings"
+  expect objection(`say ? "x"`) is none
+}
+
 test "a phrase can't be made of others" {
   expect objection(`say - "plus negative"`)
     == `with the rules' phrases, "plus negative" can be heard in two ways`
