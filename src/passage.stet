@@ -2,6 +2,7 @@
 import unicode
 import ./mistakes { Invalid }
 import ./notation { Expr }
+import ./speech
 import ./units { Units }
 
 pub data Math { source: Text, expr: Expr }
@@ -59,7 +60,7 @@ fn checked_prose(prose: Str, units: Units) -> Text {
       and (at == 0 or unicode.is_letter(chars[at - 1]))
       and chars.get(at + 1) is some(next)
       and unicode.is_letter(next)
-    if not (is_word_letter(c) or is_punctuation(c) or is_hyphen) { fail stray(c) }
+    if not (speech.is_word_letter(c) or is_punctuation(c) or is_hyphen) { fail stray(c) }
   }
 
   for word in unicode.split_where(prose, c => not unicode.is_letter(c)) {
@@ -72,9 +73,6 @@ fn checked_prose(prose: Str, units: Units) -> Text {
 fn stray(c: Char) -> Invalid {
   Invalid { message: "put '{c}' in braces with the rest of its expression, or write it in words" }
 }
-
-// Greek letters, such as π, are symbols to a reader of English.
-fn is_word_letter(c: Char) -> Bool { unicode.is_letter(c) and unicode.script(c) is :latin }
 
 fn is_punctuation(c: Char) -> Bool {
   c is ' ' | '.' | ',' | ';' | ':' | '?' | '!' | '\'' | '"' | '(' | ')' | '‘' | '’' | '“' | '”'

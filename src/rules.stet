@@ -1,6 +1,7 @@
 // Reads the district's speaking rules, which are set by grade.
 import unicode
 import ./mistakes { Invalid, Mistakes }
+import ./speech
 import ./style { FractionStyle, PowerStyle, Style }
 import ./symbols { Symbol }
 import ./units { UnitName, Units }
@@ -128,7 +129,7 @@ fn split_line(raw: Str) -> Line {
 
 // A phrase goes into the scripts as it is, so it has to be plain words.
 fn speakable(phrase: Str) -> Text {
-  is_plain = phrase.chars.all(c => unicode.is_letter(c) or c is ' ' | '-' | '\'' | ',')
+  is_plain = phrase.chars.all(c => speech.is_word_letter(c) or c is ' ' | '-' | '\'' | ',')
   if not is_plain or not phrase.chars.any(c => unicode.is_letter(c)) {
     fail Invalid { message: "write \"{phrase}\" in words, with no digits or symbols" }
   }

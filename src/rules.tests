@@ -58,6 +58,14 @@ test "every wrong line is reported" {
     ]
 }
 
+test "a phrase can't leave a symbol for the proctor to read" {
+  line = each(`say pi "@"`, `neutral pi "@"`, `unit u "@" "units"`)
+  phrase = each("π", "µ meter", "kΩ", "½", "x²")
+  expect problems("grade 4\n{line.replace("@", phrase)}")
+    == ["2: write \"{phrase}\" in words, with no digits or symbols"]
+  expect problems("grade 4\n{line.replace("@", "ångström")}") == []
+}
+
 test "skills and their neutral wording" {
   rules = parse(`
     grade 4
