@@ -1,6 +1,6 @@
 // Turns a tree of words into the order in which they're said, and adds a grouping phrase wherever
 // a listener could otherwise build a different tree.
-part proofs/grouping
+part proofs/grouping, proofs/fewest_groups
 
 // How tightly an operator holds its operands, from the loosest to the tightest. A chain of
 // operators at one level is heard from left to right. Where `chains` is false, a chain such as
@@ -100,4 +100,43 @@ fn operand_cues(operand: Phrase, needed: Int) -> List<Cue> {
 pub proof fn different_phrases_sound_different(a: Phrase, b: Phrase) {
   require a != b
   claim cues(a) != cues(b)
+}
+
+// No way of saying a phrase that's heard right has fewer grouping phrases, unless it leaves one off
+// an operand that people take in two ways.
+pub proof fn no_grouping_phrase_is_needless(phrase: Phrase, other: [Cue]) {
+  require is_heard_as(other, phrase)
+  claim group_count(cues(phrase)) <= group_count(other) + doubtful_count(phrase)
+
+  is_said_with_few_groups(phrase)
+  hearing_takes_groups(other, 0)
+}
+
+spec fn group_count(spoken: [Cue]) -> Int { spoken.count(cue => cue is :start_group) }
+
+spec fn doubtful_count(phrase: Phrase) -> Int {
+  match phrase {
+    :value(_) => 0
+    :infix(left, operator, right) => doubtful_count(left)
+      + doubtful_count(right)
+      + Int(is_doubtful_before(left, operator.level))
+      + Int(is_doubtful_after(operator.level, right))
+    :prefix(operator, operand) =>
+      doubtful_count(operand) + Int(is_doubtful_after(operator.level, operand))
+    :postfix(operand, operator) =>
+      doubtful_count(operand) + Int(is_doubtful_before(operand, operator.level))
+    :enclosed(_, inside, _) => doubtful_count(inside)
+  }
+}
+
+// A chain with no usual meaning: "one over two over three", or "one over two feet over three".
+spec fn is_doubtful_before(operand: Phrase, level: Level) -> Bool {
+  if operand is :postfix(_, _) and tightness(operand) < Int(level) { return true }
+  tightness(operand) == Int(level) and level is :negative | :unit | :mixed | :over | :power
+}
+
+// "Two to the power of negative X Y", or "one over two X".
+spec fn is_doubtful_after(level: Level, operand: Phrase) -> Bool {
+  if operand is :prefix(_, _) { return tightness(operand) < Int(level) }
+  level is :over and tightness(operand) == Int(Level.adjacent)
 }
