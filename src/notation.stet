@@ -27,8 +27,24 @@ pub type Expr =
 pub type Hour = Int where 0 <= it <= 24
 pub type Minute = Int where 0 <= it < 60
 
-// Whether the expression, or any expression inside it, passes the test.
+// The expression, and every expression inside it.
+pub spec fn Expr.parts(self) -> [Expr] {
+  [self] + match self {
+    :number(_) | :letter(_) | :symbol(_) | :unit(_) | :time(_, _) => []
+    :mixed(whole, fraction) => [Expr.number(whole)] + fraction.parts()
+    :prefix(_, inside) | :enclosed(_, inside, _) | :percent(inside) | :measure(inside, _) =>
+      inside.parts()
+    :binary(left, _, right)
+      | :implied(left, right)
+      | :fraction(left, right)
+      | :power(left, right)
+      | :measures(left, right) => left.parts() + right.parts()
+  }
+}
+
 pub fn Expr.any_part(self, passes: fn(Expr) -> Bool) -> Bool {
+  claim result == any part in @parts() { passes(part) }
+
   passes(self) or match self {
     :number(_) | :letter(_) | :symbol(_) | :unit(_) | :time(_, _) => false
     :mixed(whole, fraction) => passes(:number(whole)) or fraction.any_part(passes)

@@ -47,10 +47,14 @@ fn with_rest(words: Str, separator: Str, rest: Nameable) -> Text {
 // Returns none unless the ordinal is one word.
 pub fn ordinal(n: Int) -> Text? { ordinal_words.get(n) }
 
-// Words such as "three fourths". Larger parts have none, since "one hundred twenty-thirds" could
-// be 100/23 or 120/3.
+// Larger parts have no name, since "one hundred twenty-thirds" could be 100/23 or 120/3.
+pub fn has_fraction_name(numerator: Int, denominator: Int) -> Bool {
+  0 <= numerator < 100 and part_names(denominator) is not none
+}
+
+// Words such as "three fourths".
 pub fn fraction(numerator: Int, denominator: Int) -> Text? {
-  if not 0 <= numerator < 100 { return none }
+  if not has_fraction_name(numerator, denominator) { return none }
   (singular, plural) = try part_names(denominator)
   "{cardinal(numerator)} {if numerator == 1 { singular } else { plural }}"
 }

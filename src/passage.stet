@@ -10,6 +10,8 @@ pub type Piece = prose(Text) | math(Math)
 pub data Passage { pieces: List<Piece> }
 
 pub fn Passage.maths(self) -> List<Math> {
+  claim every math: Math { result.has(math) == @pieces.has(:math(math)) }
+
   @pieces.filter_map(piece => if piece is :math(math) { math } else { none })
 }
 

@@ -23,18 +23,54 @@ pub type Block = text(Passage) | table(Table)
 // A table's first line has its headings. Lines are rows, or columns if the table is sideways.
 pub data Table { title: Passage, is_sideways: Bool, lines: List<List<Passage>> }
 
-pub fn Question.blocks(self) -> List<Block> { @stem + @choice_blocks() }
+// Whether the expression is printed anywhere in the blocks, a table's title and cells included.
+pub spec fn is_printed_in(blocks: [Block], math: Math) -> Bool {
+  any block in blocks {
+    match block {
+      :text(text) => text.pieces.has(:math(math))
+      :table(table) => table.title.pieces.has(:math(math)) or any cells in table.lines {
+        any cell in cells { cell.pieces.has(:math(math)) }
+      }
+    }
+  }
+}
 
-pub fn Question.choice_blocks(self) -> List<Block> { @choices.flat_map(choice => choice.body) }
+pub spec fn Question.has_in_choices(self, math: Math) -> Bool {
+  any choice in @choices { is_printed_in(choice.body, math) }
+}
+
+pub spec fn Question.has(self, math: Math) -> Bool {
+  is_printed_in(@stem, math) or @has_in_choices(math)
+}
+
+pub fn Question.blocks(self) -> List<Block> {
+  claim every math: Math { is_printed_in(result, math) == @has(math) }
+
+  @stem + @choice_blocks()
+}
+
+pub fn Question.choice_blocks(self) -> List<Block> {
+  claim every math: Math { is_printed_in(result, math) == @has_in_choices(math) }
+
+  @choices.flat_map(choice => choice.body)
+}
 
 pub fn passages(blocks: [Block]) -> List<Passage> {
+  claim every math: Math {
+    (any text in result { text.pieces.has(:math(math)) }) == is_printed_in(blocks, math)
+  }
+
   blocks.flat_map(block => match block {
     :text(text) => [text]
     :table(table) => [table.title] + table.lines.flat_map(cells => cells)
   })
 }
 
-pub fn maths(blocks: [Block]) -> List<Math> { passages(blocks).flat_map(text => text.maths()) }
+pub fn maths(blocks: [Block]) -> List<Math> {
+  claim every math: Math { result.has(math) == is_printed_in(blocks, math) }
+
+  passages(blocks).flat_map(text => text.maths())
+}
 
 // A line that isn't blank or a comment. A table's row has the key "|", and a choice its label.
 data Line { number: Int, key: Str, value: Str }

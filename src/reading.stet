@@ -1,7 +1,7 @@
 // Works out the lines that a proctor says for one question, and how long they take.
 import unicode
 import ./numbers { Numeral }
-import ./passage { Passage }
+import ./passage { Math, Passage }
 import ./questions { Block, Choice, Question, Table }
 import ./rules { Pace, Pause, Seconds }
 import ./speech
@@ -18,6 +18,18 @@ pub data Speakers { stem: Speaker, choices: Speaker }
 // The style is chosen from the whole question, so that every part of it can be read that way. If a
 // number in one choice is read digit by digit, so are those in the others, or it would stand out.
 pub fn speakers_for(question: Question) -> Speakers {
+  // The one style of the choices can read every one of them.
+  claim every math: Math {
+    if question.has(math) {
+      result.choices.style.suits(math.expr) and result.stem.style.suits(math.expr)
+    }
+  }
+
+  // Each part of the question has the neutral wording of its skill.
+  claim identical(result.stem.voice, question.voice)
+  claim result.choices.voice.tested == question.voice.tested
+    and identical(result.choices.voice.rules, question.voice.rules)
+
   exprs = questions.maths(question.blocks()).map(math => math.expr)
   stem = Speaker(question.voice, exprs)
   has_digits = questions.maths(question.choice_blocks()).any(math => stem.says_digits(math.expr))

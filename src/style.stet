@@ -23,8 +23,38 @@ pub data Style {
   prices: PriceStyle = :cents,
 }
 
+// Whether every fraction, power and price in the expression can be read in this style.
+pub spec fn Style.suits(self, expr: Expr) -> Bool {
+  every part in expr.parts() { @can_read(part) }
+}
+
+pub spec fn Style.can_read(self, part: Expr) -> Bool {
+  match part {
+    :fraction(top, bottom) => @fractions is :over or has_ordinal_name(top, bottom)
+    :power(_, exponent) => match @powers {
+      :named => exponent.whole_value() is some(2 | 3)
+      :ordinal => exponent.whole_value() is some(0..=20)
+      :long => true
+    }
+    :measure(:number(amount), unit) if unit == "$" =>
+      @prices is :decimal or amount.is_whole() or amount.dollars_and_cents() is not none
+    else => true
+  }
+}
+
+pub spec fn has_ordinal_name(top: Expr, bottom: Expr) -> Bool {
+  top.whole_value() is some(0..=99) and bottom.whole_value() is some(2..=20 | 100 | 1000)
+}
+
 // The preferred style, or the nearest one that can read all of the expressions.
 pub fn shared_by(exprs: [Expr], preferred: Style) -> Style {
+  claim every expr in exprs { result.suits(expr) }
+  claim if every expr in exprs { preferred.suits(expr) } { result == preferred }
+
+  // It never goes back to a shorter style, which may name what's tested.
+  claim if preferred.fractions is :over { result.fractions is :over }
+  claim if preferred.powers is :long { result.powers is :long }
+
   var style = preferred
   if not exprs.all(expr => has_ordinal_fractions(expr)) { style.fractions = :over }
   if style.powers is :named and not exprs.all(expr => has_powers_in(:named, expr)) {
@@ -37,7 +67,13 @@ pub fn shared_by(exprs: [Expr], preferred: Style) -> Style {
 }
 
 fn has_ordinal_fractions(expr: Expr) -> Bool {
-  not expr.any_part(part => part is :fraction(top, bottom) and fraction_name(top, bottom) is none)
+  not expr.any_part(part => part is :fraction(top, bottom) and not has_fraction_name(top, bottom))
+}
+
+fn has_fraction_name(top: Expr, bottom: Expr) -> Bool {
+  top.whole_value() is some(numerator)
+    and bottom.whole_value() is some(denominator)
+    and numbers.has_fraction_name(numerator, denominator)
 }
 
 fn has_powers_in(style: PowerStyle, expr: Expr) -> Bool {
@@ -55,6 +91,8 @@ fn is_odd_price(expr: Expr) -> Bool {
 }
 
 pub fn fraction_name(top: Expr, bottom: Expr) -> Text? {
+  claim (result is not none) == has_ordinal_name(top, bottom)
+
   numbers.fraction(try top.whole_value(), try bottom.whole_value())
 }
 

@@ -51,6 +51,11 @@ pub fn Voice.neutral(self, topic: Topic) -> Neutral? {
   if @tested.has(topic) { @rules.neutral.get(topic) } else { none }
 }
 
+// Whether numbers of this kind get neutral wording, or go digit by digit to match others that do.
+pub spec fn Voice.may_not_name(self, kind: NumberKind) -> Bool {
+  @tested.has(:number(kind)) or @tested.has(:number(:numbers)) or @is_all_digits
+}
+
 // A skill that tests numbers tests every kind of them.
 pub fn Voice.neutral_for_kind(self, kind: NumberKind) -> Neutral? {
   neutral = @neutral(:number(kind)) else @neutral(:number(:numbers))

@@ -10,9 +10,18 @@ import ./voice { Voice }
 
 // Reads expressions in one style, which suits all of those in a question.
 pub type Speaker { pub readonly voice: Voice, pub readonly style: Style }
+  // "Three fourths" and "squared" each name a number and a symbol.
+  claim if @voice.may_not_name(:fractions) or @voice.tested.has(:symbol(:over)) {
+    @style.fractions is :over
+  }
+  claim if @voice.may_not_name(:numbers) or @voice.tested.has(:symbol(:power)) {
+    @style.powers is :long
+  }
 
 pub fn Speaker.new(take voice: Voice, exprs: [Expr]) -> Speaker {
   from voice
+  claim identical(result.voice, voice)
+  claim every expr in exprs { result.style.suits(expr) }
 
   Speaker { voice, style: style.shared_by(exprs, voice.preferred_style()) }
 }
