@@ -31,11 +31,7 @@ pub spec fn Style.suits(self, expr: Expr) -> Bool {
 pub spec fn Style.can_read(self, part: Expr) -> Bool {
   match part {
     :fraction(top, bottom) => @fractions is :over or has_ordinal_name(top, bottom)
-    :power(_, exponent) => match @powers {
-      :named => exponent.whole_value() is some(2 | 3)
-      :ordinal => exponent.whole_value() is some(0..=20)
-      :long => true
-    }
+    :power(_, exponent) => @powers is :long or names_exponent(@powers, exponent)
     :measure(:number(amount), unit) if unit == "$" =>
       @prices is :decimal or amount.is_whole() or amount.dollars_and_cents() is not none
     else => true
@@ -44,6 +40,10 @@ pub spec fn Style.can_read(self, part: Expr) -> Bool {
 
 pub spec fn has_ordinal_name(top: Expr, bottom: Expr) -> Bool {
   top.whole_value() is some(0..=99) and bottom.whole_value() is some(2..=20 | 100 | 1000)
+}
+
+pub spec fn names_exponent(style: PowerStyle, exponent: Expr) -> Bool {
+  (style, exponent.whole_value()) is (:named, some(2 | 3)) | (:ordinal, some(0..=20))
 }
 
 // The preferred style, or the nearest one that can read all of the expressions.

@@ -1,7 +1,10 @@
 // The words that one grade uses for one skill: neutral ones for what the skill tests, and ordinary
 // ones for the rest.
+part proofs/voice
+
 import ./grouping { Level }
 import ./mistakes { Invalid }
+import ./notation { Expr }
 import ./numbers { Numeral }
 import ./rules { Neutral, NumberKind, Rules, Topic }
 import ./speech
@@ -49,11 +52,6 @@ pub fn Voice.neutral(self, topic: Topic) -> Neutral? {
   claim if result is some(neutral) { @rules.neutral.get(topic) == neutral }
 
   if @tested.has(topic) { @rules.neutral.get(topic) } else { none }
-}
-
-// Whether numbers of this kind get neutral wording, or go digit by digit to match others that do.
-pub spec fn Voice.may_not_name(self, kind: NumberKind) -> Bool {
-  @tested.has(:number(kind)) or @tested.has(:number(:numbers)) or @is_all_digits
 }
 
 // A skill that tests numbers tests every kind of them.

@@ -1,8 +1,10 @@
 // Puts an expression into words.
+part proofs/wording
+
 import ./grouping { Cue, Level, Operator, Phrase }
 import ./notation { Expr, Hour, Minute }
-import ./numbers { Numeral }
-import ./rules { Topic }
+import ./numbers { Nameable, Numeral }
+import ./rules { Neutral, Topic }
 import ./speech
 import ./style { Style }
 import ./symbols { Symbol }
@@ -197,6 +199,8 @@ fn Speaker.operator(self, symbol: Symbol) -> Operator {
 }
 
 fn Speaker.phrase(self, expr: Expr) -> Phrase {
+  claim @may_say(expr, words_in(result))
+
   if @hidden_fraction(expr) is some(words) { return :value(words) }
   match expr {
     :number(numeral) => :value(@voice.numeral_words(numeral))
@@ -223,6 +227,8 @@ fn Speaker.phrase(self, expr: Expr) -> Phrase {
 }
 
 fn Speaker.measure(self, amount: Expr, unit: Str) -> Phrase {
+  claim @may_say_measure(amount, unit, words_in(result))
+
   if unit == "$" and @style.prices is :cents and @dollars_and_cents(amount) is some(price) {
     return price
   }
@@ -275,11 +281,15 @@ fn with_unit(take amount: Phrase, words: Str) -> Phrase {
 fn Speaker.time_words(self, hour: Hour, minute: Minute) -> Text {
   match @voice.neutral_for_kind(:times) {
     some(:words(words)) => words
-    some(:digit_by_digit) => Numeral { whole: "{hour}{minute.zero_pad(2)}" }.digit_by_digit()
+    some(:digit_by_digit) => time_digits(hour, minute)
     none if minute == 0 => "{numbers.cardinal(hour)} o'clock"
     none if minute < 10 => "{numbers.cardinal(hour)} oh {numbers.cardinal(minute)}"
     none => "{numbers.cardinal(hour)} {numbers.cardinal(minute)}"
   }
+}
+
+fn time_digits(hour: Hour, minute: Minute) -> Text {
+  Numeral { whole: "{hour}{minute.zero_pad(2)}" }.digit_by_digit()
 }
 
 // A script has each letter as a capital, so that nobody reads "a" as the article.
@@ -290,6 +300,8 @@ fn letter_name(letter: Char) -> Text {
 // Parentheses around a single value, as in 5 - (-3), group nothing, so they aren't said,
 // unless they're what is tested.
 fn Speaker.operand(self, expr: Expr) -> Phrase {
+  claim @may_say(expr, words_in(result))
+
   are_tested = @voice.tested.any(topic => topic is :symbol(:open_round | :close_round))
   if expr is :enclosed(:open_round, inside, _) and is_single_value(inside) and not are_tested {
     return @phrase(inside)
@@ -309,6 +321,8 @@ fn is_single_value(expr: Expr) -> Bool {
 // Straight after "over", a power or a root, "negative" is heard as part of the one value or group
 // after it.
 fn as_signed_value(take phrase: Phrase) -> Phrase {
+  claim words_in(result) == words_in(phrase)
+
   if phrase is :prefix(sign, operand) and sign.level is :negative {
     value = as_signed_value(copy operand)
     if value is :value(_) | :enclosed(_, _, _) | :prefix(Operator { level: :power, .. }, _)
@@ -333,6 +347,10 @@ fn as_numerator(take phrase: Phrase) -> Phrase {
 
 // The sign of -2sqrt(3) belongs to its first factor, so that the product needs no grouping phrase.
 fn Speaker.negated(self, take phrase: Phrase) -> Phrase {
+  claim split_sign(words_in(result)) is some((sign, rest))
+    and @voice.calls(:negative, sign)
+    and rest == words_in(phrase)
+
   if phrase is :infix(left, times, right) and times == @operator(:times) {
     return :infix(@negated(left), times, right)
   }
@@ -341,6 +359,8 @@ fn Speaker.negated(self, take phrase: Phrase) -> Phrase {
 }
 
 fn Speaker.mixed(self, whole: Numeral, fraction: Expr) -> Phrase {
+  claim @may_say(:mixed(whole, fraction), words_in(result))
+
   if @hidden_fraction(fraction) is some(words) { return :value(words) }
   :infix(
     @fraction_part(:number(whole)),
@@ -350,6 +370,8 @@ fn Speaker.mixed(self, whole: Numeral, fraction: Expr) -> Phrase {
 }
 
 fn Speaker.fraction(self, top: Expr, bottom: Expr) -> Phrase {
+  claim @may_say_fraction(top, bottom, words_in(result))
+
   if @style.fractions is :ordinal and style.fraction_name(top, bottom) is some(name) {
     return :value(name)
   }
@@ -370,6 +392,8 @@ fn Speaker.hidden_fraction(self, expr: Expr) -> Text? {
 fn is_term(expr: Expr) -> Bool { expr is :number(_) | :letter(_) | :symbol(_) }
 
 fn Speaker.fraction_part(self, expr: Expr) -> Phrase {
+  claim @may_say_in_fraction(expr, words_in(result))
+
   if @part_digits(expr) is some(words) { :value(words) } else { @phrase(expr) }
 }
 
@@ -383,6 +407,8 @@ fn Speaker.part_digits(self, expr: Expr) -> Text? {
 }
 
 fn Speaker.power(self, base: Expr, exponent: Expr) -> Phrase {
+  claim @may_say_power(base, exponent, words_in(result))
+
   if style.power_name(@style.powers, exponent) is some(words) {
     return :postfix(@phrase(base), Operator { words, level: :power })
   }
@@ -393,6 +419,8 @@ fn Speaker.power(self, base: Expr, exponent: Expr) -> Phrase {
 // A product with no sign is read as it's printed, which also suits f(x). "Times" is only added
 // where the factors would run together.
 fn Speaker.implied(self, left: Expr, right: Expr) -> Phrase {
+  claim @may_say(:implied(left, right), words_in(result))
+
   // The parentheses of (1/2)x are only there because 1/2x is refused.
   first = if left is :enclosed(_, :fraction(_, _), _) { @operand(left) } else { @phrase(left) }
   is_silent = ends_clearly(first) and starts_clearly(right)

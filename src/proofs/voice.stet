@@ -1,0 +1,53 @@
+// What the district's rules say that a pupil hears for each thing, for claims to use.
+part of voice
+
+pub spec fn Voice.calls(self, symbol: Symbol, said: Str) -> Bool {
+  if @tested.has(:symbol(symbol)) { return @has_neutral(:symbol(symbol), said) }
+  if @rules.words.get(symbol) is some(own) { said == own } else { said == symbol.words }
+}
+
+pub spec fn Voice.calls_unit(self, unit: Str, is_singular: Bool, said: Str) -> Bool {
+  if @tested.has(:units) { return @has_neutral(:units, said) }
+  @rules.units.get(unit) is some(name)
+    and said == if is_singular { name.singular } else { name.plural }
+}
+
+pub spec fn Voice.has_neutral(self, topic: Topic, said: Str) -> Bool {
+  @rules.neutral.get(topic) is some(:words(neutral)) and said == neutral
+}
+
+// Whether numbers of this kind get neutral wording, or go digit by digit to match others that do.
+pub spec fn Voice.may_not_name(self, kind: NumberKind) -> Bool {
+  @tested.has(:number(kind)) or @tested.has(:number(:numbers)) or @is_all_digits
+}
+
+// How numbers of this kind are read, which is none if it's by name.
+pub spec fn Voice.reading_of_kind(self, kind: NumberKind) -> Neutral? {
+  if @tested.has(:number(kind)) { return @rules.neutral.get(:number(kind)) }
+  if @tested.has(:number(:numbers)) { return @rules.neutral.get(:number(:numbers)) }
+  if @is_all_digits { :digit_by_digit } else { none }
+}
+
+pub spec fn Voice.reading_of(self, numeral: Numeral) -> Neutral? {
+  @reading_of_kind(if numeral.decimals.is_empty() { :numbers } else { :decimals })
+}
+
+// The same for a numerator, a denominator or the whole part of a mixed number.
+pub spec fn Voice.reading_in_fraction(self, numeral: Numeral) -> Neutral? {
+  if @reading_of(numeral) is none and @reading_of_kind(:fractions) is some(:digit_by_digit) {
+    :digit_by_digit
+  } else {
+    @reading_of(numeral)
+  }
+}
+
+// The neutral phrase that stands for all of a fraction, which must have no grouping to lose.
+pub spec fn Voice.phrase_for(self, expr: Expr) -> Text? {
+  :fraction(:number(_) | :letter(_) | :symbol(_), :number(_) | :letter(_) | :symbol(_)) =
+    expr else return none
+  if @tested.has(:number(:fractions)) and @reading_of_kind(:fractions) is some(:words(neutral)) {
+    neutral
+  } else {
+    none
+  }
+}
