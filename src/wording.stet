@@ -29,6 +29,11 @@ pub fn Speaker.new(take voice: Voice, exprs: [Expr]) -> Speaker {
 }
 
 pub fn Speaker.say(self, expr: Expr) -> Text {
+  // The text is the cues of a rightly worded phrase, in order. Only pauses are added.
+  spec phrase = @phrase(expr)
+  claim @may_say(expr, words_in(phrase))
+  claim as_heard(result) == @read_out(grouping.cues(phrase))
+
   var text = "", pause_is_due = false
 
   // The level of an "over" or a "to the power of" whose operand is being said. A comma marks where
@@ -36,6 +41,8 @@ pub fn Speaker.say(self, expr: Expr) -> Text {
   var trailing: Level? = none
   cues = grouping.cues(@phrase(expr))
   for at, cue in cues {
+    invariant as_heard(text) == @read_out(cues[..at])
+
     if cue is :close(_) | :end_group { pause_is_due = true }
     if cue is :infix(operator) | :prefix(operator) | :postfix(operator) {
       if trailing is some(level) and Int(operator.level) < Int(level) {

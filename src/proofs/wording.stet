@@ -176,3 +176,19 @@ spec fn Speaker.is_heard_as_one(self, amount: Expr) -> Bool {
 
   amount.whole_value() == 1
 }
+
+// The words of each cue in turn.
+spec fn Speaker.read_out(self, cues: [Cue]) -> [u8] {
+  last = cues.last() else return []
+  @read_out(cues[..cues.size - 1]) + as_heard(match last {
+    :value(said) | :open(said) | :close(said) => said
+    :infix(operator) | :prefix(operator) | :postfix(operator) => operator.words
+    :start_group => @voice.symbol_words(:start_group)
+    :end_group => @voice.symbol_words(:end_group)
+  })
+}
+
+// The text without its commas, and after a space that parts it from any words before it.
+spec fn as_heard(text: [u8]) -> [u8] {
+  if text.size == 0 { [] } else { [' '] + text.filter(byte => byte != ',') }
+}
