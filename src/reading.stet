@@ -5,6 +5,7 @@ import ./passage { Math, Passage }
 import ./questions { Block, Choice, Question, Table }
 import ./rules { Pace, Pause, Seconds }
 import ./speech
+import ./voice { Voice, all_digits_names_no_number }
 import ./wording { Speaker }
 
 // Some words, and the silence after them.
@@ -30,12 +31,33 @@ pub fn speakers_for(question: Question) -> Speakers {
   claim result.choices.voice.tested == question.voice.tested
     and identical(result.choices.voice.rules, question.voice.rules)
 
+  // No number in a choice is read by name if one is read digit by digit. Otherwise the skill
+  // decides.
+  spec voice = result.choices.voice
+  claim if has_digit_choice(question, voice) {
+    every math: Math { not voice.reads_a_number(math.expr, none) }
+  } by {
+    prove every math: Math {
+      if voice.is_all_digits { not voice.reads_a_number(math.expr, none) }
+    } by {
+      all_digits_names_no_number(voice, math.expr)
+    }
+  }
+
+  claim has_digit_choice(question, question.voice) or identical(voice, question.voice)
+
   exprs = questions.maths(question.blocks()).map(math => math.expr)
   stem = Speaker(question.voice, exprs)
   has_digits = questions.maths(question.choice_blocks()).any(math => stem.says_digits(math.expr))
   Speakers {
     stem,
     choices: if has_digits { Speaker(question.voice.all_digits(), exprs) } else { stem },
+  }
+}
+
+spec fn has_digit_choice(question: Question, voice: Voice) -> Bool {
+  any math: Math {
+    question.has_in_choices(math) and voice.reads_a_number(math.expr, :digit_by_digit)
   }
 }
 

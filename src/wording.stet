@@ -121,27 +121,29 @@ fn topics_of(expr: Expr) -> List<Topic> {
 
 // Whether neutral wording has a number in it read digit by digit.
 pub fn Speaker.says_digits(self, expr: Expr) -> Bool {
+  claim result == @voice.reads_a_number(expr, :digit_by_digit)
+
   if @hidden_fraction(expr) is not none { return false }
   match expr {
     :number(numeral) => @voice.neutral_for_numeral(numeral) is some(:digit_by_digit)
     :time(_, _) => @voice.neutral_for_kind(:times) is some(:digit_by_digit)
     :letter(_) | :symbol(_) | :unit(_) => false
-    :fraction(top, bottom) => @part_digits(top) is not none
-      or @part_digits(bottom) is not none
-      or @says_digits(top)
-      or @says_digits(bottom)
-
-    // The whole part of a mixed number is read in the same way as its numerator.
-    :mixed(_, inside)
-      | :prefix(_, inside)
-      | :enclosed(_, inside, _)
-      | :percent(inside)
-      | :measure(inside, _) => @says_digits(inside)
+    :fraction(top, bottom) => @part_says_digits(top) or @part_says_digits(bottom)
+    :mixed(whole, fraction) => @hidden_fraction(fraction) is none
+      and (@part_says_digits(:number(whole)) or @says_digits(fraction))
+    :prefix(_, inside) | :enclosed(_, inside, _) | :percent(inside) | :measure(inside, _) =>
+      @says_digits(inside)
     :binary(left, _, right)
       | :implied(left, right)
       | :power(left, right)
       | :measures(left, right) => @says_digits(left) or @says_digits(right)
   }
+}
+
+fn Speaker.part_says_digits(self, expr: Expr) -> Bool {
+  claim result == @voice.reads_in_fraction(expr, :digit_by_digit)
+
+  @part_digits(expr) is not none or @says_digits(expr)
 }
 
 // Whether the two would sound like a mixed number with "and" between them. The cues tell whether a

@@ -51,3 +51,36 @@ pub spec fn Voice.phrase_for(self, expr: Expr) -> Text? {
     none
   }
 }
+
+// Whether some number in the expression is read in this way, where none is by name.
+pub spec fn Voice.reads_a_number(self, expr: Expr, reading: Neutral?) -> Bool {
+  decreases (expr.parts().size, 0)
+
+  match expr {
+    :number(numeral) => @reading_of(numeral) == reading
+    :time(_, _) => @reading_of_kind(:times) == reading
+    :letter(_) | :symbol(_) | :unit(_) => false
+    :mixed(whole, fraction) => @phrase_for(fraction) is none
+      and (@reading_in_fraction(whole) == reading or @reads_a_number(fraction, reading))
+    :fraction(top, bottom) => @phrase_for(expr) is none
+      and (@reads_in_fraction(top, reading) or @reads_in_fraction(bottom, reading))
+    :prefix(_, inside) | :enclosed(_, inside, _) | :percent(inside) | :measure(inside, _) =>
+      @reads_a_number(inside, reading)
+    :binary(left, _, right)
+      | :implied(left, right)
+      | :power(left, right)
+      | :measures(left, right) => @reads_a_number(left, reading) or @reads_a_number(right, reading)
+  }
+}
+
+pub spec fn Voice.reads_in_fraction(self, expr: Expr, reading: Neutral?) -> Bool {
+  decreases (expr.parts().size, 1)
+
+  if expr is :number(numeral) { return @reading_in_fraction(numeral) == reading }
+  @reads_a_number(expr, reading)
+}
+
+pub proof fn all_digits_names_no_number(voice: Voice, expr: Expr) {
+  require voice.is_all_digits
+  claim not voice.reads_a_number(expr, none)
+}
