@@ -40,19 +40,60 @@ fn Spoken.words(self) -> Text { @speaker.say(@math.expr) }
 
 fn spoken_in(blocks: [Block], speaker: Speaker) -> List<Spoken> {
   from speaker
+  claim every math: Math {
+    if questions.is_printed_in(blocks, math) {
+      any spoken in result {
+        spoken.math == math and spoken.speaker.voice.tested == speaker.voice.tested
+      }
+    }
+  }
 
   questions.maths(blocks).map(math => Spoken { math, speaker })
 }
 
+spec fn raises(found: [Concern], kind: Kind) -> Bool {
+  any concern in found { concern.kind == kind }
+}
+
+spec fn has_tested_math(question: Question) -> Bool {
+  any math: Math {
+    question.has(math) and question.voice.tests_a_part_of(math.expr)
+  }
+}
+
 pub fn of(question: Question) -> List<Concern> {
+  // It only says that what's tested isn't in braces if that's true, wherever in the question.
+  claim if raises(result, :neutral_unused) { not has_tested_math(question) }
+
+  // A skill that tests reading gets that concern or the one for neutral wording, and never both.
+  claim if not question.voice.tested.is_empty() {
+    raises(result, :neutral) != raises(result, :neutral_unused)
+  }
+
   speakers = reading.speakers_for(question)
   all = spoken_in(question.stem, speakers.stem)
     + spoken_in(question.choice_blocks(), speakers.choices)
+  prove if has_tested_math(question) {
+    any spoken in all { spoken.speaker.voice.tests_a_part_of(spoken.math.expr) }
+  }
+
   Kind.all.filter_map(kind => Concern { kind, details: try find(kind, question, speakers, all) })
 }
 
 // Returns none if the question doesn't raise this concern, and otherwise the details, if any.
 fn find(kind: Kind, question: Question, speakers: Speakers, all: [Spoken]) -> List<Text>? {
+  claim if kind is :neutral_unused and result is not none {
+    every spoken in all { not spoken.speaker.voice.tests_a_part_of(spoken.math.expr) }
+  }
+
+  claim if kind is :neutral {
+    (result is none) == neutrally_worded(all, question).is_empty()
+  }
+
+  claim if kind is :neutral_unused and not question.voice.tested.is_empty() {
+    (result is not none) == neutrally_worded(all, question).is_empty()
+  }
+
   blocks = question.blocks()
   units = question.voice.rules.units
   match kind {
@@ -103,6 +144,10 @@ fn having(all: [Spoken], passes: fn(Expr) -> Bool) -> List<Spoken> {
 
 // Those that hold what's tested, and any others whose words the skill changes.
 fn neutrally_worded(all: [Spoken], question: Question) -> List<Spoken> {
+  claim if any spoken in all { spoken.speaker.voice.tests_a_part_of(spoken.math.expr) } {
+    not result.is_empty()
+  }
+
   ordinary = Speaker(Voice.ordinary(question.voice.rules), all.map(spoken => spoken.math.expr))
   all.filter(spoken => {
     expr = spoken.math.expr

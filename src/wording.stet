@@ -98,6 +98,8 @@ pub fn Speaker.says_neutral_phrase(self, expr: Expr) -> Bool {
 // Whether it holds something that the skill tests, whatever the words for that are. A product with
 // no sign holds `*` if that's said for it.
 pub fn Speaker.holds_tested(self, expr: Expr) -> Bool {
+  claim if @voice.tests_a_part_of(expr) { result }
+
   tested = @voice.tested
   expr.any_part(part => topics_of(part).any(topic => tested.has(topic)))
     or (tested.has(:symbol(:times)) and grouping.cues(@phrase(expr)).has(:infix(@operator(:times))))

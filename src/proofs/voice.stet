@@ -84,3 +84,28 @@ pub proof fn all_digits_names_no_number(voice: Voice, expr: Expr) {
   require voice.is_all_digits
   claim not voice.reads_a_number(expr, none)
 }
+
+// Whether the expression, as it's printed, holds something whose reading the skill tests.
+pub spec fn Voice.tests_a_part_of(self, expr: Expr) -> Bool {
+  any part in expr.parts() {
+    any topic in @tested { is_an_example(part, topic) }
+  }
+}
+
+spec fn is_an_example(part: Expr, topic: Topic) -> Bool {
+  match topic {
+    :number(:numbers) => part is :number(_) | :time(_, _)
+    :number(:decimals) => part is :number(numeral) and not numeral.decimals.is_empty()
+    :number(:fractions) => part is :fraction(_, _)
+    :number(:times) => part is :time(_, _)
+    :units => part is :measure(_, _) | :unit(_)
+    :symbol(symbol) => match part {
+      :symbol(printed) | :binary(_, printed, _) | :prefix(printed, _) => symbol == printed
+      :enclosed(opening, _, closing) => symbol == opening or symbol == closing
+      :fraction(_, _) => symbol is :over
+      :power(_, _) => symbol is :power
+      :percent(_) => symbol is :percent
+      else => false
+    }
+  }
+}
