@@ -1,7 +1,9 @@
 // Reads expressions of every kind to the pupil in pupil.tests, under many districts' rules.
 import random
 import ./notation { Expr }
+import ./passage { Math, Passage }
 import ./pupil { Lesson, Pupil, Sound }
+import ./reading
 import ./rules { Rulebook }
 import ./units
 import ./vocabulary
@@ -207,4 +209,43 @@ test "a pupil needs every grouping phrase that's added to a small expression" {
 test "a pupil needs every grouping phrase that's added to deep expressions" (seed: u64) {
   set_time_limit(120s)
   expect needlessly_grouped(deep_samples(seed, 100)) == []
+}
+
+// The pairs that the pupil takes for one expression, with their "and" in a mixed number.
+fn heard_as_mixed(pairs: [(Sample, Sample)]) -> List<Text> {
+  var found = List<Text>()
+  for district in District.all {
+    book = district.book()
+    voice = Voice.for_skill(book[4], "s")
+    listener = district.pupil()
+    for (first, second) in pairs {
+      text = Passage { pieces: [first.piece(), :prose(" and "), second.piece()] }
+      said = reading.piece_words(Speaker(voice, [first.expr, second.expr]), text)
+      sounds = listener.sounds(said.join(""))
+
+      // The "and" of dollars and cents isn't a sound of its own.
+      is_price =
+        joint_count(sounds) == joint_count(listener.sounds(said[0]) + listener.sounds(said[2]))
+      if pupil.understand(sounds) is not none and not is_price {
+        found.push("{district}: {first.source} and {second.source} is {said.join("")}")
+      }
+    }
+  }
+
+  found
+}
+
+fn joint_count(sounds: [Sound]) -> Int { sounds.count(sound => sound is :joint) }
+
+fn Sample.piece(self) -> passage.Piece { :math(Math { source: @source, expr: @expr }) }
+
+test "a pupil never takes two expressions and their \"and\" for one with a mixed number" {
+  set_time_limit(120s)
+  [whole, fraction] = accepted(["7", "3/4"]) else panic("both are accepted")
+
+  // This pupil can't tell a decimal or a time from a whole number. joined.tests has those.
+  samples = small_samples()
+    .filter(sample => not sample.source.has('.') and not sample.source.contains(":0"))
+  pairs = samples.flat_map(sample => [(sample, fraction), (whole, sample)])
+  expect heard_as_mixed(pairs) == []
 }

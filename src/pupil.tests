@@ -24,6 +24,7 @@ pub type Sound =
   | close
   | start_group
   | end_group
+  | announcement  // of a fraction that stands by itself
 
 // The order of operations, from the last that's done to the first.
 pub type Rank = list | comparison | ratio | sum | product
@@ -66,6 +67,7 @@ const english: List<Lesson> = [
   ("close parenthesis, close bracket", :close),
   ("the quantity", :start_group),
   ("end quantity", :end_group),
+  ("the fraction", :announcement),
 ]
 
 pub type Pupil { phrases: Map<List<Text>, Sound> }

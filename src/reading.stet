@@ -123,33 +123,86 @@ fn passage_words(speaker: Speaker, text: Passage) -> Text {
 
 // What's said for each of the passage's pieces.
 pub fn piece_words(speaker: Speaker, text: Passage) -> List<Text> {
+  // Each piece has its own words, and more only where it would end a mixed number.
+  claim result.size == text.pieces.size
+  claim every at, piece in text.pieces {
+    match piece {
+      :prose(prose) => result[at] == prose
+      :math(math) => if is_set_apart(speaker, text, at) {
+        result[at] == set_apart(speaker.voice, speaker.say(math.expr))
+      } else {
+        result[at] == speaker.say(math.expr)
+      }
+    }
+  }
+
   var said = text.pieces.map(piece => match piece {
     :prose(prose) => prose
     :math(math) => speaker.say(math.expr)
   })
 
-  // "The fraction" would give away what the bar means, where that's tested.
-  voice = speaker.voice
-  for at in fractions_to_set_apart(speaker, text) {
-    said[at] = if voice.tests_fractions() {
-      "{voice.symbol_words(:start_group)} {said[at]}, {voice.symbol_words(:end_group)}"
-    } else {
-      "the fraction {said[at]}"
+  spec plain = said
+  positions = fractions_to_set_apart(speaker, text)
+  for done, at in positions {
+    invariant said.size == plain.size
+    invariant every i in 0..said.size {
+      if positions[..done].has(i) {
+        said[i] == set_apart(speaker.voice, plain[i])
+      } else {
+        said[i] == plain[i]
+      }
     }
+
+    said[at] = set_apart(speaker.voice, said[at])
   }
 
   said
 }
 
+// "The fraction" would give away what the bar means, where that's tested.
+fn set_apart(voice: Voice, words: Str) -> Text {
+  if voice.tests_fractions() {
+    "{voice.symbol_words(:start_group)} {words}, {voice.symbol_words(:end_group)}"
+  } else {
+    "the fraction {words}"
+  }
+}
+
+// Whether the piece would end a mixed number, unless a group that's added just before it is closed.
+spec fn is_set_apart(speaker: Speaker, text: Passage, at: Int) -> Bool {
+  decreases max(at, 0)
+
+  2 <= at < text.pieces.size
+    and text.pieces[at - 2] is :math(first)
+    and text.pieces[at - 1] is :prose(joint)
+    and text.pieces[at] is :math(second)
+    and is_and(joint)
+    and not (speaker.voice.tests_fractions() and is_set_apart(speaker, text, at - 2))
+    and speaker.sound_mixed(first.expr, second.expr)
+}
+
 // The positions of the pieces that would sound like the end of a mixed number, as the last one in
 // "{4} and {2/3}" would.
 pub fn fractions_to_set_apart(speaker: Speaker, text: Passage) -> List<Int> {
+  claim every at: Int { result.has(at) == is_set_apart(speaker, text, at) }
+  claim every i in 0..result.size {
+    every j in 0..i { result[j] < result[i] }
+  }
+
   var found = List<Int>()
   for at in 2..text.pieces.size {
+    invariant every i: Int { found.has(i) == (i < at and is_set_apart(speaker, text, i)) }
+    invariant every i in 0..found.size {
+      every j in 0..i { found[j] < found[i] }
+    }
+
     [:math(first), :prose(joint), :math(second)] = text.pieces[at - 2..=at] else continue
 
     // An expression that has been put in a group no longer ends with a number.
     is_grouped = speaker.voice.tests_fractions() and found.last() == at - 2
+    prove not found.has(at - 1)
+    prove every i in found { i <= at - 2 }
+    prove (found.last() == at - 2) == is_set_apart(speaker, text, at - 2)
     if is_and(joint) and not is_grouped and speaker.sound_mixed(first.expr, second.expr) {
       found.push(at)
     }

@@ -148,9 +148,21 @@ fn Speaker.part_says_digits(self, expr: Expr) -> Bool {
   @part_digits(expr) is not none or @says_digits(expr)
 }
 
+pub spec fn is_whole_number(expr: Expr) -> Bool {
+  expr is :number(numeral) and numeral.decimals.is_empty()
+}
+
 // Whether the two would sound like a mixed number with "and" between them. The cues tell whether a
 // parenthesis or a grouping phrase is said in between, which the expressions alone don't.
 pub fn Speaker.sound_mixed(self, first: Expr, second: Expr) -> Bool {
+  // Whatever the style and the skill, that's so of a whole number and a fraction that's spoken.
+  claim if second is :fraction(top, bottom)
+      and is_whole_number(first)
+      and is_whole_number(top)
+      and is_whole_number(bottom) {
+    result == (@voice.phrase_for(second) is none)
+  }
+
   @ends_with_whole_number(first)
     and @starts_with_fraction(second)
     and grouping.cues(@phrase(first)).last() is some(:value(_))
