@@ -69,6 +69,10 @@ pub fn of(question: Question) -> Reading {
       and result.choices[at].lines == choice_lines(speakers_for(question).choices, choice)
   }
 
+  // Before them come the question's number, and then its text and tables.
+  claim result.stem.size > 0
+    and result.stem[1..] == block_lines(speakers_for(question).stem, question.stem)
+
   speakers = speakers_for(question)
   heading = line(speakers.stem, "Question {number_words(question.number)}.", :number)
   Reading {
@@ -104,6 +108,11 @@ fn number_words(number: Str) -> Text {
 }
 
 fn choice_lines(speaker: Speaker, choice: Choice) -> List<Line> {
+  // A choice is its label, and then every line of its body.
+  spec body = block_lines(speaker, choice.body)
+  claim result.size == body.size and result[0].words == "Choice {choice.label}: {body[0].words}"
+  claim every at in 1..body.size { result[at].words == body[at].words }
+
   var lines = block_lines(speaker, choice.body)
   lines[0].words = "Choice {choice.label}: {lines[0].words}"
   lines[lines.size - 1].pause = speaker.voice.rules.pause_after(:choice)
