@@ -59,12 +59,28 @@ fn write(file: cli.File, options: Write) {
   // Nothing is written unless the questions, and so the rules, were read without a mistake.
   claim before io.save(_, _, _) { questions.parse returned _ }
 
+  // A run that succeeds has saved the whole script of every grade.
+  claim if succeeds {
+    any questions.parse(_, _) returned booklet {
+      every grade, all in booklet.grades {
+        any io.save(_, saved, _) returned _ {
+          saved == script.of(booklet.title, grade, all).text.bytes
+        }
+      }
+    }
+  }
+
   book = read_rules(options.rules)
   text = read_text(file)
   booklet = questions.parse(text, book) catch found { fail Failure.wrong_file(file.text(), found) }
 
   var pages = List<(Text, Text)>(), summary = ""
   for grade, all in booklet.grades {
+    invariant every done, its_questions in booklet.grades {
+      _rest.has(done)
+        or any page in pages { page.1 == script.of(booklet.title, done, its_questions).text }
+    }
+
     label = rules.grade_label(grade)
     written = script.of(booklet.title, grade, all)
     sheet = review.of(booklet.title, grade, all, written.edition)
@@ -85,6 +101,12 @@ fn write(file: cli.File, options: Write) {
 }
 
 fn save_pages(folder: Path, pages: [(Text, Text)], inputs: [cli.File]) {
+  claim if succeeds {
+    every page in pages {
+      any io.save(_, saved, _) returned _ { saved == page.1.bytes }
+    }
+  }
+
   io.make_folders(folder)
 
   // Two runs take turns, so that the folder doesn't end up with some pages from each.

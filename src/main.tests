@@ -72,6 +72,30 @@ test "write saves a review sheet for the same edition" with scenarios {
   })
 }
 
+test "each grade's files have its own questions, in printed order" with scenarios {
+  with_tool(() => {
+    var text = ""
+    for (grade, number, word) in [("4", 2, "pear"), ("K", 1, "plum"), ("4", 1, "lime")] {
+      text.add("grade: {grade}\nquestion: {number}\nskill: adding\ntext: Draw a {word} picture.\n")
+    }
+
+    write_file("grades", text)
+    expect run_command("write grades --rules rules --out a").stdout
+      == "grade 4: 2 questions, about 18 s, 2 to review\ngrade K: 1 question, about 9 s, 1 to review\n"
+    expect lines_with("a/grade-4-script.txt", "Draw")
+      == ["Draw a pear picture. [pause 2 s]", "Draw a lime picture. [pause 2 s]"]
+    expect lines_with("a/grade-K-script.txt", "Draw") == ["Draw a plum picture. [pause 2 s]"]
+    expect lines_with("a/grade-4-review.txt", "adding")
+      == ["Question 2: adding", "Question 1: adding"]
+    expect lines_with("a/grade-K-review.txt", "adding") == ["Question 1: adding"]
+  })
+}
+
+fn lines_with(path: Str, word: Str) -> List<Text> {
+  page = read_file(path) else panic("{path} wasn't written")
+  page.lines().filter(line => line.contains(word)).map(line => "{line}")
+}
+
 test "files from Windows give the same script" with scenarios {
   with_tool(() => {
     write_file("windows", "\u{feff}" + one_question.replace("\n", "\r\n"))
