@@ -249,3 +249,38 @@ test "a pupil never takes two expressions and their \"and\" for one with a mixed
   pairs = samples.flat_map(sample => [(sample, fraction), (whole, sample)])
   expect heard_as_mixed(pairs) == []
 }
+
+// Whatever stands for the @, the skill's phrase has to leave a pupil with the very same text.
+table Secret | topics: Str     | choices: Str {
+  numbers    | "numbers"       | "1 2 12 100 0.5 4.50 007"
+  decimals   | "decimals"      | "0.5 1.0 1.00 0.05 4.50 3.459"
+  fractions  | "fractions"     | "1/2 5/4 2/2 7/64 0.5/3"
+  times      | "times"         | "1:00 3:05 12:45"
+  sums       | "+ -"           | "+ -"
+  signs      | "+ * div < = :" | "+ * div < = :"
+}
+
+const value_places: List<Text> = [
+  "@", "@ ft", "$@", "@%", "-@", "x^(@)", "(@)^2", "(@)/3", "3/(@)", "(@)x", "5 - (@)", "sqrt(@)",
+  "1 ft @ in", "@ + 1/4 + x^2", "@ < $2.50",
+]
+
+const sign_places: List<Text> = ["@", "1 @ 2", "1 @ 2/x", "(1 @ 2)/3", "x^2 @ -3", "2^-(1 @ x)"]
+
+test "nothing in the text, not even a pause, tells what a neutral phrase stands for" {
+  secret = each(Secret.all)
+  book = rules.parse("grade 4\n" + tested(secret.topics, "it"))
+  voice = Voice.for_skill(book[4], "s")
+  var compared = 0
+  for place in if secret is :sums | :signs { sign_places } else { value_places } {
+    // The colon of $3:05 is a ratio's, so there's no time to hide.
+    if secret is :times and place == "$@" { continue }
+
+    samples = accepted(secret.choices.words().map(choice => place.replace("@", choice)))
+    texts = samples.map(sample => Speaker(voice, [sample.expr]).say(sample.expr))
+    expect Set.of(texts).keys() == texts.first_items(1)
+    compared += texts.size
+  }
+
+  expect compared >= 12
+}
