@@ -73,10 +73,6 @@ pub fn of(question: Question) -> List<Concern> {
   speakers = reading.speakers_for(question)
   all = spoken_in(question.stem, speakers.stem)
     + spoken_in(question.choice_blocks(), speakers.choices)
-  prove if has_tested_math(question) {
-    any spoken in all { spoken.speaker.voice.tests_a_part_of(spoken.math.expr) }
-  }
-
   Kind.all.filter_map(kind => Concern { kind, details: try find(kind, question, speakers, all) })
 }
 

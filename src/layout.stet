@@ -16,7 +16,7 @@ pub fn duration(seconds: Int) -> Text {
 }
 
 pub fn words(text: Str) -> List<Text> {
-  claim words_in(result) == text.bytes.word_list() by { words_stay_whole(text.bytes) }
+  claim words_in(result) == text.bytes.word_list()
 
   text.words().map(word => "{word}")
 }
@@ -36,8 +36,6 @@ pub fn wrapped(pieces: [Text], indent: Str = "    ") -> Text {
     invariant text.bytes.word_list() == words_in(pieces[..at]) and (at > 0 or text.is_empty())
 
     proof space_parts_words(text.bytes, " ".bytes + piece.bytes)
-    proof space_parts_words(text.bytes, "\n".bytes + indent.bytes + piece.bytes)
-    proof spaces_are_skipped(" ".bytes, piece.bytes)
     proof spaces_are_skipped("\n".bytes + indent.bytes, piece.bytes)
     if at > 0 and column + 1 + piece.char_count() > page_width {
       text.add("\n{indent}")
@@ -51,7 +49,6 @@ pub fn wrapped(pieces: [Text], indent: Str = "    ") -> Text {
     column += piece.char_count()
   }
 
-  proof space_parts_words(text.bytes, "\n".bytes)
   "{text}\n"
 }
 

@@ -153,7 +153,6 @@ pub fn piece_words(speaker: Speaker, text: Passage) -> List<Text> {
   spec plain = said
   positions = fractions_to_set_apart(speaker, text)
   for done, at in positions {
-    invariant said.size == plain.size
     invariant every i in 0..said.size {
       if positions[..done].has(i) {
         said[i] == set_apart(speaker.voice, plain[i])
@@ -209,8 +208,6 @@ pub fn fractions_to_set_apart(speaker: Speaker, text: Passage) -> List<Int> {
 
     // An expression that has been put in a group no longer ends with a number.
     is_grouped = speaker.voice.tests_fractions() and found.last() == at - 2
-    prove not found.has(at - 1)
-    prove every i in found { i <= at - 2 }
     prove (found.last() == at - 2) == is_set_apart(speaker, text, at - 2)
     if is_and(joint) and not is_grouped and speaker.sound_mixed(first.expr, second.expr) {
       found.push(at)

@@ -56,7 +56,6 @@ proof fn hearing_takes_groups(spoken: [Cue], level: Int) {
   }
 
   if spoken.size == 0 { return }
-  prove group_count(spoken) == group_count(spoken[1..]) + Int(spoken[0] is :start_group)
   match spoken[0] {
     :value(words) => hearing_more_takes_groups(:value(words), spoken[1..], level)
     :prefix(operator) => {
@@ -68,7 +67,6 @@ proof fn hearing_takes_groups(spoken: [Cue], level: Int) {
     :open(opening) => {
       hearing_takes_groups(spoken[1..], 0)
       if hear(spoken[1..], 0) is some(inside) and inside.rest.first() is some(:close(closing)) {
-        prove group_count(inside.rest) == group_count(inside.rest[1..])
         hearing_more_takes_groups(
           :enclosed(opening, inside.phrase, closing),
           inside.rest[1..],
@@ -79,7 +77,6 @@ proof fn hearing_takes_groups(spoken: [Cue], level: Int) {
     :start_group => {
       hearing_takes_groups(spoken[1..], 0)
       if hear(spoken[1..], 0) is some(inside) and inside.rest.first() is some(:end_group) {
-        prove group_count(inside.rest) == group_count(inside.rest[1..])
         hearing_more_takes_groups(inside.phrase, inside.rest[1..], level)
       }
     }
@@ -97,7 +94,6 @@ proof fn hearing_more_takes_groups(left: Phrase, spoken: [Cue], level: Int) {
   }
 
   if next_level(spoken) < level { return }
-  prove group_count(spoken) == group_count(spoken[1..])
   match spoken[0] {
     :infix(operator) => {
       hearing_takes_groups(spoken[1..], Int(operator.level) + 1)
