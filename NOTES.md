@@ -5,6 +5,11 @@
 - **Should other punctuation beside the "and" count for as little as a comma before it?** The owner
   named only that comma, so nothing is added in `{4}; and {2/3}`, `{4}. And {2/3}` or
   `{4} and, {2/3}`. A pupil has to hear the pause there.
+- **Should a ratio's standard word be something other than "to", which sounds like "two"?**
+  `20 : x` is "twenty to X" and `22x` is "twenty-two X", so only stress tells them apart, and rule 1
+  holds of their spelling alone. A district can choose another with `say : "compared with"`.
+- **Should dollars and cents that are joined by "and" be set apart, as a fraction is?**
+  `{$4} and {50¢}` has the words of `{$4.50}`. Rule 8 only names mixed numbers, so nothing is added.
 
 ## Rules that must always hold
 
@@ -29,6 +34,8 @@
   different. "Only where needed" is about the phrases that the program adds.
 - Where neutral wording hides the grouping, as when `+` and `*` are both "the sign shown", the signs
   stay neutral, a grouping phrase is added, and the question goes on the review sheet.
+- A neutral phrase for `fractions` stands for a fraction of two single values, or a mixed number.
+  Any other, such as `(x + 1)/2` or `(-1)/2`, is read with the words for `/`, to keep its grouping.
 - Parentheses that only mark out a numerator, a denominator, an exponent or a root's argument count
   as not printed. Doubling them prints them.
 - Parentheses around a single value beside a sign, as in `5 - (-3)`, aren't read unless the skill
@@ -72,6 +79,8 @@
 - Signs may share their neutral words with each other and with `negative`, and so may kinds of
   numbers, apart from fractions. In one skill, a sign can't share them with a number, a unit, `%`,
   `/`, `^` or a root.
+- A district's phrase has only Latin letters. It can't be just a word of a number or a time, such as
+  "one", "thirds" or "oh", nor "capital".
 - A second `skill` line for the same skill adds to what it tests.
 - A question's number is digits and at most one letter, and is used once in its grade.
 - Only the first mistake in each question is reported.

@@ -83,20 +83,46 @@ is what `div` says.
 
 **Proved**
 
-- The step that adds grouping phrases never gives two different groupings the same sequence of
-  values, operators and phrases: a listener who knows the order of operations gets back the one that
-  was meant. Working out the grouping from the notation, and writing the sequence as English, are
-  only tested.
-- A skill is accepted exactly when the rules list it and have neutral wording for all that it tests.
-  Looking up the words for a tested symbol, unit, whole number or decimal gives that wording. That
-  nothing else gives it away, such as "squared" for a 2, and the neutral reading of fractions and
-  times, are only tested.
-- A question's reading has each of its choices once and in order, all worded with one choice of
-  style. Reading the choices from the file, picking a style that suits them all, and laying out the
-  page are only tested.
-- A question's reading time is its words at the grade's pace, rounded up to a second, plus its
-  pauses. Counting the words is only tested.
-- No script or sheet is saved unless the questions file was accepted. Finding its mistakes is only
+The proofs begin once a question has been read from the file. Reading the notation, the questions
+and the rules is only tested.
+
+- **Grouping.** An expression's values and operators are nested as it is, except that the sign of
+  `-2sqrt(3)` may go with its first factor, and a fraction, a mixed number or a price may be one
+  value. A listener who can tell them apart, and knows how tightly each operator holds, gets that
+  nesting back. The text has their words and the grouping phrases in order, with only commas added.
+  That a pupil can do this from the English alone, and which printed parentheses are read, are only
+  tested.
+- **Only where needed.** That listener can't be given an expression with fewer grouping phrases,
+  except by leaving one off where people hear it in two ways. Those places are chains such as "one
+  over two over three" or "one over two feet over three", a product after "over", and a looser
+  prefix after an operator, as in "two to the power of negative X Y". How tightly each operator is
+  taken to hold is only tested.
+- **Neutral wording.** A skill is accepted exactly when the rules list it and have neutral wording
+  for all that it tests. Throughout an expression, each tested symbol, unit, number, time and
+  fraction has that wording in its place, and nothing such as "squared", "three fourths" or "fifty
+  cents" names one. For fractions, a phrase only stands for one of two single values, and digit by
+  digit only covers a number that is all of a numerator, a denominator or a mixed number's whole
+  part. That pauses and grouping phrases give nothing away is only tested.
+- **Units.** A unit that isn't tested is singular just after a spoken 1 or a spoken fraction below
+  1, and so is plural after any number that a phrase hides. "One dollar and one cent", with both
+  units, is only tested.
+- **Choices.** A question's reading has each choice once and in order, all in one style, which can
+  read every fraction, power and price in the question. If neutral wording has a number in one
+  choice read digit by digit, it has no number in any choice read by name. Joining words into
+  sentences and tables' lines is only tested.
+- **"And".** A whole number, "and", and a spoken fraction of two whole numbers are set apart, in
+  every style and skill. Words are only added after such an "and". Spotting the "and", the words
+  that are added, and which longer expressions count are only tested.
+- **The script** has each question once and in order, with every word of every line of its reading,
+  and each line's pause. A question's time is its words at the grade's pace, rounded up to a second,
+  plus its pauses, and the total is their sum. Counting the words, and how headings and times are
+  printed, are only tested.
+- **The review sheet's** concerns include "isn't in braces" only if no expression in the question
+  holds what's tested. For a skill that tests reading, they have either that or "Neutral wording is
+  used". The `*` of `2sqrt(3)`, which expressions are listed, and printing the sheet are only
+  tested.
+- **Saving.** No script or sheet is saved unless the questions file was accepted, and a run that
+  succeeds has saved every grade's whole script. Finding mistakes, and the files' names, are only
   tested.
 
 **Checked on every run:** each run of the district's phrases can be split into phrases in only one
@@ -104,6 +130,13 @@ way, and no phrase has two roles.
 
 **Only tested**
 
+- A model pupil, who gets only the English words, hears some 2,900 small expressions and random deep
+  ones, under ten districts' rules. Those have mixed numbers, prices, hidden fractions, numbers read
+  digit by digit, and a district's own words for signs and grouping. The pupil gets each grouping
+  back and needs every grouping phrase. It hears no mixed number with `{7} and` before a small one,
+  or `and {3/4}` after it, leaving out decimals and times. It goes by spelling, so it can tell "to"
+  from "two".
+- In some 20 places in an expression, the text is the same whichever number or sign a phrase hides.
 - Among some 3,600 small expressions, in three styles, no two have the same words. With their signs
   and numbers hidden, those that sound alike are grouped alike. A grouping phrase is only added to
   one whose words would otherwise be another's.

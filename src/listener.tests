@@ -1,5 +1,5 @@
-// Checks the words themselves, from the notation to what's heard. The proof in grouping.stet stops
-// at the cues.
+// Checks the words themselves, from the notation to what's heard. The proofs don't show that
+// different cues have different words.
 import ./notation { Expr }
 import ./rules
 import ./speech

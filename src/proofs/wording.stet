@@ -1,5 +1,5 @@
-// What may be said for an expression, part by part. These are rules 1, 3 and 10 of NOTES.md, and
-// they go by the district's rules themselves, and not by the code that looks words up.
+// What may be said for an expression, part by part. These are rules 1, 3 and 10 of NOTES.md.
+// They go by the district's rules themselves, and not by the code that looks words up.
 part of wording
 
 // A phrase without its levels, which only decide where a grouping phrase goes.
