@@ -95,3 +95,18 @@ test "the deepest expressions are read, and a longer one is refused" {
 }
 
 test "no text makes the parser panic" (text: Text) { expect not tree(text).is_empty() }
+
+test "a unit may have two words, or begin like pi" {
+  expect tree("5fl oz")
+    == "2: put a number and a space before the unit 'fl oz', or * between its letters"
+  expect sketch(parse("2 pints", with_units(["pints"]))) == "<2 unit pints>"
+}
+
+fn with_units(symbols: [Str]) -> Units {
+  var all = copy units.standard
+  for symbol in symbols {
+    all[symbol] = units.UnitName { singular: "unit", plural: "units" }
+  }
+
+  all
+}
