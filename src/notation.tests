@@ -110,3 +110,19 @@ fn with_units(symbols: [Str]) -> Units {
 
   all
 }
+
+test "every unit is read after any amount and a space, and no word of one is spelled out" {
+  all = with_units(["pints", "pieces", "divisions", "sq ft", "cu in", "µm", "c"])
+  unit = each(all.keys())
+  for amount in ["5", "0.5", "1/2", "2 1/2", "9pi", "2^3", "(x + 1)", "sqrt(2)", "?"] {
+    expected = Expr.measure(parsed(amount), unit)
+    spaced = parse("{amount} {unit}", all) catch e { panic("{amount} {unit}: {e.message}") }
+    expect spaced == expected
+
+    // One letter that touches an amount is a variable, which the review sheet asks about.
+    joined = parse("{amount}{unit}", all) catch _ { continue }
+    expect joined == expected or first_word(unit).size == 1
+  }
+
+  expect parse("unit{each(" ", "  ")}{unit}", all) == :unit(unit)
+}
