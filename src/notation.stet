@@ -92,7 +92,7 @@ pub fn parse(text: Str, units: Units) -> Expr {
 
 // One letter by itself is a variable, so meters are written "unit m".
 fn lone_unit(text: Str, units: Units) -> Text? {
-  unit = text.trim_prefix("unit ")
+  unit = text.trim_prefix("unit ").trim_start()
   if units.has(unit) and not is_one_letter(text) { unit } else { none }
 }
 
@@ -235,23 +235,27 @@ fn Parser.run(edit self) -> Expr {
 
 // Without this, 5cm would be read as the product "five C M".
 fn Parser.refuse_joined_unit(self) {
-  word = first_word(@ahead())
-  if word.size > 1 and @units.has(word) {
-    fail @error("put a number and a space before the unit '{word}', or * between its letters")
+  if first_word(@ahead()).size > 1 and @next_unit() is some(unit) {
+    fail @error("put a number and a space before the unit '{unit}', or * between its letters")
   }
 }
 
 fn Parser.is_at_digit(self) -> Bool { @ahead().get(0) is some('0'..='9') }
 
+fn Parser.is_at_spaced_unit(self) -> Bool {
+  @ahead().size < @input.rest.size and @next_unit() is not none
+}
+
 fn Parser.is_at_factor(self) -> Bool {
   if @is_at(:divide) { return false }
   if @is_at(:absolute) { return not @is_in_bars }
+  if @is_at_spaced_unit() { return false }
   starts = [Symbol.open_round, :open_square, :square_root, :cube_root, :pi]
   if starts.any(symbol => @is_at(symbol)) { return true }
 
   // A letter has to touch the factor before it, so that 3 x y isn't taken for 3xy. Only pi, being
-  // a word, may have a space after it, unless a unit follows.
-  is_after_pi = ["pi", "π"].any(pi => @input.text_since(0).ends_with(pi)) and @next_unit() is none
+  // a word, may have a space after it.
+  is_after_pi = ["pi", "π"].any(pi => @input.text_since(0).ends_with(pi))
   (if is_after_pi { @ahead() } else { @input.rest }).get(0) is some(byte) and byte.is_letter()
 }
 
