@@ -126,3 +126,8 @@ test "every unit is read after any amount and a space, and no word of one is spe
 
   expect parse("unit{each(" ", "  ")}{unit}", all) == :unit(unit)
 }
+
+test "m^2 by itself could be a power or a unit" {
+  expect tree("m^2") == "1: m^2 is unclear: write unit m^2, or m ^ 2 for a variable"
+  expect tree("unit m^2") == "unit m^2" and tree("m ^ 2") == "<m ^ 2>"
+}
