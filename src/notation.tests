@@ -131,3 +131,11 @@ test "m^2 by itself could be a power or a unit" {
   expect tree("m^2") == "1: m^2 is unclear: write unit m^2, or m ^ 2 for a variable"
   expect tree("unit m^2") == "unit m^2" and tree("m ^ 2") == "<m ^ 2>"
 }
+
+test "nothing is a unit by itself and something else in an equation" {
+  all = with_units(["c", "h^2", "m/s^2", "g/L", "sq ft"])
+  unit = each(all.keys())
+  alone = parse(unit, all) catch _ { return }
+  equation = parse("{unit} = x", all) catch _ { return }
+  expect equation == :binary(alone, :equal, :letter('x'))
+}
