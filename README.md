@@ -55,7 +55,8 @@ Every digit, symbol and unit abbreviation goes in braces. Outside them, `___` is
 | a blank | `?` or `_` |
 
 `× ÷ − ≠ ≤ ≥ ≈ π √ ∛ □` work too. `/` is a fraction's bar, so `1/2 div 3/4` divides two fractions.
-Notation that people take in two ways, such as `1/2x`, `1/2/3` or `2^3^2`, is refused.
+Notation that people take in two ways, such as `1/2x`, `1/2/3` or `2^3^2`, is refused. So is `m^2`
+or `m/s` by itself: write `unit m^2` for the unit, and `m ^ 2` for the power.
 [src/units.stet](src/units.stet) lists the standard units.
 
 ## The rules file

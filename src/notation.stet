@@ -83,10 +83,18 @@ pub fn parse(text: Str, units: Units) -> Expr {
     return :symbol(symbol)
   }
 
-  if lone_unit(text.trim(), units) is some(unit) { return :unit(unit) }
+  unit = lone_unit(text.trim(), units) else return parser.whole()
+  if unit != text.trim() { return :unit(unit) }
 
-  expr = parser.chain(:list)
-  if not parser.ahead().is_empty() { fail parser.unexpected("a sign such as + or =") }
+  // Without the word "unit", it's only a unit if it can't be anything else.
+  _ = parser.whole() catch _ { return :unit(unit) }
+  spaced = unit.replace("^", " ^ ").replace("/", " / ")
+  fail parser.input.error_at(0, "{unit} is unclear: write unit {unit}, or {spaced} for a variable")
+}
+
+fn Parser.whole(edit self) -> Expr {
+  expr = @chain(:list)
+  if not @ahead().is_empty() { fail @unexpected("a sign such as + or =") }
   expr
 }
 
