@@ -139,3 +139,7 @@ test "nothing is a unit by itself and something else in an equation" {
   equation = parse("{unit} = x", all) catch _ { return }
   expect equation == :binary(alone, :equal, :letter('x'))
 }
+
+test "a pair with a negative number isn't taken for one number" {
+  expect tree("(-3,400)") == "2: write a pair as (1, 200), or this number without its comma"
+}
