@@ -143,3 +143,17 @@ test "nothing is a unit by itself and something else in an equation" {
 test "a pair with a negative number isn't taken for one number" {
   expect tree("(-3,400)") == "2: write a pair as (1, 200), or this number without its comma"
 }
+
+test "a pair with no space after its comma is read as a pair, or refused" {
+  place = each("(@)", "[@]", "P(@)", "(x, y) = (@)", "(0, 1), (@), (2, 3)")
+  first = each("3", "-3", "−30", "0", "0.5", "1/2", "-1/2", "1/-2", "2 1/2", "x", "3x", "pi")
+  for second in ["4", "400", "400.5", "-400", "400/3", "400 1/2", "y"] {
+    tight = parsed(place.replace("@", "{first},{second}")) catch _ { continue }
+    expect sketch(tight) == tree(place.replace("@", "{first}, {second}"))
+  }
+}
+
+test "a negative number keeps its comma where it's a part of a calculation" {
+  place = each("5 + (@)", "5 × (@)", "(@) div 2", "(@)^2", "1/(@)", "3(@)", "(@)(@)", "cbrt(@)")
+  expect parsed(place.replace("@", "-3,400")) == parsed(place.replace("@", "-3400"))
+}
