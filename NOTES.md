@@ -54,6 +54,9 @@
 - A product with no sign is read as it's printed ("two X"), with "times" only where its factors
   would run together. So `-2sqrt(3)` is read like `-2 * sqrt(3)`.
 - Letters that multiply have to touch. After a space they're a unit, and `5cm` is refused.
+- One number with a comma in parentheses, as in `(3,400)` or `(-3,400)`, may be a pair, and is
+  refused. A negative number or a fraction is accepted in a calculation, as in `5 + (-3,400)`, and
+  `(x + 3,400)` is a sum.
 - If one fraction, power or price in a question can't be read in the grade's style, all of that
   kind in the question get the longer style. A fraction has an ordinal name if its numerator is
   below 100 and its denominator is from 2 to 20, 100 or 1,000. Ordinal powers go up to 20.

@@ -310,13 +310,39 @@ fn Parser.inside(edit self, closing: Symbol) -> Expr {
   was_in_bars = replace(edit @is_in_bars, closing is :absolute)
   start = @input.offset()
   expr = @chain(:list)
-  if expr is :number(_) and closing is not :absolute and @input.text_since(start).has(',') {
-    fail @input.error_at(start, "write a pair as (1, 200), or this number without its comma")
-  }
-
+  has_comma = @input.text_since(start).has(',')
   if not @eat(closing) { fail @unexpected("'{closing.key}'") }
   @is_in_bars = was_in_bars
+
+  // A calculation is a reason for the parentheses around a negative number or a fraction.
+  if has_comma and closing is not :absolute and is_one_number(expr) {
+    if expr is :number(_) or not @is_in_calculation(opening_at: start - 1) {
+      fail @input.error_at(start, "write a pair as (1, 200), or this number without its comma")
+    }
+  }
+
   expr
+}
+
+fn is_one_number(expr: Expr) -> Bool {
+  not expr.any_part(
+    part => part is not :number(_) | :prefix(:negative, _) | :fraction(_, _) | :mixed(_, _)
+  )
+}
+
+// Whether an operation or a factor is beside the parentheses that were just read. A capital letter
+// before them names a point.
+fn Parser.is_in_calculation(self, opening_at: Int) -> Bool {
+  before = @input.text[..opening_at].trim_end()
+  if before.bytes.last() is some('0'..='9' | 'a'..='z' | ')' | ']') or @is_at_factor() {
+    return true
+  }
+
+  Symbol.all.any(symbol => {
+    is_before =
+      before.ends_with(symbol.key) or (symbol.printed is some(sign) and before.ends_with(sign))
+    symbol.level is some(level) and Int(level) >= Int(Level.ratio) and (is_before or @is_at(symbol))
+  })
 }
 
 fn Parser.numeral(edit self) -> Numeral {
