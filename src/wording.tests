@@ -153,3 +153,9 @@ test "the deepest expressions are worded" {
   expect said("1+".repeat(499) + "1").count("plus") == 499
   expect said("x".repeat(1000)).count("X") == 1000
 }
+
+test "a negative sign doesn't uncover a fraction that's tested" {
+  expect said_testing("fractions", `"it"`, each("(-3)/4", "3/-4")) == "it"
+  expect said_testing("fractions", `"it"`, "-3/4") == "negative it"
+  expect said_testing("fractions", "digit-by-digit", "12/-25") == "one two over negative two five"
+}
