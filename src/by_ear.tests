@@ -254,7 +254,7 @@ test "a pupil never takes two expressions and their \"and\" for one with a mixed
 table Secret | topics: Str     | choices: Str {
   numbers    | "numbers"       | "1 2 12 100 0.5 4.50 007"
   decimals   | "decimals"      | "0.5 1.0 1.00 0.05 4.50 3.459"
-  fractions  | "fractions"     | "1/2 5/4 2/2 7/64 0.5/3"
+  fractions  | "fractions"     | "1/2 5/4 2/2 7/64 0.5/3 (-1)/2 1/-2 x/2 ?/4"
   times      | "times"         | "1:00 3:05 12:45"
   sums       | "+ -"           | "+ -"
   signs      | "+ * div < = :" | "+ * div < = :"

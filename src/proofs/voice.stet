@@ -43,13 +43,18 @@ pub spec fn Voice.reading_in_fraction(self, numeral: Numeral) -> Neutral? {
 
 // The neutral phrase that stands for all of a fraction, which must have no grouping to lose.
 pub spec fn Voice.phrase_for(self, expr: Expr) -> Text? {
-  :fraction(:number(_) | :letter(_) | :symbol(_), :number(_) | :letter(_) | :symbol(_)) =
-    expr else return none
+  :fraction(top, bottom) = expr else return none
+  if not is_one_value(top) or not is_one_value(bottom) { return none }
   if @tested.has(:number(:fractions)) and @reading_of_kind(:fractions) is some(:words(neutral)) {
     neutral
   } else {
     none
   }
+}
+
+spec fn is_one_value(expr: Expr) -> Bool {
+  expr is :number(_) | :letter(_) | :symbol(_)
+    or expr is :prefix(:negative, :number(_) | :letter(_) | :symbol(_))
 }
 
 // Whether some number in the expression is read in this way, where none is by name.
@@ -76,7 +81,10 @@ pub spec fn Voice.reads_a_number(self, expr: Expr, reading: Neutral?) -> Bool {
 pub spec fn Voice.reads_in_fraction(self, expr: Expr, reading: Neutral?) -> Bool {
   decreases (expr.parts().size, 1)
 
-  if expr is :number(numeral) { return @reading_in_fraction(numeral) == reading }
+  if expr is :number(numeral) | :prefix(:negative, :number(numeral)) {
+    return @reading_in_fraction(numeral) == reading
+  }
+
   @reads_a_number(expr, reading)
 }
 

@@ -115,10 +115,12 @@ spec fn Speaker.may_say_fraction(self, top: Expr, bottom: Expr, words: Words) ->
 spec fn Speaker.may_say_in_fraction(self, expr: Expr, words: Words) -> Bool {
   decreases (expr.parts().size, 1)
 
-  if expr is :number(numeral) {
-    is_numeral(numeral, @voice.reading_in_fraction(numeral), words)
-  } else {
-    @may_say(expr, words)
+  match expr {
+    :number(numeral) => is_numeral(numeral, @voice.reading_in_fraction(numeral), words)
+    :prefix(:negative, :number(numeral)) => words is :prefix(sign, rest)
+      and @voice.calls(:negative, sign)
+      and is_numeral(numeral, @voice.reading_in_fraction(numeral), rest)
+    else => @may_say(expr, words)
   }
 }
 
