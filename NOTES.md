@@ -34,8 +34,10 @@
   different. "Only where needed" is about the phrases that the program adds.
 - Where neutral wording hides the grouping, as when `+` and `*` are both "the sign shown", the signs
   stay neutral, a grouping phrase is added, and the question goes on the review sheet.
-- A neutral phrase for `fractions` stands for a fraction of two single values, or a mixed number.
-  Any other, such as `(x + 1)/2` or `(-1)/2`, is read with the words for `/`, to keep its grouping.
+- A neutral phrase for `fractions` stands for a mixed number, or a fraction of two single values,
+  which may be negative. Any other, such as `(x + 1)/2`, is read with the words for `/`, to keep its
+  grouping. A sign before the fraction, as in `-1/2`, is said. Digit by digit covers just the
+  numbers that are such single values.
 - Parentheses that only mark out a numerator, a denominator, an exponent or a root's argument count
   as not printed. Doubling them prints them.
 - Parentheses around a single value beside a sign, as in `5 - (-3)`, aren't read unless the skill

@@ -103,7 +103,7 @@ and the rules is only tested.
   fraction has that wording in its place, and nothing such as "squared", "three fourths" or "fifty
   cents" names one. For fractions, a phrase only stands for one of two single values, and digit by
   digit only covers a number that is all of a numerator, a denominator or a mixed number's whole
-  part. That pauses and grouping phrases give nothing away is only tested.
+  part. Either may be negative. That pauses and grouping phrases give nothing away is only tested.
 - **Units.** A unit that isn't tested is singular just after a spoken 1 or a spoken fraction below
   1, and so is plural after any number that a phrase hides. "One dollar and one cent", with both
   units, is only tested.

@@ -233,8 +233,7 @@ pub fn Tree.is_grouping_of(self, expr: Expr) -> Bool {
     (:enclosed(_, inside, _), _) => @is_grouping_of(inside)
     (:number(_) | :letter(_) | :symbol(_) | :unit(_) | :time(_, _), :value) => true
     (:mixed(_, _), :hidden_fraction) => true
-    (:fraction(top, bottom), :hidden_fraction) =>
-      Tree.value.is_grouping_of(top) and Tree.value.is_grouping_of(bottom)
+    (:fraction(top, bottom), :hidden_fraction) => is_one_value(top) and is_one_value(bottom)
     (:mixed(_, fraction), :pair(:value, heard)) => heard.is_grouping_of(fraction)
     (:prefix(_, inside), :after_operator(heard)) => heard.is_grouping_of(inside)
     (:percent(amount) | :measure(amount, _), :before_unit(heard)) => heard.is_grouping_of(amount)
@@ -252,6 +251,12 @@ pub fn Tree.is_grouping_of(self, expr: Expr) -> Bool {
     ) => first.is_grouping_of(left) and second.is_grouping_of(right)
     else => false
   }
+}
+
+// A negative number is one value.
+fn is_one_value(expr: Expr) -> Bool {
+  Tree.value.is_grouping_of(expr)
+    or (expr is :prefix(:negative, operand) and Tree.value.is_grouping_of(operand))
 }
 
 fn understood(text: Str) -> Tree? { understand(Pupil([]).sounds(text)) }

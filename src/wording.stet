@@ -326,18 +326,18 @@ fn Speaker.operand(self, expr: Expr) -> Phrase {
   claim @may_say(expr, words_in(result))
 
   are_tested = @voice.tested.any(topic => topic is :symbol(:open_round | :close_round))
-  if expr is :enclosed(:open_round, inside, _) and is_single_value(inside) and not are_tested {
+  if expr is :enclosed(:open_round, inside, _) and @is_single_value(inside) and not are_tested {
     return @phrase(inside)
   }
 
   @phrase(expr)
 }
 
-fn is_single_value(expr: Expr) -> Bool {
+fn Speaker.is_single_value(self, expr: Expr) -> Bool {
   match expr {
     :number(_) | :letter(_) | :mixed(_, _) | :fraction(:number(_), :number(_)) => true
-    :prefix(:negative, operand) => is_single_value(operand)
-    else => false
+    :prefix(:negative, operand) => @is_single_value(operand)
+    else => @hidden_fraction(expr) is not none
   }
 }
 
@@ -412,17 +412,27 @@ fn Speaker.hidden_fraction(self, expr: Expr) -> Text? {
   if expr is :fraction(top, bottom) and is_term(top) and is_term(bottom) { words } else { none }
 }
 
-fn is_term(expr: Expr) -> Bool { expr is :number(_) | :letter(_) | :symbol(_) }
+fn is_term(expr: Expr) -> Bool {
+  if expr is :prefix(:negative, operand) {
+    is_unsigned_term(operand)
+  } else {
+    is_unsigned_term(expr)
+  }
+}
+
+fn is_unsigned_term(expr: Expr) -> Bool { expr is :number(_) | :letter(_) | :symbol(_) }
 
 fn Speaker.fraction_part(self, expr: Expr) -> Phrase {
   claim @may_say_in_fraction(expr, words_in(result))
 
-  if @part_digits(expr) is some(words) { :value(words) } else { @phrase(expr) }
+  words = @part_digits(expr) else return @phrase(expr)
+  if expr is :number(_) { :value(words) } else { :prefix(@operator(:negative), :value(words)) }
 }
 
 // Returns none unless this part of a fraction is read digit by digit just for being one.
 fn Speaker.part_digits(self, expr: Expr) -> Text? {
-  if expr is :number(numeral) and @voice.neutral(:number(:fractions)) is some(:digit_by_digit) {
+  if expr is :number(numeral) | :prefix(:negative, :number(numeral))
+      and @voice.neutral(:number(:fractions)) is some(:digit_by_digit) {
     if @voice.neutral_for_numeral(numeral) is none { return numeral.digit_by_digit() }
   }
 
