@@ -48,3 +48,7 @@ test "an expression can't be split, or joined to a word" {
     )
   ) == `put all of the expression at {2} in one pair of braces, or set it off with words`
 }
+
+test "a space doesn't let parentheses stay outside the braces" {
+  expect sketch(`( {2 + 3} ) times {4}`).starts_with(`put all of the expression at {2 + 3}`)
+}
