@@ -52,3 +52,11 @@ test "an expression can't be split, or joined to a word" {
 test "a space doesn't let parentheses stay outside the braces" {
   expect sketch(`( {2 + 3} ) times {4}`).starts_with(`put all of the expression at {2 + 3}`)
 }
+
+test "only a unit may begin a parenthesis in prose, however it's spaced" {
+  gap = each("", " ", "  ", "\t", "\u{a0}")
+  place = each("@", "Find @ now", `{4} times @`)
+  inside = each(`{2 + 3}`, `{2}, {3}`, `{2} plus {3}`, `{cm}`)
+  refusal = sketch(place.replace("@", "({gap}{inside}{gap})"))
+  expect refusal.starts_with("put all of the expression") == (inside != `{cm}`)
+}
