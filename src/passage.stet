@@ -98,7 +98,7 @@ fn check_surroundings(before: [Piece], math: Math, after: [Piece], units: Units)
   }
 
   if before.last() is some(:prose(prose)) {
-    if prose.ends_with("(") and math.expr is not :unit(_) { fail refusal }
+    if prose.trim_end().ends_with("(") and math.expr is not :unit(_) { fail refusal }
     if prose.chars.last() is some(c) and (unicode.is_letter(c) or c == '.') { fail refusal }
   }
 
