@@ -2,6 +2,8 @@ const district = `
   grades 3-4
   skill adding
   skill comparing tests <
+  skill signs tests + *
+  neutral + * "the sign shown"
   grade 5
   skill adding
   say + "and"
@@ -109,4 +111,9 @@ test "each question's mistake is reported" {
       `20: the rules give "and" two meanings`,
     ]
   expect problems("# nothing\n") == ["1: there are no questions"]
+}
+
+test "an expression can't be split at a sign whose phrase hides its grouping" {
+  expect problems("grade: 4\nquestion: 1\nskill: signs\n" + `text: {2} {+} {3 * 4}`)
+    == [`2: under this skill, put {+} in one pair of braces with the rest of its expression`]
 }
