@@ -130,3 +130,25 @@ test "a reading time counts the words and the pauses" {
   expect seconds(lines, 100) == 8
   expect seconds([], 100) == 0
 }
+
+// What's heard for the text, or none if it's refused.
+fn heard_if_accepted(text: Str, more_rules: Str) -> List<Text>? {
+  lines = read("text: {text}", more_rules) catch _ { return none }
+  speech.heard_words(lines[1])
+}
+
+test "an expression that's split at a sign sounds like the whole one, or is refused" {
+  topics = each("units", "< > =", "+ -", "+ *", "= +", "negative", "+ - * < = negative")
+  skill = "skill s tests {topics}\nneutral {topics} \"sign\""
+  signs = ["+", "-", "*", "<", "="]
+  (first, second) = (each(signs), each(signs))
+  whole = heard_if_accepted("\{2 {first} 3 {second} 4}", skill)
+  expect whole is not none
+  for form in [`{2} {@} {3 # 4}`, `{2 @ 3} {#} {4}`, `{2} {@} {3} {#} {4}`] {
+    split = heard_if_accepted(form.replace("@", first).replace("#", second), skill)
+    expect split == whole or (split is none and topics is not "units" | "< > =" | "+ -")
+  }
+
+  expect (heard_if_accepted(`{-} {3}`, skill) is none) or not topics.contains("negative")
+  expect heard_if_accepted("\{2} ___ \{3}, with \{{first}} \{{second}}", skill) is not none
+}
