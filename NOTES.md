@@ -34,6 +34,8 @@
   different. "Only where needed" is about the phrases that the program adds.
 - Where neutral wording hides the grouping, as when `+` and `*` are both "the sign shown", the signs
   stay neutral, a grouping phrase is added, and the question goes on the review sheet.
+- A sign in its own braces beside a value, as in `{2} {+} {3 * 4}`, is refused under a skill whose
+  wording can hide grouping in that way, or that tests `negative`.
 - A neutral phrase for `fractions` stands for a mixed number, or a fraction of two single values,
   which may be negative. Any other, such as `(x + 1)/2`, is read with the words for `/`, to keep its
   grouping. A sign before the fraction, as in `-1/2`, is said. Digit by digit covers just the

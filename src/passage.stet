@@ -15,6 +15,20 @@ pub fn Passage.maths(self) -> List<Math> {
   @pieces.filter_map(piece => if piece is :math(math) { math } else { none })
 }
 
+fn Math.is_sign(self) -> Bool { @expr is :symbol(symbol) and symbol.is_sign() }
+
+// The first sign that has braces of its own and a value beside it, as in {2} {+} {3}.
+pub fn Passage.split_off_sign(self) -> Math? {
+  for at in 2..@pieces.size {
+    [:math(first), :prose(gap), :math(second)] = @pieces[at - 2..=at] else continue
+    if gap.is_blank() and first.is_sign() != second.is_sign() {
+      return if first.is_sign() { first } else { second }
+    }
+  }
+
+  none
+}
+
 // Refuses prose that two proctors might read differently, such as "3/4" or "cm" outside braces.
 pub fn parse(text: Str, units: Units) -> Passage {
   var pieces = List<Piece>(), rest = unicode.trim(text)

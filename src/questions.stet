@@ -181,6 +181,15 @@ fn parse_question(lines: [Line], rules: Rules) -> Question {
     fail first.mistake("a table needs its headings and at least one line of cells")
   }
 
+  if question.voice.needs_signs_in_context() {
+    for text in passages(question.blocks()) {
+      sign = text.split_off_sign() else continue
+      fail first.mistake(
+        "under this skill, put \{{sign.source}} in one pair of braces with the rest of its expression"
+      )
+    }
+  }
+
   question
 }
 

@@ -135,6 +135,15 @@ pub fn Voice.level(self, symbol: Symbol) -> Level {
   level
 }
 
+// Whether a sign's neutral wording depends on the rest of its expression: for the grouping phrases,
+// or to tell a negative sign from a minus.
+pub fn Voice.needs_signs_in_context(self) -> Bool {
+  @tested.has(:symbol(:negative))
+    or @tested.any(
+      topic => topic is :symbol(sign) and sign.is_sign() and sign.level != @level(sign)
+    )
+}
+
 pub fn Voice.tests_fractions(self) -> Bool {
   @neutral_for_kind(:fractions) is not none or @tested.has(:symbol(:over))
 }
