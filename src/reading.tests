@@ -152,3 +152,8 @@ test "an expression that's split at a sign sounds like the whole one, or is refu
   expect (heard_if_accepted(`{-} {3}`, skill) is none) or not topics.contains("negative")
   expect heard_if_accepted("\{2} ___ \{3}, with \{{first}} \{{second}}", skill) is not none
 }
+
+test "quotation marks don't keep two numbers from sounding like one" {
+  expect read(`text: The cards say "{4}" and "{2/3}".`)[1]
+    == `The cards say "four" and "the fraction two thirds". [2]`
+}
