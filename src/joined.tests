@@ -160,3 +160,18 @@ test "no two values, whatever disguises them, have the very words of a mixed num
   mixed_sounds = heard(book, mixed)
   for words in heard(book, pairs) { expect not mixed_sounds.has(words) }
 }
+
+test "no comma, quotation mark or parenthesis is relied on to keep two numbers apart" {
+  book = each(Setting.ordinary, :digits, :hidden_numbers).book()
+  var texts = List<Text>()
+  for first in [`{7}`, `{7},`, `"{7}"`, `“{7},”`, `'{7}'`, `‘{7}’,`, `(about {7})`] {
+    for joint in ["and", "and,", "(and", `"and"`] {
+      for second in [`{2/3}`, `"{2/3}"`, `“{2/3}”`, `'{2/3}'`, `‘{2/3}’`] {
+        texts.push("{first} {joint} {second}")
+      }
+    }
+  }
+
+  mixed = heard(book, [`{7 2/3}`])[0]
+  expect heard(book, texts).count(words => words.contains(mixed)) == 0
+}
