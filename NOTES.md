@@ -2,9 +2,8 @@
 
 ## Open questions about the spec
 
-- **Should other punctuation beside the "and" count for as little as a comma before it?** The owner
-  named only that comma, so nothing is added in `{4}; and {2/3}`, `{4}. And {2/3}` or
-  `{4} and, {2/3}`. A pupil has to hear the pause there.
+- **Should a longer pause beside the "and" count for as little as a comma?** Nothing is added in
+  `{4}; and {2/3}` or `{4}. And {2/3}`. A pupil has to hear the pause there.
 - **Should a ratio's standard word be something other than "to", which sounds like "two"?**
   `20 : x` is "twenty to X" and `22x` is "twenty-two X", so only stress tells them apart, and rule 1
   holds of their spelling alone. A district can choose another with `say : "compared with"`.
@@ -44,11 +43,12 @@
   as not printed. Doubling them prints them.
 - Parentheses around a single value beside a sign, as in `5 - (-3)`, aren't read unless the skill
   tests them. Nor are those of `(1/2)x`.
-- Where "and" alone, in any case and with or without a comma before it, joins two expressions, "the
-  fraction" is added if the first one's words end with a whole number and the second one's begin
-  with a fraction of two whole numbers. Nothing is added if a neutral phrase stands for the whole
-  fraction. Otherwise, if the skill tests numbers, fractions or `/`, the second expression goes in
-  the district's grouping phrases instead. The review sheet shows the added words, without the comma.
+- Where "and" alone, in any case and with any commas, quotation marks or parentheses, joins two
+  expressions, "the fraction" is added if the first one's words end with a whole number and the
+  second one's begin with a fraction of two whole numbers. Nothing is added if a neutral phrase
+  stands for the whole fraction. Otherwise, if the skill tests numbers, fractions or `/`, the second
+  expression goes in the district's grouping phrases instead. The review sheet shows the added
+  words, without those marks.
 - A denominator, an exponent or a root's argument isn't such a whole number before "and", but the 4
   of `|4|` is. A decimal is one only if a neutral phrase stands for it, and a time only if a phrase
   does or it's read digit by digit.

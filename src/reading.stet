@@ -217,11 +217,12 @@ pub fn fractions_to_set_apart(speaker: Speaker, text: Passage) -> List<Int> {
   found
 }
 
-const commas_and_spaces = ascii_set(", ")
-
-// A pupil can't rely on hearing a comma before the word.
 fn is_and(joint: Str) -> Bool {
-  joint.trim_start_chars(commas_and_spaces).trim_end().equals_no_case_ascii("and")
+  unicode.trim_where(joint, may_go_unheard).equals_no_case_ascii("and")
+}
+
+fn may_go_unheard(c: Char) -> Bool {
+  c is ' ' | ',' | '(' | ')' | '"' | '“' | '”' | '\'' | '‘' | '’'
 }
 
 // The words with a full stop, unless they have their own. Their case stays as it's printed.
