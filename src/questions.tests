@@ -117,3 +117,7 @@ test "an expression can't be split at a sign whose phrase hides its grouping" {
   expect problems("grade: 4\nquestion: 1\nskill: signs\n" + `text: {2} {+} {3 * 4}`)
     == [`2: under this skill, put {+} in one pair of braces with the rest of its expression`]
 }
+
+test "a row of dashes in a table's body isn't dropped" {
+  expect problem("table:\n| a | b |\n| c | d |\n| -- | -- |").starts_with("7: put '-' in braces")
+}
