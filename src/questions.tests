@@ -121,3 +121,19 @@ test "an expression can't be split at a sign whose phrase hides its grouping" {
 test "a row of dashes in a table's body isn't dropped" {
   expect problem("table:\n| a | b |\n| c | d |\n| -- | -- |").starts_with("7: put '-' in braces")
 }
+
+test "an accepted table has every row but a rule under its headings" {
+  kinds = ["| a | b |", "|   |   |", "|---|:--|", "| -- | -- |", "|   | -- |"]
+  rows = [each(kinds), each(kinds), each(kinds), each(kinds)]
+  is_sideways = each(false, true)
+  start = "grade: 4\nquestion: 1\nskill: adding\n{if is_sideways { "sideways " } else { "" }}table:"
+  book = rules.parse(district)
+  booklet = parse("{start}\n{rows.join("\n")}", book) catch _ {
+    expect [rows[0], rows[2], rows[3]].any(row => row.contains("--")) or rows[1] == kinds[4]
+    return
+  }
+
+  [:table(table)] = booklet.grades[4][0].stem else panic("the question is one table")
+  has_rule = rows[1].count("--") == 2
+  expect (if is_sideways { table.lines[0].size } else { table.lines.size }) == 4 - Int(has_rule)
+}
