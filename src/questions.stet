@@ -87,6 +87,14 @@ fn split_line(number: Int, text: Str) -> Line {
 
 fn Line.mistake(self, message: Str) -> Mistake { Mistake { line: @number, message } }
 
+// Markdown puts such a row under a table's headings.
+fn Line.is_markdown_rule(self) -> Bool {
+  @key == "|"
+    and @value.contains("--")
+    and split_cells(@value)
+      .all(cell => cell.has('-') and cell.bytes.all(byte => byte is '-' | ':' | ' '))
+}
+
 // Splits the file before each title, grade and question.
 fn sections(text: Str) -> List<List<Line>> {
   var found = List<List<Line>>()
@@ -168,7 +176,9 @@ fn parse_question(lines: [Line], rules: Rules) -> Question {
   skill = lines[1]
   voice = Voice.for_skill(rules, skill.value) catch invalid { fail skill.mistake(invalid.message) }
   var question = Question { number: first.value, skill: skill.value, voice }
-  for line in lines[2..] {
+  for at in 2..lines.size {
+    line = lines[at]
+    if lines[at - 2].key is "table" | "sideways table" and line.is_markdown_rule() { continue }
     question.add(line, rules.units) catch invalid { fail line.mistake(invalid.message) }
   }
 
@@ -231,9 +241,6 @@ fn Question.add(edit self, line: Line, units: Units) {
 }
 
 fn Table.add_row(edit self, text: Str, units: Units) {
-  // Markdown puts a rule under the headings.
-  if text.contains("--") and text.bytes.all(byte => byte is '|' | '-' | ':' | ' ') { return }
-
   cells = split_cells(text).map(cell => passage.parse(cell, units))
   if @is_sideways and @lines.is_empty() { @lines = cells.map(_ => []) }
   width = if @is_sideways { @lines.size } else { @lines.first()?.size else cells.size }
