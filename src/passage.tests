@@ -60,3 +60,8 @@ test "only a unit may begin a parenthesis in prose, however it's spaced" {
   refusal = sketch(place.replace("@", "({gap}{inside}{gap})"))
   expect refusal.starts_with("put all of the expression") == (inside != `{cm}`)
 }
+
+test "prose can't have a symbol that Unicode calls a letter" {
+  expect sketch(`It is {90} ºF.`).starts_with("put 'º' in braces")
+  expect sketch("Find xⁿ.").starts_with("put 'ⁿ' in braces")
+}
