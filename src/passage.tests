@@ -65,3 +65,22 @@ test "prose can't have a symbol that Unicode calls a letter" {
   expect sketch(`It is {90} ºF.`).starts_with("put 'º' in braces")
   expect sketch("Find xⁿ.").starts_with("put 'ⁿ' in braces")
 }
+
+test "prose can have an accented letter or a ligature, but none that's raised or lowered" {
+  raised = [
+    (0xaa, 0xaa),
+    (0xba, 0xba),
+    (0x2b0, 0x2ff),
+    (0x1d2c, 0x1d6a),
+    (0x1d9b, 0x1dbf),
+    (0x2070, 0x209c),
+  ]
+  for (first, last) in raised {
+    for code in first..=last {
+      c = Char.of(u32(code)) else panic("these are all characters")
+      expect sketch("Find x{c}.").starts_with("put '")
+    }
+  }
+
+  expect sketch("Zoë, Łukasz and Nguyễn ﬁnd it.") == "Zoë, Łukasz and Nguyễn ﬁnd it."
+}
