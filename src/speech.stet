@@ -12,8 +12,10 @@ pub fn heard_words(text: Str) -> List<Text> {
   words
 }
 
-// Greek letters, such as π, are symbols to a reader of English.
-pub fn is_word_letter(c: Char) -> Bool { unicode.is_letter(c) and unicode.script(c) is :latin }
+// Greek letters and raised ones, such as π and º, are symbols to a reader of English.
+pub fn is_word_letter(c: Char) -> Bool {
+  unicode.category(c) is :uppercase_letter | :lowercase_letter and unicode.script(c) is :latin
+}
 
 pub fn word_count(text: Str) -> Int { heard_words(text).size }
 
