@@ -84,3 +84,9 @@ test "prose can have an accented letter or a ligature, but none that's raised or
 
   expect sketch("Zoë, Łukasz and Nguyễn ﬁnd it.") == "Zoë, Łukasz and Nguyễn ﬁnd it."
 }
+
+test "punctuation can't stand for a blank or a unit" {
+  expect sketch(`{2}, {4}, ?, {8}`)
+    == "put '?' in braces if it's to be read, or else straight after a word"
+  expect sketch(`It is {6}" wide.`) == `write what " means in words, such as inches or prime`
+}
