@@ -90,3 +90,52 @@ test "punctuation can't stand for a blank or a unit" {
     == "put '?' in braces if it's to be read, or else straight after a word"
   expect sketch(`It is {6}" wide.`) == `write what " means in words, such as inches or prime`
 }
+
+test "a mark that ends no word is refused" {
+  mark = each("?", "??", ":")
+  place = each(
+    "@",
+    `@, {4}`,
+    `{2}, @, {6}`,
+    `{3 + 4} {=} @`,
+    `{2} @ {3}`,
+    `{2} @ b`,
+    "a @ b",
+    "Find the @.",
+    `Replace "@" here`,
+    "Length (@)",
+  )
+  expect parse(place.replace("@", mark), units.standard) fails Invalid { .. }
+}
+
+test "a text, a cell or a choice can't be just punctuation" {
+  mark = each(".,;:?!'\"()‘’“”—".char_list())
+  expect parse("{mark}".repeat(each(1, 3)), units.standard) fails Invalid { .. }
+}
+
+test "a quotation mark after an expression has to end a quotation" {
+  place = each(`{5}@`, `It is {5}@ tall.`, `Find {A}@.`, `Mia's "big" box is {6}@, or more.`)
+  expect parse(place.replace("@", each("'", "’", "''", "\"", "”")), units.standard) fails Invalid {
+    ..,
+  }
+}
+
+test "ordinary punctuation is accepted" {
+  text = each(
+    `What is {3 + 4}?`,
+    `What is {3 + 4} ?`,
+    `What is {3 + 4} ? Explain.`,
+    `Is it {9:00} a.m.?`,
+    `What is a "sum"?`,
+    `Which is it (in {cm})?`,
+    `Solve: {x = 1}`,
+    `Which is true of {<}?`,
+    `Mia said, "The boys' total is {5}".`,
+    `Is it “{5}” or ‘{6}’ or '{7}'?`,
+    `Count the {5}'s.`,
+    `{2}, {4}, {6}, ...`,
+    `___`,
+    "",
+  )
+  expect parse(text, units.standard).pieces.is_empty() == text.is_empty()
+}
