@@ -88,6 +88,9 @@
   `/`, `^` or a root.
 - A district's phrase has only Latin letters. It can't be just a word of a number or a time, such as
   "one", "thirds" or "oh", nor "capital".
+- Punctuation that stands for a symbol is refused outside braces: a `?` or `:` that ends no word or
+  expression, a quotation mark after an expression that ends no quotation on its line, as in `{6}"`,
+  and a text, cell or choice with nothing else in it.
 - A row of dashes is skipped if it's a table's second, as in Markdown, and is otherwise refused.
 - A second `skill` line for the same skill adds to what it tests.
 - A question's number is digits and at most one letter, and is used once in its grade.

@@ -54,6 +54,7 @@ pub fn parse(text: Str, units: Units) -> Passage {
     }
   }
 
+  check_marks(pieces)
   Passage { pieces }
 }
 
@@ -93,6 +94,59 @@ fn stray(c: Char) -> Invalid {
 fn is_punctuation(c: Char) -> Bool {
   c is ' ' | '.' | ',' | ';' | ':' | '?' | '!' | '\'' | '"' | '(' | ')' | '‘' | '’' | '“' | '”'
     | '—'
+}
+
+// Refuses punctuation that stands for something to say, as in "{2}, ?, {6}" or {6}" of ribbon.
+fn check_marks(pieces: [Piece]) {
+  // Prose has neither of the characters that stand for its expressions here.
+  outline = pieces
+    .map(piece => match piece {
+      :prose(prose) => prose
+      :math(math) => if math.is_sign() { "=" } else { "0" }
+    })
+    .join("")
+
+  if outline.chars.all(is_punctuation) and outline.chars.first() is some(mark) { fail stray(mark) }
+  refuse_bare_marks(outline.words().list())
+  refuse_primes(outline.char_list())
+}
+
+// A sentence may still end with a space and its mark, after a value.
+fn refuse_bare_marks(words: [Str]) {
+  for at, word in words {
+    bare = unicode.trim_where(word, c => c is '(' | '"' | '“' | '\'' | '‘')
+    mark = bare.chars.first() else continue
+    if mark is not '?' | ':' { continue }
+
+    is_last = at + 1 == words.size or words[at + 1][0] is 'A'..='Z'
+    if not (word.size == 1 and is_last and at > 0 and words[at - 1].ends_with("0")) {
+      fail Invalid {
+        message: "put '{mark}' in braces if it's to be read, or else straight after a word",
+      }
+    }
+  }
+}
+
+// A quotation mark after a value means feet, inches or prime, unless a quotation has begun.
+fn refuse_primes(outline: [Char]) {
+  var is_in_double = false, has_single_begun = false
+  for at, c in outline {
+    before = outline.get(at - 1) else ' '
+    is_double = c is '"' | '“' | '”'
+    if not is_double and c is not '\'' | '‘' | '’' { continue }
+
+    is_apostrophe = not is_double and outline.get(at + 1) is some('s')
+    may_close = if is_double { is_in_double } else { has_single_begun }
+    if before == '0' and not may_close and not is_apostrophe {
+      fail Invalid { message: "write what {c} means in words, such as inches or prime" }
+    }
+
+    if is_double {
+      is_in_double = not is_in_double
+    } else if before is ' ' | '(' | '"' | '“' | '—' {
+      has_single_begun = true
+    }
+  }
 }
 
 // "In" is also a word, so the review sheet asks about it instead.
