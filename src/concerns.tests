@@ -95,3 +95,8 @@ test "concerns about the text and the labels" {
     == "odd_choices"
   expect found("text: Pick.\nF. a\nG. b\nH. c\nJ. d") == ""
 }
+
+test "a unit's letter in a heading is asked about" {
+  expect found("table:\n| Length (m) |\n| \{5} |")
+    == "letter_or_unit: (m) is left as a letter; table"
+}

@@ -139,3 +139,8 @@ test "ordinary punctuation is accepted" {
   )
   expect parse(text, units.standard).pieces.is_empty() == text.is_empty()
 }
+
+test "a hyphen or a plural doesn't let an abbreviation through" {
+  expect sketch(`a {2}-L bottle`) == "put the unit 'L' in braces, or write it in words"
+  expect sketch(`It weighs {5} lbs.`) == "put the unit 'lbs' in braces, or write it in words"
+}
