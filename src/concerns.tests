@@ -100,3 +100,26 @@ test "a unit's letter in a heading is asked about" {
   expect found("table:\n| Length (m) |\n| \{5} |")
     == "letter_or_unit: (m) is left as a letter; table"
 }
+
+test "an abbreviation where a unit would stand is refused, or goes on the sheet" {
+  unit = each(units.standard.keys() + ["in.", "lbs", "hrs", "mins", "ml", "CM", "LBS"])
+  for place in [`It is {5} @`, `It is {5}  @ long`, `A {5}-@ rope`, "Length (@)", "( @ )"] {
+    raised = found("text: {place.replace("@", unit)}") catch _ { continue }
+    expect raised.starts_with("inches") or raised.starts_with("letter_or_unit")
+  }
+}
+
+test "a word or a name isn't taken for an abbreviation" {
+  text = each(
+    `On day {5} Min walks`,
+    `At {5} Ms. Lee left`,
+    `A {3}-D shape`,
+    `A {5}-inch nail`,
+    `It is {5} inches`,
+    "Name the number(s)",
+    "Length (in feet)",
+    "See part (a)",
+    `The {5}'s place`,
+  )
+  expect found("text: {text}") == ""
+}
