@@ -91,6 +91,8 @@
 - Punctuation that stands for a symbol is refused outside braces: a `?` or `:` that ends no word or
   expression, a quotation mark after an expression that ends no quotation on its line, as in `{6}"`,
   and a text, cell or choice with nothing else in it.
+- After an expression or alone in parentheses, a unit's abbreviation is also refused with an "s" or
+  all in one case, as `lbs` and `ml` are. `{5} in` and `Length (m)` go on the review sheet instead.
 - A row of dashes is skipped if it's a table's second, as in Markdown, and is otherwise refused.
 - A second `skill` line for the same skill adds to what it tests.
 - A question's number is digits and at most one letter, and is used once in its grade.

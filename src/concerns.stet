@@ -107,7 +107,10 @@ fn find(kind: Kind, question: Question, speakers: Speakers, all: [Spoken]) -> Li
       unless_empty(Set.of(pairs).keys())
     }
     :style => readings(all.filter(spoken => has_longer_style(spoken)))
-    :letter_or_unit => readings(having(all, part => may_be_unit_or_letter(part, units)))
+    :letter_or_unit => {
+      in_braces = readings(having(all, part => may_be_unit_or_letter(part, units))) else []
+      unless_empty(in_braces + unit_letters_in_prose(blocks, units))
+    }
     :spelled => readings(having(all, part => trailing_letters(part) >= 3))
     :time => readings(having(all, part => part is :time(_, _)))
     :digits => readings(having(all, part => part is :number(numeral) and not numeral.has_name()))
@@ -237,6 +240,22 @@ fn may_be_unit_or_letter(expr: Expr, units: Units) -> Bool {
   }
 }
 
+// Such as that of "Length (m)", which a proctor may or may not call meters.
+fn unit_letters_in_prose(blocks: [Block], units: Units) -> List<Text> {
+  var letters = Set<Text>()
+  for text in questions.passages(blocks) {
+    for piece in text.pieces {
+      :prose(prose) = piece else continue
+      letters.extend(
+        passage.parenthesized(prose)
+          .filter(word => notation.is_one_letter(word) and units.has(word))
+      )
+    }
+  }
+
+  letters.map(letter => "({letter}) is left as a letter")
+}
+
 fn is_amount(expr: Expr) -> Bool {
   expr is :number(_) | :mixed(_, _) | :fraction(:number(_), :number(_))
 }
@@ -252,12 +271,7 @@ fn trailing_letters(expr: Expr) -> Int {
 fn has_bare_inches(blocks: [Block]) -> Bool {
   for text in questions.passages(blocks) {
     for at, piece in text.pieces {
-      if at > 0
-          and piece is :prose(prose)
-          and sound(prose).starts_with(" in ")
-          and prose.starts_with(" in") {
-        return true
-      }
+      if at > 0 and piece is :prose(prose) and passage.leading_word(prose) == "in" { return true }
     }
   }
 

@@ -84,7 +84,22 @@ fn checked_prose(prose: Str, units: Units) -> Text {
     if word.size > 1 { refuse_abbreviation(word, units) }
   }
 
-  Text.from_chars(chars)
+  // One letter there may be a variable, so the review sheet asks about it instead.
+  spaced = Text.from_chars(chars)
+  for word in parenthesized(spaced) {
+    if word == "in" { fail abbreviated(word) }
+    if word.size > 1 { refuse_any_spelling(word, units) }
+  }
+
+  spaced
+}
+
+// What's in each pair of parentheses that isn't a part of a word, without any full stop.
+pub fn parenthesized(prose: Str) -> List<Text> {
+  " {prose}".split_text(" (")[1..].filter_map(rest => {
+    (inside, some(_)) = rest.cut(')') else return none
+    "{inside.trim().trim_suffix(".")}"
+  })
 }
 
 fn stray(c: Char) -> Invalid {
@@ -155,8 +170,24 @@ fn refuse_abbreviation(word: Str, units: Units) {
       and word != "in"
       and word != name.singular
       and word != name.plural {
-    fail Invalid { message: "put the unit '{word}' in braces, or write it in words" }
+    fail abbreviated(word)
   }
+}
+
+// Where a unit would stand, lbs, ml and CM are abbreviations too. Min may still be a name.
+fn refuse_any_spelling(word: Str, units: Units) {
+  refuse_abbreviation(word, units)
+  lower = word.lower_ascii()
+  if word.size < 2 or (word != lower and word != word.upper_ascii()) { return }
+  for unit, name in units {
+    is_unit = unit.equals_no_case_ascii(lower) or unit.equals_no_case_ascii(lower.trim_suffix("s"))
+    is_word = unit == "in" or lower == name.singular or lower == name.plural
+    if is_unit and unit.size > 1 and not is_word { fail abbreviated(word) }
+  }
+}
+
+fn abbreviated(word: Str) -> Invalid {
+  Invalid { message: "put the unit '{word}' in braces, or write it in words" }
 }
 
 // An expression has to be whole: {2}nd, {3}:{4} and ({2 + 3}) each leave a part of it unread.
@@ -173,13 +204,17 @@ fn check_surroundings(before: [Piece], math: Math, after: [Piece], units: Units)
   match after {
     [:math(_), ..] => fail refusal
     [:prose(prose), ..] => {
-      (word, _) = unicode.split_prefix_where(prose.trim_start(), c => unicode.is_letter(c))
-      if not word.is_empty() and not prose.starts_with(" ") { fail refusal }
-      refuse_abbreviation(word, units)
+      if prose.chars.first() is some(c) and unicode.is_letter(c) { fail refusal }
+      refuse_any_spelling(leading_word(prose), units)
       if after.get(1) is some(:math(next)) and not can_separate(prose, math, next) { fail refusal }
     }
     [] => {}
   }
+}
+
+// The word that prose begins with, after any spaces or a hyphen.
+pub fn leading_word(prose: Str) -> Str {
+  unicode.split_prefix_where(prose.trim_prefix("-").trim_start(), c => unicode.is_letter(c)).0
 }
 
 // Two expressions need a word or a pause between them, or {20} {1} would sound like {21}.
