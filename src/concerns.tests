@@ -123,3 +123,7 @@ test "a word or a name isn't taken for an abbreviation" {
   )
   expect found("text: {text}") == ""
 }
+
+test "a last choice that's on the line before it is asked about" {
+  expect found("text: Pick.\nA. \{1}\nB. \{2}\nC. \{3} D. \{4}") == "odd_choices"
+}
