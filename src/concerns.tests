@@ -127,3 +127,15 @@ test "a word or a name isn't taken for an abbreviation" {
 test "a last choice that's on the line before it is asked about" {
   expect found("text: Pick.\nA. \{1}\nB. \{2}\nC. \{3} D. \{4}") == "odd_choices"
 }
+
+test "choices are odd just if a line break between them is lost" {
+  labels = each("ABCD", "FGHJ").char_list()
+  mark = each(".", ")", ":")
+  breaks = ["\n", each("\n", " "), each("\n", "\t"), each("\n", "  ")]
+  var text = "text: Pick."
+  for at, body in ["Go to A. Stop.", `{2}`, "point D.", `{4}`] {
+    text.add("{breaks[at]}{labels[at]}{mark} {body}")
+  }
+
+  expect found(text) == if breaks.all(gap => gap == "\n") { "" } else { "odd_choices" }
+}
