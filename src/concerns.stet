@@ -14,7 +14,7 @@ pub table Kind   | advice: Str {
   stand_out      | "These choices may stand out, since only they have a neutral phrase."
   echoed_choice  | "A choice sounds like a part of the question, which may give the answer away."
   alike_choices  | "Some choices sound the same, so the pupil has to follow them on the page."
-  odd_choices    | "There is only one choice, or the labels skip or go back. They are read as printed."
+  odd_choices    | "There is only one choice, a line may hold two, or the labels skip or go back. They are read as printed."
   grouping       | "A grouping phrase that isn't printed is added."
   set_apart      | "Words are added, so that two numbers don't sound like one mixed number."
   style          | "A longer style is used, so that the whole question is read the same way."
@@ -183,10 +183,12 @@ fn blocks_sound(speaker: Speaker, blocks: [Block]) -> Text {
   sound(reading.block_lines(speaker, blocks).map(line => line.words).join(" "))
 }
 
-fn prose_sound(blocks: [Block]) -> Text {
+fn prose_in(blocks: [Block]) -> List<Text> {
   pieces = questions.passages(blocks).flat_map(text => text.pieces)
-  pieces.map(piece => if piece is :prose(prose) { sound(prose) } else { "" }).join("|")
+  pieces.filter_map(piece => if piece is :prose(prose) { prose } else { none })
 }
+
+fn prose_sound(blocks: [Block]) -> Text { prose_in(blocks).map(prose => sound(prose)).join("|") }
 
 fn choices_that_stand_out(question: Question, speaker: Speaker) -> List<Text> {
   with_phrase = question.choices.filter(
@@ -226,8 +228,15 @@ fn alike_choices(question: Question, speaker: Speaker) -> List<Text> {
 // Some tests label every other question's choices F, G, H and J, so skipping I isn't odd.
 fn has_odd_choices(question: Question) -> Bool {
   labels = Text.from_chars(question.choices.map(choice => choice.label))
-  labels.size == 1
-    or not ("ABCDEFGHIJKLMNOPQRSTUVWXYZ".starts_with(labels) or "FGHJK".starts_with(labels))
+  last = question.choices.last() else return false
+  unused = "ABCDEFGHIJKLMNOPQRSTUVWXYZ".strip_prefix(labels)
+    else "FGHJK".strip_prefix(labels)
+    else return true
+  labels.size == 1 or (unused.chars.first() is some(next) and holds_label(last.body, next))
+}
+
+fn holds_label(blocks: [Block], label: Char) -> Bool {
+  prose_in(blocks).any(prose => ".):".chars.any(mark => prose.contains(" {label}{mark} ")))
 }
 
 // Such as 5m, which is read as a product, and (1/2) h, which is read as hours.
@@ -242,17 +251,8 @@ fn may_be_unit_or_letter(expr: Expr, units: Units) -> Bool {
 
 // Such as that of "Length (m)", which a proctor may or may not call meters.
 fn unit_letters_in_prose(blocks: [Block], units: Units) -> List<Text> {
-  var letters = Set<Text>()
-  for text in questions.passages(blocks) {
-    for piece in text.pieces {
-      :prose(prose) = piece else continue
-      letters.extend(
-        passage.parenthesized(prose)
-          .filter(word => notation.is_one_letter(word) and units.has(word))
-      )
-    }
-  }
-
+  words = prose_in(blocks).flat_map(prose => passage.parenthesized(prose))
+  letters = Set.of(words.filter(word => notation.is_one_letter(word) and units.has(word)))
   letters.map(letter => "({letter}) is left as a letter")
 }
 
