@@ -137,3 +137,8 @@ test "an accepted table has every row but a rule under its headings" {
   has_rule = rows[1].count("--") == 2
   expect (if is_sideways { table.lines[0].size } else { table.lines.size }) == 4 - Int(has_rule)
 }
+
+test "a leading zero doesn't make a new question number" {
+  expect problem("text: Add.\nquestion: 01\nskill: adding\ntext: Add.")
+    == "5: this grade already has a question 01"
+}
