@@ -157,3 +157,17 @@ test "quotation marks don't keep two numbers from sounding like one" {
   expect read(`text: The cards say "{4}" and "{2/3}".`)[1]
     == `The cards say "four" and "the fraction two thirds". [2]`
 }
+
+// How each question is announced, or none if they're refused.
+fn announced(labels: [Str]) -> List<Text>? {
+  book = rules.parse("grade 4\nskill s")
+  text = "grade: 4" + labels.map(label => "\nquestion: {label}\nskill: s\ntext: Add.").join("")
+  booklet = questions.parse(text, book) catch _ { return none }
+  booklet.grades[4].map(question => of(question).stem[0].words)
+}
+
+test "two questions are refused just if they'd be announced alike" {
+  labels = ["0", "00", "0a", "1", "01", "001", "10", "010", "1a", "01A", "1b"]
+  (first, second) = (each(labels), each(labels))
+  expect (announced([first, second]) is none) == (announced([first]) == announced([second]))
+}
