@@ -121,7 +121,7 @@ pub fn parse(text: Str, book: Rulebook) -> Booklet {
         if is_grade_wrong { continue }
         current = grade else fail first.mistake("expected a line such as 'grade: 4' first")
         question = parse_question(lines, book[current])
-        if not numbers.add((current, question.number.lower_ascii())) {
+        if not numbers.add((current, question.number.trim_start_chars("0").lower_ascii())) {
           fail first.mistake("this grade already has a question {question.number}")
         }
 
