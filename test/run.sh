@@ -15,3 +15,10 @@ code=0
 test "$code" = 1
 grep -q "wrong.txt:15: put '4' in braces" errors
 diff -r "$example/scripts" scripts
+
+# Output that can't be written has the same exit code as a file that can't be.
+if [ -w /dev/full ]; then
+  code=0
+  "$PROGRAM" say 1 > /dev/full 2> errors || code=$?
+  test "$code" = 3
+fi
