@@ -130,7 +130,7 @@ fn say(expression: Str, options: Say) {
     chosen = book.get(rules.parse_grade(label) else fail refusal) else fail refusal
   }
 
-  {
+  words = {
     voice = if options.skill is some(skill) {
       Voice.for_skill(chosen, skill)
     } else {
@@ -139,10 +139,12 @@ fn say(expression: Str, options: Say) {
 
     vocabulary.check(voice)
     expr = passage.parse_math(expression, chosen.units).expr
-    Console.print(Speaker(voice, [expr]).say(expr))
+    Speaker(voice, [expr]).say(expr)
   } catch Invalid(invalid) {
     fail Failure.wrong_argument(invalid.message)
   }
+
+  io.write_stdout("{words}\n") catch e { fail Failure.unwritable("{e}") }
 }
 
 fn report(exit_code: u8, message: Str) -> u8 {
