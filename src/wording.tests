@@ -159,3 +159,85 @@ test "a negative sign doesn't uncover a fraction that's tested" {
   expect said_testing("fractions", `"it"`, "-3/4") == "negative it"
   expect said_testing("fractions", "digit-by-digit", "12/-25") == "one two over negative two five"
 }
+
+// These are written out by hand, since the claims take their words from the program's own tables.
+test "each sign has its words and its place in the order of operations, however it's typed" {
+  ranks: List<List<(Text, Text)>> = [
+    [(",", "comma")],
+    [
+      ("=", "equals"),
+      ("!= ≠", "is not equal to"),
+      ("~ ≈", "is approximately"),
+      ("<", "is less than"),
+      ("<= ≤", "is less than or equal to"),
+      (">", "is greater than"),
+      (">= ≥", "is greater than or equal to"),
+    ],
+    [(":", "to")],
+    [("+", "plus"), ("- −", "minus")],
+    [("* ×", "times"), ("div ÷", "divided by")],
+  ]
+  for rank, signs in ranks {
+    for (spellings, words) in signs {
+      for sign in spellings.words() {
+        expect said("x {sign} y") == "X {words} Y" and said(sign) == words
+        expect Symbol.typed_as(sign)?.level == Level.all[rank]
+      }
+    }
+  }
+}
+
+test "each other symbol has its words, however it's typed" {
+  expect said(each("sqrt(x)", "√(x)")) == "the square root of X"
+  expect said(each("cbrt(x)", "∛(x)")) == "the cube root of X"
+  expect said(each("-pi", "−π")) == "negative pi"
+  expect said(each("?", "□", "_", "___")) == "blank"
+  expect said("[x]") == "open bracket, X, close bracket"
+}
+
+test "each standard unit has its name" {
+  regular = "mm millimeter, cm centimeter, m meter, km kilometer, yd yard, mi mile, mg milligram, "
+    + "g gram, kg kilogram, oz ounce, lb pound, mL milliliter, L liter, pt pint, qt quart, "
+    + "gal gallon, tsp teaspoon, tbsp tablespoon, s second, sec second, min minute, h hour, "
+    + "hr hour, ° degree, $ dollar, ¢ cent, yd^2 square yard, m^3 cubic meter"
+  for entry in regular.split_text(", ") {
+    (unit, some(name)) = entry.cut(' ') else panic("each entry has a name")
+    expect said("1 {unit} < 2 {unit}") == "one {name} is less than two {name}s"
+  }
+
+  for (unit, singular, plural) in [
+    ("in", "inch", "inches"),
+    ("ft", "foot", "feet"),
+    ("fl oz", "fluid ounce", "fluid ounces"),
+    ("mph", "mile per hour", "miles per hour"),
+    ("km/h", "kilometer per hour", "kilometers per hour"),
+    ("m/s", "meter per second", "meters per second"),
+    ("ft/s", "foot per second", "feet per second"),
+    ("°C", "degree Celsius", "degrees Celsius"),
+    ("°F", "degree Fahrenheit", "degrees Fahrenheit"),
+  ] {
+    expect said("1 {unit} < 2 {unit}") == "one {singular} is less than two {plural}"
+  }
+}
+
+test "each named denominator and power is the ordinal of its number" {
+  n = each(3..=20)
+  ordinal = match n {
+    3 => "third"
+    5 => "fifth"
+    8 => "eighth"
+    9 => "ninth"
+    12 => "twelfth"
+    20 => "twentieth"
+    else => "{numbers.cardinal(n)}th"
+  }
+
+  expect said("1/{n} + 2/{n}") == "one {ordinal} plus two {ordinal}s"
+  expect said("x^{n}", "powers ordinal") == "X to the {ordinal} power"
+}
+
+test "a price has each number of cents" {
+  for cents in 2..100 {
+    expect said("$12.{cents.zero_pad(2)}") == "twelve dollars and {numbers.cardinal(cents)} cents"
+  }
+}
