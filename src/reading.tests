@@ -171,3 +171,35 @@ test "two questions are refused just if they'd be announced alike" {
   (first, second) = (each(labels), each(labels))
   expect (announced([first, second]) is none) == (announced([first]) == announced([second]))
 }
+
+type Height = Int where 2 <= it <= 25
+type Width = Int where 2 <= it <= 12
+
+test "each cell of a table is read once, in order and under its heading" (
+  height: Height,
+  width: Width,
+  is_sideways: Bool,
+  is_labeled: Bool,
+) {
+  var text = if is_sideways { "sideways table:" } else { "table:" }
+  for row in 0..height {
+    text.add("\n|" + List.filled_by(width, column => " \{{100 * row + column}} |").join(""))
+  }
+
+  lines = read(text, if is_labeled { "" } else { "tables plain" })[1..]
+  (count, size) = if is_sideways { (width, height) } else { (height, width) }
+  cells = List.filled_by(count, at => List.filled_by(size, place => {
+    numbers.cardinal(if is_sideways { 100 * place + at } else { 100 * at + place })
+  }))
+
+  expect lines.size == count
+  expect lines[0].contains("It has {numbers.cardinal(count - 1)} ")
+  expect lines[0].ends_with("headings: {cells[0].join("; ")}. [1]")
+  for at in 1..count {
+    entries = List.filled_by(size, place => {
+      if is_labeled { "{cells[0][place]}, {cells[at][place]}" } else { cells[at][place] }
+    })
+
+    expect lines[at].contains(" {numbers.cardinal(at)} reads: {entries.join("; ")}. [")
+  }
+}
