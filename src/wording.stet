@@ -334,6 +334,8 @@ fn Speaker.operand(self, expr: Expr) -> Phrase {
 }
 
 fn Speaker.is_single_value(self, expr: Expr) -> Bool {
+  claim if result { groups_nothing(expr) }
+
   match expr {
     :number(_) | :letter(_) | :mixed(_, _) | :fraction(:number(_), :number(_)) => true
     :prefix(:negative, operand) => @is_single_value(operand)

@@ -52,7 +52,7 @@ pub spec fn Voice.phrase_for(self, expr: Expr) -> Text? {
   }
 }
 
-spec fn is_one_value(expr: Expr) -> Bool {
+pub spec fn is_one_value(expr: Expr) -> Bool {
   expr is :number(_) | :letter(_) | :symbol(_)
     or expr is :prefix(:negative, :number(_) | :letter(_) | :symbol(_))
 }

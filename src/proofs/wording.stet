@@ -64,7 +64,8 @@ spec fn Speaker.may_say(self, expr: Expr, words: Words) -> Bool {
         and @voice.calls(opening, before)
         and @voice.calls(closing, after)
         and @may_say(inside, between)
-      is_read or (opening is :open_round and not @tests_parentheses() and @may_say(inside, words))
+      may_be_silent = opening is :open_round and not @tests_parentheses() and groups_nothing(inside)
+      is_read or (may_be_silent and @may_say(inside, words))
     }
     :percent(amount) =>
       words is :postfix(first, said) and @voice.calls(:percent, said) and @may_say(amount, first)
@@ -77,6 +78,16 @@ spec fn is_numeral(numeral: Numeral, reading: Neutral?, words: Words) -> Bool {
     some(:words(neutral)) => said == neutral
     some(:digit_by_digit) => said == numeral.digit_by_digit()
     none => said == numeral.words()
+  }
+}
+
+// A value, or a fraction of two, with any negative signs.
+spec fn groups_nothing(expr: Expr) -> Bool {
+  match expr {
+    :number(_) | :letter(_) | :mixed(_, _) => true
+    :fraction(top, bottom) => voice.is_one_value(top) and voice.is_one_value(bottom)
+    :prefix(:negative, operand) => groups_nothing(operand)
+    else => false
   }
 }
 
