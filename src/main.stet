@@ -58,6 +58,7 @@ fn read_rules(file: cli.File) -> Rulebook {
 fn write(file: cli.File, options: Write) {
   // Nothing is written unless the questions, and so the rules, were read without a mistake.
   claim before io.save(_, _, _) { questions.parse returned _ }
+  claim never uses files except [files.read, io.save, io.make_folders, io.lock]
 
   // A run that succeeds has saved the whole script of every grade.
   claim if succeeds {
