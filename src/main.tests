@@ -362,3 +362,16 @@ test "a fraction is set apart from a hidden decimal, a time in digits and a comm
     )
   })
 }
+
+const sample_rules: [u8] = embed "../example/rules.txt"
+const sample_questions: [u8] = embed "../example/questions.txt"
+
+// A thorough run damages these files, which have tables, units and most kinds of rule.
+test "the sample district's files are accepted" with scenarios {
+  files: [(Str, [u8])] = [("rules", sample_rules), ("questions", sample_questions)]
+  scenarios.run(main, autostart: false, files: files, () => {
+    expect run_command("write questions --rules rules --out a").stdout
+      == "grade 4: 4 questions, about 2 min 13 s, 3 to review\n"
+        + "grade 7: 4 questions, about 2 min 8 s, 3 to review\n"
+  })
+}
