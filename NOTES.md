@@ -9,6 +9,15 @@
   holds of their spelling alone. A district can choose another with `say : "compared with"`.
 - **Should dollars and cents that are joined by "and" be set apart, as a fraction is?**
   `{$4} and {50¢}` has the words of `{$4.50}`. Rule 8 only names mixed numbers, so nothing is added.
+  Nor is it in `{100} and {5}` or `{20}, {1}`, which may be heard as 105 and 21.
+- **Should a phrase for `fractions` hide one with an operation in it?** Rules 1 and 3 disagree
+  there. `(x + 1)/2` is read with the words for `/`, and is listed on the review sheet. Hiding all of
+  it would give it the words of `x/(1 + 2)`. A skill can test `/` too, to hide "over".
+- **Should prose that may or may not be math go on the review sheet?** `{5}!`, `x-y`, `A'B'`, `XIV`
+  and the `...` of a sequence are left as they're printed, so proctors may read them differently.
+  Refusing them would also refuse ordinary sentences.
+- **Should a ratio always need its spaces?** `3:5` is refused, but `1.5:30` and `$3:50` are read as
+  ratios, though the second may be a slip for `$3.50`.
 
 ## Rules that must always hold
 

@@ -91,8 +91,8 @@ and the rules is only tested.
   `-2sqrt(3)` may go with its first factor, and a fraction, a mixed number or a price may be one
   value. A listener who can tell them apart, and knows how tightly each operator holds, gets that
   nesting back. The text has their words and the grouping phrases in order, with only commas added.
-  That a pupil can do this from the English alone, and which printed parentheses are read, are only
-  tested.
+  Printed parentheses are read unless they hold just a value or a fraction of two values, which may
+  be negative. That a pupil can get the nesting from the English alone is only tested.
 - **Only where needed.** That listener can't be given an expression with fewer grouping phrases,
   except by leaving one off where people hear it in two ways. Those places are chains such as "one
   over two over three" or "one over two feet over three", a product after "over", and a looser
@@ -122,9 +122,9 @@ and the rules is only tested.
   holds what's tested. For a skill that tests reading, they have either that or "Neutral wording is
   used". The `*` of `2sqrt(3)`, which expressions are listed, and printing the sheet are only
   tested.
-- **Saving.** No script or sheet is saved unless the questions file was accepted, and a run that
-  succeeds has saved every grade's whole script. Finding mistakes, and the files' names, are only
-  tested.
+- **Saving.** No script or sheet is saved unless the questions file was accepted, and no file is
+  changed in any other way. A run that succeeds has saved every grade's whole script. Finding
+  mistakes, the files' names, and that the sheets are saved are only tested.
 
 **Checked on every run:** each run of the district's phrases can be split into phrases in only one
 way, and no phrase has two roles.
@@ -152,7 +152,9 @@ way, and no phrase has two roles.
   a phrase hides. So `{1/2 lb + 1 lb}` may be "the fraction shown pounds plus one pound".
 - For each thing that a skill can test, and some 30 expressions, the review sheet lists those that
   hold it, and says that it isn't in braces only if none does.
-- Scripts leave no digit or symbol to read, and don't name the skill.
-- The words for numbers, units and tables, and what else goes on the review sheet. The sheet goes by
-  simple signs, so it can miss a question whose own text gives the answer away.
+- Scripts leave no digit or symbol to read, and don't name the skill. Punctuation and letters outside
+  braces can still be meant as math, as in `{5}!` or `x-y`, and only some such uses are caught.
+- The words for numbers, letters, symbols, units and every cell of a table, and what else goes on
+  the review sheet. The sheet goes by simple signs, so it can miss a question whose own text gives
+  the answer away.
 - A file of 10,000 questions, which takes about 2 seconds.
