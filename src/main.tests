@@ -363,6 +363,46 @@ test "a fraction is set apart from a hidden decimal, a time in digits and a comm
   })
 }
 
+// Writes a question for each of the bodies, under a skill that tests the reading of nothing.
+fn write_plain(bodies: [Str]) -> CommandResult {
+  var text = "grade: 5\n"
+  for at, body in bodies { text.add("question: {at + 1}\nskill: plain\n{body}\n") }
+  write_file("plain", text)
+  write_file("skills", "grade 5\npace 60\nskill plain\n")
+  run_command("write plain --rules skills --out a")
+}
+
+test "prose that may be math goes on the sheet" with scenarios {
+  with_tool(() => {
+    expect write_plain([
+      "text: The point is in Quadrant IV.",
+      "text: Where is P' now?",
+      "text: Find x-y.",
+      `text: What is {5}!`,
+      `text: What comes next? {2}, {4}, {6}, ...`,
+    ]) == CommandResult { stdout: "grade 5: 5 questions, about 47 s, 5 to review\n" }
+    advice = "[ ] Proctors may read this in different ways. Write it in words."
+    for at, typed in ["IV", "P'", "x-y", `{5}!`, "..."] {
+      expect sheet().contains("Question {at + 1}: plain {advice} - {typed}")
+    }
+
+    expect write_plain([
+      "text: Which quadrant is it in?\nA. I\nB. II",
+      "text: Which is the image?\nA. triangle A’B’C’\nB. a square",
+    ]) == CommandResult { stdout: "grade 5: 2 questions, about 41 s, 2 to review\n" }
+  })
+}
+
+test "ordinary prose stays off the sheet" with scenarios {
+  with_tool(() => {
+    expect write_plain([
+      "text: Which TWO are NOT on the x-axis?",
+      `text: Ms. O'Neil gave {5} A's. Great job!`,
+      `text: Point A is at {1.5 : 30}.`,
+    ]) == CommandResult { stdout: "grade 5: 3 questions, about 39 s, 0 to review\n" }
+  })
+}
+
 const sample_rules: [u8] = embed "../example/rules.txt"
 const sample_questions: [u8] = embed "../example/questions.txt"
 
