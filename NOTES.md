@@ -13,9 +13,6 @@
 - **Should a phrase for `fractions` hide one with an operation in it?** Rules 1 and 3 disagree
   there. `(x + 1)/2` is read with the words for `/`, and is listed on the review sheet. Hiding all of
   it would give it the words of `x/(1 + 2)`. A skill can test `/` too, to hide "over".
-- **Should prose that may or may not be math go on the review sheet?** `{5}!`, `x-y`, `A'B'`, `XIV`
-  and the `...` of a sequence are left as they're printed, so proctors may read them differently.
-  Refusing them would also refuse ordinary sentences.
 - **Should a ratio always need its spaces?** `3:5` is refused, but `1.5:30` and `$3:50` are read as
   ratios, though the second may be a slip for `$3.50`.
 
@@ -34,6 +31,8 @@
    digit by digit.
 10. A unit agrees with a number that's spoken, and tells nothing about one that's hidden.
 11. The review sheet says that what's tested isn't in braces only when that's true.
+12. A question is on the review sheet if any part of it has one of README.md's signs of math in
+    prose.
 
 ## Other rules that a user would notice
 
@@ -102,6 +101,9 @@
   and a text, cell or choice with nothing else in it.
 - After an expression or alone in parentheses, a unit's abbreviation is also refused with an "s" or
   all in one case, as `lbs` and `ml` are. `{5} in` and `Length (m)` go on the review sheet instead.
+- For the signs of math in prose, a single quotation mark is an apostrophe, so `'A'` and `'NOT'` are
+  listed. A blank is an expression, and is listed as `{_}`. Spaces may come before the `!`, and
+  between the dots. A hyphen ends a word, so `ABC-shaped` and `x-y-plane` count.
 - A row of dashes is skipped if it's a table's second, as in Markdown, and is otherwise refused.
 - A second `skill` line for the same skill adds to what it tests.
 - A question's number is digits and at most one letter, and is used once in its grade.

@@ -59,6 +59,17 @@ Notation that people take in two ways, such as `1/2x`, `1/2/3` or `2^3^2`, is re
 or `m/s` by itself: write `unit m^2` for the unit, and `m ^ 2` for the power.
 [src/units.stet](src/units.stet) lists the standard units.
 
+Prose that may be math is left as it's printed, and its question goes on the review sheet. The signs
+of it, in any text, table or choice, are:
+
+- a word of two or more characters that has only capitals and apostrophes, such as `IV` or `P'`,
+  apart from NOT, ALL, BEST, MOST, LEAST, EXCEPT, TWO and THREE;
+- single letters joined by a hyphen, such as `x-y`, but not `x-axis`;
+- `!` next after an expression, as in `{5}!`;
+- three dots in a row.
+
+The sheet goes by these simple signs, and can miss other math in prose.
+
 ## The rules file
 
 A line such as `grades 3-5` or `grade K` begins a section. Where lines disagree, the later one wins.
@@ -152,8 +163,9 @@ way, and no phrase has two roles.
   a phrase hides. So `{1/2 lb + 1 lb}` may be "the fraction shown pounds plus one pound".
 - For each thing that a skill can test, and some 30 expressions, the review sheet lists those that
   hold it, and says that it isn't in braces only if none does.
-- Scripts leave no digit or symbol to read, and don't name the skill. Punctuation and letters outside
-  braces can still be meant as math, as in `{5}!` or `x-y`, and only some such uses are caught.
+- Scripts leave no digit or symbol to read, and don't name the skill.
+- In each part of a question, the sheet lists some 20 kinds of prose that may be math, once and as
+  typed, and none of some 25 ordinary words and marks.
 - The words for numbers, letters, symbols, units and every cell of a table, and what else goes on
   the review sheet. The sheet goes by simple signs, so it can miss a question whose own text gives
   the answer away.

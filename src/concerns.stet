@@ -1,6 +1,7 @@
 // Finds what a person should check in a question before its script is used.
 import ./notation { Expr }
 import ./passage { Math }
+import ./prose_math
 import ./questions { Block, Question }
 import ./reading { Speakers }
 import ./speech
@@ -22,6 +23,7 @@ pub table Kind   | advice: Str {
   spelled        | "Letters that may be a word are read one at a time."
   time           | "This is read as a time of day. A ratio needs spaces around its colon."
   digits         | "A number with a leading zero, or too long to name, is read digit by digit."
+  prose_math     | "Proctors may read this in different ways. Write it in words."
   inches         | "The word \"in\" follows an expression. If it means inches, put it in the braces."
   table          | "A table is read. Check that its headings are the ones that the script names."
   picture        | "The text may mention a picture, which the script doesn't describe."
@@ -114,6 +116,10 @@ fn find(kind: Kind, question: Question, speakers: Speakers, all: [Spoken]) -> Li
     :spelled => readings(having(all, part => trailing_letters(part) >= 3))
     :time => readings(having(all, part => part is :time(_, _)))
     :digits => readings(having(all, part => part is :number(numeral) and not numeral.has_name()))
+    :prose_math => {
+      typed = questions.passages(blocks).flat_map(text => prose_math.found_in(text))
+      unless_empty(Set.of(typed).keys())
+    }
     :inches => only_if(has_bare_inches(blocks))
     :table => only_if(blocks.any(block => block is :table(_)))
     :picture => {
