@@ -403,6 +403,16 @@ test "ordinary prose stays off the sheet" with scenarios {
   })
 }
 
+test "an x that's typed for times is refused" with scenarios {
+  with_tool(() => {
+    expect write_plain([`text: What is {3} x {4}?`]) == refusal(
+      1,
+      `plain:4: in place of 'x', write * in the braces, as in {3 * 4}, or a word such as "by"`,
+    )
+    expect read_file("a/grade-5-script.txt") is none
+  })
+}
+
 const sample_rules: [u8] = embed "../example/rules.txt"
 const sample_questions: [u8] = embed "../example/questions.txt"
 
