@@ -1,3 +1,5 @@
+import ./places
+
 const district = `
   grades 3-4
   skill adding
@@ -141,4 +143,35 @@ test "an accepted table has every row but a rule under its headings" {
 test "a leading zero doesn't make a new question number" {
   expect problem("text: Add.\nquestion: 01\nskill: adding\ntext: Add.")
     == "5: this grade already has a question 01"
+}
+
+test "an x alone between two expressions or blanks is refused, wherever in the question" {
+  place = each(places.all)
+  letter = each("x", "X")
+  line = 4 + place.cut('@').0.count("\n")
+  refusal = "{line}: in place of '{letter}', write * in the braces, as in \{3 * 4}, or a word such as \"by\""
+  values = [`{3}`, `{3 ft}`, `{y + 1}`, `{?}`, "___"]
+  for first in values {
+    for second in values {
+      for gap in [" ", "", "  ", "\t", "\u{a0}"] {
+        text = "Is \{1} or {first}{gap}{letter}{gap}{second} more?"
+        expect problem(place.replace("@", text)) == refusal
+      }
+    }
+  }
+}
+
+test "any other x in prose is a letter" {
+  text = each(
+    `{3} by {4}`,
+    `{3} y {4}`,
+    `{3} or {x} or ___`,
+    `x {4}`,
+    `{3} x`,
+    `{3}, x, {4}`,
+    `{3} and x {4}`,
+    `{3} x or {4}`,
+    `{3} x-rays {4}`,
+  )
+  expect problem(each(places.all).replace("@", text)) == ""
 }
