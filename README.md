@@ -39,7 +39,8 @@ A `grade:` line, from K to 12, covers the questions after it. `skill:` comes str
 A `sideways table:` has its headings in the first column. Text or a table that follows a choice is
 a part of that choice. A line that starts with `#` is a comment, in the rules too.
 
-Every digit, symbol and unit abbreviation goes in braces. Outside them, `___` is a blank.
+Every digit, symbol and unit abbreviation goes in braces. Outside them, `___` is a blank. An `x` or
+`X` alone between two expressions or blanks is refused: write `{3 * 4}`, or `{3 ft} by {4 ft}`.
 
 | To print | Write in braces |
 |-|-|

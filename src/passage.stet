@@ -203,6 +203,9 @@ fn check_surroundings(before: [Piece], math: Math, after: [Piece], units: Units)
 
   match after {
     [:math(_), ..] => fail refusal
+    [:prose(prose), :math(_), ..] if prose.trim() is "x" | "X" => fail Invalid {
+      message: "in place of '{prose.trim()}', write * in the braces, as in \{3 * 4}, or a word such as \"by\"",
+    }
     [:prose(prose), ..] => {
       if prose.chars.first() is some(c) and unicode.is_letter(c) { fail refusal }
       refuse_any_spelling(leading_word(prose), units)
