@@ -413,6 +413,33 @@ test "an x that's typed for times is refused" with scenarios {
   })
 }
 
+test "two numbers that may be heard as one go on the sheet" with scenarios {
+  with_tool(() => {
+    expect write_plain([
+      `text: What is the sum of {300} and {40}?`,
+      `text: Order {20}, {1}, {9}.`,
+      "text: Which pair is it?\nA. \{2,000} and \{400}\nB. \{7} and \{8}",
+    ]) == CommandResult { stdout: "grade 5: 3 questions, about 48 s, 3 to review\n" }
+    advice = "[ ] Two numbers may be heard as one. Put a word between them."
+    expect sheet().ends_with(
+      "Question 1: plain {advice} - \{300} and \{40} is \"three hundred and forty\" "
+        + "Question 2: plain {advice} - \{20}, \{1} is \"twenty, one\" "
+        + "Question 3: plain {advice} - \{2,000} and \{400} is \"two thousand and four hundred\""
+    )
+  })
+}
+
+test "numbers that can't be heard as one stay off the sheet" with scenarios {
+  with_tool(() => {
+    expect write_plain([
+      `text: Add {20} and {5}.`,
+      `text: Add {300} and {400}.`,
+      `text: Add {$300} and {$40}.`,
+      `text: Count {10}, {20}, {30}.`,
+    ]) == CommandResult { stdout: "grade 5: 4 questions, about 41 s, 0 to review\n" }
+  })
+}
+
 const sample_rules: [u8] = embed "../example/rules.txt"
 const sample_questions: [u8] = embed "../example/questions.txt"
 
