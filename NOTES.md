@@ -32,7 +32,7 @@
 10. A unit agrees with a number that's spoken, and tells nothing about one that's hidden.
 11. The review sheet says that what's tested isn't in braces only when that's true.
 12. A question is on the review sheet if any part of it has one of README.md's signs of math in
-    prose.
+    prose, or two numbers that README.md says may be heard as one.
 
 ## Other rules that a user would notice
 
@@ -63,6 +63,10 @@
 - To keep rule 8, a value that has the very words of a whole number counts as one on either side of
   the "and": a time that's read digit by digit, and a decimal, a time, `pi` or `?` that has the
   skill's phrase for `numbers`. So under that phrase, `{4} and {0.2/3}` is set apart too.
+- For two numbers that may be heard as one, a name is the longest one at that end of the words, and
+  may be a part of a value: `{20}, {3/4}`, `{300} and {40.5}` and `{3:20}, {5}` are listed. Only the
+  program's own names count, so `{20}, {1,000}` is listed and `{20}, {100}` isn't. A comma joins
+  them only if it has nothing but spaces around it.
 - A product with no sign is read as it's printed ("two X"), with "times" only where its factors
   would run together. So `-2sqrt(3)` is read like `-2 * sqrt(3)`.
 - Letters that multiply have to touch. After a space they're a unit, and `5cm` is refused.

@@ -71,6 +71,12 @@ of it, in any text, table or choice, are:
 
 The sheet goes by these simple signs, and can miss other math in prose.
 
+Two numbers that may be heard as one go on the sheet too, and their words stay as they are. That's
+where only "and" or only a comma joins two expressions, and the whole number that ends the first and
+the one that begins the second make one number's name, as in `{300} and {40}` or `{20}, {1}`. Before
+"and" it has to be a multiple of 100. A number that neutral wording hides, or has read digit by
+digit, doesn't count.
+
 ## The rules file
 
 A line such as `grades 3-5` or `grade K` begins a section. Where lines disagree, the later one wins.
@@ -157,6 +163,9 @@ way, and no phrase has two roles.
   added just where a number and a fraction would sound like a mixed number. So `{4} and {2/3}` is
   "four and the fraction two thirds". A decimal or a time counts if neutral wording disguises it.
   Under five skills that disguise values, none of 343 more pairs has a mixed number's very words.
+- Among some 600 pairs of whole numbers and random round ones, the sheet lists just those whose names
+  make one number's. Some 400 pairs of longer expressions are tried too, and a few under every way
+  to test the four kinds of numbers.
 - Among some 100 pairs of choices, under every way to test the four kinds of numbers, neither has a
   number read by name while neutral wording has the other read digit by digit. So beside `{12.5}` as
   "one two point five", `{125}` is "one two five".

@@ -1,4 +1,5 @@
 // Finds what a person should check in a question before its script is used.
+import ./heard_as_one
 import ./notation { Expr }
 import ./passage { Math }
 import ./prose_math
@@ -18,6 +19,7 @@ pub table Kind   | advice: Str {
   odd_choices    | "There is only one choice, a line may hold two, or the labels skip or go back. They are read as printed."
   grouping       | "A grouping phrase that isn't printed is added."
   set_apart      | "Words are added, so that two numbers don't sound like one mixed number."
+  heard_as_one   | "Two numbers may be heard as one. Put a word between them."
   style          | "A longer style is used, so that the whole question is read the same way."
   letter_or_unit | "A letter may be a variable or a unit. Check that it is read as the right one."
   spelled        | "Letters that may be a word are read one at a time."
@@ -108,6 +110,11 @@ fn find(kind: Kind, question: Question, speakers: Speakers, all: [Spoken]) -> Li
         + pairs_set_apart(speakers.choices, question.choice_blocks())
       unless_empty(Set.of(pairs).keys())
     }
+    :heard_as_one => {
+      pairs = pairs_heard_as_one(speakers.stem, question.stem)
+        + pairs_heard_as_one(speakers.choices, question.choice_blocks())
+      unless_empty(Set.of(pairs).keys())
+    }
     :style => readings(all.filter(spoken => has_longer_style(spoken)))
     :letter_or_unit => {
       in_braces = readings(having(all, part => may_be_unit_or_letter(part, units))) else []
@@ -180,6 +187,10 @@ fn pairs_set_apart(speaker: Speaker, blocks: [Block]) -> List<Text> {
   }
 
   pairs
+}
+
+fn pairs_heard_as_one(speaker: Speaker, blocks: [Block]) -> List<Text> {
+  questions.passages(blocks).flat_map(text => heard_as_one.found_in(speaker, text))
 }
 
 // The words as they're heard, with a space around each, so that `contains` finds whole words.

@@ -12,12 +12,13 @@ fn is_listed(text: Str, book: Rulebook) -> Bool {
   not places.listed(advice, "text: {text}", book).is_empty()
 }
 
-// This goes by arithmetic. The first number may count the second one's thousands or millions, as
-// "twenty" does before "one thousand".
+// This goes by arithmetic. The first number's last three digits may count the second one's
+// thousands or millions, as "twenty" does before "one thousand".
 fn run_together(first: Nameable, second: Nameable) -> Bool {
   both = "{numbers.cardinal(first)} {numbers.cardinal(second)}".replace("-", " ")
+  last = first % 1000
   for power in 0..6 {
-    n = Nameable.of(i128(first) * Int(1000).pow(power) + second) else continue
+    n = Nameable.of(first - last + last * Int(1000).pow(power) + second) else continue
     if numbers.cardinal(n).replace("-", " ") == both { return true }
   }
 

@@ -1,4 +1,5 @@
 // Numbers in English words.
+import ./speech
 
 // A number as it's printed, without its commas. It stays as digits, since 0.50 and .5 are read
 // differently, and a number may be of any length.
@@ -42,6 +43,58 @@ pub fn cardinal(n: Nameable) -> Text {
 
 fn with_rest(words: Str, separator: Str, rest: Nameable) -> Text {
   if rest == 0 { words } else { "{words}{separator}{cardinal(rest)}" }
+}
+
+// No name is longer than that of 999,999,999,999,999,999.
+const max_name_words = 29
+
+// The number with the longest name that the heard words begin with.
+pub fn named_at_start(words: [Text]) -> Nameable? {
+  for size in reverse 1..=min(words.size, max_name_words) {
+    if named_by(words[..size]) is some(n) { return n }
+  }
+
+  none
+}
+
+// The number with the longest name that the heard words end with.
+pub fn named_at_end(words: [Text]) -> Nameable? {
+  for size in reverse 1..=min(words.size, max_name_words) {
+    if named_by(words.last_items(size)) is some(n) { return n }
+  }
+
+  none
+}
+
+// Whether one name after the other is a third number's, as "twenty" and "one thousand" are.
+pub fn names_join(first: Nameable, second: Nameable) -> Bool {
+  named_by(heard_name(first) + heard_name(second)) is not none
+}
+
+fn heard_name(n: Nameable) -> List<Text> { speech.heard_words(cardinal(n)) }
+
+// Returns none unless the words are exactly a number's name.
+fn named_by(words: [Text]) -> Nameable? {
+  var total: Nameable = 0, group = 0
+  for word in words {
+    if small_words.find(word) is some(n) {
+      group += n
+    } else if tens_words.find(word) is some(index) {
+      group += 10 * (index + 2)
+    } else if word == "hundred" {
+      group *= 100
+    } else {
+      index = try scale_words.find(word)
+      total = try Nameable.of(total + group * Int(1000).pow(index + 1))
+      group = 0
+    }
+
+    if group >= 1000 { return none }
+  }
+
+  // Words such as "ten twenty" add up to a number too, but they aren't its name.
+  n = try Nameable.of(total + group)
+  if heard_name(n) == words { n } else { none }
 }
 
 // Returns none unless the ordinal is one word.

@@ -59,6 +59,20 @@ fn heard_value(words: Str) -> Int {
 
 test "a number's words add up to it" (n: Nameable) { expect heard_value(cardinal(n)) == n }
 
+test "a number's name is found whole, at either end of other words" (n: Nameable) {
+  for number in [n, 999_999_999_999_999_999] {
+    name = heard_name(number)
+    expect named_at_start(name + ["feet", "two"]) == number
+    expect named_at_end(["two", "plus"] + name) == number
+  }
+}
+
+test "words that only add up to a number don't name it" {
+  words = each("", "ten twenty", "hundred", "twenty zero", "eleven hundred", "one thousand million")
+  expect named_by(speech.heard_words(words)) is none
+  expect named_by(List.filled(29, each("hundred", "ninety", "quadrillion"))) is none
+}
+
 test "every number up to 1,100 adds up" {
   for n in 0..=1100 { expect heard_value(cardinal(n)) == n }
 }

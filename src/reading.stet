@@ -217,7 +217,7 @@ pub fn fractions_to_set_apart(speaker: Speaker, text: Passage) -> List<Int> {
   found
 }
 
-fn is_and(joint: Str) -> Bool {
+pub fn is_and(joint: Str) -> Bool {
   unicode.trim_where(joint, may_go_unheard).equals_no_case_ascii("and")
 }
 

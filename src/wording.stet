@@ -208,6 +208,32 @@ fn Speaker.starts_with_fraction(self, expr: Expr) -> Bool {
   }
 }
 
+// Whether a neutral phrase stands for its last value. Digit by digit needn't be asked about, since
+// no number's name goes on after a single digit.
+pub fn Speaker.ends_neutrally(self, expr: Expr) -> Bool {
+  grouping.cues(@phrase(expr)).last() is some(:value(words)) and @voice.is_neutral_phrase(words)
+}
+
+// Whether neutral wording hides its first value, or has it read digit by digit.
+pub fn Speaker.starts_neutrally(self, expr: Expr) -> Bool {
+  if @hidden_fraction(expr) is not none { return true }
+  match expr {
+    :number(numeral) => @voice.neutral_for_numeral(numeral) is not none
+    :time(_, _) => @voice.neutral_for_kind(:times) is not none
+    :symbol(symbol) => @voice.tested.has(:symbol(symbol))
+    :letter(_) | :unit(_) | :prefix(_, _) => false
+    :fraction(top, _) => @part_digits(top) is not none or @starts_neutrally(top)
+    :mixed(whole, fraction) => @starts_neutrally(fraction) or @starts_neutrally(:number(whole))
+    :binary(first, _, _)
+      | :implied(first, _)
+      | :power(first, _)
+      | :enclosed(_, first, _)
+      | :percent(first)
+      | :measure(first, _)
+      | :measures(first, _) => @starts_neutrally(first)
+  }
+}
+
 fn Speaker.words_of(self, cue: Cue) -> Text {
   match cue {
     :value(words) | :open(words) | :close(words) => words
