@@ -440,6 +440,15 @@ test "numbers that can't be heard as one stay off the sheet" with scenarios {
   })
 }
 
+test "a ratio with no spaces is refused, since it may be a mistyped price" with scenarios {
+  with_tool(() => {
+    advice = "write a time as 3:05, and a ratio with spaces, as 3 : 5"
+    expect run_command("say '$3:50'") == refusal(1, "in \{$3:50}, at character 3: {advice}")
+    expect write_plain([`text: Simplify {x:y}.`])
+      == refusal(1, "plain:4: in \{x:y}, at character 2: {advice}")
+  })
+}
+
 const sample_rules: [u8] = embed "../example/rules.txt"
 const sample_questions: [u8] = embed "../example/questions.txt"
 
