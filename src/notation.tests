@@ -71,6 +71,29 @@ test "a time has no spaces, and a ratio does" {
     == "1: write a time as 3:05, and a ratio with spaces, as 3 : 5"
 }
 
+test "a colon between any two values is a time's, has a space on each side, or is refused" {
+  place = each("@", "(@)", "1 = @", "|@|", "2 : @", "@ : 2")
+  firsts = ["3", "1.5", "1,000", "$3", "x", "2x", "1/2", "2^3", "(3)", "3 ft", "3%", "?", "3:05"]
+  for first in firsts {
+    for second in ["30", "5", ".5", "y", "-30", "$30", "(30)", "pi"] {
+      for colon in [" : ", "  :\t", ":", " :", ": "] {
+        text = place.replace("@", "{first}{colon}{second}")
+        if colon.size > 2 {
+          expect tree(text).count(" : ") == 1 + place.count(":")
+        } else if first == "3" and colon == ":" and second == "30" {
+          expect parsed(text).any_part(part => part == :time(3, 30))
+        } else {
+          expect tree(text).ends_with(": write a time as 3:05, and a ratio with spaces, as 3 : 5")
+        }
+      }
+    }
+  }
+}
+
+test "a colon by itself is the sign of a ratio" {
+  expect parsed(each(":", " : ")) == :symbol(:ratio)
+}
+
 test "notation that could be meant two ways is refused" {
   expect tree("1/2x") == "4: a/bc is unclear: write (a/b)c or a/(bc)"
   expect tree("1/2/3") == "4: a/b/c is unclear: write (a/b)/c or a/(b/c)"
