@@ -13,8 +13,6 @@
 - **Should a phrase for `fractions` hide one with an operation in it?** Rules 1 and 3 disagree
   there. `(x + 1)/2` is read with the words for `/`, and is listed on the review sheet. Hiding all of
   it would give it the words of `x/(1 + 2)`. A skill can test `/` too, to hide "over".
-- **Should a ratio always need its spaces?** `3:5` is refused, but `1.5:30` and `$3:50` are read as
-  ratios, though the second may be a slip for `$3.50`.
 
 ## Rules that must always hold
 

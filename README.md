@@ -57,7 +57,8 @@ Every digit, symbol and unit abbreviation goes in braces. Outside them, `___` is
 
 `× ÷ − ≠ ≤ ≥ ≈ π √ ∛ □` work too. `/` is a fraction's bar, so `1/2 div 3/4` divides two fractions.
 Notation that people take in two ways, such as `1/2x`, `1/2/3` or `2^3^2`, is refused. So is `m^2`
-or `m/s` by itself: write `unit m^2` for the unit, and `m ^ 2` for the power.
+or `m/s` by itself: write `unit m^2` for the unit, and `m ^ 2` for the power. A ratio always
+needs a space on each side of its colon, so `x:y` and `$3:50` are refused too.
 [src/units.stet](src/units.stet) lists the standard units.
 
 Prose that may be math is left as it's printed, and its question goes on the review sheet. The signs

@@ -71,6 +71,8 @@ const digits = ascii_set("0123456789")
 const letters = ascii_set_where(c => c is 'a'..='z' | 'A'..='Z')
 const spaces = ascii_set(" \t")
 
+const unclear_colon = "write a time as 3:05, and a ratio with spaces, as 3 : 5"
+
 type Parser { input: scan.Scanner, units: read Units, is_in_bars: Bool = false }
 
 pub fn parse(text: Str, units: Units) -> Expr {
@@ -132,11 +134,18 @@ fn Parser.eat(edit self, symbol: Symbol) -> Bool {
 fn Parser.chain(edit self, loosest: Level) -> Expr {
   var left = @signed()
   while @next_sign() is some((sign, level)) and Int(level) >= Int(loosest) {
+    if sign is :ratio and not @is_at_spaced_colon() { fail @error(unclear_colon) }
     _ = @eat(sign)
     left = :binary(left, sign, @chain(Level.all[Int(level) + 1]))
   }
 
   left
+}
+
+// One that touches a value may be a slip for a decimal point, as in $3:50.
+fn Parser.is_at_spaced_colon(self) -> Bool {
+  at = @input.text.size - @ahead().size
+  [at - 1, at + 1].all(side => @input.text.get(side) is some(byte) and spaces.has(byte))
 }
 
 fn Parser.next_sign(self) -> (Symbol, Level)? {
@@ -201,7 +210,7 @@ fn Parser.time(edit self) -> Expr? {
   if not after.eat(":") { return none }
 
   minute_digits = after.eat_while(digits)
-  refusal = @error("write a time as 3:05, and a ratio with spaces, as 3 : 5")
+  refusal = @error(unclear_colon)
   if hour_digits.size > 2 or minute_digits.size != 2 or after.rest.starts_with(":") { fail refusal }
   hour = Hour.of(hour_digits.to_int() else fail refusal) else fail refusal
   minute = Minute.of(minute_digits.to_int() else fail refusal) else fail refusal
