@@ -141,6 +141,10 @@ and the rules is only tested.
   holds what's tested. For a skill that tests reading, they have either that or "Neutral wording is
   used". The `*` of `2sqrt(3)`, which expressions are listed, and printing the sheet are only
   tested.
+- **Every part of a question** is searched for math in prose and for two numbers that may be heard as
+  one: each text, table title and cell, in the choices too. The question has that concern exactly
+  when the search finds something, and the count "to review" is of the questions with a concern.
+  What the search finds in one text or cell is only tested.
 - **Saving.** No script or sheet is saved unless the questions file was accepted, and no file is
   changed in any other way. A run that succeeds has saved every grade's whole script. Finding
   mistakes, the files' names, and that the sheets are saved are only tested.

@@ -1,7 +1,7 @@
 // Finds what a person should check in a question before its script is used.
 import ./heard_as_one
 import ./notation { Expr }
-import ./passage { Math }
+import ./passage { Math, Passage }
 import ./prose_math
 import ./questions { Block, Question }
 import ./reading { Speakers }
@@ -65,7 +65,30 @@ spec fn has_tested_math(question: Question) -> Bool {
   }
 }
 
+// Whether it's in some passage of the question, wherever that stands.
+spec fn has_prose_math(question: Question) -> Bool {
+  any text: Passage {
+    (questions.has_passage(question.stem, text) or question.has_passage_in_choices(text))
+      and not prose_math.found_in(text).is_empty()
+  }
+}
+
+// The same, with each passage in the words of its own part of the question.
+spec fn has_numbers_heard_as_one(question: Question, speakers: Speakers) -> Bool {
+  any text: Passage {
+    (questions.has_passage(question.stem, text)
+        and not heard_as_one.found_in(speakers.stem, text).is_empty())
+      or (question.has_passage_in_choices(text)
+        and not heard_as_one.found_in(speakers.choices, text).is_empty())
+  }
+}
+
 pub fn of(question: Question) -> List<Concern> {
+  // No text, table or choice is passed over for these two, and neither is raised without cause.
+  claim raises(result, :prose_math) == has_prose_math(question)
+  claim raises(result, :heard_as_one)
+    == has_numbers_heard_as_one(question, reading.speakers_for(question))
+
   // It only says that what's tested isn't in braces if that's true, wherever in the question.
   claim if raises(result, :neutral_unused) { not has_tested_math(question) }
 
@@ -92,6 +115,11 @@ fn find(kind: Kind, question: Question, speakers: Speakers, all: [Spoken]) -> Li
 
   claim if kind is :neutral_unused and not question.voice.tested.is_empty() {
     (result is not none) == neutrally_worded(all, question).is_empty()
+  }
+
+  claim if kind is :prose_math { (result is not none) == has_prose_math(question) }
+  claim if kind is :heard_as_one {
+    (result is not none) == has_numbers_heard_as_one(question, speakers)
   }
 
   blocks = question.blocks()

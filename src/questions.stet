@@ -35,6 +35,20 @@ pub spec fn is_printed_in(blocks: [Block], math: Math) -> Bool {
   }
 }
 
+// Whether the passage is one of the blocks' texts, or a table's title or cell.
+pub spec fn has_passage(blocks: [Block], text: Passage) -> Bool {
+  any block in blocks {
+    match block {
+      :text(printed) => printed == text
+      :table(table) => table.title == text or any cells in table.lines { cells.has(text) }
+    }
+  }
+}
+
+pub spec fn Question.has_passage_in_choices(self, text: Passage) -> Bool {
+  any choice in @choices { has_passage(choice.body, text) }
+}
+
 pub spec fn Question.has_in_choices(self, math: Math) -> Bool {
   any choice in @choices { is_printed_in(choice.body, math) }
 }
@@ -45,17 +59,22 @@ pub spec fn Question.has(self, math: Math) -> Bool {
 
 pub fn Question.blocks(self) -> List<Block> {
   claim every math: Math { is_printed_in(result, math) == @has(math) }
+  claim every text: Passage {
+    has_passage(result, text) == (has_passage(@stem, text) or @has_passage_in_choices(text))
+  }
 
   @stem + @choice_blocks()
 }
 
 pub fn Question.choice_blocks(self) -> List<Block> {
   claim every math: Math { is_printed_in(result, math) == @has_in_choices(math) }
+  claim every text: Passage { has_passage(result, text) == @has_passage_in_choices(text) }
 
   @choices.flat_map(choice => choice.body)
 }
 
 pub fn passages(blocks: [Block]) -> List<Passage> {
+  claim every text: Passage { result.has(text) == has_passage(blocks, text) }
   claim every math: Math {
     (any text in result { text.pieces.has(:math(math)) }) == is_printed_in(blocks, math)
   }

@@ -8,6 +8,8 @@ pub data Sheet { text: Text, question_count: Int }
 
 // `edition` is that of the script which the sheet is about.
 pub fn of(title: Str, grade: Grade, all: [Question], edition: Str) -> Sheet {
+  claim result.question_count == all.count(question => not concerns.of(question).is_empty())
+
   var body = "", question_count = 0
   for question in all {
     found = concerns.of(question)
