@@ -2,24 +2,17 @@
 
 ## Open questions about the spec
 
-- **Should a longer pause beside the "and" count for as little as a comma?** Nothing is added in
-  `{4}; and {2/3}` or `{4}. And {2/3}`. A pupil has to hear the pause there.
-- **Should a ratio's standard word be something other than "to", which sounds like "two"?**
-  `20 : x` is "twenty to X" and `22x` is "twenty-two X", so only stress tells them apart, and rule 1
-  holds of their spelling alone. A district can choose another with `say : "compared with"`.
-- **Should dollars and cents that are joined by "and" be set apart, as a fraction is?**
-  `{$4} and {50¢}` has the words of `{$4.50}`. Rule 8 only names mixed numbers, so nothing is added.
-  Nor is it in `{100} and {5}` or `{20}, {1}`, which may be heard as 105 and 21.
-- **Should a phrase for `fractions` hide one with an operation in it?** Rules 1 and 3 disagree
-  there. `(x + 1)/2` is read with the words for `/`, and is listed on the review sheet. Hiding all of
-  it would give it the words of `x/(1 + 2)`. A skill can test `/` too, to hide "over".
+- **Should a pair be listed where its comma isn't all that's typed between them?** `"{20}", "{1}"`
+  sounds like `{20}, {1}`, and so does a cell `{1}` that's read after its heading `{20}`. Neither is
+  listed as two numbers heard as one, though a question with a table is always on the sheet.
 
 ## Rules that must always hold
 
 1. Two expressions that are grouped differently never sound the same.
 2. A pupil hears an added grouping phrase only where the expression could be misheard without it.
 3. When a question tests reading a number or a symbol, the pupil hears the district's neutral
-   wording for it, and never the ordinary one.
+   wording for it, and never the ordinary one. Grouping comes first, so a phrase for fractions
+   doesn't hide `(x + 1)/2` or `2x/3`. Such a question is on the review sheet.
 4. Every answer choice is read once, in printed order, and in the same style as the others.
 5. Every proctor says the same thing: a script leaves no digit or symbol to put into words.
 6. A reading time allows for every word and every pause.
@@ -42,9 +35,8 @@
 - A sign in its own braces beside a value, as in `{2} {+} {3 * 4}`, is refused under a skill whose
   wording can hide grouping in that way, or that tests `negative`.
 - A neutral phrase for `fractions` stands for a mixed number, or a fraction of two single values,
-  which may be negative. Any other, such as `(x + 1)/2`, is read with the words for `/`, to keep its
-  grouping. A sign before the fraction, as in `-1/2`, is said. Digit by digit covers just the
-  numbers that are such single values.
+  which may be negative. A sign before the fraction, as in `-1/2`, is said. Digit by digit covers
+  just the numbers that are such single values.
 - Parentheses that only mark out a numerator, a denominator, an exponent or a root's argument count
   as not printed. Doubling them prints them.
 - Parentheses around a single value beside a sign, as in `5 - (-3)`, aren't read unless the skill

@@ -70,8 +70,6 @@ of it, in any text, table or choice, are:
 - `!` next after an expression, as in `{5}!`;
 - three dots in a row.
 
-The sheet goes by these simple signs, and can miss other math in prose.
-
 Two numbers that may be heard as one go on the sheet too, and their words stay as they are. That's
 where only "and" or only a comma joins two expressions, and the whole number that ends the first and
 the one that begins the second make one number's name, as in `{300} and {40}` or `{20}, {1}`. Before
@@ -98,6 +96,16 @@ A line such as `grades 3-5` or `grade K` begins a section. Where lines disagree,
 
 Rules whose phrases a listener couldn't tell apart are refused, such as `say / "divided by"`, which
 is what `div` says.
+
+## Limits
+
+- Nothing is added at `{4}; and {2/3}`, `{4}. And {2/3}` or `{$4} and {50¢}`, or beside a number
+  that's written in words, as in `four and {2/3}`. Each may be heard as one amount.
+- A ratio is read with "to", which is what classrooms say, though it sounds like "two". A district
+  can choose other words, as in `say : "compared with"`.
+- Grouping comes first, so a neutral phrase for fractions doesn't hide `(x + 1)/2` or `2x/3`. They're
+  read with the words for `/`, and the question is on the review sheet.
+- The sheet goes by the simple signs above, and can miss other math in prose.
 
 ## How sure it is
 

@@ -449,6 +449,30 @@ test "a ratio with no spaces is refused, since it may be a mistyped price" with 
   })
 }
 
+test "nothing is added after a longer pause, between prices or beside a word" with scenarios {
+  with_tool(() => {
+    question = `
+      text: Add {4}; and {2/3}, then {4}. And {2/3}.
+      text: Add {$4} and {50¢}, then four and {2/3}, then {300} and forty.
+      `
+    expect written("plain", question) == [
+      "about 33 s, 0 to review",
+      "Add four; and two thirds, then four. And two thirds.",
+      "Add four dollars and fifty cents, then four and two thirds, then three hundred and forty.",
+    ]
+  })
+}
+
+test "a fraction that's read out to keep its grouping is on the sheet" with scenarios {
+  with_tool(() => {
+    _ = written("frac", `text: Read {(x + 1)/2} or {2x/3}.`)
+    expect sheet().contains(
+      `give it away. - {(x + 1)/2} is "the quantity X plus one, end quantity, over two" `
+        + `- {2x/3} is "two X over three"`
+    )
+  })
+}
+
 const sample_rules: [u8] = embed "../example/rules.txt"
 const sample_questions: [u8] = embed "../example/questions.txt"
 
