@@ -65,7 +65,7 @@ spec fn has_tested_math(question: Question) -> Bool {
   }
 }
 
-// Whether it's in some passage of the question, wherever that stands.
+// Whether some text, title or cell of the question has prose that may be math.
 spec fn has_prose_math(question: Question) -> Bool {
   any text: Passage {
     (questions.has_passage(question.stem, text) or question.has_passage_in_choices(text))
@@ -73,7 +73,7 @@ spec fn has_prose_math(question: Question) -> Bool {
   }
 }
 
-// The same, with each passage in the words of its own part of the question.
+// Whether one has two such numbers, in the words of its own part of the question.
 spec fn has_numbers_heard_as_one(question: Question, speakers: Speakers) -> Bool {
   any text: Passage {
     (questions.has_passage(question.stem, text)

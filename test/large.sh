@@ -39,3 +39,13 @@ F. {$(repeat 9 1000)}
 END
 "$PROGRAM" write deep.txt --rules rules.txt --out scripts
 test "$(grep -c '^Choice ' scripts/grade-K-script.txt)" = 6
+
+# One very long text, whose five things for the sheet are each listed once.
+cat > long.txt <<END
+grade: K
+question: 1
+skill: s0
+text: $(repeat '{20}, {1} AB x-y ... {5}! or ' 20000)
+END
+"$PROGRAM" write long.txt --rules rules.txt --out scripts
+test "$(grep -c '^      - ' scripts/grade-K-review.txt)" = 5
