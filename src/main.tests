@@ -473,6 +473,17 @@ test "a fraction that's read out to keep its grouping is on the sheet" with scen
   })
 }
 
+test "an ordinal in braces is refused, and isn't spelled out" with scenarios {
+  with_tool(() => {
+    advice = `write an ordinal in words, such as "third", or put * between the letters of a product`
+    expect write_plain([`text: What is the {3rd} term?`])
+      == refusal(1, "plain:4: in \{3rd}, at character 2: {advice}")
+    expect run_command("say 'x + 21st'") == refusal(1, "in \{x + 21st}, at character 7: {advice}")
+    expect run_command("say '2st + 11st + 3r*d'")
+      == CommandResult { stdout: "two S T plus eleven S T plus three R times D\n" }
+  })
+}
+
 const sample_rules: [u8] = embed "../example/rules.txt"
 const sample_questions: [u8] = embed "../example/questions.txt"
 
