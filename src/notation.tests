@@ -180,3 +180,65 @@ test "a negative number keeps its comma where it's a part of a calculation" {
   place = each("5 + (@)", "5 × (@)", "(@) div 2", "(@)^2", "1/(@)", "3(@)", "(@)(@)", "cbrt(@)")
   expect parsed(place.replace("@", "-3,400")) == parsed(place.replace("@", "-3400"))
 }
+
+fn is_refused_as_ordinal(text: Str) -> Bool { tree(text).contains("write an ordinal in words") }
+
+// An ordinal is typed with the last two letters of its name.
+fn ending_by_name(n: numbers.Nameable) -> Text {
+  last_word = numbers.cardinal(n).replace("-", " ").words().last() else panic("a name has words")
+  small = numbers.named_at_end([last_word]) else 0
+  (numbers.ordinal(small) else "th").last_bytes(2)
+}
+
+fn check_endings(n: numbers.Nameable) {
+  for number in ["{n}", "0{n}", n.with_commas()] {
+    for ending in ["st", "nd", "rd", "th"] {
+      is_own = ending == ending_by_name(n)
+      for typed in [ending, ending.upper_ascii(), "{ending}s", "{ending.upper_ascii()}S"] {
+        expect is_refused_as_ordinal(number + typed) == is_own
+        expect is_own or parsed(number + typed) is :implied(_, _)
+      }
+    }
+  }
+}
+
+test "a whole number is refused before its own ordinal ending, and multiplies any other" {
+  for n in 0..=1100 { check_endings(n) }
+}
+
+test "so is a large one" (n: numbers.Nameable) { check_endings(n) }
+
+test "an ordinal is refused wherever a number may stand" {
+  place = each(
+    "@",
+    "-@",
+    "x + @",
+    "@ = x",
+    "(@)",
+    "|@|",
+    "sqrt(@)",
+    "(1, @)",
+    "1/@",
+    "@/2",
+    "2 1/@",
+    "x^@",
+    "@^2",
+    "@(x)",
+    "@ ft",
+    "3 ft @",
+    "$@",
+    "@%",
+  )
+  for ordinal in ["1st", "22nd", "3RD", "3Rd", "11th", "10ths", "4THs", "{"9".repeat(40)}13th"] {
+    expect is_refused_as_ordinal(place.replace("@", ordinal))
+  }
+}
+
+test "letters that only look like an ordinal's ending are a product" {
+  text = each("3r*d", "3r(d)", "3rdx", "4thss", "4thsx", "4t", "4xth", "0.4th", "1.1st", "(4)th")
+  expect parsed(text) is :implied(_, _) | :binary(_, :times, _)
+}
+
+test "a district's unit may be spelled like an ordinal's ending" {
+  expect parse("1 st", with_units(["st"])) == :measure(parsed("1"), "st")
+}
