@@ -61,6 +61,9 @@ or `m/s` by itself: write `unit m^2` for the unit, and `m ^ 2` for the power. A 
 needs a space on each side of its colon, so `x:y` and `$3:50` are refused too.
 [src/units.stet](src/units.stet) lists the standard units.
 
+An ordinal is written in words, as "third". A whole number that's followed by its own ordinal ending,
+as in `3rd`, `22ND` or `10ths`, is refused. For the product, write `3r*d`.
+
 Prose that may be math is left as it's printed, and its question goes on the review sheet. The signs
 of it, in any text, table or choice, are:
 

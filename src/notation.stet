@@ -369,12 +369,32 @@ fn Parser.numeral(edit self) -> Numeral {
 
   if not @input.eat(".") {
     if whole.is_empty() { fail @unexpected("a number") }
+    @refuse_ordinal(whole)
     return Numeral { whole }
   }
 
   decimals = @input.eat_while(digits)
   if decimals.is_empty() { fail @error("expected digits after the decimal point") }
   Numeral { whole, decimals }
+}
+
+// Without this, 3rd would be read as the product "three R D".
+fn Parser.refuse_ordinal(self, whole: Str) {
+  if first_word(@input.rest).lower_ascii().strip_prefix(ordinal_ending(whole)) is some("" | "s") {
+    fail @error(
+      `write an ordinal in words, such as "third", or put * between the letters of a product`
+    )
+  }
+}
+
+fn ordinal_ending(whole: Str) -> Str {
+  match whole.bytes {
+    [.., '1', _] => "th"
+    [.., '1'] => "st"
+    [.., '2'] => "nd"
+    [.., '3'] => "rd"
+    else => "th"
+  }
 }
 
 fn unwrapped(take expr: Expr) -> Expr {
