@@ -484,6 +484,17 @@ test "an ordinal in braces is refused, and isn't spelled out" with scenarios {
   })
 }
 
+test "a price before \"million\" is refused, and isn't scrambled" with scenarios {
+  with_tool(() => {
+    expect write_plain([`text: The bridge cost {$2.5} million.`])
+      == refusal(1, `plain:4: write a large price as in {2.5} million dollars`)
+    expect write_plain([
+      `text: It cost {2.5} million dollars.`,
+      `text: It costs {$5}. Millions buy it.`,
+    ]) == CommandResult { stdout: "grade 5: 2 questions, about 24 s, 0 to review\n" }
+  })
+}
+
 const sample_rules: [u8] = embed "../example/rules.txt"
 const sample_questions: [u8] = embed "../example/questions.txt"
 
