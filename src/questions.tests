@@ -175,3 +175,33 @@ test "any other x in prose is a letter" {
   )
   expect problem(each(places.all).replace("@", text)) == ""
 }
+
+const large_price = `write a large price as in {2.5} million dollars`
+
+test "an expression that ends with dollars is refused before a large number's word" {
+  place = each(places.all)
+  line = 4 + place.cut('@').0.count("\n")
+  for price in ["$2", "$2.50", "$0.50", "-$2", "2 $", "x $", "3 * $2", "x = 1 - -$2", "1 ft 2 $"] {
+    for gap in [" ", "", "  ", "\t", "\u{a0}", "-"] {
+      for word in ["thousand", "Million.", "BILLION more", "trillion-dollar", `million or {1}`] {
+        expect problem(place.replace("@", "Is \{1} or \{{price}}{gap}{word}"))
+          == "{line}: {large_price}"
+      }
+    }
+  }
+}
+
+test "any other expression may come before that word, and any other word after a price" {
+  place = each(places.all)
+  for other in ["2.5", "50¢", "2 ft", "$2 * 3", "$2 = x", "3($2)", "2 $ 50¢", "$"] {
+    expect problem(place.replace("@", "\{{other}} million")) == ""
+  }
+
+  for rest in [
+    " millions", " millionaire", " thousandths", ", million", ". Million", " a million",
+  ] {
+    expect problem(place.replace("@", "\{$2}{rest}")) == ""
+  }
+
+  expect problem(place.replace("@", `a million {$2} bills`)) == ""
+}
