@@ -62,6 +62,8 @@
 - Letters that multiply have to touch. After a space they're a unit, and `5cm` is refused.
 - An ordinal is refused wherever a whole number may stand, as in `1/4th` and `x^2nd`. After a decimal,
   or with any more letters than an `s`, its ending is a product.
+- A price before a word such as "million" is refused if it ends its expression as that's typed, as in
+  `{3 * $2} million`. One that a parenthesis or a bar closes isn't.
 - One number with a comma in parentheses, as in `(3,400)` or `(-3,400)`, may be a pair, and is
   refused. A negative number or a fraction is accepted in a calculation, as in `5 + (-3,400)`, and
   `(x + 3,400)` is a sum.

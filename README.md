@@ -41,6 +41,8 @@ a part of that choice. A line that starts with `#` is a comment, in the rules to
 
 Every digit, symbol and unit abbreviation goes in braces. Outside them, `___` is a blank. An `x` or
 `X` alone between two expressions or blanks is refused: write `{3 * 4}`, or `{3 ft} by {4 ft}`.
+A price in dollars just before the word thousand, million, billion or trillion is refused too: write
+`{2.5} million dollars`.
 
 | To print | Write in braces |
 |-|-|

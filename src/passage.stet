@@ -207,11 +207,28 @@ fn check_surroundings(before: [Piece], math: Math, after: [Piece], units: Units)
       message: "in place of '{prose.trim()}', write * in the braces, as in \{3 * 4}, or a word such as \"by\"",
     }
     [:prose(prose), ..] => {
+      refuse_large_price(math.expr, leading_word(prose))
       if prose.chars.first() is some(c) and unicode.is_letter(c) { fail refusal }
       refuse_any_spelling(leading_word(prose), units)
       if after.get(1) is some(:math(next)) and not can_separate(prose, math, next) { fail refusal }
     }
     [] => {}
+  }
+}
+
+// Without this, {$2.5} million would be read as "two point five dollars million".
+fn refuse_large_price(expr: Expr, next_word: Str) {
+  if ends_with_dollars(expr)
+      and next_word.lower_ascii() is "thousand" | "million" | "billion" | "trillion" {
+    fail Invalid { message: `write a large price as in {2.5} million dollars` }
+  }
+}
+
+fn ends_with_dollars(expr: Expr) -> Bool {
+  match expr {
+    :measure(_, unit) => unit == "$"
+    :binary(_, _, last) | :prefix(:negative, last) | :measures(_, last) => ends_with_dollars(last)
+    else => false
   }
 }
 
