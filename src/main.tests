@@ -363,12 +363,12 @@ test "a fraction is set apart from a hidden decimal, a time in digits and a comm
   })
 }
 
-// Writes a question for each of the bodies, under a skill that tests the reading of nothing.
-fn write_plain(bodies: [Str]) -> CommandResult {
+// Writes a question for each of the bodies. Their skill tests nothing, unless more rules say so.
+fn write_plain(bodies: [Str], more_rules: Str = "") -> CommandResult {
   var text = "grade: 5\n"
   for at, body in bodies { text.add("question: {at + 1}\nskill: plain\n{body}\n") }
   write_file("plain", text)
-  write_file("skills", "grade 5\npace 60\nskill plain\n")
+  write_file("skills", "grade 5\npace 60\nskill plain\n{more_rules}")
   run_command("write plain --rules skills --out a")
 }
 
@@ -492,6 +492,47 @@ test "a price before \"million\" is refused, and isn't scrambled" with scenarios
       `text: It cost {2.5} million dollars.`,
       `text: It costs {$5}. Millions buy it.`,
     ]) == CommandResult { stdout: "grade 5: 2 questions, about 24 s, 0 to review\n" }
+  })
+}
+
+test "a measure that describes a thing is singular" with scenarios {
+  with_tool(() => {
+    question = `
+      text: Draw a {90°} angle, a {$20} bill and a {12 oz} can.
+      text: Draw four {90°} angles, two {$5} bills and a {3 ft} by {4 ft} rug.
+      text: A {60 km/h} wind takes a {$1.25} toy.
+      text: Turn Figure A {90°} left, with two {12 oz} cans or two {12}-ounce cans.
+      `
+    expect written("plain", question)[1..] == [
+      "Draw a ninety degree angle, a twenty dollar bill and a twelve ounce can.",
+      "Draw four ninety degree angles, two five dollar bills and a three foot by four foot rug.",
+      "A sixty kilometer per hour wind takes a one dollar and twenty-five cent toy.",
+      "Turn Figure A ninety degrees left, with two twelve ounces cans or two twelve-ounce cans.",
+    ]
+  })
+}
+
+test "a reading time follows from a district's own singular" with scenarios {
+  with_tool(() => {
+    packs = `unit pk "pack" "packs of ten"`
+    describing = [
+      `text: She buys a {3 pk} box.`,
+      `text: A {2 pk} by {4 pk} tray fell. An {8 pk} tray did not.`,
+      `text: Count the {5 pk} coins.`,
+    ]
+    expect write_plain(describing, packs).stdout
+      == "grade 5: 3 questions, about 40 s, 0 to review\n"
+
+    others = [
+      `text: Move Box A {3 pk} up.`,
+      `text: She has two {3 pk} boxes.`,
+      `text: Add a {3 pk + 2 pk} load.`,
+    ]
+    expect write_plain(others, packs).stdout == "grade 5: 3 questions, about 43 s, 0 to review\n"
+
+    hiding = "{packs}\nskill plain tests numbers\nneutral numbers \"the number shown\""
+    hidden = [`text: Take a {1 pk} box.`, `text: Take a {3 pk} box.`, `text: Take {1 pk} now.`]
+    expect write_plain(hidden, hiding).stdout == "grade 5: 3 questions, about 37 s, 3 to review\n"
   })
 }
 
