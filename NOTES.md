@@ -20,7 +20,9 @@
 8. Two numbers that are joined by "and" never sound like one mixed number.
 9. No choice has a number in braces read by name while neutral wording has another choice read
    digit by digit.
-10. A unit agrees with a number that's spoken, and tells nothing about one that's hidden.
+10. A unit agrees with a number that's spoken, unless its measure describes a thing in one of
+    README.md's three places. There it's singular, wherever in the question that is. A unit never
+    tells anything about a number that's hidden.
 11. The review sheet says that what's tested isn't in braces only when that's true.
 12. A question is on the review sheet if any part of it has one of README.md's signs of math in
     prose, or two numbers that README.md says may be heard as one.
@@ -72,8 +74,13 @@
   below 100 and its denominator is from 2 to 20, 100 or 1,000. Ordinal powers go up to 20.
 - Decimals are read with "point", and never by place value. A whole number with a leading zero, or
   with more than 18 digits, is read digit by digit.
-- A unit is singular after 1 and after a fraction below 1, unless a neutral phrase stands for a
-  number in its own amount. Each part of `1 ft 1.5 in` is judged by itself.
+- Outside a measure that describes a thing, a unit is singular after 1 and after a fraction below 1,
+  unless a neutral phrase stands for a number in its own amount. Each part of `1 ft 1.5 in` is judged
+  by itself.
+- The numbers of such a measure are whole numbers, decimals, mixed numbers and fractions of two
+  numbers. One with `pi`, a letter, a blank, a power or printed parentheses stays plural. "By" may be
+  in any case, and only carries the singular forward. A hyphen ends a word, so `{25¢} coin-operated`
+  is singular.
 - Neutral wording covers everything in braces in the question, its tables and its choices. A number
   that should be heard as usual has to be written in words. `-` and `negative` are separate topics.
 - If anything that the skill tests is in braces, the review sheet says "Neutral wording is used". It

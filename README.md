@@ -66,6 +66,18 @@ needs a space on each side of its colon, so `x:y` and `$3:50` are refused too.
 An ordinal is written in words, as "third". A whole number that's followed by its own ordinal ending,
 as in `3rd`, `22ND` or `10ths`, is refused. For the product, write `3r*d`.
 
+A measure that describes a thing has all of its units in the singular, so `a {12 oz} can` is "a twelve
+ounce can", and `a {$1.25} toy` is "a one dollar and twenty-five cent toy". A measure is only a price,
+or only numbers with their units, and may be negative. It describes a thing if, with only spaces
+between:
+
+- it follows "a" or "an". With a capital, that word has to begin its text, title, cell or choice, or
+  follow a `.`, `?` or `!`, so `Turn Figure A {90°} left` keeps "degrees";
+- it comes before angle, rotation, bill or coin, or its plural, as in `two {$5} bills`;
+- or it follows such a measure and "by", as in `a {3 ft} by {4 ft} rug`.
+
+`say`, and the review sheet where it quotes an expression, give the expression's own words.
+
 Prose that may be math is left as it's printed, and its question goes on the review sheet. The signs
 of it, in any text, table or choice, are:
 
@@ -106,6 +118,8 @@ is what `div` says.
 
 - Nothing is added at `{4}; and {2/3}`, `{4}. And {2/3}` or `{$4} and {50¢}`, or beside a number
   that's written in words, as in `four and {2/3}`. Each may be heard as one amount.
+- Anywhere but in the three places above, a measure stays plural, so `two {12 oz} cans` is "two
+  twelve ounces cans". Write `two {12}-ounce cans`.
 - A ratio is read with "to", which is what classrooms say, though it sounds like "two". A district
   can choose other words, as in `say : "compared with"`.
 - Grouping comes first, so a neutral phrase for fractions doesn't hide `(x + 1)/2` or `2x/3`. They're
@@ -137,7 +151,8 @@ and the rules is only tested.
   digit only covers a number that is all of a numerator, a denominator or a mixed number's whole
   part. Either may be negative. That pauses and grouping phrases give nothing away is only tested.
 - **Units.** A unit that isn't tested is singular just after a spoken 1 or a spoken fraction below
-  1, and so is plural after any number that a phrase hides. "One dollar and one cent", with both
+  1, and so is plural after any number that a phrase hides. In a measure that describes a thing, it's
+  singular after any number. Finding those measures is only tested. "One dollar and one cent", with both
   units, is only tested.
 - **Choices.** A question's reading has each choice once and in order, all in one style, which can
   read every fraction, power and price in the question. If neutral wording has a number in one

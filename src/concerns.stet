@@ -206,7 +206,7 @@ fn pairs_set_apart(speaker: Speaker, blocks: [Block]) -> List<Text> {
     positions = reading.fractions_to_set_apart(speaker, text)
     if positions.is_empty() { continue }
 
-    said = reading.piece_words(speaker, text)
+    said = reading.piece_words(speaker, text, is_quoted: true)
     for at in positions {
       [:math(first), _, :math(second)] =
         text.pieces[at - 2..=at] else panic("only the second of two expressions is set apart")

@@ -7,7 +7,7 @@ import ./wording { Speaker }
 
 // Each such pair, with its words.
 pub fn found_in(speaker: Speaker, text: Passage) -> List<Text> {
-  var found = List<Text>(), said = List<Text>()
+  var found = List<Text>(), said = List<Text>(), quoted = List<Text>()
   for at in 2..text.pieces.size {
     [:math(first), :prose(gap), :math(second)] = text.pieces[at - 2..=at] else continue
     is_and = reading.is_and(gap)
@@ -20,8 +20,9 @@ pub fn found_in(speaker: Speaker, text: Passage) -> List<Text> {
     if (is_and and before % 100 != 0) or not numbers.names_join(before, after) { continue }
     if speaker.ends_neutrally(first.expr) or speaker.starts_neutrally(second.expr) { continue }
 
+    if quoted.is_empty() { quoted = reading.piece_words(speaker, text, is_quoted: true) }
     joint = if is_and { " and " } else { ", " }
-    words = said[at - 2] + joint + said[at]
+    words = quoted[at - 2] + joint + quoted[at]
     found.push("\{{first.source}}{joint}\{{second.source}} is \"{words}\"")
   }
 

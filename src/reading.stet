@@ -1,5 +1,6 @@
 // Works out the lines that a proctor says for one question, and how long they take.
 import unicode
+import ./measures
 import ./numbers { Numeral }
 import ./passage { Math, Passage }
 import ./questions { Block, Choice, Question, Table }
@@ -130,23 +131,32 @@ fn passage_words(speaker: Speaker, text: Passage) -> Text {
   piece_words(speaker, text).join("").words().list().join(" ")
 }
 
-// What's said for each of the passage's pieces.
-pub fn piece_words(speaker: Speaker, text: Passage) -> List<Text> {
-  // Each piece has its own words, and more only where it would end a mixed number.
+// What's said for each of the passage's pieces. The review sheet quotes an expression without its
+// sentence, so there no measure describes a thing.
+pub fn piece_words(speaker: Speaker, text: Passage, is_quoted: Bool = false) -> List<Text> {
+  // Each piece has its own words, and more only where it would end a mixed number. A measure is all
+  // singular just where it describes a thing.
   claim result.size == text.pieces.size
   claim every at, piece in text.pieces {
     match piece {
       :prose(prose) => result[at] == prose
-      :math(math) => if is_set_apart(speaker, text, at) {
-        result[at] == set_apart(speaker.voice, speaker.say(math.expr))
-      } else {
-        result[at] == speaker.say(math.expr)
+      :math(math) => {
+        words = if not is_quoted and measures.describing(text)[at] {
+          speaker.all_singular().say(math.expr)
+        } else {
+          speaker.say(math.expr)
+        }
+
+        result[at]
+          == if is_set_apart(speaker, text, at) { set_apart(speaker.voice, words) } else { words }
       }
     }
   }
 
-  var said = text.pieces.map(piece => match piece {
+  is_describing = measures.describing(text)
+  var said = List.filled_by(text.pieces.size, at => match text.pieces[at] {
     :prose(prose) => prose
+    :math(math) if is_describing[at] and not is_quoted => speaker.all_singular().say(math.expr)
     :math(math) => speaker.say(math.expr)
   })
 

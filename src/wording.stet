@@ -11,7 +11,11 @@ import ./symbols { Symbol }
 import ./voice { Voice }
 
 // Reads expressions in one style, which suits all of those in a question.
-pub type Speaker { pub readonly voice: Voice, pub readonly style: Style }
+pub type Speaker {
+  pub readonly voice: Voice,
+  pub readonly style: Style,
+  pub readonly is_all_singular: Bool = false,  // a unit is singular whatever its amount
+}
   // "Three fourths" and "squared" each name a number and a symbol.
   claim if @voice.may_not_name(:fractions) or @voice.tested.has(:symbol(:over)) {
     @style.fractions is :over
@@ -22,11 +26,14 @@ pub type Speaker { pub readonly voice: Voice, pub readonly style: Style }
 
 pub fn Speaker.new(take voice: Voice, exprs: [Expr]) -> Speaker {
   from voice
-  claim identical(result.voice, voice)
+  claim identical(result.voice, voice) and not result.is_all_singular
   claim every expr in exprs { result.style.suits(expr) }
 
   Speaker { voice, style: style.shared_by(exprs, voice.preferred_style()) }
 }
+
+// For a measure that describes a thing, as in "a twelve ounce can".
+pub fn Speaker.all_singular(self) -> Speaker { Speaker { ..self, is_all_singular: true } }
 
 pub fn Speaker.say(self, expr: Expr) -> Text {
   // The text is the cues of a rightly worded phrase, in order. Only pauses are added.
@@ -283,8 +290,12 @@ fn Speaker.measure(self, amount: Expr, unit: Str) -> Phrase {
   }
 
   // The singular would give away a number that's otherwise unspoken.
-  words = @voice.unit_words(unit, is_singular(amount) and not amount.any_part(part => @hides(part)))
+  words = @unit_words(unit, is_singular(amount) and not amount.any_part(part => @hides(part)))
   with_unit(@phrase(amount), words)
+}
+
+fn Speaker.unit_words(self, unit: Str, is_after_one: Bool) -> Text {
+  @voice.unit_words(unit, @is_all_singular or is_after_one)
 }
 
 // Whether it's a numeral or a fraction that a neutral phrase stands for.
@@ -311,8 +322,8 @@ fn Speaker.dollars_and_cents(self, amount: Expr) -> Phrase? {
   :number(numeral) = amount else return none
   if @voice.neutral_for_numeral(numeral) is not none or @voice.tested.has(:units) { return none }
   (dollars, cents) = try numeral.dollars_and_cents()
-  dollar_name = @voice.unit_words("$", dollars == 1)
-  cent_name = @voice.unit_words("¢", cents == 1)
+  dollar_name = @unit_words("$", dollars == 1)
+  cent_name = @unit_words("¢", cents == 1)
 
   // With one unit it's grouped like any measure, or x/($0.05) would sound like x/5¢.
   if cents == 0 {

@@ -159,14 +159,14 @@ spec fn Speaker.may_say_measure(self, amount: Expr, unit: Str, words: Words) -> 
     if dollars > 0 and cents > 0 { return words is :value(_) }
     return words is :postfix(:value(_), said)
       and if cents == 0 {
-        @voice.calls_unit("$", dollars == 1, said)
+        @voice.calls_unit("$", @is_all_singular or dollars == 1, said)
       } else {
-        @voice.calls_unit("¢", cents == 1, said)
+        @voice.calls_unit("¢", @is_all_singular or cents == 1, said)
       }
   }
 
   words is :postfix(first, said)
-    and @voice.calls_unit(unit, @is_heard_as_one(amount), said)
+    and @voice.calls_unit(unit, @is_all_singular or @is_heard_as_one(amount), said)
     and @may_say(amount, first)
 }
 

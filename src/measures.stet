@@ -1,0 +1,58 @@
+// Finds the measures that describe a thing, as that of "a {12 oz} can" does. Their units are said
+// in the singular.
+import unicode
+import ./notation { Expr }
+import ./passage { Passage, Piece }
+
+// Whether each of the passage's pieces is such a measure.
+pub fn describing(text: Passage) -> List<Bool> {
+  var found = List<Bool>()
+  for at, piece in text.pieces {
+    found.push(
+      is_measure(piece)
+        and (follows_article(text, at)
+          or precedes_noun(text, at)
+          or (at >= 2 and found[at - 2] and is_by(text.pieces[at - 1])))
+    )
+  }
+
+  found
+}
+
+// A price, or only numbers with their units. It may be negative.
+fn is_measure(piece: Piece) -> Bool {
+  piece is :math(math) and is_numbers_with_units(unsigned(math.expr))
+}
+
+fn is_numbers_with_units(expr: Expr) -> Bool {
+  match expr {
+    :measure(:number(_) | :mixed(_, _), _) => true
+    :measure(:fraction(top, bottom), _) =>
+      unsigned(top) is :number(_) and unsigned(bottom) is :number(_)
+    :measures(first, second) => is_numbers_with_units(first) and is_numbers_with_units(second)
+    else => false
+  }
+}
+
+fn unsigned(expr: Expr) -> read Expr {
+  if expr is :prefix(:negative, operand) { operand } else { expr }
+}
+
+// A capital A in the middle of a sentence is a label, as in "Turn Figure A {90°} left".
+fn follows_article(text: Passage, at: Int) -> Bool {
+  some(:prose(prose)) = text.pieces.get(at - 1) else return false
+  (rest, word) = unicode.split_suffix_where(prose.trim_end(), unicode.is_letter)
+  begins_sentence =
+    (at == 1 and rest.is_empty()) or rest.trim_end().chars.last() is some('.' | '?' | '!')
+  word is "a" | "an" or (begins_sentence and word.lower_ascii() is "a" | "an")
+}
+
+fn precedes_noun(text: Passage, at: Int) -> Bool {
+  some(:prose(prose)) = text.pieces.get(at + 1) else return false
+  (word, _) = unicode.split_prefix_where(prose.trim_start(), unicode.is_letter)
+  word.lower_ascii().trim_suffix("s") is "angle" | "rotation" | "bill" | "coin"
+}
+
+fn is_by(piece: Piece) -> Bool {
+  piece is :prose(prose) and prose.trim().equals_no_case_ascii("by")
+}
