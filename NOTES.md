@@ -99,6 +99,8 @@
 - Signs may share their neutral words with each other and with `negative`, and so may kinds of
   numbers, apart from fractions. In one skill, a sign can't share them with a number, a unit, `%`,
   `/`, `^` or a root.
+- Under a skill with a phrase for all numbers, a unit's singular only has to be told apart from the
+  other phrases once a question has that unit in a measure that describes a thing.
 - A district's phrase has only Latin letters. It can't be just a word of a number or a time, such as
   "one", "thirds" or "oh", nor "capital".
 - Punctuation that stands for a symbol is refused outside braces: a `?` or `:` that ends no word or

@@ -9,7 +9,7 @@ pub fn describing(text: Passage) -> List<Bool> {
   var found = List<Bool>()
   for at, piece in text.pieces {
     found.push(
-      is_measure(piece)
+      units_of(piece) is not none
         and (follows_article(text, at)
           or precedes_noun(text, at)
           or (at >= 2 and found[at - 2] and is_by(text.pieces[at - 1])))
@@ -19,19 +19,35 @@ pub fn describing(text: Passage) -> List<Bool> {
   found
 }
 
-// A price, or only numbers with their units. It may be negative.
-fn is_measure(piece: Piece) -> Bool {
-  piece is :math(math) and is_numbers_with_units(unsigned(math.expr))
+pub fn singular_units(text: Passage) -> List<Text> {
+  var units = List<Text>()
+  for at, is_describing in describing(text) {
+    if is_describing and units_of(text.pieces[at]) is some(its_units) { units += its_units }
+  }
+
+  units
 }
 
-fn is_numbers_with_units(expr: Expr) -> Bool {
+// Returns none unless the piece is a measure: a price, or only numbers with their units. It may be
+// negative.
+fn units_of(piece: Piece) -> List<Text>? {
+  if piece is :math(math) { units_after_numbers(unsigned(math.expr)) } else { none }
+}
+
+fn units_after_numbers(expr: Expr) -> List<Text>? {
   match expr {
-    :measure(:number(_) | :mixed(_, _), _) => true
-    :measure(:fraction(top, bottom), _) =>
-      unsigned(top) is :number(_) and unsigned(bottom) is :number(_)
-    :measures(first, second) => is_numbers_with_units(first) and is_numbers_with_units(second)
-    else => false
+    :measure(amount, unit) if is_number(amount) => [unit]
+    :measures(first, second) => (try units_after_numbers(first)) + (try units_after_numbers(second))
+    else => none
   }
+}
+
+fn is_number(amount: Expr) -> Bool {
+  if amount is :fraction(top, bottom) {
+    return unsigned(top) is :number(_) and unsigned(bottom) is :number(_)
+  }
+
+  amount is :number(_) | :mixed(_, _)
 }
 
 fn unsigned(expr: Expr) -> read Expr {

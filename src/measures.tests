@@ -1,5 +1,6 @@
 // Puts measures where they describe a thing and where they don't, and listens to the script.
 import ./concerns
+import ./mistakes
 import ./number_skills
 import ./places
 import ./questions { Question }
@@ -213,4 +214,23 @@ test "the sheet quotes an expression's own words" {
     `{4} and {3/2 in} is "four and the fraction three halves inches"`,
     `{300} and {40°} is "three hundred and forty degrees"`,
   ]
+}
+
+test "a singular that a phrase for all numbers lets through has to be told apart too" {
+  book = rules.parse(`
+    grade 4
+    skill s tests numbers
+    neutral numbers "it"
+    unit u "squared" "squares"
+    `)
+  harmless: List<Text> = [`text: Take {3 u}.`, `text: Take a {3 ft} box.`]
+  expect heard(harmless, book) == ["take it squares", "take a it foot box"]
+
+  body = each(places.all).replace("@", each(`a {3 u} box`, `{-1 ft 3 u} coins`))
+  message = `the rules give "squared" two meanings`
+  expect heard([body], book) fails mistakes.Mistakes {
+    all: [mistakes.Mistake { line: 2, message }],
+  }
+
+  expect heard(harmless + [body], book) fails mistakes.Mistakes { .. }
 }

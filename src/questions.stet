@@ -1,5 +1,6 @@
 // Reads the district's file of questions.
 import unicode
+import ./measures
 import ./mistakes { Invalid, Mistake, Mistakes }
 import ./passage { Math, Passage }
 import ./rules { Grade, Rulebook, Rules }
@@ -132,7 +133,7 @@ fn sections(text: Str) -> List<List<Line>> {
 pub fn parse(text: Str, book: Rulebook) -> Booklet {
   var booklet = Booklet {}, mistakes = Mistakes {}
   var grade: Grade? = none, is_grade_wrong = false
-  var numbers = Set<(Grade, Text)>(), checked_skills = Set<(Grade, Text)>()
+  var numbers = Set<(Grade, Text)>(), checked_skills = CheckedSkills()
   for lines in sections(text) {
     first = lines[0]
     {
@@ -144,8 +145,8 @@ pub fn parse(text: Str, book: Rulebook) -> Booklet {
           fail first.mistake("this grade already has a question {question.number}")
         }
 
-        if checked_skills.add((current, question.skill)) {
-          vocabulary.check(question.voice) catch invalid { fail first.mistake(invalid.message) }
+        check_phrases(edit checked_skills, current, question) catch invalid {
+          fail first.mistake(invalid.message)
         }
 
         booklet.grades.get_or_insert(current, []).push(question)
@@ -178,6 +179,22 @@ pub fn parse(text: Str, book: Rulebook) -> Booklet {
 
   mistakes.fail_if_any()
   booklet
+}
+
+// For each skill of a grade, the units whose singulars had to be added to its phrases.
+type CheckedSkills = Map<(Grade, Text), Set<Text>>
+
+// A skill is checked at its first question, and at each one that adds a singular.
+fn check_phrases(edit checked: CheckedSkills, grade: Grade, question: Question) {
+  var is_due = not checked.has((grade, question.skill))
+  edit singulars = checked.get_or_insert((grade, question.skill), Set())
+  if not vocabulary.has_singulars(question.voice) {
+    for unit in passages(question.blocks()).flat_map(measures.singular_units) {
+      if singulars.add(unit) { is_due = true }
+    }
+  }
+
+  if is_due { vocabulary.check(question.voice, singulars.keys()) }
 }
 
 const outside_question = "expected 'question:', 'grade:' or the file's one 'title:'"

@@ -21,8 +21,15 @@ type Role =
 
 data Entry { sound: List<Text>, role: Role }
 
-pub fn check(voice: Voice) {
-  entries = entries_of(voice)
+// Where a phrase stands for every whole number, a unit is only singular in a measure that describes
+// a thing.
+pub fn has_singulars(voice: Voice) -> Bool {
+  voice.neutral_for_kind(:numbers) is not some(:words(_))
+}
+
+// `singulars` has the units that are said in the singular even so.
+pub fn check(voice: Voice, singulars: [Text] = []) {
+  entries = entries_of(voice, singulars)
   for at, entry in entries {
     if entries[..at].any(
       other => other.sound == entry.sound and not can_share(entry.role, other.role)
@@ -47,7 +54,7 @@ fn is_negative_and_sign(a: Role, b: Role) -> Bool {
   a is :only(:negative) and b is :hidden_sign | :only(:minus)
 }
 
-fn entries_of(voice: Voice) -> List<Entry> {
+fn entries_of(voice: Voice, singulars: [Text]) -> List<Entry> {
   var phrases = List<(Text, Role)>()
   for word in numbers.all_words() { phrases.push((word, :part_of_value)) }
   for letter in 'a'..='z' { phrases.push(("{letter}", :value)) }
@@ -58,10 +65,8 @@ fn entries_of(voice: Voice) -> List<Entry> {
     phrases.push((voice.symbol_words(symbol), role_of(voice, symbol)))
   }
 
-  // Where a phrase stands for every whole number, no unit is ever singular.
-  has_singulars = voice.neutral_for_kind(:numbers) is not some(:words(_))
   for unit, _ in voice.rules.units {
-    if has_singulars {
+    if has_singulars(voice) or singulars.has(unit) {
       phrases.push((voice.unit_words(unit, is_singular: true), :unit))
     }
 
