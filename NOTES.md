@@ -94,6 +94,8 @@
   under a skill that also tests `numbers` digit by digit. That covers their fractions, powers,
   prices and times, and grouping phrases take the place of "the fraction". A number that the skill
   has a neutral phrase for keeps it, and what comes before the choices isn't affected.
+- A choice in words is listed as sounding like a measure that describes a thing whether it has the
+  units in the singular or the plural.
 - If some choices have a neutral phrase and others don't, even ones that are only prose, the words
   stay. The review sheet names those that have one, since they may stand out.
 - Signs may share their neutral words with each other and with `negative`, and so may kinds of

@@ -1,5 +1,6 @@
 // Finds what a person should check in a question before its script is used.
 import ./heard_as_one
+import ./measures
 import ./notation { Expr }
 import ./passage { Math, Passage }
 import ./prose_math
@@ -248,7 +249,9 @@ fn choices_that_stand_out(question: Question, speaker: Speaker) -> List<Text> {
 // them aloud does the matching for the pupil.
 fn echoed_choices(question: Question, speakers: Speakers) -> List<Text> {
   stem_prose = prose_sound(question.stem)
+  describing = questions.passages(question.stem).flat_map(measures.found_in)
   stem_maths = questions.maths(question.stem).map(math => sound(speakers.stem.say(math.expr)))
+    + describing.map(expr => sound(speakers.stem.all_singular().say(expr)))
   question.choices.filter_map(choice => {
     heard = blocks_sound(speakers.choices, choice.body)
     is_echo = if questions.maths(choice.body).is_empty() {

@@ -87,6 +87,12 @@ test "a choice that reading aloud would match to the question" {
     == "echoed_choice: choice A"
 }
 
+test "a measure that describes a thing matches a choice in the singular or the plural" {
+  choices = "\nA. twelve ounce\nB. twelve ounces\nC. two ounce"
+  expect found(`text: Name a {12 oz} can.` + choices) == "echoed_choice: choice A: choice B"
+  expect found(`text: Name {12 oz}.` + choices) == "echoed_choice: choice B"
+}
+
 test "concerns about the text and the labels" {
   expect found(`text: It is {5} in. long.`) == "inches"
   expect found("text: Use the number lines.") == "picture"

@@ -9,7 +9,8 @@ pub fn describing(text: Passage) -> List<Bool> {
   var found = List<Bool>()
   for at, piece in text.pieces {
     found.push(
-      units_of(piece) is not none
+      piece is :math(math)
+        and units_of(math.expr) is not none
         and (follows_article(text, at)
           or precedes_noun(text, at)
           or (at >= 2 and found[at - 2] and is_by(text.pieces[at - 1])))
@@ -19,20 +20,22 @@ pub fn describing(text: Passage) -> List<Bool> {
   found
 }
 
-pub fn singular_units(text: Passage) -> List<Text> {
-  var units = List<Text>()
+pub fn found_in(text: Passage) -> List<Expr> {
+  var found = List<Expr>()
   for at, is_describing in describing(text) {
-    if is_describing and units_of(text.pieces[at]) is some(its_units) { units += its_units }
+    if is_describing and text.pieces[at] is :math(math) { found.push(math.expr) }
   }
 
-  units
+  found
 }
 
-// Returns none unless the piece is a measure: a price, or only numbers with their units. It may be
-// negative.
-fn units_of(piece: Piece) -> List<Text>? {
-  if piece is :math(math) { units_after_numbers(unsigned(math.expr)) } else { none }
+pub fn singular_units(text: Passage) -> List<Text> {
+  found_in(text).flat_map(expr => units_of(expr) else panic("only measures are found"))
 }
+
+// Returns none unless it's a measure: a price, or only numbers with their units. It may be
+// negative.
+fn units_of(expr: Expr) -> List<Text>? { units_after_numbers(unsigned(expr)) }
 
 fn units_after_numbers(expr: Expr) -> List<Text>? {
   match expr {
