@@ -2,9 +2,9 @@
 
 ## Open questions about the spec
 
-- **Should a pair be listed where its comma isn't all that's typed between them?** `"{20}", "{1}"`
-  sounds like `{20}, {1}`, and so does a cell `{1}` that's read after its heading `{20}`. Neither is
-  listed as two numbers heard as one, though a question with a table is always on the sheet.
+- **Should a capital "A" count where a quotation mark or a parenthesis is beside the start of its
+  sentence?** The ticket has it begin its text or follow a `.`, `?` or `!`, and the program allows only
+  spaces there. So `"A {90°} turn"` and `He said, "Go." A {90°} turn` keep "degrees".
 
 ## Rules that must always hold
 

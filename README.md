@@ -118,6 +118,8 @@ is what `div` says.
 
 - Nothing is added at `{4}; and {2/3}`, `{4}. And {2/3}` or `{$4} and {50¢}`, or beside a number
   that's written in words, as in `four and {2/3}`. Each may be heard as one amount.
+- `"{20}", "{1}"`, and a cell `{1}` that's read after its heading `{20}`, aren't listed as two numbers
+  that may be heard as one. A question with a table is on the review sheet anyway.
 - Anywhere but in the three places above, a measure stays plural, so `two {12 oz} cans` is "two
   twelve ounces cans". Write `two {12}-ounce cans`.
 - A ratio is read with "to", which is what classrooms say, though it sounds like "two". A district

@@ -440,6 +440,13 @@ test "numbers that can't be heard as one stay off the sheet" with scenarios {
   })
 }
 
+test "no pair is listed across quotation marks, or a cell with its heading" with scenarios {
+  with_tool(() => {
+    expect write_plain([`text: Order "{20}", "{1}".`, "table:\n| \{20} |\n| \{1} |"]).exit_code == 0
+    expect sheet().contains("1 of 2 questions to check") and not sheet().contains("heard as one")
+  })
+}
+
 test "a ratio with no spaces is refused, since it may be a mistyped price" with scenarios {
   with_tool(() => {
     advice = "write a time as 3:05, and a ratio with spaces, as 3 : 5"

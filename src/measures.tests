@@ -234,3 +234,8 @@ test "a singular that a phrase for all numbers lets through has to be told apart
 
   expect heard(harmless + [body], book) fails mistakes.Mistakes { .. }
 }
+
+test "a capital article only counts with nothing but spaces between it and a sentence's start" {
+  passages: List<Text> = [`"A # turn"`, "(A # turn)", `Say "Go." A # turn`]
+  check_words("text: @", passages, "90°", "ninety degrees", rules.parse("grade 4\nskill s"))
+}
