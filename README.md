@@ -153,9 +153,10 @@ and the rules is only tested.
   digit only covers a number that is all of a numerator, a denominator or a mixed number's whole
   part. Either may be negative. That pauses and grouping phrases give nothing away is only tested.
 - **Units.** A unit that isn't tested is singular just after a spoken 1 or a spoken fraction below
-  1, and so is plural after any number that a phrase hides. In a measure that describes a thing, it's
-  singular after any number. Finding those measures is only tested. "One dollar and one cent", with both
-  units, is only tested.
+  1, and so is plural after any number that a phrase hides. The one exception is a measure that was
+  found to describe a thing, whose units are all singular. Either way, two whole numbers or decimals
+  that one phrase hides have the same words with their unit. Finding those measures, and joining the
+  parts of "one dollar and one cent", are only tested.
 - **Choices.** A question's reading has each choice once and in order, all in one style, which can
   read every fraction, power and price in the question. If neutral wording has a number in one
   choice read digit by digit, it has no number in any choice read by name. Joining words into
@@ -206,6 +207,9 @@ way, and no phrase has two roles.
   "one two point five", `{125}` is "one two five".
 - Under those same skills, a unit agrees with an amount that's spoken, and is plural after one that
   a phrase hides. So `{1/2 lb + 1 lb}` may be "the fraction shown pounds plus one pound".
+- In each part of a question, 17 measures are singular in some 20 sentences where they describe a
+  thing, and keep their own words in some 30 others. Under every way to test the four kinds of numbers,
+  only their units change. A hidden number changes no word in any of those sentences.
 - For each thing that a skill can test, and some 30 expressions, the review sheet lists those that
   hold it, and says that it isn't in braces only if none does.
 - Scripts leave no digit or symbol to read, and don't name the skill.

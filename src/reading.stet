@@ -32,6 +32,9 @@ pub fn speakers_for(question: Question) -> Speakers {
   claim result.choices.voice.tested == question.voice.tested
     and identical(result.choices.voice.rules, question.voice.rules)
 
+  // Units agree with their numbers, apart from where `piece_words` says otherwise.
+  claim not result.stem.is_all_singular and not result.choices.is_all_singular
+
   // No number in a choice is read by name if one is read digit by digit. Otherwise the skill
   // decides.
   spec voice = result.choices.voice

@@ -331,7 +331,11 @@ fn Speaker.dollars_and_cents(self, amount: Expr) -> Phrase? {
   }
 
   if dollars == 0 { return with_unit(:value(numbers.cardinal(cents)), cent_name) }
-  :value("{numbers.cardinal(dollars)} {dollar_name} and {numbers.cardinal(cents)} {cent_name}")
+  :value(price_words(dollars, dollar_name, cents, cent_name))
+}
+
+fn price_words(dollars: Nameable, dollar_name: Str, cents: Nameable, cent_name: Str) -> Text {
+  "{numbers.cardinal(dollars)} {dollar_name} and {numbers.cardinal(cents)} {cent_name}"
 }
 
 fn with_unit(take amount: Phrase, words: Str) -> Phrase {

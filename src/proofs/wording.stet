@@ -156,7 +156,18 @@ spec fn Speaker.may_say_measure(self, amount: Expr, unit: Str, words: Words) -> 
   decreases (amount.parts().size, 1)
 
   if unit == "$" and @style.prices is :cents and @cents_in(amount) is some((dollars, cents)) {
-    if dollars > 0 and cents > 0 { return words is :value(_) }
+    if dollars > 0 and cents > 0 {
+      return words is :value(said)
+        and @voice.rules.units.get("$") is some(dollar)
+        and @voice.rules.units.get("¢") is some(cent)
+        and said == price_words(
+          dollars,
+          if @is_all_singular or dollars == 1 { dollar.singular } else { dollar.plural },
+          cents,
+          if @is_all_singular or cents == 1 { cent.singular } else { cent.plural },
+        )
+    }
+
     return words is :postfix(:value(_), said)
       and if cents == 0 {
         @voice.calls_unit("$", @is_all_singular or dollars == 1, said)
@@ -188,6 +199,18 @@ spec fn Speaker.is_heard_as_one(self, amount: Expr) -> Bool {
   }
 
   amount.whole_value() == 1
+}
+
+// Two numbers that one phrase hides have the same words with their unit, singular or not.
+pub proof fn a_unit_tells_nothing_hidden(speaker: Speaker, a: Numeral, b: Numeral, unit: Text) {
+  require speaker.voice.reading_of(a) is some(:words(_))
+  require speaker.voice.reading_of(a) == speaker.voice.reading_of(b)
+  claim every for_a: Words, for_b: Words {
+    if speaker.may_say(:measure(:number(a), unit), for_a)
+        and speaker.may_say(:measure(:number(b), unit), for_b) {
+      for_a == for_b
+    }
+  }
 }
 
 // The words of each cue in turn.
