@@ -49,3 +49,13 @@ text: $(repeat '{20}, {1} AB x-y ... {5}! or ' 20000)
 END
 "$PROGRAM" write long.txt --rules rules.txt --out scripts
 test "$(grep -c '^      - ' scripts/grade-K-review.txt)" = 5
+
+# One very long run of measures, all of which describe a thing.
+cat > measures.txt <<END
+grade: K
+question: 1
+skill: s0
+text: A $(repeat '{3 ft} by ' 50000){$(repeat '2 ft ' 200)} box
+END
+"$PROGRAM" write measures.txt --rules rules.txt --out scripts
+test "$(grep -ow 'f[eo][eo]t' scripts/grade-K-script.txt | sort | uniq -c | xargs)" = '50200 foot'
