@@ -3,8 +3,8 @@
 ## Open questions about the spec
 
 - **Should a capital "A" count where a quotation mark or a parenthesis is beside the start of its
-  sentence?** The ticket has it begin its text or follow a `.`, `?` or `!`, and the program allows only
-  spaces there. So `"A {90°} turn"` and `He said, "Go." A {90°} turn` keep "degrees".
+  sentence?** The ticket has it begin its text or follow a `.`, `?` or `!`, and the program allows
+  only spaces there. So `"A {90°} turn"` and `He said, "Go." A {90°} turn` keep "degrees".
 
 ## Rules that must always hold
 
@@ -62,10 +62,10 @@
 - A product with no sign is read as it's printed ("two X"), with "times" only where its factors
   would run together. So `-2sqrt(3)` is read like `-2 * sqrt(3)`.
 - Letters that multiply have to touch. After a space they're a unit, and `5cm` is refused.
-- An ordinal is refused wherever a whole number may stand, as in `1/4th` and `x^2nd`. After a decimal,
-  or with any more letters than an `s`, its ending is a product.
-- A price before a word such as "million" is refused if it ends its expression as that's typed, as in
-  `{3 * $2} million`. One that a parenthesis or a bar closes isn't.
+- An ordinal is refused wherever a whole number may stand, as in `1/4th` and `x^2nd`. After a
+  decimal, or with any more letters than an `s`, its ending is a product.
+- A price before a word such as "million" is refused if it ends its expression as that's typed, as
+  in `{3 * $2} million`. One that a parenthesis or a bar closes isn't.
 - One number with a comma in parentheses, as in `(3,400)` or `(-3,400)`, may be a pair, and is
   refused. A negative number or a fraction is accepted in a calculation, as in `5 + (-3,400)`, and
   `(x + 3,400)` is a sum.
@@ -75,12 +75,12 @@
 - Decimals are read with "point", and never by place value. A whole number with a leading zero, or
   with more than 18 digits, is read digit by digit.
 - Outside a measure that describes a thing, a unit is singular after 1 and after a fraction below 1,
-  unless a neutral phrase stands for a number in its own amount. Each part of `1 ft 1.5 in` is judged
-  by itself.
+  unless a neutral phrase stands for a number in its own amount. Each part of `1 ft 1.5 in` is
+  judged by itself.
 - The numbers of such a measure are whole numbers, decimals, mixed numbers and fractions of two
-  numbers. One with `pi`, a letter, a blank, a power or printed parentheses stays plural. "By" may be
-  in any case, and only carries the singular forward. A hyphen ends a word, so `{25¢} coin-operated`
-  is singular.
+  numbers. One with `pi`, a letter, a blank, a power or printed parentheses stays plural. "By" may
+  be in any case, and only carries the singular forward. A hyphen ends a word, so
+  `{25¢} coin-operated` is singular.
 - Neutral wording covers everything in braces in the question, its tables and its choices. A number
   that should be heard as usual has to be written in words. `-` and `negative` are separate topics.
 - If anything that the skill tests is in braces, the review sheet says "Neutral wording is used". It

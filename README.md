@@ -63,13 +63,13 @@ or `m/s` by itself: write `unit m^2` for the unit, and `m ^ 2` for the power. A 
 needs a space on each side of its colon, so `x:y` and `$3:50` are refused too.
 [src/units.stet](src/units.stet) lists the standard units.
 
-An ordinal is written in words, as "third". A whole number that's followed by its own ordinal ending,
-as in `3rd`, `22ND` or `10ths`, is refused. For the product, write `3r*d`.
+An ordinal is written in words, as "third". A whole number that's followed by its own ordinal
+ending, as in `3rd`, `22ND` or `10ths`, is refused. For the product, write `3r*d`.
 
-A measure that describes a thing has all of its units in the singular, so `a {12 oz} can` is "a twelve
-ounce can", and `a {$1.25} toy` is "a one dollar and twenty-five cent toy". A measure is only a price,
-or only numbers with their units, and may be negative. It describes a thing if, with only spaces
-between:
+A measure that describes a thing has all of its units in the singular, so `a {12 oz} can` is "a
+twelve ounce can", and `a {$1.25} toy` is "a one dollar and twenty-five cent toy". A measure is only
+a price, or only numbers with their units, and may be negative. It describes a thing if, with only
+spaces between:
 
 - it follows "a" or "an". With a capital, that word has to begin its text, title, cell or choice, or
   follow a `.`, `?` or `!`, so `Turn Figure A {90°} left` keeps "degrees";
@@ -118,8 +118,8 @@ is what `div` says.
 
 - Nothing is added at `{4}; and {2/3}`, `{4}. And {2/3}` or `{$4} and {50¢}`, or beside a number
   that's written in words, as in `four and {2/3}`. Each may be heard as one amount.
-- `"{20}", "{1}"`, and a cell `{1}` that's read after its heading `{20}`, aren't listed as two numbers
-  that may be heard as one. A question with a table is on the review sheet anyway.
+- `"{20}", "{1}"`, and a cell `{1}` that's read after its heading `{20}`, aren't listed as two
+  numbers that may be heard as one. A question with a table is on the review sheet anyway.
 - Anywhere but in the three places above, a measure stays plural, so `two {12 oz} cans` is "two
   twelve ounces cans". Write `two {12}-ounce cans`.
 - A ratio is read with "to", which is what classrooms say, though it sounds like "two". A district
@@ -208,8 +208,8 @@ way, and no phrase has two roles.
 - Under those same skills, a unit agrees with an amount that's spoken, and is plural after one that
   a phrase hides. So `{1/2 lb + 1 lb}` may be "the fraction shown pounds plus one pound".
 - In each part of a question, 17 measures are singular in some 20 sentences where they describe a
-  thing, and keep their own words in some 30 others. Under every way to test the four kinds of numbers,
-  only their units change. A hidden number changes no word in any of those sentences.
+  thing, and keep their own words in some 30 others. Under every way to test the four kinds of
+  numbers, only their units change. A hidden number changes no word in any of those sentences.
 - For each thing that a skill can test, and some 30 expressions, the review sheet lists those that
   hold it, and says that it isn't in braces only if none does.
 - Scripts leave no digit or symbol to read, and don't name the skill.
