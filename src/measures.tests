@@ -239,3 +239,10 @@ test "a capital article only counts with nothing but spaces between it and a sen
   passages: List<Text> = [`"A # turn"`, "(A # turn)", `Say "Go." A # turn`]
   check_words("text: @", passages, "90°", "ninety degrees", rules.parse("grade 4\nskill s"))
 }
+
+test "two numbers are heard as one by the words of the script" {
+  book = rules.parse("grade 4\nskill s\nunit pk \"pack of twenty\" \"packs\"")
+  advice = concerns.Kind.heard_as_one.advice
+  expect places.listed(advice, `text: Take a {3 pk}, {1}`, book).size == 1
+  expect places.listed(advice, `text: Take {3 pk}, {1}`, book) == []
+}
