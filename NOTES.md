@@ -2,9 +2,7 @@
 
 ## Open questions about the spec
 
-- **Should a capital "A" count where a quotation mark or a parenthesis is beside the start of its
-  sentence?** The ticket has it begin its text or follow a `.`, `?` or `!`, and the program allows
-  only spaces there. So `"A {90°} turn"` and `He said, "Go." A {90°} turn` keep "degrees".
+None.
 
 ## Rules that must always hold
 
@@ -16,7 +14,8 @@
 4. Every answer choice is read once, in printed order, and in the same style as the others.
 5. Every proctor says the same thing: a script leaves no digit or symbol to put into words.
 6. A reading time allows for every word and every pause.
-7. A mistake in the questions or the rules is reported, and no script is written from a guess.
+7. A mistake in the questions, the rules or a review sheet is reported, and no script is written
+   from a guess.
 8. Two numbers that are joined by "and" never sound like one mixed number.
 9. No choice has a number in braces read by name while neutral wording has another choice read
    digit by digit.
@@ -26,10 +25,15 @@
 11. The review sheet says that what's tested isn't in braces only when that's true.
 12. A question is on the review sheet if any part of it has one of README.md's signs of math in
     prose, or two numbers that README.md says may be heard as one.
+13. A signature never covers words or concerns that its reviewer didn't see, and nothing typed in a
+    question can pass for a signature or a note.
+14. No run loses a signature or a note from an unchanged question.
+15. A script says FINAL only if every box in its run is signed.
 
 ## Other rules that a user would notice
 
-- The notation, the questions file and the rules file are as README.md describes them.
+- The notation, the questions file, the rules file, signing and `--final` are as README.md describes
+  them.
 - Printed parentheses around an operation are always read, so `(2 + 3) + 4` and `2 + 3 + 4` sound
   different. "Only where needed" is about the phrases that the program adds.
 - Where neutral wording hides the grouping, as when `+` and `*` are both "the sign shown", the signs
@@ -119,5 +123,23 @@
 - Only the first mistake in each question is reported.
 - An expression has at most 1,000 characters, a pace is from 1 to 1,000, and a pause is at most an
   hour.
+- A `check:` line may also stand between a table's rows. Each one has its own box, even if two are
+  alike, and any kind of space in it is printed as a plain one.
+- A signature's letters may be of any alphabet, and may have spaces around them, but not between
+  them. `JM` and `jm` are two signatures.
+- On a sheet, a line that's indented at least four columns more than the box above it continues that
+  box, whatever it begins with. A tab is four columns. Any other box, note or question's heading may
+  be indented as the reviewer likes. The program never wraps a line just before `[`, `#` or
+  "Question", even if that makes it too long.
+- Entries are compared word by word. So splitting a `text:` line between its sentences costs no
+  signature, but retyping `{2<3}` as `{2 < 3}` does if the entry quotes it.
+- A note belongs to the question above it. Those above the first question go under the sheet's
+  heading, and any other text there is dropped.
+- On a sheet too, `05a` and `5A` are one question. Respelling its number is a change.
+- A title that looks like a note or a question's heading has "Title:" before it on the sheet.
+- Every mistake in every grade's sheet is reported, and comes before a refusal by `--final`. A sheet
+  that isn't UTF-8 is unreadable.
+- A refused `--final` doesn't make the output folder. A later run without `--final` replaces final
+  scripts with ordinary ones.
 - A run replaces the two files of each grade in its questions file, and leaves other files alone.
   Each file is saved whole, but a run that fails partway may leave some from the run before.

@@ -122,6 +122,8 @@ is what `div` says.
   numbers that may be heard as one. A question with a table is on the review sheet anyway.
 - Anywhere but in the three places above, a measure stays plural, so `two {12 oz} cans` is "two
   twelve ounces cans". Write `two {12}-ounce cans`.
+- A capital "A" doesn't count where a quotation mark or a parenthesis is beside the start of its
+  sentence. So `"A {90°} turn"` and `He said, "Go." A {90°} turn` keep "degrees".
 - A ratio is read with "to", which is what classrooms say, though it sounds like "two". A district
   can choose other words, as in `say : "compared with"`.
 - Grouping comes first, so a neutral phrase for fractions doesn't hide `(x + 1)/2` or `2x/3`. They're
