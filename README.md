@@ -114,6 +114,16 @@ A line such as `grades 3-5` or `grade K` begins a section. Where lines disagree,
 Rules whose phrases a listener couldn't tell apart are refused, such as `say / "divided by"`, which
 is what `div` says.
 
+## The review sheet
+
+Under a question's heading come the lines of its script, without their pauses, and then a box for
+each thing to check.
+
+    Question 2: data
+      > Question two.
+      > Look at the graph.
+      [ ] The text may mention a picture, which the script doesn't describe.
+
 ## Limits
 
 - Nothing is added at `{4}; and {2/3}`, `{4}. And {2/3}` or `{$4} and {50¢}`, or beside a number

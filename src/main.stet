@@ -84,13 +84,15 @@ fn write(file: cli.File, options: Write) {
 
     label = rules.grade_label(grade)
     written = script.of(booklet.title, grade, all)
-    sheet = review.of(booklet.title, grade, all, written.edition)
+    sheet = review.of(all)
 
     // The sheet is saved first, so that a run that's cut short leaves no script without one.
-    pages.push(("grade-{label}-review.txt", sheet.text))
+    pages.push(
+      ("grade-{label}-review.txt", sheet.printed(booklet.title, grade, written.edition, all.size))
+    )
     pages.push(("grade-{label}-script.txt", written.text))
     summary.add("grade {label}: {all.size.with_noun("question", "questions")}, ")
-    summary.add("about {layout.duration(written.seconds)}, {sheet.question_count} to review\n")
+    summary.add("about {layout.duration(written.seconds)}, {sheet.entries.size} to review\n")
   }
 
   {

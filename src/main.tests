@@ -63,6 +63,10 @@ test "write saves a review sheet for the same edition" with scenarios {
       1 of 1 question to check. This sheet isn't for proctors or pupils.
 
       Question 1: comparing, which tests reading < >
+        > Question one.
+        > Which is true?
+        > Choice A: one half the symbol shown one third.
+        > Choice B: one fourth the symbol shown one third.
         [ ] Neutral wording is used. Check that the rest of the question doesn't give
             it away.
             - {1/2 < 1/3} is "one half the symbol shown one third"
@@ -326,7 +330,8 @@ test "the sheet lists what's tested, even if its neutral words are the usual one
       `
     expect written("dec", question, digit_skills)[0] == "about 29 s, 1 to review"
     expect sheet().ends_with(
-      "which tests reading decimals "
+      "which tests reading decimals > Question one. > Which is three and twenty-five hundredths? "
+        + "> Choice A: three point two five. > Choice B: zero point three two five. "
         + "[ ] Neutral wording is used. Check that the rest of the question doesn't give it away. "
         + `- {3.25} is "three point two five" - {0.325} is "zero point three two five"`
     )
@@ -382,8 +387,14 @@ test "prose that may be math goes on the sheet" with scenarios {
       `text: What comes next? {2}, {4}, {6}, ...`,
     ]) == CommandResult { stdout: "grade 5: 5 questions, about 47 s, 5 to review\n" }
     advice = "[ ] Proctors may read this in different ways. Write it in words."
-    for at, typed in ["IV", "P'", "x-y", `{5}!`, "..."] {
-      expect sheet().contains("Question {at + 1}: plain {advice} - {typed}")
+    for (number, words, typed) in [
+      (1, "one. > The point is in Quadrant IV.", "IV"),
+      (2, "two. > Where is P' now?", "P'"),
+      (3, "three. > Find x-y.", "x-y"),
+      (4, "four. > What is five!", `{5}!`),
+      (5, "five. > What comes next? two, four, six, ...", "..."),
+    ] {
+      expect sheet().contains("Question {number}: plain > Question {words} {advice} - {typed}")
     }
 
     expect write_plain([
@@ -422,9 +433,13 @@ test "two numbers that may be heard as one go on the sheet" with scenarios {
     ]) == CommandResult { stdout: "grade 5: 3 questions, about 48 s, 3 to review\n" }
     advice = "[ ] Two numbers may be heard as one. Put a word between them."
     expect sheet().ends_with(
-      "Question 1: plain {advice} - \{300} and \{40} is \"three hundred and forty\" "
-        + "Question 2: plain {advice} - \{20}, \{1} is \"twenty, one\" "
-        + "Question 3: plain {advice} - \{2,000} and \{400} is \"two thousand and four hundred\""
+      "Question 1: plain > Question one. > What is the sum of three hundred and forty? "
+        + "{advice} - \{300} and \{40} is \"three hundred and forty\" "
+        + "Question 2: plain > Question two. > Order twenty, one, nine. "
+        + "{advice} - \{20}, \{1} is \"twenty, one\" "
+        + "Question 3: plain > Question three. > Which pair is it? "
+        + "> Choice A: two thousand and four hundred. > Choice B: seven and eight. "
+        + "{advice} - \{2,000} and \{400} is \"two thousand and four hundred\""
     )
   })
 }

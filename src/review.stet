@@ -1,36 +1,26 @@
-// Lays out the sheet of delicate questions. It names their skills, so it isn't for proctors.
+// Decides what's on the sheet of delicate questions.
 import ./concerns
-import ./layout
 import ./questions { Question }
-import ./rules { Grade }
+import ./reading
+import ./sheet { Checkbox, Entry, Sheet }
 
-pub data Sheet { text: Text, question_count: Int }
+pub fn of(all: [Question]) -> Sheet {
+  claim result.entries.size == all.count(question => not concerns.of(question).is_empty())
 
-// `edition` is that of the script which the sheet is about.
-pub fn of(title: Str, grade: Grade, all: [Question], edition: Str) -> Sheet {
-  claim result.question_count == all.count(question => not concerns.of(question).is_empty())
-
-  var body = "", question_count = 0
-  for question in all {
-    found = concerns.of(question)
-    if found.is_empty() { continue }
-
-    question_count += 1
-    topics = question.voice.tested.map(topic => topic.key()).join(" ")
-    body.add("\nQuestion {question.number}: {question.skill}")
-    body.add(if topics.is_empty() { "\n" } else { ", which tests reading {topics}\n" })
-    for concern in found {
-      body.add(item("  [ ]", concern.kind.advice))
-      for detail in concern.details { body.add(item("      -", detail)) }
-    }
-  }
-
-  summary = "{question_count} of {all.size.with_noun("question", "questions")} to check."
-  text = layout.heading("REVIEW SHEET", title, grade, edition)
-    + "{summary} This sheet isn't for proctors or pupils.\n{body}"
-  Sheet { text, question_count }
+  Sheet { entries: all.filter_map(question => entry_for(question)) }
 }
 
-fn item(marker: Str, text: Str) -> Text {
-  layout.wrapped(["{marker}"] + layout.words(text), indent: " ".repeat(marker.size + 1))
+// Returns none if there's nothing to check.
+fn entry_for(question: Question) -> Entry? {
+  boxes = concerns.of(question)
+    .map(concern => Checkbox { text: concern.kind.advice, details: concern.details })
+  if boxes.is_empty() { return none }
+
+  topics = question.voice.tested.map(topic => topic.key()).join(" ")
+  Entry {
+    number: question.number,
+    skill: question.skill + if topics.is_empty() { "" } else { ", which tests reading {topics}" },
+    script: reading.of(question).lines().map(line => line.words),
+    boxes,
+  }
 }
