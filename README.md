@@ -39,6 +39,10 @@ A `grade:` line, from K to 12, covers the questions after it. `skill:` comes str
 A `sideways table:` has its headings in the first column. Text or a table that follows a choice is
 a part of that choice. A line that starts with `#` is a comment, in the rules too.
 
+A `check:` line may stand wherever a `text:` line may, as in `check: Is the spinner in large print?`.
+It adds a box to the review sheet, after the program's own, and changes nothing in the script. It may
+hold any characters, but can't be empty.
+
 Every digit, symbol and unit abbreviation goes in braces. Outside them, `___` is a blank. An `x` or
 `X` alone between two expressions or blanks is refused: write `{3 * 4}`, or `{3 ft} by {4 ft}`.
 A price in dollars just before the word thousand, million, billion or trillion is refused too: write

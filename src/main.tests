@@ -558,6 +558,22 @@ test "a reading time follows from a district's own singular" with scenarios {
   })
 }
 
+test "a check adds a box after the program's own, and leaves the script alone" with scenarios {
+  with_tool(() => {
+    _ = write_plain(["text: Look at the graph.", "text: Spin it."])
+    script = read_file("a/grade-5-script.txt")
+    expect write_plain([
+      "check: Is side \{AB}\u{2028}3 cm?\ntext: Look at the graph.\ncheck: Is [B] too easy?",
+      "text: Spin it.\ncheck: There's a spinner.",
+    ]) == CommandResult { stdout: "grade 5: 2 questions, about 16 s, 2 to review\n" }
+    expect read_file("a/grade-5-script.txt") == script
+    expect sheet().ends_with(
+      "the script doesn't describe. [ ] Is side \{AB} 3 cm? [ ] Is [B] too easy? "
+        + "Question 2: plain > Question two. > Spin it. [ ] There's a spinner."
+    )
+  })
+}
+
 const sample_rules: [u8] = embed "../example/rules.txt"
 const sample_questions: [u8] = embed "../example/questions.txt"
 

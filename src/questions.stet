@@ -16,6 +16,7 @@ pub data Question {
   voice: Voice,
   stem: List<Block> = [],
   choices: List<Choice> = [],  // in printed order
+  checks: List<Text> = [],     // what the district wants reviewed, which is never read aloud
 }
 
 pub data Choice { label: Char, body: List<Block> }
@@ -212,10 +213,15 @@ fn parse_question(lines: [Line], rules: Rules) -> Question {
   skill = lines[1]
   voice = Voice.for_skill(rules, skill.value) catch invalid { fail skill.mistake(invalid.message) }
   var question = Question { number: first.value, skill: skill.value, voice }
-  for at in 2..lines.size {
-    line = lines[at]
-    if lines[at - 2].key is "table" | "sideways table" and line.is_markdown_rule() { continue }
-    question.add(line, rules.units) catch invalid { fail line.mistake(invalid.message) }
+
+  // The keys of the last two lines, not counting checks, which have no part in a table's layout.
+  var keys = (first.key, skill.key)
+  for line in lines[2..] {
+    if not (keys.0 is "table" | "sideways table" and line.is_markdown_rule()) {
+      question.add(line, rules.units) catch invalid { fail line.mistake(invalid.message) }
+    }
+
+    if line.key != "check" { keys = (keys.1, line.key) }
   }
 
   if question.stem.is_empty() { fail first.mistake("the question has no text") }
@@ -264,6 +270,8 @@ fn Question.add(edit self, line: Line, units: Units) {
   match line.key {
     "text" if line.value.is_empty() => fail Invalid { message: "the text is empty" }
     "text" => blocks.push(:text(passage.parse(line.value, units)))
+    "check" if line.value.is_empty() => fail Invalid { message: "the check is empty" }
+    "check" => @checks.push(line.value)
     "table" | "sideways table" => {
       title = passage.parse(line.value, units)
       blocks.push(:table(Table { title, is_sideways: line.key != "table", lines: [] }))

@@ -64,15 +64,20 @@ test "questions are kept by grade, with their parts in printed order" {
 }
 
 test problem {
-  ""                              => "2: the question has no text"
-  "text:"                         => "4: the text is empty"
-  "text: Pick.\nA. one\nA. two"   => "6: the question already has a choice A"
-  "text: Pick.\nA. one\nB."       => "2: choice B is empty"
-  "text: Pick.\na. one"           => "5: expected 'text:', 'table:', a row or a choice such as 'A.'"
-  "text: Pick.\nskill: comparing" => "5: expected 'text:', 'table:', a row or a choice such as 'A.'"
-  "text: Pick.\n| a |"            => "5: expected 'table:' before its rows"
-  "table:\n| a | b |"             => "2: a table needs its headings and at least one line of cells"
-  "table:\n| a | b |\n| c |"      => "6: this row has 1 cell, but the first has 2"
+  ""                                       => "2: the question has no text"
+  "text:"                                  => "4: the text is empty"
+  "text: Pick.\ncheck: \u{a0}"             => "5: the check is empty"
+  "check: Look."                           => "2: the question has no text"
+  "text: Pick.\nA.\ncheck: Look."          => "2: choice A is empty"
+  "text: Pick.\nquestion: 2\ncheck: Look." => "5: expected 'skill:' on the next line"
+  "text: Pick.\ngrade: 3\ncheck: Look."    => "6: expected 'question:', 'grade:' or the file's one 'title:'"
+  "text: Pick.\nA. one\nA. two"            => "6: the question already has a choice A"
+  "text: Pick.\nA. one\nB."                => "2: choice B is empty"
+  "text: Pick.\na. one"                    => "5: expected 'text:', 'table:', a row or a choice such as 'A.'"
+  "text: Pick.\nskill: comparing"          => "5: expected 'text:', 'table:', a row or a choice such as 'A.'"
+  "text: Pick.\n| a |"                     => "5: expected 'table:' before its rows"
+  "table:\n| a | b |"                      => "2: a table needs its headings and at least one line of cells"
+  "table:\n| a | b |\n| c |"               => "6: this row has 1 cell, but the first has 2"
   "sideways table:\n| a | b |\n| c | d | e |" => "6: this row has 3 cells, but the first has 2"
 }
 
@@ -204,4 +209,17 @@ test "any other expression may come before that word, and any other word after a
   }
 
   expect problem(place.replace("@", `a million {$2} bills`)) == ""
+}
+
+test "a check may stand on any line after the skill, and changes nothing else" {
+  ruled = "table:\n| a |\n|---|\n| b |"
+  lines = each(places.all + [ruled]).replace("@", `{1/2}`).lines().map(line => "{line}")
+  book = rules.parse(district)
+  start = "grade: 4\nquestion: 1\nskill: adding\n"
+  plain = parse(start + lines.join("\n"), book).grades[4][0]
+  typed = `A. 3/4 cm: {1/2x} | [x] # }`
+  for at in 0..=lines.size {
+    text = (lines[..at] + ["check: {typed}"] + lines[at..] + ["check:last"]).join("\n")
+    expect parse(start + text, book).grades[4] == [Question { ..plain, checks: [typed, "last"] }]
+  }
 }

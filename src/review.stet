@@ -4,16 +4,21 @@ import ./questions { Question }
 import ./reading
 import ./sheet { Checkbox, Entry, Sheet }
 
+spec fn needs_review(question: Question) -> Bool {
+  not concerns.of(question).is_empty() or not question.checks.is_empty()
+}
+
 pub fn of(all: [Question]) -> Sheet {
-  claim result.entries.size == all.count(question => not concerns.of(question).is_empty())
+  claim result.entries.size == all.count(question => needs_review(question))
 
   Sheet { entries: all.filter_map(question => entry_for(question)) }
 }
 
 // Returns none if there's nothing to check.
 fn entry_for(question: Question) -> Entry? {
-  boxes = concerns.of(question)
-    .map(concern => Checkbox { text: concern.kind.advice, details: concern.details })
+  found = concerns.of(question)
+  boxes = found.map(concern => Checkbox { text: concern.kind.advice, details: concern.details })
+    + question.checks.map(text => Checkbox { text })
   if boxes.is_empty() { return none }
 
   topics = question.voice.tested.map(topic => topic.key()).join(" ")

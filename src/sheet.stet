@@ -1,4 +1,5 @@
 // The text of a review sheet. It names the questions' skills, so it isn't for proctors.
+import unicode
 import ./layout
 import ./rules { Grade }
 
@@ -34,5 +35,7 @@ fn Entry.printed(self) -> Text {
 }
 
 fn item(marker: Str, text: Str) -> Text {
-  layout.wrapped(["{marker}"] + layout.words(text), indent: " ".repeat(marker.size + 1))
+  // A check may hold a space that an editor would show as a line break, such as U+2028.
+  words = unicode.words(text).map(word => "{word}")
+  layout.wrapped(["{marker}"] + words, indent: " ".repeat(marker.size + 1))
 }
