@@ -15,8 +15,8 @@ changes with the script's words, so proctors can check that they hold the same o
 expression. The two above print "the quantity X plus one, end quantity, over two" and "four zero
 five two".
 
-The exit code is 1 for mistakes in the input, which are listed by line, and then nothing is
-written. It's 2 for a wrong command line or a file that can't be read, and 3 for one that can't be
+The exit code is 1 for mistakes in the input or an old sheet, which are listed by file and line, and
+then nothing is written. It's 2 for a wrong command line or a file that can't be read, and 3 for one that can't be
 written.
 
 ## The questions file
@@ -126,7 +126,15 @@ each thing to check.
     Question 2: data
       > Question two.
       > Look at the graph.
-      [ ] The text may mention a picture, which the script doesn't describe.
+      [JM] The text may mention a picture, which the script doesn't describe.
+    # Pupils have the graph in large print.
+
+A reviewer edits the sheet in place, and signs a box with one to eight letters, such as `[JM]` or
+`[x]`. A box with only spaces, or nothing, is empty. A line that starts with `#` is a note.
+
+`write` reads each grade's old sheet before replacing it. These are mistakes there: anything else in
+a box, a question that's listed twice, and an unindented line below the first question that's
+neither a question's heading nor a note.
 
 ## Limits
 

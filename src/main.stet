@@ -4,10 +4,11 @@ import system
 import ./layout
 import ./mistakes { Invalid, Mistakes }
 import ./passage
-import ./questions
+import ./questions { Booklet }
 import ./review
-import ./rules { Rulebook, Rules }
+import ./rules { Grade, Rulebook, Rules }
 import ./script
+import ./sheet { Sheet }
 import ./vocabulary
 import ./voice { Voice }
 import ./wording { Speaker }
@@ -40,24 +41,50 @@ Say is cli.Cli {
 }
 
 type Failure =
-  | wrong_file(name: Text, Mistakes)
+  | wrong_files(List<(Text, Mistakes)>)  // each with its name
   | wrong_argument(Text)
   | unreadable(Text)
   | unwritable(Text)
 
+const byte_order_mark = "\u{feff}"
+
 fn read_text(file: cli.File) -> Text {
   text = io.read_text(file.path()) catch e { fail Failure.unreadable("{e}") }
-  text.trim_prefix("\u{feff}")
+  text.trim_prefix(byte_order_mark)
 }
 
 fn read_rules(file: cli.File) -> Rulebook {
   text = read_text(file)
-  rules.parse(text) catch found { fail Failure.wrong_file(file.text(), found) }
+  rules.parse(text) catch found { fail Failure.wrong_files([(file.text(), found)]) }
+}
+
+fn sheet_name(grade: Grade) -> Text { "grade-{rules.grade_label(grade)}-review.txt" }
+fn script_name(grade: Grade) -> Text { "grade-{rules.grade_label(grade)}-script.txt" }
+
+// The old sheet of each grade. One that's missing is like one with nothing on it.
+fn read_sheets(out: cli.File, booklet: Booklet) -> Map<Grade, Sheet> {
+  var sheets = Map<Grade, Sheet>(), wrong = List<(Text, Mistakes)>()
+  for grade, _ in booklet.grades {
+    name = sheet_name(grade)
+    text = io.read_text("{out.path()}/{name}") catch e {
+      if e.reason is :missing { "" } else { fail Failure.unreadable("{e}") }
+    }
+
+    sheets[grade] = sheet.parse(text.trim_prefix(byte_order_mark), booklet.title) catch found {
+      wrong.push(("{out.text().trim_suffix("/")}/{name}", found))
+      continue
+    }
+  }
+
+  if not wrong.is_empty() { fail Failure.wrong_files(wrong) }
+  sheets
 }
 
 fn write(file: cli.File, options: Write) {
-  // Nothing is written unless the questions, and so the rules, were read without a mistake.
+  // Nothing is written unless the rules, the questions and the old sheets were read without a
+  // mistake.
   claim before io.save(_, _, _) { questions.parse returned _ }
+  claim before io.save(_, _, _) { read_sheets returned _ and sheet.parse never failed }
   claim never uses files except [files.read, io.save, io.make_folders, io.lock]
 
   // A run that succeeds has saved the whole script of every grade.
@@ -73,7 +100,36 @@ fn write(file: cli.File, options: Write) {
 
   book = read_rules(options.rules)
   text = read_text(file)
-  booklet = questions.parse(text, book) catch found { fail Failure.wrong_file(file.text(), found) }
+  booklet = questions.parse(text, book) catch found {
+    fail Failure.wrong_files([(file.text(), found)])
+  }
+
+  {
+    summary = replace_pages(booklet, options, [file, options.rules])
+    io.write_stdout(summary)
+  } catch io.Error(e) {
+    fail Failure.unwritable("{e}")
+  }
+}
+
+// Returns the summary.
+fn replace_pages(booklet: Booklet, options: Write, inputs: [cli.File]) -> Text {
+  claim if succeeds {
+    every grade, all in booklet.grades {
+      any io.save(_, saved, _) returned _ {
+        saved == script.of(booklet.title, grade, all).text.bytes
+      }
+    }
+  }
+
+  folder = options.out.path()
+  io.make_folders(folder)
+
+  // Two runs take turns, so that the folder doesn't end up with some pages from each, and so that
+  // the sheets which a run reads are those that it replaces.
+  _lock = io.lock("{folder}/")
+  refuse_to_replace(inputs, folder, booklet)
+  _ = read_sheets(options.out, booklet)
 
   var pages = List<(Text, Text)>(), summary = ""
   for grade, all in booklet.grades {
@@ -82,43 +138,38 @@ fn write(file: cli.File, options: Write) {
         or any page in pages { page.1 == script.of(booklet.title, done, its_questions).text }
     }
 
-    label = rules.grade_label(grade)
     written = script.of(booklet.title, grade, all)
-    sheet = review.of(all)
+    current = review.of(all)
 
     // The sheet is saved first, so that a run that's cut short leaves no script without one.
     pages.push(
-      ("grade-{label}-review.txt", sheet.printed(booklet.title, grade, written.edition, all.size))
+      (sheet_name(grade), current.printed(booklet.title, grade, written.edition, all.size))
     )
-    pages.push(("grade-{label}-script.txt", written.text))
-    summary.add("grade {label}: {all.size.with_noun("question", "questions")}, ")
-    summary.add("about {layout.duration(written.seconds)}, {sheet.entries.size} to review\n")
+    pages.push((script_name(grade), written.text))
+    summary.add("grade {rules.grade_label(grade)}: {all.size.with_noun("question", "questions")}, ")
+    summary.add("about {layout.duration(written.seconds)}, {current.entries.size} to review\n")
   }
 
-  {
-    save_pages(options.out.path(), pages, [file, options.rules])
-    io.write_stdout(summary)
-  } catch io.Error(e) {
-    fail Failure.unwritable("{e}")
+  save_pages(folder, pages)
+  summary
+}
+
+fn refuse_to_replace(inputs: [cli.File], folder: Path, booklet: Booklet) {
+  for grade, _ in booklet.grades {
+    for name in [sheet_name(grade), script_name(grade)] {
+      for input in inputs {
+        if io.is_same_file("{folder}/{name}", input.path()) {
+          fail Failure.unwritable("{name} would replace the input {input.text()}")
+        }
+      }
+    }
   }
 }
 
-fn save_pages(folder: Path, pages: [(Text, Text)], inputs: [cli.File]) {
+fn save_pages(folder: Path, pages: [(Text, Text)]) {
   claim if succeeds {
     every page in pages {
       any io.save(_, saved, _) returned _ { saved == page.1.bytes }
-    }
-  }
-
-  io.make_folders(folder)
-
-  // Two runs take turns, so that the folder doesn't end up with some pages from each.
-  _lock = io.lock("{folder}/")
-  for (name, _) in pages {
-    for input in inputs {
-      if io.is_same_file("{folder}/{name}", input.path()) {
-        fail Failure.unwritable("{name} would replace the input {input.text()}")
-      }
     }
   }
 
@@ -163,8 +214,11 @@ fn main() -> u8 {
     }
   } catch failure {
     return match failure {
-      :wrong_file(name, found) => {
-        for mistake in found.all { _ = report(1, "{name}:{mistake.line}: {mistake.message}") }
+      :wrong_files(files) => {
+        for (name, found) in files {
+          for mistake in found.all { _ = report(1, "{name}:{mistake.line}: {mistake.message}") }
+        }
+
         1
       }
       :wrong_argument(message) => report(1, message)

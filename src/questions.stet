@@ -142,7 +142,7 @@ pub fn parse(text: Str, book: Rulebook) -> Booklet {
         if is_grade_wrong { continue }
         current = grade else fail first.mistake("expected a line such as 'grade: 4' first")
         question = parse_question(lines, book[current])
-        if not numbers.add((current, question.number.trim_start_chars("0").lower_ascii())) {
+        if not numbers.add((current, number_key(question.number))) {
           fail first.mistake("this grade already has a question {question.number}")
         }
 
@@ -245,10 +245,13 @@ fn parse_question(lines: [Line], rules: Rules) -> Question {
   question
 }
 
-fn is_question_number(text: Str) -> Bool {
+pub fn is_question_number(text: Str) -> Bool {
   digits = text.bytes.skip(0, ascii_set("0123456789"))
   digits > 0 and (digits == text.size or text.size == digits + 1 and text[digits].is_letter())
 }
+
+// It's the same for each spelling of a question's number, such as 05a and 5A.
+pub fn number_key(number: Str) -> Text { number.trim_start_chars("0").lower_ascii() }
 
 fn Question.add(edit self, line: Line, units: Units) {
   if line.key.bytes is [label] and label is 'A'..='Z' {

@@ -1,9 +1,15 @@
-// The text of a review sheet. It names the questions' skills, so it isn't for proctors.
+// Prints a review sheet, and reads it back once a reviewer has edited it. It names the questions'
+// skills, so it isn't for proctors.
 import unicode
 import ./layout
+import ./mistakes { Invalid, Mistakes }
+import ./questions
 import ./rules { Grade }
 
-pub data Sheet { entries: List<Entry> = [] }
+pub data Sheet {
+  notes: List<Text> = [],  // those above the first question
+  entries: List<Entry> = [],
+}
 
 // One question's part of a sheet.
 pub data Entry {
@@ -11,9 +17,10 @@ pub data Entry {
   skill: Text,  // with what it tests
   script: List<Text> = [],
   boxes: List<Checkbox> = [],
+  notes: List<Text> = [],  // each with its #
 }
 
-pub data Checkbox { text: Text, details: List<Text> = [] }
+pub data Checkbox { text: Text, details: List<Text> = [], signature: Text? = none }
 
 // `edition` is that of the script which the sheet is about, and `total` counts its questions.
 pub fn Sheet.printed(self, title: Str, grade: Grade, edition: Str, total: Size) -> Text {
@@ -38,4 +45,103 @@ fn item(marker: Str, text: Str) -> Text {
   // A check may hold a space that an editor would show as a line break, such as U+2028.
   words = unicode.words(text).map(word => "{word}")
   layout.wrapped(["{marker}"] + words, indent: " ".repeat(marker.size + 1))
+}
+
+// A box's text begins this many columns after its bracket.
+const box_width = 4
+
+const tab_width = 4
+const max_signature_letters = 8
+const line_ends = ascii_set("\r\n")
+
+// Fails with `Mistakes`. A line break tells nothing once a reviewer may have moved it, so a box's
+// details are read as a part of its text.
+pub fn parse(text: Str, title: Str) -> Sheet {
+  var reader = Reader {}, mistakes = Mistakes {}
+  for index, raw in text.replace("\r\n", "\n").split_in(line_ends) {
+    (margin, _) = unicode.split_prefix_where(raw, c => c.is_space())
+    line = unicode.trim(raw)
+
+    // A title may look like a note or a question's heading.
+    if line.is_empty() or (index == 1 and line == unicode.trim(title)) { continue }
+
+    indent = margin.char_count() + margin.count("\t") * (tab_width - 1)
+    reader.add(line, indent) catch invalid { mistakes.add(index + 1, invalid.message) }
+  }
+
+  mistakes.fail_if_any()
+  reader.sheet
+}
+
+type Reader {
+  sheet: Sheet = Sheet {},
+  numbers: Set<Text> = Set(),
+  box_indent: Int? = none,  // that of the current question's latest box
+}
+
+fn Reader.add(edit self, line: Str, indent: Int) {
+  // What hangs under a box may have been typed in a question, so it's never more than text.
+  is_hanging = @box_indent is some(box_indent) and indent >= box_indent + box_width
+  if not is_hanging and parse_heading(line) is some(entry) { return @begin(entry) }
+
+  is_note = not is_hanging and line.starts_with("#")
+  edit entry = @sheet.entries.last() else {
+    if is_note { @sheet.notes.push(line) }
+    return
+  }
+
+  if is_note { return entry.notes.push(line) }
+  if indent == 0 {
+    fail Invalid {
+      message: "expected a question's heading, an indented line or a note that starts with #",
+    }
+  }
+
+  if not is_hanging and line.starts_with("[") {
+    @box_indent = indent
+    entry.boxes.push(parse_box(line))
+  } else {
+    entry.add_words(line)
+  }
+}
+
+fn Reader.begin(edit self, take entry: Entry) {
+  number = entry.number
+  @sheet.entries.push(entry)
+  @box_indent = none
+  if not @numbers.add(questions.number_key(number)) {
+    fail Invalid { message: "question {number} is listed twice" }
+  }
+}
+
+fn Entry.add_words(edit self, line: Str) {
+  if edit @boxes.last() is some(box) { return box.text.add(" {line}") }
+
+  // A script has no symbols, so every > in its lines is the sheet's own.
+  if line.starts_with(">") or not @script.is_empty() {
+    @script.push(line.replace(">", " ").trim())
+  } else {
+    @skill.add(" {line}")
+  }
+}
+
+fn parse_heading(line: Str) -> Entry? {
+  (label, skill) = line.cut(':')
+  ["Question", number] = unicode.words(label) else return none
+  if questions.is_question_number(number) {
+    Entry { number, skill: (try skill).trim() }
+  } else {
+    none
+  }
+}
+
+fn parse_box(line: Str) -> Checkbox {
+  refusal = Invalid { message: "a box is empty, or has one to eight letters, as in [JM]" }
+  (inside, some(text)) = line.trim_prefix("[").cut(']') else fail refusal
+  letters = unicode.nfc(unicode.trim(inside))
+  if letters.char_count() > max_signature_letters or not letters.chars.all(unicode.is_letter) {
+    fail refusal
+  }
+
+  Checkbox { text: text.trim(), signature: if letters.is_empty() { none } else { letters } }
 }
