@@ -22,29 +22,62 @@ pub data Entry {
 
 pub data Checkbox { text: Text, details: List<Text> = [], signature: Text? = none }
 
+// What a reviewer saw of an entry, without its spacing, line breaks, signatures and notes.
+pub data Content { number: Text, skill: Text, script: Text, boxes: List<Text> }
+
+pub fn Entry.content(self) -> Content {
+  Content {
+    number: @number,
+    skill: evenly_spaced(@skill),
+    script: evenly_spaced(@script.join(" ")),
+    boxes: @boxes.map(box => evenly_spaced(([box.text] + box.details).join(" - "))),
+  }
+}
+
+fn evenly_spaced(text: Str) -> Text { unicode.words(text).join(" ") }
+
 // `edition` is that of the script which the sheet is about, and `total` counts its questions.
 pub fn Sheet.printed(self, title: Str, grade: Grade, edition: Str, total: Size) -> Text {
-  layout.heading("REVIEW SHEET", title, grade, edition)
+  is_misleading = unicode.trim(title).starts_with("#") or parse_heading(title) is not none
+  layout.heading(
+    "REVIEW SHEET",
+    if is_misleading { "Title: {title}" } else { title },
+    grade,
+    edition,
+  )
     + "{@entries.size} of {total.with_noun("question", "questions")} to check."
     + " This sheet isn't for proctors or pupils.\n"
+    + printed_notes(@notes)
     + @entries.map(entry => entry.printed()).join("")
 }
 
 fn Entry.printed(self) -> Text {
   var text = "\nQuestion {@number}: {@skill}\n"
-  for line in @script { text.add(item("  >", line)) }
+  for line in @script { text.add(item("  >", line, indent: "    ")) }
   for box in @boxes {
-    text.add(item("  [ ]", box.text))
-    for detail in box.details { text.add(item("      -", detail)) }
+    text.add(item("  [{box.signature else " "}]", box.text, indent: "      "))
+    for detail in box.details { text.add(item("      -", detail, indent: "        ")) }
   }
 
-  text
+  text + printed_notes(@notes)
 }
 
-fn item(marker: Str, text: Str) -> Text {
+fn printed_notes(notes: [Text]) -> Text { notes.map(note => "{note}\n").join("") }
+
+fn item(marker: Str, text: Str, indent: Str) -> Text {
+  var pieces: List<Text> = ["{marker}"]
+
   // A check may hold a space that an editor would show as a line break, such as U+2028.
-  words = unicode.words(text).map(word => "{word}")
-  layout.wrapped(["{marker}"] + words, indent: " ".repeat(marker.size + 1))
+  for word in unicode.words(text) {
+    // At the start of a line, these would look like a box, a note or a question's heading.
+    if word[0] is '[' | '#' or word.starts_with("Question") {
+      pieces[pieces.size - 1].add(" {word}")
+    } else {
+      pieces.push(word)
+    }
+  }
+
+  layout.wrapped(pieces, indent)
 }
 
 // A box's text begins this many columns after its bracket.
@@ -62,7 +95,7 @@ pub fn parse(text: Str, title: Str) -> Sheet {
     (margin, _) = unicode.split_prefix_where(raw, c => c.is_space())
     line = unicode.trim(raw)
 
-    // A title may look like a note or a question's heading.
+    // An earlier version printed even a title that looks like a note or a question's heading bare.
     if line.is_empty() or (index == 1 and line == unicode.trim(title)) { continue }
 
     indent = margin.char_count() + margin.count("\t") * (tab_width - 1)

@@ -89,8 +89,87 @@ test "what hangs under a box is its text, and is otherwise what it begins like" 
   }
 }
 
-test "the title is neither a note nor a question" {
+test "an earlier version's bare title is neither a note nor a question" {
   title = each("#1 test", "Question 1: s", "[?] test")
   expect outline("REVIEW SHEET\n{title}\n1 of 1 question to check.\nQuestion 1: s", title)
     == "1 (s)"
+}
+
+// What a question may have typed in it.
+table Typed       | text: Str {
+  word            | "word"
+  long_word       | "pneumonoultramicroscopicsilicovolcanoconiosis"
+  whole_line      | "ééééééééééééééééééééééééééééééééééééééééééééééééééééééééééééééééééééééééééééééééé"
+  signed_box      | "[AB]"
+  wrong_box       | "[?"
+  note            | "#"
+  heading         | "Question 1: data"
+  quote           | ">"
+  dash            | "-"
+  space           | " "
+  carriage_return | "\r"
+  line_separator  | "\u{2028}"
+  no_break_space  | "\u{a0}"
+  control         | "\u{1b}"
+}
+
+type Signer = nobody | x | abcdefgh
+data Sample { text: List<Typed>, details: List<List<Typed>>, signer: Signer }
+
+fn typed_text(parts: [Typed]) -> Text { parts.map(part => part.text).join(" ") }
+
+fn sheet_of(samples: [List<Sample>]) -> Sheet {
+  entries = List.filled_by(samples.size, at => Entry {
+    number: "{at + 1}",
+    skill: "signs, which tests reading < >",
+    script: ["Question one.", "Is two the sign shown three, or is it not? ".repeat(at)],
+    boxes: samples[at].map(sample => Checkbox {
+      text: typed_text(sample.text),
+      details: sample.details.map(detail => typed_text(detail)),
+      signature: if sample.signer is :nobody { none } else { sample.signer.name },
+    }),
+    notes: List.filled_by(at % 3, n => "# [AB]  note {n}"),
+  })
+
+  Sheet { notes: ["# Top"], entries }
+}
+
+fn expect_to_read_back(written: Sheet, text: Str) {
+  found = parse(text, "Another title")
+  expect found.notes == written.notes and found.entries.size == written.entries.size
+  for at, entry in written.entries {
+    read = found.entries[at]
+    expect read.content() == entry.content() and read.notes == entry.notes
+    expect read.boxes.map(box => box.signature) == entry.boxes.map(box => box.signature)
+  }
+}
+
+test "a sheet reads back as it was, whatever its questions have and however it's indented" (
+  samples: List<List<Sample>>,
+  title: Typed,
+) {
+  written = sheet_of(samples)
+  text = written.printed(title.text.trim(), 5, "0", 9)
+  expect_to_read_back(written, text)
+  for margin in [" ", "\t", "        "] {
+    lines =
+      text.lines().map(line => if line.starts_with(" ") { margin + line.trim() } else { line })
+    expect_to_read_back(written, lines.join("\n"))
+  }
+}
+
+test "no line begins with what's typed like a box, a note or a heading, wherever it's wrapped" {
+  typed = each(Typed.all)
+  for size in 55..=80 {
+    text = "{"a".repeat(size)} {typed.text} {typed.text} b"
+    written = Sheet {
+      entries: [Entry { number: "1", skill: "s", boxes: [Checkbox { text, details: [text] }] }],
+    }
+
+    page = written.printed("", 5, "0", 1)
+    expect_to_read_back(written, page)
+    for line in page.lines()[5..].map(line => line.trim()) {
+      expect not ["[", "#", "Question"].any(start => line.starts_with(start))
+    }
+  }
 }
