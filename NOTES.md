@@ -132,7 +132,9 @@ None.
   be indented as the reviewer likes. The program never wraps a line just before `[`, `#` or
   "Question", even if that makes it too long.
 - Entries are compared word by word. So splitting a `text:` line between its sentences costs no
-  signature, but retyping `{2<3}` as `{2 < 3}` does if the entry quotes it.
+  signature, but retyping `{2<3}` as `{2 < 3}` does if the entry quotes it. The script's first
+  line and each box have to begin their own lines, since elsewhere a `>` may be a tested sign and a
+  `[` a part of a check.
 - A note belongs to the question above it. Those above the first question go under the sheet's
   heading, and any other text there is dropped.
 - On a sheet too, `05a` and `5A` are one question. Respelling its number is a change.

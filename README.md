@@ -136,6 +136,22 @@ A reviewer edits the sheet in place, and signs a box with one to eight letters, 
 a box, a question that's listed twice, and an unindented line below the first question that's
 neither a question's heading nor a note.
 
+- A question keeps its signatures if its whole entry is the same: its number, skill, what that tests,
+  words, concerns and details. Spacing, line breaks, notes and the sheet's heading don't count. So a
+  new pace, or an edit to another question, costs no signature.
+- Otherwise all of its boxes are emptied. If any was signed, it gains a note such as
+  `# Changed since JM, KL signed it.` Changing it back restores nothing. A sheet from before sheets
+  had the words counts as changed.
+- Notes are kept in order at the end of their question's entry, changed or not. Those above the first
+  question stay there.
+- Questions with an empty box come first, and then the signed-off ones, each in the test's order.
+
+"To review" in the summary, and "to check" on the sheet, count the questions with an empty box. The
+summary goes on with those that have every box signed, and those that have just gained the "Changed"
+note, if there are any:
+
+    grade 5: 9 questions, about 4 min, 2 to review, 3 signed off, 1 changed since signing
+
 ## Limits
 
 - Nothing is added at `{4}; and {2/3}`, `{4}. And {2/3}` or `{$4} and {50¢}`, or beside a number
@@ -151,6 +167,9 @@ neither a question's heading nor a note.
 - Grouping comes first, so a neutral phrase for fractions doesn't hide `(x + 1)/2` or `2x/3`. They're
   read with the words for `/`, and the question is on the review sheet.
 - The sheet goes by the simple signs above, and can miss other math in prose.
+- A question that leaves the sheet takes its signatures and notes with it. That happens when it's
+  removed or renumbered, or has nothing left to check.
+- `write` only sees what has been saved, so save and close a sheet before running it.
 
 ## How sure it is
 

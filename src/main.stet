@@ -129,7 +129,7 @@ fn replace_pages(booklet: Booklet, options: Write, inputs: [cli.File]) -> Text {
   // the sheets which a run reads are those that it replaces.
   _lock = io.lock("{folder}/")
   refuse_to_replace(inputs, folder, booklet)
-  _ = read_sheets(options.out, booklet)
+  earlier = read_sheets(options.out, booklet)
 
   var pages = List<(Text, Text)>(), summary = ""
   for grade, all in booklet.grades {
@@ -139,15 +139,14 @@ fn replace_pages(booklet: Booklet, options: Write, inputs: [cli.File]) -> Text {
     }
 
     written = script.of(booklet.title, grade, all)
-    current = review.of(all)
+    reviewed = review.of(all, earlier[grade])
+    sheet_text = reviewed.sheet.printed(booklet.title, grade, written.edition, all.size)
 
     // The sheet is saved first, so that a run that's cut short leaves no script without one.
-    pages.push(
-      (sheet_name(grade), current.printed(booklet.title, grade, written.edition, all.size))
-    )
+    pages.push((sheet_name(grade), sheet_text))
     pages.push((script_name(grade), written.text))
     summary.add("grade {rules.grade_label(grade)}: {all.size.with_noun("question", "questions")}, ")
-    summary.add("about {layout.duration(written.seconds)}, {current.entries.size} to review\n")
+    summary.add("about {layout.duration(written.seconds)}, {reviewed.counts()}\n")
   }
 
   save_pages(folder, pages)

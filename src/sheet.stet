@@ -22,6 +22,11 @@ pub data Entry {
 
 pub data Checkbox { text: Text, details: List<Text> = [], signature: Text? = none }
 
+pub fn Entry.is_signed_off(self) -> Bool { @boxes.all(box => box.signature is not none) }
+
+// The questions that have an empty box.
+pub fn Sheet.open_count(self) -> Int { @entries.count(entry => not entry.is_signed_off()) }
+
 // What a reviewer saw of an entry, without its spacing, line breaks, signatures and notes.
 pub data Content { number: Text, skill: Text, script: Text, boxes: List<Text> }
 
@@ -45,7 +50,7 @@ pub fn Sheet.printed(self, title: Str, grade: Grade, edition: Str, total: Size) 
     grade,
     edition,
   )
-    + "{@entries.size} of {total.with_noun("question", "questions")} to check."
+    + "{@open_count()} of {total.with_noun("question", "questions")} to check."
     + " This sheet isn't for proctors or pupils.\n"
     + printed_notes(@notes)
     + @entries.map(entry => entry.printed()).join("")
