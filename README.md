@@ -16,8 +16,8 @@ expression. The two above print "the quantity X plus one, end quantity, over two
 five two".
 
 The exit code is 1 for mistakes in the input or an old sheet, which are listed by file and line, and
-then nothing is written. It's 2 for a wrong command line or a file that can't be read, and 3 for one that can't be
-written.
+then nothing is written. It's 2 for a wrong command line or a file that can't be read, 3 for one that
+can't be written, and 4 if `--final` finds an empty box.
 
 ## The questions file
 
@@ -151,6 +151,11 @@ summary goes on with those that have every box signed, and those that have just 
 note, if there are any:
 
     grade 5: 9 questions, about 4 min, 2 to review, 3 signed off, 1 changed since signing
+
+`write --final` releases the scripts. If any grade in the questions file would have an empty box, it
+lists each such question on standard error, prints no summary and changes no file. Otherwise it
+writes as usual, and each script's heading begins `FINAL READ-ALOUD SCRIPT`, with the same edition
+code.
 
 ## Limits
 

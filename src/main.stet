@@ -5,7 +5,7 @@ import ./layout
 import ./mistakes { Invalid, Mistakes }
 import ./passage
 import ./questions { Booklet }
-import ./review
+import ./review { Review }
 import ./rules { Grade, Rulebook, Rules }
 import ./script
 import ./sheet { Sheet }
@@ -23,6 +23,7 @@ type Command =
 data Write {
   rules: cli.File,  // the district's speaking rules
   out: cli.File,    // the folder to write in
+  is_final: Bool,   // release the scripts, if every box on the review sheets is signed
 }
 
 data Say {
@@ -34,7 +35,10 @@ data Say {
     skill is none or rules is not none, "--skill needs --rules and --grade"
 
 Options is cli.Cli { command as "COMMAND" }
-Write is cli.Cli { rules as "--rules FILE", out as "--out FOLDER" }
+
+Write is cli.Cli {
+  rules as "--rules FILE", out as "--out FOLDER", is_final as "--final"
+}
 
 Say is cli.Cli {
   rules as "--rules FILE", grade as "--grade GRADE", skill as "--skill SKILL"
@@ -45,6 +49,7 @@ type Failure =
   | wrong_argument(Text)
   | unreadable(Text)
   | unwritable(Text)
+  | unsigned(List<Text>)  // the questions that keep the scripts from being final
 
 const byte_order_mark = "\u{feff}"
 
@@ -61,13 +66,14 @@ fn read_rules(file: cli.File) -> Rulebook {
 fn sheet_name(grade: Grade) -> Text { "grade-{rules.grade_label(grade)}-review.txt" }
 fn script_name(grade: Grade) -> Text { "grade-{rules.grade_label(grade)}-script.txt" }
 
-// The old sheet of each grade. One that's missing is like one with nothing on it.
+// The old sheet of each grade that has one.
 fn read_sheets(out: cli.File, booklet: Booklet) -> Map<Grade, Sheet> {
   var sheets = Map<Grade, Sheet>(), wrong = List<(Text, Mistakes)>()
   for grade, _ in booklet.grades {
     name = sheet_name(grade)
     text = io.read_text("{out.path()}/{name}") catch e {
-      if e.reason is :missing { "" } else { fail Failure.unreadable("{e}") }
+      if e.reason is :missing { continue }
+      fail Failure.unreadable("{e}")
     }
 
     sheets[grade] = sheet.parse(text.trim_prefix(byte_order_mark), booklet.title) catch found {
@@ -92,7 +98,7 @@ fn write(file: cli.File, options: Write) {
     any questions.parse(_, _) returned booklet {
       every grade, all in booklet.grades {
         any io.save(_, saved, _) returned _ {
-          saved == script.of(booklet.title, grade, all).text.bytes
+          saved == script.of(booklet.title, grade, all, options.is_final).text.bytes
         }
       }
     }
@@ -117,29 +123,34 @@ fn replace_pages(booklet: Booklet, options: Write, inputs: [cli.File]) -> Text {
   claim if succeeds {
     every grade, all in booklet.grades {
       any io.save(_, saved, _) returned _ {
-        saved == script.of(booklet.title, grade, all).text.bytes
+        saved == script.of(booklet.title, grade, all, options.is_final).text.bytes
       }
     }
   }
 
   folder = options.out.path()
+
+  // A missing folder has no signatures, and a release that's refused mustn't make it.
+  if options.is_final and not io.exists(folder) { refuse_unsigned(reviews_of(booklet, Map())) }
   io.make_folders(folder)
 
   // Two runs take turns, so that the folder doesn't end up with some pages from each, and so that
   // the sheets which a run reads are those that it replaces.
   _lock = io.lock("{folder}/")
   refuse_to_replace(inputs, folder, booklet)
-  earlier = read_sheets(options.out, booklet)
+  reviews = reviews_of(booklet, read_sheets(options.out, booklet))
+  if options.is_final { refuse_unsigned(reviews) }
 
   var pages = List<(Text, Text)>(), summary = ""
   for grade, all in booklet.grades {
     invariant every done, its_questions in booklet.grades {
-      _rest.has(done)
-        or any page in pages { page.1 == script.of(booklet.title, done, its_questions).text }
+      _rest.has(done) or any page in pages {
+        page.1 == script.of(booklet.title, done, its_questions, options.is_final).text
+      }
     }
 
-    written = script.of(booklet.title, grade, all)
-    reviewed = review.of(all, earlier[grade])
+    written = script.of(booklet.title, grade, all, options.is_final)
+    reviewed = reviews[grade]
     sheet_text = reviewed.sheet.printed(booklet.title, grade, written.edition, all.size)
 
     // The sheet is saved first, so that a run that's cut short leaves no script without one.
@@ -151,6 +162,27 @@ fn replace_pages(booklet: Booklet, options: Write, inputs: [cli.File]) -> Text {
 
   save_pages(folder, pages)
   summary
+}
+
+fn reviews_of(booklet: Booklet, earlier: Map<Grade, Sheet>) -> Map<Grade, Review> {
+  var reviews = Map<Grade, Review>()
+  for grade, all in booklet.grades {
+    reviews[grade] = review.of(all, earlier.get(grade) else Sheet {})
+  }
+
+  reviews
+}
+
+fn refuse_unsigned(reviews: Map<Grade, Review>) {
+  var open = List<Text>()
+  for grade, reviewed in reviews {
+    for entry in reviewed.sheet.entries {
+      if entry.is_signed_off() { continue }
+      open.push("grade {rules.grade_label(grade)}, question {entry.number}")
+    }
+  }
+
+  if not open.is_empty() { fail Failure.unsigned(open) }
 }
 
 fn refuse_to_replace(inputs: [cli.File], folder: Path, booklet: Booklet) {
@@ -223,6 +255,10 @@ fn main() -> u8 {
       :wrong_argument(message) => report(1, message)
       :unreadable(message) => report(2, message)
       :unwritable(message) => report(3, message)
+      :unsigned(open) => {
+        for question in open { _ = report(4, "not signed off: {question}") }
+        4
+      }
     }
   }
 

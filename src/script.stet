@@ -13,10 +13,10 @@ const instructions = "Say the words exactly as they are written, and nothing tha
 
 const ending = "\n[End of script]\n"
 
-pub fn of(title: Str, grade: Grade, all: [Question]) -> Script {
+pub fn of(title: Str, grade: Grade, all: [Question], is_final: Bool = false) -> Script {
   // Each question is on the page once and in order, and the total time is the sum of theirs.
   claim result.text
-    == cover(title, grade, all.size, result.edition, result.seconds)
+    == cover(title, grade, all.size, result.edition, result.seconds, is_final)
       + all.map(question => entry_for(question).text).join("")
       + ending
   claim result.seconds == all.sum(question => entry_for(question).seconds)
@@ -25,13 +25,22 @@ pub fn of(title: Str, grade: Grade, all: [Question]) -> Script {
   body = entries.map(entry => entry.text).join("")
   seconds = entries.sum(entry => entry.seconds)
   edition = Int(crc.crc32(0, body)).hex(8)
-  Script { text: cover(title, grade, all.size, edition, seconds) + body + ending, edition, seconds }
+  opening = cover(title, grade, all.size, edition, seconds, is_final)
+  Script { text: opening + body + ending, edition, seconds }
 }
 
-fn cover(title: Str, grade: Grade, count: Size, edition: Str, seconds: Int) -> Text {
+fn cover(
+  title: Str,
+  grade: Grade,
+  count: Size,
+  edition: Str,
+  seconds: Int,
+  is_final: Bool,
+) -> Text {
   summary =
     "{count.with_noun("question", "questions")}, about {layout.duration(seconds)} of reading."
-  layout.heading("READ-ALOUD SCRIPT", title, grade, edition)
+  kind = if is_final { "FINAL READ-ALOUD SCRIPT" } else { "READ-ALOUD SCRIPT" }
+  layout.heading(kind, title, grade, edition)
     + "{summary}\n\n{layout.wrapped(layout.words(instructions), indent: "")}"
 }
 

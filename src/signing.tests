@@ -153,6 +153,7 @@ test "signatures and notes are kept until their question changes" with scenarios
 
       """
 
+    expect write(questions, "--final") == unsigned(["grade 5, question 2", "grade 5, question 4"])
     expect write(questions.replace("the graph", "the bar graph")).stdout
       == "grade 5: 4 questions, about 36 s, 3 to review, 1 changed since signing\n"
     changed = marks()
@@ -362,5 +363,98 @@ test "a crash or a failing disk leaves the whole signed sheet, old or new" with 
     sign_signs_question()
     write_file("rules", district.replace("pace 60", "pace 90"))
     check_all_or_nothing(command, ignored_files: [script_path])
+  })
+}
+
+fn unsigned(open: [Str]) -> CommandResult {
+  stderr = open.map(question => "readaloud: not signed off: {question}\n").join("")
+  CommandResult { exit_code: 4, stderr }
+}
+
+test "scripts are final only once every box of every grade is signed" with scenarios {
+  with_tool(() => {
+    questions = grade_of([graph], 4) + grade_of(["text: Add.", "{graph}\ncheck: Fair?", graph])
+    all_open = unsigned(["grade 4, question 1", "grade 5, question 2", "grade 5, question 3"])
+    expect write(questions, "--final") == all_open
+    expect all_pages() == [none, none, none, none]
+
+    _ = write(questions)
+    expect write(questions, "--final") == all_open
+    retype("[ ] The", "[JM] The")
+    expect write(questions, "--final") == unsigned(["grade 4, question 1", "grade 5, question 2"])
+    retype("[ ] Fair", "[KL] Fair")
+    expect write(questions, "--final") == unsigned(["grade 4, question 1"])
+    retype("[ ]", "[x]", "out/grade-4-review.txt")
+
+    // The sheets are all signed now, but not for these words.
+    signed = all_pages()
+    expect write(questions.replace("Fair", "Short"), "--final") == unsigned(["grade 5, question 2"])
+    expect write(questions.replace("Add", "Chart"), "--final") == unsigned(["grade 5, question 1"])
+    expect all_pages() == signed
+
+    usual = write(questions)
+    [some(sheet_4), some(script_4), some(sheet_5), some(script_5)] =
+      all_pages() else panic("unsaved")
+    expect script_5.starts_with("READ-ALOUD SCRIPT: grade 5, edition ")
+    expect write(questions, "--final") == usual
+    expect all_pages() == [sheet_4, "FINAL {script_4}", sheet_5, "FINAL {script_5}"]
+
+    expect write(questions) == usual
+    expect all_pages() == [sheet_4, script_4, sheet_5, script_5]
+  })
+}
+
+test "questions with nothing to check are released without a sheet" with scenarios {
+  with_tool(() => {
+    expect counts(write(grade_of(["text: Add."]), "--final")) == "0 to review"
+    expect page(script_path).starts_with("FINAL READ-ALOUD SCRIPT: grade 5")
+  })
+}
+
+test "a sheet's mistake comes before a refusal to release" with scenarios {
+  with_tool(() => {
+    _ = write(grade_of([graph, graph]))
+    retype("Question 2", "Question 1")
+    expect write(grade_of([graph, graph]), "--final").exit_code == 1
+  })
+}
+
+test "a sheet from Windows, with new pauses and a check between choices, is released"
+    with scenarios {
+  with_tool(() => {
+    write_file("rules", district + "\npause choice 5")
+    write_file(
+      sheet_path,
+      `
+        REVIEW SHEET: grade 5, edition 00000000
+        1 of 2 questions to check. This sheet isn't for proctors or pupils.
+        # Reviewed on 12 March.
+
+        Question 1: data
+          > Question one.
+          > Look at the graph.
+          > Choice A: one half.
+          > Choice B: three.
+          [x] The text may mention a picture, which the script doesn't
+              describe.
+          [KL] Is [B] too easy?
+        `
+        .replace("describe.", "describe.  ")
+        .replace("\n", "\r\n"),
+    )
+    questions =
+      grade_of(["{graph}\nA. \{1/2}\ncheck: Is [B] too easy?\nB. \{3}", `text: Add {2} and {4}.`])
+    for flags in ["--final", ""] {
+      expect write(questions, flags)
+        == CommandResult { stdout: "grade 5: 2 questions, about 35 s, 0 to review, 1 signed off\n" }
+    }
+  })
+}
+
+test "a release and an edit act as if one ran after the other" with scenarios {
+  with_tool(() => {
+    sign_signs_question()
+    write_file("other", signs_question.replace("true", "false"))
+    check_concurrent("{command} --final", command.replace("questions", "other"))
   })
 }

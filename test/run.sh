@@ -16,6 +16,21 @@ test "$code" = 1
 grep -q "wrong.txt:15: put '4' in braces" errors
 diff -r "$example/scripts" scripts
 
+# A release that's refused makes no folder. Once every box is signed, only the headings change.
+code=0
+"$PROGRAM" write "$example/questions.txt" --rules "$example/rules.txt" --out new --final \
+  2> errors || code=$?
+test "$code" = 4
+test "$(grep -c 'grade [47], question [1-4]$' errors)" = 6
+test ! -e new
+for grade in 4 7; do
+  sed 's/^  \[ ]/  [JM]/' "$example/scripts/grade-$grade-review.txt" > scripts/grade-$grade-review.txt
+done
+"$PROGRAM" write "$example/questions.txt" --rules "$example/rules.txt" --out scripts --final
+for grade in 4 7; do
+  sed '1s/^/FINAL /' "$example/scripts/grade-$grade-script.txt" | diff - scripts/grade-$grade-script.txt
+done
+
 # Output that can't be written has the same exit code as a file that can't be.
 if [ -w /dev/full ]; then
   code=0
