@@ -24,6 +24,17 @@ awk 'BEGIN {
 "$PROGRAM" write questions.txt --rules rules.txt --out scripts
 test "$(cat scripts/*-script.txt | grep -c '^Choice ')" = 40000
 
+# All of them are signed and released, and then all of them change.
+for sheet in scripts/*-review.txt; do
+  sed 's/^  \[ ]/  [JM]/' "$sheet" > signed.txt
+  mv signed.txt "$sheet"
+done
+"$PROGRAM" write questions.txt --rules rules.txt --out scripts --final > summary.txt
+test "$(grep -c ', 0 to review, 1000 signed off$' summary.txt)" = 10
+sed 's/Monday/Friday/' questions.txt > changed.txt
+"$PROGRAM" write changed.txt --rules rules.txt --out scripts > summary.txt
+test "$(grep -c ', 1000 to review, 1000 changed since signing$' summary.txt)" = 10
+
 repeat() { awk -v text="$1" -v count="$2" 'BEGIN { while (count--) printf "%s", text }'; }
 cat > deep.txt <<END
 grade: K
@@ -59,3 +70,18 @@ text: A $(repeat '{3 ft} by ' 50000){$(repeat '2 ft ' 200)} box
 END
 "$PROGRAM" write measures.txt --rules rules.txt --out scripts
 test "$(grep -ow 'f[eo][eo]t' scripts/grade-K-script.txt | sort | uniq -c | xargs)" = '50200 foot'
+
+# One question with very many checks, and a very long one that's full of what looks like signatures.
+cat > checks.txt <<END
+grade: K
+question: 1
+skill: s0
+text: Spin it.
+$(repeat 'check: Is it fair?\n' 50000)
+check: $(repeat '[AB] # Question 2: s0 ' 50000)
+END
+"$PROGRAM" write checks.txt --rules rules.txt --out checks
+sed 's/^  \[ ]/  [JM]/' checks/grade-K-review.txt > signed.txt
+cp signed.txt checks/grade-K-review.txt
+"$PROGRAM" write checks.txt --rules rules.txt --out checks --final
+test "$(grep -c '^  \[JM]' checks/grade-K-review.txt)" = 50001
