@@ -86,12 +86,29 @@ fn read_sheets(out: cli.File, booklet: Booklet) -> Map<Grade, Sheet> {
   sheets
 }
 
+spec fn is_cleared(booklet: Booklet, earlier: Map<Grade, Sheet>) -> Bool {
+  every grade, all in booklet.grades {
+    every question in all {
+      review.is_cleared(question, earlier.get(grade) else Sheet {})
+    }
+  }
+}
+
 fn write(file: cli.File, options: Write) {
   // Nothing is written unless the rules, the questions and the old sheets were read without a
   // mistake.
   claim before io.save(_, _, _) { questions.parse returned _ }
   claim before io.save(_, _, _) { read_sheets returned _ and sheet.parse never failed }
   claim never uses files except [files.read, io.save, io.make_folders, io.lock]
+
+  // A release saves nothing unless every question of every grade is cleared by its old sheet.
+  claim before io.save(_, _, _) {
+    if options.is_final {
+      any questions.parse(_, _) returned booklet {
+        any read_sheets(_, _) returned earlier { is_cleared(booklet, earlier) }
+      }
+    }
+  }
 
   // A run that succeeds has saved the whole script of every grade.
   claim if succeeds {
@@ -164,9 +181,23 @@ fn replace_pages(booklet: Booklet, options: Write, inputs: [cli.File]) -> Text {
   summary
 }
 
+spec fn is_signed(reviewed: Review) -> Bool {
+  every entry in reviewed.sheet.entries { entry.is_signed_off() }
+}
+
 fn reviews_of(booklet: Booklet, earlier: Map<Grade, Sheet>) -> Map<Grade, Review> {
+  claim if every _, reviewed in result { is_signed(reviewed) } { is_cleared(booklet, earlier) }
+
   var reviews = Map<Grade, Review>()
   for grade, all in booklet.grades {
+    invariant every done, its_questions in booklet.grades {
+      _rest.has(done)
+        or (reviews.get(done) is some(reviewed)
+          and (not is_signed(reviewed) or every question in its_questions {
+            review.is_cleared(question, earlier.get(done) else Sheet {})
+          }))
+    }
+
     reviews[grade] = review.of(all, earlier.get(grade) else Sheet {})
   }
 
@@ -174,6 +205,8 @@ fn reviews_of(booklet: Booklet, earlier: Map<Grade, Sheet>) -> Map<Grade, Review
 }
 
 fn refuse_unsigned(reviews: Map<Grade, Review>) {
+  claim succeeds == every _, reviewed in reviews { is_signed(reviewed) }
+
   var open = List<Text>()
   for grade, reviewed in reviews {
     for entry in reviewed.sheet.entries {

@@ -27,19 +27,18 @@ pub fn Entry.is_signed_off(self) -> Bool { @boxes.all(box => box.signature is no
 // The questions that have an empty box.
 pub fn Sheet.open_count(self) -> Int { @entries.count(entry => not entry.is_signed_off()) }
 
-// What a reviewer saw of an entry, without its spacing, line breaks, signatures and notes.
-pub data Content { number: Text, skill: Text, script: Text, boxes: List<Text> }
+// Whether a reviewer sees the same in both, apart from spacing, line breaks, signatures and notes.
+pub fn Entry.reads_like(self, other: Entry) -> Bool {
+  claim if result { @number == other.number and @boxes.size == other.boxes.size }
 
-pub fn Entry.content(self) -> Content {
-  Content {
-    number: @number,
-    skill: evenly_spaced(@skill),
-    script: evenly_spaced(@script.join(" ")),
-    boxes: @boxes.map(box => evenly_spaced(([box.text] + box.details).join(" - "))),
-  }
+  @number == other.number and @boxes.size == other.boxes.size and @parts() == other.parts()
 }
 
-fn evenly_spaced(text: Str) -> Text { unicode.words(text).join(" ") }
+// The skill, the whole script and each box.
+fn Entry.parts(self) -> List<Text> {
+  boxes = @boxes.map(box => ([box.text] + box.details).join(" - "))
+  ([@skill, @script.join(" ")] + boxes).map(part => unicode.words(part).join(" "))
+}
 
 // `edition` is that of the script which the sheet is about, and `total` counts its questions.
 pub fn Sheet.printed(self, title: Str, grade: Grade, edition: Str, total: Size) -> Text {
@@ -58,10 +57,10 @@ pub fn Sheet.printed(self, title: Str, grade: Grade, edition: Str, total: Size) 
 
 fn Entry.printed(self) -> Text {
   var text = "\nQuestion {@number}: {@skill}\n"
-  for line in @script { text.add(item("  >", line, indent: "    ")) }
+  for line in @script { text.add(item("  >", line, indent: 4)) }
   for box in @boxes {
-    text.add(item("  [{box.signature else " "}]", box.text, indent: "      "))
-    for detail in box.details { text.add(item("      -", detail, indent: "        ")) }
+    text.add(item("  [{box.signature else " "}]", box.text, indent: 6))
+    for detail in box.details { text.add(item("      -", detail, indent: 8)) }
   }
 
   text + printed_notes(@notes)
@@ -69,7 +68,7 @@ fn Entry.printed(self) -> Text {
 
 fn printed_notes(notes: [Text]) -> Text { notes.map(note => "{note}\n").join("") }
 
-fn item(marker: Str, text: Str, indent: Str) -> Text {
+fn item(marker: Str, text: Str, indent: Size) -> Text {
   var pieces: List<Text> = ["{marker}"]
 
   // A check may hold a space that an editor would show as a line break, such as U+2028.
@@ -82,7 +81,7 @@ fn item(marker: Str, text: Str, indent: Str) -> Text {
     }
   }
 
-  layout.wrapped(pieces, indent)
+  layout.wrapped(pieces, " ".repeat(indent))
 }
 
 // A box's text begins this many columns after its bracket.

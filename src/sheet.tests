@@ -139,7 +139,7 @@ fn expect_to_read_back(written: Sheet, text: Str) {
   expect found.notes == written.notes and found.entries.size == written.entries.size
   for at, entry in written.entries {
     read = found.entries[at]
-    expect read.content() == entry.content() and read.notes == entry.notes
+    expect read.reads_like(entry) and read.notes == entry.notes
     expect read.boxes.map(box => box.signature) == entry.boxes.map(box => box.signature)
   }
 }
