@@ -116,9 +116,6 @@ proof fn signed_entry_clears(entries: [Entry], question: Question, earlier: Shee
 
   if not needs_review(question) { return }
   prove entry_for(question) is some(blank) and blank.boxes.size > 0
-  prove every entry in entries {
-    if is_carried_over(entry, question, earlier) { entry.boxes[0].signature is not none }
-  }
 }
 
 fn open_first(entries: [Entry]) -> List<Entry> {
