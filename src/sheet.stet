@@ -24,8 +24,12 @@ pub data Checkbox { text: Text, details: List<Text> = [], signature: Text? = non
 
 pub fn Entry.is_signed_off(self) -> Bool { @boxes.all(box => box.signature is not none) }
 
-// The questions that have an empty box.
-pub fn Sheet.open_count(self) -> Int { @entries.count(entry => not entry.is_signed_off()) }
+pub fn Sheet.open_count(self) -> Int {
+  // It counts the questions that have an empty box.
+  claim result == @entries.count(entry => entry.boxes.any(box => box.signature is none))
+
+  @entries.count(entry => not entry.is_signed_off())
+}
 
 // Whether a reviewer sees the same in both, apart from spacing, line breaks, signatures and notes.
 pub fn Entry.reads_like(self, other: Entry) -> Bool {
