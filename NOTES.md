@@ -120,7 +120,7 @@ None.
 - A row of dashes is skipped if it's a table's second, as in Markdown, and is otherwise refused.
 - A second `skill` line for the same skill adds to what it tests.
 - A question's number is digits and at most one letter, and is used once in its grade.
-- Only the first mistake in each question is reported.
+- In the questions file, only the first mistake in each question is reported.
 - An expression has at most 1,000 characters, a pace is from 1 to 1,000, and a pause is at most an
   hour.
 - A `check:` line may also stand between a table's rows. Each one has its own box, even if two are

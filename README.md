@@ -16,8 +16,8 @@ expression. The two above print "the quantity X plus one, end quantity, over two
 five two".
 
 The exit code is 1 for mistakes in the input or an old sheet, which are listed by file and line, and
-then nothing is written. It's 2 for a wrong command line or a file that can't be read, 3 for one that
-can't be written, and 4 if `--final` finds an empty box.
+then nothing is written. It's 2 for a wrong command line or a file that can't be read, 3 for one
+that can't be written, and 4 if `--final` finds an empty box.
 
 ## The questions file
 
@@ -39,9 +39,9 @@ A `grade:` line, from K to 12, covers the questions after it. `skill:` comes str
 A `sideways table:` has its headings in the first column. Text or a table that follows a choice is
 a part of that choice. A line that starts with `#` is a comment, in the rules too.
 
-A `check:` line may stand wherever a `text:` line may, as in `check: Is the spinner in large print?`.
-It adds a box to the review sheet, after the program's own, and changes nothing in the script. It may
-hold any characters, but can't be empty.
+A `check:` line may stand wherever a `text:` line may, as in
+`check: Is the spinner in large print?`. It adds a box to the review sheet, after the program's own,
+and changes nothing in the script. It may hold any characters, but can't be empty.
 
 Every digit, symbol and unit abbreviation goes in braces. Outside them, `___` is a blank. An `x` or
 `X` alone between two expressions or blanks is refused: write `{3 * 4}`, or `{3 ft} by {4 ft}`.
@@ -136,14 +136,14 @@ A reviewer edits the sheet in place, and signs a box with one to eight letters, 
 a box, a question that's listed twice, and an unindented line below the first question that's
 neither a question's heading nor a note.
 
-- A question keeps its signatures if its whole entry is the same: its number, skill, what that tests,
-  words, concerns and details. Spacing, line breaks, notes and the sheet's heading don't count. So a
-  new pace, or an edit to another question, costs no signature.
+- A question keeps its signatures if its whole entry is the same: its number, skill, what that
+  tests, words, concerns and details. Spacing, line breaks, notes and the sheet's heading don't
+  count. So a new pace, or an edit to another question, costs no signature.
 - Otherwise all of its boxes are emptied. If any was signed, it gains a note such as
   `# Changed since JM, KL signed it.` Changing it back restores nothing. A sheet from before sheets
   had the words counts as changed.
-- Notes are kept in order at the end of their question's entry, changed or not. Those above the first
-  question stay there.
+- Notes are kept in order at the end of their question's entry, changed or not. Those above the
+  first question stay there.
 - Questions with an empty box come first, and then the signed-off ones, each in the test's order.
 
 "To review" in the summary, and "to check" on the sheet, count the questions with an empty box. The
@@ -169,8 +169,8 @@ code.
   sentence. So `"A {90°} turn"` and `He said, "Go." A {90°} turn` keep "degrees".
 - A ratio is read with "to", which is what classrooms say, though it sounds like "two". A district
   can choose other words, as in `say : "compared with"`.
-- Grouping comes first, so a neutral phrase for fractions doesn't hide `(x + 1)/2` or `2x/3`. They're
-  read with the words for `/`, and the question is on the review sheet.
+- Grouping comes first, so a neutral phrase for fractions doesn't hide `(x + 1)/2` or `2x/3`.
+  They're read with the words for `/`, and the question is on the review sheet.
 - The sheet goes by the simple signs above, and can miss other math in prose.
 - A question that leaves the sheet takes its signatures and notes with it. That happens when it's
   removed or renumbered, or has nothing left to check.
@@ -180,8 +180,8 @@ code.
 
 **Proved**
 
-The proofs begin once a question has been read from the file. Reading the notation, the questions
-and the rules is only tested.
+The proofs begin once a question has been read from the file. Reading the notation, the questions,
+the rules and an old sheet is only tested.
 
 - **Grouping.** An expression's values and operators are nested as it is, except that the sign of
   `-2sqrt(3)` may go with its first factor, and a fraction, a mixed number or a price may be one
@@ -220,13 +220,22 @@ and the rules is only tested.
   holds what's tested. For a skill that tests reading, they have either that or "Neutral wording is
   used". The `*` of `2sqrt(3)`, which expressions are listed, and printing the sheet are only
   tested.
-- **Every part of a question** is searched for math in prose and for two numbers that may be heard as
-  one: each text, table title and cell, in the choices too. The question has that concern exactly
-  when the search finds something, and the count "to review" is of the questions with a concern.
-  What the search finds in one text or cell is only tested.
-- **Saving.** No script or sheet is saved unless the questions file was accepted, and no file is
-  changed in any other way. A run that succeeds has saved every grade's whole script. Finding
-  mistakes, the files' names, and that the sheets are saved are only tested.
+- **Every part of a question** is searched for math in prose and for two numbers that may be heard
+  as one: each text, table title and cell, in the choices too. The question has that concern exactly
+  when the search finds something. What the search finds in one text or cell is only tested.
+- **Signing.** The sheet has just the questions with a concern or a check. Each has its script's
+  lines, and a box for each concern and check. "To review" counts the ones with an empty box. A box
+  only has a signature that it had in an old entry which was found to be the same. If the old sheet
+  lists no question twice, such an entry keeps all of its signatures and notes, and a changed one
+  keeps its notes. So does the top of the sheet. Giving each grade its own old sheet, comparing two
+  entries' words, the "Changed" note, the order of the questions, and printing the sheet and its
+  counts are only tested.
+- **Release.** `--final` saves nothing unless every question of every grade has nothing to check, or
+  has an old entry that was found to be the same, with every box signed. That only `--final` prints
+  FINAL, and that it accepts sheets which are all signed, are only tested.
+- **Saving.** No script or sheet is saved unless the questions file and the old sheets were
+  accepted, and no file is changed in any other way. A run that succeeds has saved every grade's
+  whole script. Finding mistakes, the files' names, and that the sheets are saved are only tested.
 
 **Checked on every run:** each run of the district's phrases can be split into phrases in only one
 way, and no phrase has two roles.
@@ -247,9 +256,9 @@ way, and no phrase has two roles.
   added just where a number and a fraction would sound like a mixed number. So `{4} and {2/3}` is
   "four and the fraction two thirds". A decimal or a time counts if neutral wording disguises it.
   Under five skills that disguise values, none of 343 more pairs has a mixed number's very words.
-- Among some 600 pairs of whole numbers and random round ones, the sheet lists just those whose names
-  make one number's. Some 400 pairs of longer expressions are tried too, and a few under every way
-  to test the four kinds of numbers.
+- Among some 600 pairs of whole numbers and random round ones, the sheet lists just those whose
+  names make one number's. Some 400 pairs of longer expressions are tried too, and a few under every
+  way to test the four kinds of numbers.
 - Among some 100 pairs of choices, under every way to test the four kinds of numbers, neither has a
   number read by name while neutral wording has the other read digit by digit. So beside `{12.5}` as
   "one two point five", `{125}` is "one two five".
@@ -266,4 +275,10 @@ way, and no phrase has two roles.
 - The words for numbers, letters, symbols, units and every cell of a table, and what else goes on
   the review sheet. The sheet goes by simple signs, so it can miss a question whose own text gives
   the answer away.
-- A file of 10,000 questions, which takes about 2 seconds.
+- A random sheet reads back with the same words, signatures and notes, though its checks and its
+  title look like boxes, notes and headings. It does so with three other indents too. Each of 16
+  edits to a question or its rules empties its boxes, and none of 17 changes to pauses, titles,
+  other questions or spacing does.
+- A crash or a failing disk leaves a whole sheet, old or new, and two runs at once act as if one
+  came after the other.
+- A file of 10,000 questions, which takes about 2 seconds to write or to release.
