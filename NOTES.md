@@ -16,7 +16,7 @@ None.
 6. A reading time allows for every word and every pause.
 7. A mistake in the questions, the rules or a review sheet is reported, and no script is written
    from a guess.
-8. Two numbers that are joined by "and" never sound like one mixed number.
+8. Two numbers that are joined by "and" never sound like one mixed number, or like one decimal.
 9. No choice has a number in braces read by name while neutral wording has another choice read
    digit by digit.
 10. A unit agrees with a number that's spoken, unless its measure describes a thing in one of
@@ -27,8 +27,11 @@ None.
     prose, or two numbers that README.md says may be heard as one.
 13. A signature never covers words or concerns that its reviewer didn't see, and nothing typed in a
     question can pass for a signature or a note.
-14. No run loses a signature or a note from an unchanged question.
+14. No run loses a signature or a note from an unchanged question, however the note is indented.
 15. A script says FINAL only if every box in its run is signed.
+16. A decimal's place-value name tells its value and how many places are printed.
+17. A grade without `decimals place-value` never has a decimal read by place value, and has no words
+    added on account of it.
 
 ## Other rules that a user would notice
 
@@ -59,6 +62,11 @@ None.
 - To keep rule 8, a value that has the very words of a whole number counts as one on either side of
   the "and": a time that's read digit by digit, and a decimal, a time, `pi` or `?` that has the
   skill's phrase for `numbers`. So under that phrase, `{4} and {0.2/3}` is set apart too.
+- In a grade with `decimals place-value`, a whole number and "and" are also set apart from words
+  that begin with tenths, hundredths or thousandths. So `{4} and {0.5}` is "four and the decimal
+  five tenths", with grouping phrases instead under the same skills as for a fraction. Here a
+  denominator, an exponent or a root's argument does count, or `{sqrt(2)} and {3/10}` would sound
+  like `{sqrt(2.3)}`.
 - For two numbers that may be heard as one, a name is the longest one at that end of the words, and
   may be a part of a value: `{20}, {3/4}`, `{300} and {40.5}` and `{3:20}, {5}` are listed. Only the
   program's own names count, so `{20}, {1,000}` is listed and `{20}, {100}` isn't. A comma joins
@@ -73,14 +81,19 @@ None.
 - One number with a comma in parentheses, as in `(3,400)` or `(-3,400)`, may be a pair, and is
   refused. A negative number or a fraction is accepted in a calculation, as in `5 + (-3,400)`, and
   `(x + 3,400)` is a sum.
-- If one fraction, power or price in a question can't be read in the grade's style, all of that
-  kind in the question get the longer style. A fraction has an ordinal name if its numerator is
-  below 100 and its denominator is from 2 to 20, 100 or 1,000. Ordinal powers go up to 20.
-- Decimals are read with "point", and never by place value. A whole number with a leading zero, or
-  with more than 18 digits, is read digit by digit.
-- Outside a measure that describes a thing, a unit is singular after 1 and after a fraction below 1,
-  unless a neutral phrase stands for a number in its own amount. Each part of `1 ft 1.5 in` is
-  judged by itself.
+- If one fraction, decimal, power or price in a question can't be read in the grade's style, all of
+  that kind in the question get the longer style, which for decimals is "point". A fraction has an
+  ordinal name if its numerator is below 100 and its denominator is from 2 to 20, 100 or 1,000.
+  Ordinal powers go up to 20.
+- A whole number with a leading zero, or with more than 18 digits, is read digit by digit. A decimal
+  with such a whole part has no place-value name.
+- A place-value name is one value, as a price is, so `2.5^2` and `x/2.5` get no grouping phrase.
+  `0.0` is "zero tenths". Neutral wording comes before place value.
+- For place value, a price is one number with `$` or `¢`. It keeps "point", as in `$3.459` and
+  `2.5¢`, and has no say in how the question's other decimals are read.
+- Outside a measure that describes a thing, a unit is singular after 1, and after a fraction or a
+  place-value name between 0 and 1, unless a neutral phrase stands for a number in its own amount.
+  Each part of `1 ft 1.5 in` is judged by itself.
 - The numbers of such a measure are whole numbers, decimals, mixed numbers and fractions of two
   numbers. One with `pi`, a letter, a blank, a power or printed parentheses stays plural. "By" may
   be in any case, and only carries the singular forward. A hyphen ends a word, so
@@ -100,6 +113,8 @@ None.
   has a neutral phrase for keeps it, and what comes before the choices isn't affected.
 - A choice in words is listed as sounding like a measure that describes a thing whether it has the
   units in the singular or the plural.
+- A choice is listed as sounding like a part of the question if only place value gives it the words
+  of a whole expression there, as with `{7/10}` and `{0.7}`.
 - If some choices have a neutral phrase and others don't, even ones that are only prose, the words
   stay. The review sheet names those that have one, since they may stand out.
 - Signs may share their neutral words with each other and with `negative`, and so may kinds of
@@ -128,9 +143,10 @@ None.
 - A signature's letters may be of any alphabet, and may have spaces around them, but not between
   them. `JM` and `jm` are two signatures.
 - On a sheet, a line that's indented at least four columns more than the box above it continues that
-  box, whatever it begins with. A tab is four columns. Any other box, note or question's heading may
-  be indented as the reviewer likes. The program never wraps a line just before `[`, `#` or
-  "Question", even if that makes it too long.
+  box, unless it starts with `#`, which always makes it a note. A tab is four columns. Any other box
+  or question's heading may be indented as the reviewer likes. The program never wraps a line just
+  before `[`, `#` or "Question", even if that makes it too long. A reviewer who breaks a check's
+  line just before a `#` has made a note of the rest, and so has changed the entry.
 - Entries are compared word by word. So splitting a `text:` line between its sentences costs no
   signature, but retyping `{2<3}` as `{2 < 3}` does if the entry quotes it. The script's first
   line and each box have to begin their own lines, since elsewhere a `>` may be a tested sign and a
