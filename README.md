@@ -130,7 +130,8 @@ each thing to check.
     # Pupils have the graph in large print.
 
 A reviewer edits the sheet in place, and signs a box with one to eight letters, such as `[JM]` or
-`[x]`. A box with only spaces, or nothing, is empty. A line that starts with `#` is a note.
+`[x]`. A box with only spaces, or nothing, is empty. A line that starts with `#` is a note, however
+far it's indented.
 
 `write` reads each grade's old sheet before replacing it. These are mistakes there: anything else in
 a box, a question that's listed twice, and an unindented line below the first question that's

@@ -121,11 +121,12 @@ type Reader {
 }
 
 fn Reader.add(edit self, line: Str, indent: Int) {
-  // What hangs under a box may have been typed in a question, so it's never more than text.
+  // What hangs under a box may have been typed in a question, so it's never a box or a heading.
   is_hanging = @box_indent is some(box_indent) and indent >= box_indent + box_width
   if not is_hanging and parse_heading(line) is some(entry) { return @begin(entry) }
 
-  is_note = not is_hanging and line.starts_with("#")
+  // A note may hang too, since `item` never begins a line with a question's own #.
+  is_note = line.starts_with("#")
   edit entry = @sheet.entries.last() else {
     if is_note { @sheet.notes.push(line) }
     return

@@ -78,10 +78,14 @@ test "each mistake is reported, and a question is listed twice however its numbe
       + "5: question 05A is listed twice"
 }
 
-test "what hangs under a box is its text, and is otherwise what it begins like" {
-  (line, read) = each(("[AB] b", "<AB> b"), ("# b", "# b"), ("Question 2: b", "2 (b)"))
+test "what hangs under a box is its text or a note, and is otherwise what it begins like" {
+  (line, hanging, read) = each(
+    ("[AB] b", "[AB] b", "<AB> b"),
+    ("# b", "| # b", "# b"),
+    ("Question 2: b", "Question 2: b", "2 (b)"),
+  )
   for (box_margin, margin) in [("  ", "      "), ("  ", "        "), ("\t", "\t\t"), (" ", "\t ")] {
-    expect outline("Question 1: s\n{box_margin}[ ] a\n{margin}{line}") == "1 (s) | <> a {line}"
+    expect outline("Question 1: s\n{box_margin}[ ] a\n{margin}{line}") == "1 (s) | <> a {hanging}"
   }
 
   for (box_margin, margin) in [("  ", " "), ("  ", "    "), ("  ", "\t"), ("      ", "      ")] {
@@ -155,6 +159,21 @@ test "a sheet reads back as it was, whatever its questions have and however it's
     lines =
       text.lines().map(line => if line.starts_with(" ") { margin + line.trim() } else { line })
     expect_to_read_back(written, lines.join("\n"))
+  }
+}
+
+test "a note under any line of an entry is kept and changes nothing, however it's indented" (
+  samples: List<Sample>,
+) {
+  written = sheet_of([samples.first_items(4)])
+  noted = Sheet { ..written, entries: [Entry { ..written.entries[0], notes: ["# [AB] Fine."] }] }
+  lines = written.printed("", 5, "0", 1).lines()
+  heading_at = lines.find_where(line => line.starts_with("Question 1:")) else panic("no heading")
+  for at in heading_at + 1..=lines.size {
+    for margin in ["", "  ", "      ", "        ", "\t\t", "\u{a0}".repeat(40)] {
+      text = "{lines[..at].join("\n")}\n{margin}# [AB] Fine.\n{lines[at..].join("\n")}"
+      expect_to_read_back(noted, text)
+    }
   }
 }
 

@@ -272,6 +272,38 @@ test "spacing and line breaks in the sheet cost no signature" with scenarios {
   })
 }
 
+test "a note that's indented like the wrapped box or the detail above it is kept" with scenarios {
+  above = each("doesn't give\n", "it away.\n", "shown three\"\n")
+  with_tool(() => {
+    sign_signs_question()
+    signed = marks()
+    retype(above, "{above}      # Asked KL.\n")
+    for _ in 0..2 {
+      expect counts(write(signs_question)) == "0 to review, 1 signed off"
+      expect marks() == signed[..4] + ["# Asked KL.", "# Fine."]
+    }
+  })
+}
+
+test "a sheet with a note under its wrapped box is released" with scenarios {
+  with_tool(() => {
+    write_file(sheet_path, `
+      REVIEW SHEET: grade 5, edition 00000000
+      1 of 1 question to check. This sheet isn't for proctors or pupils.
+
+      Question 1: data
+        > Question one.
+        > Look at the graph.
+        [JM] The text may mention a picture, which the script doesn't
+            describe.
+            # Pupils have the graph in large print.
+      `)
+    expect write(grade_of([graph]), "--final")
+      == CommandResult { stdout: "grade 5: 1 question, about 9 s, 0 to review, 1 signed off\n" }
+    expect marks() == ["Question 1: data", "[JM]", "# Pupils have the graph in large print."]
+  })
+}
+
 // There a > may be a tested sign, and a [ may have been typed in a check.
 test "words that are joined to the heading, or a box to the line above, are a change"
     with scenarios {
