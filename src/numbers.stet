@@ -164,6 +164,22 @@ pub fn Numeral.words(self) -> Text {
   @with_decimals(if value_of(@whole) is some(n) { cardinal(n) } else { each_digit(@whole) })
 }
 
+// Words such as "three and twenty-five hundredths". Returns none unless it has one to three
+// decimals, and its whole part has a name.
+pub fn Numeral.place_value_name(self) -> Text? {
+  (singular, plural) = try part_names(match @decimals.size {
+    1 => 10
+    2 => 100
+    3 => 1000
+    else => return none
+  })
+
+  whole = if @whole.is_empty() { 0 } else { try value_of(@whole) }
+  count = try Nameable.of(try @decimals.to_int())
+  parts = "{cardinal(count)} {if count == 1 { singular } else { plural }}"
+  if whole == 0 { parts } else { "{cardinal(whole)} and {parts}" }
+}
+
 pub fn Numeral.digit_by_digit(self) -> Text { @with_decimals(each_digit(@whole)) }
 
 fn Numeral.with_decimals(self, whole_words: Str) -> Text {

@@ -76,3 +76,55 @@ test "words that only add up to a number don't name it" {
 test "every number up to 1,100 adds up" {
   for n in 0..=1100 { expect heard_value(cardinal(n)) == n }
 }
+
+fn place_value(typed: Str) -> Text? {
+  (whole, decimals) = typed.cut('.')
+  Numeral { whole, decimals: decimals else "" }.place_value_name()
+}
+
+test place_value {
+  "3.25"                  => "three and twenty-five hundredths"
+  "0.5"                   => "five tenths"
+  ".5"                    => "five tenths"
+  "2.50"                  => "two and fifty hundredths"
+  "3.0"                   => "three and zero tenths"
+  "0.0"                   => "zero tenths"
+  "12.001"                => "twelve and one thousandth"
+  "0.125"                 => "one hundred twenty-five thousandths"
+  "100.025"               => "one hundred and twenty-five thousandths"
+  "3"                     => none
+  "3.1416"                => none
+  "007.5"                 => none
+  "00.5"                  => none
+  "1000000000000000000.5" => none
+}
+
+// What a listener writes down for a place-value name.
+fn heard_decimal(name: Str) -> Text {
+  (before, after) = name.cut_text(" and ")
+  (count, some(part)) = (after else before).cut_last(' ') else panic("{name} has no parts")
+  places = match part.trim_suffix("s") {
+    "tenth" => 1
+    "hundredth" => 2
+    "thousandth" => 3
+    else => panic("{part} isn't a place")
+  }
+
+  expect part.ends_with("s") == (count != "one")
+  "{if after is none { 0 } else { heard_value(before) }}.{heard_value(count).zero_pad(places)}"
+}
+
+fn expect_every_ending_to_be_heard(whole: Nameable) {
+  for places in 1..=3 {
+    for count in 0..Int(10).pow(places) {
+      typed = "{whole}.{count.zero_pad(places)}"
+      expect heard_decimal(place_value(typed) else panic("{typed} has no name")) == typed
+    }
+  }
+}
+
+test "a place-value name tells the value and how many places are printed" {
+  expect_every_ending_to_be_heard(each(0, 1, 2, 20, 100, 1000, 999_999_999_999_999_999))
+}
+
+test "it does so after any whole part" (whole: Nameable) { expect_every_ending_to_be_heard(whole) }
