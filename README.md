@@ -110,6 +110,7 @@ A line such as `grades 3-5` or `grade K` begins a section. Where lines disagree,
 | `say * "multiplied by"` | The ordinary words for a symbol, or for `negative`, `start-group` or `end-group`. [src/symbols.stet](src/symbols.stet) has the standard ones. |
 | `unit c "cup" "cups"` | A new unit, or new words for one. |
 | `fractions ordinal` or `over` | "three fourths" (standard), or "three over four" |
+| `decimals point` or `place-value` | "three point two five" (standard), or "three and twenty-five hundredths" |
 | `powers named`, `ordinal` or `long` | "squared" (standard), "to the second power", or "to the power of two" |
 | `tables labeled` or `plain` | Each cell after its heading (standard), or the headings only once. |
 | `pace 130` | Words a minute. |
@@ -117,6 +118,11 @@ A line such as `grades 3-5` or `grade K` begins a section. Where lines disagree,
 
 Rules whose phrases a listener couldn't tell apart are refused, such as `say / "divided by"`, which
 is what `div` says.
+
+Place value names a decimal of one to three places, so `0.5 lb` is "five tenths pound" and `2.50` is
+"two and fifty hundredths", even under `fractions over`. It has no name for `3.1416` or `007.5`. A
+question with such a decimal has all of its decimals read with "point", so that no choice stands
+out, and goes on the review sheet if that changes any. Prices are never read by place value.
 
 ## The review sheet
 

@@ -574,6 +574,43 @@ test "a check adds a box after the program's own, and leaves the script alone" w
   })
 }
 
+const by_place = `
+  grades 4-6
+  pace 60
+  skill rounding
+  decimals place-value
+  grade 4
+  fractions over
+  grade 6
+  decimals point
+  `
+
+test "write and say follow each grade's style of decimals" with scenarios {
+  with_tool(() => {
+    rounding = `
+      question: 1
+      skill: rounding
+      text: Round {4.67} to the nearest tenth.
+      A. {4.6}
+      B. {4.7}
+      `
+    write_file("rules", by_place)
+    write_file("questions", "grade: 5\n{rounding}\ngrade: 6\n{rounding}")
+    expect run_command("write questions --rules rules --out a").stdout
+      == "grade 5: 1 question, about 31 s, 0 to review\n"
+        + "grade 6: 1 question, about 28 s, 0 to review\n"
+    expect lines_with("a/grade-5-script.txt", "Round")
+      == ["Round four and sixty-seven hundredths to the nearest tenth. [pause 2 s]"]
+    expect run_command("say 2.50 --rules rules --grade 4").stdout == "two and fifty hundredths\n"
+    expect run_command("say 2.50 --rules rules --grade 6").stdout == "two point five zero\n"
+    expect run_command("say 2.50").stdout == "two point five zero\n"
+
+    write_file("rules", "grade 5\nskill rounding\ndecimals words")
+    expect run_command("write questions --rules rules --out b")
+      == refusal(1, "rules:3: decimals are place-value or point")
+  })
+}
+
 const sample_rules: [u8] = embed "../example/rules.txt"
 const sample_questions: [u8] = embed "../example/questions.txt"
 

@@ -64,6 +64,8 @@ pub fn Expr.whole_value(self) -> Int? {
   if self is :number(numeral) { numeral.whole_value() } else { none }
 }
 
+pub fn is_money(unit: Str) -> Bool { unit is "$" | "¢" }
+
 // Each stage recurses on the tree, so this keeps a runaway line from overflowing the stack.
 const max_characters = 1000
 

@@ -144,6 +144,9 @@ fn each_digit(digits: Str) -> Text {
 
 pub fn Numeral.is_whole(self) -> Bool { @decimals.is_empty() }
 
+// Whether it's a decimal with no whole part to name, as 0.5 and .5 are.
+pub fn Numeral.is_below_one(self) -> Bool { not @is_whole() and @whole is "" | "0" }
+
 pub fn Numeral.whole_value(self) -> Nameable? {
   if @is_whole() { value_of(@whole) } else { none }
 }
@@ -174,10 +177,9 @@ pub fn Numeral.place_value_name(self) -> Text? {
     else => return none
   })
 
-  whole = if @whole.is_empty() { 0 } else { try value_of(@whole) }
   count = try Nameable.of(try @decimals.to_int())
   parts = "{cardinal(count)} {if count == 1 { singular } else { plural }}"
-  if whole == 0 { parts } else { "{cardinal(whole)} and {parts}" }
+  if @is_below_one() { parts } else { "{cardinal(try value_of(@whole))} and {parts}" }
 }
 
 pub fn Numeral.digit_by_digit(self) -> Text { @with_decimals(each_digit(@whole)) }

@@ -30,6 +30,18 @@ test "one choice that needs a longer style gives it to all" {
     ]
 }
 
+test "decimals are all read by place value, or none is" {
+  lines = "text: Is it \{3.1}?\nA. \{3.14}\nB. \{3.142}"
+  expect read(lines, "decimals place-value")[1..] == [
+    "Is it three and one tenth? [2]",
+    "Choice A: three and fourteen hundredths. [2]",
+    "Choice B: three and one hundred forty-two thousandths. [2]",
+  ]
+
+  longer = lines.replace(each("3.1}", "3.14}", "3.142}"), "3.1416}")
+  expect read(longer, "decimals place-value") == read(longer)
+}
+
 test "prices are all read in cents, or none is" {
   expect read("text: Pick.\nA. \{$0.50}\nB. \{$0.005}")[2..] == [
     "Choice A: zero point five zero dollars. [2]",

@@ -143,6 +143,13 @@ fn Rules.apply(edit self, line: Line) {
       @style.fractions = FractionStyle.from_name(name)
         else fail Invalid { message: "fractions are ordinal or over" }
     }
+    (["decimals", name], []) => {
+      @style.decimals = match name {
+        "place-value" => :place_value
+        "point" => :point
+        else => fail Invalid { message: "decimals are place-value or point" }
+      }
+    }
     (["powers", name], []) => {
       @style.powers = PowerStyle.from_name(name)
         else fail Invalid { message: "powers are named, ordinal or long" }
@@ -219,6 +226,7 @@ fn usage(key: Str) -> Text {
   "expected a line such as: " + match key {
     "grade" | "grades" => "grades 3-5"
     "fractions" => "fractions over"
+    "decimals" => "decimals place-value"
     "powers" => "powers long"
     "tables" => "tables plain"
     "pace" => "pace 120"

@@ -96,3 +96,13 @@ test "the pace and the pauses" {
     "5: tables are labeled or plain",
   ]
 }
+
+test "decimals are read with \"point\" unless a grade's rules say place-value" {
+  book = parse("grades 3-6\ngrades 4-6\ndecimals place-value\ngrade 6\ndecimals point")
+  expect book.values().map(rules => rules.style.decimals)
+    == [:point, :place_value, :place_value, :point]
+  expect problems("grade 4\ndecimals {each("words", "place_value", "Point", "digit-by-digit")}")
+    == ["2: decimals are place-value or point"]
+  expect problems("grade 4\ndecimals {each("", "place value")}")
+    == ["2: expected a line such as: decimals place-value"]
+}

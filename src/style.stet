@@ -1,11 +1,15 @@
-// Chooses one way of reading fractions, powers and prices for a whole question, so that no answer
-// choice stands out by how it's read.
+// Chooses one way of reading fractions, decimals, powers and prices for a whole question, so that
+// no answer choice stands out by how it's read.
 import ./notation { Expr }
 import ./numbers
 
 pub type FractionStyle =
   | ordinal  // three fourths
   | over     // three over four
+
+pub type DecimalStyle =
+  | place_value  // three and twenty-five hundredths
+  | point        // three point two five
 
 // Each of these can read more powers than the one before it.
 pub type PowerStyle =
@@ -19,6 +23,7 @@ pub type PriceStyle =
 
 pub data Style {
   fractions: FractionStyle = :ordinal,
+  decimals: DecimalStyle = :point,
   powers: PowerStyle = :named,
   prices: PriceStyle = :cents,
 }
@@ -57,6 +62,10 @@ pub fn shared_by(exprs: [Expr], preferred: Style) -> Style {
 
   var style = preferred
   if not exprs.all(expr => has_ordinal_fractions(expr)) { style.fractions = :over }
+  if style.decimals is :place_value and not exprs.all(expr => has_named_decimals(expr)) {
+    style.decimals = :point
+  }
+
   if style.powers is :named and not exprs.all(expr => has_powers_in(:named, expr)) {
     style.powers = :ordinal
   }
@@ -74,6 +83,22 @@ fn has_fraction_name(top: Expr, bottom: Expr) -> Bool {
   top.whole_value() is some(numerator)
     and bottom.whole_value() is some(denominator)
     and numbers.has_fraction_name(numerator, denominator)
+}
+
+// A price's don't count, since it's never read by place value.
+fn has_named_decimals(expr: Expr) -> Bool {
+  match expr {
+    :number(numeral) => numeral.is_whole() or numeral.place_value_name() is not none
+    :measure(:number(_), unit) if notation.is_money(unit) => true
+    :letter(_) | :symbol(_) | :mixed(_, _) | :unit(_) | :time(_, _) => true
+    :prefix(_, inside) | :enclosed(_, inside, _) | :percent(inside) | :measure(inside, _) =>
+      has_named_decimals(inside)
+    :binary(left, _, right)
+      | :implied(left, right)
+      | :fraction(left, right)
+      | :power(left, right)
+      | :measures(left, right) => has_named_decimals(left) and has_named_decimals(right)
+  }
 }
 
 fn has_powers_in(style: PowerStyle, expr: Expr) -> Bool {

@@ -24,3 +24,12 @@ test "one price that isn't in dollars and cents changes them all" {
   expect style_of(["$0.50", "$5"]).prices == :cents
   expect style_of(["$0.50", each("$0.005", "$0.5")]).prices == :decimal
 }
+
+test "one decimal with no place-value name changes them all, unless it's a price" {
+  by_place = Style { decimals: :place_value }
+  unnamed = each("3.1416", "007.5")
+  place = each("@", "1 - @x", "x/@", "2^@", "sqrt(@)", "(@%)", "1 ft @ in", "$1 * @")
+  expect style_of(["0.5", place.replace("@", unnamed)], by_place).decimals == :point
+  expect style_of(["0.5", place.replace("@", "3.142")], by_place).decimals == :place_value
+  expect style_of(["0.5", "007", "${unnamed}", "{unnamed}¢"], by_place).decimals == :place_value
+}

@@ -259,7 +259,7 @@ fn Speaker.phrase(self, expr: Expr) -> Phrase {
 
   if @hidden_fraction(expr) is some(words) { return :value(words) }
   match expr {
-    :number(numeral) => :value(@voice.numeral_words(numeral))
+    :number(numeral) => :value(@place_value_name(numeral) else @voice.numeral_words(numeral))
     :letter(letter) => :value(letter_name(letter))
     :symbol(symbol) => :value(@voice.symbol_words(symbol))
     :mixed(whole, fraction) => @mixed(whole, fraction)
@@ -282,6 +282,12 @@ fn Speaker.phrase(self, expr: Expr) -> Phrase {
   }
 }
 
+// Returns none unless the style reads it by place value, and it has no neutral wording.
+fn Speaker.place_value_name(self, numeral: Numeral) -> Text? {
+  if @style.decimals is :point or @voice.neutral_for_numeral(numeral) is not none { return none }
+  numeral.place_value_name()
+}
+
 fn Speaker.measure(self, amount: Expr, unit: Str) -> Phrase {
   claim @may_say_measure(amount, unit, words_in(result))
 
@@ -290,8 +296,22 @@ fn Speaker.measure(self, amount: Expr, unit: Str) -> Phrase {
   }
 
   // The singular would give away a number that's otherwise unspoken.
-  words = @unit_words(unit, is_singular(amount) and not amount.any_part(part => @hides(part)))
-  with_unit(@phrase(amount), words)
+  is_one = is_singular(amount) and not amount.any_part(part => @hides(part))
+
+  // A price is never read by place value.
+  if amount is :number(numeral) and notation.is_money(unit) {
+    return with_unit(:value(@voice.numeral_words(numeral)), @unit_words(unit, is_one))
+  }
+
+  with_unit(@phrase(amount), @unit_words(unit, is_one or @is_named_part_of_one(amount)))
+}
+
+// Such as "five tenths", after which a unit is singular as it is after the fraction.
+fn Speaker.is_named_part_of_one(self, amount: Expr) -> Bool {
+  amount is :number(numeral)
+    and numeral.is_below_one()
+    and numeral.decimals.to_int() != 0
+    and @place_value_name(numeral) is not none
 }
 
 fn Speaker.unit_words(self, unit: Str, is_after_one: Bool) -> Text {

@@ -241,3 +241,53 @@ test "a price has each number of cents" {
     expect said("$12.{cents.zero_pad(2)}") == "twelve dollars and {numbers.cardinal(cents)} cents"
   }
 }
+
+fn by_place(text: Str, lines: Str = "") -> Text { said(text, "decimals place-value\n{lines}") }
+
+test "decimals by place value, whatever the style of fractions" {
+  lines = each("", "fractions over")
+  expect by_place("0.5 + 2.50 = 3.0", lines)
+    == "five tenths plus two and fifty hundredths equals three and zero tenths"
+  expect by_place("12.001 > -0.07", lines)
+    == "twelve and one thousandth is greater than negative seven hundredths"
+  expect by_place("1,200.5%", lines) == "one thousand two hundred and five tenths percent"
+  expect by_place("2.5x^2", lines) == "two and five tenths X squared"
+  expect by_place("0.5/2.5", lines) == "five tenths over two and five tenths"
+}
+
+test "a decimal with no place-value name keeps \"point\", and so do the others beside it" {
+  expect by_place("3.1416") == "three point one four one six"
+  expect by_place("007.5") == "zero zero seven point five"
+  expect by_place("3.14 < 3.1416")
+    == "three point one four is less than three point one four one six"
+}
+
+test "a unit is singular after a place-value name between zero and one" {
+  expect by_place(".5 lb < 1.5 lb") == "five tenths pound is less than one and five tenths pounds"
+  expect by_place("-0.01 m") == "negative one hundredth meter"
+  expect by_place("0.0 m, 1.0 m") == "zero tenths meters comma one and zero tenths meters"
+  expect by_place("0.5 m, 0.5000 m")
+    == "zero point five meters comma zero point five zero zero zero meters"
+}
+
+test "place value leaves a price its words" {
+  expect by_place("0.125 * $1.50")
+    == "one hundred twenty-five thousandths times one dollar and fifty cents"
+  price = each("$4.50", "$0.05", "$0.5", "-$3.459", "$3.4599", "$007.50", "0.5¢", "2.5 $", "1¢")
+  lines = each("", "skill s tests units\nneutral units \"unit\"")
+  expect by_place("0.5 * {price}", lines) == "five tenths times {said(price, lines)}"
+}
+
+test "neutral wording comes before place value" {
+  topic = each("decimals", "numbers")
+  lines = "skill s tests {topic}\nneutral {topic} {each("digit-by-digit", `"it"`)}"
+  text = each("0.5 lb", "12.25 + x", "0.5/2", "$0.5")
+  expect by_place(text, lines) == said(text, lines)
+}
+
+test "a skill that tests fractions only takes place value from a decimal that's in one" {
+  lines = "skill s tests fractions\nneutral fractions"
+  expect by_place("0.5/2 < 0.5", "{lines} digit-by-digit")
+    == "zero point five over two, is less than five tenths"
+  expect by_place("0.5/2 < 0.5", "{lines} \"it\"") == "it is less than five tenths"
+}
