@@ -14,6 +14,7 @@ pub type District =
   | standard
   | long_styles
   | ordinal_powers
+  | place_value
   | own_words
   | digits
   | fraction_digits
@@ -28,6 +29,7 @@ fn District.details(self) -> (Text, List<Lesson>) {
     :standard => ("", [])
     :long_styles => ("fractions over\npowers long", [])
     :ordinal_powers => ("powers ordinal", [])
+    :place_value => ("decimals place-value", [("tenth, tenths, hundredth, hundredths", :places)])
     :own_words => (
       `
         say negative "minus"
@@ -86,7 +88,7 @@ pub fn District.pupil(self) -> Pupil { Pupil(@details().1) }
 
 const leaves: List<Text> = [
   "7", "21", "100", "0.5", "x", "A", "pi", "?", "3/4", "5/32", "x/y", "2 1/2", "3:05", "$4",
-  "$4.00", "$4.50", "$0.05", "5¢", "3 ft 4 in",
+  "$4.00", "$4.50", "$0.05", "5¢", "3 ft 4 in", "2.25",
 ]
 
 // Each @ stands for an operand.

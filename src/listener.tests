@@ -17,7 +17,7 @@ const joints: List<Text> = [" + ", " - ", " * ", " div ", " = ", "/", "^"]
 const wrappers: List<(Text, Text)> = [("-", ""), ("sqrt(", ")"), ("", "%"), ("", " cm"), ("", "x")]
 
 fn operand(text: Str) -> Text {
-  if text.size == 1 { text } else { "({text})" }
+  if text.size == 1 or text.chars.all(c => c is '0'..='9' | '.') { text } else { "({text})" }
 }
 
 // Every expression over the leaves, in their order, that has `wraps` wrappers.
@@ -125,4 +125,19 @@ test "a grouping phrase is only added where another expression has the same word
 
   expect grouped.size > 500
   expect grouped.filter(words => counts[words] == 1) == []
+}
+
+test "nor do any with decimals that are read by place value" {
+  set_time_limit(120s)
+  book = rules.parse("grade 4\ndecimals place-value\n" + each("", "fractions over\npowers long"))
+  voice = Voice.ordinary(book[4])
+  var sources = Map<List<Text>, Text>()
+  for values in ["2 0.5", "2.5 3", "3 2.5", "2 0.5 3", "2.5", "2.50"] {
+    leaves = values.words().list()
+    for text in groupings(leaves, 0) + groupings(leaves, 1) {
+      expect sources.get_or_insert(heard(voice, text), text) == text
+    }
+  }
+
+  expect sources.size > 2000
 }

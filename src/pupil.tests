@@ -7,6 +7,8 @@ pub type Sound =
   | number           // a word of a number or a time
   | parts            // such as "thirds"
   | named_fraction   // a number and its parts
+  | places           // such as "tenths", to a pupil who has learned place value
+  | decimal          // a place-value name
   | price            // dollars and cents together
   | hidden_number    // a neutral phrase for one
   | hidden_fraction  // the same
@@ -32,6 +34,7 @@ pub type Rank = list | comparison | ratio | sum | product
 // What the pupil has understood: the grouping alone.
 pub type Tree =
   | value
+  | decimal  // or the fraction that has its words
   | hidden_fraction
   | pair(Tree, Tree)
   | after_operator(Tree)  // such as a root's
@@ -100,6 +103,9 @@ pub fn Pupil.sounds(self, text: Str) -> List<Sound> {
     sound = @phrases[words[at..at + size]]
     if sounds.last() is some(:number) and sound is :number | :parts {
       if sound is :parts { sounds[sounds.size - 1] = :named_fraction }
+    } else if sounds.last() is some(:number) and sound is :places {
+      sounds.truncate(sounds.size - if sounds is [.., :number, :joint, :number] { 3 } else { 1 })
+      sounds.push(:decimal)
     } else if words[at] is "cent" | "cents" and sounds is [.., :number, :unit, :joint, :number] {
       sounds.truncate(sounds.size - 4)
       sounds.push(:price)
@@ -158,7 +164,7 @@ fn Ear.signed(edit self) -> Tree? {
 }
 
 fn Ear.is_at_amount(self) -> Bool {
-  @rest.first() is some(:number | :named_fraction | :hidden_number | :hidden_fraction)
+  @rest.first() is some(:number | :named_fraction | :decimal | :hidden_number | :hidden_fraction)
     or @is_at_factor()
 }
 
@@ -214,6 +220,7 @@ fn Ear.atom(edit self) -> Tree? {
   match try @next() {
     :number | :hidden_number | :letter => :value
     :named_fraction => :pair(:value, :value)
+    :decimal => :decimal
     :hidden_fraction => :hidden_fraction
     :price => :before_unit(:value)
     :open => @inside(:close)
@@ -232,6 +239,7 @@ pub fn Tree.is_grouping_of(self, expr: Expr) -> Bool {
   match (expr, self) {
     (:enclosed(_, inside, _), _) => @is_grouping_of(inside)
     (:number(_) | :letter(_) | :symbol(_) | :unit(_) | :time(_, _), :value) => true
+    (:number(_) | :fraction(:number(_), :number(_)), :decimal) => true
     (:mixed(_, _), :hidden_fraction) => true
     (:fraction(top, bottom), :hidden_fraction) => is_one_value(top) and is_one_value(bottom)
     (:mixed(_, fraction), :pair(:value, heard)) => heard.is_grouping_of(fraction)
