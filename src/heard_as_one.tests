@@ -160,3 +160,12 @@ test "nor do those of choices that go digit by digit to match another" {
   expect places.listed(advice, "text: \{300} and \{40}\nA. \{20}, \{1}\nB. \{1.5}", book)
     == [`{300} and {40} is "three hundred and forty"`]
 }
+
+test "a place-value name counts by the number that begins it" {
+  book = rules.parse("grade 4\nskill s\ndecimals place-value")
+  expect places.listed(advice, `text: {20}, {0.5} or {300} and {40.5} or {300} and {0.5}`, book)
+    == [
+      `{20}, {0.5} is "twenty, five tenths"`,
+      `{300} and {40.5} is "three hundred and forty and five tenths"`,
+    ]
+}

@@ -175,3 +175,67 @@ test "no comma, quotation mark or parenthesis is relied on to keep two numbers a
   mixed = heard(book, [`{7 2/3}`])[0]
   expect heard(book, texts).count(words => words.contains(mixed)) == 0
 }
+
+fn by_place(lines: Str = "") -> rules.Rulebook {
+  rules.parse("grade 4\nskill s\ndecimals place-value\n{lines}")
+}
+
+fn said_by_place(text: Str, lines: Str = "") -> Text { heard(by_place(lines), [text])[0].trim() }
+
+test "a decimal that's read by place value is set apart from a whole number and \"and\"" {
+  expect said_by_place(`{4} and {0.5}`) == "four and the decimal five tenths"
+  expect said_by_place(`{4} and {5/10}`) == "four and the fraction five tenths"
+  expect said_by_place(`{4} and {1.5}`) == "four and one and five tenths"
+  expect said_by_place(`{0.4} and {0.5}`) == "four tenths and five tenths"
+  expect said_by_place(`{4} and {0.5000}`) == "four and zero point five zero zero zero"
+  expect said_by_place(`{4} and {0.5}`, "skill s tests fractions\nneutral fractions \"it\"")
+    == "four and the quantity five tenths end quantity"
+  expect said_by_place(`{sqrt(2)} and {3/10}, not {3.1416}`)
+    .starts_with("the square root of two and the fraction three tenths")
+}
+
+// These may begin with "five tenths", "five hundredths" or "five thousandths".
+const place_beginnings: List<Text> = [
+  "0.5", ".05", "0.005", "0.5 + x", "0.5xy", "0.5^2", "0.5/3", "(0.5/3)x", "(0.5) - 1",
+  "0.5 ft 1 in", "0.5%", "5/10", "5/100 ft", "(5/1000)x", "(0.5)", "(0.5 + x)/2", "-0.5", "1.5",
+  "1 5/10", "$0.5", "0.5¢", "$0.05", "sqrt(0.5)", "0.5 + 0.5555", "5/10 + 0.5555",
+]
+
+// This goes by ear alone. Times are left out, as "three oh seven" isn't a whole number.
+test "words are added just where seven, \"and\" and what follows would sound like a decimal" {
+  set_time_limit(120s)
+  setting = each(Setting.all)
+  tests = if setting.tests.is_empty() { "" } else { "skill s tests {setting.tests}" }
+  book = by_place("{tests}\n{setting.lines}")
+  var text = "grade: 4", count = 0
+  for first in firsts + ["1/7", "x/7", "x/-7", "1 1/77", "x^7", "y^x + x^-7", "-cbrt(-7)", "1.7"] {
+    for second in place_beginnings + seconds {
+      count += 1
+      text.add("\nquestion: {count}\nskill: s\ntext: \{{first}} and \{{second}}")
+    }
+  }
+
+  without = questions.parse(text, setting.book()).grades[4]
+  for at, question in questions.parse(text, book).grades[4] {
+    exprs = questions.maths(question.stem).map(math => math.expr)
+    speaker = Speaker(question.voice, exprs)
+    (before, after) = (sound(speaker.say(exprs[0])), sound(speaker.say(exprs[1])))
+    is_seven = before.ends_with(" seven ") and not before.ends_with(" point seven ")
+    is_hidden_decimal = setting is :hidden_decimals and before == " it "
+    is_decimal = (is_seven or is_hidden_decimal)
+      and ["tenths", "hundredths", "thousandths"].any(part => after.starts_with(" five {part} "))
+    expect is_added(question) == (is_decimal or is_added(without[at]))
+  }
+}
+
+fn is_added(question: Question) -> Bool {
+  exprs = questions.maths(question.stem).map(math => math.expr)
+  speaker = Speaker(question.voice, exprs)
+  reading.of(question).stem[1].words != "{speaker.say(exprs[0])} and {speaker.say(exprs[1])}."
+}
+
+test "a grade without place value has nothing added for it" {
+  book = rules.parse("grade 4\nskill s\n{each("", "decimals place-value\ndecimals point")}")
+  expect heard(book, [`{4} and {0.5}`, `{sqrt(2)} and {3/10}`])
+    == [" four and zero point five ", " the square root of two and three tenths "]
+}

@@ -2,7 +2,7 @@
 import unicode
 import ./measures
 import ./numbers { Numeral }
-import ./passage { Math, Passage }
+import ./passage { Math, Passage, Piece }
 import ./questions { Block, Choice, Question, Table }
 import ./rules { Pace, Pause, Seconds }
 import ./speech
@@ -151,7 +151,7 @@ pub fn piece_words(speaker: Speaker, text: Passage, is_quoted: Bool = false) -> 
         }
 
         result[at]
-          == if is_set_apart(speaker, text, at) { set_apart(speaker.voice, words) } else { words }
+          == if is_set_apart(speaker, text, at) { set_apart(speaker, piece, words) } else { words }
       }
     }
   }
@@ -168,24 +168,27 @@ pub fn piece_words(speaker: Speaker, text: Passage, is_quoted: Bool = false) -> 
   for done, at in positions {
     invariant every i in 0..said.size {
       if positions[..done].has(i) {
-        said[i] == set_apart(speaker.voice, plain[i])
+        said[i] == set_apart(speaker, text.pieces[i], plain[i])
       } else {
         said[i] == plain[i]
       }
     }
 
-    said[at] = set_apart(speaker.voice, said[at])
+    said[at] = set_apart(speaker, text.pieces[at], said[at])
   }
 
   said
 }
 
 // "The fraction" would give away what the bar means, where that's tested.
-fn set_apart(voice: Voice, words: Str) -> Text {
+fn set_apart(speaker: Speaker, piece: Piece, words: Str) -> Text {
+  voice = speaker.voice
   if voice.tests_fractions() {
     "{voice.symbol_words(:start_group)} {words}, {voice.symbol_words(:end_group)}"
-  } else {
+  } else if piece is :math(math) and speaker.starts_with_fraction(math.expr) {
     "the fraction {words}"
+  } else {
+    "the decimal {words}"
   }
 }
 

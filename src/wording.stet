@@ -159,8 +159,9 @@ pub spec fn is_whole_number(expr: Expr) -> Bool {
   expr is :number(numeral) and numeral.decimals.is_empty()
 }
 
-// Whether the two would sound like a mixed number with "and" between them. The cues tell whether a
-// parenthesis or a grouping phrase is said in between, which the expressions alone don't.
+// Whether the two would sound like a mixed number with "and" between them, or like a decimal where
+// that's read as one. The cues tell whether a parenthesis or a grouping phrase is said in between,
+// which the expressions alone don't.
 pub fn Speaker.sound_mixed(self, first: Expr, second: Expr) -> Bool {
   // Whatever the style and the skill, that's so of a whole number and a fraction that's spoken.
   claim if second is :fraction(top, bottom)
@@ -170,8 +171,11 @@ pub fn Speaker.sound_mixed(self, first: Expr, second: Expr) -> Bool {
     result == (@voice.phrase_for(second) is none)
   }
 
-  @ends_with_whole_number(first)
-    and @starts_with_fraction(second)
+  // It's the grade's style that pupils are used to, even if this question can't be read in it.
+  is_one_decimal = @voice.rules.style.decimals is :place_value
+    and @starts_with_places(second)
+    and @ends_with_whole_part(first)
+  (is_one_decimal or (@ends_with_whole_number(first) and @starts_with_fraction(second)))
     and grouping.cues(@phrase(first)).last() is some(:value(_))
     and grouping.cues(@phrase(second)).first() is some(:value(_))
 }
@@ -191,6 +195,41 @@ fn Speaker.ends_with_whole_number(self, expr: Expr) -> Bool {
   }
 }
 
+// A decimal needs no grouping phrase as a denominator, an exponent or a root's argument, so a whole
+// number there could begin one.
+fn Speaker.ends_with_whole_part(self, expr: Expr) -> Bool {
+  match expr {
+    :fraction(_, bottom) => @ends_with_whole_part(bottom) and @phrase(expr) is not :value(_)
+    :binary(_, _, last)
+      | :implied(_, last)
+      | :mixed(_, last)
+      | :power(_, last)
+      | :prefix(_, last)
+      | :enclosed(_, last, _) => @ends_with_whole_part(last)
+    else => @ends_with_whole_number(expr)
+  }
+}
+
+// Whether its words begin with a number of tenths, hundredths or thousandths.
+fn Speaker.starts_with_places(self, expr: Expr) -> Bool {
+  if @hidden_fraction(expr) is not none { return false }
+  match expr {
+    :number(numeral) => numeral.is_below_one() and @place_value_name(numeral) is not none
+    :fraction(_, bottom) if @style.fractions is :ordinal =>
+      bottom.whole_value() is some(10 | 100 | 1000)
+    :fraction(top, _) => @part_digits(top) is none and @starts_with_places(top)
+    :measure(:number(_), unit) if notation.is_money(unit) => false
+    :binary(first, _, _)
+      | :implied(first, _)
+      | :power(first, _)
+      | :enclosed(_, first, _)
+      | :percent(first)
+      | :measure(first, _)
+      | :measures(first, _) => @starts_with_places(first)
+    else => false
+  }
+}
+
 // Whether it's a whole number, or neutral wording gives it the very words of one.
 fn Speaker.sounds_whole(self, expr: Expr) -> Bool {
   if expr is :number(numeral) and numeral.is_whole() { return true }
@@ -201,7 +240,7 @@ fn Speaker.sounds_whole(self, expr: Expr) -> Bool {
 }
 
 // A fraction only counts if both parts sound whole, and not if a neutral phrase stands for it.
-fn Speaker.starts_with_fraction(self, expr: Expr) -> Bool {
+pub fn Speaker.starts_with_fraction(self, expr: Expr) -> Bool {
   match expr {
     :fraction(top, bottom) =>
       @sounds_whole(top) and @sounds_whole(bottom) and @hidden_fraction(expr) is none
