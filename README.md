@@ -124,7 +124,8 @@ Place value names a decimal of one to three places, so `0.5 lb` is "five tenths 
 question with such a decimal has all of its decimals read with "point", so that no choice stands
 out, and goes on the review sheet if that changes any. Prices are never read by place value.
 `{4} and {0.5}` is "four and the decimal five tenths", so that it isn't heard as 4.5, and goes on
-the sheet too.
+the sheet too. So does a choice that place value gives the words of an expression in its question,
+as `{7/10}` has those of `{0.7}`.
 
 ## The review sheet
 

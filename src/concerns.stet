@@ -4,7 +4,7 @@ import ./measures
 import ./notation { Expr }
 import ./passage { Math, Passage }
 import ./prose_math
-import ./questions { Block, Question }
+import ./questions { Block, Choice, Question }
 import ./reading { Speakers }
 import ./speech
 import ./units { Units }
@@ -245,19 +245,33 @@ fn choices_that_stand_out(question: Question, speaker: Speaker) -> List<Text> {
   with_phrase.map(choice => "choice {choice.label}")
 }
 
-// Choices that are in symbols where the question has words, or the other way around. Reading
-// them aloud does the matching for the pupil.
+// The sound of each expression in the blocks, and of each measure as it describes a thing.
+fn math_sounds(speaker: Speaker, blocks: [Block]) -> List<Text> {
+  describing = questions.passages(blocks).flat_map(measures.found_in)
+  questions.maths(blocks).map(math => sound(speaker.say(math.expr)))
+    + describing.map(expr => sound(speaker.all_singular().say(expr)))
+}
+
+// Whether the choice would sound like one of the question's expressions without place value too.
+fn is_echo_with_point(question: Question, speakers: Speakers, choice: Choice) -> Bool {
+  speakers.stem.style.decimals is :point
+    or math_sounds(speakers.stem.without_place_value(), question.stem)
+      .has(blocks_sound(speakers.choices.without_place_value(), choice.body))
+}
+
+// Choices that are in symbols where the question has words, or the other way around, or that place
+// value makes sound like a part of it, as with 7/10 and 0.7. Reading them aloud does the matching
+// for the pupil.
 fn echoed_choices(question: Question, speakers: Speakers) -> List<Text> {
   stem_prose = prose_sound(question.stem)
-  describing = questions.passages(question.stem).flat_map(measures.found_in)
-  stem_maths = questions.maths(question.stem).map(math => sound(speakers.stem.say(math.expr)))
-    + describing.map(expr => sound(speakers.stem.all_singular().say(expr)))
+  stem_maths = math_sounds(speakers.stem, question.stem)
   question.choices.filter_map(choice => {
     heard = blocks_sound(speakers.choices, choice.body)
     is_echo = if questions.maths(choice.body).is_empty() {
       stem_maths.has(heard)
     } else {
       stem_prose.contains(heard)
+        or (stem_maths.has(heard) and not is_echo_with_point(question, speakers, choice))
     }
 
     if is_echo { "choice {choice.label}" } else { none }

@@ -9,8 +9,8 @@ const district = `
   neutral decimals digit-by-digit
   `
 
-fn found(lines: Str, skill: Str = "adding") -> Text {
-  book = rules.parse(district)
+fn found(lines: Str, skill: Str = "adding", more_rules: Str = "") -> Text {
+  book = rules.parse("{district}\n{more_rules}")
   booklet = questions.parse("grade: 4\nquestion: 1\nskill: {skill}\n{lines}", book)
   of(booklet.grades[4][0])
     .map(concern => (["{concern.kind}"] + concern.details).join(": "))
@@ -144,4 +144,26 @@ test "choices are odd just if a line break between them is lost" {
   }
 
   expect found(text) == if breaks.all(gap => gap == "\n") { "" } else { "odd_choices" }
+}
+
+fn by_place(lines: Str) -> Text { found(lines, more_rules: "decimals place-value") }
+
+test "a choice is listed if only place value makes it sound like a part of the question" {
+  (stem, choice) = each(("0.7", "7/10"), ("2 7/100", "2.07"), ("0.7 m", "7/10 m"))
+  lines = "text: Which equals \{{stem}}?\nA. \{7/1000}\nB. \{{choice}}"
+  expect by_place(lines) == "echoed_choice: choice B"
+  expect found(lines) == ""
+
+  // Here the page shows the match too.
+  expect by_place("text: Is \{{stem}} or \{1} more?\nA. \{{stem}}\nB. \{1}") == ""
+}
+
+test "the other concerns go by the place-value words" {
+  expect by_place("text: Pick.\nA. \{0.7}\nB. \{7/10}") == "alike_choices: choices A, B"
+  expect by_place("text: Which is seven tenths?\nA. \{0.7}\nB. \{0.07}")
+    == "echoed_choice: choice A"
+  expect by_place(`text: {3.14} or {3.1416}`) == `style: {3.14} is "three point one four"`
+  expect by_place(`text: {3.1416}`) == ""
+  expect by_place(`text: {4} and {0.5}`)
+    == `set_apart: {4} and {0.5} is "four and the decimal five tenths"`
 }

@@ -35,6 +35,10 @@ pub fn Speaker.new(take voice: Voice, exprs: [Expr]) -> Speaker {
 // For a measure that describes a thing, as in "a twelve ounce can".
 pub fn Speaker.all_singular(self) -> Speaker { Speaker { ..self, is_all_singular: true } }
 
+pub fn Speaker.without_place_value(self) -> Speaker {
+  Speaker { ..self, style: Style { ..@style, decimals: :point } }
+}
+
 pub fn Speaker.say(self, expr: Expr) -> Text {
   // The text is the cues of a rightly worded phrase, in order. Only pauses are added.
   spec phrase = @phrase(expr)
