@@ -170,6 +170,9 @@ pub fn Numeral.words(self) -> Text {
 // Words such as "three and twenty-five hundredths". Returns none unless it has one to three
 // decimals, and its whole part has a name.
 pub fn Numeral.place_value_name(self) -> Text? {
+  claim (result is not none)
+    == (1 <= @decimals.size <= 3 and @has_name() and @decimals.to_int() is some(0..=999))
+
   (singular, plural) = try part_names(match @decimals.size {
     1 => 10
     2 => 100

@@ -1,7 +1,7 @@
 // Chooses one way of reading fractions, decimals, powers and prices for a whole question, so that
 // no answer choice stands out by how it's read.
 import ./notation { Expr }
-import ./numbers
+import ./numbers { Numeral }
 
 pub type FractionStyle =
   | ordinal  // three fourths
@@ -28,9 +28,32 @@ pub data Style {
   prices: PriceStyle = :cents,
 }
 
-// Whether every fraction, power and price in the expression can be read in this style.
+// Whether every fraction, decimal, power and price in the expression can be read in this style.
 pub spec fn Style.suits(self, expr: Expr) -> Bool {
-  every part in expr.parts() { @can_read(part) }
+  (every part in expr.parts() { @can_read(part) })
+    and (@decimals is :point or suits_place_value(expr))
+}
+
+pub spec fn suits_place_value(expr: Expr) -> Bool {
+  every numeral in numerals_outside_prices(expr) {
+    numeral.decimals.is_empty() or numeral.place_value_name() is not none
+  }
+}
+
+pub spec fn numerals_outside_prices(expr: Expr) -> [Numeral] {
+  match expr {
+    :number(numeral) => [numeral]
+    :measure(:number(_), unit) if unit == "$" or unit == "¢" => []
+    :letter(_) | :symbol(_) | :unit(_) | :time(_, _) => []
+    :mixed(whole, fraction) => [whole] + numerals_outside_prices(fraction)
+    :prefix(_, inside) | :enclosed(_, inside, _) | :percent(inside) | :measure(inside, _) =>
+      numerals_outside_prices(inside)
+    :binary(left, _, right)
+      | :implied(left, right)
+      | :fraction(left, right)
+      | :power(left, right)
+      | :measures(left, right) => numerals_outside_prices(left) + numerals_outside_prices(right)
+  }
 }
 
 pub spec fn Style.can_read(self, part: Expr) -> Bool {
@@ -60,6 +83,10 @@ pub fn shared_by(exprs: [Expr], preferred: Style) -> Style {
   claim if preferred.fractions is :over { result.fractions is :over }
   claim if preferred.powers is :long { result.powers is :long }
 
+  // Place value is used just where the grade asks for it and it has a name for every decimal.
+  claim (result.decimals is :place_value)
+    == (preferred.decimals is :place_value and every expr in exprs { suits_place_value(expr) })
+
   var style = preferred
   if not exprs.all(expr => has_ordinal_fractions(expr)) { style.fractions = :over }
   if style.decimals is :place_value and not exprs.all(expr => has_named_decimals(expr)) {
@@ -87,10 +114,13 @@ fn has_fraction_name(top: Expr, bottom: Expr) -> Bool {
 
 // A price's don't count, since it's never read by place value.
 fn has_named_decimals(expr: Expr) -> Bool {
+  claim result == suits_place_value(expr)
+
   match expr {
-    :number(numeral) => numeral.is_whole() or numeral.place_value_name() is not none
+    :number(numeral) => is_whole_or_named(numeral)
     :measure(:number(_), unit) if notation.is_money(unit) => true
-    :letter(_) | :symbol(_) | :mixed(_, _) | :unit(_) | :time(_, _) => true
+    :letter(_) | :symbol(_) | :unit(_) | :time(_, _) => true
+    :mixed(whole, fraction) => is_whole_or_named(whole) and has_named_decimals(fraction)
     :prefix(_, inside) | :enclosed(_, inside, _) | :percent(inside) | :measure(inside, _) =>
       has_named_decimals(inside)
     :binary(left, _, right)
@@ -99,6 +129,10 @@ fn has_named_decimals(expr: Expr) -> Bool {
       | :power(left, right)
       | :measures(left, right) => has_named_decimals(left) and has_named_decimals(right)
   }
+}
+
+fn is_whole_or_named(numeral: Numeral) -> Bool {
+  numeral.is_whole() or numeral.place_value_name() is not none
 }
 
 fn has_powers_in(style: PowerStyle, expr: Expr) -> Bool {

@@ -24,10 +24,17 @@ pub type Speaker {
     @style.powers is :long
   }
 
+  // Only a grade that asks for place value gets it.
+  claim if @style.decimals is :place_value { @voice.rules.style.decimals is :place_value }
+
 pub fn Speaker.new(take voice: Voice, exprs: [Expr]) -> Speaker {
   from voice
   claim identical(result.voice, voice) and not result.is_all_singular
   claim every expr in exprs { result.style.suits(expr) }
+  claim if voice.rules.style.decimals is :place_value
+      and every expr in exprs { style.suits_place_value(expr) } {
+    result.style.decimals is :place_value
+  }
 
   Speaker { voice, style: style.shared_by(exprs, voice.preferred_style()) }
 }
@@ -173,6 +180,11 @@ pub fn Speaker.sound_mixed(self, first: Expr, second: Expr) -> Bool {
       and is_whole_number(top)
       and is_whole_number(bottom) {
     result == (@voice.phrase_for(second) is none)
+  }
+
+  // So it is of a whole number and a decimal below one that's read by place value.
+  claim if is_whole_number(first) and second is :number(numeral) {
+    result == (@names_by_place_value(numeral) and numeral.whole is "" | "0")
   }
 
   // It's the grade's style that pupils are used to, even if this question can't be read in it.

@@ -25,7 +25,7 @@ spec fn Speaker.may_say(self, expr: Expr, words: Words) -> Bool {
   decreases (expr.parts().size, 0)
 
   match expr {
-    :number(numeral) => is_numeral(numeral, @voice.reading_of(numeral), words)
+    :number(numeral) => @is_numeral(numeral, @voice.reading_of(numeral), words)
     :letter(_) => words is :value(_)
     :symbol(symbol) => words is :value(said) and @voice.calls(symbol, said)
     :unit(unit) => words is :value(said) and @voice.calls_unit(unit, false, said)
@@ -38,7 +38,7 @@ spec fn Speaker.may_say(self, expr: Expr, words: Words) -> Bool {
       words == :value(neutral)
     } else {
       words is :infix(first, _, second)
-        and is_numeral(whole, @voice.reading_in_fraction(whole), first)
+        and @is_numeral(whole, @voice.reading_in_fraction(whole), first)
         and @may_say(fraction, second)
     }
     :fraction(top, bottom) => if @voice.phrase_for(expr) is some(neutral) {
@@ -73,7 +73,21 @@ spec fn Speaker.may_say(self, expr: Expr, words: Words) -> Bool {
   }
 }
 
-spec fn is_numeral(numeral: Numeral, reading: Neutral?, words: Words) -> Bool {
+spec fn Speaker.is_numeral(self, numeral: Numeral, reading: Neutral?, words: Words) -> Bool {
+  if reading is none and @names_by_place_value(numeral) {
+    return words is :value(said) and numeral.place_value_name() == said
+  }
+
+  is_without_place_value(numeral, reading, words)
+}
+
+spec fn Speaker.names_by_place_value(self, numeral: Numeral) -> Bool {
+  @style.decimals is :place_value
+    and @voice.reading_of(numeral) is none
+    and numeral.place_value_name() is not none
+}
+
+spec fn is_without_place_value(numeral: Numeral, reading: Neutral?, words: Words) -> Bool {
   words is :value(said) and match reading {
     some(:words(neutral)) => said == neutral
     some(:digit_by_digit) => said == numeral.digit_by_digit()
@@ -127,10 +141,10 @@ spec fn Speaker.may_say_in_fraction(self, expr: Expr, words: Words) -> Bool {
   decreases (expr.parts().size, 1)
 
   match expr {
-    :number(numeral) => is_numeral(numeral, @voice.reading_in_fraction(numeral), words)
+    :number(numeral) => @is_numeral(numeral, @voice.reading_in_fraction(numeral), words)
     :prefix(:negative, :number(numeral)) => words is :prefix(sign, rest)
       and @voice.calls(:negative, sign)
-      and is_numeral(numeral, @voice.reading_in_fraction(numeral), rest)
+      and @is_numeral(numeral, @voice.reading_in_fraction(numeral), rest)
     else => @may_say(expr, words)
   }
 }
@@ -176,9 +190,23 @@ spec fn Speaker.may_say_measure(self, amount: Expr, unit: Str, words: Words) -> 
       }
   }
 
-  words is :postfix(first, said)
-    and @voice.calls_unit(unit, @is_all_singular or @is_heard_as_one(amount), said)
+  :postfix(first, said) = words else return false
+  is_one = @is_all_singular or @is_heard_as_one(amount)
+  if amount is :number(numeral) and (unit == "$" or unit == "¢") {
+    return @voice.calls_unit(unit, is_one, said)
+      and is_without_place_value(numeral, @voice.reading_of(numeral), first)
+  }
+
+  @voice.calls_unit(unit, is_one or @is_heard_as_part_of_one(amount), said)
     and @may_say(amount, first)
+}
+
+// Whether the pupil hears the place-value name of a decimal between zero and one.
+spec fn Speaker.is_heard_as_part_of_one(self, amount: Expr) -> Bool {
+  amount is :number(numeral)
+    and @names_by_place_value(numeral)
+    and numeral.whole is "" | "0"
+    and numeral.decimals.to_int() is some(1..=999)
 }
 
 // "Four dollars and fifty cents" names a decimal and its unit, so neither may be tested.
