@@ -85,3 +85,28 @@ sed 's/^  \[ ]/  [JM]/' checks/grade-K-review.txt > signed.txt
 cp signed.txt checks/grade-K-review.txt
 "$PROGRAM" write checks.txt --rules rules.txt --out checks --final
 test "$(grep -c '^  \[JM]' checks/grade-K-review.txt)" = 50001
+
+# Place value, in 10,000 questions with indented notes, and in the deepest and longest texts.
+echo 'decimals place-value' >> rules.txt
+sed 's/{\([0-9]*\) cm}/{\1} and {0.125 cm}/' questions.txt > decimals.txt
+"$PROGRAM" write decimals.txt --rules rules.txt --out decimals > summary.txt
+test "$(cat decimals/*-script.txt | grep -ow decimal | wc -l)" = 5000
+for sheet in decimals/*-review.txt; do
+  awk '{ sub(/^  \[ ]/, "  [JM]"); print } /^  \[JM] A table/ { print "      # Fine." }' "$sheet" \
+    > signed.txt
+  mv signed.txt "$sheet"
+done
+"$PROGRAM" write decimals.txt --rules rules.txt --out decimals --final > summary.txt
+test "$(cat decimals/*-review.txt | grep -c '^# Fine.$')" = 10000
+
+cat > places.txt <<END
+grade: K
+question: 1
+skill: s0
+text: {$(repeat '1/(' 249)1$(repeat ')' 249)} and {$(repeat '.5+' 332).5}
+text: $(repeat '{4} and {0.5} or ' 20000)
+A. {5/10}
+B. {$(repeat 9 18).999}
+END
+"$PROGRAM" write places.txt --rules rules.txt --out scripts
+test "$(grep -ow 'decimal' scripts/grade-K-script.txt | wc -l)" = 20000
