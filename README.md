@@ -177,6 +177,10 @@ code.
   twelve ounces cans". Write `two {12}-ounce cans`.
 - A capital "A" doesn't count where a quotation mark or a parenthesis is beside the start of its
   sentence. So `"A {90°} turn"` and `He said, "Go." A {90°} turn` keep "degrees".
+- By place value, `2.5` has the very words of `2 5/10`, and `0.5` those of `5/10`. The sheet only
+  lists such a match between two choices, or a choice and a whole expression in its question.
+- A price keeps "point" even where a skill hides its unit, so a pupil could tell `$4.50` from
+  `4.50 m` by ear. Such a question is on the review sheet for its neutral wording.
 - A ratio is read with "to", which is what classrooms say, though it sounds like "two". A district
   can choose other words, as in `say : "compared with"`.
 - Grouping comes first, so a neutral phrase for fractions doesn't hide `(x + 1)/2` or `2x/3`.
@@ -184,6 +188,8 @@ code.
 - The sheet goes by the simple signs above, and can miss other math in prose.
 - A question that leaves the sheet takes its signatures and notes with it. That happens when it's
   removed or renumbered, or has nothing left to check.
+- Don't break a check's line on the sheet just before a `#`. The rest of the line is then a note, so
+  the entry counts as changed. The program never breaks one there.
 - `write` only sees what has been saved, so save and close a sheet before running it.
 
 ## How sure it is
@@ -210,18 +216,24 @@ the rules and an old sheet is only tested.
   cents" names one. For fractions, a phrase only stands for one of two single values, and digit by
   digit only covers a number that is all of a numerator, a denominator or a mixed number's whole
   part. Either may be negative. That pauses and grouping phrases give nothing away is only tested.
-- **Units.** A unit that isn't tested is singular just after a spoken 1 or a spoken fraction below
-  1, and so is plural after any number that a phrase hides. The one exception is a measure that was
-  found to describe a thing, whose units are all singular. Either way, two whole numbers or decimals
-  that one phrase hides have the same words with their unit. Finding those measures, and joining the
-  parts of "one dollar and one cent", are only tested.
+- **Place value.** It's the style for a set of expressions just if the grade asks for it, and each
+  of their decimals outside a price has a name: one to three places, after a whole part that can be
+  named. In that style each such decimal gets its name, unless neutral wording covers it. A price
+  never does, and nor does any number in another grade. The names' words, and that a question's
+  style goes by no expressions but its own, are only tested.
+- **Units.** A unit that isn't tested is singular just after a spoken 1, or a spoken fraction or
+  place-value name between 0 and 1, and so is plural after any number that a phrase hides. The one
+  exception is a measure that was found to describe a thing, whose units are all singular. Either
+  way, two whole numbers or decimals that one phrase hides have the same words with their unit.
+  Finding those measures, and joining the parts of "one dollar and one cent", are only tested.
 - **Choices.** A question's reading has each choice once and in order, all in one style, which can
-  read every fraction, power and price in the question. If neutral wording has a number in one
-  choice read digit by digit, it has no number in any choice read by name. Joining words into
+  read every fraction, decimal, power and price in the question. If neutral wording has a number in
+  one choice read digit by digit, it has no number in any choice read by name. Joining words into
   sentences and tables' lines is only tested.
 - **"And".** A whole number, "and", and a spoken fraction of two whole numbers are set apart, in
-  every style and skill. Words are only added after such an "and". Spotting the "and", the words
-  that are added, and which longer expressions count are only tested.
+  every style and skill. So are a whole number, "and", and the place-value name of a decimal
+  below 1. Words are only added after an "and". Spotting the "and", the words that are added, and
+  which longer expressions count are only tested.
 - **The script** has each question once and in order, with every word of every line of its reading,
   and each line's pause. A question's time is its words at the grade's pace, rounded up to a second,
   plus its pauses, and the total is their sum. Counting the words, and how headings and times are
@@ -252,12 +264,16 @@ way, and no phrase has two roles.
 
 **Only tested**
 
-- A model pupil, who gets only the English words, hears some 2,900 small expressions and random deep
-  ones, under ten districts' rules. Those have mixed numbers, prices, hidden fractions, numbers read
-  digit by digit, and a district's own words for signs and grouping. The pupil gets each grouping
-  back and needs every grouping phrase. It hears no mixed number with `{7} and` before a small one,
-  or `and {3/4}` after it, leaving out decimals and times. It goes by spelling, so it can tell "to"
-  from "two".
+- A model pupil, who gets only the English words, hears some 3,000 small expressions and random deep
+  ones, under 11 districts' rules. Those have mixed numbers, place value, prices, hidden fractions,
+  numbers read digit by digit, and a district's own words for signs and grouping. The pupil gets
+  each grouping back and needs every grouping phrase. It hears no mixed number with `{7} and` before
+  a small one, or `and {3/4}` after it, leaving out decimals and times. It goes by spelling, so it
+  can tell "to" from "two".
+- A listener gets a decimal's value and its number of places back from its place-value name, for all
+  1,110 endings after seven chosen whole parts and random ones. No two of over 2,000 small
+  expressions with such names have the same words. Among some 1,200 pairs that "and" joins, in
+  twelve settings, place value adds words just where they would sound like one decimal.
 - In some 20 places in an expression, the text is the same whichever number or sign a phrase hides.
 - Among some 3,600 small expressions, in three styles, no two have the same words. With their signs
   and numbers hidden, those that sound alike are grouped alike. A grouping phrase is only added to
@@ -288,7 +304,8 @@ way, and no phrase has two roles.
 - A random sheet reads back with the same words, signatures and notes, though its checks and its
   title look like boxes, notes and headings. It does so with three other indents too. Each of 16
   edits to a question or its rules empties its boxes, and none of 17 changes to pauses, titles,
-  other questions or spacing does.
+  other questions or spacing does. A note under any line of an entry is kept, at each of six
+  indents, and changes nothing else.
 - A crash or a failing disk leaves a whole sheet, old or new, and two runs at once act as if one
   came after the other.
 - A file of 10,000 questions, which takes about 2 seconds to write or to release.
