@@ -218,9 +218,9 @@ the rules and an old sheet is only tested.
   part. Either may be negative. That pauses and grouping phrases give nothing away is only tested.
 - **Place value.** It's the style for a set of expressions just if the grade asks for it, and each
   of their decimals outside a price has a name: one to three places, after a whole part that can be
-  named. In that style each such decimal gets its name, unless neutral wording covers it. A price
-  never does, and nor does any number in another grade. The names' words, and that a question's
-  style goes by no expressions but its own, are only tested.
+  named. In that style each such decimal gets its name, unless neutral wording covers it. In the
+  other style it keeps "point", and so in both does a price that isn't read in dollars and cents.
+  The names' words, and that a question's style goes by no expressions but its own, are only tested.
 - **Units.** A unit that isn't tested is singular just after a spoken 1, or a spoken fraction or
   place-value name between 0 and 1, and so is plural after any number that a phrase hides. The one
   exception is a measure that was found to describe a thing, whose units are all singular. Either
