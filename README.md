@@ -196,71 +196,73 @@ code.
 
 **Proved**
 
-The proofs begin once a question has been read from the file. Reading the notation, the questions,
-the rules and an old sheet is only tested.
+Three jobs are only tested, and the rules below depend on them:
 
-- **Grouping.** An expression's values and operators are nested as it is, except that the sign of
-  `-2sqrt(3)` may go with its first factor, and a fraction, a mixed number or a price may be one
-  value. A listener who can tell them apart, and knows how tightly each operator holds, gets that
-  nesting back. The text has their words and the grouping phrases in order, with only commas added.
-  Printed parentheses are read unless they hold just a value or a fraction of two values, which may
-  be negative. That a pupil can get the nesting from the English alone is only tested.
-- **Only where needed.** That listener can't be given an expression with fewer grouping phrases,
-  except by leaving one off where people hear it in two ways. Those places are chains such as "one
-  over two over three" or "one over two feet over three", a product after "over", and a looser
-  prefix after an operator, as in "two to the power of negative X Y". How tightly each operator is
-  taken to hold is only tested.
-- **Neutral wording.** A skill is accepted exactly when the rules list it and have neutral wording
-  for all that it tests. Throughout an expression, each tested symbol, unit, number, time and
-  fraction has that wording in its place, and nothing such as "squared", "three fourths" or "fifty
-  cents" names one. For fractions, a phrase only stands for one of two single values, and digit by
-  digit only covers a number that is all of a numerator, a denominator or a mixed number's whole
-  part. Either may be negative. That pauses and grouping phrases give nothing away is only tested.
-- **Place value.** It's the style for a set of expressions just if the grade asks for it, and each
-  of their decimals outside a price has a name: one to three places, after a whole part that can be
-  named. In that style each such decimal gets its name, unless neutral wording covers it. In the
-  other style it keeps "point", and so in both does a price that isn't read in dollars and cents.
-  The names' words, and that a question's style goes by no expressions but its own, are only tested.
-- **Units.** A unit that isn't tested is singular just after a spoken 1, or a spoken fraction or
-  place-value name between 0 and 1, and so is plural after any number that a phrase hides. The one
-  exception is a measure that was found to describe a thing, whose units are all singular. Either
-  way, two whole numbers or decimals that one phrase hides have the same words with their unit.
-  Finding those measures, and joining the parts of "one dollar and one cent", are only tested.
-- **Choices.** A question's reading has each choice once and in order, all in one style, which can
-  read every fraction, decimal, power and price in the question. If neutral wording has a number in
-  one choice read digit by digit, it has no number in any choice read by name. Joining words into
-  sentences and tables' lines is only tested.
-- **"And".** A whole number, "and", and a spoken fraction of two whole numbers are set apart, in
-  every style and skill. So are a whole number, "and", and the place-value name of a decimal
-  below 1. Words are only added after an "and". Spotting the "and", the words that are added, and
+- reading the notation, the questions, the rules and an old sheet, and finding their mistakes;
+- the English words for a number, a letter, a symbol or a unit;
+- joining an expression's words with the prose around it, into sentences and tables' lines.
+
+The rules:
+
+- **Grouping.** An expression's words and grouping phrases are said in an order that gives its
+  grouping back, to a listener who can tell the phrases apart and knows which operations come first.
+  A fraction, a mixed number or a price may count as one value, and the sign of `-2sqrt(3)` may go
+  with its first factor. Printed parentheses are read, unless they hold just a value or a fraction
+  of two values, negative or not. That a pupil can do this from the English alone is only tested.
+- **Only where needed.** That listener couldn't do with fewer grouping phrases, apart from those
+  that are added where people hear the words in two ways. Those places are chains such as "one over
+  two over three" or "one over two feet over three", a product after "over", and words such as "two
+  to the power of negative X Y". Which operations are taken to come first is only tested.
+- **Neutral wording.** A skill is refused unless the rules list it, and have neutral wording for all
+  that it tests. In braces, each tested symbol, unit, number and time gets that wording, and nothing
+  such as "squared", "three fourths" or "fifty cents" names one. So does a tested fraction or mixed
+  number, if its parts are single values, negative or not. Longer ones, such as `(x + 1)/2`, aren't
+  hidden. That pauses and grouping phrases give nothing away is only tested.
+- **Place value.** A question is read by place value only if its grade asks for that, and all of its
+  decimals outside prices have a name. Each of those then gets its name, unless neutral wording
+  covers it. A price, which is a number with `$` or `¢`, never gets one. That every such question
+  does get place value, and that a name tells the value and the places, are only tested.
+- **Units.** A unit that isn't tested is singular after a spoken 1, and after a spoken fraction of
+  whole numbers or a place-value name that's between 0 and 1. Otherwise it's plural, as it is after
+  any number that a phrase hides. The exception is a measure that describes a thing, whose units are
+  all singular. Either way, a unit's words are the same whichever whole number or decimal a phrase
+  hides. Which measures describe a thing, and joining the parts of "one dollar and one cent", are
+  only tested.
+- **Choices.** Each choice that was found in the file is read once and in order. They're all in one
+  style, which can read every fraction, decimal, power and price in the question. If neutral wording
+  has a number in one choice read digit by digit, no choice has a number in braces read by name.
+- **"And".** `{4} and {2/3}` is set apart, so that it isn't heard as one number. That holds for any
+  whole number and any spoken fraction of whole numbers, each in its own braces, in every style and
+  skill. It also holds for a decimal below 1 that's read by place value, as in `{4} and {0.5}`.
+  Nothing is set apart except after an "and". Spotting the "and", the words that are added, and
   which longer expressions count are only tested.
-- **The script** has each question once and in order, with every word of every line of its reading,
-  and each line's pause. A question's time is its words at the grade's pace, rounded up to a second,
-  plus its pauses, and the total is their sum. Counting the words, and how headings and times are
-  printed, are only tested.
-- **The review sheet's** concerns include "isn't in braces" only if no expression in the question
-  holds what's tested. For a skill that tests reading, they have either that or "Neutral wording is
-  used". The `*` of `2sqrt(3)`, which expressions are listed, and printing the sheet are only
-  tested.
+- **The script** has each question once and in order, with all of its words and pauses. A question's
+  time is its words at the grade's pace, rounded up to a second, plus its pauses, and the total is
+  their sum. Counting the words, giving each pause the district's length, and printing the headings
+  and times are only tested.
+- **What's tested.** For a skill that tests reading, the review sheet says either "Neutral wording
+  is used" or "isn't in braces". It says the second only if no expression in the question holds
+  what's tested. The `*` of `2sqrt(3)`, and which expressions are listed, are only tested.
 - **Every part of a question** is searched for math in prose and for two numbers that may be heard
   as one: each text, table title and cell, in the choices too. The question has that concern exactly
-  when the search finds something. What the search finds in one text or cell is only tested.
+  when the search finds something. What the search finds in one text or cell is only tested, as is
+  finding the sheet's other concerns.
 - **Signing.** The sheet has just the questions with a concern or a check. Each has its script's
   lines, and a box for each concern and check. "To review" counts the ones with an empty box. A box
-  only has a signature that it had in an old entry which was found to be the same. If the old sheet
-  lists no question twice, such an entry keeps all of its signatures and notes, and a changed one
-  keeps its notes. So does the top of the sheet. Giving each grade its own old sheet, comparing two
-  entries' words, the "Changed" note, the order of the questions, and printing the sheet and its
-  counts are only tested.
+  only keeps a signature if its question is unchanged. A question that stays on the sheet keeps its
+  notes, and all of its signatures if it's unchanged. One that leaves the sheet keeps nothing. Notes
+  above the first question are kept. Giving each grade its own old sheet, telling whether a question
+  is unchanged, refusing one that's listed twice, the "Changed" note, the order of the questions,
+  and printing the sheet and its counts are only tested.
 - **Release.** `--final` saves nothing unless every question of every grade has nothing to check, or
-  has an old entry that was found to be the same, with every box signed. That only `--final` prints
-  FINAL, and that it accepts sheets which are all signed, are only tested.
+  is unchanged and has every box signed. That only `--final` prints FINAL, and that it accepts
+  sheets which are all signed, are only tested.
 - **Saving.** No script or sheet is saved unless the questions file and the old sheets were
   accepted, and no file is changed in any other way. A run that succeeds has saved every grade's
-  whole script. Finding mistakes, the files' names, and that the sheets are saved are only tested.
+  whole script. The files' names, and that the sheets are saved, are only tested.
 
-**Checked on every run:** each run of the district's phrases can be split into phrases in only one
-way, and no phrase has two roles.
+**Checked on every run,** for each skill that's used: the district's phrases can't run together into
+words that split in two ways, and no phrase has two roles, such as a number and a sign.
 
 **Only tested**
 
