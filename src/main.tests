@@ -611,6 +611,28 @@ test "write and say follow each grade's style of decimals" with scenarios {
   })
 }
 
+test "choices in two columns aren't released until they're signed for" with scenarios {
+  with_tool(() => {
+    expect write_plain([
+      "text: Which is largest?\nA. \{5}    C. \{7}\nB. \{6}    D. \{8}",
+      "text: Which is a color?\nF) red H) dog\nG) cat J) pig",
+    ]) == CommandResult { stdout: "grade 5: 2 questions, about 45 s, 2 to review\n" }
+    expect sheet().contains(
+      "> Choice A: five C. seven. > Choice B: six D. eight. "
+        + "[ ] There is only one choice, a line may hold two,"
+    )
+
+    release = "write plain --rules skills --out a --final"
+    expect run_command(release).exit_code == 4
+    page = read_file("a/grade-5-review.txt") else panic("no sheet was written")
+    write_file("a/grade-5-review.txt", page.replace("[ ]", "[JM]"))
+    expect run_command(release).exit_code == 0
+
+    expect write_plain(["text: Where is the ball?\nA. At point C.\nB. At point D."])
+      == CommandResult { stdout: "grade 5: 1 question, about 23 s, 0 to review\n" }
+  })
+}
+
 const sample_rules: [u8] = embed "../example/rules.txt"
 const sample_questions: [u8] = embed "../example/questions.txt"
 
