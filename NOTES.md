@@ -32,6 +32,7 @@ None.
 16. A decimal's place-value name tells its value and how many places are printed.
 17. A grade without `decimals place-value` never has a decimal read by place value, and has no words
     added on account of it.
+18. A choice that holds another's label is never released until a reviewer has signed for it.
 
 ## Other rules that a user would notice
 
@@ -115,6 +116,10 @@ None.
   units in the singular or the plural.
 - A choice is listed as sounding like a part of the question if only place value gives it the words
   of a whole expression there, as with `{7/10}` and `{0.7}`.
+- What looks like a label may be any capital, even the choice's own, and needs no space after it, as
+  in `red C.dog`. `(C) {7}` counts. A capital doesn't stand alone after a letter, a hyphen or an
+  apostrophe, or among initials with no spaces, as in `A.M.` A table's row is one line. With a
+  colon, only the next label counts, and only in the last choice.
 - If some choices have a neutral phrase and others don't, even ones that are only prose, the words
   stay. The review sheet names those that have one, since they may stand out.
 - Signs may share their neutral words with each other and with `negative`, and so may kinds of

@@ -97,6 +97,10 @@ the one that begins the second make one number's name, as in `{300} and {40}` or
 "and" it has to be a multiple of 100. A number that neutral wording hides, or has read digit by
 digit, doesn't count.
 
+Each choice needs a line of its own. A question goes on the sheet, with its words as they are, if a
+choice holds what looks like another label: a capital letter standing alone, then `.` or `)`, with
+more after it on its line. So `A. {5}    C. {7}` is listed, and `A. At point C.` isn't.
+
 ## The rules file
 
 A line such as `grades 3-5` or `grade K` begins a section. Where lines disagree, the later one wins.

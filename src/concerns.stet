@@ -1,5 +1,6 @@
 // Finds what a person should check in a question before its script is used.
 import ./heard_as_one
+import ./labels
 import ./measures
 import ./notation { Expr }
 import ./passage { Math, Passage }
@@ -279,26 +280,27 @@ fn echoed_choices(question: Question, speakers: Speakers) -> List<Text> {
 }
 
 fn alike_choices(question: Question, speaker: Speaker) -> List<Text> {
-  var labels = Map<Text, List<Text>>()
+  var by_sound = Map<Text, List<Text>>()
   for choice in question.choices {
-    labels.get_or_insert(blocks_sound(speaker, choice.body), []).push("{choice.label}")
+    by_sound.get_or_insert(blocks_sound(speaker, choice.body), []).push("{choice.label}")
   }
 
-  labels.values().filter(alike => alike.size > 1).map(alike => "choices {alike.join(", ")}")
+  by_sound.values().filter(alike => alike.size > 1).map(alike => "choices {alike.join(", ")}")
 }
 
 // Some tests label every other question's choices F, G, H and J, so skipping I isn't odd.
 fn has_odd_choices(question: Question) -> Bool {
-  labels = Text.from_chars(question.choices.map(choice => choice.label))
-  last = question.choices.last() else return false
-  unused = "ABCDEFGHIJKLMNOPQRSTUVWXYZ".strip_prefix(labels)
-    else "FGHJK".strip_prefix(labels)
-    else return true
-  labels.size == 1 or (unused.chars.first() is some(next) and holds_label(last.body, next))
-}
+  if question.choices.any(labels.may_hide_another) { return true }
 
-fn holds_label(blocks: [Block], label: Char) -> Bool {
-  prose_in(blocks).any(prose => ".):".chars.any(mark => prose.contains(" {label}{mark} ")))
+  used = Text.from_chars(question.choices.map(choice => choice.label))
+  last = question.choices.last() else return false
+  unused =
+    "ABCDEFGHIJKLMNOPQRSTUVWXYZ".strip_prefix(used) else "FGHJK".strip_prefix(used) else return true
+  if used.size == 1 { return true }
+
+  // A colon only marks a label if that's the next one, and it's in the last choice.
+  next = unused.chars.first() else return false
+  prose_in(last.body).any(prose => prose.contains(" {next}: "))
 }
 
 // Such as 5m, which is read as a product, and (1/2) h, which is read as hours.

@@ -139,7 +139,7 @@ test "choices are odd just if a line break between them is lost" {
   mark = each(".", ")", ":")
   breaks = ["\n", each("\n", " "), each("\n", "\t"), each("\n", "  ")]
   var text = "text: Pick."
-  for at, body in ["Go to A. Stop.", `{2}`, "point D.", `{4}`] {
+  for at, body in ["Go to A, and stop.", `{2}`, "point D.", `{4}`] {
     text.add("{breaks[at]}{labels[at]}{mark} {body}")
   }
 
