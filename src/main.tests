@@ -633,6 +633,32 @@ test "choices in two columns aren't released until they're signed for" with scen
   })
 }
 
+test "a decimal that place value gives a fraction's words goes on the sheet" with scenarios {
+  with_tool(() => {
+    fill_in = "text: Fill in \{0.7 = ?}.\nA. \{7/10}\nB. \{7/100}"
+    expect write_plain([fill_in]).stdout == "grade 5: 1 question, about 24 s, 0 to review\n"
+    expect write_plain(
+      [fill_in, `text: Is {2.5 m = 2 5/10 m}?`, `text: Is {0.7 > 7/100}?`],
+      "decimals place-value",
+    ) == CommandResult { stdout: "grade 5: 3 questions, about 53 s, 2 to review\n" }
+
+    advice = "[ ] A decimal has the very words of a fraction, which may give the answer away."
+    expect sheet().contains(
+      "> Fill in seven tenths equals blank. > Choice A: seven tenths. > Choice B: seven hundredths. "
+        + "{advice} - \{0.7} and \{7/10} are both \"seven tenths\" Question 2"
+    )
+    expect sheet().ends_with("{advice} - \{2.5} and \{2 5/10} are both \"two and five tenths\"")
+
+    expect write_plain(
+      [
+        "text: Which is true?\nA. \{0.7 = 7/10}\nB. \{0.7 = 7/100}",
+        "text: Mia ran \{0.7} of a mile.\nA. \{7/10} of a mile\nB. \{7/100} of a mile",
+      ],
+      "decimals place-value",
+    ).stdout.ends_with(", 2 to review\n")
+  })
+}
+
 const sample_rules: [u8] = embed "../example/rules.txt"
 const sample_questions: [u8] = embed "../example/questions.txt"
 
