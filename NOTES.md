@@ -33,6 +33,8 @@ None.
 17. A grade without `decimals place-value` never has a decimal read by place value, and has no words
     added on account of it.
 18. A choice that holds another's label is never released until a reviewer has signed for it.
+19. Place value never gives a decimal the words of a fraction in its question without the review
+    sheet saying so.
 
 ## Other rules that a user would notice
 
@@ -116,6 +118,8 @@ None.
   units in the singular or the plural.
 - A choice is listed as sounding like a part of the question if only place value gives it the words
   of a whole expression there, as with `{7/10}` and `{0.7}`.
+- A mixed number's own fraction may have a decimal's words, so `{0.7}` is listed with `{2 7/10}`.
+  `{2.7}` isn't listed with `{7/10}`. The sheet names the two numbers alone, without any commas.
 - What looks like a label may be any capital, even the choice's own, and needs no space after it, as
   in `red C.dog`. `(C) {7}` counts. A capital doesn't stand alone after a letter, a hyphen or an
   apostrophe, or among initials with no spaces, as in `A.M.` A table's row is one line. With a

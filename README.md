@@ -128,8 +128,11 @@ Place value names a decimal of one to three places, so `0.5 lb` is "five tenths 
 question with such a decimal has all of its decimals read with "point", so that no choice stands
 out, and goes on the review sheet if that changes any. Prices are never read by place value.
 `{4} and {0.5}` is "four and the decimal five tenths", so that it isn't heard as 4.5, and goes on
-the sheet too. So does a choice that place value gives the words of an expression in its question,
-as `{7/10}` has those of `{0.7}`.
+the sheet too.
+
+By place value, `0.7` has the very words of `7/10`, and `2.5` those of `2 5/10`. A question with
+such a pair anywhere in it, even in one expression, goes on the sheet, which names both. Signs and
+units don't count, and the words stay as they are.
 
 ## The review sheet
 
@@ -181,8 +184,8 @@ code.
   twelve ounces cans". Write `two {12}-ounce cans`.
 - A capital "A" doesn't count where a quotation mark or a parenthesis is beside the start of its
   sentence. So `"A {90°} turn"` and `He said, "Go." A {90°} turn` keep "degrees".
-- By place value, `2.5` has the very words of `2 5/10`, and `0.5` those of `5/10`. The sheet only
-  lists such a match between two choices, or a choice and a whole expression in its question.
+- A decimal is only paired with a fraction that's in braces. So `{0.7 = ?}` with the choice
+  `seven tenths`, typed in words, isn't on the sheet.
 - A price keeps "point" even where a skill hides its unit, so a pupil could tell `$4.50` from
   `4.50 m` by ear. Such a question is on the review sheet for its neutral wording.
 - A ratio is read with "to", which is what classrooms say, though it sounds like "two". A district

@@ -8,6 +8,7 @@ import ./prose_math
 import ./questions { Block, Choice, Question }
 import ./reading { Speakers }
 import ./speech
+import ./twins
 import ./units { Units }
 import ./voice { Voice }
 import ./wording { Speaker }
@@ -17,6 +18,7 @@ pub table Kind   | advice: Str {
   neutral_unused | "The skill tests reading something that isn't in braces here. Check the skill."
   stand_out      | "These choices may stand out, since only they have a neutral phrase."
   echoed_choice  | "A choice sounds like a part of the question, which may give the answer away."
+  twins          | "A decimal has the very words of a fraction, which may give the answer away."
   alike_choices  | "Some choices sound the same, so the pupil has to follow them on the page."
   odd_choices    | "There is only one choice, a line may hold two, or the labels skip or go back. They are read as printed."
   grouping       | "A grouping phrase that isn't printed is added."
@@ -132,6 +134,7 @@ fn find(kind: Kind, question: Question, speakers: Speakers, all: [Spoken]) -> Li
       only_if(not question.voice.tested.is_empty() and neutrally_worded(all, question).is_empty())
     :stand_out => unless_empty(choices_that_stand_out(question, speakers.choices))
     :echoed_choice => unless_empty(echoed_choices(question, speakers))
+    :twins => unless_empty(Set.of(twins.found_in(question, speakers)).keys())
     :alike_choices => unless_empty(alike_choices(question, speakers.choices))
     :odd_choices => only_if(has_odd_choices(question))
     :grouping => readings(all.filter(spoken => spoken.speaker.adds_grouping(spoken.math.expr)))

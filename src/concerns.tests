@@ -149,9 +149,14 @@ test "choices are odd just if a line break between them is lost" {
 fn by_place(lines: Str) -> Text { found(lines, more_rules: "decimals place-value") }
 
 test "a choice is listed if only place value makes it sound like a part of the question" {
-  (stem, choice) = each(("0.7", "7/10"), ("2 7/100", "2.07"), ("0.7 m", "7/10 m"))
+  tenths = `{0.7} and {7/10} are both "seven tenths"`
+  (stem, choice, pair) = each(
+    ("0.7", "7/10", tenths),
+    ("2 7/100", "2.07", `{2.07} and {2 7/100} are both "two and seven hundredths"`),
+    ("0.7 m", "7/10 m", tenths),
+  )
   lines = "text: Which equals \{{stem}}?\nA. \{7/1000}\nB. \{{choice}}"
-  expect by_place(lines) == "echoed_choice: choice B"
+  expect by_place(lines) == "echoed_choice: choice B; twins: {pair}"
   expect found(lines) == ""
 
   // Here the page shows the match too.
@@ -159,7 +164,8 @@ test "a choice is listed if only place value makes it sound like a part of the q
 }
 
 test "the other concerns go by the place-value words" {
-  expect by_place("text: Pick.\nA. \{0.7}\nB. \{7/10}") == "alike_choices: choices A, B"
+  expect by_place("text: Pick.\nA. \{0.7}\nB. \{7/10}")
+    == `twins: {0.7} and {7/10} are both "seven tenths"; alike_choices: choices A, B`
   expect by_place("text: Which is seven tenths?\nA. \{0.7}\nB. \{0.07}")
     == "echoed_choice: choice A"
   expect by_place(`text: {3.14} or {3.1416}`) == `style: {3.14} is "three point one four"`

@@ -338,7 +338,7 @@ fn Speaker.phrase(self, expr: Expr) -> Phrase {
 }
 
 // Returns none unless the style reads it by place value, and it has no neutral wording.
-fn Speaker.place_value_name(self, numeral: Numeral) -> Text? {
+pub fn Speaker.place_value_name(self, numeral: Numeral) -> Text? {
   if @style.decimals is :point or @voice.neutral_for_numeral(numeral) is not none { return none }
   numeral.place_value_name()
 }
