@@ -659,6 +659,18 @@ test "a decimal that place value gives a fraction's words goes on the sheet" wit
   })
 }
 
+test "a letter that touches a mixed number is refused, and isn't made a unit" with scenarios {
+  with_tool(() => {
+    advice = "after a mixed number, put a space before a unit, or * before a variable"
+    expect run_command("say '1 1/2m = 6'")
+      == refusal(1, "in \{1 1/2m = 6}, at character 6: {advice}")
+    expect write_plain([`text: Cut {1 1/2ft}.`])
+      == refusal(1, "plain:4: in \{1 1/2ft}, at character 6: {advice}")
+    expect run_command("say '1 1/2 m, 1 1/2°C'").stdout
+      == "one and one half meters comma one and one half degrees Celsius\n"
+  })
+}
+
 const sample_rules: [u8] = embed "../example/rules.txt"
 const sample_questions: [u8] = embed "../example/questions.txt"
 
