@@ -242,3 +242,42 @@ test "letters that only look like an ordinal's ending are a product" {
 test "a district's unit may be spelled like an ordinal's ending" {
   expect parse("1 st", with_units(["st"])) == :measure(parsed("1"), "st")
 }
+
+// Each kind of value that a unit, a factor or a sign may follow.
+const values: List<Text> = [
+  "5", "0.5", "1/2", "2 1/2", "2 1 / 2", "x", "9pi", "π", "2^3", "(x + 1)", "[x]", "sqrt(2)", "|x|",
+  "?", "5%", "$5", "5¢", "90°", "3:05",
+]
+
+const surroundings: List<Text> = ["@", "-@ = 6", "x + @", "(@)", "sqrt(@)", "2^(@)", "1/(@)"]
+
+test "a letter that touches any value is a variable, or is refused" {
+  letter = each("abcdghmstxyzALX".char_list())
+  all = with_units(["{letter}"])
+  for place in surroundings {
+    for value in values {
+      expr = parse(place.replace("@", "{value}{letter}"), all) catch _ { continue }
+      expect expr.any_part(part => part is :implied(_, :letter(last)) and last == letter)
+    }
+  }
+}
+
+test "a mixed number may touch a sign or a unit's symbol, but no unit's or variable's letters" {
+  all = with_units(["pints", "divisions", "sq ft", "µm"])
+  place = each(surroundings + ["3 ft @ in"])
+  for after in all.keys() + ["x", "X", "xy", "x^2", "pi"] {
+    if after.chars.first() is some('°' | '$' | '¢') { continue }
+    expect refusal(place.replace("@", "2 1/2{after}"), all)
+      == "after a mixed number, put a space before a unit, or * before a variable"
+  }
+
+  for after in ["°", "°C", "¢", "%", "*m", "div 3"] {
+    expect parsed("2 1/2{after}") == parsed("2 1/2 {after}")
+  }
+}
+
+// Returns none if the text is accepted.
+fn refusal(text: Str, known: Units = units.standard) -> Text? {
+  _ = parse(text, known) catch e { return e.message }
+  none
+}
