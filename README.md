@@ -67,6 +67,9 @@ or `m/s` by itself: write `unit m^2` for the unit, and `m ^ 2` for the power. A 
 needs a space on each side of its colon, so `x:y` and `$3:50` are refused too.
 [src/units.stet](src/units.stet) lists the standard units.
 
+Letters can't touch a mixed number, so `1 1/2m` and `1 1/2ft` are refused. Write `1 1/2 m` for the
+unit, or `1 1/2 * m` for the variable. `1 1/2°C` needs no space.
+
 An ordinal is written in words, as "third". A whole number that's followed by its own ordinal
 ending, as in `3rd`, `22ND` or `10ths`, is refused. For the product, write `3r*d`.
 

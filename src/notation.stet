@@ -1,5 +1,6 @@
 // Reads an expression in the district's notation, and refuses one that could be meant two ways.
 import scan
+import unicode
 import ./grouping { Level }
 import ./numbers { Numeral }
 import ./symbols { Symbol }
@@ -237,7 +238,16 @@ fn Parser.mixed(edit self, whole: Numeral) -> Expr {
   if not @eat(:over) or not @is_at_digit() { fail refusal }
   denominator = @numeral()
   if not (whole.is_whole() and numerator.is_whole() and denominator.is_whole()) { fail refusal }
+  @refuse_touching_letters()
   :mixed(whole, :fraction(:number(numerator), :number(denominator)))
+}
+
+// Without this, the m of 1 1/2m would be read as meters.
+fn Parser.refuse_touching_letters(self) {
+  if @is_at(:divide) and @next_unit() is none { return }
+  if @input.peek() is some(c) and unicode.is_letter(c) {
+    fail @error("after a mixed number, put a space before a unit, or * before a variable")
+  }
 }
 
 // Reads factors that stand side by side, as in 2xy.
