@@ -671,6 +671,23 @@ test "a letter that touches a mixed number is refused, and isn't made a unit" wi
   })
 }
 
+test "a word that begins with pi or div is refused, and isn't read as math" with scenarios {
+  with_tool(() => {
+    advice = "isn't a known unit. To multiply, write * or leave out the space"
+    pint = [`text: How many cups are in {1 pint}?`]
+    expect write_plain(pint) == refusal(1, "plain:4: in \{1 pint}, at character 3: 'pint' {advice}")
+    expect run_command("say '3 dives'")
+      == refusal(1, "in \{3 dives}, at character 3: 'dives' {advice}")
+    expect run_command("say '2 pir'") == refusal(1, "in \{2 pir}, at character 3: 'pir' {advice}")
+
+    expect run_command("say '2 pi r = 2pir, 6 div x'").stdout
+      == "two pi R equals two pi R comma six divided by X\n"
+    expect write_plain(pint, `unit pint "pint" "pints"`).exit_code == 0
+    expect lines_with("a/grade-5-script.txt", "cups")
+      == ["How many cups are in one pint? [pause 2 s]"]
+  })
+}
+
 const sample_rules: [u8] = embed "../example/rules.txt"
 const sample_questions: [u8] = embed "../example/questions.txt"
 
