@@ -281,3 +281,46 @@ fn refusal(text: Str, known: Units = units.standard) -> Text? {
   _ = parse(text, known) catch e { return e.message }
   none
 }
+
+test "after any value and a space, a word that only begins with a symbol's name is refused" {
+  place = each(surroundings + ["|@|", "@ + 1"])
+  names = Symbol.all.map(symbol => symbol.key).filter(key => key[0].is_letter())
+  for value in values + ["3 ft", "3 ft 4 in"] {
+    for name in names {
+      for ending in ["r", "X", "es", "pi", "sqrt(2)"] {
+        word = first_word(name + ending)
+        for gap in [" ", "  ", "\t"] {
+          found = refusal(place.replace("@", "{value}{gap}{name}{ending}"))
+          if name is "pi" | "div" {
+            expect found
+              == "'{word}' isn't a known unit. To multiply, write * or leave out the space"
+          } else if not value.ends_with("pi") and value != "π" {  // Letters may follow pi.
+            expect found is not none
+          }
+        }
+      }
+    }
+  }
+}
+
+test "pi and div may still touch what follows, unless that's a letter and they follow a value" {
+  (text, same) = each(
+    ("2pir", "2 pi r"),
+    ("2 πr", "2 pi r"),
+    ("2 pi(r)", "2pi(r)"),
+    ("2 pi^2", "2pi^2"),
+    ("x + pir", "x + pi r"),
+    ("6 div pir", "6 div pi r"),
+    ("| pir|", "|pi r|"),
+    ("6divx", "6 div x"),
+    ("6 div2", "6 div 2"),
+    ("6 div(x)", "6 div (x)"),
+  )
+  expect parsed(text) == parsed(same)
+}
+
+test "a district's own unit isn't read as math where no unit can stand" {
+  text = "{each("$5", "5%", "3 ft", "3:05")} {each("pints", "divisions")}"
+  expect refusal(text, with_units(["pints", "divisions"])) is some(message)
+    and message.starts_with("expected a sign")
+}
