@@ -70,6 +70,9 @@ needs a space on each side of its colon, so `x:y` and `$3:50` are refused too.
 Letters can't touch a mixed number, so `1 1/2m` and `1 1/2ft` are refused. Write `1 1/2 m` for the
 unit, or `1 1/2 * m` for the variable. `1 1/2°C` needs no space.
 
+After a value and a space, letters that only begin with `pi` or `div` are a unit. So `1 pint` is
+refused unless the district has that unit, and so is `2 pir`: write `2 pi r` or `2pir`.
+
 An ordinal is written in words, as "third". A whole number that's followed by its own ordinal
 ending, as in `3rd`, `22ND` or `10ths`, is refused. For the product, write `3r*d`.
 

@@ -74,6 +74,7 @@ const digits = ascii_set("0123456789")
 const letters = ascii_set_where(c => c is 'a'..='z' | 'A'..='Z')
 const spaces = ascii_set(" \t")
 
+const a_sign = "a sign such as + or ="
 const unclear_colon = "write a time as 3:05, and a ratio with spaces, as 3 : 5"
 
 type Parser { input: scan.Scanner, units: read Units, is_in_bars: Bool = false }
@@ -99,7 +100,7 @@ pub fn parse(text: Str, units: Units) -> Expr {
 
 fn Parser.whole(edit self) -> Expr {
   expr = @chain(:list)
-  if not @ahead().is_empty() { fail @unexpected("a sign such as + or =") }
+  if not @ahead().is_empty() { fail @unexpected(a_sign) }
   expr
 }
 
@@ -157,7 +158,18 @@ fn Parser.next_sign(self) -> (Symbol, Level)? {
 }
 
 fn Parser.signed(edit self) -> Expr {
-  if @eat(:minus) { :prefix(:negative, @signed()) } else { @measures() }
+  if @eat(:minus) { return :prefix(:negative, @signed()) }
+  value = @measures()
+  if not @is_at_spaced_lookalike() { return value }
+  fail if @next_unit() is none { @unknown_unit() } else { @unexpected(a_sign) }
+}
+
+// Whether a space comes next, and then letters that only begin with pi or div, as "pint" does.
+fn Parser.is_at_spaced_lookalike(self) -> Bool {
+  if not @is_at_space() { return false }
+  [Symbol.pi, :divide].any(symbol => {
+    @ahead().strip_prefix(symbol.key) is some(rest) and not first_word(rest).is_empty()
+  })
 }
 
 fn Parser.measures(edit self) -> Expr {
@@ -184,12 +196,12 @@ fn Parser.measure(edit self) -> Expr {
     return :measure(amount, unit)
   }
 
-  word = first_word(@ahead())
-  if not word.is_empty() and not @is_at(:divide) {
-    fail @error("'{word}' isn't a known unit. To multiply, write * or leave out the space")
-  }
-
+  if not first_word(@ahead()).is_empty() and not @is_at(:divide) { fail @unknown_unit() }
   amount
+}
+
+fn Parser.unknown_unit(self) -> scan.ParseError {
+  @error("'{first_word(@ahead())}' isn't a known unit. To multiply, write * or leave out the space")
 }
 
 // The longest unit that comes next, so that "m/s" isn't taken for "m".
@@ -271,14 +283,14 @@ fn Parser.refuse_joined_unit(self) {
 
 fn Parser.is_at_digit(self) -> Bool { @ahead().get(0) is some('0'..='9') }
 
-fn Parser.is_at_spaced_unit(self) -> Bool {
-  @ahead().size < @input.rest.size and @next_unit() is not none
-}
+fn Parser.is_at_space(self) -> Bool { @ahead().size < @input.rest.size }
+
+fn Parser.is_at_spaced_unit(self) -> Bool { @is_at_space() and @next_unit() is not none }
 
 fn Parser.is_at_factor(self) -> Bool {
   if @is_at(:divide) { return false }
   if @is_at(:absolute) { return not @is_in_bars }
-  if @is_at_spaced_unit() { return false }
+  if @is_at_spaced_unit() or @is_at_spaced_lookalike() { return false }
   starts = [Symbol.open_round, :open_square, :square_root, :cube_root, :pi]
   if starts.any(symbol => @is_at(symbol)) { return true }
 
