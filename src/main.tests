@@ -688,6 +688,17 @@ test "a word that begins with pi or div is refused, and isn't read as math" with
   })
 }
 
+test "an absolute value inside another is refused, and isn't regrouped" with scenarios {
+  with_tool(() => {
+    advice = "the bars may be paired in two ways: write * for each product, as in |2 * |x| - 3|"
+    expect run_command("say '|2|x| - 3|'")
+      == refusal(1, "in \{|2|x| - 3|}, at character 4: {advice}")
+    expect run_command("say '1 1/2 * m + 2 pi r = 2|x| - 3|y|'").stdout
+      == "one and one half times M plus two pi R equals two times the absolute value of X, "
+        + "minus three times the absolute value of Y\n"
+  })
+}
+
 const sample_rules: [u8] = embed "../example/rules.txt"
 const sample_questions: [u8] = embed "../example/questions.txt"
 
