@@ -324,3 +324,57 @@ test "a district's own unit isn't read as math where no unit can stand" {
   expect refusal(text, with_units(["pints", "divisions"])) is some(message)
     and message.starts_with("expected a sign")
 }
+
+const unclear_bars =
+  "the bars may be paired in two ways: write * for each product, as in |2 * |x| - 3|"
+
+// What's meant is typed with parentheses in the inner bars and a * before them, which is clear.
+test "an absolute value that multiplies inside another is read as it's meant, or refused" {
+  place = each("|@|", "|@ - 3|", "|@ + 3|", "|1 - @ - y|", "|@y|", "|@(y)|", "|@|y||", "|(@ - 3)|")
+  for factor in ["2", "a", "2a", "pi", "(a + 1)", "a^2", "sqrt(a)", "|a|", "2^|a|"] {
+    for inside in [
+      "x", "m", "xy", "x^2", "x + 1", "x - 1", "x/2", "(x)", " (x) ", "pi", "sqrt(x)", "2x", "|x|",
+      "|x| - 1",
+    ] {
+      found = parsed(place.replace("@", "{factor}|{inside}|")) catch _ { continue }
+      meant = parsed(place.replace("@", "{factor} * |({inside})|"))
+      expect bars_of(found) == bars_of(meant)
+    }
+  }
+}
+
+// The order in which its absolute values open and close.
+fn bars_of(expr: Expr) -> Text {
+  var bars = "", is_bar = List<Bool>()
+  for word in sketch(expr).replace("<", " < ").replace(">", " > ").words() {
+    if word == "<" { is_bar.push(false) }
+    if word == "absolute" {
+      is_bar[is_bar.size - 1] = true
+      bars.push('(')
+    }
+
+    if word == ">" and is_bar.pop() == true { bars.push(')') }
+  }
+
+  bars
+}
+
+test "a factor after a closing bar is refused just if another bar comes after it" {
+  before = each("|x|", "2|x|", "y^|x|", "|1 - |x||", "|z| + |x|")
+  for factor in ["y", "y^2", "pi", " pi", "(y)", " [y]", "sqrt(y)", "|y|", "(|y| + 1)", "y^|z|"] {
+    expect parsed("{before}{factor} + 1") is :binary(_, :plus, _)
+    for after in ["|z|", "z|z|", "|-3|", " + 1|z|", " + |z|", " = (|z|)"] {
+      expect refusal("{before}{factor}{after}") == unclear_bars
+    }
+  }
+}
+
+test "bars with a sign or nothing after them are paired as before" {
+  expect tree("|2 * |x| - 3|") == "<absolute <<2 * <absolute x>> - 3>>"
+  expect tree("2|x| - 3|y|") == "<<2 <absolute x>> - <3 <absolute y>>>"
+  expect tree("|x||y|") == "<<absolute x> <absolute y>>"
+  expect tree("|x|y") == "<<absolute x> y>"
+
+  // README.md gives this as a limit: it may have been meant as |2 * |-x| - 3|.
+  expect parsed("|2|-x| - 3|") == parsed("|2| - x|-3|")
+}
