@@ -73,6 +73,10 @@ unit, or `1 1/2 * m` for the variable. `1 1/2°C` needs no space.
 After a value and a space, letters that only begin with `pi` or `div` are a unit. So `1 pint` is
 refused unless the district has that unit, and so is `2 pir`: write `2 pi r` or `2pir`.
 
+A factor can't follow a closing bar with no sign between them, if another bar comes anywhere after
+that factor. So `|2|x| - 3|` and `|x|y + |z|` are refused: write `|2 * |x| - 3|` and
+`|x| * y + |z|`. `2|x| - 3|y|`, `|x||y|` and `|x|y` need no `*`.
+
 An ordinal is written in words, as "third". A whole number that's followed by its own ordinal
 ending, as in `3rd`, `22ND` or `10ths`, is refused. For the product, write `3r*d`.
 
@@ -194,6 +198,9 @@ code.
   `seven tenths`, typed in words, isn't on the sheet.
 - A price keeps "point" even where a skill hides its unit, so a pupil could tell `$4.50` from
   `4.50 m` by ear. Such a question is on the review sheet for its neutral wording.
+- Bars can't always be paired as they were meant. Inside bars, one that follows a value closes them.
+  So `|2|-x| - 3|` is read as `|2| - x|-3|`, with no warning. Write `*` before an absolute value
+  that multiplies inside another, as in `|2 * |-x| - 3|`.
 - A ratio is read with "to", which is what classrooms say, though it sounds like "two". A district
   can choose other words, as in `say : "compared with"`.
 - Grouping comes first, so a neutral phrase for fractions doesn't hide `(x + 1)/2` or `2x/3`.

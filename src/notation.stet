@@ -77,6 +77,9 @@ const spaces = ascii_set(" \t")
 const a_sign = "a sign such as + or ="
 const unclear_colon = "write a time as 3:05, and a ratio with spaces, as 3 : 5"
 
+const unclear_bars =
+  "the bars may be paired in two ways: write * for each product, as in |2 * |x| - 3|"
+
 type Parser { input: scan.Scanner, units: read Units, is_in_bars: Bool = false }
 
 pub fn parse(text: Str, units: Units) -> Expr {
@@ -268,10 +271,20 @@ fn Parser.run(edit self) -> Expr {
   var left = @power()
   while @is_at_factor() {
     if left is not :letter(_) | :implied(_, :letter(_)) { @refuse_joined_unit() }
-    left = :implied(left, @power())
+    left = :implied(left, @next_factor())
   }
 
   left
+}
+
+// A bar that seems to close before a factor may have been meant to open, as in |2|x| - 3|, if a
+// later one could close it.
+fn Parser.next_factor(edit self) -> Expr {
+  start = @input.offset()
+  is_after_bar = @input.text_since(0).ends_with("|")
+  factor = @power()
+  if is_after_bar and @input.rest.has('|') { fail @input.error_at(start, unclear_bars) }
+  factor
 }
 
 // Without this, 5cm would be read as the product "five C M".

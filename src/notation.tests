@@ -325,9 +325,6 @@ test "a district's own unit isn't read as math where no unit can stand" {
     and message.starts_with("expected a sign")
 }
 
-const unclear_bars =
-  "the bars may be paired in two ways: write * for each product, as in |2 * |x| - 3|"
-
 // What's meant is typed with parentheses in the inner bars and a * before them, which is clear.
 test "an absolute value that multiplies inside another is read as it's meant, or refused" {
   place = each("|@|", "|@ - 3|", "|@ + 3|", "|1 - @ - y|", "|@y|", "|@(y)|", "|@|y||", "|(@ - 3)|")
@@ -363,7 +360,7 @@ test "a factor after a closing bar is refused just if another bar comes after it
   before = each("|x|", "2|x|", "y^|x|", "|1 - |x||", "|z| + |x|")
   for factor in ["y", "y^2", "pi", " pi", "(y)", " [y]", "sqrt(y)", "|y|", "(|y| + 1)", "y^|z|"] {
     expect parsed("{before}{factor} + 1") is :binary(_, :plus, _)
-    for after in ["|z|", "z|z|", "|-3|", " + 1|z|", " + |z|", " = (|z|)"] {
+    for after in ["|z|", "(z)|z|", "|-3|", " + 1|z|", " + |z|", " = (|z|)"] {
       expect refusal("{before}{factor}{after}") == unclear_bars
     }
   }
