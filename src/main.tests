@@ -699,6 +699,17 @@ test "an absolute value inside another is refused, and isn't regrouped" with sce
   })
 }
 
+test "a square unit that's apart from its number is refused" with scenarios {
+  with_tool(() => {
+    expect write_plain([`text: Each tile covers {1} square {ft}.`]) == refusal(
+      1,
+      `plain:4: put the number and its unit in one pair of braces, as in {1 ft^2} or {1 ft^3}`,
+    )
+    expect written("plain", `text: Each tile covers {1 ft^2}. How many square {ft}?`)[1..]
+      == ["Each tile covers one square foot. How many square feet?"]
+  })
+}
+
 const sample_rules: [u8] = embed "../example/rules.txt"
 const sample_questions: [u8] = embed "../example/questions.txt"
 
