@@ -211,6 +211,39 @@ test "any other expression may come before that word, and any other word after a
   expect problem(place.replace("@", `a million {$2} bills`)) == ""
 }
 
+const split_measure =
+  `put the number and its unit in one pair of braces, as in {1 ft^2} or {1 ft^3}`
+
+test "a number is refused before \"square\" or \"cubic\" and a unit, wherever in the question" {
+  place = each(places.all)
+  line = 4 + place.cut('@').0.count("\n")
+  for number in ["1", "1,200", "0.5", "-1", "1/2", "2 1/2", "A = 1", "2 * -1/2"] {
+    for joint in [" square ", " cubic ", "  Square\t", "\u{a0}CUBIC ", "-square "] {
+      for unit in ["ft", "cm", "unit m", "kg"] {
+        expect problem(place.replace("@", "Is \{1} or \{{number}}{joint}\{{unit}} more?"))
+          == "{line}: {split_measure}"
+      }
+    }
+  }
+}
+
+test "a square unit may be apart from anything else" {
+  text = each(
+    `How many square {ft}?`,
+    `___ square {ft}`,
+    `{x} cubic {ft}`,
+    `{9pi} square {cm}`,
+    `{$1} square {ft}`,
+    `{1} square foot`,
+    `{1} square {A}`,
+    `{1} square {2 ft} wide`,
+    `{1} per square {ft}`,
+    `{1}, square {ft}`,
+    `{1} square in {ft}`,
+  )
+  expect problem(each(places.all).replace("@", text)) == ""
+}
+
 test "a check may stand on any line after the skill, and changes nothing else" {
   ruled = "table:\n| a |\n|---|\n| b |"
   lines = each(places.all + [ruled]).replace("@", `{1/2}`).lines().map(line => "{line}")
