@@ -81,6 +81,9 @@ None.
   decimal, or with any more letters than an `s`, its ending is a product.
 - A price before a word such as "million" is refused if it ends its expression as that's typed, as
   in `{3 * $2} million`. One that a parenthesis or a bar closes isn't.
+- A number before "square" or "cubic" and a lone unit is refused if it ends its expression, as in
+  `{A = 1} square {ft}`. It may be a decimal, a fraction or a mixed number, and may be negative. A
+  letter, a blank, a power or `9pi` is accepted there. `{m}` is a variable, and not a lone unit.
 - One number with a comma in parentheses, as in `(3,400)` or `(-3,400)`, may be a pair, and is
   refused. A negative number or a fraction is accepted in a calculation, as in `5 + (-3,400)`, and
   `(x + 3,400)` is a sum.

@@ -370,7 +370,7 @@ fn Parser.inside(edit self, closing: Symbol) -> Expr {
   expr
 }
 
-fn is_one_number(expr: Expr) -> Bool {
+pub fn is_one_number(expr: Expr) -> Bool {
   not expr.any_part(
     part => part is not :number(_) | :prefix(:negative, _) | :fraction(_, _) | :mixed(_, _)
   )

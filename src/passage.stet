@@ -206,6 +206,10 @@ fn check_surroundings(before: [Piece], math: Math, after: [Piece], units: Units)
     [:prose(prose), :math(_), ..] if prose.trim() is "x" | "X" => fail Invalid {
       message: "in place of '{prose.trim()}', write * in the braces, as in \{3 * 4}, or a word such as \"by\"",
     }
+    [:prose(prose), :math(next), ..]
+      if is_split_measure(math.expr, prose, next.expr) => fail Invalid {
+        message: `put the number and its unit in one pair of braces, as in {1 ft^2} or {1 ft^3}`,
+      }
     [:prose(prose), ..] => {
       refuse_large_price(math.expr, leading_word(prose))
       if prose.chars.first() is some(c) and unicode.is_letter(c) { fail refusal }
@@ -230,6 +234,17 @@ fn ends_with_dollars(expr: Expr) -> Bool {
     :binary(_, _, last) | :prefix(:negative, last) | :measures(_, last) => ends_with_dollars(last)
     else => false
   }
+}
+
+// Such as {1} square {ft}, which would be read as "one square feet".
+fn is_split_measure(amount: Expr, joint: Str, unit: Expr) -> Bool {
+  unit is :unit(_)
+    and joint.trim_prefix("-").trim().lower_ascii() is "square" | "cubic"
+    and ends_with_number(amount)
+}
+
+fn ends_with_number(expr: Expr) -> Bool {
+  if expr is :binary(_, _, last) { ends_with_number(last) } else { notation.is_one_number(expr) }
 }
 
 // The word that prose begins with, after any spaces or a hyphen.
