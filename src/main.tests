@@ -501,6 +501,7 @@ test "an ordinal in braces is refused, and isn't spelled out" with scenarios {
     expect write_plain([`text: What is the {3rd} term?`])
       == refusal(1, "plain:4: in \{3rd}, at character 2: {advice}")
     expect run_command("say 'x + 21st'") == refusal(1, "in \{x + 21st}, at character 7: {advice}")
+    expect run_command("say '3^rd'") == refusal(1, "in \{3^rd}, at character 2: {advice}")
     expect run_command("say '2st + 11st + 3r*d'")
       == CommandResult { stdout: "two S T plus eleven S T plus three R times D\n" }
   })
