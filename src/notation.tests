@@ -197,6 +197,10 @@ fn check_endings(n: numbers.Nameable) {
       for typed in [ending, ending.upper_ascii(), "{ending}s", "{ending.upper_ascii()}S"] {
         expect is_refused_as_ordinal(number + typed) == is_own
         expect is_own or parsed(number + typed) is :implied(_, _)
+        for raised in ["{number}^{typed}", "{number} ^ {typed}"] {
+          expect is_refused_as_ordinal(raised) == is_own
+          expect is_own or parsed(raised) is :implied(_, _)
+        }
       }
     }
   }
@@ -232,11 +236,20 @@ test "an ordinal is refused wherever a number may stand" {
   for ordinal in ["1st", "22nd", "3RD", "3Rd", "11th", "10ths", "4THs", "{"9".repeat(40)}13th"] {
     expect is_refused_as_ordinal(place.replace("@", ordinal))
   }
+
+  for raised in ["1^st", "22^nd", "3^ RD", "11 ^th", "10^ths"] {
+    expect is_refused_as_ordinal(place.replace("@", raised))
+  }
 }
 
 test "letters that only look like an ordinal's ending are a product" {
   text = each("3r*d", "3r(d)", "3rdx", "4thss", "4thsx", "4t", "4xth", "0.4th", "1.1st", "(4)th")
   expect parsed(text) is :implied(_, _) | :binary(_, :times, _)
+}
+
+test "so are raised ones" {
+  text = each("3^r*d", "3^(rd)", "3^-rd", "3^rdx", "4^t", "0.4^th", "x^th", "(4)^th")
+  expect parsed(text).any_part(part => part is :power(_, _))
 }
 
 test "a district's unit may be spelled like an ordinal's ending" {
