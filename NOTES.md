@@ -78,7 +78,8 @@ None.
   would run together. So `-2sqrt(3)` is read like `-2 * sqrt(3)`.
 - Letters that multiply have to touch. After a space they're a unit, and `5cm` is refused.
 - An ordinal is refused wherever a whole number may stand, as in `1/4th` and `x^2nd`. After a
-  decimal, or with any more letters than an `s`, its ending is a product.
+  decimal, or with any more letters than an `s`, its ending is a product. A raised one is refused
+  with spaces around the `^` too, but `3^(rd)` is a power.
 - A price before a word such as "million" is refused if it ends its expression as that's typed, as
   in `{3 * $2} million`. One that a parenthesis or a bar closes isn't.
 - A number before "square" or "cubic" and a lone unit is refused if it ends its expression, as in

@@ -79,7 +79,7 @@ that factor. So `|2|x| - 3|` and `|x|y + |z|` are refused: write `|2 * |x| - 3|`
 `|x| * y + |z|`. `2|x| - 3|y|`, `|x||y|` and `|x|y` need no `*`.
 
 An ordinal is written in words, as "third". A whole number that's followed by its own ordinal
-ending, as in `3rd`, `22ND` or `10ths`, is refused. For the product, write `3r*d`.
+ending, as in `3rd`, `3^rd`, `22ND` or `10ths`, is refused. For the product, write `3r*d`.
 
 A measure that describes a thing has all of its units in the singular, so `a {12 oz} can` is "a
 twelve ounce can", and `a {$1.25} toy` is "a one dollar and twenty-five cent toy". A measure is only

@@ -415,9 +415,10 @@ fn Parser.numeral(edit self) -> Numeral {
   Numeral { whole, decimals }
 }
 
-// Without this, 3rd would be read as the product "three R D".
+// Without this, 3rd would be read as the product "three R D", and 3^rd as a power.
 fn Parser.refuse_ordinal(self, whole: Str) {
-  if first_word(@input.rest).lower_ascii().strip_prefix(ordinal_ending(whole)) is some("" | "s") {
+  after = @ahead().strip_prefix("^")?.trim_start_chars(spaces) else @input.rest
+  if first_word(after).lower_ascii().strip_prefix(ordinal_ending(whole)) is some("" | "s") {
     fail @error(
       `write an ordinal in words, such as "third", or put * between the letters of a product`
     )
