@@ -511,6 +511,8 @@ test "a price before \"million\" is refused, and isn't scrambled" with scenarios
   with_tool(() => {
     expect write_plain([`text: The bridge cost {$2.5} million.`])
       == refusal(1, `plain:4: write a large price as in {2.5} million dollars`)
+    expect write_plain([`text: The bike cost {$2} hundred.`])
+      == refusal(1, `plain:4: write a large price as in {2.5} million dollars`)
     expect write_plain([
       `text: It cost {2.5} million dollars.`,
       `text: It costs {$5}. Millions buy it.`,
