@@ -1,3 +1,4 @@
+import ./numbers
 import ./places
 
 const district = `
@@ -196,6 +197,14 @@ test "an expression that ends with dollars is refused before a large number's wo
   }
 }
 
+// The words come from the names of numbers, and not from a list like the code's.
+test "a price is refused before each word that multiplies a number, up to a trillion" {
+  for zeros in 2..=12 {
+    (_, some(words)) = numbers.cardinal(Int(10).pow(zeros)).cut(' ') else continue
+    expect problem("text: It cost \{$2} {words}.") == "4: {large_price}"
+  }
+}
+
 test "any other expression may come before that word, and any other word after a price" {
   place = each(places.all)
   for other in ["2.5", "50¢", "2 ft", "$2 * 3", "$2 = x", "3($2)", "2 $ 50¢", "$"] {
@@ -203,7 +212,8 @@ test "any other expression may come before that word, and any other word after a
   }
 
   for rest in [
-    " millions", " millionaire", " thousandths", ", million", ". Million", " a million",
+    " millions", " millionaire", " hundredths", " thousandths", ", million", ". Million",
+    " a million",
   ] {
     expect problem(place.replace("@", "\{$2}{rest}")) == ""
   }
