@@ -45,9 +45,9 @@ and changes nothing in the script. It may hold any characters, but can't be empt
 
 Every digit, symbol and unit abbreviation goes in braces. Outside them, `___` is a blank. An `x` or
 `X` alone between two expressions or blanks is refused: write `{3 * 4}`, or `{3 ft} by {4 ft}`.
-A price in dollars just before the word thousand, million, billion or trillion is refused too: write
-`{2.5} million dollars`. So is a number with only "square" or "cubic" between it and a unit in braces
-of its own, as in `{1} square {ft}`: write `{1 ft^2}`.
+A price in dollars just before the word hundred, thousand, million, billion or trillion is refused
+too: write `{2.5} million dollars`. So is a number with only "square" or "cubic" between it and a
+unit in braces of its own, as in `{1} square {ft}`: write `{1 ft^2}`.
 
 | To print | Write in braces |
 |-|-|

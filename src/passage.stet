@@ -223,7 +223,7 @@ fn check_surroundings(before: [Piece], math: Math, after: [Piece], units: Units)
 // Without this, {$2.5} million would be read as "two point five dollars million".
 fn refuse_large_price(expr: Expr, next_word: Str) {
   if ends_with_dollars(expr)
-      and next_word.lower_ascii() is "thousand" | "million" | "billion" | "trillion" {
+      and next_word.lower_ascii() is "hundred" | "thousand" | "million" | "billion" | "trillion" {
     fail Invalid { message: `write a large price as in {2.5} million dollars` }
   }
 }
