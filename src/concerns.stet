@@ -93,6 +93,14 @@ pub fn of(question: Question) -> List<Concern> {
   claim raises(result, :heard_as_one)
     == has_numbers_heard_as_one(question, reading.speakers_for(question))
 
+  // Place value gives no decimal a fraction's words unless this says so, wherever the two are.
+  claim if twins.are_in(question, reading.speakers_for(question)) { raises(result, :twins) }
+
+  // No choice is passed over in the search for another's label.
+  claim if any choice in question.choices { labels.may_hide_another(choice) } {
+    raises(result, :odd_choices)
+  }
+
   // It only says that what's tested isn't in braces if that's true, wherever in the question.
   claim if raises(result, :neutral_unused) { not has_tested_math(question) }
 
@@ -124,6 +132,12 @@ fn find(kind: Kind, question: Question, speakers: Speakers, all: [Spoken]) -> Li
   claim if kind is :prose_math { (result is not none) == has_prose_math(question) }
   claim if kind is :heard_as_one {
     (result is not none) == has_numbers_heard_as_one(question, speakers)
+  }
+
+  claim if kind is :twins and twins.are_in(question, speakers) { result is not none }
+  claim if kind is :odd_choices
+      and any choice in question.choices { labels.may_hide_another(choice) } {
+    result is not none
   }
 
   blocks = question.blocks()

@@ -1,21 +1,74 @@
 // Finds a decimal that place value gives the very words of a fraction or a mixed number in the same
 // question, as 0.7 has those of 7/10. Reading them aloud tells the pupil that they're equal.
 import ./notation { Expr }
+import ./numbers { Numeral }
+import ./passage { Math }
 import ./questions { Block, Question }
 import ./reading { Speakers }
+import ./style
 import ./wording { Speaker }
 
 data Named { value: Expr, words: Text }
 
+spec fn is_fraction(expr: Expr) -> Bool { expr is :fraction(:number(_), :number(_)) | :mixed(_, _) }
+
+spec fn has_decimal(speaker: Speaker, blocks: [Block], words: Text) -> Bool {
+  opaque
+
+  claim if result { speaker.style.decimals is :place_value }
+
+  any math: Math {
+    questions.is_printed_in(blocks, math)
+      and any numeral in style.numerals_outside_prices(math.expr) {
+        speaker.names_by_place_value(numeral) and numeral.place_value_name() == words
+      }
+  }
+}
+
+spec fn has_fraction(speaker: Speaker, blocks: [Block], words: Text) -> Bool {
+  opaque
+
+  any math: Math {
+    questions.is_printed_in(blocks, math)
+      and any part in math.expr.parts() { is_fraction(part) and speaker.say(part) == words }
+  }
+}
+
+// Whether a decimal and a fraction have the same words, each in its own part of the question.
+pub spec fn are_in(question: Question, speakers: Speakers) -> Bool {
+  any words: Text {
+    (has_decimal(speakers.stem, question.stem, words)
+        or has_decimal(speakers.choices, question.choice_blocks(), words))
+      and (has_fraction(speakers.stem, question.stem, words)
+        or has_fraction(speakers.choices, question.choice_blocks(), words))
+  }
+}
+
 // Each such pair, with its words.
 pub fn found_in(question: Question, speakers: Speakers) -> List<Text> {
-  if question.voice.rules.style.decimals is :point { return [] }
+  claim if are_in(question, speakers) { not result.is_empty() }
+
+  if speakers.stem.style.decimals is :point and speakers.choices.style.decimals is :point {
+    return []
+  }
 
   all = named_in(speakers.stem, question.stem)
     + named_in(speakers.choices, question.choice_blocks())
   decimals = all.filter(named => named.value is :number(_))
   fractions =
     Map.of(all.filter(named => named.value is not :number(_)), named => (named.words, named.value))
+  prove if are_in(question, speakers) {
+    any decimal in decimals {
+      any named in all {
+        named.value is not :number(_) and named.words == decimal.words
+      }
+    }
+  }
+
+  prove every named in all {
+    if named.value is not :number(_) { fractions.has(named.words) }
+  }
+
   decimals.filter_map(decimal => {
     fraction = try fractions.get(decimal.words)
     "\{{typed(decimal.value)}} and \{{typed(fraction)}} are both \"{decimal.words}\""
@@ -24,7 +77,39 @@ pub fn found_in(question: Question, speakers: Speakers) -> List<Text> {
 
 // The decimals that are read by place value, and the fractions and mixed numbers.
 fn named_in(speaker: Speaker, blocks: [Block]) -> List<Named> {
+  claim every words: Text {
+    if has_decimal(speaker, blocks, words) {
+      any named in result { named.value is :number(_) and named.words == words }
+    }
+  }
+
+  claim every words: Text {
+    if has_fraction(speaker, blocks, words) {
+      any named in result { named.value is not :number(_) and named.words == words }
+    }
+  }
+
   values = questions.maths(blocks).flat_map(math => values_in(math.expr))
+  prove every value: Expr {
+    values.has(value) == any math: Math {
+      questions.is_printed_in(blocks, math) and values_in(math.expr).has(value)
+    }
+  }
+
+  prove every words: Text {
+    if has_decimal(speaker, blocks, words) {
+      any value in values {
+        value is :number(numeral) and speaker.place_value_name(numeral) == words
+      }
+    }
+  }
+
+  prove every words: Text {
+    if has_fraction(speaker, blocks, words) {
+      any value in values { value is not :number(_) and speaker.say(value) == words }
+    }
+  }
+
   values.filter_map(value => match value {
     :number(numeral) => Named { value, words: try speaker.place_value_name(numeral) }
     else => Named { value, words: speaker.say(value) }
@@ -33,6 +118,16 @@ fn named_in(speaker: Speaker, blocks: [Block]) -> List<Named> {
 
 // The numbers outside prices, the fractions of two numbers and the mixed numbers.
 fn values_in(expr: Expr) -> List<Expr> {
+  claim every numeral: Numeral {
+    result.has(:number(numeral)) == style.numerals_outside_prices(expr).has(numeral)
+  }
+
+  claim every part: Expr {
+    if part is not :number(_) {
+      result.has(part) == (is_fraction(part) and expr.parts().has(part))
+    }
+  }
+
   match expr {
     :number(_) => [expr]
     :fraction(top, bottom) if top is :number(_) and bottom is :number(_) => [expr, top, bottom]

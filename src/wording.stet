@@ -339,6 +339,8 @@ fn Speaker.phrase(self, expr: Expr) -> Phrase {
 
 // Returns none unless the style reads it by place value, and it has no neutral wording.
 pub fn Speaker.place_value_name(self, numeral: Numeral) -> Text? {
+  claim result == if @names_by_place_value(numeral) { numeral.place_value_name() } else { none }
+
   if @style.decimals is :point or @voice.neutral_for_numeral(numeral) is not none { return none }
   numeral.place_value_name()
 }

@@ -81,7 +81,7 @@ spec fn Speaker.is_numeral(self, numeral: Numeral, reading: Neutral?, words: Wor
   is_without_place_value(numeral, reading, words)
 }
 
-spec fn Speaker.names_by_place_value(self, numeral: Numeral) -> Bool {
+pub spec fn Speaker.names_by_place_value(self, numeral: Numeral) -> Bool {
   @style.decimals is :place_value
     and @voice.reading_of(numeral) is none
     and numeral.place_value_name() is not none
