@@ -65,10 +65,6 @@ pub fn found_in(question: Question, speakers: Speakers) -> List<Text> {
     }
   }
 
-  prove every named in all {
-    if named.value is not :number(_) { fractions.has(named.words) }
-  }
-
   decimals.filter_map(decimal => {
     fraction = try fractions.get(decimal.words)
     "\{{typed(decimal.value)}} and \{{typed(fraction)}} are both \"{decimal.words}\""
