@@ -110,3 +110,20 @@ B. {$(repeat 9 18).999}
 END
 "$PROGRAM" write places.txt --rules rules.txt --out scripts
 test "$(grep -ow 'decimal' scripts/grade-K-script.txt | wc -l)" = 20000
+
+# Very many decimals and their mixed numbers, and a very long choice and table that end in a label.
+cat > twins.txt <<END
+grade: K
+question: 1
+skill: s0
+$(awk 'BEGIN { for (n = 1; n <= 20000; n++) print "text: {" n ".5 = " n " 5/10}" }')
+text: {$(repeat '.5+1/10+' 124)5/10} or {$(repeat '|x|*y+' 165)|x|y}
+A. $(repeat '{9:00} A.M. or ' 20000)
+B.
+sideways table:
+$(repeat '| a | C. |\n' 20000)
+| C. | b |
+END
+"$PROGRAM" write twins.txt --rules rules.txt --out scripts
+test "$(grep -c '^      - .* are both' scripts/grade-K-review.txt)" = 20001
+grep -q 'a line may hold two' scripts/grade-K-review.txt
