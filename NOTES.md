@@ -2,7 +2,10 @@
 
 ## Open questions about the spec
 
-None.
+- Should `{1} square {m}` be refused too? One letter alone in braces is a variable, so it isn't, and
+  it's read as "one square M" with nothing to review.
+- Should a fraction that's typed in words count for rule 19? It doesn't, so by place value
+  `{0.7 = ?}` with the choice `seven tenths` gives its answer away with nothing to review.
 
 ## Rules that must always hold
 
@@ -84,7 +87,7 @@ None.
   in `{3 * $2} million`. One that a parenthesis or a bar closes isn't.
 - A number before "square" or "cubic" and a lone unit is refused if it ends its expression, as in
   `{A = 1} square {ft}`. It may be a decimal, a fraction or a mixed number, and may be negative. A
-  letter, a blank, a power or `9pi` is accepted there. `{m}` is a variable, and not a lone unit.
+  letter, a blank, a power or `9pi` is accepted there.
 - One number with a comma in parentheses, as in `(3,400)` or `(-3,400)`, may be a pair, and is
   refused. A negative number or a fraction is accepted in a calculation, as in `5 + (-3,400)`, and
   `(x + 3,400)` is a sum.

@@ -199,6 +199,7 @@ code.
   `seven tenths`, typed in words, isn't on the sheet.
 - A price keeps "point" even where a skill hides its unit, so a pupil could tell `$4.50` from
   `4.50 m` by ear. Such a question is on the review sheet for its neutral wording.
+- A word is only taken for a unit after a value and a space, so `1pint` is read with pi.
 - Bars can't always be paired as they were meant. Inside bars, one that follows a value closes them.
   So `|2|-x| - 3|` is read as `|2| - x|-3|`, with no warning. Write `*` before an absolute value
   that multiplies inside another, as in `|2 * |-x| - 3|`.
@@ -268,6 +269,11 @@ The rules:
   as one: each text, table title and cell, in the choices too. The question has that concern exactly
   when the search finds something. What the search finds in one text or cell is only tested, as is
   finding the sheet's other concerns.
+- **A decimal with a fraction's words.** If a decimal that's read by place value has the words of a
+  mixed number, or of a fraction of two numbers, the question has that concern, wherever in its
+  braces the two are. That no other question has it, and how the sheet names them, are only tested.
+- **Labels.** Every choice is searched for what looks like another label, and the question has that
+  concern if the search finds one. What the search finds in a choice is only tested.
 - **Signing.** The sheet has just the questions with a concern or a check. Each has its script's
   lines, and a box for each concern and check. "To review" counts the ones with an empty box. A box
   only keeps a signature if its question is unchanged. A question that stays on the sheet keeps its
@@ -321,6 +327,13 @@ words that split in two ways, and no phrase has two roles, such as a number and 
 - Scripts leave no digit or symbol to read, and don't name the skill.
 - In each part of a question, the sheet lists some 20 kinds of prose that may be math, once and as
   typed, and none of some 25 ordinary words and marks.
+- With up to six choices in any number of rows, across or down, a question is listed just if a
+  choice was lost. A decimal and its fraction are found in 15 places in an expression, and in each
+  part of a question. In each style and under every way to test the four kinds of numbers, `0.7` and
+  `7/10` are listed just if the script has "seven tenths" for both.
+- After some 20 kinds of value, a letter that touches is never a unit, and a word that only begins
+  with `pi` or `div` is refused. Some 1,000 products with an absolute value inside another are
+  refused, or have their bars paired as they were meant.
 - The words for numbers, letters, symbols, units and every cell of a table, and what else goes on
   the review sheet. The sheet goes by simple signs, so it can miss a question whose own text gives
   the answer away.
