@@ -199,7 +199,8 @@ code.
   `seven tenths`, typed in words, isn't on the sheet.
 - A price keeps "point" even where a skill hides its unit, so a pupil could tell `$4.50` from
   `4.50 m` by ear. Such a question is on the review sheet for its neutral wording.
-- A word is only taken for a unit after a value and a space, so `1pint` is read with pi.
+- A word that begins with `pi` or `div` is only refused after a value and a space. So `1pint` is
+  read as "one pi N T".
 - Bars can't always be paired as they were meant. Inside bars, one that follows a value closes them.
   So `|2|-x| - 3|` is read as `|2| - x|-3|`, with no warning. Write `*` before an absolute value
   that multiplies inside another, as in `|2 * |-x| - 3|`.
