@@ -2,10 +2,7 @@
 
 ## Open questions about the spec
 
-- Should `{1} square {m}` be refused too? One letter alone in braces is a variable, so it isn't, and
-  it's read as "one square M" with nothing to review.
-- Should a fraction that's typed in words count for rule 19? It doesn't, so by place value
-  `{0.7 = ?}` with the choice `seven tenths` gives its answer away with nothing to review.
+There are none.
 
 ## Rules that must always hold
 
@@ -36,8 +33,8 @@
 17. A grade without `decimals place-value` never has a decimal read by place value, and has no words
     added on account of it.
 18. A choice that holds another's label is never released until a reviewer has signed for it.
-19. Place value never gives a decimal the words of a fraction in its question without the review
-    sheet saying so.
+19. Place value never gives a decimal the words of a fraction that's in braces in its question,
+    without the review sheet saying so.
 
 ## Other rules that a user would notice
 

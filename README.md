@@ -197,6 +197,7 @@ code.
   sentence. So `"A {90°} turn"` and `He said, "Go." A {90°} turn` keep "degrees".
 - A decimal is only paired with a fraction that's in braces. So `{0.7 = ?}` with the choice
   `seven tenths`, typed in words, isn't on the sheet.
+- One letter alone in braces is a variable, so `{1} square {m}` is "one square M". Write `{1 m^2}`.
 - A price keeps "point" even where a skill hides its unit, so a pupil could tell `$4.50` from
   `4.50 m` by ear. Such a question is on the review sheet for its neutral wording.
 - A word that begins with `pi` or `div` is only refused after a value and a space. So `1pint` is
