@@ -2,6 +2,7 @@
 import ./number_skills
 import ./numbers { Nameable }
 import ./places
+import ./helpers
 import ./rules { Rulebook }
 
 const advice = "Two numbers may be heard as one. Put a word between them."
@@ -9,7 +10,7 @@ const advice = "Two numbers may be heard as one. Put a word between them."
 fn plain() -> Rulebook { rules.parse("grade 4\nskill s") }
 
 fn is_listed(text: Str, book: Rulebook) -> Bool {
-  not places.listed(advice, "text: {text}", book).is_empty()
+  not helpers.listed(advice, "text: {text}", book).is_empty()
 }
 
 // This goes by arithmetic. The first number's last three digits may count the second one's
@@ -52,7 +53,7 @@ test "that's so of round numbers of any size" (a: Digits, b: Digits, zeros: (Zer
 
 test "a pair is listed once with its words, wherever in the question it stands" {
   text = `Add {300} and {40}, or {x + 2,000}, {400}, {5 ft}, or {300}, and {40}`
-  expect places.listed(advice, each(places.all).replace("@", text), plain()) == [
+  expect helpers.listed(advice, each(places.all).replace("@", text), plain()) == [
     `{300} and {40} is "three hundred and forty"`,
     `{x + 2,000}, {400} is "X plus two thousand, four hundred"`,
     `{400}, {5 ft} is "four hundred, five feet"`,
@@ -157,13 +158,13 @@ test "a number doesn't count if neutral wording hides it, or has it read digit b
 
 test "nor do those of choices that go digit by digit to match another" {
   book = rules.parse("grade 4\nskill s tests decimals\nneutral decimals digit-by-digit")
-  expect places.listed(advice, "text: \{300} and \{40}\nA. \{20}, \{1}\nB. \{1.5}", book)
+  expect helpers.listed(advice, "text: \{300} and \{40}\nA. \{20}, \{1}\nB. \{1.5}", book)
     == [`{300} and {40} is "three hundred and forty"`]
 }
 
 test "a place-value name counts by the number that begins it" {
   book = rules.parse("grade 4\nskill s\ndecimals place-value")
-  expect places.listed(advice, `text: {20}, {0.5} or {300} and {40.5} or {300} and {0.5}`, book)
+  expect helpers.listed(advice, `text: {20}, {0.5} or {300} and {40.5} or {300} and {0.5}`, book)
     == [
       `{20}, {0.5} is "twenty, five tenths"`,
       `{300} and {40.5} is "three hundred and forty and five tenths"`,

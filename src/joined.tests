@@ -1,9 +1,9 @@
 // Listens to two expressions with "and" between them. The checks in listener.tests take one
 // expression at a time.
+import ./helpers { heard, question_of, questions_of, rulebook, rulebook_by_place }
 import ./notation
 import ./questions { Question }
 import ./reading
-import ./rules
 import ./speech
 import ./wording { Speaker }
 
@@ -49,8 +49,8 @@ table Setting      | tests: Str  | lines: Str                                 | 
   hidden_signs     | "+ * ("     | "neutral + * \"sign\"\nneutral ( \"mark\"" | false                | false
 }
 
-fn Setting.book(self) -> rules.Rulebook {
-  rules.parse("grade 4\nskill s {if @tests.is_empty() { "" } else { "tests" }} {@tests}\n{@lines}")
+fn Setting.rules(self) -> Text {
+  if @tests.is_empty() { @lines } else { "skill s tests {@tests}\n{@lines}" }
 }
 
 fn sound(text: Str) -> Text { " {speech.heard_words(text).join(" ")} " }
@@ -98,25 +98,22 @@ test "words are added between two expressions just where they'd sound like a mix
   set_time_limit(120s)
   setting = each(Setting.all)
   joint = each(" and ", ", and ")
-  book = setting.book()
-  var text = "grade: 4", pairs = List<(Text, Text)>()
+  book = rulebook(setting.rules())
+  var pairs = List<(Text, Text)>()
   for first in firsts + other_endings + decimal_endings + time_endings {
-    for second in seconds + other_beginnings + decimal_beginnings {
-      pairs.push((first, second))
-      text.add("\nquestion: {pairs.size}\nskill: s\ntext: \{{first}}{joint}\{{second}}")
-    }
+    for second in seconds + other_beginnings + decimal_beginnings { pairs.push((first, second)) }
   }
 
-  all = questions.parse(text, book).grades[4]
+  all = questions_of(pairs.map(((first, second)) => "text: \{{first}}{joint}\{{second}}"), book)
   for at, (first, second) in pairs { listen(setting, all[at], first, joint, second) }
 }
 
 test "no part of a question has two numbers that sound like a mixed number" {
-  book = each(Setting.all).book()
+  book = rulebook(each(Setting.all).rules())
   pair = "\{7}{each(" and ", "  And\t", "\u{a0}AND ", ", and ", ",and ", " , And ")}\{2/3}"
   parts = "text: {pair}\n{each("table", "sideways table")}: {pair}\n| {pair} | a |\n| b | {pair} |"
-  text = "grade: 4\nquestion: 1\nskill: s\n{parts}\nA. {pair}\n{parts}\nB. \{7 2/3}"
-  lines = reading.of(questions.parse(text, book).grades[4][0]).lines().map(line => line.words)
+  body = "{parts}\nA. {pair}\n{parts}\nB. \{7 2/3}"
+  lines = reading.of(question_of(body, book)).lines().map(line => line.words)
   [.., last] = lines else panic("the question has no lines")
   mixed = sound(last.trim_prefix("Choice B:"))
 
@@ -124,18 +121,11 @@ test "no part of a question has two numbers that sound like a mixed number" {
   expect not (mixed.contains(" and ") and sound(lines[..lines.size - 1].join(" ")).contains(mixed))
 }
 
-// What's heard for each of the texts, as a question of its own.
-fn heard(book: rules.Rulebook, texts: [Text]) -> List<Text> {
-  var file = "grade: 4"
-  for at, text in texts { file.add("\nquestion: {at + 1}\nskill: s\ntext: {text}") }
-  questions.parse(file, book).grades[4].map(question => sound(reading.of(question).stem[1].words))
-}
-
 // This goes by ear alone, with no list of what counts as a whole number.
 test "no two values, whatever disguises them, have the very words of a mixed number" {
   set_time_limit(120s)
-  book = rules.parse(
-    "grade 4\nfractions over\n" + each(
+  book = rulebook(
+    "fractions over\n" + each(
       "skill s tests numbers\nneutral numbers digit-by-digit",
       "skill s tests fractions times\nneutral fractions times digit-by-digit",
       "skill s tests numbers\nneutral numbers \"it\"",
@@ -149,38 +139,36 @@ test "no two values, whatever disguises them, have the very words of a mixed num
   for first in values {
     for top in values {
       for bottom in values {
-        pairs.push("\{{first}} and \{({top})/({bottom})}")
+        pairs.push("text: \{{first}} and \{({top})/({bottom})}")
         if [first, top, bottom].all(value => value.to_int() is not none) {
-          mixed.push("\{{first} {top}/{bottom}}")
+          mixed.push("text: \{{first} {top}/{bottom}}")
         }
       }
     }
   }
 
-  mixed_sounds = heard(book, mixed)
-  for words in heard(book, pairs) { expect not mixed_sounds.has(words) }
+  mixed_sounds = heard(mixed, book)
+  for words in heard(pairs, book) { expect not mixed_sounds.has(words) }
 }
 
 test "no comma, quotation mark or parenthesis is relied on to keep two numbers apart" {
-  book = each(Setting.ordinary, :digits, :hidden_numbers).book()
+  book = rulebook(each(Setting.ordinary, :digits, :hidden_numbers).rules())
   var texts = List<Text>()
   for first in [`{7}`, `{7},`, `"{7}"`, `“{7},”`, `'{7}'`, `‘{7}’,`, `(about {7})`] {
     for joint in ["and", "and,", "(and", `"and"`] {
       for second in [`{2/3}`, `"{2/3}"`, `“{2/3}”`, `'{2/3}'`, `‘{2/3}’`] {
-        texts.push("{first} {joint} {second}")
+        texts.push("text: {first} {joint} {second}")
       }
     }
   }
 
-  mixed = heard(book, [`{7 2/3}`])[0]
-  expect heard(book, texts).count(words => words.contains(mixed)) == 0
+  mixed = heard([`text: {7 2/3}`], book)[0]
+  expect heard(texts, book).count(words => words.contains(mixed)) == 0
 }
 
-fn by_place(lines: Str = "") -> rules.Rulebook {
-  rules.parse("grade 4\nskill s\ndecimals place-value\n{lines}")
+fn said_by_place(text: Str, lines: Str = "") -> Text {
+  heard(["text: {text}"], rulebook_by_place(lines))[0]
 }
-
-fn said_by_place(text: Str, lines: Str = "") -> Text { heard(by_place(lines), [text])[0].trim() }
 
 test "a decimal that's read by place value is set apart from a whole number and \"and\"" {
   expect said_by_place(`{4} and {0.5}`) == "four and the decimal five tenths"
@@ -205,18 +193,15 @@ const place_beginnings: List<Text> = [
 test "words are added just where seven, \"and\" and what follows would sound like a decimal" {
   set_time_limit(120s)
   setting = each(Setting.all)
-  tests = if setting.tests.is_empty() { "" } else { "skill s tests {setting.tests}" }
-  book = by_place("{tests}\n{setting.lines}")
-  var text = "grade: 4", count = 0
+  book = rulebook_by_place(setting.rules())
+  var bodies = List<Text>()
   for first in firsts + ["1/7", "x/7", "x/-7", "1 1/77", "x^7", "y^x + x^-7", "-cbrt(-7)", "1.7"] {
-    for second in place_beginnings + seconds {
-      count += 1
-      text.add("\nquestion: {count}\nskill: s\ntext: \{{first}} and \{{second}}")
-    }
+    for second in place_beginnings + seconds { bodies.push("text: \{{first}} and \{{second}}") }
   }
 
-  without = questions.parse(text, setting.book()).grades[4]
-  for at, question in questions.parse(text, book).grades[4] {
+  book_without = rulebook(setting.rules())
+  without = questions_of(bodies, book_without)
+  for at, question in questions_of(bodies, book) {
     exprs = questions.maths(question.stem).map(math => math.expr)
     speaker = Speaker(question.voice, exprs)
     (before, after) = (sound(speaker.say(exprs[0])), sound(speaker.say(exprs[1])))
@@ -235,7 +220,7 @@ fn is_added(question: Question) -> Bool {
 }
 
 test "a grade without place value has nothing added for it" {
-  book = rules.parse("grade 4\nskill s\n{each("", "decimals place-value\ndecimals point")}")
-  expect heard(book, [`{4} and {0.5}`, `{sqrt(2)} and {3/10}`])
-    == [" four and zero point five ", " the square root of two and three tenths "]
+  book = rulebook(each("", "decimals place-value\ndecimals point"))
+  expect heard([`text: {4} and {0.5}`, `text: {sqrt(2)} and {3/10}`], book)
+    == ["four and zero point five", "the square root of two and three tenths"]
 }

@@ -1,16 +1,10 @@
 // Checks the words themselves, from the notation to what's heard. The proofs don't show that
 // different cues have different words.
+import ./helpers { heard_alone }
 import ./notation { Expr }
 import ./rules
-import ./speech
 import ./vocabulary
 import ./voice { Voice }
-import ./wording { Speaker }
-
-fn heard(voice: Voice, text: Str) -> List<Text> {
-  expr = notation.parse(text, voice.rules.units)
-  speech.heard_words(Speaker(voice, [expr]).say(expr))
-}
 
 // The ways to join two operands, and to wrap one. Each operand gets parentheses if it has parts.
 const joints: List<Text> = [" + ", " - ", " * ", " div ", " = ", "/", "^"]
@@ -56,7 +50,7 @@ test "no two small expressions sound alike, whatever the style" {
   voice = Voice.ordinary(book[4])
   var sources = Map<List<Text>, Text>()
   for text in small_expressions() {
-    expect sources.get_or_insert(heard(voice, text), text) == text
+    expect sources.get_or_insert(heard_alone(voice, text), text) == text
   }
 
   expect sources.size == 3598
@@ -91,7 +85,7 @@ test "with every sign and number hidden, what sounds alike is grouped alike" {
   ]
   var shapes = Map<List<Text>, Text>()
   for text in small_expressions() + bare.map(text => "{text}") {
-    words = heard(voice, text)
+    words = heard_alone(voice, text)
     grouping = shape(notation.parse(text, voice.rules.units))
     expect shapes.get_or_insert(words, grouping) == grouping
     expect not words.any(
@@ -118,7 +112,7 @@ test "a grouping phrase is only added where another expression has the same word
   voice = Voice.ordinary(book[4])
   var counts = Map<Text, Int>(), grouped = List<Text>()
   for text in small_expressions() + groupings(["2"], 2) {
-    words = heard(voice, text)
+    words = heard_alone(voice, text)
     counts.increment(ungrouped(words))
     if words.has("quantity") { grouped.push(ungrouped(words)) }
   }
@@ -135,7 +129,7 @@ test "nor do any with decimals that are read by place value" {
   for values in ["2 0.5", "2.5 3", "3 2.5", "2 0.5 3", "2.5", "2.50"] {
     leaves = values.words().list()
     for text in groupings(leaves, 0) + groupings(leaves, 1) {
-      expect sources.get_or_insert(heard(voice, text), text) == text
+      expect sources.get_or_insert(heard_alone(voice, text), text) == text
     }
   }
 

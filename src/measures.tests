@@ -3,8 +3,7 @@ import ./concerns
 import ./mistakes
 import ./number_skills
 import ./places
-import ./questions { Question }
-import ./reading
+import ./helpers { heard, listed, question_of, rulebook }
 import ./rules
 import ./speech
 
@@ -97,20 +96,6 @@ const other_places: List<Text> = [
   `{1 m} coin by #`,
 ]
 
-fn questions_of(bodies: [Text], book: rules.Rulebook) -> List<Question> {
-  var file = "grade: 4"
-  for at, body in bodies { file.add("\nquestion: {at + 1}\nskill: s\n{body}") }
-  questions.parse(file, book).grades[4]
-}
-
-// What's heard for each of the bodies, after the question's number.
-fn heard(bodies: [Text], book: rules.Rulebook) -> List<Text> {
-  questions_of(bodies, book).map(question => {
-    words = reading.of(question).lines()[1..].map(line => line.words).join(" ")
-    speech.heard_words(words).join(" ")
-  })
-}
-
 fn filled(bodies: [Text], math: Str) -> List<Text> {
   bodies.map(body => body.replace("#", "\{{math}}"))
 }
@@ -127,7 +112,7 @@ fn check_words(place: Str, passages: [Text], math: Str, words: Str, book: rules.
 }
 
 test "a measure is singular just where it describes a thing, in every part of a question" {
-  book = rules.parse("grade 4\nskill s\n{packs}")
+  book = rulebook(packs)
   place = each(places.all)
   for (math, singular) in examples {
     check_words(place, describing_places, math, singular, book)
@@ -141,7 +126,7 @@ test "a measure is singular just where it describes a thing, in every part of a 
 
 test "a label, a heading or the line before has no say in it" {
   body = each("text: Pick.\nA. #\nB. no", "text: a\ntext: #\ntext: bill", "table: a\n| a |\n| # |")
-  expect heard(filled([body], "3 ft"), rules.parse("grade 4\nskill s"))[0].contains("three feet")
+  expect heard(filled([body], "3 ft"), rulebook())[0].contains("three feet")
 }
 
 // The words with every unit in the singular.
@@ -165,7 +150,7 @@ test "only its units change, whether its numbers are named, hidden or read digit
 }
 
 test "a unit that's tested keeps its neutral wording" {
-  book = rules.parse("grade 4\nskill s tests units\nneutral units \"the units shown\"\n{packs}")
+  book = rulebook("skill s tests units\nneutral units \"the units shown\"\n{packs}")
   for (math, _) in examples {
     check_words("text: @", describing_places, math, own_words(math, book), book)
   }
@@ -177,7 +162,7 @@ test "a unit tells nothing about a hidden number, wherever it stands" {
     ("decimals", ["1.0", "1.01", "0.25", "2.00"][..]),
     ("fractions", ["1/2", "3/2", "1/1", "1/-2", "(-1)/2", "0.5/2", "1 1/2"][..]),
   )
-  book = rules.parse("grade 4\nskill s tests {topic}\nneutral {topic} \"it\"")
+  book = rulebook("skill s tests {topic}\nneutral {topic} \"it\"")
   for form in ["@ ft", "-@ ft", "@ ft 1 in", "@ $"] {
     bodies = (describing_places + other_places).map(text => "text: {text}")
     sounds = amounts.map(amount => heard(filled(bodies, form.replace("@", amount)), book))
@@ -199,17 +184,17 @@ test "in a long text, each run of measures goes by its own first word" (
     expected.add(start + List.filled(size, "{words}").join(" by "))
   }
 
-  expect heard([text], rules.parse("grade 4\nskill s")) == [expected]
+  expect heard([text], rulebook()) == [expected]
 }
 
 test "the sheet quotes an expression's own words" {
-  book = rules.parse("grade 4\nskill s tests decimals\nneutral decimals digit-by-digit")
+  book = rulebook("skill s tests decimals\nneutral decimals digit-by-digit")
   text = `text: See a {2.5 ft} box, {300} and {40°} angles, or {4} and {3/2 in} coins.`
   expect heard([text], book) == [
     "see a two point five foot box three hundred and forty degree angles "
       + "or four and the fraction three halves inch coins",
   ]
-  expect concerns.of(questions_of([text], book)[0]).flat_map(concern => concern.details) == [
+  expect concerns.of(question_of(text, book)).flat_map(concern => concern.details) == [
     `{2.5 ft} is "two point five feet"`,
     `{4} and {3/2 in} is "four and the fraction three halves inches"`,
     `{300} and {40°} is "three hundred and forty degrees"`,
@@ -237,12 +222,12 @@ test "a singular that a phrase for all numbers lets through has to be told apart
 
 test "a capital article only counts with nothing but spaces between it and a sentence's start" {
   passages: List<Text> = [`"A # turn"`, "(A # turn)", `Say "Go." A # turn`]
-  check_words("text: @", passages, "90°", "ninety degrees", rules.parse("grade 4\nskill s"))
+  check_words("text: @", passages, "90°", "ninety degrees", rulebook())
 }
 
 test "two numbers are heard as one by the words of the script" {
-  book = rules.parse("grade 4\nskill s\nunit pk \"pack of twenty\" \"packs\"")
+  book = rulebook("unit pk \"pack of twenty\" \"packs\"")
   advice = concerns.Kind.heard_as_one.advice
-  expect places.listed(advice, `text: Take a {3 pk}, {1}`, book).size == 1
-  expect places.listed(advice, `text: Take {3 pk}, {1}`, book) == []
+  expect listed(advice, `text: Take a {3 pk}, {1}`, book).size == 1
+  expect listed(advice, `text: Take {3 pk}, {1}`, book) == []
 }

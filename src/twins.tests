@@ -1,6 +1,7 @@
 // Puts a decimal and a fraction in one question, and reads the sheet for those that sound the same.
 import ./number_skills
 import ./places
+import ./helpers
 import ./questions
 import ./reading
 import ./rules { Rulebook }
@@ -13,7 +14,7 @@ fn by_place(lines: Str = "") -> Rulebook {
   rules.parse("grade 4\nskill s\ndecimals place-value\n{lines}")
 }
 
-fn listed(lines: Str, book: Rulebook) -> List<Text> { places.listed(advice, lines, book) }
+fn listed(lines: Str, book: Rulebook) -> List<Text> { helpers.listed(advice, lines, book) }
 
 // A decimal is typed as the fraction or the mixed number with the same digits.
 test "a decimal is listed with just the fraction or mixed number that has its digits" {
