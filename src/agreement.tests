@@ -1,7 +1,6 @@
 // Listens to whether units are singular or plural, under every way that a skill can test numbers.
-import ./helpers { heard_alone }
+import ./helpers { heard_alone, rulebook }
 import ./number_skills
-import ./rules
 import ./voice { Voice }
 
 const singular_amounts: List<Text> = ["1", "-1", "1/2", "3/4", "1/32"]
@@ -18,7 +17,7 @@ test "a unit agrees with a number that's spoken, and tells nothing about one tha
 
   // A phrase for a symbol hides no number.
   symbols = each("", "skill s tests / negative\nneutral / \"above\"\nneutral negative \"dash\"")
-  book = rules.parse(number_skills.each_district() + symbols)
+  book = rulebook(number_skills.each_skill() + symbols)
   by_skill = Voice.for_skill(book[4], "s")
   for voice in [by_skill, by_skill.all_digits()] {
     for amount in singular_amounts + plural_amounts {
@@ -34,7 +33,7 @@ test "a unit agrees with a number that's spoken, and tells nothing about one tha
 }
 
 test "dollars and cents are singular just after a spoken one" {
-  book = rules.parse(number_skills.each_district())
+  book = rulebook(number_skills.each_skill())
   by_skill = Voice.for_skill(book[4], "s")
   for voice in [by_skill, by_skill.all_digits()] {
     for price in ["$1", "$2", "$1.00", "$1.01", "$2.01", "$1.50", "$0.01", "$1.015", "1¢"] {

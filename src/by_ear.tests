@@ -1,5 +1,6 @@
 // Reads expressions of every kind to the pupil in pupil.tests, under many districts' rules.
 import random
+import ./helpers { rulebook }
 import ./notation { Expr }
 import ./passage { Math, Passage }
 import ./pupil { Lesson, Pupil, Sound }
@@ -82,7 +83,7 @@ fn tested(topics: Str, phrase: Str) -> Text {
   "skill s tests {topics}\nneutral {topics} \"{phrase}\"\n"
 }
 
-pub fn District.book(self) -> Rulebook { rules.parse("grade 4\nskill s\n{@details().0}") }
+pub fn District.book(self) -> Rulebook { rulebook(@details().0) }
 
 pub fn District.pupil(self) -> Pupil { Pupil(@details().1) }
 
@@ -271,7 +272,7 @@ const sign_places: List<Text> = ["@", "1 @ 2", "1 @ 2/x", "(1 @ 2)/3", "x^2 @ -3
 
 test "nothing in the text, not even a pause, tells what a neutral phrase stands for" {
   secret = each(Secret.all)
-  book = rules.parse("grade 4\n" + tested(secret.topics, "it"))
+  book = rulebook(tested(secret.topics, "it"))
   voice = Voice.for_skill(book[4], "s")
   var compared = 0
   for place in if secret is :sums | :signs { sign_places } else { value_places } {

@@ -1,8 +1,8 @@
 // Listens to a question's choices side by side, under every way that a skill can test numbers.
+import ./helpers { questions_of, rulebook }
+import ./number_skills { Testing, skill_lines }
 import ./questions { Question }
 import ./reading { Line }
-import ./rules
-import ./number_skills { Testing, skill_lines }
 import ./wording { Speaker }
 
 // Each has a 12, which is only "one two" when it's read digit by digit, or else no number at all.
@@ -26,17 +26,15 @@ const samples: List<Text> = [
 
 const names: List<Text> = ["twel", "half", "squared", "o'clock", "fifty"]
 
-fn questions_text() -> Text {
-  var text = "grade: 4", number = 0
+fn each_pair_of_choices() -> List<Text> {
+  var bodies = List<Text>()
   for at, first in samples {
     for second in samples[at + 1..] {
-      number += 1
-      text.add("\nquestion: {number}\nskill: s\ntext: Use \{12} or \{1/12}.")
-      text.add("\nA. {first}\nB. {second}")
+      bodies.push("text: Use \{12} or \{1/12}.\nA. {first}\nB. {second}")
     }
   }
 
-  text
+  bodies
 }
 
 fn words(lines: [Line]) -> Text { lines.map(line => line.words).join(" ") }
@@ -50,17 +48,16 @@ fn by_skill(question: Question, blocks: [questions.Block]) -> Text {
 test "no choice has a number read by name while another is read digit by digit" {
   set_time_limit(120s)
   numbers = each(Testing.all)
-  district = "grade 4\nskill s\n"
-    + skill_lines(:numbers, numbers)
+  district = skill_lines(:numbers, numbers)
     + skill_lines(:decimals, each(Testing.all))
     + skill_lines(:fractions, each(Testing.all))
     + skill_lines(:times, each(Testing.all))
-  book = rules.parse(district)
+  book = rulebook(district)
   digits_book =
-    rules.parse(district + if numbers is :untested { skill_lines(:numbers, :digits) } else { "" })
-  with_digits = questions.parse(questions_text(), digits_book).grades[4]
+    rulebook(district + if numbers is :untested { skill_lines(:numbers, :digits) } else { "" })
+  with_digits = questions_of(each_pair_of_choices(), digits_book)
 
-  for number, question in questions.parse(questions_text(), book).grades[4] {
+  for number, question in questions_of(each_pair_of_choices(), book) {
     read = reading.of(question)
     heard = words(read.choices.flat_map(choice => choice.lines))
     expect not (heard.contains("one two") and names.any(name => heard.contains(name)))

@@ -1,7 +1,6 @@
-import ./rules
+import ./helpers { question_of, rulebook }
 
 const district = `
-  grade 4
   skill adding
   skill comparing tests < >
   neutral < > "the symbol shown"
@@ -10,9 +9,7 @@ const district = `
   `
 
 fn found(lines: Str, skill: Str = "adding", more_rules: Str = "") -> Text {
-  book = rules.parse("{district}\n{more_rules}")
-  booklet = questions.parse("grade: 4\nquestion: 1\nskill: {skill}\n{lines}", book)
-  of(booklet.grades[4][0])
+  of(question_of(lines, rulebook("{district}\n{more_rules}"), skill))
     .map(concern => (["{concern.kind}"] + concern.details).join(": "))
     .join("; ")
 }
@@ -53,9 +50,8 @@ test "neutral wording is reported, and so is its absence" {
 
 // The choices that may stand out, under a skill that has a phrase for each of the topics.
 fn standing_out(topics: Str, choices: Str) -> List<Text> {
-  book = rules.parse("grade 4\nskill s tests {topics}\nneutral {topics} \"it\"")
-  booklet = questions.parse("grade: 4\nquestion: 1\nskill: s\ntext: Pick.\n{choices}", book)
-  of(booklet.grades[4][0])
+  book = rulebook("skill s tests {topics}\nneutral {topics} \"it\"")
+  of(question_of("text: Pick.\n{choices}", book))
     .filter(concern => concern.kind is :stand_out)
     .flat_map(concern => concern.details)
 }

@@ -1,16 +1,14 @@
 // Reads the sheet for two expressions whose numbers may run together.
+import ./helpers { listed, rulebook, rulebook_by_place }
 import ./number_skills
 import ./numbers { Nameable }
 import ./places
-import ./helpers
 import ./rules { Rulebook }
 
 const advice = "Two numbers may be heard as one. Put a word between them."
 
-fn plain() -> Rulebook { rules.parse("grade 4\nskill s") }
-
 fn is_listed(text: Str, book: Rulebook) -> Bool {
-  not helpers.listed(advice, "text: {text}", book).is_empty()
+  not listed(advice, "text: {text}", book).is_empty()
 }
 
 // This goes by arithmetic. The first number's last three digits may count the second one's
@@ -40,7 +38,7 @@ const samples: List<Nameable> = [
 
 test "two whole numbers are listed just if their names make one number's" {
   first = each(samples)
-  book = plain()
+  book = rulebook()
   for second in samples { check_pair(first, second, book) }
 }
 
@@ -48,12 +46,12 @@ type Digits = Int where 0 <= it < 1000
 type Zeros = Int where 0 <= it <= 15
 
 test "that's so of round numbers of any size" (a: Digits, b: Digits, zeros: (Zeros, Zeros)) {
-  check_pair(a * Int(10).pow(zeros.0), b * Int(10).pow(zeros.1), plain())
+  check_pair(a * Int(10).pow(zeros.0), b * Int(10).pow(zeros.1), rulebook())
 }
 
 test "a pair is listed once with its words, wherever in the question it stands" {
   text = `Add {300} and {40}, or {x + 2,000}, {400}, {5 ft}, or {300}, and {40}`
-  expect helpers.listed(advice, each(places.all).replace("@", text), plain()) == [
+  expect listed(advice, each(places.all).replace("@", text), rulebook()) == [
     `{300} and {40} is "three hundred and forty"`,
     `{x + 2,000}, {400} is "X plus two thousand, four hundred"`,
     `{400}, {5 ft} is "four hundred, five feet"`,
@@ -62,13 +60,13 @@ test "a pair is listed once with its words, wherever in the question it stands" 
 
 test "only an \"and\" or a comma joins them" {
   for joint in [" and ", " AND ", ", and ", " and, ", " (and ", " and \"", "\u{a0}and\t"] {
-    expect is_listed("\{300}{joint}\{40}", plain())
-    expect not is_listed("\{20}{joint}\{1}", plain())
+    expect is_listed("\{300}{joint}\{40}", rulebook())
+    expect not is_listed("\{20}{joint}\{1}", rulebook())
   }
 
-  for joint in [", ", " , ", " ,", ",\t"] { expect is_listed("\{20}{joint}\{1}", plain()) }
+  for joint in [", ", " , ", " ,", ",\t"] { expect is_listed("\{20}{joint}\{1}", rulebook()) }
   for joint in ["; ", ". ", "; and ", ". And ", " or ", ", or ", " and then ", " plus "] {
-    expect not is_listed("\{300}{joint}\{40}", plain())
+    expect not is_listed("\{300}{joint}\{40}", rulebook())
   }
 }
 
@@ -121,22 +119,22 @@ const seconds: List<(Text, Bool)> = [
 
 test "it's the words on each side of the joint that count" {
   (first, ends_with_it) = each(firsts)
-  book = plain()
+  book = rulebook()
   for (second, begins_with_it) in seconds {
     expect is_listed("\{{first}}, \{{second}}", book) == (ends_with_it and begins_with_it)
   }
 }
 
 test "words that set a fraction apart keep the numbers apart too" {
-  bar = rules.parse("grade 4\nskill s tests /\nneutral / \"above\"")
-  expect not is_listed(`{300} and {2/3}`, plain()) and is_listed(`{300} and {2/x}`, plain())
+  bar = rulebook("skill s tests /\nneutral / \"above\"")
+  expect not is_listed(`{300} and {2/3}`, rulebook()) and is_listed(`{300} and {2/x}`, rulebook())
   expect not is_listed(`{7} and {1/20}, {5}`, bar) and is_listed(`{7} or {1/20}, {5}`, bar)
 }
 
 test "a number doesn't count if neutral wording hides it, or has it read digit by digit" {
   // These phrases begin and end as numbers do.
-  district = number_skills.each_district().replace("\"hidden ", "\"one of the ")
-  book = rules.parse(district.replace("s\"\n", "s of twenty\"\n"))
+  skill = number_skills.each_skill().replace("\"hidden ", "\"one of the ")
+  book = rulebook(skill.replace("s\"\n", "s of twenty\"\n"))
   tested = book[4].skills["s"].map(topic => topic.key())
   for (second, kind) in [
     ("5", "numbers"),
@@ -157,16 +155,15 @@ test "a number doesn't count if neutral wording hides it, or has it read digit b
 }
 
 test "nor do those of choices that go digit by digit to match another" {
-  book = rules.parse("grade 4\nskill s tests decimals\nneutral decimals digit-by-digit")
-  expect helpers.listed(advice, "text: \{300} and \{40}\nA. \{20}, \{1}\nB. \{1.5}", book)
+  book = rulebook("skill s tests decimals\nneutral decimals digit-by-digit")
+  expect listed(advice, "text: \{300} and \{40}\nA. \{20}, \{1}\nB. \{1.5}", book)
     == [`{300} and {40} is "three hundred and forty"`]
 }
 
 test "a place-value name counts by the number that begins it" {
-  book = rules.parse("grade 4\nskill s\ndecimals place-value")
-  expect helpers.listed(advice, `text: {20}, {0.5} or {300} and {40.5} or {300} and {0.5}`, book)
-    == [
-      `{20}, {0.5} is "twenty, five tenths"`,
-      `{300} and {40.5} is "three hundred and forty and five tenths"`,
-    ]
+  book = rulebook_by_place()
+  expect listed(advice, `text: {20}, {0.5} or {300} and {40.5} or {300} and {0.5}`, book) == [
+    `{20}, {0.5} is "twenty, five tenths"`,
+    `{300} and {40.5} is "three hundred and forty and five tenths"`,
+  ]
 }

@@ -1,19 +1,15 @@
 // Lays choices out as a booklet might, and reads the sheet for any that were lost.
 import ./concerns
+import ./helpers { question_of, rulebook }
 import ./places
 import ./questions { Question }
-import ./rules { Rulebook }
-
-fn question_of(lines: Str, book: Rulebook) -> Question {
-  questions.parse("grade: 4\nquestion: 1\nskill: s\n{lines}", book).grades[4][0]
-}
 
 fn is_listed(question: Question) -> Bool {
   concerns.of(question).any(concern => concern.kind is :odd_choices)
 }
 
 test "however choices are laid out, each is found or the question is listed" {
-  book = rules.parse("grade 4\nskill s")
+  book = rulebook()
   labels = each("ABCDEF", "FGHJK").char_list()
   (mark, body) = each((". ", `{5}`), (") ", `{5}`), (".\t", "red"), (".", "red"), (")", "point P."))
   gap = each(" ", "    ", "\t", "\u{a0}")
@@ -60,7 +56,7 @@ const unlike_labels: List<Text> = [
 ]
 
 test "what looks like a label is listed in any part of a choice, and nowhere else" {
-  book = rules.parse("grade 4\nskill s")
+  book = rulebook()
   place = each(places.all)
   is_in_choice = place.cut_text("\nA.").1 is some(choices) and choices.has('@')
   for text in like_labels + unlike_labels {
@@ -70,7 +66,7 @@ test "what looks like a label is listed in any part of a choice, and nowhere els
 }
 
 test "a table's row is one line, and the next row or text is another" {
-  book = rules.parse("grade 4\nskill s")
+  book = rulebook()
   start = "text: Pick.\nA. no\nB. At C.\n{each("table", "sideways table")}: At C.\n"
   expect is_listed(question_of(start + "| C. | b |\n| c | d |", book))
   expect not is_listed(question_of(start + "| a | C. |\n| c | d |\n| C. | |\ntext: Stop.", book))

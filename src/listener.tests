@@ -1,8 +1,7 @@
 // Checks the words themselves, from the notation to what's heard. The proofs don't show that
 // different cues have different words.
-import ./helpers { heard_alone }
+import ./helpers { heard_alone, rulebook, rulebook_by_place }
 import ./notation { Expr }
-import ./rules
 import ./vocabulary
 import ./voice { Voice }
 
@@ -46,7 +45,7 @@ fn small_expressions() -> List<Text> {
 
 test "no two small expressions sound alike, whatever the style" {
   set_time_limit(120s)
-  book = rules.parse("grade 4\n" + each("", "fractions over\npowers long", "powers ordinal"))
+  book = rulebook(each("", "fractions over\npowers long", "powers ordinal"))
   voice = Voice.ordinary(book[4])
   var sources = Map<List<Text>, Text>()
   for text in small_expressions() {
@@ -70,8 +69,7 @@ fn shape(expr: Expr) -> Text {
 
 test "with every sign and number hidden, what sounds alike is grouped alike" {
   set_time_limit(120s)
-  book = rules.parse(`
-    grade 4
+  book = rulebook(`
     skill s tests + - * div = negative numbers % units
     neutral + - * div = negative "the sign shown"
     neutral numbers "the number shown"
@@ -108,7 +106,7 @@ fn ungrouped(words: [Text]) -> Text {
 
 test "a grouping phrase is only added where another expression has the same words without it" {
   set_time_limit(120s)
-  book = rules.parse("grade 4\nfractions over\npowers long")
+  book = rulebook("fractions over\npowers long")
   voice = Voice.ordinary(book[4])
   var counts = Map<Text, Int>(), grouped = List<Text>()
   for text in small_expressions() + groupings(["2"], 2) {
@@ -123,7 +121,7 @@ test "a grouping phrase is only added where another expression has the same word
 
 test "nor do any with decimals that are read by place value" {
   set_time_limit(120s)
-  book = rules.parse("grade 4\ndecimals place-value\n" + each("", "fractions over\npowers long"))
+  book = rulebook_by_place(each("", "fractions over\npowers long"))
   voice = Voice.ordinary(book[4])
   var sources = Map<List<Text>, Text>()
   for values in ["2 0.5", "2.5 3", "3 2.5", "2 0.5 3", "2.5", "2.50"] {

@@ -140,7 +140,7 @@ fn in_singular(words: Str, book: rules.Rulebook) -> Text {
 }
 
 test "only its units change, whether its numbers are named, hidden or read digit by digit" {
-  book = rules.parse(number_skills.each_district() + packs)
+  book = rulebook(number_skills.each_skill() + packs)
 
   // The decimal may have the other choice read digit by digit too.
   bodies = filled(["text: @ #", "text: Pick.\nA. \{0.5}\nB. @ #"], each(examples).0)
@@ -202,8 +202,7 @@ test "the sheet quotes an expression's own words" {
 }
 
 test "a singular that a phrase for all numbers lets through has to be told apart too" {
-  book = rules.parse(`
-    grade 4
+  book = rulebook(`
     skill s tests numbers
     neutral numbers "it"
     unit u "squared" "squares"

@@ -13,9 +13,8 @@ pub fn skill_lines(kind: NumberKind, testing: Testing) -> Text {
 }
 
 // The test that calls this runs once for each of the 81 skills.
-pub fn each_district() -> Text {
-  "grade 4\nskill s\n"
-    + skill_lines(:numbers, each(Testing.all))
+pub fn each_skill() -> Text {
+  skill_lines(:numbers, each(Testing.all))
     + skill_lines(:decimals, each(Testing.all))
     + skill_lines(:fractions, each(Testing.all))
     + skill_lines(:times, each(Testing.all))

@@ -1,7 +1,6 @@
 // Builds prose from parts that are known to be math or not, and reads the sheet for it.
-import ./places
 import ./helpers
-import ./rules
+import ./places
 
 const advice = "Proctors may read this in different ways. Write it in words."
 
@@ -61,7 +60,7 @@ const ordinary: List<Text> = [
 ]
 
 fn listed(place: Str, text: Str) -> List<Text> {
-  helpers.listed(advice, place.replace("@", text), rules.parse("grade 4\nskill s")).sorted()
+  helpers.listed(advice, place.replace("@", text), helpers.rulebook()).sorted()
 }
 
 test "what may be math is listed once and as typed, wherever in the question it stands" {

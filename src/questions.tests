@@ -1,3 +1,4 @@
+import ./helpers { file_of }
 import ./numbers
 import ./places
 
@@ -22,9 +23,7 @@ fn problems(text: Str) -> List<Text> {
 }
 
 // The mistake in a question whose lines begin at line 4.
-fn problem(lines: Str) -> Text {
-  problems("grade: 4\nquestion: 1\nskill: adding\n{lines}").join("\n")
-}
+fn problem(lines: Str) -> Text { problems(file_of([lines], "adding")).join("\n") }
 
 fn sources(blocks: [Block]) -> Text { maths(blocks).map(math => math.source).join(" ") }
 
@@ -122,7 +121,7 @@ test "each question's mistake is reported" {
 }
 
 test "an expression can't be split at a sign whose phrase hides its grouping" {
-  expect problems("grade: 4\nquestion: 1\nskill: signs\n" + `text: {2} {+} {3 * 4}`)
+  expect problems(file_of([`text: {2} {+} {3 * 4}`], "signs"))
     == [`2: under this skill, put {+} in one pair of braces with the rest of its expression`]
 }
 
@@ -134,9 +133,9 @@ test "an accepted table has every row but a rule under its headings" {
   kinds = ["| a | b |", "|   |   |", "|---|:--|", "| -- | -- |", "|   | -- |"]
   rows = [each(kinds), each(kinds), each(kinds), each(kinds)]
   is_sideways = each(false, true)
-  start = "grade: 4\nquestion: 1\nskill: adding\n{if is_sideways { "sideways " } else { "" }}table:"
+  start = "{if is_sideways { "sideways " } else { "" }}table:"
   book = rules.parse(district)
-  booklet = parse("{start}\n{rows.join("\n")}", book) catch _ {
+  booklet = parse(file_of(["{start}\n{rows.join("\n")}"], "adding"), book) catch _ {
     expect [rows[0], rows[2], rows[3]].any(row => row.contains("--")) or rows[1] == kinds[4]
     return
   }
@@ -258,11 +257,11 @@ test "a check may stand on any line after the skill, and changes nothing else" {
   ruled = "table:\n| a |\n|---|\n| b |"
   lines = each(places.all + [ruled]).replace("@", `{1/2}`).lines().map(line => "{line}")
   book = rules.parse(district)
-  start = "grade: 4\nquestion: 1\nskill: adding\n"
-  plain = parse(start + lines.join("\n"), book).grades[4][0]
+  plain = helpers.question_of(lines.join("\n"), book, "adding")
   typed = `A. 3/4 cm: {1/2x} | [x] # }`
   for at in 0..=lines.size {
     text = (lines[..at] + ["check: {typed}"] + lines[at..] + ["check:last"]).join("\n")
-    expect parse(start + text, book).grades[4] == [Question { ..plain, checks: [typed, "last"] }]
+    expect parse(file_of([text], "adding"), book).grades[4]
+      == [Question { ..plain, checks: [typed, "last"] }]
   }
 }

@@ -1,9 +1,9 @@
-import ./rules
+import ./helpers { question_of, rulebook }
 
 fn read(lines: Str, more_rules: Str = "") -> List<Text> {
-  book = rules.parse("grade 4\nskill s\n{more_rules}")
-  booklet = questions.parse("grade: 4\nquestion: 12b\nskill: s\n{lines}", book)
-  of(booklet.grades[4][0]).lines().map(each_line => "{each_line.words} [{each_line.pause}]")
+  book = rulebook(more_rules)
+  question = Question { ..question_of(lines, book), number: "12b" }
+  of(question).lines().map(each_line => "{each_line.words} [{each_line.pause}]")
 }
 
 test "a question is read with its number, its text and each choice" {
@@ -172,7 +172,7 @@ test "quotation marks don't keep two numbers from sounding like one" {
 
 // How each question is announced, or none if they're refused.
 fn announced(labels: [Str]) -> List<Text>? {
-  book = rules.parse("grade 4\nskill s")
+  book = rulebook()
   text = "grade: 4" + labels.map(label => "\nquestion: {label}\nskill: s\ntext: Add.").join("")
   booklet = questions.parse(text, book) catch _ { return none }
   booklet.grades[4].map(question => of(question).stem[0].words)

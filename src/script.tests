@@ -1,7 +1,7 @@
 // Checks the finished script as a proctor would see it, on generated questions.
+import ./helpers
 
 const district = `
-  grade 4
   pace 70
   skill hidden-skill-one
   skill hidden-skill-two tests numbers <
@@ -32,10 +32,10 @@ fn labels_of(choices: Choices) -> List<Text> {
 }
 
 fn script_for(skill: Str, choices: Choices) -> Script {
-  var text = "grade: 4\nquestion: 1\nskill: {skill}\ntext: Pick."
+  var text = "text: Pick."
   for at, label in labels_of(choices) { text.add("\n{label}. {choices[at].0.source}") }
-  book = rules.parse(district)
-  of("", 4, questions.parse(text, book).grades[4])
+  book = helpers.rulebook(district)
+  of("", 4, [helpers.question_of(text, book, skill)])
 }
 
 // What's said from the first question on: all that isn't in brackets.

@@ -2,6 +2,7 @@
 import server/scenarios {
   CommandResult, check_all_or_nothing, check_concurrent, read_file, run_command, write_file,
 }
+import ./helpers
 import ./main
 
 const district = `
@@ -21,12 +22,7 @@ fn with_tool(scene: fn()) {
   scenarios.run(main.main, autostart: false, files: files, scene)
 }
 
-// Numbers the questions from 1.
-fn grade_of(bodies: [Str], grade: Int = 5) -> Text {
-  var text = "grade: {grade}\n"
-  for at, body in bodies { text.add("question: {at + 1}\nskill: data\n{body}\n") }
-  text
-}
+fn grade_of(bodies: [Text], grade: Int = 5) -> Text { helpers.file_of(bodies, "data", grade) }
 
 fn write(text: Str, flags: Str = "") -> CommandResult {
   write_file("questions", text)

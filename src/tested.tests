@@ -1,6 +1,6 @@
 // Checks what the review sheet says about the things that a skill tests, for every such thing.
 import ./concerns
-import ./questions
+import ./helpers { questions_of, rulebook }
 import ./rules { NumberKind }
 import ./symbols { Symbol }
 
@@ -64,17 +64,17 @@ const places: List<Text> = [
 test "the sheet lists each expression that holds what's tested, or else says that none does" {
   set_time_limit(120s)
   (topic, neutral) = each(wordings())
-  book = rules.parse("grade 4\nfractions over\nskill s tests {topic}\nneutral {topic} {neutral}")
-  var text = "grade: 4", cases = List<(Text, Bool)>()
+  book = rulebook("fractions over\nskill s tests {topic}\nneutral {topic} {neutral}")
+  var bodies = List<Text>(), cases = List<(Text, Bool)>()
   for (source, topics) in samples {
     for place in places {
       cases.push((source, topics.words().has(topic)))
-      text.add("\nquestion: {cases.size}\nskill: s\n{place.replace("@", "\{{source}}")}")
+      bodies.push(place.replace("@", "\{{source}}"))
     }
   }
 
   expect cases.any(((_, is_held)) => is_held)
-  all = questions.parse(text, book).grades[4]
+  all = questions_of(bodies, book)
   for at, (source, is_held) in cases {
     said = concerns.of(all[at])
       .filter(concern => concern.kind is :neutral | :neutral_unused)

@@ -1,24 +1,17 @@
 // Puts a decimal and a fraction in one question, and reads the sheet for those that sound the same.
+import ./helpers { heard, rulebook_by_place }
 import ./number_skills
 import ./places
-import ./helpers
-import ./questions
-import ./reading
 import ./rules { Rulebook }
-import ./speech
 
 const advice = "A decimal has the very words of a fraction, which may give the answer away."
 const both = `{0.7} and {7/10} are both "seven tenths"`
-
-fn by_place(lines: Str = "") -> Rulebook {
-  rules.parse("grade 4\nskill s\ndecimals place-value\n{lines}")
-}
 
 fn listed(lines: Str, book: Rulebook) -> List<Text> { helpers.listed(advice, lines, book) }
 
 // A decimal is typed as the fraction or the mixed number with the same digits.
 test "a decimal is listed with just the fraction or mixed number that has its digits" {
-  book = by_place()
+  book = rulebook_by_place()
   pairs = [
     ("0.7", "7/10"),
     ("0.1", "1/10"),
@@ -45,7 +38,7 @@ const settings: List<Text> = [
 ]
 
 test "they're found anywhere in an expression, whatever their signs and units" {
-  book = by_place()
+  book = rulebook_by_place()
   first = each(settings).replace("@", "0.7")
   for setting in settings {
     second = setting.replace("@", "7/10")
@@ -55,7 +48,7 @@ test "they're found anywhere in an expression, whatever their signs and units" {
 }
 
 test "they're found in any two parts of a question, and listed once" {
-  book = by_place()
+  book = rulebook_by_place()
   place = each(places.all)
   (first, second) = each((`{0.7}`, `{7/10}`), (`{7/10}`, `{0.7}`))
   lines = place.replace("@", "{first} of a mile")
@@ -65,13 +58,13 @@ test "they're found in any two parts of a question, and listed once" {
 }
 
 test "a mixed number's own fraction counts, but not the end of a decimal" {
-  expect listed(`text: {2 + 0.7 = 2 7/10}`, by_place()) == [both]
-  expect listed(`text: {2 + 7/10 = 2.7}`, by_place()) == []
+  expect listed(`text: {2 + 0.7 = 2 7/10}`, rulebook_by_place()) == [both]
+  expect listed(`text: {2 + 7/10 = 2.7}`, rulebook_by_place()) == []
 }
 
 test "a price is never read by place value, though a fraction of a cent is a fraction" {
-  expect listed("text: \{{each("$0.7", "0.7¢", "0.7 $")} = 7/10}", by_place()) == []
-  expect listed(`text: {0.7 = 7/10¢}`, by_place()) == [both]
+  expect listed("text: \{{each("$0.7", "0.7¢", "0.7 $")} = 7/10}", rulebook_by_place()) == []
+  expect listed(`text: {0.7 = 7/10¢}`, rulebook_by_place()) == [both]
 }
 
 // This goes by ear alone: the script has "seven tenths" twice just if they both have those words.
@@ -83,19 +76,17 @@ fn check_by_ear(book: Rulebook) {
       "text: \{7/10 = ?}\nA. \{{other}}\nB. \{0.7}",
       "text: Pick.\nA. \{{other}}\nB. \{0.7 = 7/10}",
     ] {
-      question = questions.parse("grade: 4\nquestion: 1\nskill: s\n{lines}", book).grades[4][0]
-      script = reading.of(question).lines().map(line => line.words).join(" ")
-      is_heard_twice = speech.heard_words(script).join(" ").count("seven tenths") == 2
+      is_heard_twice = heard([lines], book)[0].count("seven tenths") == 2
       expect listed(lines, book) == if is_heard_twice { [both] } else { [] }
     }
   }
 }
 
 test "they're listed just where the script has the words twice, in any style" {
-  check_by_ear(by_place(each("", "fractions over", "decimals point")))
+  check_by_ear(rulebook_by_place(each("", "fractions over", "decimals point")))
 }
 
 test "and under any skill that tests numbers" {
   set_time_limit(120s)
-  check_by_ear(by_place(number_skills.each_district()))
+  check_by_ear(rulebook_by_place(number_skills.each_skill()))
 }

@@ -1,7 +1,7 @@
-import ./rules
+import ./helpers
 
 fn objection(lines: Str) -> Text? {
-  book = rules.parse("grade 4\nskill s\n{lines}")
+  book = helpers.rulebook(lines)
   check(Voice.for_skill(book[4], "s")) catch invalid { return invalid.message }
   none
 }
