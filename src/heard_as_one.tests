@@ -2,7 +2,7 @@
 import ./helpers { listed, rulebook, rulebook_by_place }
 import ./number_skills
 import ./numbers { Nameable }
-import ./places
+import ./question_parts
 import ./rules { Rulebook }
 
 const advice = "Two numbers may be heard as one. Put a word between them."
@@ -51,7 +51,7 @@ test "that's so of round numbers of any size" (a: Digits, b: Digits, zeros: (Zer
 
 test "a pair is listed once with its words, wherever in the question it stands" {
   text = `Add {300} and {40}, or {x + 2,000}, {400}, {5 ft}, or {300}, and {40}`
-  expect listed(advice, each(places.all).replace("@", text), rulebook()) == [
+  expect listed(advice, each(question_parts.all).replace("@", text), rulebook()) == [
     `{300} and {40} is "three hundred and forty"`,
     `{x + 2,000}, {400} is "X plus two thousand, four hundred"`,
     `{400}, {5 ft} is "four hundred, five feet"`,

@@ -1,7 +1,7 @@
 // Lays choices out as a booklet might, and reads the sheet for any that were lost.
 import ./concerns
 import ./helpers { question_of, rulebook }
-import ./places
+import ./question_parts
 import ./questions { Question }
 
 fn is_listed(question: Question) -> Bool {
@@ -57,7 +57,7 @@ const unlike_labels: List<Text> = [
 
 test "what looks like a label is listed in any part of a choice, and nowhere else" {
   book = rulebook()
-  place = each(places.all)
+  place = each(question_parts.all)
   is_in_choice = place.cut_text("\nA.").1 is some(choices) and choices.has('@')
   for text in like_labels + unlike_labels {
     expect is_listed(question_of(place.replace("@", text), book))

@@ -2,7 +2,7 @@
 import ./concerns
 import ./mistakes
 import ./number_skills
-import ./places
+import ./question_parts
 import ./helpers { heard, listed, question_of, rulebook }
 import ./rules
 import ./speech
@@ -113,7 +113,7 @@ fn check_words(place: Str, passages: [Text], math: Str, words: Str, book: rules.
 
 test "a measure is singular just where it describes a thing, in every part of a question" {
   book = rulebook(packs)
-  place = each(places.all)
+  place = each(question_parts.all)
   for (math, singular) in examples {
     check_words(place, describing_places, math, singular, book)
     check_words(place, other_places, math, own_words(math, book), book)
@@ -210,7 +210,7 @@ test "a singular that a phrase for all numbers lets through has to be told apart
   harmless: List<Text> = [`text: Take {3 u}.`, `text: Take a {3 ft} box.`]
   expect heard(harmless, book) == ["take it squares", "take a it foot box"]
 
-  body = each(places.all).replace("@", each(`a {3 u} box`, `{-1 ft 3 u} coins`))
+  body = each(question_parts.all).replace("@", each(`a {3 u} box`, `{-1 ft 3 u} coins`))
   message = `the rules give "squared" two meanings`
   expect heard([body], book) fails mistakes.Mistakes {
     all: [mistakes.Mistake { line: 2, message }],

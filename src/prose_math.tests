@@ -1,6 +1,6 @@
 // Builds prose from parts that are known to be math or not, and reads the sheet for it.
 import ./helpers
-import ./places
+import ./question_parts
 
 const advice = "Proctors may read this in different ways. Write it in words."
 
@@ -64,7 +64,7 @@ fn listed(place: Str, text: Str) -> List<Text> {
 }
 
 test "what may be math is listed once and as typed, wherever in the question it stands" {
-  place = each(places.all)
+  place = each(question_parts.all)
   for typed in doubtful { expect listed(place, "See {typed} now") == [typed] }
   for typed in ordinary { expect listed(place, "See {typed} now") == [] }
 }

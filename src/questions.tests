@@ -1,6 +1,6 @@
 import ./helpers { file_of }
 import ./numbers
-import ./places
+import ./question_parts
 
 const district = `
   grades 3-4
@@ -151,7 +151,7 @@ test "a leading zero doesn't make a new question number" {
 }
 
 test "an x alone between two expressions or blanks is refused, wherever in the question" {
-  place = each(places.all)
+  place = each(question_parts.all)
   letter = each("x", "X")
   line = 4 + place.cut('@').0.count("\n")
   refusal = "{line}: in place of '{letter}', write * in the braces, as in \{3 * 4}, or a word such as \"by\""
@@ -178,13 +178,13 @@ test "any other x in prose is a letter" {
     `{3} x or {4}`,
     `{3} x-rays {4}`,
   )
-  expect problem(each(places.all).replace("@", text)) == ""
+  expect problem(each(question_parts.all).replace("@", text)) == ""
 }
 
 const large_price = `write a large price as in {2.5} million dollars`
 
 test "an expression that ends with dollars is refused before a large number's word" {
-  place = each(places.all)
+  place = each(question_parts.all)
   line = 4 + place.cut('@').0.count("\n")
   for price in ["$2", "$2.50", "$0.50", "-$2", "2 $", "x $", "3 * $2", "x = 1 - -$2", "1 ft 2 $"] {
     for gap in [" ", "", "  ", "\t", "\u{a0}", "-"] {
@@ -205,7 +205,7 @@ test "a price is refused before each word that multiplies a number, up to a tril
 }
 
 test "any other expression may come before that word, and any other word after a price" {
-  place = each(places.all)
+  place = each(question_parts.all)
   for other in ["2.5", "50¢", "2 ft", "$2 * 3", "$2 = x", "3($2)", "2 $ 50¢", "$"] {
     expect problem(place.replace("@", "\{{other}} million")) == ""
   }
@@ -224,7 +224,7 @@ const split_measure =
   `put the number and its unit in one pair of braces, as in {1 ft^2} or {1 ft^3}`
 
 test "a number is refused before \"square\" or \"cubic\" and a unit, wherever in the question" {
-  place = each(places.all)
+  place = each(question_parts.all)
   line = 4 + place.cut('@').0.count("\n")
   for number in ["1", "1,200", "0.5", "-1", "1/2", "2 1/2", "A = 1", "2 * -1/2"] {
     for joint in [" square ", " cubic ", "  Square\t", "\u{a0}CUBIC ", "-square "] {
@@ -250,12 +250,12 @@ test "a square unit may be apart from anything else" {
     `{1}, square {ft}`,
     `{1} square in {ft}`,
   )
-  expect problem(each(places.all).replace("@", text)) == ""
+  expect problem(each(question_parts.all).replace("@", text)) == ""
 }
 
 test "a check may stand on any line after the skill, and changes nothing else" {
   ruled = "table:\n| a |\n|---|\n| b |"
-  lines = each(places.all + [ruled]).replace("@", `{1/2}`).lines().map(line => "{line}")
+  lines = each(question_parts.all + [ruled]).replace("@", `{1/2}`).lines().map(line => "{line}")
   book = rules.parse(district)
   plain = helpers.question_of(lines.join("\n"), book, "adding")
   typed = `A. 3/4 cm: {1/2x} | [x] # }`

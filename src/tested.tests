@@ -1,6 +1,7 @@
 // Checks what the review sheet says about the things that a skill tests, for every such thing.
 import ./concerns
 import ./helpers { questions_of, rulebook }
+import ./question_parts
 import ./rules { NumberKind }
 import ./symbols { Symbol }
 
@@ -54,20 +55,13 @@ fn wordings() -> List<(Text, Text)> {
   all
 }
 
-// The parts of a question, with @ for the expression.
-const places: List<Text> = [
-  "text: Read @ now.",
-  "table:\n| a |\n| @ |",
-  "text: Pick.\nA. none\nB. @",
-]
-
 test "the sheet lists each expression that holds what's tested, or else says that none does" {
   set_time_limit(120s)
   (topic, neutral) = each(wordings())
   book = rulebook("fractions over\nskill s tests {topic}\nneutral {topic} {neutral}")
   var bodies = List<Text>(), cases = List<(Text, Bool)>()
   for (source, topics) in samples {
-    for place in places {
+    for place in question_parts.all + ["text: Read @ now."] {
       cases.push((source, topics.words().has(topic)))
       bodies.push(place.replace("@", "\{{source}}"))
     }

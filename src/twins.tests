@@ -1,7 +1,7 @@
 // Puts a decimal and a fraction in one question, and reads the sheet for those that sound the same.
 import ./helpers { heard, rulebook_by_place }
 import ./number_skills
-import ./places
+import ./question_parts
 import ./rules { Rulebook }
 
 const advice = "A decimal has the very words of a fraction, which may give the answer away."
@@ -49,7 +49,7 @@ test "they're found anywhere in an expression, whatever their signs and units" {
 
 test "they're found in any two parts of a question, and listed once" {
   book = rulebook_by_place()
-  place = each(places.all)
+  place = each(question_parts.all)
   (first, second) = each((`{0.7}`, `{7/10}`), (`{7/10}`, `{0.7}`))
   lines = place.replace("@", "{first} of a mile")
   expect listed(lines, book) == []
