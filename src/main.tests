@@ -1,5 +1,6 @@
 // These tests run the real main on a simulated machine.
 import server/scenarios { CommandResult, check_concurrent, read_file, run_command, write_file }
+import ./helpers
 
 const district = `
   grades K-4
@@ -95,9 +96,10 @@ test "each grade's files have its own questions, in printed order" with scenario
   })
 }
 
+fn page(path: Str) -> Text { read_file(path) else panic("{path} wasn't written") }
+
 fn lines_with(path: Str, word: Str) -> List<Text> {
-  page = read_file(path) else panic("{path} wasn't written")
-  page.lines().filter(line => line.contains(word)).map(line => "{line}")
+  page(path).lines().filter(line => line.contains(word)).map(line => "{line}")
 }
 
 test "files from Windows give the same script" with scenarios {
@@ -169,106 +171,100 @@ const number_skills = `
   neutral numbers digit-by-digit
   `
 
-// Writes one question, and returns the end of the summary and then the lines after its number.
-fn written(skill: Str, lines: Str, skills: Str = number_skills) -> List<Text> {
-  write_file("skills", skills)
-  write_file("one", "grade: 5\nquestion: 1\nskill: {skill}\n{lines}")
-  summary = run_command("write one --rules skills --out a").stdout
-  page = read_file("a/grade-5-script.txt") else panic("no script was written")
-  spoken = page.replace("\n    ", " ").lines().filter(line => line.contains(" [pause"))[1..]
-  ["{summary.trim_prefix("grade 5: 1 question, ").trim()}"]
-    + spoken.map(line => "{line.cut_text(" [pause").0}")
+// What `run_write` prints if it succeeds.
+fn summary(counts: Str) -> CommandResult { CommandResult { stdout: "grade 5: {counts}\n" } }
+
+// The lines of the script that `run_write` saved, after the first question's number.
+fn spoken() -> List<Text> {
+  lines = page("a/grade-5-script.txt").replace("\n    ", " ").lines().map(line => "{line}")
+  lines.filter(line => line.contains(" [pause"))[1..].map(line => "{line.cut_text(" [pause").0}")
 }
 
 test "a whole number and a fraction don't sound like a mixed number" with scenarios {
   with_tool(() => {
-    expect written(
-      "plain",
+    product = `
+      text: What is the product of {4} and {2/3}?
+      A. {8/3}
+      B. {4 2/3}
       `
-        text: What is the product of {4} and {2/3}?
-        A. {8/3}
-        B. {4 2/3}
-        `,
-    )
-      == [
-        "about 30 s, 1 to review",
-        "What is the product of four and the fraction two thirds?",
-        "Choice A: eight thirds.",
-        "Choice B: four and two thirds.",
-      ]
-    expect written(
-      "plain",
+    expect run_write([product], number_skills) == summary("1 question, about 30 s, 1 to review")
+    expect spoken() == [
+      "What is the product of four and the fraction two thirds?",
+      "Choice A: eight thirds.",
+      "Choice B: four and two thirds.",
+    ]
+    two_expressions = `
+      text: Which shows two expressions?
+      A. {x + 4} and {1/2}
+      B. {x + 4 1/2}
       `
-        text: Which shows two expressions?
-        A. {x + 4} and {1/2}
-        B. {x + 4 1/2}
-        `,
-    )
-      == [
-        "about 31 s, 1 to review",
-        "Which shows two expressions?",
-        "Choice A: X plus four and the fraction one half.",
-        "Choice B: X plus four and one half.",
-      ]
-    expect written("num", `text: Add {4} and {2/3}.`)
-      == ["about 15 s, 1 to review", "Add four and the quantity two over three, end quantity."]
+    expect run_write([two_expressions], number_skills)
+      == summary("1 question, about 31 s, 1 to review")
+    expect spoken() == [
+      "Which shows two expressions?",
+      "Choice A: X plus four and the fraction one half.",
+      "Choice B: X plus four and one half.",
+    ]
+    expect run_write([`text: Add {4} and {2/3}.`], number_skills, "num")
+      == summary("1 question, about 15 s, 1 to review")
+    expect spoken() == ["Add four and the quantity two over three, end quantity."]
   })
 }
 
 test "nothing is added to numbers that can't be taken for a mixed number" with scenarios {
   with_tool(() => {
-    expect written(
-      "plain",
-      `text: Add {1/4} and {2/3}, {4} and {5}, {4 ft} and {2/3 ft}, then {4} and {1 2/3}.`,
-    )
-      == [
-        "about 27 s, 0 to review",
-        "Add one fourth and two thirds, four and five, four feet and two thirds foot, then four and one and two thirds.",
-      ]
-    expect written("frac", `text: Add {4} and {2/3}.`)
-      == ["about 11 s, 1 to review", "Add four and the fraction shown."]
+    expect run_write(
+      [`text: Add {1/4} and {2/3}, {4} and {5}, {4 ft} and {2/3 ft}, then {4} and {1 2/3}.`],
+      number_skills,
+    ) == summary("1 question, about 27 s, 0 to review")
+    expect spoken() == [
+      "Add one fourth and two thirds, four and five, four feet and two thirds foot, then four and one and two thirds.",
+    ]
+    expect run_write([`text: Add {4} and {2/3}.`], number_skills, "frac")
+      == summary("1 question, about 11 s, 1 to review")
+    expect spoken() == ["Add four and the fraction shown."]
   })
 }
 
 test "one choice that's read digit by digit gives that reading to all" with scenarios {
   with_tool(() => {
-    expect written(
-      "dec",
+    in_words = `
+      text: Which number is twelve and five tenths?
+      A. {12.5}
+      B. {125}
+      C. {1,250}
       `
-        text: Which number is twelve and five tenths?
-        A. {12.5}
-        B. {125}
-        C. {1,250}
-        `,
-    )
-      == [
-        "about 35 s, 1 to review",
-        "Which number is twelve and five tenths?",
-        "Choice A: one two point five.",
-        "Choice B: one two five.",
-        "Choice C: one two five zero.",
-      ]
-    expect written(
-      "dec",
+    expect run_write([in_words], number_skills, "dec")
+      == summary("1 question, about 35 s, 1 to review")
+    expect spoken() == [
+      "Which number is twelve and five tenths?",
+      "Choice A: one two point five.",
+      "Choice B: one two five.",
+      "Choice C: one two five zero.",
+    ]
+    in_a_story = `
+      text: Mia has {1,250} beads. Half are red. Which shows that part?
+      A. {0.5}
+      B. {15/100}
       `
-        text: Mia has {1,250} beads. Half are red. Which shows that part?
-        A. {0.5}
-        B. {15/100}
-        `,
-    )
-      == [
-        "about 37 s, 1 to review",
-        "Mia has one thousand two hundred fifty beads. Half are red. Which shows that part?",
-        "Choice A: zero point five.",
-        "Choice B: one five over one zero zero.",
-      ]
+    expect run_write([in_a_story], number_skills, "dec")
+      == summary("1 question, about 37 s, 1 to review")
+    expect spoken() == [
+      "Mia has one thousand two hundred fifty beads. Half are red. Which shows that part?",
+      "Choice A: zero point five.",
+      "Choice B: one five over one zero zero.",
+    ]
   })
 }
 
 test "digits before the choices don't change how they're read" with scenarios {
   with_tool(() => {
-    expect written("dec", "text: Round \{12.5} to the nearest ten.\nA. \{10}\nB. \{100}") == [
-      "about 25 s, 1 to review",
+    expect run_write(
+      ["text: Round \{12.5} to the nearest ten.\nA. \{10}\nB. \{100}"],
+      number_skills,
+      "dec",
+    ) == summary("1 question, about 25 s, 1 to review")
+    expect spoken() == [
       "Round one two point five to the nearest ten.",
       "Choice A: ten.",
       "Choice B: one hundred.",
@@ -289,11 +285,8 @@ const phrase_skills = `
   neutral numbers "the number shown"
   `
 
-// The review sheet that `written` saved, as one line.
-fn sheet() -> Text {
-  page = read_file("a/grade-5-review.txt") else panic("no sheet was written")
-  page.words().list().join(" ")
-}
+// The review sheet that `run_write` saved, as one line.
+fn sheet() -> Text { page("a/grade-5-review.txt").words().list().join(" ") }
 
 fn said(skill: Str, expression: Str) -> Text {
   write_file("skills", phrase_skills)
@@ -307,8 +300,9 @@ test "a unit agrees with a spoken number, though the skill hides others" with sc
     expect said("clock", "$1.01") == "one dollar and one cent\n"
     expect said("dec", "1/2 mi") == "one half mile\n"
 
-    expect written("frac", `text: Which is less than {1 lb}?`, phrase_skills)
-      == ["about 11 s, 1 to review", "Which is less than one pound?"]
+    expect run_write([`text: Which is less than {1 lb}?`], phrase_skills, "frac")
+      == summary("1 question, about 11 s, 1 to review")
+    expect spoken() == ["Which is less than one pound?"]
     expect sheet().contains("isn't in braces") and not sheet().contains("Neutral wording is used")
   })
 }
@@ -328,7 +322,8 @@ test "the sheet lists what's tested, even if its neutral words are the usual one
       A. {3.25}
       B. {0.325}
       `
-    expect written("dec", question, digit_skills)[0] == "about 29 s, 1 to review"
+    expect run_write([question], digit_skills, "dec")
+      == summary("1 question, about 29 s, 1 to review")
     expect sheet().ends_with(
       "which tests reading decimals > Question one. > Which is three and twenty-five hundredths? "
         + "> Choice A: three point two five. > Choice B: zero point three two five. "
@@ -336,19 +331,20 @@ test "the sheet lists what's tested, even if its neutral words are the usual one
         + `- {3.25} is "three point two five" - {0.325} is "zero point three two five"`
     )
 
-    _ = written("num", `text: Read {7}.`)
+    expect run_write([`text: Read {7}.`], number_skills, "num").exit_code == 0
     expect sheet().ends_with(`give it away. - {7} is "seven"`)
 
     over = "grade 5\nfractions over\nskill frac tests fractions\nneutral fractions digit-by-digit"
-    _ = written("frac", `text: Read {2/3}.`, over)
+    expect run_write([`text: Read {2/3}.`], over, "frac").exit_code == 0
     expect sheet().ends_with(`give it away. - {2/3} is "two over three"`)
   })
 }
 
 test "a fraction is set apart from a hidden decimal, a time in digits and a comma" with scenarios {
   with_tool(() => {
-    expect written("num", `text: Add {4.5} and {2/3}.`, phrase_skills) == [
-      "about 21 s, 1 to review",
+    expect run_write([`text: Add {4.5} and {2/3}.`], phrase_skills, "num")
+      == summary("1 question, about 21 s, 1 to review")
+    expect spoken() == [
       "Add the number shown and the quantity the number shown over the number shown, end quantity.",
     ]
 
@@ -356,8 +352,9 @@ test "a fraction is set apart from a hidden decimal, a time in digits and a comm
       text: Order {1/2}, {4}, and {2/3}.
       text: Write {3:05} and {1/2}.
       `
-    expect written("clock", question, digit_skills) == [
-      "about 25 s, 1 to review",
+    expect run_write([question], digit_skills, "clock")
+      == summary("1 question, about 25 s, 1 to review")
+    expect spoken() == [
       "Order one half, four, and the fraction two thirds.",
       "Write three zero five and the fraction one half.",
     ]
@@ -368,24 +365,24 @@ test "a fraction is set apart from a hidden decimal, a time in digits and a comm
   })
 }
 
-// Writes a question for each of the bodies. Their skill tests nothing, unless more rules say so.
-fn write_plain(bodies: [Str], more_rules: Str = "") -> CommandResult {
-  var text = "grade: 5\n"
-  for at, body in bodies { text.add("question: {at + 1}\nskill: plain\n{body}\n") }
-  write_file("plain", text)
-  write_file("skills", "grade 5\npace 60\nskill plain\n{more_rules}")
+const plain_rules = "grade 5\npace 60\nskill plain\n"
+
+// Runs `write` on a grade 5 question for each of the bodies.
+fn run_write(bodies: [Text], rules_text: Str = plain_rules, skill: Str = "plain") -> CommandResult {
+  write_file("plain", helpers.file_of(bodies, skill, grade: 5))
+  write_file("skills", rules_text)
   run_command("write plain --rules skills --out a")
 }
 
 test "prose that may be math goes on the sheet" with scenarios {
   with_tool(() => {
-    expect write_plain([
+    expect run_write([
       "text: The point is in Quadrant IV.",
       "text: Where is P' now?",
       "text: Find x-y.",
       `text: What is {5}!`,
       `text: What comes next? {2}, {4}, {6}, ...`,
-    ]) == CommandResult { stdout: "grade 5: 5 questions, about 47 s, 5 to review\n" }
+    ]) == summary("5 questions, about 47 s, 5 to review")
     advice = "[ ] Proctors may read this in different ways. Write it in words."
     for (number, words, typed) in [
       (1, "one. > The point is in Quadrant IV.", "IV"),
@@ -397,26 +394,26 @@ test "prose that may be math goes on the sheet" with scenarios {
       expect sheet().contains("Question {number}: plain > Question {words} {advice} - {typed}")
     }
 
-    expect write_plain([
+    expect run_write([
       "text: Which quadrant is it in?\nA. I\nB. II",
       "text: Which is the image?\nA. triangle A’B’C’\nB. a square",
-    ]) == CommandResult { stdout: "grade 5: 2 questions, about 41 s, 2 to review\n" }
+    ]) == summary("2 questions, about 41 s, 2 to review")
   })
 }
 
 test "ordinary prose stays off the sheet" with scenarios {
   with_tool(() => {
-    expect write_plain([
+    expect run_write([
       "text: Which TWO are NOT on the x-axis?",
       `text: Ms. O'Neil gave {5} A's. Great job!`,
       `text: Point A is at {1.5 : 30}.`,
-    ]) == CommandResult { stdout: "grade 5: 3 questions, about 39 s, 0 to review\n" }
+    ]) == summary("3 questions, about 39 s, 0 to review")
   })
 }
 
 test "an x that's typed for times is refused" with scenarios {
   with_tool(() => {
-    expect write_plain([`text: What is {3} x {4}?`]) == refusal(
+    expect run_write([`text: What is {3} x {4}?`]) == refusal(
       1,
       `plain:4: in place of 'x', write * in the braces, as in {3 * 4}, or a word such as "by"`,
     )
@@ -426,11 +423,11 @@ test "an x that's typed for times is refused" with scenarios {
 
 test "two numbers that may be heard as one go on the sheet" with scenarios {
   with_tool(() => {
-    expect write_plain([
+    expect run_write([
       `text: What is the sum of {300} and {40}?`,
       `text: Order {20}, {1}, {9}.`,
       "text: Which pair is it?\nA. \{2,000} and \{400}\nB. \{7} and \{8}",
-    ]) == CommandResult { stdout: "grade 5: 3 questions, about 48 s, 3 to review\n" }
+    ]) == summary("3 questions, about 48 s, 3 to review")
     advice = "[ ] Two numbers may be heard as one. Put a word between them."
     expect sheet().ends_with(
       "Question 1: plain > Question one. > What is the sum of three hundred and forty? "
@@ -446,18 +443,18 @@ test "two numbers that may be heard as one go on the sheet" with scenarios {
 
 test "numbers that can't be heard as one stay off the sheet" with scenarios {
   with_tool(() => {
-    expect write_plain([
+    expect run_write([
       `text: Add {20} and {5}.`,
       `text: Add {300} and {400}.`,
       `text: Add {$300} and {$40}.`,
       `text: Count {10}, {20}, {30}.`,
-    ]) == CommandResult { stdout: "grade 5: 4 questions, about 41 s, 0 to review\n" }
+    ]) == summary("4 questions, about 41 s, 0 to review")
   })
 }
 
 test "no pair is listed across quotation marks, or a cell with its heading" with scenarios {
   with_tool(() => {
-    expect write_plain([`text: Order "{20}", "{1}".`, "table:\n| \{20} |\n| \{1} |"]).exit_code == 0
+    expect run_write([`text: Order "{20}", "{1}".`, "table:\n| \{20} |\n| \{1} |"]).exit_code == 0
     expect sheet().contains("1 of 2 questions to check") and not sheet().contains("heard as one")
   })
 }
@@ -466,7 +463,7 @@ test "a ratio with no spaces is refused, since it may be a mistyped price" with 
   with_tool(() => {
     advice = "write a time as 3:05, and a ratio with spaces, as 3 : 5"
     expect run_command("say '$3:50'") == refusal(1, "in \{$3:50}, at character 3: {advice}")
-    expect write_plain([`text: Simplify {x:y}.`])
+    expect run_write([`text: Simplify {x:y}.`])
       == refusal(1, "plain:4: in \{x:y}, at character 2: {advice}")
   })
 }
@@ -477,8 +474,8 @@ test "nothing is added after a longer pause, between prices or beside a word" wi
       text: Add {4}; and {2/3}, then {4}. And {2/3}.
       text: Add {$4} and {50¢}, then four and {2/3}, then {300} and forty.
       `
-    expect written("plain", question) == [
-      "about 33 s, 0 to review",
+    expect run_write([question], number_skills) == summary("1 question, about 33 s, 0 to review")
+    expect spoken() == [
       "Add four; and two thirds, then four. And two thirds.",
       "Add four dollars and fifty cents, then four and two thirds, then three hundred and forty.",
     ]
@@ -487,7 +484,7 @@ test "nothing is added after a longer pause, between prices or beside a word" wi
 
 test "a fraction that's read out to keep its grouping is on the sheet" with scenarios {
   with_tool(() => {
-    _ = written("frac", `text: Read {(x + 1)/2} or {2x/3}.`)
+    expect run_write([`text: Read {(x + 1)/2} or {2x/3}.`], number_skills, "frac").exit_code == 0
     expect sheet().contains(
       `give it away. - {(x + 1)/2} is "the quantity X plus one, end quantity, over two" `
         + `- {2x/3} is "two X over three"`
@@ -498,7 +495,7 @@ test "a fraction that's read out to keep its grouping is on the sheet" with scen
 test "an ordinal in braces is refused, and isn't spelled out" with scenarios {
   with_tool(() => {
     advice = `write an ordinal in words, such as "third", or put * between the letters of a product`
-    expect write_plain([`text: What is the {3rd} term?`])
+    expect run_write([`text: What is the {3rd} term?`])
       == refusal(1, "plain:4: in \{3rd}, at character 2: {advice}")
     expect run_command("say 'x + 21st'") == refusal(1, "in \{x + 21st}, at character 7: {advice}")
     expect run_command("say '3^rd'") == refusal(1, "in \{3^rd}, at character 2: {advice}")
@@ -509,14 +506,14 @@ test "an ordinal in braces is refused, and isn't spelled out" with scenarios {
 
 test "a price before \"million\" is refused, and isn't scrambled" with scenarios {
   with_tool(() => {
-    expect write_plain([`text: The bridge cost {$2.5} million.`])
+    expect run_write([`text: The bridge cost {$2.5} million.`])
       == refusal(1, `plain:4: write a large price as in {2.5} million dollars`)
-    expect write_plain([`text: The bike cost {$2} hundred.`])
+    expect run_write([`text: The bike cost {$2} hundred.`])
       == refusal(1, `plain:4: write a large price as in {2.5} million dollars`)
-    expect write_plain([
+    expect run_write([
       `text: It cost {2.5} million dollars.`,
       `text: It costs {$5}. Millions buy it.`,
-    ]) == CommandResult { stdout: "grade 5: 2 questions, about 24 s, 0 to review\n" }
+    ]) == summary("2 questions, about 24 s, 0 to review")
   })
 }
 
@@ -528,7 +525,8 @@ test "a measure that describes a thing is singular" with scenarios {
       text: A {60 km/h} wind takes a {$1.25} toy.
       text: Turn Figure A {90°} left, with two {12 oz} cans or two {12}-ounce cans.
       `
-    expect written("plain", question)[1..] == [
+    expect run_write([question], number_skills).exit_code == 0
+    expect spoken() == [
       "Draw a ninety degree angle, a twenty dollar bill and a twelve ounce can.",
       "Draw four ninety degree angles, two five dollar bills and a three foot by four foot rug.",
       "A sixty kilometer per hour wind takes a one dollar and twenty-five cent toy.",
@@ -540,35 +538,40 @@ test "a measure that describes a thing is singular" with scenarios {
 test "a reading time follows from a district's own singular" with scenarios {
   with_tool(() => {
     packs = `unit pk "pack" "packs of ten"`
-    describing = [
+    describing: List<Text> = [
       `text: She buys a {3 pk} box.`,
       `text: A {2 pk} by {4 pk} tray fell. An {8 pk} tray did not.`,
       `text: Count the {5 pk} coins.`,
     ]
-    expect write_plain(describing, packs).stdout
-      == "grade 5: 3 questions, about 40 s, 0 to review\n"
+    expect run_write(describing, plain_rules + packs)
+      == summary("3 questions, about 40 s, 0 to review")
 
-    others = [
+    others: List<Text> = [
       `text: Move Box A {3 pk} up.`,
       `text: She has two {3 pk} boxes.`,
       `text: Add a {3 pk + 2 pk} load.`,
     ]
-    expect write_plain(others, packs).stdout == "grade 5: 3 questions, about 43 s, 0 to review\n"
+    expect run_write(others, plain_rules + packs) == summary("3 questions, about 43 s, 0 to review")
 
     hiding = "{packs}\nskill plain tests numbers\nneutral numbers \"the number shown\""
-    hidden = [`text: Take a {1 pk} box.`, `text: Take a {3 pk} box.`, `text: Take {1 pk} now.`]
-    expect write_plain(hidden, hiding).stdout == "grade 5: 3 questions, about 37 s, 3 to review\n"
+    hidden: List<Text> = [
+      `text: Take a {1 pk} box.`,
+      `text: Take a {3 pk} box.`,
+      `text: Take {1 pk} now.`,
+    ]
+    expect run_write(hidden, plain_rules + hiding)
+      == summary("3 questions, about 37 s, 3 to review")
   })
 }
 
 test "a check adds a box after the program's own, and leaves the script alone" with scenarios {
   with_tool(() => {
-    _ = write_plain(["text: Look at the graph.", "text: Spin it."])
+    _ = run_write(["text: Look at the graph.", "text: Spin it."])
     script = read_file("a/grade-5-script.txt")
-    expect write_plain([
+    expect run_write([
       "check: Is side \{AB}\u{2028}3 cm?\ntext: Look at the graph.\ncheck: Is [B] too easy?",
       "text: Spin it.\ncheck: There's a spinner.",
-    ]) == CommandResult { stdout: "grade 5: 2 questions, about 16 s, 2 to review\n" }
+    ]) == summary("2 questions, about 16 s, 2 to review")
     expect read_file("a/grade-5-script.txt") == script
     expect sheet().ends_with(
       "the script doesn't describe. [ ] Is side \{AB} 3 cm? [ ] Is [B] too easy? "
@@ -616,10 +619,10 @@ test "write and say follow each grade's style of decimals" with scenarios {
 
 test "choices in two columns aren't released until they're signed for" with scenarios {
   with_tool(() => {
-    expect write_plain([
+    expect run_write([
       "text: Which is largest?\nA. \{5}    C. \{7}\nB. \{6}    D. \{8}",
       "text: Which is a color?\nF) red H) dog\nG) cat J) pig",
-    ]) == CommandResult { stdout: "grade 5: 2 questions, about 45 s, 2 to review\n" }
+    ]) == summary("2 questions, about 45 s, 2 to review")
     expect sheet().contains(
       "> Choice A: five C. seven. > Choice B: six D. eight. "
         + "[ ] There is only one choice, a line may hold two,"
@@ -627,23 +630,22 @@ test "choices in two columns aren't released until they're signed for" with scen
 
     release = "write plain --rules skills --out a --final"
     expect run_command(release).exit_code == 4
-    page = read_file("a/grade-5-review.txt") else panic("no sheet was written")
-    write_file("a/grade-5-review.txt", page.replace("[ ]", "[JM]"))
+    write_file("a/grade-5-review.txt", page("a/grade-5-review.txt").replace("[ ]", "[JM]"))
     expect run_command(release).exit_code == 0
 
-    expect write_plain(["text: Where is the ball?\nA. At point C.\nB. At point D."])
-      == CommandResult { stdout: "grade 5: 1 question, about 23 s, 0 to review\n" }
+    expect run_write(["text: Where is the ball?\nA. At point C.\nB. At point D."])
+      == summary("1 question, about 23 s, 0 to review")
   })
 }
 
 test "a decimal that place value gives a fraction's words goes on the sheet" with scenarios {
   with_tool(() => {
     fill_in = "text: Fill in \{0.7 = ?}.\nA. \{7/10}\nB. \{7/100}"
-    expect write_plain([fill_in]).stdout == "grade 5: 1 question, about 24 s, 0 to review\n"
-    expect write_plain(
+    expect run_write([fill_in]) == summary("1 question, about 24 s, 0 to review")
+    expect run_write(
       [fill_in, `text: Is {2.5 m = 2 5/10 m}?`, `text: Is {0.7 > 7/100}?`],
-      "decimals place-value",
-    ) == CommandResult { stdout: "grade 5: 3 questions, about 53 s, 2 to review\n" }
+      plain_rules + "decimals place-value",
+    ) == summary("3 questions, about 53 s, 2 to review")
 
     advice = "[ ] A decimal has the very words of a fraction, which may give the answer away."
     expect sheet().contains(
@@ -652,12 +654,12 @@ test "a decimal that place value gives a fraction's words goes on the sheet" wit
     )
     expect sheet().ends_with("{advice} - \{2.5} and \{2 5/10} are both \"two and five tenths\"")
 
-    expect write_plain(
+    expect run_write(
       [
         "text: Which is true?\nA. \{0.7 = 7/10}\nB. \{0.7 = 7/100}",
         "text: Mia ran \{0.7} of a mile.\nA. \{7/10} of a mile\nB. \{7/100} of a mile",
       ],
-      "decimals place-value",
+      plain_rules + "decimals place-value",
     ).stdout.ends_with(", 2 to review\n")
   })
 }
@@ -667,7 +669,7 @@ test "a letter that touches a mixed number is refused, and isn't made a unit" wi
     advice = "after a mixed number, put a space before a unit, or * before a variable"
     expect run_command("say '1 1/2m = 6'")
       == refusal(1, "in \{1 1/2m = 6}, at character 6: {advice}")
-    expect write_plain([`text: Cut {1 1/2ft}.`])
+    expect run_write([`text: Cut {1 1/2ft}.`])
       == refusal(1, "plain:4: in \{1 1/2ft}, at character 6: {advice}")
     expect run_command("say '1 1/2 m, 1 1/2°C'").stdout
       == "one and one half meters comma one and one half degrees Celsius\n"
@@ -677,15 +679,15 @@ test "a letter that touches a mixed number is refused, and isn't made a unit" wi
 test "a word that begins with pi or div is refused, and isn't read as math" with scenarios {
   with_tool(() => {
     advice = "isn't a known unit. To multiply, write * or leave out the space"
-    pint = [`text: How many cups are in {1 pint}?`]
-    expect write_plain(pint) == refusal(1, "plain:4: in \{1 pint}, at character 3: 'pint' {advice}")
+    pint: List<Text> = [`text: How many cups are in {1 pint}?`]
+    expect run_write(pint) == refusal(1, "plain:4: in \{1 pint}, at character 3: 'pint' {advice}")
     expect run_command("say '3 dives'")
       == refusal(1, "in \{3 dives}, at character 3: 'dives' {advice}")
     expect run_command("say '2 pir'") == refusal(1, "in \{2 pir}, at character 3: 'pir' {advice}")
 
     expect run_command("say '2 pi r = 2pir, 6 div x'").stdout
       == "two pi R equals two pi R comma six divided by X\n"
-    expect write_plain(pint, `unit pint "pint" "pints"`).exit_code == 0
+    expect run_write(pint, plain_rules + `unit pint "pint" "pints"`).exit_code == 0
     expect lines_with("a/grade-5-script.txt", "cups")
       == ["How many cups are in one pint? [pause 2 s]"]
   })
@@ -704,12 +706,15 @@ test "an absolute value inside another is refused, and isn't regrouped" with sce
 
 test "a square unit that's apart from its number is refused" with scenarios {
   with_tool(() => {
-    expect write_plain([`text: Each tile covers {1} square {ft}.`]) == refusal(
+    expect run_write([`text: Each tile covers {1} square {ft}.`]) == refusal(
       1,
       `plain:4: put the number and its unit in one pair of braces, as in {1 ft^2} or {1 ft^3}`,
     )
-    expect written("plain", `text: Each tile covers {1 ft^2}. How many square {ft}?`)[1..]
-      == ["Each tile covers one square foot. How many square feet?"]
+    expect run_write(
+      [`text: Each tile covers {1 ft^2}. How many square {ft}?`],
+      number_skills,
+    ).exit_code == 0
+    expect spoken() == ["Each tile covers one square foot. How many square feet?"]
   })
 }
 
