@@ -1,6 +1,9 @@
-// These tests run the real main on a simulated machine.
+// These tests run the real main on a simulated machine. Those of signing and `--final` are in
+// signing.tests.
 import server/scenarios { CommandResult, check_concurrent, read_file, run_command, write_file }
 import ./helpers
+
+// ---- Rules and questions
 
 const district = `
   grades K-4
@@ -20,15 +23,99 @@ const one_question = `
   B. {1/4 < 1/3}
   `
 
+const plain_rules = "grade 5\npace 60\nskill plain\n"
+
+const number_skills = `
+  grade 5
+  pace 60
+  skill plain
+  skill dec tests decimals
+  neutral decimals digit-by-digit
+  skill frac tests fractions
+  neutral fractions "the fraction shown"
+  skill num tests numbers
+  neutral numbers digit-by-digit
+  `
+
+const phrase_skills = `
+  grade 5
+  pace 60
+  skill frac tests fractions
+  skill dec tests decimals
+  skill clock tests times
+  skill num tests numbers
+  neutral fractions "the fraction shown"
+  neutral decimals "the decimal shown"
+  neutral times "the time shown"
+  neutral numbers "the number shown"
+  `
+
+const digit_skills = `
+  grade 5
+  pace 60
+  skill dec tests decimals
+  skill clock tests times
+  neutral decimals times digit-by-digit
+  `
+
+const by_place = `
+  grades 4-6
+  pace 60
+  skill rounding
+  decimals place-value
+  grade 4
+  fractions over
+  grade 6
+  decimals point
+  `
+
+const sample_rules: [u8] = embed "../example/rules.txt"
+const sample_questions: [u8] = embed "../example/questions.txt"
+
+// ---- Helpers
+
 fn with_tool(scene: fn()) {
   other = one_question.replace("1/4", "1/5")
   files: [(Str, [u8])] = [("rules", district), ("questions", one_question), ("other", other)]
   scenarios.run(main, autostart: false, files: files, scene)
 }
 
+// Runs `write` on a grade 5 question for each of the bodies.
+fn run_write(bodies: [Text], rules_text: Str = plain_rules, skill: Str = "plain") -> CommandResult {
+  write_file("plain", helpers.file_of(bodies, skill, grade: 5))
+  write_file("skills", rules_text)
+  run_command("write plain --rules skills --out a")
+}
+
+// What `say` prints under one of `phrase_skills`.
+fn said(skill: Str, expression: Str) -> Text {
+  write_file("skills", phrase_skills)
+  run_command("say '{expression}' --rules skills --grade 5 --skill {skill}").stdout
+}
+
+// What `run_write` prints if it succeeds.
+fn summary(counts: Str) -> CommandResult { CommandResult { stdout: "grade 5: {counts}\n" } }
+
 fn refusal(exit_code: u8, message: Str) -> CommandResult {
   CommandResult { exit_code, stderr: "readaloud: {message}\n" }
 }
+
+fn page(path: Str) -> Text { read_file(path) else panic("{path} wasn't written") }
+
+fn lines_with(path: Str, word: Str) -> List<Text> {
+  page(path).lines().filter(line => line.contains(word)).map(line => "{line}")
+}
+
+// The lines of the script that `run_write` saved, after the first question's number.
+fn spoken() -> List<Text> {
+  lines = page("a/grade-5-script.txt").replace("\n    ", " ").lines().map(line => "{line}")
+  lines.filter(line => line.contains(" [pause"))[1..].map(line => "{line.cut_text(" [pause").0}")
+}
+
+// The review sheet that `run_write` saved, as one line.
+fn sheet() -> Text { page("a/grade-5-review.txt").words().list().join(" ") }
+
+// ---- The commands and their files
 
 test "write saves a script with its pauses and times" with scenarios {
   with_tool(() => {
@@ -96,12 +183,6 @@ test "each grade's files have its own questions, in printed order" with scenario
   })
 }
 
-fn page(path: Str) -> Text { read_file(path) else panic("{path} wasn't written") }
-
-fn lines_with(path: Str, word: Str) -> List<Text> {
-  page(path).lines().filter(line => line.contains(word)).map(line => "{line}")
-}
-
 test "files from Windows give the same script" with scenarios {
   with_tool(() => {
     write_file("windows", "\u{feff}" + one_question.replace("\n", "\r\n"))
@@ -159,72 +240,119 @@ test "say prints one expression's words" with scenarios {
   })
 }
 
-const number_skills = `
-  grade 5
-  pace 60
-  skill plain
-  skill dec tests decimals
-  neutral decimals digit-by-digit
-  skill frac tests fractions
-  neutral fractions "the fraction shown"
-  skill num tests numbers
-  neutral numbers digit-by-digit
-  `
-
-// What `run_write` prints if it succeeds.
-fn summary(counts: Str) -> CommandResult { CommandResult { stdout: "grade 5: {counts}\n" } }
-
-// The lines of the script that `run_write` saved, after the first question's number.
-fn spoken() -> List<Text> {
-  lines = page("a/grade-5-script.txt").replace("\n    ", " ").lines().map(line => "{line}")
-  lines.filter(line => line.contains(" [pause"))[1..].map(line => "{line.cut_text(" [pause").0}")
-}
-
-test "a whole number and a fraction don't sound like a mixed number" with scenarios {
-  with_tool(() => {
-    product = `
-      text: What is the product of {4} and {2/3}?
-      A. {8/3}
-      B. {4 2/3}
-      `
-    expect run_write([product], number_skills) == summary("1 question, about 30 s, 1 to review")
-    expect spoken() == [
-      "What is the product of four and the fraction two thirds?",
-      "Choice A: eight thirds.",
-      "Choice B: four and two thirds.",
-    ]
-    two_expressions = `
-      text: Which shows two expressions?
-      A. {x + 4} and {1/2}
-      B. {x + 4 1/2}
-      `
-    expect run_write([two_expressions], number_skills)
-      == summary("1 question, about 31 s, 1 to review")
-    expect spoken() == [
-      "Which shows two expressions?",
-      "Choice A: X plus four and the fraction one half.",
-      "Choice B: X plus four and one half.",
-    ]
-    expect run_write([`text: Add {4} and {2/3}.`], number_skills, "num")
-      == summary("1 question, about 15 s, 1 to review")
-    expect spoken() == ["Add four and the quantity two over three, end quantity."]
+// A thorough run damages these files, which have tables, units and most kinds of rule.
+test "the sample district's files are accepted" with scenarios {
+  files: [(Str, [u8])] = [("rules", sample_rules), ("questions", sample_questions)]
+  scenarios.run(main, autostart: false, files: files, () => {
+    expect run_command("write questions --rules rules --out a").stdout
+      == "grade 4: 4 questions, about 2 min 13 s, 3 to review\n"
+        + "grade 7: 4 questions, about 2 min 8 s, 3 to review\n"
   })
 }
 
-test "nothing is added to numbers that can't be taken for a mixed number" with scenarios {
+// ---- Notation that is refused
+
+test "a ratio with no spaces is refused, since it may be a mistyped price" with scenarios {
   with_tool(() => {
+    advice = "write a time as 3:05, and a ratio with spaces, as 3 : 5"
+    expect run_command("say '$3:50'") == refusal(1, "in \{$3:50}, at character 3: {advice}")
+    expect run_write([`text: Simplify {x:y}.`])
+      == refusal(1, "plain:4: in \{x:y}, at character 2: {advice}")
+  })
+}
+
+test "an ordinal in braces is refused, and isn't spelled out" with scenarios {
+  with_tool(() => {
+    advice = `write an ordinal in words, such as "third", or put * between the letters of a product`
+    expect run_write([`text: What is the {3rd} term?`])
+      == refusal(1, "plain:4: in \{3rd}, at character 2: {advice}")
+    expect run_command("say 'x + 21st'") == refusal(1, "in \{x + 21st}, at character 7: {advice}")
+    expect run_command("say '3^rd'") == refusal(1, "in \{3^rd}, at character 2: {advice}")
+    expect run_command("say '2st + 11st + 3r*d'")
+      == CommandResult { stdout: "two S T plus eleven S T plus three R times D\n" }
+  })
+}
+
+test "a letter that touches a mixed number is refused, and isn't made a unit" with scenarios {
+  with_tool(() => {
+    advice = "after a mixed number, put a space before a unit, or * before a variable"
+    expect run_command("say '1 1/2m = 6'")
+      == refusal(1, "in \{1 1/2m = 6}, at character 6: {advice}")
+    expect run_write([`text: Cut {1 1/2ft}.`])
+      == refusal(1, "plain:4: in \{1 1/2ft}, at character 6: {advice}")
+    expect run_command("say '1 1/2 m, 1 1/2°C'").stdout
+      == "one and one half meters comma one and one half degrees Celsius\n"
+  })
+}
+
+test "a word that begins with pi or div is refused, and isn't read as math" with scenarios {
+  with_tool(() => {
+    advice = "isn't a known unit. To multiply, write * or leave out the space"
+    pint: List<Text> = [`text: How many cups are in {1 pint}?`]
+    expect run_write(pint) == refusal(1, "plain:4: in \{1 pint}, at character 3: 'pint' {advice}")
+    expect run_command("say '3 dives'")
+      == refusal(1, "in \{3 dives}, at character 3: 'dives' {advice}")
+    expect run_command("say '2 pir'") == refusal(1, "in \{2 pir}, at character 3: 'pir' {advice}")
+
+    expect run_command("say '2 pi r = 2pir, 6 div x'").stdout
+      == "two pi R equals two pi R comma six divided by X\n"
+    expect run_write(pint, plain_rules + `unit pint "pint" "pints"`).exit_code == 0
+    expect lines_with("a/grade-5-script.txt", "cups")
+      == ["How many cups are in one pint? [pause 2 s]"]
+  })
+}
+
+test "an absolute value inside another is refused, and isn't regrouped" with scenarios {
+  with_tool(() => {
+    advice = "the bars may be paired in two ways: write * for each product, as in |2 * |x| - 3|"
+    expect run_command("say '|2|x| - 3|'")
+      == refusal(1, "in \{|2|x| - 3|}, at character 4: {advice}")
+    expect run_command("say '1 1/2 * m + 2 pi r = 2|x| - 3|y|'").stdout
+      == "one and one half times M plus two pi R equals two times the absolute value of X, "
+        + "minus three times the absolute value of Y\n"
+  })
+}
+
+// ---- Prose that is refused beside an expression
+
+test "an x that's typed for times is refused" with scenarios {
+  with_tool(() => {
+    expect run_write([`text: What is {3} x {4}?`]) == refusal(
+      1,
+      `plain:4: in place of 'x', write * in the braces, as in {3 * 4}, or a word such as "by"`,
+    )
+    expect read_file("a/grade-5-script.txt") is none
+  })
+}
+
+test "a price before \"million\" is refused, and isn't scrambled" with scenarios {
+  with_tool(() => {
+    expect run_write([`text: The bridge cost {$2.5} million.`])
+      == refusal(1, `plain:4: write a large price as in {2.5} million dollars`)
+    expect run_write([`text: The bike cost {$2} hundred.`])
+      == refusal(1, `plain:4: write a large price as in {2.5} million dollars`)
+    expect run_write([
+      `text: It cost {2.5} million dollars.`,
+      `text: It costs {$5}. Millions buy it.`,
+    ]) == summary("2 questions, about 24 s, 0 to review")
+  })
+}
+
+test "a square unit that's apart from its number is refused" with scenarios {
+  with_tool(() => {
+    expect run_write([`text: Each tile covers {1} square {ft}.`]) == refusal(
+      1,
+      `plain:4: put the number and its unit in one pair of braces, as in {1 ft^2} or {1 ft^3}`,
+    )
     expect run_write(
-      [`text: Add {1/4} and {2/3}, {4} and {5}, {4 ft} and {2/3 ft}, then {4} and {1 2/3}.`],
+      [`text: Each tile covers {1 ft^2}. How many square {ft}?`],
       number_skills,
-    ) == summary("1 question, about 27 s, 0 to review")
-    expect spoken() == [
-      "Add one fourth and two thirds, four and five, four feet and two thirds foot, then four and one and two thirds.",
-    ]
-    expect run_write([`text: Add {4} and {2/3}.`], number_skills, "frac")
-      == summary("1 question, about 11 s, 1 to review")
-    expect spoken() == ["Add four and the fraction shown."]
+    ).exit_code == 0
+    expect spoken() == ["Each tile covers one square foot. How many square feet?"]
   })
 }
+
+// ---- Neutral wording
 
 test "one choice that's read digit by digit gives that reading to all" with scenarios {
   with_tool(() => {
@@ -272,49 +400,6 @@ test "digits before the choices don't change how they're read" with scenarios {
   })
 }
 
-const phrase_skills = `
-  grade 5
-  pace 60
-  skill frac tests fractions
-  skill dec tests decimals
-  skill clock tests times
-  skill num tests numbers
-  neutral fractions "the fraction shown"
-  neutral decimals "the decimal shown"
-  neutral times "the time shown"
-  neutral numbers "the number shown"
-  `
-
-// The review sheet that `run_write` saved, as one line.
-fn sheet() -> Text { page("a/grade-5-review.txt").words().list().join(" ") }
-
-fn said(skill: Str, expression: Str) -> Text {
-  write_file("skills", phrase_skills)
-  run_command("say '{expression}' --rules skills --grade 5 --skill {skill}").stdout
-}
-
-test "a unit agrees with a spoken number, though the skill hides others" with scenarios {
-  with_tool(() => {
-    expect said("frac", "1/2 lb + 1 lb") == "the fraction shown pounds plus one pound\n"
-    expect said("dec", "1 ft 1.5 in") == "one foot the decimal shown inches\n"
-    expect said("clock", "$1.01") == "one dollar and one cent\n"
-    expect said("dec", "1/2 mi") == "one half mile\n"
-
-    expect run_write([`text: Which is less than {1 lb}?`], phrase_skills, "frac")
-      == summary("1 question, about 11 s, 1 to review")
-    expect spoken() == ["Which is less than one pound?"]
-    expect sheet().contains("isn't in braces") and not sheet().contains("Neutral wording is used")
-  })
-}
-
-const digit_skills = `
-  grade 5
-  pace 60
-  skill dec tests decimals
-  skill clock tests times
-  neutral decimals times digit-by-digit
-  `
-
 test "the sheet lists what's tested, even if its neutral words are the usual ones" with scenarios {
   with_tool(() => {
     question = `
@@ -340,148 +425,6 @@ test "the sheet lists what's tested, even if its neutral words are the usual one
   })
 }
 
-test "a fraction is set apart from a hidden decimal, a time in digits and a comma" with scenarios {
-  with_tool(() => {
-    expect run_write([`text: Add {4.5} and {2/3}.`], phrase_skills, "num")
-      == summary("1 question, about 21 s, 1 to review")
-    expect spoken() == [
-      "Add the number shown and the quantity the number shown over the number shown, end quantity.",
-    ]
-
-    question = `
-      text: Order {1/2}, {4}, and {2/3}.
-      text: Write {3:05} and {1/2}.
-      `
-    expect run_write([question], digit_skills, "clock")
-      == summary("1 question, about 25 s, 1 to review")
-    expect spoken() == [
-      "Order one half, four, and the fraction two thirds.",
-      "Write three zero five and the fraction one half.",
-    ]
-    expect sheet().contains(
-      `one mixed number. - {4} and {2/3} is "four and the fraction two thirds" `
-        + `- {3:05} and {1/2} is "three zero five and the fraction one half"`
-    )
-  })
-}
-
-const plain_rules = "grade 5\npace 60\nskill plain\n"
-
-// Runs `write` on a grade 5 question for each of the bodies.
-fn run_write(bodies: [Text], rules_text: Str = plain_rules, skill: Str = "plain") -> CommandResult {
-  write_file("plain", helpers.file_of(bodies, skill, grade: 5))
-  write_file("skills", rules_text)
-  run_command("write plain --rules skills --out a")
-}
-
-test "prose that may be math goes on the sheet" with scenarios {
-  with_tool(() => {
-    expect run_write([
-      "text: The point is in Quadrant IV.",
-      "text: Where is P' now?",
-      "text: Find x-y.",
-      `text: What is {5}!`,
-      `text: What comes next? {2}, {4}, {6}, ...`,
-    ]) == summary("5 questions, about 47 s, 5 to review")
-    advice = "[ ] Proctors may read this in different ways. Write it in words."
-    for (number, words, typed) in [
-      (1, "one. > The point is in Quadrant IV.", "IV"),
-      (2, "two. > Where is P' now?", "P'"),
-      (3, "three. > Find x-y.", "x-y"),
-      (4, "four. > What is five!", `{5}!`),
-      (5, "five. > What comes next? two, four, six, ...", "..."),
-    ] {
-      expect sheet().contains("Question {number}: plain > Question {words} {advice} - {typed}")
-    }
-
-    expect run_write([
-      "text: Which quadrant is it in?\nA. I\nB. II",
-      "text: Which is the image?\nA. triangle A’B’C’\nB. a square",
-    ]) == summary("2 questions, about 41 s, 2 to review")
-  })
-}
-
-test "ordinary prose stays off the sheet" with scenarios {
-  with_tool(() => {
-    expect run_write([
-      "text: Which TWO are NOT on the x-axis?",
-      `text: Ms. O'Neil gave {5} A's. Great job!`,
-      `text: Point A is at {1.5 : 30}.`,
-    ]) == summary("3 questions, about 39 s, 0 to review")
-  })
-}
-
-test "an x that's typed for times is refused" with scenarios {
-  with_tool(() => {
-    expect run_write([`text: What is {3} x {4}?`]) == refusal(
-      1,
-      `plain:4: in place of 'x', write * in the braces, as in {3 * 4}, or a word such as "by"`,
-    )
-    expect read_file("a/grade-5-script.txt") is none
-  })
-}
-
-test "two numbers that may be heard as one go on the sheet" with scenarios {
-  with_tool(() => {
-    expect run_write([
-      `text: What is the sum of {300} and {40}?`,
-      `text: Order {20}, {1}, {9}.`,
-      "text: Which pair is it?\nA. \{2,000} and \{400}\nB. \{7} and \{8}",
-    ]) == summary("3 questions, about 48 s, 3 to review")
-    advice = "[ ] Two numbers may be heard as one. Put a word between them."
-    expect sheet().ends_with(
-      "Question 1: plain > Question one. > What is the sum of three hundred and forty? "
-        + "{advice} - \{300} and \{40} is \"three hundred and forty\" "
-        + "Question 2: plain > Question two. > Order twenty, one, nine. "
-        + "{advice} - \{20}, \{1} is \"twenty, one\" "
-        + "Question 3: plain > Question three. > Which pair is it? "
-        + "> Choice A: two thousand and four hundred. > Choice B: seven and eight. "
-        + "{advice} - \{2,000} and \{400} is \"two thousand and four hundred\""
-    )
-  })
-}
-
-test "numbers that can't be heard as one stay off the sheet" with scenarios {
-  with_tool(() => {
-    expect run_write([
-      `text: Add {20} and {5}.`,
-      `text: Add {300} and {400}.`,
-      `text: Add {$300} and {$40}.`,
-      `text: Count {10}, {20}, {30}.`,
-    ]) == summary("4 questions, about 41 s, 0 to review")
-  })
-}
-
-test "no pair is listed across quotation marks, or a cell with its heading" with scenarios {
-  with_tool(() => {
-    expect run_write([`text: Order "{20}", "{1}".`, "table:\n| \{20} |\n| \{1} |"]).exit_code == 0
-    expect sheet().contains("1 of 2 questions to check") and not sheet().contains("heard as one")
-  })
-}
-
-test "a ratio with no spaces is refused, since it may be a mistyped price" with scenarios {
-  with_tool(() => {
-    advice = "write a time as 3:05, and a ratio with spaces, as 3 : 5"
-    expect run_command("say '$3:50'") == refusal(1, "in \{$3:50}, at character 3: {advice}")
-    expect run_write([`text: Simplify {x:y}.`])
-      == refusal(1, "plain:4: in \{x:y}, at character 2: {advice}")
-  })
-}
-
-test "nothing is added after a longer pause, between prices or beside a word" with scenarios {
-  with_tool(() => {
-    question = `
-      text: Add {4}; and {2/3}, then {4}. And {2/3}.
-      text: Add {$4} and {50¢}, then four and {2/3}, then {300} and forty.
-      `
-    expect run_write([question], number_skills) == summary("1 question, about 33 s, 0 to review")
-    expect spoken() == [
-      "Add four; and two thirds, then four. And two thirds.",
-      "Add four dollars and fifty cents, then four and two thirds, then three hundred and forty.",
-    ]
-  })
-}
-
 test "a fraction that's read out to keep its grouping is on the sheet" with scenarios {
   with_tool(() => {
     expect run_write([`text: Read {(x + 1)/2} or {2x/3}.`], number_skills, "frac").exit_code == 0
@@ -492,28 +435,19 @@ test "a fraction that's read out to keep its grouping is on the sheet" with scen
   })
 }
 
-test "an ordinal in braces is refused, and isn't spelled out" with scenarios {
-  with_tool(() => {
-    advice = `write an ordinal in words, such as "third", or put * between the letters of a product`
-    expect run_write([`text: What is the {3rd} term?`])
-      == refusal(1, "plain:4: in \{3rd}, at character 2: {advice}")
-    expect run_command("say 'x + 21st'") == refusal(1, "in \{x + 21st}, at character 7: {advice}")
-    expect run_command("say '3^rd'") == refusal(1, "in \{3^rd}, at character 2: {advice}")
-    expect run_command("say '2st + 11st + 3r*d'")
-      == CommandResult { stdout: "two S T plus eleven S T plus three R times D\n" }
-  })
-}
+// ---- Units
 
-test "a price before \"million\" is refused, and isn't scrambled" with scenarios {
+test "a unit agrees with a spoken number, though the skill hides others" with scenarios {
   with_tool(() => {
-    expect run_write([`text: The bridge cost {$2.5} million.`])
-      == refusal(1, `plain:4: write a large price as in {2.5} million dollars`)
-    expect run_write([`text: The bike cost {$2} hundred.`])
-      == refusal(1, `plain:4: write a large price as in {2.5} million dollars`)
-    expect run_write([
-      `text: It cost {2.5} million dollars.`,
-      `text: It costs {$5}. Millions buy it.`,
-    ]) == summary("2 questions, about 24 s, 0 to review")
+    expect said("frac", "1/2 lb + 1 lb") == "the fraction shown pounds plus one pound\n"
+    expect said("dec", "1 ft 1.5 in") == "one foot the decimal shown inches\n"
+    expect said("clock", "$1.01") == "one dollar and one cent\n"
+    expect said("dec", "1/2 mi") == "one half mile\n"
+
+    expect run_write([`text: Which is less than {1 lb}?`], phrase_skills, "frac")
+      == summary("1 question, about 11 s, 1 to review")
+    expect spoken() == ["Which is less than one pound?"]
+    expect sheet().contains("isn't in braces") and not sheet().contains("Neutral wording is used")
   })
 }
 
@@ -564,32 +498,7 @@ test "a reading time follows from a district's own singular" with scenarios {
   })
 }
 
-test "a check adds a box after the program's own, and leaves the script alone" with scenarios {
-  with_tool(() => {
-    _ = run_write(["text: Look at the graph.", "text: Spin it."])
-    script = read_file("a/grade-5-script.txt")
-    expect run_write([
-      "check: Is side \{AB}\u{2028}3 cm?\ntext: Look at the graph.\ncheck: Is [B] too easy?",
-      "text: Spin it.\ncheck: There's a spinner.",
-    ]) == summary("2 questions, about 16 s, 2 to review")
-    expect read_file("a/grade-5-script.txt") == script
-    expect sheet().ends_with(
-      "the script doesn't describe. [ ] Is side \{AB} 3 cm? [ ] Is [B] too easy? "
-        + "Question 2: plain > Question two. > Spin it. [ ] There's a spinner."
-    )
-  })
-}
-
-const by_place = `
-  grades 4-6
-  pace 60
-  skill rounding
-  decimals place-value
-  grade 4
-  fractions over
-  grade 6
-  decimals point
-  `
+// ---- Place value
 
 test "write and say follow each grade's style of decimals" with scenarios {
   with_tool(() => {
@@ -614,27 +523,6 @@ test "write and say follow each grade's style of decimals" with scenarios {
     write_file("rules", "grade 5\nskill rounding\ndecimals words")
     expect run_command("write questions --rules rules --out b")
       == refusal(1, "rules:3: decimals are place-value or point")
-  })
-}
-
-test "choices in two columns aren't released until they're signed for" with scenarios {
-  with_tool(() => {
-    expect run_write([
-      "text: Which is largest?\nA. \{5}    C. \{7}\nB. \{6}    D. \{8}",
-      "text: Which is a color?\nF) red H) dog\nG) cat J) pig",
-    ]) == summary("2 questions, about 45 s, 2 to review")
-    expect sheet().contains(
-      "> Choice A: five C. seven. > Choice B: six D. eight. "
-        + "[ ] There is only one choice, a line may hold two,"
-    )
-
-    release = "write plain --rules skills --out a --final"
-    expect run_command(release).exit_code == 4
-    write_file("a/grade-5-review.txt", page("a/grade-5-review.txt").replace("[ ]", "[JM]"))
-    expect run_command(release).exit_code == 0
-
-    expect run_write(["text: Where is the ball?\nA. At point C.\nB. At point D."])
-      == summary("1 question, about 23 s, 0 to review")
   })
 }
 
@@ -664,69 +552,203 @@ test "a decimal that place value gives a fraction's words goes on the sheet" wit
   })
 }
 
-test "a letter that touches a mixed number is refused, and isn't made a unit" with scenarios {
+// ---- Two numbers side by side
+
+test "a whole number and a fraction don't sound like a mixed number" with scenarios {
   with_tool(() => {
-    advice = "after a mixed number, put a space before a unit, or * before a variable"
-    expect run_command("say '1 1/2m = 6'")
-      == refusal(1, "in \{1 1/2m = 6}, at character 6: {advice}")
-    expect run_write([`text: Cut {1 1/2ft}.`])
-      == refusal(1, "plain:4: in \{1 1/2ft}, at character 6: {advice}")
-    expect run_command("say '1 1/2 m, 1 1/2°C'").stdout
-      == "one and one half meters comma one and one half degrees Celsius\n"
+    product = `
+      text: What is the product of {4} and {2/3}?
+      A. {8/3}
+      B. {4 2/3}
+      `
+    expect run_write([product], number_skills) == summary("1 question, about 30 s, 1 to review")
+    expect spoken() == [
+      "What is the product of four and the fraction two thirds?",
+      "Choice A: eight thirds.",
+      "Choice B: four and two thirds.",
+    ]
+    two_expressions = `
+      text: Which shows two expressions?
+      A. {x + 4} and {1/2}
+      B. {x + 4 1/2}
+      `
+    expect run_write([two_expressions], number_skills)
+      == summary("1 question, about 31 s, 1 to review")
+    expect spoken() == [
+      "Which shows two expressions?",
+      "Choice A: X plus four and the fraction one half.",
+      "Choice B: X plus four and one half.",
+    ]
+    expect run_write([`text: Add {4} and {2/3}.`], number_skills, "num")
+      == summary("1 question, about 15 s, 1 to review")
+    expect spoken() == ["Add four and the quantity two over three, end quantity."]
   })
 }
 
-test "a word that begins with pi or div is refused, and isn't read as math" with scenarios {
+test "nothing is added to numbers that can't be taken for a mixed number" with scenarios {
   with_tool(() => {
-    advice = "isn't a known unit. To multiply, write * or leave out the space"
-    pint: List<Text> = [`text: How many cups are in {1 pint}?`]
-    expect run_write(pint) == refusal(1, "plain:4: in \{1 pint}, at character 3: 'pint' {advice}")
-    expect run_command("say '3 dives'")
-      == refusal(1, "in \{3 dives}, at character 3: 'dives' {advice}")
-    expect run_command("say '2 pir'") == refusal(1, "in \{2 pir}, at character 3: 'pir' {advice}")
-
-    expect run_command("say '2 pi r = 2pir, 6 div x'").stdout
-      == "two pi R equals two pi R comma six divided by X\n"
-    expect run_write(pint, plain_rules + `unit pint "pint" "pints"`).exit_code == 0
-    expect lines_with("a/grade-5-script.txt", "cups")
-      == ["How many cups are in one pint? [pause 2 s]"]
-  })
-}
-
-test "an absolute value inside another is refused, and isn't regrouped" with scenarios {
-  with_tool(() => {
-    advice = "the bars may be paired in two ways: write * for each product, as in |2 * |x| - 3|"
-    expect run_command("say '|2|x| - 3|'")
-      == refusal(1, "in \{|2|x| - 3|}, at character 4: {advice}")
-    expect run_command("say '1 1/2 * m + 2 pi r = 2|x| - 3|y|'").stdout
-      == "one and one half times M plus two pi R equals two times the absolute value of X, "
-        + "minus three times the absolute value of Y\n"
-  })
-}
-
-test "a square unit that's apart from its number is refused" with scenarios {
-  with_tool(() => {
-    expect run_write([`text: Each tile covers {1} square {ft}.`]) == refusal(
-      1,
-      `plain:4: put the number and its unit in one pair of braces, as in {1 ft^2} or {1 ft^3}`,
-    )
     expect run_write(
-      [`text: Each tile covers {1 ft^2}. How many square {ft}?`],
+      [`text: Add {1/4} and {2/3}, {4} and {5}, {4 ft} and {2/3 ft}, then {4} and {1 2/3}.`],
       number_skills,
-    ).exit_code == 0
-    expect spoken() == ["Each tile covers one square foot. How many square feet?"]
+    ) == summary("1 question, about 27 s, 0 to review")
+    expect spoken() == [
+      "Add one fourth and two thirds, four and five, four feet and two thirds foot, then four and one and two thirds.",
+    ]
+    expect run_write([`text: Add {4} and {2/3}.`], number_skills, "frac")
+      == summary("1 question, about 11 s, 1 to review")
+    expect spoken() == ["Add four and the fraction shown."]
   })
 }
 
-const sample_rules: [u8] = embed "../example/rules.txt"
-const sample_questions: [u8] = embed "../example/questions.txt"
+test "a fraction is set apart from a hidden decimal, a time in digits and a comma" with scenarios {
+  with_tool(() => {
+    expect run_write([`text: Add {4.5} and {2/3}.`], phrase_skills, "num")
+      == summary("1 question, about 21 s, 1 to review")
+    expect spoken() == [
+      "Add the number shown and the quantity the number shown over the number shown, end quantity.",
+    ]
 
-// A thorough run damages these files, which have tables, units and most kinds of rule.
-test "the sample district's files are accepted" with scenarios {
-  files: [(Str, [u8])] = [("rules", sample_rules), ("questions", sample_questions)]
-  scenarios.run(main, autostart: false, files: files, () => {
-    expect run_command("write questions --rules rules --out a").stdout
-      == "grade 4: 4 questions, about 2 min 13 s, 3 to review\n"
-        + "grade 7: 4 questions, about 2 min 8 s, 3 to review\n"
+    question = `
+      text: Order {1/2}, {4}, and {2/3}.
+      text: Write {3:05} and {1/2}.
+      `
+    expect run_write([question], digit_skills, "clock")
+      == summary("1 question, about 25 s, 1 to review")
+    expect spoken() == [
+      "Order one half, four, and the fraction two thirds.",
+      "Write three zero five and the fraction one half.",
+    ]
+    expect sheet().contains(
+      `one mixed number. - {4} and {2/3} is "four and the fraction two thirds" `
+        + `- {3:05} and {1/2} is "three zero five and the fraction one half"`
+    )
+  })
+}
+
+test "nothing is added after a longer pause, between prices or beside a word" with scenarios {
+  with_tool(() => {
+    question = `
+      text: Add {4}; and {2/3}, then {4}. And {2/3}.
+      text: Add {$4} and {50¢}, then four and {2/3}, then {300} and forty.
+      `
+    expect run_write([question], number_skills) == summary("1 question, about 33 s, 0 to review")
+    expect spoken() == [
+      "Add four; and two thirds, then four. And two thirds.",
+      "Add four dollars and fifty cents, then four and two thirds, then three hundred and forty.",
+    ]
+  })
+}
+
+test "two numbers that may be heard as one go on the sheet" with scenarios {
+  with_tool(() => {
+    expect run_write([
+      `text: What is the sum of {300} and {40}?`,
+      `text: Order {20}, {1}, {9}.`,
+      "text: Which pair is it?\nA. \{2,000} and \{400}\nB. \{7} and \{8}",
+    ]) == summary("3 questions, about 48 s, 3 to review")
+    advice = "[ ] Two numbers may be heard as one. Put a word between them."
+    expect sheet().ends_with(
+      "Question 1: plain > Question one. > What is the sum of three hundred and forty? "
+        + "{advice} - \{300} and \{40} is \"three hundred and forty\" "
+        + "Question 2: plain > Question two. > Order twenty, one, nine. "
+        + "{advice} - \{20}, \{1} is \"twenty, one\" "
+        + "Question 3: plain > Question three. > Which pair is it? "
+        + "> Choice A: two thousand and four hundred. > Choice B: seven and eight. "
+        + "{advice} - \{2,000} and \{400} is \"two thousand and four hundred\""
+    )
+  })
+}
+
+test "numbers that can't be heard as one stay off the sheet" with scenarios {
+  with_tool(() => {
+    expect run_write([
+      `text: Add {20} and {5}.`,
+      `text: Add {300} and {400}.`,
+      `text: Add {$300} and {$40}.`,
+      `text: Count {10}, {20}, {30}.`,
+    ]) == summary("4 questions, about 41 s, 0 to review")
+  })
+}
+
+test "no pair is listed across quotation marks, or a cell with its heading" with scenarios {
+  with_tool(() => {
+    expect run_write([`text: Order "{20}", "{1}".`, "table:\n| \{20} |\n| \{1} |"]).exit_code == 0
+    expect sheet().contains("1 of 2 questions to check") and not sheet().contains("heard as one")
+  })
+}
+
+// ---- Other boxes on the review sheet
+
+test "prose that may be math goes on the sheet" with scenarios {
+  with_tool(() => {
+    expect run_write([
+      "text: The point is in Quadrant IV.",
+      "text: Where is P' now?",
+      "text: Find x-y.",
+      `text: What is {5}!`,
+      `text: What comes next? {2}, {4}, {6}, ...`,
+    ]) == summary("5 questions, about 47 s, 5 to review")
+    advice = "[ ] Proctors may read this in different ways. Write it in words."
+    for (number, words, typed) in [
+      (1, "one. > The point is in Quadrant IV.", "IV"),
+      (2, "two. > Where is P' now?", "P'"),
+      (3, "three. > Find x-y.", "x-y"),
+      (4, "four. > What is five!", `{5}!`),
+      (5, "five. > What comes next? two, four, six, ...", "..."),
+    ] {
+      expect sheet().contains("Question {number}: plain > Question {words} {advice} - {typed}")
+    }
+
+    expect run_write([
+      "text: Which quadrant is it in?\nA. I\nB. II",
+      "text: Which is the image?\nA. triangle A’B’C’\nB. a square",
+    ]) == summary("2 questions, about 41 s, 2 to review")
+  })
+}
+
+test "ordinary prose stays off the sheet" with scenarios {
+  with_tool(() => {
+    expect run_write([
+      "text: Which TWO are NOT on the x-axis?",
+      `text: Ms. O'Neil gave {5} A's. Great job!`,
+      `text: Point A is at {1.5 : 30}.`,
+    ]) == summary("3 questions, about 39 s, 0 to review")
+  })
+}
+
+test "choices in two columns aren't released until they're signed for" with scenarios {
+  with_tool(() => {
+    expect run_write([
+      "text: Which is largest?\nA. \{5}    C. \{7}\nB. \{6}    D. \{8}",
+      "text: Which is a color?\nF) red H) dog\nG) cat J) pig",
+    ]) == summary("2 questions, about 45 s, 2 to review")
+    expect sheet().contains(
+      "> Choice A: five C. seven. > Choice B: six D. eight. "
+        + "[ ] There is only one choice, a line may hold two,"
+    )
+
+    release = "write plain --rules skills --out a --final"
+    expect run_command(release).exit_code == 4
+    write_file("a/grade-5-review.txt", page("a/grade-5-review.txt").replace("[ ]", "[JM]"))
+    expect run_command(release).exit_code == 0
+
+    expect run_write(["text: Where is the ball?\nA. At point C.\nB. At point D."])
+      == summary("1 question, about 23 s, 0 to review")
+  })
+}
+
+test "a check adds a box after the program's own, and leaves the script alone" with scenarios {
+  with_tool(() => {
+    _ = run_write(["text: Look at the graph.", "text: Spin it."])
+    script = read_file("a/grade-5-script.txt")
+    expect run_write([
+      "check: Is side \{AB}\u{2028}3 cm?\ntext: Look at the graph.\ncheck: Is [B] too easy?",
+      "text: Spin it.\ncheck: There's a spinner.",
+    ]) == summary("2 questions, about 16 s, 2 to review")
+    expect read_file("a/grade-5-script.txt") == script
+    expect sheet().ends_with(
+      "the script doesn't describe. [ ] Is side \{AB} 3 cm? [ ] Is [B] too easy? "
+        + "Question 2: plain > Question two. > Spin it. [ ] There's a spinner."
+    )
   })
 }
