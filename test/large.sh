@@ -8,6 +8,7 @@ awk 'BEGIN {
   for (skill = 0; skill < 200; skill++) print "skill s" skill (skill % 2 ? " tests + < numbers" : "")
   print "neutral + < \"the symbol shown\"\nneutral numbers digit-by-digit"
 }' > rules.txt
+{ cat rules.txt; echo 'decimals place-value'; } > place-value.txt
 
 awk 'BEGIN {
   for (grade = 1; grade <= 10; grade++) {
@@ -87,19 +88,18 @@ cp signed.txt checks/grade-K-review.txt
 test "$(grep -c '^  \[JM]' checks/grade-K-review.txt)" = 50001
 
 # Place value, in 10,000 questions with indented notes, and in the deepest and longest texts.
-echo 'decimals place-value' >> rules.txt
 sed 's/{\([0-9]*\) cm}/{\1} and {0.125 cm}/' questions.txt > decimals.txt
-"$PROGRAM" write decimals.txt --rules rules.txt --out decimals > summary.txt
+"$PROGRAM" write decimals.txt --rules place-value.txt --out decimals > summary.txt
 test "$(cat decimals/*-script.txt | grep -ow decimal | wc -l)" = 5000
 for sheet in decimals/*-review.txt; do
   awk '{ sub(/^  \[ ]/, "  [JM]"); print } /^  \[JM] A table/ { print "      # Fine." }' "$sheet" \
     > signed.txt
   mv signed.txt "$sheet"
 done
-"$PROGRAM" write decimals.txt --rules rules.txt --out decimals --final > summary.txt
+"$PROGRAM" write decimals.txt --rules place-value.txt --out decimals --final > summary.txt
 test "$(cat decimals/*-review.txt | grep -c '^# Fine.$')" = 10000
 
-cat > places.txt <<END
+cat > long-decimals.txt <<END
 grade: K
 question: 1
 skill: s0
@@ -108,7 +108,7 @@ text: $(repeat '{4} and {0.5} or ' 20000)
 A. {5/10}
 B. {$(repeat 9 18).999}
 END
-"$PROGRAM" write places.txt --rules rules.txt --out scripts
+"$PROGRAM" write long-decimals.txt --rules place-value.txt --out scripts
 test "$(grep -ow 'decimal' scripts/grade-K-script.txt | wc -l)" = 20000
 
 # Very many decimals and their mixed numbers, and a very long choice and table that end in a label.
@@ -124,6 +124,6 @@ sideways table:
 $(repeat '| a | C. |\n' 20000)
 | C. | b |
 END
-"$PROGRAM" write twins.txt --rules rules.txt --out scripts
+"$PROGRAM" write twins.txt --rules place-value.txt --out scripts
 test "$(grep -c '^      - .* are both' scripts/grade-K-review.txt)" = 20001
 grep -q 'a line may hold two' scripts/grade-K-review.txt
