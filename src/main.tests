@@ -250,6 +250,36 @@ test "the sample district's files are accepted" with scenarios {
   })
 }
 
+test "say groups an expression and names its units by the grade's rules" with scenarios {
+  with_tool(() => {
+    expect run_command("say '(x + 1)/2 = 2^(n - 1)'").stdout
+      == "the quantity X plus one, end quantity, over two, "
+        + "equals two to the power of the quantity N minus one, end quantity\n"
+    expect run_command("say '5m + 5 m + 1 1/2 ft + 9pi cm^2'").stdout
+      == "five M plus five meters plus one and one half feet plus nine pi square centimeters\n"
+
+    write_file("rules", "grade 5\nskill signs tests + *\nneutral + * \"the sign shown\"")
+    expect run_command("say '2 + 3 * 4' --rules rules --grade 5 --skill signs").stdout
+      == "two the sign shown the quantity three the sign shown four, end quantity\n"
+
+    write_file("rules", "grade 5\nsay / \"divided by\"")
+    expect run_command("say 1/2 --rules rules --grade 5")
+      == refusal(1, `the rules give "divided by" two meanings`)
+  })
+}
+
+test "write follows each grade's style of tables" with scenarios {
+  with_tool(() => {
+    pets = "text: Read the table.\ntable: Pets\n| Name | Age |\n| Rex | \{3} |"
+    pairs = "text: Read the table.\nsideways table:\n| \{x} | \{1} | \{2} |\n| \{y} | \{3} | \{6} |"
+    write_file("rules", "grades 5-6\npace 60\nskill s\ngrade 6\ntables plain")
+    write_file("questions", helpers.file_of([pets], grade: 5) + helpers.file_of([pairs], grade: 6))
+    expect run_command("write questions --rules rules --out a").stdout
+      == "grade 5: 1 question, about 32 s, 1 to review\n"
+        + "grade 6: 1 question, about 35 s, 1 to review\n"
+  })
+}
+
 // ---- Notation that is refused
 
 test "a ratio with no spaces is refused, since it may be a mistyped price" with scenarios {
@@ -552,6 +582,33 @@ test "a decimal that place value gives a fraction's words goes on the sheet" wit
   })
 }
 
+test "a sheet with both of place value's boxes signed is released" with scenarios {
+  with_tool(() => {
+    write_file(
+      "a/grade-5-review.txt",
+      `
+        REVIEW SHEET: grade 5
+
+        Question 1: plain
+          > Question one.
+          > Which equals seven tenths?
+          > Choice A: seven tenths.
+          > Choice B: seven hundredths.
+          [JM] A choice sounds like a part of the question, which may give the answer
+              away.
+              - choice A
+          [JM] A decimal has the very words of a fraction, which may give the answer
+              away.
+              - {0.7} and {7/10} are both "seven tenths"
+        `,
+    )
+    question = "text: Which equals \{0.7}?\nA. \{7/10}\nB. \{7/100}"
+    signed = summary("1 question, about 21 s, 0 to review, 1 signed off")
+    expect run_write([question], plain_rules + "decimals place-value") == signed
+    expect run_command("write plain --rules skills --out a --final") == signed
+  })
+}
+
 // ---- Two numbers side by side
 
 test "a whole number and a fraction don't sound like a mixed number" with scenarios {
@@ -622,6 +679,15 @@ test "a fraction is set apart from a hidden decimal, a time in digits and a comm
       `one mixed number. - {4} and {2/3} is "four and the fraction two thirds" `
         + `- {3:05} and {1/2} is "three zero five and the fraction one half"`
     )
+  })
+}
+
+test "by place value, a decimal below one is set apart, and so are tenths" with scenarios {
+  with_tool(() => {
+    expect run_write(
+      [`text: Add {4} and {0.5}.`, `text: Add {sqrt(2)} and {3/10}.`, `text: Add {4} and {1.5}.`],
+      plain_rules + "decimals place-value",
+    ) == summary("3 questions, about 40 s, 2 to review")
   })
 }
 
@@ -734,6 +800,15 @@ test "choices in two columns aren't released until they're signed for" with scen
 
     expect run_write(["text: Where is the ball?\nA. At point C.\nB. At point D."])
       == summary("1 question, about 23 s, 0 to review")
+  })
+}
+
+test "a capital with a colon is only a label in the last choice" with scenarios {
+  with_tool(() => {
+    expect run_write(["text: Pick.\nA. \{5}\nB. \{6} C: \{7}"])
+      == summary("1 question, about 18 s, 1 to review")
+    expect run_write(["text: Pick.\nA. Plan C: save\nB. Spend"])
+      == summary("1 question, about 18 s, 0 to review")
   })
 }
 
