@@ -65,7 +65,16 @@ pub fn Expr.whole_value(self) -> Int? {
   if self is :number(numeral) { numeral.whole_value() } else { none }
 }
 
-pub fn is_money(unit: Str) -> Bool { unit is "$" | "¢" }
+// Returns none unless the measure is a price, which is one number with $ or ¢.
+pub fn price_of(amount: Expr, unit: Str) -> read Numeral? {
+  from amount
+
+  if unit is "$" | "¢" and amount is :number(numeral) { numeral } else { none }
+}
+
+pub fn Expr.is_price(self) -> Bool {
+  self is :measure(amount, unit) and price_of(amount, unit) is not none
+}
 
 // Each stage recurses on the tree, so this keeps a runaway line from overflowing the stack.
 const max_characters = 1000

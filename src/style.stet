@@ -118,7 +118,7 @@ fn has_named_decimals(expr: Expr) -> Bool {
 
   match expr {
     :number(numeral) => is_whole_or_named(numeral)
-    :measure(:number(_), unit) if notation.is_money(unit) => true
+    :measure(_, _) if expr.is_price() => true
     :letter(_) | :symbol(_) | :unit(_) | :time(_, _) => true
     :mixed(whole, fraction) => is_whole_or_named(whole) and has_named_decimals(fraction)
     :prefix(_, inside) | :enclosed(_, inside, _) | :percent(inside) | :measure(inside, _) =>

@@ -128,7 +128,7 @@ fn values_in(expr: Expr) -> List<Expr> {
     :number(_) => [expr]
     :fraction(top, bottom) if top is :number(_) and bottom is :number(_) => [expr, top, bottom]
     :mixed(whole, fraction) => [expr, :number(whole)] + values_in(fraction)
-    :measure(:number(_), unit) if notation.is_money(unit) => []
+    :measure(_, _) if expr.is_price() => []
     :letter(_) | :symbol(_) | :unit(_) | :time(_, _) => []
     :prefix(_, inside) | :enclosed(_, inside, _) | :percent(inside) | :measure(inside, _) =>
       values_in(inside)

@@ -234,7 +234,7 @@ fn Speaker.starts_with_places(self, expr: Expr) -> Bool {
     :fraction(_, bottom) if @style.fractions is :ordinal =>
       bottom.whole_value() is some(10 | 100 | 1000)
     :fraction(top, _) => @part_digits(top) is none and @starts_with_places(top)
-    :measure(:number(_), unit) if notation.is_money(unit) => false
+    :measure(_, _) if expr.is_price() => false
     :binary(first, _, _)
       | :implied(first, _)
       | :power(first, _)
@@ -348,19 +348,19 @@ pub fn Speaker.place_value_name(self, numeral: Numeral) -> Text? {
 fn Speaker.measure(self, amount: Expr, unit: Str) -> Phrase {
   claim @may_say_measure(amount, unit, words_in(result))
 
-  if unit == "$" and @style.prices is :cents and @dollars_and_cents(amount) is some(price) {
-    return price
-  }
-
   // The singular would give away a number that's otherwise unspoken.
   is_one = is_singular(amount) and not amount.any_part(part => @hides(part))
+  price = notation.price_of(amount, unit) else return with_unit(
+    @phrase(amount),
+    @unit_words(unit, is_one or @is_named_part_of_one(amount)),
+  )
 
-  // A price is never read by place value.
-  if amount is :number(numeral) and notation.is_money(unit) {
-    return with_unit(:value(@voice.numeral_words(numeral)), @unit_words(unit, is_one))
+  if unit == "$" and @style.prices is :cents and @dollars_and_cents(price) is some(phrase) {
+    return phrase
   }
 
-  with_unit(@phrase(amount), @unit_words(unit, is_one or @is_named_part_of_one(amount)))
+  // A price is never read by place value.
+  with_unit(:value(@voice.numeral_words(price)), @unit_words(unit, is_one))
 }
 
 // Such as "five tenths", after which a unit is singular as it is after the fraction.
@@ -394,9 +394,8 @@ fn is_singular(amount: Expr) -> Bool {
   amount.whole_value() == 1
 }
 
-// Returns none unless the amount is printed with two decimals, and no part of it is tested.
-fn Speaker.dollars_and_cents(self, amount: Expr) -> Phrase? {
-  :number(numeral) = amount else return none
+// Returns none unless the price is printed with two decimals, and no part of it is tested.
+fn Speaker.dollars_and_cents(self, numeral: Numeral) -> Phrase? {
   if @voice.neutral_for_numeral(numeral) is not none or @voice.tested.has(:units) { return none }
   (dollars, cents) = try numeral.dollars_and_cents()
   dollar_name = @unit_words("$", dollars == 1)
