@@ -324,8 +324,8 @@ fn has_odd_choices(question: Question) -> Bool {
 fn may_be_unit_or_letter(expr: Expr, units: Units) -> Bool {
   match expr {
     :implied(amount, :letter(letter) | :power(:letter(letter), _)) =>
-      is_amount(amount) and units.has("{letter}")
-    :measure(amount, unit) => notation.is_one_letter(unit) and not is_amount(amount)
+      amount.is_unsigned_number() and units.has("{letter}")
+    :measure(amount, unit) => notation.is_one_letter(unit) and not amount.is_unsigned_number()
     else => false
   }
 }
@@ -335,10 +335,6 @@ fn unit_letters_in_prose(blocks: [Block], units: Units) -> List<Text> {
   words = prose_in(blocks).flat_map(prose => passage.parenthesized(prose))
   letters = Set.of(words.filter(word => notation.is_one_letter(word) and units.has(word)))
   letters.map(letter => "({letter}) is left as a letter")
-}
-
-fn is_amount(expr: Expr) -> Bool {
-  expr is :number(_) | :mixed(_, _) | :fraction(:number(_), :number(_))
 }
 
 fn trailing_letters(expr: Expr) -> Int {

@@ -35,26 +35,15 @@ pub fn singular_units(text: Passage) -> List<Text> {
 
 // Returns none unless it's a measure: a price, or only numbers with their units. It may be
 // negative.
-fn units_of(expr: Expr) -> List<Text>? { units_after_numbers(unsigned(expr)) }
+fn units_of(expr: Expr) -> List<Text>? { units_after_numbers(expr.without_sign()) }
 
 fn units_after_numbers(expr: Expr) -> List<Text>? {
   match expr {
-    :measure(amount, unit) if is_number(amount) => [unit]
+    :measure(amount, unit)
+      if amount.is_unsigned_number() or amount.is_fraction_of_signed_numbers() => [unit]
     :measures(first, second) => (try units_after_numbers(first)) + (try units_after_numbers(second))
     else => none
   }
-}
-
-fn is_number(amount: Expr) -> Bool {
-  if amount is :fraction(top, bottom) {
-    return unsigned(top) is :number(_) and unsigned(bottom) is :number(_)
-  }
-
-  amount is :number(_) | :mixed(_, _)
-}
-
-fn unsigned(expr: Expr) -> read Expr {
-  if expr is :prefix(:negative, operand) { operand } else { expr }
 }
 
 // A capital A in the middle of a sentence is a label, as in "Turn Figure A {90°} left".

@@ -65,6 +65,29 @@ pub fn Expr.whole_value(self) -> Int? {
   if self is :number(numeral) { numeral.whole_value() } else { none }
 }
 
+// Such as 3, 0.5, 3/4 and 2 1/2, with no sign anywhere.
+pub fn Expr.is_unsigned_number(self) -> Bool {
+  self is :number(_) | :mixed(_, _) | :fraction(:number(_), :number(_))
+}
+
+// Such as 3/4, 3/-4 and (-3)/4.
+pub fn Expr.is_fraction_of_signed_numbers(self) -> Bool {
+  self is :fraction(top, bottom)
+    and top.without_sign() is :number(_)
+    and bottom.without_sign() is :number(_)
+}
+
+// This takes in both of those, and any nesting of fractions and negative signs, as in -(1/2)/3.
+pub fn Expr.is_only_numbers_and_fractions(self) -> Bool {
+  not @any_part(
+    part => part is not :number(_) | :prefix(:negative, _) | :fraction(_, _) | :mixed(_, _)
+  )
+}
+
+pub fn Expr.without_sign(self) -> read Expr {
+  if self is :prefix(:negative, operand) { operand } else { self }
+}
+
 // Returns none unless the measure is a price, which is one number with $ or ¢.
 pub fn price_of(amount: Expr, unit: Str) -> read Numeral? {
   from amount
@@ -370,19 +393,13 @@ fn Parser.inside(edit self, closing: Symbol) -> Expr {
   @is_in_bars = was_in_bars
 
   // A calculation is a reason for the parentheses around a negative number or a fraction.
-  if has_comma and closing is not :absolute and is_one_number(expr) {
+  if has_comma and closing is not :absolute and expr.is_only_numbers_and_fractions() {
     if expr is :number(_) or not @is_in_calculation(opening_at: start - 1) {
       fail @input.error_at(start, "write a pair as (1, 200), or this number without its comma")
     }
   }
 
   expr
-}
-
-pub fn is_one_number(expr: Expr) -> Bool {
-  not expr.any_part(
-    part => part is not :number(_) | :prefix(:negative, _) | :fraction(_, _) | :mixed(_, _)
-  )
 }
 
 // Whether an operation or a factor is beside the parentheses that were just read. A capital letter

@@ -244,7 +244,11 @@ fn is_split_measure(amount: Expr, joint: Str, unit: Expr) -> Bool {
 }
 
 fn ends_with_number(expr: Expr) -> Bool {
-  if expr is :binary(_, _, last) { ends_with_number(last) } else { notation.is_one_number(expr) }
+  if expr is :binary(_, _, last) {
+    ends_with_number(last)
+  } else {
+    expr.is_only_numbers_and_fractions()
+  }
 }
 
 // The word that prose begins with, after any spaces or a hyphen.

@@ -531,15 +531,7 @@ fn Speaker.hidden_fraction(self, expr: Expr) -> Text? {
   if expr is :fraction(top, bottom) and is_term(top) and is_term(bottom) { words } else { none }
 }
 
-fn is_term(expr: Expr) -> Bool {
-  if expr is :prefix(:negative, operand) {
-    is_unsigned_term(operand)
-  } else {
-    is_unsigned_term(expr)
-  }
-}
-
-fn is_unsigned_term(expr: Expr) -> Bool { expr is :number(_) | :letter(_) | :symbol(_) }
+fn is_term(expr: Expr) -> Bool { expr.without_sign() is :number(_) | :letter(_) | :symbol(_) }
 
 fn Speaker.fraction_part(self, expr: Expr) -> Phrase {
   claim @may_say_in_fraction(expr, words_in(result))
