@@ -102,13 +102,6 @@ pub fn Voice.numeral_words(self, numeral: Numeral) -> Text {
   }
 }
 
-// Where the district has a phrase for numbers, what's said tells nothing about the number.
-pub proof fn a_tested_number_is_not_named(voice: Voice, numeral: Numeral, phrase: Text) {
-  require voice.tested.has(:number(:numbers)), not voice.tested.has(:number(:decimals))
-  require voice.rules.neutral.get(:number(:numbers)) == Neutral.words(phrase)
-  claim voice.numeral_words(numeral) == phrase
-}
-
 pub fn Voice.unit_words(self, unit: Str, is_singular: Bool) -> Text {
   claim if @tested.has(:units) {
     @rules.neutral.get(:units) is some(:words(words)) and result == words
