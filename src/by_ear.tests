@@ -246,7 +246,7 @@ test "a pupil never takes two expressions and their \"and\" for one with a mixed
   set_time_limit(120s)
   [whole, fraction] = accepted(["7", "3/4"]) else panic("both are accepted")
 
-  // This pupil can't tell a decimal or a time from a whole number. joined.tests has those.
+  // This pupil can't tell a decimal or a time from a whole number. set_apart.tests has those.
   samples = small_samples()
     .filter(sample => not sample.source.has('.') and not sample.source.contains(":0"))
   pairs = samples.flat_map(sample => [(sample, fraction), (whole, sample)])

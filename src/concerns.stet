@@ -7,6 +7,7 @@ import ./passage { Math, Passage }
 import ./prose_math
 import ./questions { Block, Choice, Question }
 import ./reading { Speakers }
+import ./set_apart
 import ./speech
 import ./twins
 import ./units { Units }
@@ -220,20 +221,7 @@ fn has_longer_style(spoken: Spoken) -> Bool {
 }
 
 fn pairs_set_apart(speaker: Speaker, blocks: [Block]) -> List<Text> {
-  var pairs = List<Text>()
-  for text in questions.passages(blocks) {
-    positions = reading.fractions_to_set_apart(speaker, text)
-    if positions.is_empty() { continue }
-
-    said = reading.piece_words(speaker, text, is_quoted: true)
-    for at in positions {
-      [:math(first), _, :math(second)] =
-        text.pieces[at - 2..=at] else panic("only the second of two expressions is set apart")
-      pairs.push("\{{first.source}} and \{{second.source}} is \"{said[at - 2]} and {said[at]}\"")
-    }
-  }
-
-  pairs
+  questions.passages(blocks).flat_map(text => set_apart.found_in(speaker, text))
 }
 
 fn pairs_heard_as_one(speaker: Speaker, blocks: [Block]) -> List<Text> {

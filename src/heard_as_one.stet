@@ -2,6 +2,7 @@
 import ./numbers
 import ./passage { Passage }
 import ./reading
+import ./set_apart
 import ./speech
 import ./wording { Speaker }
 
@@ -10,7 +11,7 @@ pub fn found_in(speaker: Speaker, text: Passage) -> List<Text> {
   var found = List<Text>(), said = List<Text>(), quoted = List<Text>()
   for at in 2..text.pieces.size {
     [:math(first), :prose(gap), :math(second)] = text.pieces[at - 2..=at] else continue
-    is_and = reading.is_and(gap)
+    is_and = set_apart.is_and(gap)
     if not is_and and gap.trim() != "," { continue }
 
     // These include any words that set a fraction apart. Most passages never need them.
@@ -20,7 +21,7 @@ pub fn found_in(speaker: Speaker, text: Passage) -> List<Text> {
     if (is_and and before % 100 != 0) or not numbers.names_join(before, after) { continue }
     if speaker.ends_neutrally(first.expr) or speaker.starts_neutrally(second.expr) { continue }
 
-    if quoted.is_empty() { quoted = reading.piece_words(speaker, text, is_quoted: true) }
+    if quoted.is_empty() { quoted = set_apart.quoted(speaker, text) }
     joint = if is_and { " and " } else { ", " }
     words = quoted[at - 2] + joint + quoted[at]
     found.push("\{{first.source}}{joint}\{{second.source}} is \"{words}\"")

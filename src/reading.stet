@@ -2,9 +2,10 @@
 import unicode
 import ./measures
 import ./numbers { Numeral }
-import ./passage { Math, Passage, Piece }
+import ./passage { Math, Passage }
 import ./questions { Block, Choice, Question, Table }
 import ./rules { Pace, Pause, Seconds }
+import ./set_apart
 import ./speech
 import ./voice { Voice, all_digits_names_no_number }
 import ./wording { Speaker }
@@ -134,111 +135,35 @@ fn passage_words(speaker: Speaker, text: Passage) -> Text {
   piece_words(speaker, text).join("").words().list().join(" ")
 }
 
-// What's said for each of the passage's pieces. The review sheet quotes an expression without its
-// sentence, so there no measure describes a thing.
-pub fn piece_words(speaker: Speaker, text: Passage, is_quoted: Bool = false) -> List<Text> {
-  // Each piece has its own words, and more only where it would end a mixed number. A measure is all
+// What's said for each of the passage's pieces.
+pub fn piece_words(speaker: Speaker, text: Passage) -> List<Text> {
+  // Each piece has its own words, and more only where it has to be set apart. A measure is all
   // singular just where it describes a thing.
   claim result.size == text.pieces.size
   claim every at, piece in text.pieces {
     match piece {
       :prose(prose) => result[at] == prose
       :math(math) => {
-        words = if not is_quoted and measures.describing(text)[at] {
+        words = if measures.describing(text)[at] {
           speaker.all_singular().say(math.expr)
         } else {
           speaker.say(math.expr)
         }
 
-        result[at]
-          == if is_set_apart(speaker, text, at) { set_apart(speaker, piece, words) } else { words }
+        is_due = set_apart.is_due(speaker, text, at)
+        result[at] == if is_due { set_apart.marked(speaker, piece, words) } else { words }
       }
     }
   }
 
   is_describing = measures.describing(text)
-  var said = List.filled_by(text.pieces.size, at => match text.pieces[at] {
+  own_words = List.filled_by(text.pieces.size, at => match text.pieces[at] {
     :prose(prose) => prose
-    :math(math) if is_describing[at] and not is_quoted => speaker.all_singular().say(math.expr)
+    :math(math) if is_describing[at] => speaker.all_singular().say(math.expr)
     :math(math) => speaker.say(math.expr)
   })
 
-  spec plain = said
-  positions = fractions_to_set_apart(speaker, text)
-  for done, at in positions {
-    invariant every i in 0..said.size {
-      if positions[..done].has(i) {
-        said[i] == set_apart(speaker, text.pieces[i], plain[i])
-      } else {
-        said[i] == plain[i]
-      }
-    }
-
-    said[at] = set_apart(speaker, text.pieces[at], said[at])
-  }
-
-  said
-}
-
-// "The fraction" would give away what the bar means, where that's tested.
-fn set_apart(speaker: Speaker, piece: Piece, words: Str) -> Text {
-  voice = speaker.voice
-  if voice.tests_fractions() {
-    "{voice.symbol_words(:start_group)} {words}, {voice.symbol_words(:end_group)}"
-  } else if piece is :math(math) and speaker.starts_with_fraction(math.expr) {
-    "the fraction {words}"
-  } else {
-    "the decimal {words}"
-  }
-}
-
-// Whether the piece would end a mixed number, unless a group that's added just before it is closed.
-spec fn is_set_apart(speaker: Speaker, text: Passage, at: Int) -> Bool {
-  decreases max(at, 0)
-
-  2 <= at < text.pieces.size
-    and text.pieces[at - 2] is :math(first)
-    and text.pieces[at - 1] is :prose(joint)
-    and text.pieces[at] is :math(second)
-    and is_and(joint)
-    and not (speaker.voice.tests_fractions() and is_set_apart(speaker, text, at - 2))
-    and speaker.sound_mixed(first.expr, second.expr)
-}
-
-// The positions of the pieces that would sound like the end of a mixed number, as the last one in
-// "{4} and {2/3}" would.
-pub fn fractions_to_set_apart(speaker: Speaker, text: Passage) -> List<Int> {
-  claim every at: Int { result.has(at) == is_set_apart(speaker, text, at) }
-  claim every i in 0..result.size {
-    every j in 0..i { result[j] < result[i] }
-  }
-
-  var found = List<Int>()
-  for at in 2..text.pieces.size {
-    invariant every i: Int { found.has(i) == (i < at and is_set_apart(speaker, text, i)) }
-    invariant every i in 0..found.size {
-      every j in 0..i { found[j] < found[i] }
-    }
-
-    [:math(first), :prose(joint), :math(second)] = text.pieces[at - 2..=at] else continue
-
-    // An expression that has been put in a group no longer ends with a number.
-    is_grouped = speaker.voice.tests_fractions() and found.last() == at - 2
-    prove (found.last() == at - 2) == is_set_apart(speaker, text, at - 2)
-    if is_and(joint) and not is_grouped and speaker.sound_mixed(first.expr, second.expr) {
-      found.push(at)
-    }
-  }
-
-  found
-}
-
-pub fn is_and(joint: Str) -> Bool {
-  unicode.trim_where(joint, may_go_unheard).equals_no_case_ascii("and")
-}
-
-fn may_go_unheard(c: Char) -> Bool {
-  c is ' ' | ',' | '(' | ')' | '"' | '“' | '”' | '\'' | '‘' | '’'
+  set_apart.applied(speaker, text, own_words)
 }
 
 // The words with a full stop, unless they have their own. Their case stays as it's printed.

@@ -137,7 +137,9 @@ pub fn Voice.needs_signs_in_context(self) -> Bool {
     )
 }
 
-pub fn Voice.tests_fractions(self) -> Bool {
+// Whether "three fourths" and "the fraction" are out, since they'd name a number or a bar that's
+// tested, or a number that goes digit by digit to match another.
+pub fn Voice.avoids_naming_fractions(self) -> Bool {
   @neutral_for_kind(:fractions) is not none or @tested.has(:symbol(:over))
 }
 
@@ -145,7 +147,7 @@ pub fn Voice.tests_fractions(self) -> Bool {
 // tested.
 pub fn Voice.preferred_style(self) -> Style {
   var preferred = @rules.style
-  if @tests_fractions() { preferred.fractions = :over }
+  if @avoids_naming_fractions() { preferred.fractions = :over }
   if @neutral_for_kind(:numbers) is not none or @tested.has(:symbol(:power)) {
     preferred.powers = :long
   }

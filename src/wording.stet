@@ -57,7 +57,7 @@ pub fn Speaker.say(self, expr: Expr) -> Text {
   // The level of an "over" or a "to the power of" whose operand is being said. A comma marks where
   // that ends. It only helps the ear, as the words are unambiguous without it.
   var trailing: Level? = none
-  cues = grouping.cues(@phrase(expr))
+  cues = @cues(expr)
   for at, cue in cues {
     invariant as_heard(text) == @read_out(cues[..at])
 
@@ -105,12 +105,12 @@ fn starts_with_numerator(cues: [Cue]) -> Bool {
   next is some(:infix(Operator { level: :over, .. }))
 }
 
-pub fn Speaker.adds_grouping(self, expr: Expr) -> Bool {
-  grouping.cues(@phrase(expr)).has(:start_group)
-}
+pub fn Speaker.cues(self, expr: Expr) -> List<Cue> { grouping.cues(@phrase(expr)) }
+
+pub fn Speaker.adds_grouping(self, expr: Expr) -> Bool { @cues(expr).has(:start_group) }
 
 pub fn Speaker.says_neutral_phrase(self, expr: Expr) -> Bool {
-  grouping.cues(@phrase(expr)).any(cue => @voice.is_neutral_phrase(@words_of(cue)))
+  @cues(expr).any(cue => @voice.is_neutral_phrase(@words_of(cue)))
 }
 
 // Whether it holds something that the skill tests, whatever the words for that are. A product with
@@ -120,7 +120,7 @@ pub fn Speaker.holds_tested(self, expr: Expr) -> Bool {
 
   tested = @voice.tested
   expr.any_part(part => topics_of(part).any(topic => tested.has(topic)))
-    or (tested.has(:symbol(:times)) and grouping.cues(@phrase(expr)).has(:infix(@operator(:times))))
+    or (tested.has(:symbol(:times)) and @cues(expr).has(:infix(@operator(:times))))
 }
 
 // What a skill may test in the expression itself, leaving out those inside it.
@@ -166,39 +166,9 @@ fn Speaker.part_says_digits(self, expr: Expr) -> Bool {
   @part_digits(expr) is not none or @says_digits(expr)
 }
 
-pub spec fn is_whole_number(expr: Expr) -> Bool {
-  expr is :number(numeral) and numeral.decimals.is_empty()
-}
-
-// Whether the two would sound like a mixed number with "and" between them, or like a decimal where
-// that's read as one. The cues tell whether a parenthesis or a grouping phrase is said in between,
-// which the expressions alone don't.
-pub fn Speaker.sound_mixed(self, first: Expr, second: Expr) -> Bool {
-  // Whatever the style and the skill, that's so of a whole number and a fraction that's spoken.
-  claim if second is :fraction(top, bottom)
-      and is_whole_number(first)
-      and is_whole_number(top)
-      and is_whole_number(bottom) {
-    result == (@voice.phrase_for(second) is none)
-  }
-
-  // So it is of a whole number and a decimal below one that's read by place value.
-  claim if is_whole_number(first) and second is :number(numeral) {
-    result == (@names_by_place_value(numeral) and numeral.whole is "" | "0")
-  }
-
-  // It's the grade's style that pupils are used to, even if this question can't be read in it.
-  is_one_decimal = @voice.rules.style.decimals is :place_value
-    and @starts_with_places(second)
-    and @ends_with_whole_part(first)
-  (is_one_decimal or (@ends_with_whole_number(first) and @starts_with_fraction(second)))
-    and grouping.cues(@phrase(first)).last() is some(:value(_))
-    and grouping.cues(@phrase(second)).first() is some(:value(_))
-}
-
 // A denominator, an exponent or a root's argument doesn't count. A decimal or a time does, if
 // a neutral phrase stands for it, and so does a time that's read digit by digit.
-fn Speaker.ends_with_whole_number(self, expr: Expr) -> Bool {
+pub fn Speaker.ends_with_whole_number(self, expr: Expr) -> Bool {
   match expr {
     :number(numeral) => numeral.is_whole() or @hides(expr)
     :time(_, _) => @voice.neutral_for_kind(:times) is not none
@@ -213,7 +183,7 @@ fn Speaker.ends_with_whole_number(self, expr: Expr) -> Bool {
 
 // A decimal needs no grouping phrase as a denominator, an exponent or a root's argument, so a whole
 // number there could begin one.
-fn Speaker.ends_with_whole_part(self, expr: Expr) -> Bool {
+pub fn Speaker.ends_with_whole_part(self, expr: Expr) -> Bool {
   match expr {
     :fraction(_, bottom) => @ends_with_whole_part(bottom) and @phrase(expr) is not :value(_)
     :binary(_, _, last)
@@ -227,7 +197,7 @@ fn Speaker.ends_with_whole_part(self, expr: Expr) -> Bool {
 }
 
 // Whether its words begin with a number of tenths, hundredths or thousandths.
-fn Speaker.starts_with_places(self, expr: Expr) -> Bool {
+pub fn Speaker.starts_with_places(self, expr: Expr) -> Bool {
   if @hidden_fraction(expr) is not none { return false }
   match expr {
     :number(numeral) => numeral.is_below_one() and @place_value_name(numeral) is not none
@@ -273,7 +243,7 @@ pub fn Speaker.starts_with_fraction(self, expr: Expr) -> Bool {
 // Whether a neutral phrase stands for its last value. Digit by digit needn't be asked about, since
 // no number's name goes on after a single digit.
 pub fn Speaker.ends_neutrally(self, expr: Expr) -> Bool {
-  grouping.cues(@phrase(expr)).last() is some(:value(words)) and @voice.is_neutral_phrase(words)
+  @cues(expr).last() is some(:value(words)) and @voice.is_neutral_phrase(words)
 }
 
 // Whether neutral wording hides its first value, or has it read digit by digit.
