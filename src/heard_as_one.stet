@@ -1,4 +1,5 @@
 // Finds two expressions whose numbers may be heard as one, as those of "{300} and {40}" may.
+import ./edges
 import ./numbers
 import ./passage { Passage }
 import ./reading
@@ -19,7 +20,9 @@ pub fn found_in(speaker: Speaker, text: Passage) -> List<Text> {
     before = numbers.named_at_end(speech.heard_words(said[at - 2])) else continue
     after = numbers.named_at_start(speech.heard_words(said[at])) else continue
     if (is_and and before % 100 != 0) or not numbers.names_join(before, after) { continue }
-    if speaker.ends_neutrally(first.expr) or speaker.starts_neutrally(second.expr) { continue }
+    if edges.ends_neutrally(speaker, first.expr) or edges.starts_neutrally(speaker, second.expr) {
+      continue
+    }
 
     if quoted.is_empty() { quoted = set_apart.quoted(speaker, text) }
     joint = if is_and { " and " } else { ", " }

@@ -1,6 +1,7 @@
 // Keeps two expressions that "and" joins from sounding like one number. With nothing added,
 // "{4} and {2/3}" would be heard as 4 2/3, and by place value "{4} and {0.5}" as 4.5.
 import unicode
+import ./edges
 import ./notation { Expr }
 import ./passage { Passage, Piece }
 import ./wording { Speaker }
@@ -18,8 +19,7 @@ spec fn is_whole_number(expr: Expr) -> Bool {
 }
 
 // Whether the two would sound like a mixed number with "and" between them, or like a decimal where
-// that's read as one. The cues tell whether a parenthesis or a grouping phrase is said in between,
-// which the expressions alone don't.
+// that's read as one. A parenthesis or a grouping phrase that's said in between keeps them apart.
 fn sound_like_one_number(speaker: Speaker, first: Expr, second: Expr) -> Bool {
   // Whatever the style and the skill, that's so of a whole number and a fraction that's spoken.
   claim if second is :fraction(top, bottom)
@@ -36,11 +36,13 @@ fn sound_like_one_number(speaker: Speaker, first: Expr, second: Expr) -> Bool {
 
   // It's the grade's style that pupils are used to, even if this question can't be read in it.
   is_decimal = speaker.voice.rules.style.decimals is :place_value
-    and speaker.starts_with_places(second)
-    and speaker.ends_with_whole_part(first)
-  (is_decimal or (speaker.ends_with_whole_number(first) and speaker.starts_with_fraction(second)))
-    and speaker.cues(first).last() is some(:value(_))
-    and speaker.cues(second).first() is some(:value(_))
+    and edges.starts_with_places(speaker, second)
+    and edges.ends_with_whole_part(speaker, first)
+  is_mixed =
+    edges.ends_with_whole_number(speaker, first) and edges.starts_with_fraction(speaker, second)
+  (is_decimal or is_mixed)
+    and edges.ends_with_value(speaker, first)
+    and edges.starts_with_value(speaker, second)
 }
 
 // Whether the piece would end such a number, unless a group that's added just before it is closed.
@@ -91,7 +93,7 @@ pub fn marked(speaker: Speaker, piece: Piece, words: Str) -> Text {
   voice = speaker.voice
   if voice.avoids_naming_fractions() {
     "{voice.symbol_words(:start_group)} {words}, {voice.symbol_words(:end_group)}"
-  } else if piece is :math(math) and speaker.starts_with_fraction(math.expr) {
+  } else if piece is :math(math) and edges.starts_with_fraction(speaker, math.expr) {
     "the fraction {words}"
   } else {
     "the decimal {words}"

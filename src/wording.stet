@@ -5,7 +5,6 @@ import ./grouping { Cue, Level, Operator, Phrase }
 import ./notation { Expr, Hour, Minute }
 import ./numbers { Nameable, Numeral }
 import ./rules { Neutral, Topic }
-import ./speech
 import ./style { Style }
 import ./symbols { Symbol }
 import ./voice { Voice }
@@ -107,6 +106,11 @@ fn starts_with_numerator(cues: [Cue]) -> Bool {
 
 pub fn Speaker.cues(self, expr: Expr) -> List<Cue> { grouping.cues(@phrase(expr)) }
 
+// Returns none unless all of it is said as one value, as "three fourths" is.
+pub fn Speaker.words_as_one_value(self, expr: Expr) -> Text? {
+  if @phrase(expr) is :value(words) { words } else { none }
+}
+
 pub fn Speaker.adds_grouping(self, expr: Expr) -> Bool { @cues(expr).has(:start_group) }
 
 pub fn Speaker.says_neutral_phrase(self, expr: Expr) -> Bool {
@@ -164,106 +168,6 @@ fn Speaker.part_says_digits(self, expr: Expr) -> Bool {
   claim result == @voice.reads_in_fraction(expr, :digit_by_digit)
 
   @part_digits(expr) is not none or @says_digits(expr)
-}
-
-// A denominator, an exponent or a root's argument doesn't count. A decimal or a time does, if
-// a neutral phrase stands for it, and so does a time that's read digit by digit.
-pub fn Speaker.ends_with_whole_number(self, expr: Expr) -> Bool {
-  match expr {
-    :number(numeral) => numeral.is_whole() or @hides(expr)
-    :time(_, _) => @voice.neutral_for_kind(:times) is not none
-    :symbol(_) => @sounds_whole(expr)
-    :binary(_, _, last)
-      | :implied(_, last)
-      | :prefix(:negative | :absolute, last)
-      | :enclosed(_, last, _) => @ends_with_whole_number(last)
-    else => false
-  }
-}
-
-// A decimal needs no grouping phrase as a denominator, an exponent or a root's argument, so a whole
-// number there could begin one.
-pub fn Speaker.ends_with_whole_part(self, expr: Expr) -> Bool {
-  match expr {
-    :fraction(_, bottom) => @ends_with_whole_part(bottom) and @phrase(expr) is not :value(_)
-    :binary(_, _, last)
-      | :implied(_, last)
-      | :mixed(_, last)
-      | :power(_, last)
-      | :prefix(_, last)
-      | :enclosed(_, last, _) => @ends_with_whole_part(last)
-    else => @ends_with_whole_number(expr)
-  }
-}
-
-// Whether its words begin with a number of tenths, hundredths or thousandths.
-pub fn Speaker.starts_with_places(self, expr: Expr) -> Bool {
-  if @hidden_fraction(expr) is not none { return false }
-  match expr {
-    :number(numeral) => numeral.is_below_one() and @place_value_name(numeral) is not none
-    :fraction(_, bottom) if @style.fractions is :ordinal =>
-      bottom.whole_value() is some(10 | 100 | 1000)
-    :fraction(top, _) => @part_digits(top) is none and @starts_with_places(top)
-    :measure(_, _) if expr.is_price() => false
-    :binary(first, _, _)
-      | :implied(first, _)
-      | :power(first, _)
-      | :enclosed(_, first, _)
-      | :percent(first)
-      | :measure(first, _)
-      | :measures(first, _) => @starts_with_places(first)
-    else => false
-  }
-}
-
-// Whether it's a whole number, or neutral wording gives it the very words of one.
-fn Speaker.sounds_whole(self, expr: Expr) -> Bool {
-  if expr is :number(numeral) and numeral.is_whole() { return true }
-  if expr is :time(_, _) and @says_digits(expr) { return true }
-  @voice.neutral_for_kind(:numbers) is some(:words(for_numbers))
-    and @phrase(expr) is :value(words)
-    and speech.heard_words(words) == speech.heard_words(for_numbers)
-}
-
-// A fraction only counts if both parts sound whole, and not if a neutral phrase stands for it.
-pub fn Speaker.starts_with_fraction(self, expr: Expr) -> Bool {
-  match expr {
-    :fraction(top, bottom) =>
-      @sounds_whole(top) and @sounds_whole(bottom) and @hidden_fraction(expr) is none
-    :binary(first, _, _)
-      | :implied(first, _)
-      | :enclosed(_, first, _)
-      | :percent(first)
-      | :measure(first, _)
-      | :measures(first, _) => @starts_with_fraction(first)
-    else => false
-  }
-}
-
-// Whether a neutral phrase stands for its last value. Digit by digit needn't be asked about, since
-// no number's name goes on after a single digit.
-pub fn Speaker.ends_neutrally(self, expr: Expr) -> Bool {
-  @cues(expr).last() is some(:value(words)) and @voice.is_neutral_phrase(words)
-}
-
-// Whether neutral wording hides its first value, or has it read digit by digit.
-pub fn Speaker.starts_neutrally(self, expr: Expr) -> Bool {
-  if @hidden_fraction(expr) is not none { return true }
-  match expr {
-    :number(numeral) => @voice.neutral_for_numeral(numeral) is not none
-    :time(_, _) => @voice.neutral_for_kind(:times) is not none
-    :symbol(symbol) => @voice.tested.has(:symbol(symbol))
-    :letter(_) | :unit(_) | :prefix(_, _) => false
-    :fraction(top, _) => @part_digits(top) is not none or @starts_neutrally(top)
-    :mixed(whole, fraction) => @starts_neutrally(fraction) or @starts_neutrally(:number(whole))
-    :binary(first, _, _)
-      | :implied(first, _)
-      | :power(first, _)
-      | :enclosed(_, first, _)
-      | :percent(first)
-      | :measure(first, _)
-      | :measures(first, _) => @starts_neutrally(first)
-  }
 }
 
 fn Speaker.words_of(self, cue: Cue) -> Text {
@@ -346,7 +250,7 @@ fn Speaker.unit_words(self, unit: Str, is_after_one: Bool) -> Text {
 }
 
 // Whether it's a numeral or a fraction that a neutral phrase stands for.
-fn Speaker.hides(self, expr: Expr) -> Bool {
+pub fn Speaker.hides(self, expr: Expr) -> Bool {
   match expr {
     :number(numeral) => @voice.neutral_for_numeral(numeral) is some(:words(_))
     else => @hidden_fraction(expr) is not none
@@ -511,7 +415,7 @@ fn Speaker.fraction_part(self, expr: Expr) -> Phrase {
 }
 
 // Returns none unless this part of a fraction is read digit by digit just for being one.
-fn Speaker.part_digits(self, expr: Expr) -> Text? {
+pub fn Speaker.part_digits(self, expr: Expr) -> Text? {
   if expr is :number(numeral) | :prefix(:negative, :number(numeral))
       and @voice.neutral(:number(:fractions)) is some(:digit_by_digit) {
     if @voice.neutral_for_numeral(numeral) is none { return numeral.digit_by_digit() }
