@@ -1,15 +1,15 @@
 // Finds what a person should check in a question before its script is used.
-import ./heard_as_one
-import ./labels
+import ./concerns/heard_as_one
+import ./concerns/labels
 import ./measures
 import ./notation { Expr }
 import ./passage { Math, Passage }
-import ./prose_math
+import ./concerns/prose_math
 import ./questions { Block, Choice, Question }
 import ./reading { Speakers }
 import ./set_apart
 import ./speech
-import ./twins
+import ./concerns/twins
 import ./units { Units }
 import ./voice { Voice }
 import ./wording { Speaker }

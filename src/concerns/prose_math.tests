@@ -1,6 +1,6 @@
 // Builds prose from parts that are known to be math or not, and reads the sheet for it.
-import ./helpers
-import ./question_parts
+import ../helpers
+import ../question_parts
 
 const advice = "Proctors may read this in different ways. Write it in words."
 

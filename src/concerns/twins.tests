@@ -1,8 +1,8 @@
 // Puts a decimal and a fraction in one question, and reads the sheet for those that sound the same.
-import ./helpers { heard, rulebook_by_place }
-import ./number_skills
-import ./question_parts
-import ./rules { Rulebook }
+import ../helpers { heard, rulebook_by_place }
+import ../number_skills
+import ../question_parts
+import ../rules { Rulebook }
 
 const advice = "A decimal has the very words of a fraction, which may give the answer away."
 const both = `{0.7} and {7/10} are both "seven tenths"`

@@ -1,9 +1,9 @@
 // Reads the sheet for two expressions whose numbers may run together.
-import ./helpers { listed, rulebook, rulebook_by_place }
-import ./number_skills
-import ./numbers { Nameable }
-import ./question_parts
-import ./rules { Rulebook }
+import ../helpers { listed, rulebook, rulebook_by_place }
+import ../number_skills
+import ../numbers { Nameable }
+import ../question_parts
+import ../rules { Rulebook }
 
 const advice = "Two numbers may be heard as one. Put a word between them."
 

@@ -1,11 +1,11 @@
 // Finds two expressions whose numbers may be heard as one, as those of "{300} and {40}" may.
-import ./edges
-import ./numbers
-import ./passage { Passage }
-import ./reading
-import ./set_apart
-import ./speech
-import ./wording { Speaker }
+import ../edges
+import ../numbers
+import ../passage { Passage }
+import ../reading
+import ../set_apart
+import ../speech
+import ../wording { Speaker }
 
 // Each such pair, with its words.
 pub fn found_in(speaker: Speaker, text: Passage) -> List<Text> {

@@ -1,8 +1,8 @@
 // Lays choices out as a booklet might, and reads the sheet for any that were lost.
-import ./concerns
-import ./helpers { question_of, rulebook }
-import ./question_parts
-import ./questions { Question }
+import ../concerns
+import ../helpers { question_of, rulebook }
+import ../question_parts
+import ../questions { Question }
 
 fn is_listed(question: Question) -> Bool {
   concerns.of(question).any(concern => concern.kind is :odd_choices)

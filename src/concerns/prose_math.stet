@@ -1,7 +1,7 @@
 // Finds what's outside braces but may be math, which proctors would read in different ways.
 // Refusing it would also refuse ordinary sentences, so the review sheet asks about it instead.
 import unicode
-import ./passage { Passage }
+import ../passage { Passage }
 
 // Tests print these in capitals for emphasis.
 const stressed_words: List<Text> = ["NOT", "ALL", "BEST", "MOST", "LEAST", "EXCEPT", "TWO", "THREE"]

@@ -1,12 +1,12 @@
 // Finds a decimal that place value gives the very words of a fraction or a mixed number in the same
 // question, as 0.7 has those of 7/10. Reading them aloud tells the pupil that they're equal.
-import ./notation { Expr }
-import ./numbers { Numeral }
-import ./passage { Math }
-import ./questions { Block, Question }
-import ./reading { Speakers }
-import ./style
-import ./wording { Speaker }
+import ../notation { Expr }
+import ../numbers { Numeral }
+import ../passage { Math }
+import ../questions { Block, Question }
+import ../reading { Speakers }
+import ../style
+import ../wording { Speaker }
 
 data Named { value: Expr, words: Text }
 

@@ -1,7 +1,7 @@
 // Finds what looks like a label inside a choice, as when choices were pasted in two columns.
 import unicode
-import ./passage { Passage }
-import ./questions { Block, Choice }
+import ../passage { Passage }
+import ../questions { Block, Choice }
 
 pub fn may_hide_another(choice: Choice) -> Bool {
   choice.body.flat_map(typed_lines).any(line => has_label(line.trim_end().char_list()))
