@@ -15,6 +15,17 @@ pub fn Passage.maths(self) -> List<Math> {
   @pieces.filter_map(piece => if piece is :math(math) { math } else { none })
 }
 
+// The prose, with = for each sign that has braces of its own, and 0 for each other expression.
+// Prose can't have either of those characters itself.
+pub fn Passage.outline(self) -> Text {
+  @pieces
+    .map(piece => match piece {
+      :prose(prose) => prose
+      :math(math) => if math.is_sign() { "=" } else { "0" }
+    })
+    .join("")
+}
+
 fn Math.is_sign(self) -> Bool { @expr is :symbol(symbol) and symbol.is_sign() }
 
 // The first sign that has braces of its own and a value beside it, as in {2} {+} {3}.
@@ -54,8 +65,9 @@ pub fn parse(text: Str, units: Units) -> Passage {
     }
   }
 
-  check_marks(pieces)
-  Passage { pieces }
+  parsed = Passage { pieces }
+  check_marks(parsed.outline())
+  parsed
 }
 
 pub fn parse_math(source: Str, units: Units) -> Math {
@@ -112,15 +124,7 @@ fn is_punctuation(c: Char) -> Bool {
 }
 
 // Refuses punctuation that stands for something to say, as in "{2}, ?, {6}" or {6}" of ribbon.
-fn check_marks(pieces: [Piece]) {
-  // Prose has neither of the characters that stand for its expressions here.
-  outline = pieces
-    .map(piece => match piece {
-      :prose(prose) => prose
-      :math(math) => if math.is_sign() { "=" } else { "0" }
-    })
-    .join("")
-
+fn check_marks(outline: Str) {
   if outline.chars.all(is_punctuation) and outline.chars.first() is some(mark) { fail stray(mark) }
   refuse_bare_marks(outline.words().list())
   refuse_primes(outline.char_list())

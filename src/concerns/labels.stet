@@ -1,6 +1,5 @@
 // Finds what looks like a label inside a choice, as when choices were pasted in two columns.
 import unicode
-import ../passage { Passage }
 import ../questions { Block, Choice }
 
 pub fn may_hide_another(choice: Choice) -> Bool {
@@ -10,22 +9,17 @@ pub fn may_hide_another(choice: Choice) -> Bool {
 // The block's lines as they're laid out in the questions file.
 fn typed_lines(block: Block) -> List<Text> {
   match block {
-    :text(text) => [outline(text)]
+    :text(text) => [text.outline()]
     :table(table) => {
       rows = if table.is_sideways {
-        List.filled_by(table.lines[0].size, at => table.lines.map(column => outline(column[at])))
+        List.filled_by(table.lines[0].size, at => table.lines.map(column => column[at].outline()))
       } else {
-        table.lines.map(row => row.map(outline))
+        table.lines.map(row => row.map(cell => cell.outline()))
       }
 
-      [outline(table.title)] + rows.map(cells => cells.join(" "))
+      [table.title.outline()] + rows.map(cells => cells.join(" "))
     }
   }
-}
-
-// The prose, with a 0 for each expression.
-fn outline(text: Passage) -> Text {
-  text.pieces.map(piece => if piece is :prose(prose) { prose } else { "0" }).join("")
 }
 
 // A label needs more after it on its line, but no space. The letters of "A.M." aren't labels.
