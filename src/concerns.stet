@@ -151,7 +151,7 @@ fn find(kind: Kind, question: Question, speakers: Speakers, all: [Spoken]) -> Li
     :echoed_choice => unless_empty(echoed_choices(question, speakers))
     :twins => unless_empty(Set.of(twins.found_in(question, speakers)).keys())
     :alike_choices => unless_empty(alike_choices(question, speakers.choices))
-    :odd_choices => only_if(has_odd_choices(question))
+    :odd_choices => only_if(labels.are_odd(question.choices))
     :grouping => readings(all.filter(spoken => spoken.speaker.adds_grouping(spoken.math.expr)))
     :set_apart => {
       pairs = pairs_set_apart(speakers.stem, question.stem)
@@ -291,21 +291,6 @@ fn alike_choices(question: Question, speaker: Speaker) -> List<Text> {
   }
 
   by_sound.values().filter(alike => alike.size > 1).map(alike => "choices {alike.join(", ")}")
-}
-
-// Some tests label every other question's choices F, G, H and J, so skipping I isn't odd.
-fn has_odd_choices(question: Question) -> Bool {
-  if question.choices.any(labels.may_hide_another) { return true }
-
-  used = Text.from_chars(question.choices.map(choice => choice.label))
-  last = question.choices.last() else return false
-  unused =
-    "ABCDEFGHIJKLMNOPQRSTUVWXYZ".strip_prefix(used) else "FGHJK".strip_prefix(used) else return true
-  if used.size == 1 { return true }
-
-  // A colon only marks a label if that's the next one, and it's in the last choice.
-  next = unused.chars.first() else return false
-  prose_in(last.body).any(prose => prose.contains(" {next}: "))
 }
 
 // Such as 5m, which is read as a product, and (1/2) h, which is read as hours.

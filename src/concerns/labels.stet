@@ -1,7 +1,30 @@
-// Finds what looks like a label inside a choice, as when choices were pasted in two columns.
+// Finds choices that may have been lost: their labels skip or go back, or one of them holds what
+// looks like another's label, as when choices were pasted in two columns.
 import unicode
 import ../questions { Block, Choice }
 
+pub fn are_odd(choices: [Choice]) -> Bool {
+  last = choices.last() else return false
+  unused = labels_after(choices) else return true
+  choices.size == 1
+    or choices.any(may_hide_another)
+    or (unused.chars.first() is some(next) and has_label_with_colon(last, next))
+}
+
+// Returns none unless the choices' labels are the first ones, in order. Some tests label every
+// other question's choices F, G, H and J, so skipping I isn't odd.
+fn labels_after(choices: [Choice]) -> Text? {
+  used = Text.from_chars(choices.map(choice => choice.label))
+  "ABCDEFGHIJKLMNOPQRSTUVWXYZ".strip_prefix(used) else "FGHJK".strip_prefix(used)
+}
+
+// A colon is common in prose, as in "Plan C: save". So it only marks the label that would come
+// next, in the last choice, and between two spaces of one text or cell.
+fn has_label_with_colon(last: Choice, next: Char) -> Bool {
+  questions.passages(last.body).any(text => text.outline().contains(" {next}: "))
+}
+
+// Any capital may be a label before a full stop or a parenthesis, in any choice.
 pub fn may_hide_another(choice: Choice) -> Bool {
   choice.body.flat_map(typed_lines).any(line => has_label(line.trim_end().char_list()))
 }

@@ -71,3 +71,16 @@ test "a table's row is one line, and the next row or text is another" {
   expect is_listed(question_of(start + "| C. | b |\n| c | d |", book))
   expect not is_listed(question_of(start + "| a | C. |\n| c | d |\n| C. | |\ntext: Stop.", book))
 }
+
+fn is_listed_with(last_choice: Str) -> Bool {
+  is_listed(question_of("text: Pick.\nA. Plan C: save\nB. {last_choice}", rulebook()))
+}
+
+test is_listed_with {
+  "red C: dog"                           => true
+  "red\ntable:\n| a |\n| red C: b |"     => true
+  "red D: dog"                           => false
+  "C: dog"                               => false
+  "red C:dog"                            => false
+  "red\ntable:\n| a | C: b |\n| c | d |" => false
+}
