@@ -1,39 +1,39 @@
 // Finds what a person should check in a question before its script is used.
+import ./concerns/echoes
 import ./concerns/heard_as_one
 import ./concerns/labels
-import ./measures
+import ./concerns/place_value_giveaways
+import ./concerns/prose_math
+import ./concerns/sounds
 import ./notation { Expr }
 import ./passage { Math, Passage }
-import ./concerns/prose_math
-import ./questions { Block, Choice, Question }
+import ./questions { Block, Question }
 import ./reading { Speakers }
 import ./set_apart
-import ./speech
-import ./concerns/twins
 import ./units { Units }
 import ./voice { Voice }
 import ./wording { Speaker }
 
-pub table Kind   | advice: Str {
-  neutral        | "Neutral wording is used. Check that the rest of the question doesn't give it away."
-  neutral_unused | "The skill tests reading something that isn't in braces here. Check the skill."
-  stand_out      | "These choices may stand out, since only they have a neutral phrase."
-  echoed_choice  | "A choice sounds like a part of the question, which may give the answer away."
-  twins          | "A decimal has the very words of a fraction, which may give the answer away."
-  alike_choices  | "Some choices sound the same, so the pupil has to follow them on the page."
-  odd_choices    | "There is only one choice, a line may hold two, or the labels skip or go back. They are read as printed."
-  grouping       | "A grouping phrase that isn't printed is added."
-  set_apart      | "Words are added, so that two numbers don't sound like one mixed number."
-  heard_as_one   | "Two numbers may be heard as one. Put a word between them."
-  style          | "A longer style is used, so that the whole question is read the same way."
-  letter_or_unit | "A letter may be a variable or a unit. Check that it is read as the right one."
-  spelled        | "Letters that may be a word are read one at a time."
-  time           | "This is read as a time of day. A ratio needs spaces around its colon."
-  digits         | "A number with a leading zero, or too long to name, is read digit by digit."
-  prose_math     | "Proctors may read this in different ways. Write it in words."
-  inches         | "The word \"in\" follows an expression. If it means inches, put it in the braces."
-  table          | "A table is read. Check that its headings are the ones that the script names."
-  picture        | "The text may mention a picture, which the script doesn't describe."
+pub table Kind     | advice: Str {
+  neutral          | "Neutral wording is used. Check that the rest of the question doesn't give it away."
+  neutral_unused   | "The skill tests reading something that isn't in braces here. Check the skill."
+  stand_out        | "These choices may stand out, since only they have a neutral phrase."
+  echoed_choice    | "A choice sounds like a part of the question, which may give the answer away."
+  place_value_pair | "A decimal has the very words of a fraction, which may give the answer away."
+  alike_choices    | "Some choices sound the same, so the pupil has to follow them on the page."
+  odd_choices      | "There is only one choice, a line may hold two, or the labels skip or go back. They are read as printed."
+  grouping         | "A grouping phrase that isn't printed is added."
+  set_apart        | "Words are added, so that two numbers don't sound like one mixed number."
+  heard_as_one     | "Two numbers may be heard as one. Put a word between them."
+  style            | "A longer style is used, so that the whole question is read the same way."
+  letter_or_unit   | "A letter may be a variable or a unit. Check that it is read as the right one."
+  spelled          | "Letters that may be a word are read one at a time."
+  time             | "This is read as a time of day. A ratio needs spaces around its colon."
+  digits           | "A number with a leading zero, or too long to name, is read digit by digit."
+  prose_math       | "Proctors may read this in different ways. Write it in words."
+  inches           | "The word \"in\" follows an expression. If it means inches, put it in the braces."
+  table            | "A table is read. Check that its headings are the ones that the script names."
+  picture          | "The text may mention a picture, which the script doesn't describe."
 }
 
 pub data Concern { kind: Kind, details: List<Text> }
@@ -95,7 +95,9 @@ pub fn of(question: Question) -> List<Concern> {
     == has_numbers_heard_as_one(question, reading.speakers_for(question))
 
   // Place value gives no decimal a fraction's words unless this says so, wherever the two are.
-  claim if twins.are_in(question, reading.speakers_for(question)) { raises(result, :twins) }
+  claim if place_value_giveaways.has_pair(question, reading.speakers_for(question)) {
+    raises(result, :place_value_pair)
+  }
 
   // No choice is passed over in the search for another's label.
   claim if any choice in question.choices { labels.may_hide_another(choice) } {
@@ -135,7 +137,10 @@ fn find(kind: Kind, question: Question, speakers: Speakers, all: [Spoken]) -> Li
     (result is not none) == has_numbers_heard_as_one(question, speakers)
   }
 
-  claim if kind is :twins and twins.are_in(question, speakers) { result is not none }
+  claim if kind is :place_value_pair and place_value_giveaways.has_pair(question, speakers) {
+    result is not none
+  }
+
   claim if kind is :odd_choices
       and any choice in question.choices { labels.may_hide_another(choice) } {
     result is not none
@@ -148,9 +153,10 @@ fn find(kind: Kind, question: Question, speakers: Speakers, all: [Spoken]) -> Li
     :neutral_unused =>
       only_if(not question.voice.tested.is_empty() and neutrally_worded(all, question).is_empty())
     :stand_out => unless_empty(choices_that_stand_out(question, speakers.choices))
-    :echoed_choice => unless_empty(echoed_choices(question, speakers))
-    :twins => unless_empty(Set.of(twins.found_in(question, speakers)).keys())
-    :alike_choices => unless_empty(alike_choices(question, speakers.choices))
+    :echoed_choice => unless_empty(echoes.of_question(question, speakers))
+    :place_value_pair =>
+      unless_empty(Set.of(place_value_giveaways.pairs(question, speakers)).keys())
+    :alike_choices => unless_empty(echoes.of_each_other(question, speakers.choices))
     :odd_choices => only_if(labels.are_odd(question.choices))
     :grouping => readings(all.filter(spoken => spoken.speaker.adds_grouping(spoken.math.expr)))
     :set_apart => {
@@ -178,9 +184,11 @@ fn find(kind: Kind, question: Question, speakers: Speakers, all: [Spoken]) -> Li
     :inches => only_if(has_bare_inches(blocks))
     :table => only_if(blocks.any(block => block is :table(_)))
     :picture => {
-      prose = prose_sound(blocks)
+      prose = sounds.of_prose(blocks)
       only_if(
-        picture_words.any(word => prose.contains(sound(word)) or prose.contains(sound("{word}s")))
+        picture_words.any(
+          word => prose.contains(sounds.of(word)) or prose.contains(sounds.of("{word}s"))
+        )
       )
     }
   }
@@ -228,20 +236,6 @@ fn pairs_heard_as_one(speaker: Speaker, blocks: [Block]) -> List<Text> {
   questions.passages(blocks).flat_map(text => heard_as_one.found_in(speaker, text))
 }
 
-// The words as they're heard, with a space around each, so that `contains` finds whole words.
-fn sound(text: Str) -> Text { " {speech.heard_words(text).join(" ")} " }
-
-fn blocks_sound(speaker: Speaker, blocks: [Block]) -> Text {
-  sound(reading.block_lines(speaker, blocks).map(line => line.words).join(" "))
-}
-
-fn prose_in(blocks: [Block]) -> List<Text> {
-  pieces = questions.passages(blocks).flat_map(text => text.pieces)
-  pieces.filter_map(piece => if piece is :prose(prose) { prose } else { none })
-}
-
-fn prose_sound(blocks: [Block]) -> Text { prose_in(blocks).map(prose => sound(prose)).join("|") }
-
 fn choices_that_stand_out(question: Question, speaker: Speaker) -> List<Text> {
   with_phrase = question.choices.filter(
     choice => questions.maths(choice.body).any(math => speaker.says_neutral_phrase(math.expr))
@@ -249,48 +243,6 @@ fn choices_that_stand_out(question: Question, speaker: Speaker) -> List<Text> {
 
   if with_phrase.size == question.choices.size { return [] }
   with_phrase.map(choice => "choice {choice.label}")
-}
-
-// The sound of each expression in the blocks, and of each measure as it describes a thing.
-fn math_sounds(speaker: Speaker, blocks: [Block]) -> List<Text> {
-  describing = questions.passages(blocks).flat_map(measures.found_in)
-  questions.maths(blocks).map(math => sound(speaker.say(math.expr)))
-    + describing.map(expr => sound(speaker.all_singular().say(expr)))
-}
-
-// Whether the choice would sound like one of the question's expressions without place value too.
-fn is_echo_with_point(question: Question, speakers: Speakers, choice: Choice) -> Bool {
-  speakers.stem.style.decimals is :point
-    or math_sounds(speakers.stem.without_place_value(), question.stem)
-      .has(blocks_sound(speakers.choices.without_place_value(), choice.body))
-}
-
-// Choices that are in symbols where the question has words, or the other way around, or that place
-// value makes sound like a part of it, as with 7/10 and 0.7. Reading them aloud does the matching
-// for the pupil.
-fn echoed_choices(question: Question, speakers: Speakers) -> List<Text> {
-  stem_prose = prose_sound(question.stem)
-  stem_maths = math_sounds(speakers.stem, question.stem)
-  question.choices.filter_map(choice => {
-    heard = blocks_sound(speakers.choices, choice.body)
-    is_echo = if questions.maths(choice.body).is_empty() {
-      stem_maths.has(heard)
-    } else {
-      stem_prose.contains(heard)
-        or (stem_maths.has(heard) and not is_echo_with_point(question, speakers, choice))
-    }
-
-    if is_echo { "choice {choice.label}" } else { none }
-  })
-}
-
-fn alike_choices(question: Question, speaker: Speaker) -> List<Text> {
-  var by_sound = Map<Text, List<Text>>()
-  for choice in question.choices {
-    by_sound.get_or_insert(blocks_sound(speaker, choice.body), []).push("{choice.label}")
-  }
-
-  by_sound.values().filter(alike => alike.size > 1).map(alike => "choices {alike.join(", ")}")
 }
 
 // Such as 5m, which is read as a product, and (1/2) h, which is read as hours.
@@ -305,7 +257,7 @@ fn may_be_unit_or_letter(expr: Expr, units: Units) -> Bool {
 
 // Such as that of "Length (m)", which a proctor may or may not call meters.
 fn unit_letters_in_prose(blocks: [Block], units: Units) -> List<Text> {
-  words = prose_in(blocks).flat_map(prose => passage.parenthesized(prose))
+  words = questions.prose(blocks).flat_map(prose => passage.parenthesized(prose))
   letters = Set.of(words.filter(word => notation.is_one_letter(word) and units.has(word)))
   letters.map(letter => "({letter}) is left as a letter")
 }

@@ -152,16 +152,23 @@ test "a choice is listed if only place value makes it sound like a part of the q
     ("0.7 m", "7/10 m", tenths),
   )
   lines = "text: Which equals \{{stem}}?\nA. \{7/1000}\nB. \{{choice}}"
-  expect by_place(lines) == "echoed_choice: choice B; twins: {pair}"
+  expect by_place(lines) == "echoed_choice: choice B; place_value_pair: {pair}"
   expect found(lines) == ""
 
   // Here the page shows the match too.
   expect by_place("text: Is \{{stem}} or \{1} more?\nA. \{{stem}}\nB. \{1}") == ""
 }
 
+test "each of place value's two boxes is raised where the other isn't" {
+  expect by_place("text: Which equals \{0.7}?\nA. \{7} tenths\nB. \{7}")
+    == "echoed_choice: choice A"
+  expect by_place(`text: Is {0.7 = 7/10}?`)
+    == `place_value_pair: {0.7} and {7/10} are both "seven tenths"`
+}
+
 test "the other concerns go by the place-value words" {
   expect by_place("text: Pick.\nA. \{0.7}\nB. \{7/10}")
-    == `twins: {0.7} and {7/10} are both "seven tenths"; alike_choices: choices A, B`
+    == `place_value_pair: {0.7} and {7/10} are both "seven tenths"; alike_choices: choices A, B`
   expect by_place("text: Which is seven tenths?\nA. \{0.7}\nB. \{0.07}")
     == "echoed_choice: choice A"
   expect by_place(`text: {3.14} or {3.1416}`) == `style: {3.14} is "three point one four"`

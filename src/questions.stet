@@ -93,6 +93,11 @@ pub fn maths(blocks: [Block]) -> List<Math> {
   passages(blocks).flat_map(text => text.maths())
 }
 
+pub fn prose(blocks: [Block]) -> List<Text> {
+  pieces = passages(blocks).flat_map(text => text.pieces)
+  pieces.filter_map(piece => if piece is :prose(words) { words } else { none })
+}
+
 // A line that isn't blank or a comment. A table's row has the key "|", and a choice its label.
 data Line { number: Int, key: Str, value: Str }
 

@@ -112,7 +112,7 @@ END
 test "$(grep -ow 'decimal' scripts/grade-K-script.txt | wc -l)" = 20000
 
 # Very many decimals and their mixed numbers, and a very long choice and table that end in a label.
-cat > twins.txt <<END
+cat > pairs.txt <<END
 grade: K
 question: 1
 skill: s0
@@ -124,6 +124,6 @@ sideways table:
 $(repeat '| a | C. |\n' 20000)
 | C. | b |
 END
-"$PROGRAM" write twins.txt --rules place-value.txt --out scripts
+"$PROGRAM" write pairs.txt --rules place-value.txt --out scripts
 test "$(grep -c '^      - .* are both' scripts/grade-K-review.txt)" = 20001
 grep -q 'a line may hold two' scripts/grade-K-review.txt

@@ -1,12 +1,25 @@
-// Finds a decimal that place value gives the very words of a fraction or a mixed number in the same
-// question, as 0.7 has those of 7/10. Reading them aloud tells the pupil that they're equal.
+// Finds where a place-value name gives an answer away. By place value 0.7 has the very words of
+// 7/10, so reading them aloud tells the pupil that they're equal.
+//
+// There are two searches, each for its own box, since each finds what the other can't. `pairs`
+// compares single numbers anywhere, as in {0.7 = 7/10}. `causes_echo` compares a whole choice with
+// a whole expression, so it finds "{7} tenths" under {0.7}. A question may get both boxes.
 import ../notation { Expr }
 import ../numbers { Numeral }
 import ../passage { Math }
-import ../questions { Block, Question }
+import ../questions { Block, Choice, Question }
 import ../reading { Speakers }
 import ../style
 import ../wording { Speaker }
+import ./sounds
+
+// For a choice that sounds like one of the question's expressions: whether it wouldn't with
+// "point".
+pub fn causes_echo(question: Question, speakers: Speakers, choice: Choice) -> Bool {
+  speakers.stem.style.decimals is :place_value
+    and not sounds.of_maths(speakers.stem.without_place_value(), question.stem)
+      .has(sounds.of_blocks(speakers.choices.without_place_value(), choice.body))
+}
 
 data Named { value: Expr, words: Text }
 
@@ -35,7 +48,7 @@ spec fn has_fraction(speaker: Speaker, blocks: [Block], words: Text) -> Bool {
 }
 
 // Whether a decimal and a fraction have the same words, each in its own part of the question.
-pub spec fn are_in(question: Question, speakers: Speakers) -> Bool {
+pub spec fn has_pair(question: Question, speakers: Speakers) -> Bool {
   any words: Text {
     (has_decimal(speakers.stem, question.stem, words)
         or has_decimal(speakers.choices, question.choice_blocks(), words))
@@ -45,8 +58,8 @@ pub spec fn are_in(question: Question, speakers: Speakers) -> Bool {
 }
 
 // Each such pair, with its words.
-pub fn found_in(question: Question, speakers: Speakers) -> List<Text> {
-  claim if are_in(question, speakers) { not result.is_empty() }
+pub fn pairs(question: Question, speakers: Speakers) -> List<Text> {
+  claim if has_pair(question, speakers) { not result.is_empty() }
 
   if speakers.stem.style.decimals is :point and speakers.choices.style.decimals is :point {
     return []
@@ -57,7 +70,7 @@ pub fn found_in(question: Question, speakers: Speakers) -> List<Text> {
   decimals = all.filter(named => named.value is :number(_))
   fractions =
     Map.of(all.filter(named => named.value is not :number(_)), named => (named.words, named.value))
-  prove if are_in(question, speakers) {
+  prove if has_pair(question, speakers) {
     any decimal in decimals {
       any named in all {
         named.value is not :number(_) and named.words == decimal.words
