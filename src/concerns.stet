@@ -1,17 +1,18 @@
-// Finds what a person should check in a question before its script is used.
+// Finds what a person should check in a question before its script is used. Each concern that takes
+// more than a line to find has its search in concerns/, apart from that of set_apart.stet.
 import ./concerns/echoes
 import ./concerns/heard_as_one
 import ./concerns/labels
+import ./concerns/neutral_wording
+import ./concerns/pictures
 import ./concerns/place_value_giveaways
 import ./concerns/prose_math
-import ./concerns/sounds
-import ./notation { Expr }
+import ./concerns/spoken { Spoken, having }
+import ./concerns/unclear_letters
 import ./passage { Math, Passage }
 import ./questions { Block, Question }
 import ./reading { Speakers }
 import ./set_apart
-import ./units { Units }
-import ./voice { Voice }
 import ./wording { Speaker }
 
 pub table Kind     | advice: Str {
@@ -37,28 +38,6 @@ pub table Kind     | advice: Str {
 }
 
 pub data Concern { kind: Kind, details: List<Text> }
-
-const picture_words: List<Text> = [
-  "picture", "figure", "diagram", "graph", "plot", "chart", "grid", "number line", "shaded",
-]
-
-// An expression, and the speaker for its part of the question.
-data Spoken { math: Math, speaker: read Speaker }
-
-fn Spoken.words(self) -> Text { @speaker.say(@math.expr) }
-
-fn spoken_in(blocks: [Block], speaker: Speaker) -> List<Spoken> {
-  from speaker
-  claim every math: Math {
-    if questions.is_printed_in(blocks, math) {
-      any spoken in result {
-        spoken.math == math and spoken.speaker.voice.tested == speaker.voice.tested
-      }
-    }
-  }
-
-  questions.maths(blocks).map(math => Spoken { math, speaker })
-}
 
 spec fn raises(found: [Concern], kind: Kind) -> Bool {
   any concern in found { concern.kind == kind }
@@ -113,8 +92,8 @@ pub fn of(question: Question) -> List<Concern> {
   }
 
   speakers = reading.speakers_for(question)
-  all = spoken_in(question.stem, speakers.stem)
-    + spoken_in(question.choice_blocks(), speakers.choices)
+  all = spoken.found_in(speakers.stem, question.stem)
+    + spoken.found_in(speakers.choices, question.choice_blocks())
   Kind.all.filter_map(kind => Concern { kind, details: try find(kind, question, speakers, all) })
 }
 
@@ -125,11 +104,11 @@ fn find(kind: Kind, question: Question, speakers: Speakers, all: [Spoken]) -> Li
   }
 
   claim if kind is :neutral {
-    (result is none) == neutrally_worded(all, question).is_empty()
+    (result is none) == neutral_wording.used_in(all, question).is_empty()
   }
 
   claim if kind is :neutral_unused and not question.voice.tested.is_empty() {
-    (result is not none) == neutrally_worded(all, question).is_empty()
+    (result is not none) == neutral_wording.used_in(all, question).is_empty()
   }
 
   claim if kind is :prose_math { (result is not none) == has_prose_math(question) }
@@ -149,16 +128,18 @@ fn find(kind: Kind, question: Question, speakers: Speakers, all: [Spoken]) -> Li
   blocks = question.blocks()
   units = question.voice.rules.units
   match kind {
-    :neutral => readings(neutrally_worded(all, question))
-    :neutral_unused =>
-      only_if(not question.voice.tested.is_empty() and neutrally_worded(all, question).is_empty())
-    :stand_out => unless_empty(choices_that_stand_out(question, speakers.choices))
+    :neutral => readings(neutral_wording.used_in(all, question))
+    :neutral_unused => only_if(
+      not question.voice.tested.is_empty() and neutral_wording.used_in(all, question).is_empty()
+    )
+    :stand_out => unless_empty(neutral_wording.choices_that_stand_out(question, speakers.choices))
     :echoed_choice => unless_empty(echoes.of_question(question, speakers))
     :place_value_pair =>
       unless_empty(Set.of(place_value_giveaways.pairs(question, speakers)).keys())
     :alike_choices => unless_empty(echoes.of_each_other(question, speakers.choices))
     :odd_choices => only_if(labels.are_odd(question.choices))
-    :grouping => readings(all.filter(spoken => spoken.speaker.adds_grouping(spoken.math.expr)))
+    :grouping =>
+      readings(all.filter(each_one => each_one.speaker.adds_grouping(each_one.math.expr)))
     :set_apart => {
       pairs = pairs_set_apart(speakers.stem, question.stem)
         + pairs_set_apart(speakers.choices, question.choice_blocks())
@@ -169,28 +150,19 @@ fn find(kind: Kind, question: Question, speakers: Speakers, all: [Spoken]) -> Li
         + pairs_heard_as_one(speakers.choices, question.choice_blocks())
       unless_empty(Set.of(pairs).keys())
     }
-    :style => readings(all.filter(spoken => has_longer_style(spoken)))
-    :letter_or_unit => {
-      in_braces = readings(having(all, part => may_be_unit_or_letter(part, units))) else []
-      unless_empty(in_braces + unit_letters_in_prose(blocks, units))
-    }
-    :spelled => readings(having(all, part => trailing_letters(part) >= 3))
+    :style => readings(all.filter(each_one => each_one.has_longer_style()))
+    :letter_or_unit =>
+      unless_empty(Set.of(unclear_letters.variables_or_units(all, blocks, units)).keys())
+    :spelled => readings(having(all, unclear_letters.may_spell_a_word))
     :time => readings(having(all, part => part is :time(_, _)))
     :digits => readings(having(all, part => part is :number(numeral) and not numeral.has_name()))
     :prose_math => {
       typed = questions.passages(blocks).flat_map(text => prose_math.found_in(text))
       unless_empty(Set.of(typed).keys())
     }
-    :inches => only_if(has_bare_inches(blocks))
+    :inches => only_if(unclear_letters.may_have_inches(blocks))
     :table => only_if(blocks.any(block => block is :table(_)))
-    :picture => {
-      prose = sounds.of_prose(blocks)
-      only_if(
-        picture_words.any(
-          word => prose.contains(sounds.of(word)) or prose.contains(sounds.of("{word}s"))
-        )
-      )
-    }
+    :picture => only_if(pictures.may_be_mentioned(blocks))
   }
 }
 
@@ -203,29 +175,7 @@ fn unless_empty(take details: List<Text>) -> List<Text>? {
 }
 
 fn readings(all: [Spoken]) -> List<Text>? {
-  unless_empty(Set.of(all.map(spoken => "\{{spoken.math.source}} is \"{spoken.words()}\"")).keys())
-}
-
-fn having(all: [Spoken], passes: fn(Expr) -> Bool) -> List<Spoken> {
-  all.filter(spoken => spoken.math.expr.any_part(passes))
-}
-
-// Those that hold what's tested, and any others whose words the skill changes.
-fn neutrally_worded(all: [Spoken], question: Question) -> List<Spoken> {
-  claim if any spoken in all { spoken.speaker.voice.tests_a_part_of(spoken.math.expr) } {
-    not result.is_empty()
-  }
-
-  ordinary = Speaker(Voice.ordinary(question.voice.rules), all.map(spoken => spoken.math.expr))
-  all.filter(spoken => {
-    expr = spoken.math.expr
-    spoken.speaker.holds_tested(expr) or spoken.words() != ordinary.say(expr)
-  })
-}
-
-fn has_longer_style(spoken: Spoken) -> Bool {
-  expr = spoken.math.expr
-  Speaker(spoken.speaker.voice, [expr]).say(expr) != spoken.words()
+  unless_empty(Set.of(all.map(each_one => each_one.quoted())).keys())
 }
 
 fn pairs_set_apart(speaker: Speaker, blocks: [Block]) -> List<Text> {
@@ -234,48 +184,4 @@ fn pairs_set_apart(speaker: Speaker, blocks: [Block]) -> List<Text> {
 
 fn pairs_heard_as_one(speaker: Speaker, blocks: [Block]) -> List<Text> {
   questions.passages(blocks).flat_map(text => heard_as_one.found_in(speaker, text))
-}
-
-fn choices_that_stand_out(question: Question, speaker: Speaker) -> List<Text> {
-  with_phrase = question.choices.filter(
-    choice => questions.maths(choice.body).any(math => speaker.says_neutral_phrase(math.expr))
-  )
-
-  if with_phrase.size == question.choices.size { return [] }
-  with_phrase.map(choice => "choice {choice.label}")
-}
-
-// Such as 5m, which is read as a product, and (1/2) h, which is read as hours.
-fn may_be_unit_or_letter(expr: Expr, units: Units) -> Bool {
-  match expr {
-    :implied(amount, :letter(letter) | :power(:letter(letter), _)) =>
-      amount.is_unsigned_number() and units.has("{letter}")
-    :measure(amount, unit) => notation.is_one_letter(unit) and not amount.is_unsigned_number()
-    else => false
-  }
-}
-
-// Such as that of "Length (m)", which a proctor may or may not call meters.
-fn unit_letters_in_prose(blocks: [Block], units: Units) -> List<Text> {
-  words = questions.prose(blocks).flat_map(prose => passage.parenthesized(prose))
-  letters = Set.of(words.filter(word => notation.is_one_letter(word) and units.has(word)))
-  letters.map(letter => "({letter}) is left as a letter")
-}
-
-fn trailing_letters(expr: Expr) -> Int {
-  match expr {
-    :letter(_) => 1
-    :implied(left, :letter(_)) => trailing_letters(left) + 1
-    else => 0
-  }
-}
-
-fn has_bare_inches(blocks: [Block]) -> Bool {
-  for text in questions.passages(blocks) {
-    for at, piece in text.pieces {
-      if at > 0 and piece is :prose(prose) and passage.leading_word(prose) == "in" { return true }
-    }
-  }
-
-  false
 }

@@ -1,4 +1,5 @@
 import ./helpers { question_of, rulebook }
+import ./units
 
 const district = `
   skill adding
