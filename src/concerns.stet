@@ -10,7 +10,7 @@ import ./concerns/prose_math
 import ./concerns/spoken { Spoken, having }
 import ./concerns/unclear_letters
 import ./passage { Math, Passage }
-import ./questions { Block, Question }
+import ./questions { Question }
 import ./reading { Speakers }
 import ./set_apart
 import ./wording { Speaker }
@@ -92,8 +92,7 @@ pub fn of(question: Question) -> List<Concern> {
   }
 
   speakers = reading.speakers_for(question)
-  all = spoken.found_in(speakers.stem, question.stem)
-    + spoken.found_in(speakers.choices, question.choice_blocks())
+  all = spoken.found_in(question, speakers)
   Kind.all.filter_map(kind => Concern { kind, details: try find(kind, question, speakers, all) })
 }
 
@@ -125,8 +124,6 @@ fn find(kind: Kind, question: Question, speakers: Speakers, all: [Spoken]) -> Li
     result is not none
   }
 
-  blocks = question.blocks()
-  units = question.voice.rules.units
   match kind {
     :neutral => readings(neutral_wording.used_in(all, question))
     :neutral_unused => only_if(
@@ -134,35 +131,21 @@ fn find(kind: Kind, question: Question, speakers: Speakers, all: [Spoken]) -> Li
     )
     :stand_out => unless_empty(neutral_wording.choices_that_stand_out(question, speakers.choices))
     :echoed_choice => unless_empty(echoes.of_question(question, speakers))
-    :place_value_pair =>
-      unless_empty(Set.of(place_value_giveaways.pairs(question, speakers)).keys())
+    :place_value_pair => unless_empty(place_value_giveaways.pairs(question, speakers))
     :alike_choices => unless_empty(echoes.of_each_other(question, speakers.choices))
     :odd_choices => only_if(labels.are_odd(question.choices))
-    :grouping =>
-      readings(all.filter(each_one => each_one.speaker.adds_grouping(each_one.math.expr)))
-    :set_apart => {
-      pairs = pairs_set_apart(speakers.stem, question.stem)
-        + pairs_set_apart(speakers.choices, question.choice_blocks())
-      unless_empty(Set.of(pairs).keys())
-    }
-    :heard_as_one => {
-      pairs = pairs_heard_as_one(speakers.stem, question.stem)
-        + pairs_heard_as_one(speakers.choices, question.choice_blocks())
-      unless_empty(Set.of(pairs).keys())
-    }
-    :style => readings(all.filter(each_one => each_one.has_longer_style()))
-    :letter_or_unit =>
-      unless_empty(Set.of(unclear_letters.variables_or_units(all, blocks, units)).keys())
+    :grouping => readings(all.filter(math => math.adds_grouping()))
+    :set_apart => in_each_passage(question, speakers, set_apart.found_in)
+    :heard_as_one => in_each_passage(question, speakers, heard_as_one.found_in)
+    :style => readings(all.filter(math => math.has_longer_style()))
+    :letter_or_unit => unless_empty(unclear_letters.variables_or_units(all, question))
     :spelled => readings(having(all, unclear_letters.may_spell_a_word))
     :time => readings(having(all, part => part is :time(_, _)))
     :digits => readings(having(all, part => part is :number(numeral) and not numeral.has_name()))
-    :prose_math => {
-      typed = questions.passages(blocks).flat_map(text => prose_math.found_in(text))
-      unless_empty(Set.of(typed).keys())
-    }
-    :inches => only_if(unclear_letters.may_have_inches(blocks))
-    :table => only_if(blocks.any(block => block is :table(_)))
-    :picture => only_if(pictures.may_be_mentioned(blocks))
+    :prose_math => in_each_passage(question, speakers, (_, text) => prose_math.found_in(text))
+    :inches => only_if(unclear_letters.may_have_inches(question.blocks()))
+    :table => only_if(question.blocks().any(block => block is :table(_)))
+    :picture => only_if(pictures.may_be_mentioned(question.blocks()))
   }
 }
 
@@ -170,18 +153,20 @@ fn only_if(is_raised: Bool) -> List<Text>? {
   if is_raised { [] } else { none }
 }
 
-fn unless_empty(take details: List<Text>) -> List<Text>? {
-  if details.is_empty() { none } else { details }
+// The sheet lists each detail once, where it first comes.
+fn unless_empty(details: [Text]) -> List<Text>? {
+  if details.is_empty() { none } else { Set.of(details).keys() }
 }
 
-fn readings(all: [Spoken]) -> List<Text>? {
-  unless_empty(Set.of(all.map(each_one => each_one.quoted())).keys())
-}
+fn readings(all: [Spoken]) -> List<Text>? { unless_empty(all.map(math => math.quoted())) }
 
-fn pairs_set_apart(speaker: Speaker, blocks: [Block]) -> List<Text> {
-  questions.passages(blocks).flat_map(text => set_apart.found_in(speaker, text))
-}
-
-fn pairs_heard_as_one(speaker: Speaker, blocks: [Block]) -> List<Text> {
-  questions.passages(blocks).flat_map(text => heard_as_one.found_in(speaker, text))
+// What a search finds in the question's texts, titles and cells.
+fn in_each_passage(
+  question: Question,
+  speakers: Speakers,
+  search: fn(Speaker, Passage) -> List<Text>,
+) -> List<Text>? {
+  unless_empty(speakers.search(question, (speaker, blocks) => {
+    questions.passages(blocks).flat_map(text => search(speaker, text))
+  }))
 }

@@ -18,6 +18,15 @@ pub data Reading { stem: List<Line>, choices: List<ChoiceReading> }
 
 pub data Speakers { stem: Speaker, choices: Speaker }
 
+// What a search finds in the stem and then in the choices, each with its own speaker.
+pub fn Speakers.search<T: Copy + Owned>(
+  self,
+  question: Question,
+  find: fn(Speaker, [Block]) -> List<T>,
+) -> List<T> {
+  find(@stem, question.stem) + find(@choices, question.choice_blocks())
+}
+
 // The style is chosen from the whole question, so that every part of it can be read that way. If a
 // number in one choice is read digit by digit, so are those in the others, or it would stand out.
 pub fn speakers_for(question: Question) -> Speakers {

@@ -65,8 +65,7 @@ pub fn pairs(question: Question, speakers: Speakers) -> List<Text> {
     return []
   }
 
-  all = named_in(speakers.stem, question.stem)
-    + named_in(speakers.choices, question.choice_blocks())
+  all = speakers.search(question, named_in)
   decimals = all.filter(named => named.value is :number(_))
   fractions =
     Map.of(all.filter(named => named.value is not :number(_)), named => (named.words, named.value))

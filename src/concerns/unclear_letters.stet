@@ -1,14 +1,15 @@
 // Finds letters that may not be read as they were meant: as a unit, a variable or a word.
 import ../notation { Expr }
 import ../passage
-import ../questions { Block }
+import ../questions { Block, Question }
 import ../units { Units }
 import ./spoken { Spoken }
 
 // Each letter that may be a variable or a unit, in braces and then in prose.
-pub fn variables_or_units(all: [Spoken], blocks: [Block], units: Units) -> List<Text> {
+pub fn variables_or_units(all: [Spoken], question: Question) -> List<Text> {
+  units = question.voice.rules.units
   spoken.having(all, part => may_be_variable_or_unit(part, units)).map(found => found.quoted())
-    + unit_letters_in_prose(blocks, units)
+    + unit_letters_in_prose(question.blocks(), units)
 }
 
 // Such as 5m, which is read as a product, and (1/2) h, which is read as hours.
