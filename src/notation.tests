@@ -338,6 +338,26 @@ test "a district's own unit isn't read as math where no unit can stand" {
     and message.starts_with("expected a sign")
 }
 
+// The start of the refusal for letters after a value, in a district that has the unit "pints".
+fn letters_refusal(text: Str) -> Text? {
+  (try refusal(text, with_units(["pints"]))).cut('.').0.cut(',').0
+}
+
+test letters_refusal {
+  "5 cups"       => "'cups' isn't a known unit"
+  "5 dives"      => "'dives' isn't a known unit"
+  "5 pints"      => none
+  "5pints"       => "put a number and a space before the unit 'pints'"
+  "5 x"          => "'x' isn't a known unit"
+  "1 1/2 pi"     => "'pi' isn't a known unit"
+  "1 1/2 π"      => "expected a sign such as + or ="
+  "3 ft 4 pies"  => "'pies' isn't a known unit"
+  "3 ft 4 dives" => "expected a unit"
+  "$5 pies"      => "'pies' isn't a known unit"
+  "($5 cups)"    => "expected ')'"
+  "($5 pints)"   => "expected a sign such as + or ="
+}
+
 // What's meant is typed with parentheses in the inner bars and a * before them, which is clear.
 test "an absolute value that multiplies inside another is read as it's meant, or refused" {
   place = each("|@|", "|@ - 3|", "|@ + 3|", "|1 - @ - y|", "|@y|", "|@(y)|", "|@|y||", "|(@ - 3)|")

@@ -144,3 +144,16 @@ test "a hyphen or a plural doesn't let an abbreviation through" {
   expect sketch(`a {2}-L bottle`) == "put the unit 'L' in braces, or write it in words"
   expect sketch(`It weighs {5} lbs.`) == "put the unit 'lbs' in braces, or write it in words"
 }
+
+fn first_refusal(text: Str) -> Text { sketch(text).words().list()[..3].join(" ") }
+
+// Each of these has two mistakes beside its first expression.
+test first_refusal {
+  `a{3} x {4}`      => "put all of"
+  `{3}x{4}`         => "in place of"
+  `{1}square {ft}`  => "put the number"
+  `{$2}million`     => "write a large"
+  `{5}lbs`          => "put all of"
+  `{5}-m{6}`        => "put the unit"
+  `{$2}-million{6}` => "write a large"
+}
