@@ -1,4 +1,6 @@
 // Reads an expression in the district's notation, and refuses one that could be meant two ways.
+part notation/letters
+
 import scan
 import unicode
 import ./grouping { Level }
@@ -195,16 +197,8 @@ fn Parser.next_sign(self) -> (Symbol, Level)? {
 fn Parser.signed(edit self) -> Expr {
   if @eat(:minus) { return :prefix(:negative, @signed()) }
   value = @measures()
-  if not @is_at_spaced_lookalike() { return value }
-  fail if @next_unit() is none { @unknown_unit() } else { @unexpected(a_sign) }
-}
-
-// Whether a space comes next, and then letters that only begin with pi or div, as "pint" does.
-fn Parser.is_at_spaced_lookalike(self) -> Bool {
-  if not @is_at_space() { return false }
-  [Symbol.pi, :divide].any(symbol => {
-    @ahead().strip_prefix(symbol.key) is some(rest) and not first_word(rest).is_empty()
-  })
+  @refuse_letters(:after_value)
+  value
 }
 
 fn Parser.measures(edit self) -> Expr {
@@ -225,33 +219,15 @@ fn Parser.measures(edit self) -> Expr {
 fn Parser.measure(edit self) -> Expr {
   amount = @quotient()
   if @eat(:percent) { return :percent(amount) }
-  if @next_unit() is some(unit) {
+  if @meaning_of_letters() is some(:unit(unit)) {
     @input.skip_while(spaces)
     _ = @input.eat(unit)
     return :measure(amount, unit)
   }
 
-  if not first_word(@ahead()).is_empty() and not @is_at(:divide) { fail @unknown_unit() }
+  @refuse_letters(:after_amount)
   amount
 }
-
-fn Parser.unknown_unit(self) -> scan.ParseError {
-  @error("'{first_word(@ahead())}' isn't a known unit. To multiply, write * or leave out the space")
-}
-
-// The longest unit that comes next, so that "m/s" isn't taken for "m".
-fn Parser.next_unit(self) -> Text? {
-  var longest = ""
-  for unit, _ in @units {
-    if unit.size > longest.size and @ahead().strip_prefix(unit) is some(rest) {
-      if first_word(rest).is_empty() { longest = unit }
-    }
-  }
-
-  if longest.is_empty() { none } else { longest }
-}
-
-fn first_word(text: Str) -> Str { text[..text.bytes.skip(0, letters)] }
 
 // A colon that touches a number makes a time of day. Returns none if there's no such colon.
 fn Parser.time(edit self) -> Expr? {
@@ -285,24 +261,16 @@ fn Parser.mixed(edit self, whole: Numeral) -> Expr {
   if not @eat(:over) or not @is_at_digit() { fail refusal }
   denominator = @numeral()
   if not (whole.is_whole() and numerator.is_whole() and denominator.is_whole()) { fail refusal }
-  @refuse_touching_letters()
+  @refuse_letters(:after_mixed_number)
   :mixed(whole, :fraction(:number(numerator), :number(denominator)))
-}
-
-// Without this, the m of 1 1/2m would be read as meters.
-fn Parser.refuse_touching_letters(self) {
-  if @is_at(:divide) and @next_unit() is none { return }
-  if @input.peek() is some(c) and unicode.is_letter(c) {
-    fail @error("after a mixed number, put a space before a unit, or * before a variable")
-  }
 }
 
 // Reads factors that stand side by side, as in 2xy.
 fn Parser.run(edit self) -> Expr {
-  @refuse_joined_unit()
+  @refuse_letters(:before_factor)
   var left = @power()
   while @is_at_factor() {
-    if left is not :letter(_) | :implied(_, :letter(_)) { @refuse_joined_unit() }
+    if left is not :letter(_) | :implied(_, :letter(_)) { @refuse_letters(:before_factor) }
     left = :implied(left, @next_factor())
   }
 
@@ -319,30 +287,13 @@ fn Parser.next_factor(edit self) -> Expr {
   factor
 }
 
-// Without this, 5cm would be read as the product "five C M".
-fn Parser.refuse_joined_unit(self) {
-  if first_word(@ahead()).size > 1 and @next_unit() is some(unit) {
-    fail @error("put a number and a space before the unit '{unit}', or * between its letters")
-  }
-}
-
 fn Parser.is_at_digit(self) -> Bool { @ahead().get(0) is some('0'..='9') }
 
 fn Parser.is_at_space(self) -> Bool { @ahead().size < @input.rest.size }
 
-fn Parser.is_at_spaced_unit(self) -> Bool { @is_at_space() and @next_unit() is not none }
-
 fn Parser.is_at_factor(self) -> Bool {
-  if @is_at(:divide) { return false }
   if @is_at(:absolute) { return not @is_in_bars }
-  if @is_at_spaced_unit() or @is_at_spaced_lookalike() { return false }
-  starts = [Symbol.open_round, :open_square, :square_root, :cube_root, :pi]
-  if starts.any(symbol => @is_at(symbol)) { return true }
-
-  // A letter has to touch the factor before it, so that 3 x y isn't taken for 3xy. Only pi, being
-  // a word, may have a space after it.
-  is_after_pi = ["pi", "π"].any(pi => @input.text_since(0).ends_with(pi))
-  (if is_after_pi { @ahead() } else { @input.rest }).get(0) is some(byte) and byte.is_letter()
+  @is_at(:open_round) or @is_at(:open_square) or @meaning_of_letters() is some(:factor)
 }
 
 fn Parser.power(edit self) -> Expr {
