@@ -1,4 +1,6 @@
 // A run of prose with expressions in braces, such as a question's text or a cell of a table.
+part passage/surroundings
+
 import unicode
 import ./mistakes { Invalid }
 import ./notation { Expr }
@@ -61,7 +63,7 @@ pub fn parse(text: Str, units: Units) -> Passage {
 
   for at, piece in pieces {
     if piece is :math(math) {
-      check_surroundings(pieces[..at], math, pieces[at + 1..], units)
+      surroundings_of(math, pieces[..at], pieces[at + 1..]).check(units)
     }
   }
 
@@ -194,74 +196,7 @@ fn abbreviated(word: Str) -> Invalid {
   Invalid { message: "put the unit '{word}' in braces, or write it in words" }
 }
 
-// An expression has to be whole: {2}nd, {3}:{4} and ({2 + 3}) each leave a part of it unread.
-fn check_surroundings(before: [Piece], math: Math, after: [Piece], units: Units) {
-  refusal = Invalid {
-    message: "put all of the expression at \{{unicode.truncate(math.source, 60)}} in one pair of braces, or set it off with words",
-  }
-
-  if before.last() is some(:prose(prose)) {
-    if prose.trim_end().ends_with("(") and math.expr is not :unit(_) { fail refusal }
-    if prose.chars.last() is some(c) and (unicode.is_letter(c) or c == '.') { fail refusal }
-  }
-
-  match after {
-    [:math(_), ..] => fail refusal
-    [:prose(prose), :math(_), ..] if prose.trim() is "x" | "X" => fail Invalid {
-      message: "in place of '{prose.trim()}', write * in the braces, as in \{3 * 4}, or a word such as \"by\"",
-    }
-    [:prose(prose), :math(next), ..]
-      if is_split_measure(math.expr, prose, next.expr) => fail Invalid {
-        message: `put the number and its unit in one pair of braces, as in {1 ft^2} or {1 ft^3}`,
-      }
-    [:prose(prose), ..] => {
-      refuse_large_price(math.expr, leading_word(prose))
-      if prose.chars.first() is some(c) and unicode.is_letter(c) { fail refusal }
-      refuse_any_spelling(leading_word(prose), units)
-      if after.get(1) is some(:math(next)) and not can_separate(prose, math, next) { fail refusal }
-    }
-    [] => {}
-  }
-}
-
-// Without this, {$2.5} million would be read as "two point five dollars million".
-fn refuse_large_price(expr: Expr, next_word: Str) {
-  if ends_with_dollars(expr)
-      and next_word.lower_ascii() is "hundred" | "thousand" | "million" | "billion" | "trillion" {
-    fail Invalid { message: `write a large price as in {2.5} million dollars` }
-  }
-}
-
-fn ends_with_dollars(expr: Expr) -> Bool {
-  match expr {
-    :measure(_, unit) => unit == "$"
-    :binary(_, _, last) | :prefix(:negative, last) | :measures(_, last) => ends_with_dollars(last)
-    else => false
-  }
-}
-
-// Such as {1} square {ft}, which would be read as "one square feet".
-fn is_split_measure(amount: Expr, joint: Str, unit: Expr) -> Bool {
-  unit is :unit(_)
-    and joint.trim_prefix("-").trim().lower_ascii() is "square" | "cubic"
-    and ends_with_number(amount)
-}
-
-fn ends_with_number(expr: Expr) -> Bool {
-  if expr is :binary(_, _, last) {
-    ends_with_number(last)
-  } else {
-    expr.is_only_numbers_and_fractions()
-  }
-}
-
 // The word that prose begins with, after any spaces or a hyphen.
 pub fn leading_word(prose: Str) -> Str {
   unicode.split_prefix_where(prose.trim_prefix("-").trim_start(), c => unicode.is_letter(c)).0
-}
-
-// Two expressions need a word or a pause between them, or {20} {1} would sound like {21}.
-fn can_separate(prose: Str, first: Math, second: Math) -> Bool {
-  if prose.is_blank() { return first.expr is :symbol(_) or second.expr is :symbol(_) }
-  prose.has(' ') and prose.chars.any(c => unicode.is_letter(c) or c is ',' | ';' | '.' | '?')
 }
