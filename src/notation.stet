@@ -293,7 +293,7 @@ fn Parser.is_at_space(self) -> Bool { @ahead().size < @input.rest.size }
 
 fn Parser.is_at_factor(self) -> Bool {
   if @is_at(:absolute) { return not @is_in_bars }
-  @is_at(:open_round) or @is_at(:open_square) or @meaning_of_letters() is some(:factor)
+  @is_at(:open_round) or @is_at(:open_square) or @are_letters_a_factor()
 }
 
 fn Parser.power(edit self) -> Expr {

@@ -212,10 +212,8 @@ fn parse_topic(key: Str) -> Topic {
   fail Invalid { message: "'{key}' isn't numbers, decimals, fractions, times, units or a symbol" }
 }
 
-// A unit that began like a number or a symbol would change what other expressions mean.
 fn unit_symbol(text: Str) -> Text {
-  starts_well = text.chars.first() is some(c) and (unicode.is_letter(c) or c is '°' | '$' | '¢')
-  if not starts_well or Symbol.typed_as(text) is not none {
+  if not units.may_begin(text) or Symbol.typed_as(text) is not none {
     fail Invalid { message: "'{text}' can't be a unit" }
   }
 

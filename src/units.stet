@@ -1,9 +1,15 @@
 // The units that every district starts with.
+import unicode
 
 pub data UnitName { singular: Text, plural: Text }
 
 // Units by the symbols that they're typed as.
 pub type Units = Map<Text, UnitName>
+
+// A unit that began like a number or a sign would change what other expressions mean.
+pub fn may_begin(text: Str) -> Bool {
+  text.chars.first() is some(c) and (unicode.is_letter(c) or c is '°' | '$' | '¢')
+}
 
 const lengths: List<(Text, Text, Text)> = [
   ("mm", "millimeter", "millimeters"),

@@ -8,21 +8,25 @@ type Meaning =
 
 // Returns none if no letters come next, or they mean none of those. The first case that fits wins.
 fn Parser.meaning_of_letters(self) -> Meaning? {
-  // After a space, letters are a unit if they can be, and "pint" isn't pi times n times t.
-  is_spaced = @is_at_space()
-  if is_spaced and @next_unit() is some(unit) { return :unit(unit) }
-  if @is_at_spaced_lookalike() { return none }
+  if @are_letters_a_factor() { return :factor }
+  if @next_unit() is some(unit) { return :unit(unit) }
+  if @is_at(:divide) and not @is_at_spaced_lookalike() { :divide } else { none }
+}
 
+fn Parser.are_letters_a_factor(self) -> Bool {
   // Pi and the roots are factors with a space or without. A variable has to touch the factor before
   // it, so that 3 x y isn't taken for 3xy. Only pi, being a word, may have a space after it.
-  if [Symbol.pi, :square_root, :cube_root].any(symbol => @is_at(symbol)) { return :factor }
-  if not first_word(@ahead()).is_empty() and not @is_at(:divide) {
-    if not is_spaced or ["pi", "π"].any(pi => @input.text_since(0).ends_with(pi)) { return :factor }
+  is_spaced = @is_at_space()
+  is_variable = @ahead().get(0) is some(byte)
+    and byte.is_letter()
+    and (not is_spaced or ["pi", "π"].any(pi => @input.text_since(0).ends_with(pi)))
+    and not @is_at(:divide)
+  if not is_variable and not [Symbol.pi, :square_root, :cube_root].any(symbol => @is_at(symbol)) {
+    return false
   }
 
-  // A unit that can't be taken for a factor needs no space.
-  if not is_spaced and @next_unit() is some(unit) { return :unit(unit) }
-  if @is_at(:divide) { :divide } else { none }
+  // After a space, letters are a unit if they can be, and "pint" isn't pi times n times t.
+  not is_spaced or (@next_unit() is none and not @is_at_spaced_lookalike())
 }
 
 // Where the parser has got to in a value.
@@ -77,8 +81,12 @@ fn Parser.is_at_spaced_lookalike(self) -> Bool {
 // The longest unit that comes next, so that "m/s" isn't taken for "m".
 fn Parser.next_unit(self) -> Text? {
   ahead = @ahead()
+  if not units.may_begin(ahead) { return none }
+
+  initial = ahead.get(0)
   var longest = ""
   for unit, _ in @units {
+    if unit.get(0) != initial { continue }
     if unit.size > longest.size and ahead.strip_prefix(unit) is some(rest) {
       if first_word(rest).is_empty() { longest = unit }
     }
