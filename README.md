@@ -1,19 +1,72 @@
 # Math read-aloud scripts
 
-`readaloud` writes the exact words that a proctor says for each math question, with pauses and
-reading times, and a sheet of delicate questions for someone to review before testing week.
+During testing week, some pupils have their math questions read aloud, and every proctor has to say
+the same thing. `readaloud` takes a district's questions and its speaking rules, and writes a script
+for each grade, with the exact words, the pauses and the reading times. The words keep each
+expression's grouping clear, and don't give away the skill that's being tested. It also writes a
+review sheet of the delicate questions, which someone signs before the scripts are released.
 
-Build it with `stet release -o out/readaloud`. Then:
+## From questions to FINAL scripts
 
-    out/readaloud write example/questions.txt --rules example/rules.txt --out /tmp/scripts
-    out/readaloud say '(x + 1)/2'
-    out/readaloud say '4,052' --rules example/rules.txt --grade 4 --skill read-numbers
+Build the program with `stet release -o out/readaloud`. These steps use the sample district's
+[questions](example/questions.txt) and [rules](example/rules.txt), and run from this folder.
 
-`write` saves `grade-N-script.txt` and `grade-N-review.txt` for each grade in the questions file.
-[example/scripts](example/scripts) has the ones for the sample. Both carry an edition code that
-changes with the script's words, so proctors can check that they hold the same one. `say` tries one
-expression. The two above print "the quantity X plus one, end quantity, over two" and "four zero
-five two".
+First, write the drafts. Each grade gets a script and a review sheet.
+
+```console
+$ out/readaloud write example/questions.txt --rules example/rules.txt --out tmp/scripts
+grade 4: 4 questions, about 2 min 13 s, 3 to review
+grade 7: 4 questions, about 2 min 8 s, 3 to review
+```
+
+Next, a reviewer reads each sheet. It shows what the proctor will say, and has a box for each thing
+to check.
+
+```console
+$ sed -n 5,13p tmp/scripts/grade-4-review.txt
+Question 2: read-numbers, which tests reading numbers
+  > Question two.
+  > What is the word form of four zero five two?
+  > Choice A: four hundred fifty-two.
+  > Choice B: four thousand fifty-two.
+  > Choice C: four thousand five hundred two.
+  [ ] Neutral wording is used. Check that the rest of the question doesn't give
+      it away.
+      - {4,052} is "four zero five two"
+```
+
+If something is wrong, mend the questions or the rules and write the drafts again. If it's right,
+the reviewer types their initials in the box and saves the sheet. This command stands in for that,
+and signs every box as JM.
+
+```console
+$ sed -i.bak 's/\[ ]/[JM]/' tmp/scripts/grade-4-review.txt tmp/scripts/grade-7-review.txt
+```
+
+Last, release the scripts with `--final`, which refuses while any box is empty.
+
+```console
+$ out/readaloud write example/questions.txt --rules example/rules.txt --out tmp/scripts --final
+grade 4: 4 questions, about 2 min 13 s, 0 to review, 3 signed off
+grade 7: 4 questions, about 2 min 8 s, 0 to review, 3 signed off
+$ sed -n '1p;9,13p' tmp/scripts/grade-4-script.txt
+FINAL READ-ALOUD SCRIPT: grade 4, edition 12d6e552
+[Question 1: about 39 s]
+Question one. [pause 1 s]
+Mia uses one and one fourth cups of flour and three fourths cup of sugar. How
+    much is that in all? [pause 2 s]
+Choice A: one half cup. [pause 3 s]
+```
+
+Give the proctors the scripts, and not the sheets. The edition code changes with a script's words,
+so they can check that they hold the same one. To try a single expression, use `say`.
+
+```console
+$ out/readaloud say '(x + 1)/2'
+the quantity X plus one, end quantity, over two
+$ out/readaloud say '4,052' --rules example/rules.txt --grade 4 --skill read-numbers
+four zero five two
+```
 
 The exit code is 1 for mistakes in the input or an old sheet, which are listed by file and line, and
 then nothing is written. It's 2 for a wrong command line or a file that can't be read, 3 for one
