@@ -88,19 +88,17 @@ that can't be written, and 4 if `--final` finds an empty box.
     B. {2 1/2 yd}
 
 A `grade:` line, from K to 12, covers the questions after it. `skill:` comes straight after
-`question:`. Then come any number of `text:` lines and tables, and the choices, if there are any.
-A `sideways table:` has its headings in the first column. Text or a table that follows a choice is
-a part of that choice. A line that starts with `#` is a comment, in the rules too.
+`question:`. Then come any number of `text:` lines and tables, and any choices, each on its own
+line. Text or a table that follows a choice is a part of it. A `sideways table:` has its headings in
+the first column. A line that starts with `#` is a comment, in the rules too.
 
-A `check:` line may stand wherever a `text:` line may, as in
-`check: Is the spinner in large print?`. It adds a box to the review sheet, after the program's own,
-and changes nothing in the script. It may hold any characters, but can't be empty.
+A line such as `check: Is the spinner in large print?` may stand wherever a `text:` line may. It
+adds a box to the review sheet, after the program's own, and changes nothing in the script. It may
+hold any characters, but can't be empty.
 
-Every digit, symbol and unit abbreviation goes in braces. Outside them, `___` is a blank. An `x` or
-`X` alone between two expressions or blanks is refused: write `{3 * 4}`, or `{3 ft} by {4 ft}`.
-A price in dollars just before the word hundred, thousand, million, billion or trillion is refused
-too: write `{2.5} million dollars`. So is a number with only "square" or "cubic" between it and a
-unit in braces of its own, as in `{1} square {ft}`: write `{1 ft^2}`.
+### Notation
+
+Every digit, symbol and unit abbreviation goes in braces. Outside them, `___` is a blank.
 
 | To print | Write in braces |
 |-|-|
@@ -110,60 +108,29 @@ unit in braces of its own, as in `{1} square {ft}`: write `{1 ft^2}`.
 | fractions | `3/4` `2 1/2` `(x + 1)/(2y)` |
 | powers and roots | `x^2` `2^(n - 1)` `sqrt(9)` `cbrt(8)` |
 | absolute values | `\|x - 3\|` |
-| units, after a space | `5 m` `12 cm^2` `3 ft 4 in` `60 km/h`, and alone `cm` or `unit m` |
+| [units](src/units.stet), after a space | `5 m` `12 cm^2` `3 ft 4 in` `60 km/h`, and alone `cm` or `unit m` |
 | degrees and money | `90°` `-5°C` `$4.50` `75¢` |
 | a time, a ratio, a pair | `3:05` `3 : 5` `(3, 5)` |
 | a blank | `?` or `_` |
 
 `× ÷ − ≠ ≤ ≥ ≈ π √ ∛ □` work too. `/` is a fraction's bar, so `1/2 div 3/4` divides two fractions.
-Notation that people take in two ways, such as `1/2x`, `1/2/3` or `2^3^2`, is refused. So is `m^2`
-or `m/s` by itself: write `unit m^2` for the unit, and `m ^ 2` for the power. A ratio always
-needs a space on each side of its colon, so `x:y` and `$3:50` are refused too.
-[src/units.stet](src/units.stet) lists the standard units.
 
-Letters can't touch a mixed number, so `1 1/2m` and `1 1/2ft` are refused. Write `1 1/2 m` for the
-unit, or `1 1/2 * m` for the variable. `1 1/2°C` needs no space.
+### What is refused
 
-After a value and a space, letters that only begin with `pi` or `div` are a unit. So `1 pint` is
-refused unless the district has that unit, and so is `2 pir`: write `2 pi r` or `2pir`.
+The program refuses what could be taken in two ways.
 
-A factor can't follow a closing bar with no sign between them, if another bar comes anywhere after
-that factor. So `|2|x| - 3|` and `|x|y + |z|` are refused: write `|2 * |x| - 3|` and
-`|x| * y + |z|`. `2|x| - 3|y|`, `|x||y|` and `|x|y` need no `*`.
-
-An ordinal is written in words, as "third". A whole number that's followed by its own ordinal
-ending, as in `3rd`, `3^rd`, `22ND` or `10ths`, is refused. For the product, write `3r*d`.
-
-A measure that describes a thing has all of its units in the singular, so `a {12 oz} can` is "a
-twelve ounce can", and `a {$1.25} toy` is "a one dollar and twenty-five cent toy". A measure is only
-a price, or only numbers with their units, and may be negative. It describes a thing if, with only
-spaces between:
-
-- it follows "a" or "an". With a capital, that word has to begin its text, title, cell or choice, or
-  follow a `.`, `?` or `!`, so `Turn Figure A {90°} left` keeps "degrees";
-- it comes before angle, rotation, bill or coin, or its plural, as in `two {$5} bills`;
-- or it follows such a measure and "by", as in `a {3 ft} by {4 ft} rug`.
-
-`say`, and the review sheet where it quotes an expression, give the expression's own words.
-
-Prose that may be math is left as it's printed, and its question goes on the review sheet. The signs
-of it, in any text, table or choice, are:
-
-- a word of two or more characters that has only capitals and apostrophes, such as `IV` or `P'`,
-  apart from NOT, ALL, BEST, MOST, LEAST, EXCEPT, TWO and THREE;
-- single letters joined by a hyphen, such as `x-y`, but not `x-axis`;
-- `!` next after an expression, as in `{5}!`;
-- three dots in a row.
-
-Two numbers that may be heard as one go on the sheet too, and their words stay as they are. That's
-where only "and" or only a comma joins two expressions, and the whole number that ends the first and
-the one that begins the second make one number's name, as in `{300} and {40}` or `{20}, {1}`. Before
-"and" it has to be a multiple of 100. A number that neutral wording hides, or has read digit by
-digit, doesn't count.
-
-Each choice needs a line of its own. A question goes on the sheet, with its words as they are, if a
-choice holds what looks like another label: a capital letter standing alone, then `.` or `)`, with
-more after it on its line. So `A. {5}    C. {7}` is listed, and `A. At point C.` isn't.
+| Subject | Refused | Write instead |
+|-|-|-|
+| Grouping | `1/2x`, `1/2/3`, `2^3^2` | `(1/2)x`, `(1/2)/3`, `2^(3^2)` |
+| | a factor straight after a closing bar, if another bar comes later: `\|2\|x\| - 3\|`, `\|x\|y + \|z\|` | `\|2 * \|x\| - 3\|`, `\|x\| * y + \|z\|` |
+| Units | `m^2` or `m/s` by itself | `unit m^2`, or `m ^ 2` for the power |
+| | letters that touch a mixed number: `1 1/2m` | `1 1/2 m`, or `1 1/2 * m` for the variable |
+| | after a value and a space, a word that only begins with `pi` or `div`, unless it's the district's unit: `1 pint`, `2 pir` | `1 pt`, `2 pi r` |
+| | only "square" or "cubic" between a number and its unit: `{1} square {ft}` | `{1 ft^2}` |
+| Numbers | a whole number with its own ordinal ending: `3rd`, `3^rd`, `22ND`, `10ths` | "third", or `3r*d` for the product |
+| | dollars just before hundred, thousand, million, billion or trillion: `{$2.5} million` | `{2.5} million dollars` |
+| Signs | a ratio without a space on each side of its colon: `x:y`, `$3:50` | `x : y` |
+| | an `x` or `X` alone between two expressions or blanks: `{3} x {4}` | `{3 * 4}`, `{3 ft} by {4 ft}` |
 
 ## The rules file
 
@@ -187,56 +154,71 @@ A line such as `grades 3-5` or `grade K` begins a section. Where lines disagree,
 Rules whose phrases a listener couldn't tell apart are refused, such as `say / "divided by"`, which
 is what `div` says.
 
-Place value names a decimal of one to three places, so `0.5 lb` is "five tenths pound" and `2.50` is
-"two and fifty hundredths", even under `fractions over`. It has no name for `3.1416` or `007.5`. A
-question with such a decimal has all of its decimals read with "point", so that no choice stands
-out, and goes on the review sheet if that changes any. Prices are never read by place value.
-`{4} and {0.5}` is "four and the decimal five tenths", so that it isn't heard as 4.5, and goes on
-the sheet too.
+## How questions are worded
 
-By place value, `0.7` has the very words of `7/10`, and `2.5` those of `2 5/10`. A question with
-such a pair anywhere in it, even in one expression, goes on the sheet, which names both. Signs and
-units don't count, and the words stay as they are.
+**Place value** names a decimal of one to three places, so `0.5 lb` is "five tenths pound" and
+`2.50` is "two and fifty hundredths", even under `fractions over`. It has no name for `3.1416` or
+`007.5`. A question with such a decimal has all of its decimals read with "point", so that no choice
+stands out. A price, which is one number with `$` or `¢`, is never read by place value.
+
+**Two numbers that "and" joins** are set apart if they would sound like one. So `{4} and {2/3}` is
+"four and the fraction two thirds". In a grade with place value, `{4} and {0.5}` is "four and the
+decimal five tenths".
+
+**A measure that describes a thing** has all of its units in the singular, so `a {12 oz} can` is "a
+twelve ounce can". A measure is a price, or only numbers with their units, and may be negative. It
+describes a thing in these three places, with only spaces between:
+
+- It follows "a" or "an". With a capital, that word has to begin its text, title, cell or choice, or
+  follow a `.`, `?` or `!`, so `Turn Figure A {90°} left` keeps "degrees".
+- It comes before angle, rotation, bill or coin, or its plural, as in `two {$5} bills`.
+- It follows such a measure and "by", as in `a {3 ft} by {4 ft} rug`.
+
+`say`, and the review sheet where it quotes an expression, give the expression's own words.
 
 ## The review sheet
 
-Under a question's heading come the lines of its script, without their pauses, and then a box for
-each thing to check.
+### What is listed
 
-    Question 2: data
-      > Question two.
-      > Look at the graph.
-      [JM] The text may mention a picture, which the script doesn't describe.
-    # Pupils have the graph in large print.
+A question gets a box where the program has used neutral wording, added words or chosen a longer
+style, and for such things as a table, a picture or choices that sound alike.
+[src/concerns.stet](src/concerns.stet) lists every box. These four leave the words as they are:
+
+- **Prose may be math.** The signs are a word of two or more capitals and apostrophes (`IV`, `P'`),
+  apart from NOT, ALL, BEST, MOST, LEAST, EXCEPT, TWO and THREE; single letters joined by a hyphen
+  (`x-y`, but not `x-axis`); a `!` next after an expression; and three dots in a row.
+- **Two numbers may be heard as one,** as in `{300} and {40}` or `{20}, {1}`. Only "and" or a comma
+  joins two expressions, and the whole numbers on each side of it make one number's name. Before
+  "and", the first has to be a multiple of 100. A number with neutral wording doesn't count.
+- **A choice may hold another's label,** which is a lone capital and then `.` or `)`, with more after
+  it on its line. So `A. {5}    C. {7}` is listed, and `A. At point C.` isn't.
+- **Place value gives a decimal a fraction's words,** as with `0.7` and `7/10`, or `2.5` and
+  `2 5/10`, anywhere in the question's braces. Signs and units don't count.
+
+### Signing and releasing
 
 A reviewer edits the sheet in place, and signs a box with one to eight letters, such as `[JM]` or
 `[x]`. A box with only spaces, or nothing, is empty. A line that starts with `#` is a note, however
 far it's indented.
 
-`write` reads each grade's old sheet before replacing it. These are mistakes there: anything else in
-a box, a question that's listed twice, and an unindented line below the first question that's
-neither a question's heading nor a note.
+`write` reads each grade's old sheet before replacing it. It refuses anything else in a box, a
+question that's listed twice, and an unindented line below the first question that's neither a
+heading nor a note.
 
 - A question keeps its signatures if its whole entry is the same: its number, skill, what that
   tests, words, concerns and details. Spacing, line breaks, notes and the sheet's heading don't
   count. So a new pace, or an edit to another question, costs no signature.
 - Otherwise all of its boxes are emptied. If any was signed, it gains a note such as
-  `# Changed since JM, KL signed it.` Changing it back restores nothing. A sheet from before sheets
-  had the words counts as changed.
+  `# Changed since JM, KL signed it.`, and the summary counts it as "changed since signing".
+  Changing it back restores nothing.
 - Notes are kept in order at the end of their question's entry, changed or not. Those above the
   first question stay there.
-- Questions with an empty box come first, and then the signed-off ones, each in the test's order.
+- Questions with an empty box come first, and count as "to review". Then come the signed-off ones.
+  Each group is in the test's order.
 
-"To review" in the summary, and "to check" on the sheet, count the questions with an empty box. The
-summary goes on with those that have every box signed, and those that have just gained the "Changed"
-note, if there are any:
-
-    grade 5: 9 questions, about 4 min, 2 to review, 3 signed off, 1 changed since signing
-
-`write --final` releases the scripts. If any grade in the questions file would have an empty box, it
-lists each such question on standard error, prints no summary and changes no file. Otherwise it
-writes as usual, and each script's heading begins `FINAL READ-ALOUD SCRIPT`, with the same edition
-code.
+If any grade in the questions file would have an empty box, `--final` lists each such question on
+standard error, prints no summary and changes no file. Otherwise it writes as usual, and each
+script's heading begins with FINAL and keeps its edition code.
 
 ## Limits
 
