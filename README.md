@@ -222,34 +222,62 @@ script's heading begins with FINAL and keeps its edition code.
 
 ## Limits
 
-- Nothing is added at `{4}; and {2/3}`, `{4}. And {2/3}` or `{$4} and {50¢}`, or beside a number
-  that's written in words, as in `four and {2/3}`. Each may be heard as one amount.
-- `"{20}", "{1}"`, and a cell `{1}` that's read after its heading `{20}`, aren't listed as two
-  numbers that may be heard as one. A question with a table is on the review sheet anyway.
-- Anywhere but in the three places above, a measure stays plural, so `two {12 oz} cans` is "two
-  twelve ounces cans". Write `two {12}-ounce cans`.
-- A capital "A" doesn't count where a quotation mark or a parenthesis is beside the start of its
-  sentence. So `"A {90°} turn"` and `He said, "Go." A {90°} turn` keep "degrees".
-- A decimal is only paired with a fraction that's in braces. So `{0.7 = ?}` with the choice
-  `seven tenths`, typed in words, isn't on the sheet.
-- One letter alone in braces is a variable, so `{1} square {m}` is "one square M". Write `{1 m^2}`.
-- A price keeps "point" even where a skill hides its unit, so a pupil could tell `$4.50` from
-  `4.50 m` by ear. Such a question is on the review sheet for its neutral wording.
-- A word that begins with `pi` or `div` is only refused after a value and a space. So `1pint` is
-  read as "one pi N T".
-- Bars can't always be paired as they were meant. Inside bars, one that follows a value closes them.
-  So `|2|-x| - 3|` is read as `|2| - x|-3|`, with no warning. Write `*` before an absolute value
-  that multiplies inside another, as in `|2 * |-x| - 3|`.
-- A ratio is read with "to", which is what classrooms say, though it sounds like "two". A district
-  can choose other words, as in `say : "compared with"`.
-- Grouping comes first, so a neutral phrase for fractions doesn't hide `(x + 1)/2` or `2x/3`.
-  They're read with the words for `/`, and the question is on the review sheet.
-- The sheet goes by the simple signs above, and can miss other math in prose.
-- A question that leaves the sheet takes its signatures and notes with it. That happens when it's
-  removed or renumbered, or has nothing left to check.
-- Don't break a check's line on the sheet just before a `#`. The rest of the line is then a note, so
-  the entry counts as changed. The program never breaks one there.
-- `write` only sees what has been saved, so save and close a sheet before running it.
+The sheet goes by simple signs, and the program gives no warning of these unless it says so here. A
+`check:` line puts any question on the sheet.
+
+**Reading aloud may give the answer away.** Reword such a question, or add a `check:` line.
+
+- Two amounts may sound like one. Nothing is added at `{4}; and {2/3}`, `{4}. And {2/3}`,
+  `{4}—and {0.5}`, `{$4} and {$0.50}` or `four and {0.5}`. Nor is `"{20}", "{1}"` listed, or a cell
+  `{1}` after its heading `{20}`. Put a word between the two.
+- `{75¢}` has the words of the choice `{$0.75}`. `{4} thousand` has those of `{4,000}`, and by place
+  value `{7} tenths` has those of `{0.7}`. Typed wholly in words, as `four thousand`, it's listed.
+- A fraction that's typed in words isn't paired with a decimal, so `{0.7 = ?}` with the choice
+  `seven tenths` isn't listed. Type the choice as `{7/10}`.
+- Where a skill hides units, a price keeps "point", so by place value a pupil could tell `$4.50` from
+  `4.50 m`. A phrase for fractions doesn't hide `(x + 1)/2` or `2x/3`, since grouping comes first.
+  Both kinds of question are on the sheet for their neutral wording.
+
+**The pupil may hear something other than what was meant.**
+
+| Typed | Heard | Write instead |
+|-|-|-|
+| `{1} square {m}`, where a lone letter is a variable | one square M | `{1 m^2}` |
+| `{hr}` or `{2 m + 3}`, for variables | hours; two meters plus three | `{h * r}`, `{2m + 3}` |
+| `{1pint}` | one pi N T | `{1 pt}` |
+| `two {12 oz} cans` | two twelve ounces cans | `two {12}-ounce cans` |
+| `"A {90°} turn"`, with a quotation mark or a parenthesis beside the sentence's start | A ninety degrees turn | `"A {90}-degree turn"` |
+| `{12} sq. in.` or `{5} yrs` | whatever the proctor makes of it | `{12 in^2}`, `{5} years` |
+| `{2.5} million dollars`, by place value | two and five tenths million dollars | `{$2,500,000}`, or all in words |
+| `{8^1/3}` | eight to the first power over three | `{8^(1/3)}` |
+| `{2 +- sqrt(3)}` | two plus negative the square root of three | `{2} plus or minus {sqrt(3)}` |
+| `{95,100,105}`, for a list | one number in the millions | `{95}, {100}, {105}` |
+| `—{5°F}` or `{10}-n` | no negative or minus sign | `{-5°F}`, `{10 - n}` |
+| `{\|2\|-x\| - 3\|}` | the words for `\|2\| - x\|-3\|` | `{\|2 * \|-x\| - 3\|}` |
+| `{3 : 5}` | three to five, with a "to" that sounds like "two" | the rule `say : "compared with"` |
+| choices on the question's `text:` line | prose, with no "Choice" and no pauses | each choice on its own line |
+
+**A reviewer's work may be lost.** `write` only sees what's saved, so save and close a sheet first.
+
+- Any letters sign a box, so `[NO]` releases the question. A box that a reviewer adds stops
+  `--final`, but the next ordinary run deletes it and empties the entry's other boxes. To object,
+  leave the box empty and write a note, or add a `check:` line to the question.
+- A note at the end of a box's line is lost, and so is a note's indented second line without a `#`.
+  The entry then counts as changed. It does too if a check's line is broken just before a `#`, or if
+  the next box or heading is pushed six columns in, which costs that one its signatures as well.
+  Start every line of a note with `#`, and leave the other lines where they are.
+- A stray mark before the first question's heading drops its signatures, with no "Changed" note, and
+  moves its notes to the top. Don't edit the headings.
+- A question that leaves the sheet for even one run loses its signatures and notes. That happens if
+  it's removed or renumbered, or has nothing left to check. A second booklet for the same grade
+  replaces the first one's sheet, and a note under a heading that the reviewer adds is deleted. Give
+  each booklet its own folder, keep a copy of a signed sheet, and put other notes at the top.
+- Notes go by the question's number, so after renumbering they may be under another question. Move
+  them by hand.
+
+**Two things are refused that might be expected to work.** A signature can't have a vowel mark, as
+`[राम]` does, so use letters without one. A sheet that's a link to a file in another folder stops the
+run with exit code 3 and a message about package.stet, so link the whole folder instead.
 
 ## How sure it is
 
