@@ -279,134 +279,37 @@ The sheet goes by simple signs, and the program gives no warning of these unless
 `[राम]` does, so use letters without one. A sheet that's a link to a file in another folder stops the
 run with exit code 3 and a message about package.stet, so link the whole folder instead.
 
-## How sure it is
+## What is proved, and what is only tested
 
-**Proved**
+Three jobs are only tested, and the proofs depend on them: reading the input files and finding their
+mistakes; the English words for a number, a letter, a symbol or a unit; and joining those words into
+sentences and tables' lines. Given those, the following is proved.
 
-Three jobs are only tested, and the rules below depend on them:
+- **Grouping.** A listener who can tell the phrases apart and knows the order of operations gets an
+  expression's grouping back. A fraction, a mixed number or a price may count as one value, and the
+  sign of `-2sqrt(3)` may go with its first factor. That listener needs every added grouping phrase,
+  except where people hear words in two ways, as with "one over two over three".
+- **Neutral wording.** In braces, each tested symbol, unit, number and time gets the district's
+  wording, and so does a tested fraction of two single values.
+- **Choices.** Each choice that was found in the file is read once, in order and in one style.
+- **Numbers and units.** Place value is only used if the grade asks for it, and never for a price.
+  `{4} and {2/3}` is set apart for any whole number and spoken fraction of whole numbers. A unit's
+  words are the same whichever whole number or decimal a phrase hides.
+- **The script** has each question once and in order, and its time adds up its words and pauses.
+- **The sheet** has just the questions with a concern or a check, with a box for each. No text or
+  cell is left out of the searches for math in prose and for numbers heard as one, and no choice out
+  of the search for a label. A decimal with a fraction's words always raises its concern.
+- **Signing.** A box only keeps its signature if its question is unchanged. A question that stays on
+  the sheet keeps its notes, and its signatures if it's unchanged. `--final` saves nothing unless
+  every question has nothing to check, or is unchanged and fully signed.
+- **Saving.** Nothing is saved unless the questions and the old sheets were accepted. A run that
+  succeeds has saved every grade's whole script.
 
-- reading the notation, the questions, the rules and an old sheet, and finding their mistakes;
-- the English words for a number, a letter, a symbol or a unit;
-- joining an expression's words with the prose around it, into sentences and tables' lines.
+That the district's phrases can't be confused with each other is checked on every run.
 
-The rules:
-
-- **Grouping.** An expression's words and grouping phrases are said in an order that gives its
-  grouping back, to a listener who can tell the phrases apart and knows which operations come first.
-  A fraction, a mixed number or a price may count as one value, and the sign of `-2sqrt(3)` may go
-  with its first factor. Printed parentheses are read, unless they hold just a value or a fraction
-  of two values, negative or not. That a pupil can do this from the English alone is only tested.
-- **Only where needed.** That listener couldn't do with fewer grouping phrases, apart from those
-  that are added where people hear the words in two ways. Those places are chains such as "one over
-  two over three" or "one over two feet over three", a product after "over", and words such as "two
-  to the power of negative X Y". Which operations are taken to come first is only tested.
-- **Neutral wording.** A skill is refused unless the rules list it, and have neutral wording for all
-  that it tests. In braces, each tested symbol, unit, number and time gets that wording, and nothing
-  such as "squared", "three fourths" or "fifty cents" names one. So does a tested fraction or mixed
-  number, if its parts are single values, negative or not. Longer ones, such as `(x + 1)/2`, aren't
-  hidden. That pauses and grouping phrases give nothing away is only tested.
-- **Place value.** A question is read by place value only if its grade asks for that, and all of its
-  decimals outside prices have a name. Each of those then gets its name, unless neutral wording
-  covers it. A price, which is a number with `$` or `¢`, never gets one. That every such question
-  does get place value, and that a name tells the value and the places, are only tested.
-- **Units.** A unit that isn't tested is singular after a spoken 1, and after a spoken fraction of
-  whole numbers or a place-value name that's between 0 and 1. Otherwise it's plural, as it is after
-  any number that a phrase hides. The exception is a measure that describes a thing, whose units are
-  all singular. Either way, a unit's words are the same whichever whole number or decimal a phrase
-  hides. Which measures describe a thing, and joining the parts of "one dollar and one cent", are
-  only tested.
-- **Choices.** Each choice that was found in the file is read once and in order. They're all in one
-  style, which can read every fraction, decimal, power and price in the question. If neutral wording
-  has a number in one choice read digit by digit, no choice has a number in braces read by name.
-- **"And".** `{4} and {2/3}` is set apart, so that it isn't heard as one number. That holds for any
-  whole number and any spoken fraction of whole numbers, each in its own braces, in every style and
-  skill. It also holds for a decimal below 1 that's read by place value, as in `{4} and {0.5}`.
-  Nothing is set apart except after an "and". Spotting the "and", the words that are added, and
-  which longer expressions count are only tested.
-- **The script** has each question once and in order, with all of its words and pauses. A question's
-  time is its words at the grade's pace, rounded up to a second, plus its pauses, and the total is
-  their sum. Counting the words, giving each pause the district's length, and printing the headings
-  and times are only tested.
-- **What's tested.** For a skill that tests reading, the review sheet says either "Neutral wording
-  is used" or "isn't in braces". It says the second only if no expression in the question holds
-  what's tested. The `*` of `2sqrt(3)`, and which expressions are listed, are only tested.
-- **Every part of a question** is searched for math in prose and for two numbers that may be heard
-  as one: each text, table title and cell, in the choices too. The question has that concern exactly
-  when the search finds something. What the search finds in one text or cell is only tested, as is
-  finding the sheet's other concerns.
-- **A decimal with a fraction's words.** If a decimal that's read by place value has the words of a
-  mixed number, or of a fraction of two numbers, the question has that concern, wherever in its
-  braces the two are. That no other question has it, and how the sheet names them, are only tested.
-- **Labels.** Every choice is searched for what looks like another label, and the question has that
-  concern if the search finds one. What the search finds in a choice is only tested.
-- **Signing.** The sheet has just the questions with a concern or a check. Each has its script's
-  lines, and a box for each concern and check. "To review" counts the ones with an empty box. A box
-  only keeps a signature if its question is unchanged. A question that stays on the sheet keeps its
-  notes, and all of its signatures if it's unchanged. One that leaves the sheet keeps nothing. Notes
-  above the first question are kept. Giving each grade its own old sheet, telling whether a question
-  is unchanged, refusing one that's listed twice, the "Changed" note, the order of the questions,
-  and printing the sheet and its counts are only tested.
-- **Release.** `--final` saves nothing unless every question of every grade has nothing to check, or
-  is unchanged and has every box signed. That only `--final` prints FINAL, and that it accepts
-  sheets which are all signed, are only tested.
-- **Saving.** No script or sheet is saved unless the questions file and the old sheets were
-  accepted, and no file is changed in any other way. A run that succeeds has saved every grade's
-  whole script. The files' names, and that the sheets are saved, are only tested.
-
-**Checked on every run,** for each skill that's used: the district's phrases can't run together into
-words that split in two ways, and no phrase has two roles, such as a number and a sign.
-
-**Only tested**
-
-- A model pupil, who gets only the English words, hears some 3,000 small expressions and random deep
-  ones, under 11 districts' rules. Those have mixed numbers, place value, prices, hidden fractions,
-  numbers read digit by digit, and a district's own words for signs and grouping. The pupil gets
-  each grouping back and needs every grouping phrase. It hears no mixed number with `{7} and` before
-  a small one, or `and {3/4}` after it, leaving out decimals and times. It goes by spelling, so it
-  can tell "to" from "two".
-- A listener gets a decimal's value and its number of places back from its place-value name, for all
-  1,110 endings after seven chosen whole parts and random ones. No two of over 2,000 small
-  expressions with such names have the same words. Among some 1,200 pairs that "and" joins, in
-  twelve settings, place value adds words just where they would sound like one decimal.
-- In some 20 places in an expression, the text is the same whichever number or sign a phrase hides.
-- Among some 3,600 small expressions, in three styles, no two have the same words. With their signs
-  and numbers hidden, those that sound alike are grouped alike. A grouping phrase is only added to
-  one whose words would otherwise be another's.
-- Among some 900 pairs of expressions that "and" or ", and" joins, in twelve settings, words are
-  added just where a number and a fraction would sound like a mixed number. So `{4} and {2/3}` is
-  "four and the fraction two thirds". A decimal or a time counts if neutral wording disguises it.
-  Under five skills that disguise values, none of 343 more pairs has a mixed number's very words.
-- Among some 600 pairs of whole numbers and random round ones, the sheet lists just those whose
-  names make one number's. Some 400 pairs of longer expressions are tried too, and a few under every
-  way to test the four kinds of numbers.
-- Among some 100 pairs of choices, under every way to test the four kinds of numbers, neither has a
-  number read by name while neutral wording has the other read digit by digit. So beside `{12.5}` as
-  "one two point five", `{125}` is "one two five".
-- Under those same skills, a unit agrees with an amount that's spoken, and is plural after one that
-  a phrase hides. So `{1/2 lb + 1 lb}` may be "the fraction shown pounds plus one pound".
-- In each part of a question, 17 measures are singular in some 20 sentences where they describe a
-  thing, and keep their own words in some 30 others. Under every way to test the four kinds of
-  numbers, only their units change. A hidden number changes no word in any of those sentences.
-- For each thing that a skill can test, and some 30 expressions, the review sheet lists those that
-  hold it, and says that it isn't in braces only if none does.
-- Scripts leave no digit or symbol to read, and don't name the skill.
-- In each part of a question, the sheet lists some 20 kinds of prose that may be math, once and as
-  typed, and none of some 25 ordinary words and marks.
-- With up to six choices in any number of rows, across or down, a question is listed just if a
-  choice was lost. A decimal and its fraction are found in 15 places in an expression, and in each
-  part of a question. In each style and under every way to test the four kinds of numbers, `0.7` and
-  `7/10` are listed just if the script has "seven tenths" for both.
-- After some 20 kinds of value, a letter that touches is never a unit, and a word that only begins
-  with `pi` or `div` is refused. Some 1,000 products with an absolute value inside another are
-  refused, or have their bars paired as they were meant.
-- The words for numbers, letters, symbols, units and every cell of a table, and what else goes on
-  the review sheet. The sheet goes by simple signs, so it can miss a question whose own text gives
-  the answer away.
-- A random sheet reads back with the same words, signatures and notes, though its checks and its
-  title look like boxes, notes and headings. It does so with three other indents too. Each of 16
-  edits to a question or its rules empties its boxes, and none of 17 changes to pauses, titles,
-  other questions or spacing does. A note under any line of an entry is kept, at each of six
-  indents, and changes nothing else.
-- A crash or a failing disk leaves a whole sheet, old or new, and two runs at once act as if one
-  came after the other.
-- A file of 10,000 questions, which takes about 2 seconds to write or to release.
+Everything else here is only tested. That includes spotting an "and" and choosing the words that are
+added, which measures describe a thing, what the sheet's searches find, counting words, telling
+whether a question is unchanged, and that only `--final` prints FINAL. To test that the English
+alone gives the grouping, a model pupil hears some 3,000 expressions under 11 districts' rules.
+Other tests try crashes, a failing disk, two runs at once and a file of 10,000 questions, which
+takes about 2 seconds.
