@@ -11,7 +11,8 @@ review sheet of the delicate questions, which someone signs before the scripts a
 Build the program with `stet release -o out/readaloud`. These steps use the sample district's
 [questions](example/questions.txt) and [rules](example/rules.txt), and run from this folder.
 
-First, write the drafts. Each grade gets a script and a review sheet.
+First, write the drafts. Each grade gets a `grade-N-script.txt` and a `grade-N-review.txt`, like
+those in [example/scripts](example/scripts).
 
 ```console
 $ out/readaloud write example/questions.txt --rules example/rules.txt --out tmp/scripts
@@ -190,8 +191,8 @@ style, and for such things as a table, a picture or choices that sound alike.
 - **Two numbers may be heard as one,** as in `{300} and {40}` or `{20}, {1}`. Only "and" or a comma
   joins two expressions, and the whole numbers on each side of it make one number's name. Before
   "and", the first has to be a multiple of 100. A number with neutral wording doesn't count.
-- **A choice may hold another's label,** which is a lone capital and then `.` or `)`, with more after
-  it on its line. So `A. {5}    C. {7}` is listed, and `A. At point C.` isn't.
+- **A choice may hold another's label,** which is a lone capital and then `.` or `)`, with more
+  after it on its line. So `A. {5}    C. {7}` is listed, and `A. At point C.` isn't.
 - **Place value gives a decimal a fraction's words,** as with `0.7` and `7/10`, or `2.5` and
   `2 5/10`, anywhere in the question's braces. Signs and units don't count.
 
@@ -222,8 +223,8 @@ script's heading begins with FINAL and keeps its edition code.
 
 ## Limits
 
-The sheet goes by simple signs, and the program gives no warning of these unless it says so here. A
-`check:` line puts any question on the sheet.
+The sheet goes by simple signs. It can miss math in prose, a text that gives its own answer away,
+and most of what follows. A `check:` line puts any question on it.
 
 **Reading aloud may give the answer away.** Reword such a question, or add a `check:` line.
 
@@ -234,9 +235,9 @@ The sheet goes by simple signs, and the program gives no warning of these unless
   value `{7} tenths` has those of `{0.7}`. Typed wholly in words, as `four thousand`, it's listed.
 - A fraction that's typed in words isn't paired with a decimal, so `{0.7 = ?}` with the choice
   `seven tenths` isn't listed. Type the choice as `{7/10}`.
-- Where a skill hides units, a price keeps "point", so by place value a pupil could tell `$4.50` from
-  `4.50 m`. A phrase for fractions doesn't hide `(x + 1)/2` or `2x/3`, since grouping comes first.
-  Both kinds of question are on the sheet for their neutral wording.
+- Where a skill hides units, a price keeps "point", so by place value a pupil could tell `$4.50`
+  from `4.50 m`. A phrase for fractions doesn't hide `(x + 1)/2` or `2x/3`, since grouping comes
+  first. Both kinds of question are on the sheet for their neutral wording.
 
 **The pupil may hear something other than what was meant.**
 
@@ -293,12 +294,13 @@ sentences and tables' lines. Given those, the following is proved.
   wording, and so does a tested fraction of two single values.
 - **Choices.** Each choice that was found in the file is read once, in order and in one style.
 - **Numbers and units.** Place value is only used if the grade asks for it, and never for a price.
-  `{4} and {2/3}` is set apart for any whole number and spoken fraction of whole numbers. A unit's
-  words are the same whichever whole number or decimal a phrase hides.
+  `{4} and {2/3}` is set apart, with any whole number and any spoken fraction of whole numbers in
+  those braces. A unit's words are the same whichever whole number or decimal a phrase hides.
 - **The script** has each question once and in order, and its time adds up its words and pauses.
 - **The sheet** has just the questions with a concern or a check, with a box for each. No text or
   cell is left out of the searches for math in prose and for numbers heard as one, and no choice out
-  of the search for a label. A decimal with a fraction's words always raises its concern.
+  of the search for a label. In braces, a place-value decimal that has the words of a mixed number,
+  or of a fraction of two numbers, always raises its concern.
 - **Signing.** A box only keeps its signature if its question is unchanged. A question that stays on
   the sheet keeps its notes, and its signatures if it's unchanged. `--final` saves nothing unless
   every question has nothing to check, or is unchanged and fully signed.
@@ -307,9 +309,9 @@ sentences and tables' lines. Given those, the following is proved.
 
 That the district's phrases can't be confused with each other is checked on every run.
 
-Everything else here is only tested. That includes spotting an "and" and choosing the words that are
-added, which measures describe a thing, what the sheet's searches find, counting words, telling
-whether a question is unchanged, and that only `--final` prints FINAL. To test that the English
-alone gives the grouping, a model pupil hears some 3,000 expressions under 11 districts' rules.
-Other tests try crashes, a failing disk, two runs at once and a file of 10,000 questions, which
-takes about 2 seconds.
+Take everything else here as only tested. That includes the order of operations itself, spotting an
+"and" and choosing the words that are added, which measures describe a thing, what the sheet's
+searches find, counting words, telling whether a question is unchanged, and that only `--final`
+prints FINAL. To test that the English alone gives the grouping, a model pupil hears some 3,000
+expressions under 11 districts' rules. Other tests try crashes, a failing disk, two runs at once and
+a file of 10,000 questions, which takes about 2 seconds.
