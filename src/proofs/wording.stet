@@ -1,4 +1,4 @@
-// What may be said for an expression, part by part. These are rules 1, 3 and 10 of NOTES.md.
+// What may be said for an expression, part by part. These are rules 1, 3 and 5 of NOTES.md.
 // They go by the district's rules themselves, and not by the code that looks words up.
 part of wording
 
